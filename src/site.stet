@@ -1,0 +1,31 @@
+// A site as a graph: its files, and the references between them. A file is known by its position in
+// the list of files.
+import ./folder { File }
+
+// The ways in which one file can need another. `verb` goes between the two in an explanation.
+pub table Relation | is_certain: Bool | verb: Str {
+  address          | true             | "refers to"
+  script_string    | false            | "has the string"
+}
+
+// A reference leads to a group of files. Most groups have one member, but a string such as
+// name + ".png" might name thousands, and every page that has that string shares its group.
+pub data Reference {
+  group: Size,
+  relation: Relation,
+  text: Text = "",  // as it's written in the file
+  line: Int? = none,
+}
+
+pub data Site {
+  files: List<File>,
+  references: List<List<Reference>>,  // those that each file makes
+  groups: List<List<Size>>,
+}
+  where references.size == files.size,
+    every made in references {
+      every reference in made { reference.group < groups.size }
+    },
+    every group in groups {
+      every member in group { member < files.size }
+    }
