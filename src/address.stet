@@ -1,0 +1,64 @@
+// Works out where an address leads, as a browser and a static web server would between them.
+// Old sites are full of addresses that a strict URL parser refuses, so this accepts any text.
+import system
+
+// `host` is none for the site's own. `path` is decoded, begins with a slash and has no . or .. in
+// it.
+pub data Location { host: Text? = none, path: Text }
+
+const scheme_bytes = ascii_set_where(c => c.is_letter() or c.is_digit() or c is '+' | '-' | '.')
+const path_ends = ascii_set("?#")
+const line_breaks = ascii_set("\t\r\n")
+
+// Returns where an address leads from a document at `base`, or none if it isn't the address of a
+// file, as mailto: and data: aren't.
+pub fn resolve(base: Location, written: Str) -> Location? {
+  cleaned = written.trim().cut_in(path_ends).0.split_in(line_breaks).join("").replace(`\`, "/")
+  (scheme, rest) = split_scheme(cleaned)
+  if rest.strip_prefix("//") is some(remote) {
+    (host, path) = remote.cut('/')
+    return Location { host: host.lower_ascii(), path: normalize(decode(path else "")) }
+  }
+
+  if scheme is some(name) and name.lower_ascii() is not "http" | "https" { return none }
+  if rest.is_empty() { return base }
+  folder = if rest.starts_with("/") { "" } else { base.path.cut_last('/').0 }
+  Location { host: base.host, path: normalize("{folder}/{decode(rest)}") }
+}
+
+fn split_scheme(address: Str) -> (Str?, Str) {
+  (before, some(after)) = address.cut(':') else return (none, address)
+  is_scheme = before.get(0) is some(first)
+    and first.is_letter()
+    and before.bytes.all(c => scheme_bytes.has(c))
+  if is_scheme { (before, after) } else { (none, address) }
+}
+
+// Decodes escapes such as %20 to the spelling that a folder's listing has.
+pub fn decode(path: Str) -> Text { system.decode_file_name(path.bytes.percent_decode_lenient()) }
+
+// A browser stops at the top if there's a .. too many, and servers take // for /.
+fn normalize(path: Str) -> Text {
+  var names = List<Str>(), is_folder = true
+  for name in path.split('/') {
+    is_folder = name is "" | "." | ".."
+    if name == ".." { _ = names.pop() }
+    if not is_folder { names.push(name) }
+  }
+
+  if is_folder { names.push("") }
+  "/{names.join("/")}"
+}
+
+const index_pages: List<Text> = [
+  "index.html", "index.htm", "index.xhtml", "index.shtml", "index.php", "index.jsp",
+  "default.html", "default.htm", "default.asp", "default.aspx",
+]
+
+// The files that a server may answer with when none has exactly this path: a folder's index page,
+// or a page whose extension was left out. All of these paths are relative to the site's folder.
+pub fn stand_ins(path: Str) -> List<Text> {
+  bare = path.trim_suffix("/")
+  if bare.is_empty() { return index_pages }
+  index_pages.map(page => "{bare}/{page}") + ["{bare}.html", "{bare}.htm", "{bare}.php"]
+}
