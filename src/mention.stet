@@ -1,0 +1,24 @@
+// What the scanners find in a file: pieces of text that name, or might name, other files.
+
+pub type Kind =
+  | address  // a browser would load it or go to it
+
+pub data Mention { kind: Kind, text: Text, line: Int }
+
+// Gives the line numbers of offsets in a text. It's quick if they're asked for roughly in order.
+pub type Lines { source: [u8], at: Size = 0, line: Int }
+
+// `first_line` is where the text begins in its file, as a page's own style sheet does partway down.
+pub fn Lines.new(source: [u8], first_line: Int) -> Lines { Lines { source, line: first_line } }
+
+pub fn Lines.line_at(edit self, offset: Size) -> Int {
+  breaks = @source[min(@at, offset)..max(@at, offset)].count(c => c == '\n')
+  @line += if offset >= @at { breaks } else { -breaks }
+  @at = offset
+  @line
+}
+
+test "lines are counted forward and back" {
+  var lines = Lines("a\nb\r\nc", 10)
+  expect lines.line_at(0) == 10 and lines.line_at(5) == 12 and lines.line_at(2) == 11
+}

@@ -1,0 +1,94 @@
+// Finds the references in markup: HTML and SVG.
+import html
+import ./mention { Kind, Lines, Mention }
+
+// `base` is the address in the page's first <base>, which all the others are relative to.
+pub data Page { mentions: List<Mention> = [], base: Text? = none }
+
+pub fn scan(source: Str) -> Page {
+  var page = Page {}
+  page.add_markup(source, 1)
+  page
+}
+
+fn Page.add(edit self, kind: Kind, text: Str, line: Int) {
+  if not text.is_blank() { @mentions.push(Mention { kind, text: text.trim(), line }) }
+}
+
+fn Page.add_markup(edit self, source: Str, first_line: Int) {
+  var tokens = html.tokenizer(source), lines = Lines(source.bytes, first_line)
+  loop {
+    line = lines.line_at(tokens.position)
+    token = tokens.next() else break
+    if token is :start(tag) { @add_tag(tag, line) }
+  }
+}
+
+// What an attribute's value holds.
+type Content = address | address_list | refresh | other
+
+table attribute_content(name: Str) -> Content {
+  "href" or "src" or "xlink:href" or "poster" or "background" or "data" => :address
+  "action" or "formaction" or "cite" or "longdesc" or "lowsrc" or "manifest" => :address
+  "srcset" or "imagesrcset" => :address_list
+  else                      => :other
+}
+
+// A <meta> says what its content is by another attribute.
+table meta_content(purpose: Str) -> Content {
+  "refresh" => :refresh
+  "og:image" or "og:image:url" or "og:image:secure_url" or "og:video" or "og:audio" => :address
+  "twitter:image" or "msapplication-tileimage" or "msapplication-config" => :address
+  else      => :other
+}
+
+fn content_of(tag: html.Tag, attribute: Str) -> Content {
+  if tag.name == "meta" and attribute == "content" {
+    purpose = tag.get("http-equiv") else tag.get("property") else tag.get("name") else ""
+    return meta_content(purpose.lower_ascii())
+  }
+
+  attribute_content(attribute)
+}
+
+fn Page.add_tag(edit self, tag: html.Tag, line: Int) {
+  if tag.name == "base" {
+    if @base is none and tag.get("href") is some(base) { @base = base }
+    return
+  }
+
+  for (name, value) in tag.attributes {
+    match content_of(tag, name) {
+      :address => @add(:address, value, line)
+      :address_list => for address in srcset_addresses(value) { @add(:address, address, line) }
+      :refresh => @add(:address, refresh_address(value), line)
+      :other => {}
+    }
+  }
+}
+
+const spaces = ascii_set(" \t\r\n\u{c}")
+const spaces_and_commas = ascii_set(" \t\r\n\u{c},")
+const refresh_delay = ascii_set("0123456789.;, \t\r\n")
+const quotes = ascii_set(`"'`)
+
+// Reads a list such as "a.png 1x, b.png 2x". An address ends at a space, so it may have commas.
+fn srcset_addresses(srcset: Str) -> List<Str> {
+  var addresses = List<Str>(), rest = srcset
+  loop {
+    rest = rest.trim_start_chars(spaces_and_commas)
+    if rest.is_empty() { return addresses }
+    (address, after) = rest.cut_in(spaces)
+    addresses.push(address.trim_end_chars(","))
+    rest = after else ""
+    if not address.ends_with(",") { rest = rest.cut(',').1 else "" }
+  }
+}
+
+// Reads a value such as "5; url='next.html'". The address is empty if there's only a delay.
+fn refresh_address(content: Str) -> Str {
+  target = content.trim_start_chars(refresh_delay)
+  (label, value) = target.cut('=')
+  address = if label.trim().equals_no_case_ascii("url") { value else "" } else { target }
+  address.trim().trim_chars(quotes)
+}

@@ -1,0 +1,39 @@
+fn found(source: Str, kind: Kind) -> List<Text> {
+  scan(source).mentions.filter(mention => mention.kind == kind).map(mention => mention.text)
+}
+
+fn addresses(source: Str) -> List<Text> { found(source, :address) }
+
+test "addresses are found however the tag is written" {
+  expect addresses(`<A HREF=a.html><img src='b c.png'><video poster = "d&amp;e.jpg">`)
+    == ["a.html", "b c.png", "d&e.jpg"]
+  expect addresses(`<td background="a.gif"><object data="b.svg"><svg><use xlink:href="c.svg#i"/>`)
+    == ["a.gif", "b.svg", "c.svg#i"]
+  expect addresses(`<noscript><img src="a.png"></noscript><template><img src="b.png"></template>`)
+    == ["a.png", "b.png"]
+}
+
+test "a comment, or a tag that's only shown as text, refers to nothing" {
+  expect scan(`<!-- <img src="a.png"> --> b.png &lt;img src="c.png"> <textarea><img src="d.png">`)
+    == Page {}
+}
+
+test "every picture in a srcset is found" {
+  expect addresses(`<img srcset="a.png 1x,b.png 2x , c,d.png, e.png">`)
+    == ["a.png", "b.png", "c,d.png", "e.png"]
+}
+
+test "a meta tag can redirect, or name a picture" {
+  expect addresses(`<meta http-equiv=Refresh content="0; URL='a.html?b=c'">`) == ["a.html?b=c"]
+  expect addresses(`<meta http-equiv=refresh content="5">`) == []
+  expect addresses(`<meta property="og:image" content="a.png"><meta name=author content=b>`)
+    == ["a.png"]
+}
+
+test "the first base counts" {
+  expect scan(`<base target=_top><base href="/a/"><base href="/b/">`) == Page { base: "/a/" }
+}
+
+test "a mention has the line that its tag starts on" {
+  expect scan("<p>\n\n<img\nsrc=a>\r\n<img src=b>").mentions.map(mention => mention.line) == [3, 5]
+}
