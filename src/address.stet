@@ -38,7 +38,7 @@ fn split_scheme(address: Str) -> (Str?, Str) {
 pub fn decode(path: Str) -> Text { system.decode_file_name(path.bytes.percent_decode_lenient()) }
 
 // A browser stops at the top if there's a .. too many, and servers take // for /.
-fn normalize(path: Str) -> Text {
+pub fn normalize(path: Str) -> Text {
   var names = List<Str>(), is_folder = true
   for name in path.split('/') {
     is_folder = name is "" | "." | ".."

@@ -6,9 +6,12 @@ pub type ByteCount = Int where it >= 0
 // Anything in the folder that isn't itself a folder. Its path is relative, as in img/logo.png.
 pub data File { path: Text, bytes: ByteCount }
 
-// Lists every file, in order of their paths. It fails if any part of the folder can't be read,
-// since a report on the rest could call a needed file an orphan.
-pub fn list(path: Path) -> List<File> {
+// `files` are in order of their paths.
+pub type Folder { top: io.Folder, pub readonly files: List<File> }
+
+// Lists every file. It fails if any part of the folder can't be read, since a report on the rest
+// could call a needed file an orphan.
+pub fn open(path: Path) -> Folder {
   top = io.Folder.open_to_read(path)
   var files = List<File>(), total = 0
   for entry in top.walk(enter: _ => true) {
@@ -21,5 +24,7 @@ pub fn list(path: Path) -> List<File> {
   }
 
   files.sort_by(file => file.path[..])
-  files
+  Folder { top, files }
 }
+
+pub fn Folder.read(self, file: File) -> List<u8> { @top.read(file.path) }

@@ -3,7 +3,7 @@
 set -eu
 
 mkdir -p site/img
-printf 'hello' > site/index.html
+printf '<img src=img/a.png>' > site/index.html
 printf '123' > site/img/a.png
-"$PROGRAM" site > out
-echo '2 files, 8 bytes' | diff - out
+"$PROGRAM" site index.html > out
+grep -qx 'Reachable      2     22' out

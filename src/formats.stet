@@ -1,0 +1,40 @@
+// Tells from a file's name what's in it, and reads what it mentions.
+import extra/mime
+import ./page { Page }
+
+pub type Format = markup | other
+
+table extension_format(extension: Str) -> Format {
+  "html" or "htm" or "xhtml" or "shtml" or "svg" => :markup
+  else => :other
+}
+
+pub fn file_name(path: Str) -> Str { path.cut_last('/').1 else path }
+
+// In lower case, and empty if there's none.
+pub fn extension(path: Str) -> Text { (file_name(path).cut_last('.').1 else "").lower_ascii() }
+
+pub fn format_of(path: Str) -> Format { extension_format(extension(path)) }
+
+pub fn scan(format: Format, contents: [u8]) -> Page {
+  match format {
+    :markup => page.scan(mime.decode_web_page_lossy(contents, ""))
+    :other => Page {}
+  }
+}
+
+test "a format goes by the last extension, in any case" {
+  expect format_of(each("a.HTML", "a.png/b.min.svg")) == :markup
+  expect format_of(each("html", "a.html/b", "a.html.zip")) == :other
+}
+
+test "a page is read in its own encoding" {
+  latin_1 = concat([`<img src="caf`, [0xe9], `.png">`])
+  utf_16 = concat([
+    [0xff, 0xfe],
+    `<img src="caf`.bytes.flat_map(c => [c, 0]),
+    [0xe9, 0],
+    `.png">`.bytes.flat_map(c => [c, 0]),
+  ])
+  expect scan(:markup, each(latin_1, utf_16)).mentions.map(found => found.text) == ["café.png"]
+}

@@ -1,0 +1,43 @@
+import ./trace { Roots, Verdict }
+
+// The files that have this verdict, when the first is the entry page.
+fn with_verdict(verdict: Verdict, sources: [(Str, Str)]) -> List<Text> {
+  files = sources.map(((path, text)) => File { path, bytes: text.size })
+  texts = Map.of(sources, ((path, text)) => (Text(path), Text(text)))
+  site = link(files, file => copy (texts.get(file.path) else panic("it's listed")).bytes)
+  var paths = List<Text>()
+  for at, mark in trace.trace(site, Roots { entries: [0] }) {
+    if mark.verdict == verdict { paths.push(files[at].path) }
+  }
+
+  paths
+}
+
+fn orphans(sources: [(Str, Str)]) -> List<Text> { with_verdict(:orphaned, sources) }
+
+test "a file that only an orphan refers to is an orphan" {
+  expect orphans([
+    ("index.html", `<img src="img/new.png">`),
+    ("old.html", `<img src="img/old.png"><img src="img/new.png"><a href="/">`),
+    ("img/new.png", ""),
+    ("img/old.png", ""),
+  ]) == ["old.html", "img/old.png"]
+}
+
+test "a link can leave out an index page or an extension" {
+  expect with_verdict(:reachable, [
+    ("index.html", `<a href="blog/"><a href="about">`),
+    ("blog/index.html", `<img src="a.png">`),
+    ("blog/a.png", ""),
+    ("about.html", ""),
+    ("a.png", ""),
+  ]) == ["index.html", "blog/index.html", "blog/a.png", "about.html"]
+}
+
+test "a base moves every address in its page" {
+  expect orphans([
+    ("index.html", `<img src=a.png><base href="v2/">`),
+    ("a.png", ""),
+    ("v2/a.png", ""),
+  ]) == ["a.png"]
+}
