@@ -1,12 +1,14 @@
 // Tells from a file's name what's in it, and reads what it mentions.
 import extra/mime
+import ./css
 import ./page { Page }
 
-pub type Format = markup | other
+pub type Format = markup | style | other
 
 table extension_format(extension: Str) -> Format {
   "html" or "htm" or "xhtml" or "shtml" or "svg" => :markup
-  else => :other
+  "css" => :style
+  else  => :other
 }
 
 pub fn file_name(path: Str) -> Str { path.cut_last('/').1 else path }
@@ -19,9 +21,13 @@ pub fn format_of(path: Str) -> Format { extension_format(extension(path)) }
 pub fn scan(format: Format, contents: [u8]) -> Page {
   match format {
     :markup => page.scan(mime.decode_web_page_lossy(contents, ""))
+    :style => Page { mentions: css.scan(decode_text(contents), 1) }
     :other => Page {}
   }
 }
+
+// A byte order mark says the encoding. Without one it's UTF-8 if it can be, or else Windows-1252.
+fn decode_text(contents: [u8]) -> Text { mime.decode_web_page_lossy(contents, "text/plain") }
 
 test "a format goes by the last extension, in any case" {
   expect format_of(each("a.HTML", "a.png/b.min.svg")) == :markup

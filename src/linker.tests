@@ -41,3 +41,14 @@ test "a base moves every address in its page" {
     ("v2/a.png", ""),
   ]) == ["a.png"]
 }
+
+test "a style sheet's addresses are relative to the sheet" {
+  expect orphans([
+    ("index.html", `<link rel=stylesheet href="css/site.css?v=2">`),
+    ("css/site.css", `@import "fonts/all.css"; a { background: url(a.png) }`),
+    ("css/fonts/all.css", `@font-face { src: url(a.eot?#iefix) }`),
+    ("css/fonts/a.eot", ""),
+    ("css/a.png", ""),
+    ("a.png", ""),
+  ]) == ["a.png"]
+}

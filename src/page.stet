@@ -1,5 +1,6 @@
 // Finds the references in markup: HTML and SVG.
 import html
+import ./css
 import ./mention { Kind, Lines, Mention }
 
 // `base` is the address in the page's first <base>, which all the others are relative to.
@@ -20,17 +21,38 @@ fn Page.add_markup(edit self, source: Str, first_line: Int) {
   loop {
     line = lines.line_at(tokens.position)
     token = tokens.next() else break
-    if token is :start(tag) { @add_tag(tag, line) }
+    :start(tag) = token else continue
+    @add_tag(tag, line)
+    if tag.name == "style" and not (tag.foreign and tag.is_self_closing) {
+      inner_line = lines.line_at(tokens.position)
+      @mentions.append(css.scan(read_text(edit tokens), inner_line))
+    }
+  }
+}
+
+// Reads the text that comes next, up to the next tag.
+fn read_text(edit tokens: html.Tokenizer) -> Text {
+  var text = ""
+  loop {
+    var ahead = copy tokens
+    match ahead.next() {
+      some(:text(more)) => text.add(more)
+      some(:comment(_)) => {}
+      else => return text
+    }
+
+    tokens = ahead
   }
 }
 
 // What an attribute's value holds.
-type Content = address | address_list | refresh | other
+type Content = address | address_list | refresh | style | other
 
 table attribute_content(name: Str) -> Content {
   "href" or "src" or "xlink:href" or "poster" or "background" or "data" => :address
   "action" or "formaction" or "cite" or "longdesc" or "lowsrc" or "manifest" => :address
   "srcset" or "imagesrcset" => :address_list
+  "style" or "fill" or "stroke" or "filter" or "mask" or "clip-path" or "cursor" => :style
   else                      => :other
 }
 
@@ -62,6 +84,7 @@ fn Page.add_tag(edit self, tag: html.Tag, line: Int) {
       :address => @add(:address, value, line)
       :address_list => for address in srcset_addresses(value) { @add(:address, address, line) }
       :refresh => @add(:address, refresh_address(value), line)
+      :style => @mentions.append(css.scan(value, line))
       :other => {}
     }
   }

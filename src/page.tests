@@ -37,3 +37,13 @@ test "the first base counts" {
 test "a mention has the line that its tag starts on" {
   expect scan("<p>\n\n<img\nsrc=a>\r\n<img src=b>").mentions.map(mention => mention.line) == [3, 5]
 }
+
+test "a page's own styles are read" {
+  expect scan("<style>\na\{b:url(a.png)}</style>\n<p style='b:url(&quot;b.png&quot;)'>").mentions
+    == [
+      Mention { kind: :address, text: "a.png", line: 2 },
+      Mention { kind: :address, text: "b.png", line: 3 },
+    ]
+  expect addresses(`<svg><style><![CDATA[a{b:url(a.woff)}]]></style><g fill="url(b.svg#c)"/>`)
+    == ["a.woff", "b.svg#c"]
+}
