@@ -1,0 +1,221 @@
+// Groups the orphans into islands, each of which can be removed by itself.
+import graph { UnionFind }
+import ./site { Site }
+import ./trace { Mark, survives }
+
+// Orphans that are joined by references, in either direction. `files` are in the site's order.
+pub data Island { files: List<Size>, bytes: Int }
+
+// Returns the islands, the largest first. Those of one size are in the order of their first files.
+pub fn find(site: Site, marks: [Mark]) -> List<Island> {
+  require marks.size == site.files.size
+
+  // The islands hold every orphan, and nothing else.
+  claim every file in 0..marks.size {
+    if not survives(marks, file) {
+      any island in result { island.files.has(file) }
+    }
+  }
+
+  claim every island in result {
+    every file in island.files { file < marks.size and not survives(marks, file) }
+  }
+
+  // No orphan is listed twice.
+  claim result.sum(island => island.files.size) == marks.count(mark => mark.verdict == :orphaned)
+
+  // If one orphan refers to another, an island has both or neither.
+  claim every island in result {
+    every file, made in site.references {
+      every reference in made {
+        every target in site.groups[reference.group] {
+          if not survives(marks, file) and not survives(marks, target) {
+            island.files.has(file) == island.files.has(target)
+          }
+        }
+      }
+    }
+  }
+
+  // They're ranked by their true sizes.
+  claim every island in result {
+    island.bytes == island.files.sum(file => site.files[file].bytes)
+  }
+
+  claim every at in 1..result.size { result[at - 1].bytes >= result[at].bytes }
+
+  labels = label_islands(site, marks)
+  orphans = orphans_in(marks)
+  var islands = gather(orphans, labels)
+    .map(files => Island { files, bytes: files.sum(file => Int(site.files[file].bytes)) })
+
+  islands.sort_by(island => -island.bytes)
+  islands
+}
+
+// Puts the files that have the same label together.
+fn gather(files: [Size], labels: [Size]) -> List<List<Size>> {
+  proved require every file in files { file < labels.size }
+  claim every file in files {
+    any group in result { group.has(file) }
+  }
+
+  claim every group in result {
+    every file in group { files.has(file) }
+  }
+
+  claim result.sum(group => group.size) == files.size
+  claim every group in result {
+    every a in files {
+      every b in files {
+        if labels[a] == labels[b] { group.has(a) == group.has(b) }
+      }
+    }
+  }
+
+  var groups = List<List<Size>>(), positions = Map<Size, Size>()
+  for done, file in files {
+    invariant groups.sum(group => group.size) == done
+    invariant every _, at in positions { at < groups.size }
+    invariant every earlier in files[..done] {
+      positions.get(labels[earlier]) is some(at) and groups[at].has(earlier)
+    }
+
+    invariant every at, group in groups {
+      every member in group {
+        files[..done].has(member) and positions.get(labels[member]) == at
+      }
+    }
+
+    if positions.get(labels[file]) is some(at) {
+      groups[at].push(file)
+    } else {
+      positions[labels[file]] = groups.size
+      groups.push([file])
+    }
+  }
+
+  groups
+}
+
+fn orphans_in(marks: [Mark]) -> List<Size> {
+  claim every file in result { file < marks.size and not survives(marks, file) }
+  claim every file in 0..marks.size {
+    if not survives(marks, file) { result.has(file) }
+  }
+
+  claim result.size == marks.count(mark => mark.verdict == :orphaned)
+
+  var files = List<Size>()
+  for file, mark in marks {
+    if mark.verdict == :orphaned { files.push(file) }
+  }
+
+  files
+}
+
+// Whether all the orphans in a group are in the same set as this file.
+spec fn is_joined(sets: UnionFind, marks: [Mark], file: Int, members: [Size]) -> Bool {
+  every member in members {
+    if not survives(marks, member) { sets.smallest_in_set(member) == sets.smallest_in_set(file) }
+  }
+}
+
+spec fn splits_nothing(before: UnionFind, after: UnionFind) -> Bool {
+  every a: Int {
+    every b: Int {
+      if before.smallest_in_set(a) == before.smallest_in_set(b) {
+        after.smallest_in_set(a) == after.smallest_in_set(b)
+      }
+    }
+  }
+}
+
+// Returns a number for each file, which is the same for the orphans of one island.
+fn label_islands(site: Site, marks: [Mark]) -> List<Size> {
+  proved require marks.size == site.files.size
+  claim result.size == marks.size
+  claim every file, made in site.references {
+    every reference in made {
+      every target in site.groups[reference.group] {
+        if not survives(marks, file) and not survives(marks, target) {
+          result[file] == result[target]
+        }
+      }
+    }
+  }
+
+  var joiner = Joiner { sets: UnionFind(), groups: List.filled(site.groups.size, Joined.not_yet) }
+  for file, made in site.references {
+    invariant joiner.matches(site, marks)
+    invariant every done in 0..file {
+      every reference in site.references[done] {
+        if not survives(marks, done) {
+          is_joined(joiner.sets, marks, done, site.groups[reference.group])
+        }
+      }
+    }
+
+    if marks[file].verdict != :orphaned { continue }
+    spec before = joiner.sets
+    for position, reference in made {
+      invariant joiner.matches(site, marks) and splits_nothing(before, joiner.sets)
+      invariant every done in made[..position] {
+        is_joined(joiner.sets, marks, file, site.groups[done.group])
+      }
+
+      joiner.join(site, marks, file, reference.group)
+    }
+  }
+
+  joiner.sets.labels(marks.size)
+}
+
+// A group's members are only gone through once, however many files refer to it.
+type Joined = not_yet | no_orphans | to(Size)
+type Joiner { sets: UnionFind, groups: List<Joined> }
+
+spec fn Joiner.matches(self, site: Site, marks: [Mark]) -> Bool {
+  @groups.size == site.groups.size and every group in 0..@groups.size {
+    match @groups[group] {
+      :not_yet => true
+      :no_orphans => every member in site.groups[group] { survives(marks, member) }
+      :to(file) => is_joined(@sets, marks, file, site.groups[group])
+    }
+  }
+}
+
+// Joins an orphan to the orphans in a group that it refers to.
+fn Joiner.join(edit self, site: Site, marks: [Mark], file: Size, group: Size) {
+  proved require @matches(site, marks) and group < site.groups.size
+  claim @matches(site, marks) and splits_nothing(old @sets, @sets)
+  claim is_joined(@sets, marks, file, site.groups[group])
+
+  match @groups[group] {
+    :no_orphans => {}
+    :to(earlier) => _ = @sets.union(file, earlier)
+    :not_yet => {
+      has_orphans = join_members(edit @sets, marks, file, site.groups[group])
+      @groups[group] = if has_orphans { :to(file) } else { :no_orphans }
+    }
+  }
+}
+
+// Returns whether any of the members is an orphan.
+fn join_members(edit sets: UnionFind, marks: [Mark], file: Size, members: [Size]) -> Bool {
+  claim splits_nothing(old sets, sets) and is_joined(sets, marks, file, members)
+  claim result or every member in members { survives(marks, member) }
+
+  var has_orphans = false
+  for done, member in members {
+    invariant splits_nothing(old sets, sets) and is_joined(sets, marks, file, members[..done])
+    invariant has_orphans or every earlier in members[..done] { survives(marks, earlier) }
+
+    if marks[member].verdict == :orphaned {
+      _ = sets.union(file, member)
+      has_orphans = true
+    }
+  }
+
+  has_orphans
+}
