@@ -3,11 +3,14 @@ import extra/mime
 import ./css
 import ./page { Page }
 
-pub type Format = markup | style | other
+pub type Format = markup | style | picture | font | other
 
 table extension_format(extension: Str) -> Format {
   "html" or "htm" or "xhtml" or "shtml" or "svg" => :markup
   "css" => :style
+  "png" or "jpg" or "jpeg" or "gif" or "webp" or "avif" or "jxl" or "apng" or "heic" => :picture
+  "ico" or "cur" or "bmp" or "tif" or "tiff" or "psd" => :picture
+  "woff" or "woff2" or "ttf" or "otf" or "eot" or "ttc" => :font
   else  => :other
 }
 
@@ -18,11 +21,14 @@ pub fn extension(path: Str) -> Text { (file_name(path).cut_last('.').1 else "").
 
 pub fn format_of(path: Str) -> Format { extension_format(extension(path)) }
 
+// An SVG is both a picture and markup.
+pub fn is_picture(path: Str) -> Bool { format_of(path) is :picture or extension(path) == "svg" }
+
 pub fn scan(format: Format, contents: [u8]) -> Page {
   match format {
     :markup => page.scan(mime.decode_web_page_lossy(contents, ""))
     :style => Page { mentions: css.scan(decode_text(contents), 1) }
-    :other => Page {}
+    :picture | :font | :other => Page {}
   }
 }
 

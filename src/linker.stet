@@ -17,7 +17,7 @@ pub fn link<E>(files: [File], contents: fn(File) -> List<u8> fails E) -> Site {
   var linker = Linker(files)
   for position, file in files {
     format = formats.format_of(file.path)
-    if format is :other { continue }
+    if format is :picture | :font | :other { continue }
     page = formats.scan(format, contents(file))
     own = Location { path: "/{file.path}" }
     base = address.resolve(own, page.base else "") else own

@@ -48,3 +48,47 @@ test "a missing folder or entry is an error, and gives no report" with scenarios
     expect run_command("site") is CommandResult { exit_code: 2, stdout: "", .. }
   })
 }
+
+test "islands are listed with their files, the largest first" with scenarios {
+  big = "x".repeat(2000)
+  files: List<(Str, Str)> = [
+    ("index.html", ""),
+    ("2009/index.html", `<link href=old.css><a href="/">`),
+    ("2009/old.css", "a\{b:url(../a.woff)}"),
+    ("a.woff", "1234"),
+    ("big.png", big),
+    ("line\nbreak.gif", "1"),
+  ]
+
+  with_site(files, () => {
+    expect run_command("site index.html") == CommandResult {
+      stdout: """
+                   Files  Bytes
+        Reachable      1      0
+        Uncertain      0      0
+        Orphaned       5  2,055
+        Total          6  2,055
+
+        Removing the orphans would save 2.1 kB, with 2.0 kB in 2 pictures and 4 B in 1 font.
+
+        Island 1: 1 file, 2,000 bytes
+                2,000  big.png
+
+        Island 2: 3 files, 54 bytes
+                   31  2009/index.html
+                   19  2009/old.css
+                    4  a.woff
+
+        Island 3: 1 file, 1 byte
+                    1  line\u{fffd}break.gif
+
+        """,
+    }
+  })
+}
+
+test "a site with no orphans says so" with scenarios {
+  with_site([("index.html", "")], () => {
+    expect run_command("site index.html").stdout.ends_with("\n\nThere are no orphans.\n")
+  })
+}
