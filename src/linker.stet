@@ -1,5 +1,6 @@
 // Builds a site's graph, by matching what each file mentions to the files that are there.
 import ./address { Location }
+import ./families
 import ./folder { File }
 import ./formats
 import ./mention { Mention }
@@ -24,6 +25,8 @@ pub fn link<E>(files: [File], contents: fn(File) -> List<u8> fails E) -> Site {
     for mention in page.mentions { linker.add_mention(position, base, mention) }
   }
 
+  for members in families.find(files) { linker.add_family(members) }
+
   Site { files, references: linker.references, groups: linker.groups }
 }
 
@@ -39,6 +42,19 @@ fn Linker.new(files: [File]) -> Linker {
 
 fn Linker.add(edit self, from: Size, group: Size, relation: Relation, mention: Mention) {
   @references[from].push(Reference { group, relation, text: mention.text, line: mention.line })
+}
+
+fn Linker.add_group(edit self, members: [Size]) -> Size {
+  @groups.push(members)
+  @groups.size - 1
+}
+
+// Every size refers to all the others, so they're kept or orphaned together.
+fn Linker.add_family(edit self, members: [Size]) {
+  group = @add_group(members)
+  for member in members {
+    @references[member].push(Reference { group, relation: :family })
+  }
 }
 
 fn Linker.add_mention(edit self, from: Size, base: Location, mention: Mention) {

@@ -52,3 +52,14 @@ test "a style sheet's addresses are relative to the sheet" {
     ("a.png", ""),
   ]) == ["a.png"]
 }
+
+test "one size of a picture keeps the others" {
+  expect with_verdict(:reachable, [
+    ("index.html", `<img src="a-300x200.png">`),
+    ("a-300x200.png", ""),
+    ("a.png", ""),
+    ("a@2x.png", ""),
+    ("b.png", ""),
+    ("b@2x.png", ""),
+  ]) == ["index.html", "a-300x200.png", "a.png", "a@2x.png"]
+}

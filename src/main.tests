@@ -92,3 +92,9 @@ test "a site with no orphans says so" with scenarios {
     expect run_command("site index.html").stdout.ends_with("\n\nThere are no orphans.\n")
   })
 }
+
+test "the sizes of an unused picture are one island" with scenarios {
+  with_site([("index.html", ""), ("a.png", "12"), ("a@2x.png", "1234")], () => {
+    expect run_command("site index.html").stdout.contains("Island 1: 2 files, 6 bytes")
+  })
+}

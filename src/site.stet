@@ -5,7 +5,8 @@ import ./folder { File }
 // The ways in which one file can need another. `verb` goes between the two in an explanation.
 pub table Relation | is_certain: Bool | verb: Str {
   address          | true             | "refers to"
-  script_string    | false            | "has the string"
+  family           | true             | "is another size of"
+  script_string    | false            | "might name"
 }
 
 // A reference leads to a group of files. Most groups have one member, but a string such as
