@@ -62,3 +62,5 @@ pub fn stand_ins(path: Str) -> List<Text> {
   if bare.is_empty() { return index_pages }
   index_pages.map(page => "{bare}/{page}") + ["{bare}.html", "{bare}.htm", "{bare}.php"]
 }
+
+pub fn is_index_page(name: Str) -> Bool { index_pages.any(page => page.equals_no_case_ascii(name)) }

@@ -1,0 +1,118 @@
+// Picks out the parts of a string that could be paths. A script's string may be a path, part of
+// one, or a piece of markup with several in it. In a clue, a * stands for any text.
+
+// Stands in a script's string for a value that's only known when the script runs.
+pub const unknown = "…"
+
+const quotes = ascii_set("\"'`")
+const separators = ascii_set(" \t\r\n\"'`<>()[]\{},;|=?#&")
+const path_ends = ascii_set("?#")
+const name_bytes = ascii_set_where(c => c.is_letter() or c.is_digit() or c is '_' | '.')
+
+// The clues in a string that a script could use whole, or join to others.
+pub fn in_string(text: Str) -> List<Text> {
+  // A string's own stars belong to regular expressions and media types, and "</a>" isn't a path.
+  marked = mark_placeholders(text.replace("*", " ").replace(unknown, "*")).replace("</", "<")
+  var found = Set.of(in_text(text))
+
+  // A plain word such as "logo" is only a clue if it's the whole string.
+  whole = trimmed(marked)
+  if not whole.has('*') and has_name(whole) { found.add(whole) }
+  for phrase in [marked[..]] + marked.split_in(quotes) {
+    add_path(edit found, open_ended(trimmed(phrase)))
+  }
+
+  for word in marked.split_in(separators) {
+    add_path(edit found, if word.ends_with("/") { "{word}*" } else { word.trim_end_chars(".") })
+  }
+
+  found.keys()
+}
+
+// The clues in text that isn't code, which are only the names that are written out in full.
+pub fn in_text(text: Str) -> List<Text> {
+  var found = Set<Text>()
+  for part in [text] + text.split_in(quotes) + text.split_in(separators) {
+    name = trimmed(part).trim_end_chars(sentence_ends)
+    if is_file_name(name) and not name.contains(unknown) { found.add(name) }
+  }
+
+  found.keys()
+}
+
+const sentence_ends = ascii_set(".:!")
+
+fn trimmed(path: Str) -> Str { path.cut_in(path_ends).0.trim() }
+
+// Whether this ends with an extension, and has no part that's unknown.
+pub fn is_file_name(path: Str) -> Bool {
+  (stem, some(extension)) = path.cut_last('.') else return false
+  not (stem.is_empty() or extension.is_empty() or path.has('*'))
+    and extension.bytes.all(c => c.is_letter() or c.is_digit())
+}
+
+// Without a letter or a digit, as in "/" or a + "." + b, a string says nothing about any one file.
+pub fn has_name(path: Str) -> Bool {
+  path.bytes.any(c => c.is_letter() or c.is_digit() or c >= 128)
+}
+
+// A string such as "img/icon-" or "_hover.png" is likely to be joined to another somewhere else.
+fn open_ended(path: Str) -> Text {
+  is_suffix = path.get(0) is some('-' | '_' | '@' | '.')
+    and not (path.starts_with("./") or path.starts_with("../"))
+  is_prefix = path.bytes.last() is some('-' | '_' | '/' | '.')
+  (if is_suffix { "*" } else { "" }) + path + (if is_prefix { "*" } else { "" })
+}
+
+// It takes some punctuation to make a path, or count + "s" would name every .js and .css file.
+fn add_path(edit found: Set<Text>, path: Str) {
+  is_path = ["/", ".", "*-", "*_", "*@", "-*", "_*"].any(mark => path.contains(mark))
+  if not is_path or not has_name(path) { return }
+  found.add(path)
+  if not path.has('/') { return }
+
+  // "img/flags" may be a folder, and what's unknown in base + "img/a.png" may end with a slash.
+  if not path.ends_with("*") and not is_file_name(path.replace("*", "x")) { found.add("{path}/*") }
+  if path.strip_prefix("*") is some(rest) and not rest.starts_with("/") { found.add("*/{rest}") }
+}
+
+// Puts a * for each place that a template fills in, such as {name}, {{ name }}, <?= $name ?> or %s.
+fn mark_placeholders(text: Str) -> Text {
+  var marked = List<u8>(), rest = text.bytes
+  while rest.first() is some(c) {
+    size = placeholder_size(rest)
+    marked.push(if size is none { c } else { '*' })
+    rest = rest[size else 1..]
+  }
+
+  marked.utf8_lossy()
+}
+
+const tag_brackets: List<(Text, Text)> = [("\{\{", "}}"), ("\{%", "%}"), ("<?", "?>"), ("<%", "%>")]
+
+// A tag's end is only looked for this far ahead, so that unclosed ones don't take quadratic time.
+const max_tag_bytes = 256
+
+fn placeholder_size(text: [u8]) -> Int? {
+  if text.first() is not some('{' | '<' | '$' | '%') { return none }
+  for (opener, closer) in tag_brackets {
+    if text.starts_with(opener) {
+      return try text.first_items(max_tag_bytes).find_bytes(closer) + closer.size
+    }
+  }
+
+  if text.starts_with("\{") or text.starts_with("$\{") {
+    start = text.find_or_end('{') + 1
+    end = text.skip(start, name_bytes)
+    return if end > start and text.get(end) == '}' { end + 1 } else { none }
+  }
+
+  match text {
+    ['$', '1'..='9', ..] | ['%', 's', ..] => 2
+    ['%', '0', '1'..='9', 'd', ..] => 4
+    ['%', 'd', ..] if text.get(2)?.to_digit(16) is none => 2  // %d0 is an escape in an address.
+    else => none
+  }
+}
+
+pub fn has_placeholder(text: Str) -> Bool { mark_placeholders(text) != text }

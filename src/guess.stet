@@ -1,0 +1,85 @@
+// Decides which files a clue might name. Nothing says what folder a script's string is relative to,
+// so it's matched against the ends of paths. When in doubt this says that it might, since a file
+// that's kept needlessly costs a few bytes, and one that's wrongly removed breaks the site.
+import ./address
+import ./clues { has_name, is_file_name }
+import ./folder { File }
+import ./formats
+import ./path_index { PathIndex, fold }
+
+// Returns the files in order, each once.
+pub fn from_string(index: PathIndex, files: [File], clue: Str) -> List<Size> {
+  tail = tail_of(index, clue) else return []
+  if not has_name(tail.path) { return [] }
+  pattern = (if tail.is_from_top { "/" } else { "*/" }) + tail.path
+  var found = index.matching(pattern)
+  if not pattern.ends_with("*") and not pattern.starts_with("*/*.") {
+    // The extension may be added later, by the script or by the server.
+    is_word = not clue.has('/') and not clue.has('.')
+    found.append(
+      index.matching("{pattern}.*").filter(file => not is_word or may_go_by_word(files[file].path))
+    )
+    found.append(index.matching("{pattern}/index.*"))
+  }
+
+  found.sort()
+  found.dedup()
+  found
+}
+
+// Nearly every library has the words "style", "script" and "index", and doesn't mean files by them.
+fn may_go_by_word(path: Str) -> Bool {
+  formats.extension(path) is not "css" | "js" and not address.is_index_page(formats.file_name(path))
+}
+
+// The part of a clue that can be compared with the site's paths.
+data Tail { path: Text, is_from_top: Bool }
+
+fn tail_of(index: PathIndex, clue: Str) -> Tail? {
+  // Backslashes are more often a regular expression's than a path's.
+  decoded = fold(address.decode(clue))
+  folded = if is_file_name(decoded.replace("*", "x")) { decoded.replace(`\`, "/") } else { decoded }
+  local = without_host(folded)
+  var names = List<Str>()
+  for name in local.split('/') {
+    if name.trim_chars("*") is "." | ".." {
+      names.clear()
+    } else if not name.is_empty() {
+      names.push(name)
+    }
+  }
+
+  if names.size > 1 and names[0].trim_chars("*").is_empty() { _ = names.remove(0) }
+  path = names.join("/")
+  inside = without_outer_folders(index, path)
+  if inside.size == path.size { return Tail { path, is_from_top: false } }
+
+  // A relative string such as "text/css" isn't a way into the site from a folder above it.
+  is_relative = local.size == folded.size and local.get(0) is not some('/' | '*' | '.')
+  if is_relative and not is_file_name(path) {
+    none
+  } else {
+    Tail { path: inside, is_from_top: true }
+  }
+}
+
+// Any host could be the site's own, or a cache of it.
+fn without_host(address_text: Str) -> Str {
+  (scheme, some(remote)) = address_text.cut_text("//") else return address_text
+  is_scheme = scheme.is_empty() or (scheme.ends_with(":") and not scheme.has('/'))
+  if is_scheme { remote.cut('/').1 else "" } else { address_text }
+}
+
+// Leaves out the first folders of a path if the site doesn't have them. They may be where it's
+// served from, as /blog/ is in /blog/img/a.png.
+fn without_outer_folders(index: PathIndex, path: Str) -> Str {
+  end = path.cut('*').0.find_last('/') else return path
+  var start = end + 1
+  while start > 0 {
+    wider = if path[..start - 1].find_last('/') is some(slash) { slash + 1 } else { 0 }
+    if not index.has_folder(path[wider..end]) { break }
+    start = wider
+  }
+
+  path[start..]
+}
