@@ -1,7 +1,9 @@
 // What the scanners find in a file: pieces of text that name, or might name, other files.
 
 pub type Kind =
-  | address  // a browser would load it or go to it
+  | address        // a browser would load it or go to it
+  | script_string  // a script might use it, whole or in part
+  | text           // it isn't code, but may have the names of files in it
 
 pub data Mention { kind: Kind, text: Text, line: Int }
 
