@@ -2,12 +2,14 @@
 import extra/mime
 import ./css
 import ./page { Page }
+import ./script
 
-pub type Format = markup | style | picture | font | other
+pub type Format = markup | style | script | picture | font | other
 
 table extension_format(extension: Str) -> Format {
   "html" or "htm" or "xhtml" or "shtml" or "svg" => :markup
   "css" => :style
+  "js" or "mjs" or "cjs" or "jsx" or "ts" or "tsx" or "json" or "webmanifest" => :script
   "png" or "jpg" or "jpeg" or "gif" or "webp" or "avif" or "jxl" or "apng" or "heic" => :picture
   "ico" or "cur" or "bmp" or "tif" or "tiff" or "psd" => :picture
   "woff" or "woff2" or "ttf" or "otf" or "eot" or "ttc" => :font
@@ -28,6 +30,7 @@ pub fn scan(format: Format, contents: [u8]) -> Page {
   match format {
     :markup => page.scan(mime.decode_web_page_lossy(contents, ""))
     :style => Page { mentions: css.scan(decode_text(contents), 1) }
+    :script => Page { mentions: script.scan(decode_text(contents), 1) }
     :picture | :font | :other => Page {}
   }
 }

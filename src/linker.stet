@@ -1,16 +1,22 @@
 // Builds a site's graph, by matching what each file mentions to the files that are there.
 import ./address { Location }
+import ./clues
 import ./families
 import ./folder { File }
 import ./formats
+import ./guess
 import ./mention { Mention }
+import ./path_index { PathIndex }
 import ./site { Reference, Relation, Site }
 
 // The first groups are the files themselves: group n holds just file n.
 type Linker {
+  files: [File],
   positions: Map<Text, Size>,
+  index: PathIndex,
   references: List<List<Reference>>,
   groups: List<List<Size>>,
+  guesses: Map<Text, Size?> = Map(),  // the group for each clue, if it might name anything
 }
 
 // `contents` is called for each file that could refer to others, orphans included.
@@ -37,7 +43,8 @@ fn Linker.new(files: [File]) -> Linker {
     groups.push([position])
   }
 
-  Linker { positions, references: List.filled(files.size, List<Reference>()), groups }
+  references = List.filled(files.size, List<Reference>())
+  Linker { files, positions, index: PathIndex(files), references, groups }
 }
 
 fn Linker.add(edit self, from: Size, group: Size, relation: Relation, mention: Mention) {
@@ -58,6 +65,39 @@ fn Linker.add_family(edit self, members: [Size]) {
 }
 
 fn Linker.add_mention(edit self, from: Size, base: Location, mention: Mention) {
+  match mention.kind {
+    :address => @add_address(from, base, mention)
+    :script_string => @add_guesses(from, clues.in_string(mention.text), :script_string, mention)
+    :text => @add_guesses(from, clues.in_text(mention.text), :text, mention)
+  }
+}
+
+fn Linker.add_guesses(edit self, from: Size, found: [Text], relation: Relation, mention: Mention) {
+  for clue in found {
+    group = @group_for(clue) else continue
+
+    // A long string can have thousands of clues, so it isn't copied for each.
+    text = if mention.text.size <= max_quoted_bytes {
+      Text(mention.text)
+    } else {
+      clue.replace("*", clues.unknown)
+    }
+
+    @references[from].push(Reference { group, relation, text, line: mention.line })
+  }
+}
+
+const max_quoted_bytes = 80
+
+fn Linker.group_for(edit self, clue: Str) -> Size? {
+  if @guesses.get(clue) is some(known) { return known }
+  members = guess.from_string(@index, @files, clue)
+  group: Size? = if members.is_empty() { none } else { @add_group(members) }
+  @guesses[clue] = group
+  group
+}
+
+fn Linker.add_address(edit self, from: Size, base: Location, mention: Mention) {
   location = address.resolve(base, mention.text) else return
   if location.host is not none { return }
   for file in @served_at(location.path.trim_prefix("/")) { @add(from, file, :address, mention) }

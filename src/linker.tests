@@ -63,3 +63,32 @@ test "one size of a picture keeps the others" {
     ("b@2x.png", ""),
   ]) == ["index.html", "a-300x200.png", "a.png", "a@2x.png"]
 }
+
+fn uncertain(sources: [(Str, Str)]) -> List<Text> { with_verdict(:uncertain, sources) }
+
+test "what a script might name is uncertain, and so is all that it leads to" {
+  expect uncertain([
+    ("index.html", `<script src="js/app.js"></script><img src="flags/en.png">`),
+    ("js/app.js", `show("flags/" + language + ".png"); load("dark.css") // "old.png"`),
+    ("flags/en.png", ""),
+    ("flags/de.png", ""),
+    ("css/dark.css", "a \{ b: url(moon.png) }"),
+    ("css/moon.png", ""),
+    ("css/moon@2x.png", ""),
+    ("old.png", ""),
+  ]) == ["flags/de.png", "css/dark.css", "css/moon.png", "css/moon@2x.png"]
+}
+
+test "an orphaned script's strings keep nothing" {
+  expect orphans([("index.html", ""), ("old.js", `f(name + ".png")`), ("a.png", "")])
+    == ["old.js", "a.png"]
+}
+
+test "an import is relative to its script, and is certain" {
+  expect with_verdict(:reachable, [
+    ("index.html", `<script type=module>import "./js/a.js"</script>`),
+    ("js/a.js", `import b from "./b.js"; f("./c.js")`),
+    ("js/b.js", ""),
+    ("js/c.js", ""),
+  ]) == ["index.html", "js/a.js", "js/b.js"]
+}

@@ -98,3 +98,13 @@ test "the sizes of an unused picture are one island" with scenarios {
     expect run_command("site index.html").stdout.contains("Island 1: 2 files, 6 bytes")
   })
 }
+
+test "an uncertain file is left out of the savings" with scenarios {
+  with_site(
+    [("index.html", `<script>f("a.png")</script>`), ("a.png", "123"), ("b.png", "1")],
+    () => {
+      output = run_command("site index.html").stdout
+      expect output.contains("Uncertain      1      3") and output.contains("would save 1 B,")
+    },
+  )
+}

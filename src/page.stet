@@ -2,6 +2,7 @@
 import html
 import ./css
 import ./mention { Kind, Lines, Mention }
+import ./script
 
 // `base` is the address in the page's first <base>, which all the others are relative to.
 pub data Page { mentions: List<Mention> = [], base: Text? = none }
@@ -23,10 +24,12 @@ fn Page.add_markup(edit self, source: Str, first_line: Int) {
     token = tokens.next() else break
     :start(tag) = token else continue
     @add_tag(tag, line)
-    if tag.name == "style" and not (tag.foreign and tag.is_self_closing) {
-      inner_line = lines.line_at(tokens.position)
-      @mentions.append(css.scan(read_text(edit tokens), inner_line))
-    }
+    if tag.name is not "style" | "script" or (tag.foreign and tag.is_self_closing) { continue }
+    inner_line = lines.line_at(tokens.position)
+    text = read_text(edit tokens)
+    @mentions.append(
+      if tag.name == "style" { css.scan(text, inner_line) } else { script.scan(text, inner_line) }
+    )
   }
 }
 
@@ -46,7 +49,7 @@ fn read_text(edit tokens: html.Tokenizer) -> Text {
 }
 
 // What an attribute's value holds.
-type Content = address | address_list | refresh | style | other
+type Content = address | address_list | refresh | style | script | data | other
 
 table attribute_content(name: Str) -> Content {
   "href" or "src" or "xlink:href" or "poster" or "background" or "data" => :address
@@ -70,7 +73,11 @@ fn content_of(tag: html.Tag, attribute: Str) -> Content {
     return meta_content(purpose.lower_ascii())
   }
 
-  attribute_content(attribute)
+  if ["on", ":", "@", "v-", "x-", "ng-", "["].any(start => attribute.starts_with(start)) {
+    return :script  // It's a handler, or an expression for a framework.
+  }
+
+  if attribute.starts_with("data-") { :data } else { attribute_content(attribute) }
 }
 
 fn Page.add_tag(edit self, tag: html.Tag, line: Int) {
@@ -81,12 +88,25 @@ fn Page.add_tag(edit self, tag: html.Tag, line: Int) {
 
   for (name, value) in tag.attributes {
     match content_of(tag, name) {
-      :address => @add(:address, value, line)
+      :address => @add_address(value, line)
       :address_list => for address in srcset_addresses(value) { @add(:address, address, line) }
       :refresh => @add(:address, refresh_address(value), line)
       :style => @mentions.append(css.scan(value, line))
-      :other => {}
+      :script => {
+        @mentions.append(script.scan(value, line))
+        @add(:text, value, line)  // ng-src="a.png" has no quotes.
+      }
+      :data => @add(:script_string, value, line)
+      :other => if value.has('.') { @add(:text, value, line) }
     }
+  }
+}
+
+fn Page.add_address(edit self, address: Str, line: Int) {
+  if address.trim().cut(':') is (scheme, some(code)) and scheme.equals_no_case_ascii("javascript") {
+    @mentions.append(script.scan(code.bytes.percent_decode_lenient().utf8_lossy(), line))
+  } else {
+    @add(:address, address, line)
   }
 }
 

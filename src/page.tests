@@ -47,3 +47,17 @@ test "a page's own styles are read" {
   expect addresses(`<svg><style><![CDATA[a{b:url(a.woff)}]]></style><g fill="url(b.svg#c)"/>`)
     == ["a.woff", "b.svg#c"]
 }
+
+test "scripts are read in elements, handlers and addresses" {
+  expect found(
+    `<script>f("a<b.png")</script><p onclick="f('c')"><a href="JavaScript:f(%27d%27)">`,
+    :script_string,
+  ) == ["a<b.png", "c", "d"]
+  expect found(`<img :src="'img/' + name">`, :script_string) == ["img/…"]
+}
+
+test "what a script could read from an attribute counts as its string" {
+  expect found(`<img data-src="a.png" data-icon=close>`, :script_string) == ["a.png", "close"]
+  expect found(`<param name=movie value="a.swf"><img ng-src="b.png" alt=Logo>`, :text)
+    == ["a.swf", "b.png"]
+}

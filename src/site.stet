@@ -6,7 +6,8 @@ import ./folder { File }
 pub table Relation | is_certain: Bool | verb: Str {
   address          | true             | "refers to"
   family           | true             | "is another size of"
-  script_string    | false            | "might name"
+  script_string    | false            | "has a string that might name"
+  text             | false            | "mentions"
 }
 
 // A reference leads to a group of files. Most groups have one member, but a string such as
