@@ -1,27 +1,39 @@
-// orphans FOLDER ENTRY...
+// orphans FOLDER ENTRY... [--why FILE]...
 import cli
 import io
+import ./explain
 import ./folder
 import ./linker
 import ./report
 import ./roots { NoSuchFile }
+import ./site { Site }
 import ./trace { Roots }
 
 // Finds the files in a website's folder that nothing reachable from its entry pages uses.
 data Options {
   folder: cli.File,  // the top of the site
   entries: Entries,  // the pages that visitors start from, such as index.html
+  why: List<Text>,   // explain why this file is needed, in place of the report
 }
 
 type Entries = List<Text> where it.size > 0
 
-Options is cli.Cli { folder as "FOLDER", entries as "ENTRY" }
+Options is cli.Cli { folder as "FOLDER", entries as "ENTRY", why as "--why FILE" }
 
 fn run(options: Options) -> Text {
   top = folder.open(options.folder.path())
   entries = options.entries.map(name => roots.find(top.files, "{options.folder}", name))
+  asked = options.why.map(name => roots.find(top.files, "{options.folder}", name))
   site = linker.link(top.files, file => top.read(file))
-  report.report(site, trace.trace(site, Roots { entries }))
+  answer(site, Roots { entries }, asked)
+}
+
+fn answer(site: Site, starts: Roots, asked: [Size]) -> Text {
+  require every file in asked { file < site.files.size }
+
+  marks = trace.trace(site, starts)
+  if asked.is_empty() { return report.report(site, marks) }
+  asked.map(file => explain.explain(site, starts, marks, file)).join("\n")
 }
 
 fn main() -> u8 {

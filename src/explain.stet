@@ -1,0 +1,100 @@
+// Explains a file's verdict.
+import printf
+import ./site { Site }
+import ./trace { Mark, Roots, Step, are_justified, is_reachable, leads_to, survives }
+
+// A step, and the file that it led to.
+pub data Hop { step: Step, to: Size }
+
+// How a survivor was reached. `hops` go backward: the first leads to the file, the last from
+// `root`.
+pub data Chain { root: Size, hops: List<Hop> }
+
+spec fn is_certain(site: Site, hop: Hop) -> Bool {
+  leads_to(site, hop.step, hop.to)
+    and site.references[hop.step.from][hop.step.reference].relation.is_certain
+}
+
+pub fn chain_to(site: Site, roots: Roots, marks: [Mark], file: Size) -> Chain {
+  proved require are_justified(site, roots, marks) and survives(marks, file)
+  claim terminates
+
+  // The chain is unbroken from a root to the file, and each hop is a reference that the site has.
+  claim roots.entries.has(result.root) or roots.kept.has(result.root)
+  claim joins(result.hops, file, result.root)
+  claim every hop in result.hops { leads_to(site, hop.step, hop.to) }
+
+  // A reachable file's chain starts at an entry page, and has no guesses in it.
+  claim if is_reachable(marks, file) {
+    roots.entries.has(result.root) and every hop in result.hops { is_certain(site, hop) }
+  }
+
+  var hops = List<Hop>(), at = file
+  while marks[at].via is some(step) {
+    invariant survives(marks, at) and joins(hops, file, at)
+    invariant every hop in hops { leads_to(site, hop.step, hop.to) }
+    invariant if is_reachable(marks, file) {
+      is_reachable(marks, at) and every hop in hops { is_certain(site, hop) }
+    }
+
+    decreases marks[at].depth
+
+    hops.push(Hop { step, to: at })
+    at = step.from
+  }
+
+  Chain { root: at, hops }
+}
+
+spec fn joins(hops: [Hop], file: Int, root: Int) -> Bool {
+  if hops.size == 0 { return root == file }
+  hops[0].to == file
+    and hops[hops.size - 1].step.from == root
+    and every at in 1..hops.size { hops[at].to == hops[at - 1].step.from }
+}
+
+pub fn explain(site: Site, roots: Roots, marks: [Mark], file: Size) -> Text {
+  proved require are_justified(site, roots, marks) and file < marks.size
+
+  path = site.files[file].path
+  var lines = List<Text>()
+  if marks[file].verdict == :orphaned {
+    hops = hops_into(site, file)
+    lines.push(
+      "{path} is an orphan. {if hops.is_empty() { "Nothing refers to it." } else { "Only orphans refer to it:" }}"
+    )
+    for hop in hops { lines.push("  {describe(site, hop)}") }
+  } else {
+    chain = chain_to(site, roots, marks, file)
+    lines.push("{path} is {marks[file].verdict.name}:")
+    lines.push("  {site.files[chain.root].path} is an entry page")
+    for hop in reverse chain.hops { lines.push("  {describe(site, hop)}") }
+  }
+
+  lines.map(line => "{printf.replace_control_chars(line)}\n").join("")
+}
+
+// The first reference to this file that each other file makes.
+fn hops_into(site: Site, file: Size) -> List<Hop> {
+  has_file = site.groups.map(members => members.has(file))
+  var hops = List<Hop>()
+  for from, made in site.references {
+    if from != file and made.find_where(reference => has_file[reference.group]) is some(reference) {
+      hops.push(Hop { step: Step { from, reference }, to: file })
+    }
+  }
+
+  hops
+}
+
+fn describe(site: Site, hop: Hop) -> Text {
+  reference = site.references[hop.step.from][hop.step.reference]
+  quote = if reference.text.is_empty() { "" } else { ": \"{reference.text}\"" }
+  "{place_of(site, hop.step)} {reference.relation.verb} {site.files[hop.to].path}{quote}"
+}
+
+// The file that a reference is in, with its line if it has one, as in css/site.css:12.
+pub fn place_of(site: Site, step: Step) -> Text {
+  path = site.files[step.from].path
+  if site.references[step.from][step.reference].line is some(line) { "{path}:{line}" } else { path }
+}
