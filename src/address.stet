@@ -7,7 +7,7 @@ import system
 pub data Location { host: Text? = none, path: Text }
 
 const scheme_bytes = ascii_set_where(c => c.is_letter() or c.is_digit() or c is '+' | '-' | '.')
-const path_ends = ascii_set("?#")
+pub const path_ends = ascii_set("?#")
 const line_breaks = ascii_set("\t\r\n")
 
 // Returns where an address leads from a document at `base`, or none if it isn't the address of a
@@ -24,6 +24,16 @@ pub fn resolve(base: Location, written: Str) -> Location? {
   if rest.is_empty() { return base }
   folder = if rest.starts_with("/") { "" } else { base.path.cut_last('/').0 }
   Location { host: base.host, path: normalize("{folder}/{decode(rest)}") }
+}
+
+// Where a site's folder is served, if nobody says.
+pub fn top() -> Location { Location { path: "/" } }
+
+// Reads the address that a site's folder is served at, such as https://example.com/ or /blog/.
+pub fn home(written: Str) -> Location? {
+  if not written.starts_with("/") and not written.contains("://") { return none }
+  location = try resolve(top(), written)
+  Location { ..location, path: normalize("{location.path}/") }
 }
 
 fn split_scheme(address: Str) -> (Str?, Str) {

@@ -1,12 +1,13 @@
 // Picks out the parts of a string that could be paths. A script's string may be a path, part of
 // one, or a piece of markup with several in it. In a clue, a * stands for any text.
 
+import ./address { path_ends }
+
 // Stands in a script's string for a value that's only known when the script runs.
 pub const unknown = "…"
 
 const quotes = ascii_set("\"'`")
 const separators = ascii_set(" \t\r\n\"'`<>()[]\{},;|=?#&")
-const path_ends = ascii_set("?#")
 const name_bytes = ascii_set_where(c => c.is_letter() or c.is_digit() or c is '_' | '.')
 
 // The clues in a string that a script could use whole, or join to others.

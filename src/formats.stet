@@ -26,6 +26,8 @@ pub fn format_of(path: Str) -> Format { extension_format(extension(path)) }
 // An SVG is both a picture and markup.
 pub fn is_picture(path: Str) -> Bool { format_of(path) is :picture or extension(path) == "svg" }
 
+pub fn is_page(path: Str) -> Bool { format_of(path) is :markup and not is_picture(path) }
+
 pub fn scan(format: Format, contents: [u8]) -> Page {
   match format {
     :markup => page.scan(mime.decode_web_page_lossy(contents, ""))

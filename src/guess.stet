@@ -27,6 +27,24 @@ pub fn from_string(index: PathIndex, files: [File], clue: Str) -> List<Size> {
   found
 }
 
+// The files that an address might mean, though it doesn't lead to one. It may be in the wrong case,
+// or for a page that includes this one, or go through a host or a folder that's really the site.
+pub fn from_address(index: PathIndex, clue: Str) -> List<Size> {
+  tail = tail_of(index, clue.replace("*", " ")) else return []
+
+  // Pages have the same few names in every folder and on every host, so their whole paths must
+  // match.
+  is_page = not is_file_name(tail.path) or formats.is_page(tail.path)
+  start = if tail.is_from_top or is_page { "/" } else { "*/" }
+  paths = if is_page { [tail.path] + address.stand_ins(tail.path) } else { [tail.path] }
+  paths.flat_map(path => index.matching(start + path)).sorted()
+}
+
+// Everything in a folder, which is given by its path from the top.
+pub fn from_folder(index: PathIndex, path: Str) -> List<Size> {
+  index.matching("/{fold(path.trim_suffix("/"))}/*")
+}
+
 // Nearly every library has the words "style", "script" and "index", and doesn't mean files by them.
 fn may_go_by_word(path: Str) -> Bool {
   formats.extension(path) is not "css" | "js" and not address.is_index_page(formats.file_name(path))

@@ -9,24 +9,29 @@ import ./mention { Mention }
 import ./path_index { PathIndex }
 import ./site { Reference, Relation, Site }
 
+// Something that isn't a plain reference to a file, but might be one.
+type Clue = string(Text) | address(Text) | folder(Text)
+
 // The first groups are the files themselves: group n holds just file n.
 type Linker {
+  home: Location,
   files: [File],
   positions: Map<Text, Size>,
   index: PathIndex,
   references: List<List<Reference>>,
   groups: List<List<Size>>,
-  guesses: Map<Text, Size?> = Map(),  // the group for each clue, if it might name anything
+  guesses: Map<Clue, Size?> = Map(),  // the group for each clue, if it might name anything
 }
 
-// `contents` is called for each file that could refer to others, orphans included.
-pub fn link<E>(files: [File], contents: fn(File) -> List<u8> fails E) -> Site {
-  var linker = Linker(files)
+// `home` is where the folder is served. `contents` is called for each file that could refer to
+// others, orphans included.
+pub fn link<E>(files: [File], home: Location, contents: fn(File) -> List<u8> fails E) -> Site {
+  var linker = Linker(files, home)
   for position, file in files {
     format = formats.format_of(file.path)
     if format is :picture | :font | :other { continue }
     page = formats.scan(format, contents(file))
-    own = Location { path: "/{file.path}" }
+    own = Location { host: home.host, path: home.path + file.path }
     base = address.resolve(own, page.base else "") else own
     for mention in page.mentions { linker.add_mention(position, base, mention) }
   }
@@ -36,7 +41,7 @@ pub fn link<E>(files: [File], contents: fn(File) -> List<u8> fails E) -> Site {
   Site { files, references: linker.references, groups: linker.groups }
 }
 
-fn Linker.new(files: [File]) -> Linker {
+fn Linker.new(files: [File], home: Location) -> Linker {
   var positions = Map<Text, Size>(), groups = List<List<Size>>()
   for position, file in files {
     positions[file.path] = position
@@ -44,7 +49,7 @@ fn Linker.new(files: [File]) -> Linker {
   }
 
   references = List.filled(files.size, List<Reference>())
-  Linker { files, positions, index: PathIndex(files), references, groups }
+  Linker { home, files, positions, index: PathIndex(files), references, groups }
 }
 
 fn Linker.add(edit self, from: Size, group: Size, relation: Relation, mention: Mention) {
@@ -67,40 +72,69 @@ fn Linker.add_family(edit self, members: [Size]) {
 fn Linker.add_mention(edit self, from: Size, base: Location, mention: Mention) {
   match mention.kind {
     :address => @add_address(from, base, mention)
-    :script_string => @add_guesses(from, clues.in_string(mention.text), :script_string, mention)
-    :text => @add_guesses(from, clues.in_text(mention.text), :text, mention)
+    :script_string => @add_strings(from, clues.in_string(mention.text), :script_string, mention)
+    :text => @add_strings(from, clues.in_text(mention.text), :text, mention)
   }
-}
-
-fn Linker.add_guesses(edit self, from: Size, found: [Text], relation: Relation, mention: Mention) {
-  for clue in found {
-    group = @group_for(clue) else continue
-
-    // A long string can have thousands of clues, so it isn't copied for each.
-    text = if mention.text.size <= max_quoted_bytes {
-      Text(mention.text)
-    } else {
-      clue.replace("*", clues.unknown)
-    }
-
-    @references[from].push(Reference { group, relation, text, line: mention.line })
-  }
-}
-
-const max_quoted_bytes = 80
-
-fn Linker.group_for(edit self, clue: Str) -> Size? {
-  if @guesses.get(clue) is some(known) { return known }
-  members = guess.from_string(@index, @files, clue)
-  group: Size? = if members.is_empty() { none } else { @add_group(members) }
-  @guesses[clue] = group
-  group
 }
 
 fn Linker.add_address(edit self, from: Size, base: Location, mention: Mention) {
   location = address.resolve(base, mention.text) else return
-  if location.host is not none { return }
-  for file in @served_at(location.path.trim_prefix("/")) { @add(from, file, :address, mention) }
+
+  // A query can name a file too, as in viewer.html?picture=a.png.
+  if mention.text.cut_in(address.path_ends).1 is some(query) {
+    @add_strings(from, clues.in_text(query), :text, mention)
+  }
+
+  is_own_host = location.host == @home.host
+  if is_own_host and location.path.strip_prefix(@home.path) is some(path) {
+    served = @served_at(path)
+    for file in served { @add(from, file, :address, mention) }
+    if not served.is_empty() { return }
+
+    // A server may list a folder that has no index page.
+    if clues.has_name(path) { @add_guess(from, :folder(path), :broken_address, mention) }
+  }
+
+  if clues.has_placeholder(mention.text) {
+    return @add_strings(from, clues.in_string(mention.text), :template, mention)
+  }
+
+  relation: Relation = if is_own_host { :broken_address } else { :other_host }
+  @add_guess(from, :address(location.path), relation, mention)
+  if location.host == base.host {
+    @add_guess(from, :address(mention.text.cut_in(address.path_ends).0), relation, mention)
+  }
+}
+
+fn Linker.add_strings(edit self, from: Size, found: [Text], relation: Relation, mention: Mention) {
+  for clue in found { @add_guess(from, :string(clue), relation, mention) }
+}
+
+const max_quoted_bytes = 80
+
+fn Linker.add_guess(edit self, from: Size, clue: Clue, relation: Relation, mention: Mention) {
+  group = @group_for(clue) else return
+
+  // A long string can have thousands of clues, so it isn't copied for each.
+  text = match clue {
+    :string(part) if mention.text.size > max_quoted_bytes => part.replace("*", clues.unknown)
+    else => Text(mention.text)
+  }
+
+  @references[from].push(Reference { group, relation, text, line: mention.line })
+}
+
+fn Linker.group_for(edit self, clue: Clue) -> Size? {
+  if @guesses.get(clue) is some(known) { return known }
+  members = match clue {
+    :string(text) => guess.from_string(@index, @files, text)
+    :address(text) => guess.from_address(@index, text)
+    :folder(path) => guess.from_folder(@index, path)
+  }
+
+  group: Size? = if members.is_empty() { none } else { @add_group(members) }
+  @guesses[clue] = group
+  group
 }
 
 // Which stand-in a server prefers depends on how it's set up, so this returns all that there are.

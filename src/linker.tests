@@ -1,10 +1,14 @@
 import ./trace { Roots, Verdict }
 
 // The files that have this verdict, when the first is the entry page.
-fn with_verdict(verdict: Verdict, sources: [(Str, Str)]) -> List<Text> {
+fn with_verdict(verdict: Verdict, sources: [(Str, Str)], home: Str = "/") -> List<Text> {
   files = sources.map(((path, text)) => File { path, bytes: text.size })
   texts = Map.of(sources, ((path, text)) => (Text(path), Text(text)))
-  site = link(files, file => copy (texts.get(file.path) else panic("it's listed")).bytes)
+  site = link(
+    files,
+    address.home(home) else panic("a bad test"),
+    file => copy (texts.get(file.path) else panic("it's listed")).bytes,
+  )
   var paths = List<Text>()
   for at, mark in trace.trace(site, Roots { entries: [0] }) {
     if mark.verdict == verdict { paths.push(files[at].path) }
@@ -91,4 +95,53 @@ test "an import is relative to its script, and is certain" {
     ("js/b.js", ""),
     ("js/c.js", ""),
   ]) == ["index.html", "js/a.js", "js/b.js"]
+}
+
+test "an address that leads nowhere keeps what it might have meant" {
+  expect uncertain([
+    (
+      "index.html",
+      `<img src="IMG/A.PNG"><a href="About/"><img src="/blog/img/b.png"><img src="c.png">`,
+    ),
+    ("img/a.png", ""),
+    ("about/index.html", ""),
+    ("img/b.png", ""),
+    ("img/c.png", ""),
+    ("old/a.png", ""),
+  ]) == ["img/a.png", "about/index.html", "img/b.png", "img/c.png"]
+}
+
+test "a broken link doesn't keep every page of that name" {
+  expect orphans([
+    ("index.html", `<a href="contact.html"><a href="https://other.example/index.html">`),
+    ("old/contact.html", ""),
+    ("old/index.html", ""),
+  ]) == ["old/contact.html", "old/index.html"]
+}
+
+test "a template, a query or a folder with no index page might name files" {
+  expect uncertain([
+    ("index.html", `<img src="team/{{ name }}.jpg"><a href="?show=a.png"><a href="files/">`),
+    ("team/ann.jpg", ""),
+    ("team/ann.gif", ""),
+    ("a.png", ""),
+    ("files/b.zip", ""),
+  ]) == ["team/ann.jpg", "a.png", "files/b.zip"]
+}
+
+test "a full address is certain only if it's the site's own" {
+  sources: List<(Str, Str)> = [
+    (
+      "index.html",
+      `<img src="https://example.com/blog/a.png"><img src="/blog/b.png"><img src="//cdn/c.png">`,
+    ),
+    ("a.png", ""),
+    ("b.png", ""),
+    ("c.png", ""),
+  ]
+
+  expect uncertain(sources) == ["a.png", "b.png", "c.png"]
+  expect with_verdict(:uncertain, sources, "/blog") == ["a.png", "c.png"]
+  expect with_verdict(:uncertain, sources, "http://Example.com/blog/") == ["c.png"]
+  expect with_verdict(:orphaned, sources, "https://example.org/elsewhere/") == []
 }

@@ -1,6 +1,7 @@
-// orphans FOLDER ENTRY... [--why FILE]...
+// orphans FOLDER ENTRY... [--url URL] [--why FILE]...
 import cli
 import io
+import ./address
 import ./explain
 import ./folder
 import ./linker
@@ -14,17 +15,23 @@ data Options {
   folder: cli.File,  // the top of the site
   entries: Entries,  // the pages that visitors start from, such as index.html
   why: List<Text>,   // explain why this file is needed, in place of the report
+  url: Home = "/",   // where the folder is served, such as https://example.com/
 }
 
 type Entries = List<Text> where it.size > 0
 
-Options is cli.Cli { folder as "FOLDER", entries as "ENTRY", why as "--why FILE" }
+type Home = Text where address.home(it) is not none, "must begin with https://, http:// or /"
+
+Options is cli.Cli {
+  folder as "FOLDER", entries as "ENTRY", why as "--why FILE", url as "--url URL"
+}
 
 fn run(options: Options) -> Text {
   top = folder.open(options.folder.path())
   entries = options.entries.map(name => roots.find(top.files, "{options.folder}", name))
   asked = options.why.map(name => roots.find(top.files, "{options.folder}", name))
-  site = linker.link(top.files, file => top.read(file))
+  home = address.home(options.url) else panic("its type checks it")
+  site = linker.link(top.files, home, file => top.read(file))
   answer(site, Roots { entries }, asked)
 }
 

@@ -172,3 +172,13 @@ test "a file that isn't there can't be explained" with scenarios {
       == CommandResult { exit_code: 2, stderr: "orphans: a.png isn't a file in the folder\n" }
   })
 }
+
+test "--url says which addresses are the site's own" with scenarios {
+  with_site([("index.html", "<img src=https://example.com/a.png>"), ("a.png", "")], () => {
+    expect run_command("site index.html --why a.png").stdout.starts_with("a.png is uncertain")
+    expect run_command("site index.html --why a.png --url https://example.com").stdout
+      .starts_with("a.png is reachable")
+    expect run_command("site index.html --url example.com")
+      is CommandResult { exit_code: 2, stdout: "", .. }
+  })
+}
