@@ -23,6 +23,9 @@ pub fn scan(source: Str, first_line: Int) -> List<Mention> {
       text = read_until(css, edit at, c)
       if name == "@import" or (functions.last() is some(inner) and takes_address(inner)) {
         found.push(Mention { kind: :address, text, line: lines.line_at(start) })
+      } else if text.has('.') {
+        // Old filters have src='a.png', and a script can read a custom property.
+        found.push(Mention { kind: :text, text, line: lines.line_at(start) })
       }
 
       name.clear()

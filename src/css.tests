@@ -47,3 +47,8 @@ table Piece | text: Str {
 test "no sheet makes the scanner panic" (pieces: List<Piece>) {
   _ = scan(pieces.map(piece => piece.text).join(""), 1)
 }
+
+test "any other string might be a file's name" {
+  expect scan(`a{filter:progid:AlphaImageLoader(src='a.png')}`, 1)
+    == [Mention { kind: :text, text: "a.png", line: 1 }]
+}

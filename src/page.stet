@@ -9,7 +9,7 @@ pub data Page { mentions: List<Mention> = [], base: Text? = none }
 
 pub fn scan(source: Str) -> Page {
   var page = Page {}
-  page.add_markup(source, 1)
+  page.add_markup(source, 1, 0)
   page
 }
 
@@ -17,19 +17,49 @@ fn Page.add(edit self, kind: Kind, text: Str, line: Int) {
   if not text.is_blank() { @mentions.push(Mention { kind, text: text.trim(), line }) }
 }
 
-fn Page.add_markup(edit self, source: Str, first_line: Int) {
+// Markup can be nested in comments, templates and frames. Any that's deeper than this is searched
+// as plain text, so that a hostile page can't overflow the stack.
+const max_nesting = 8
+
+fn Page.add_markup(edit self, source: Str, first_line: Int, depth: Int) {
+  if depth > max_nesting { return @add(:text, source, first_line) }
   var tokens = html.tokenizer(source), lines = Lines(source.bytes, first_line)
   loop {
     line = lines.line_at(tokens.position)
-    token = tokens.next() else break
-    :start(tag) = token else continue
-    @add_tag(tag, line)
-    if tag.name is not "style" | "script" or (tag.foreign and tag.is_self_closing) { continue }
-    inner_line = lines.line_at(tokens.position)
-    text = read_text(edit tokens)
-    @mentions.append(
-      if tag.name == "style" { css.scan(text, inner_line) } else { script.scan(text, inner_line) }
-    )
+    match tokens.next() else break {
+      :start(tag) => {
+        @add_tag(tag, line, depth)
+        content = element_content(tag)
+        if content is :other { continue }
+        inner_line = lines.line_at(tokens.position)
+        @add_content(content, read_text(edit tokens), inner_line, depth)
+      }
+      :comment(text) => @add_comment(text, line, depth)
+      :text(_) | :end(_) => {}
+    }
+  }
+}
+
+// Most comments refer to nothing, but some are instructions.
+fn Page.add_comment(edit self, text: Str, line: Int, depth: Int) {
+  if text.trim_start().starts_with_no_case_ascii("[if") {
+    @add_markup(text, line, depth + 1)  // It's for Internet Explorer.
+  } else if text.starts_with("#") or text.starts_with("?") {
+    @add(:text, text, line)  // It's a server-side include, or an XML style sheet.
+  }
+}
+
+fn element_content(tag: html.Tag) -> Content {
+  if tag.foreign and tag.is_self_closing { return :other }
+  match tag.name[..] {
+    "style" => :style
+    "script" => {
+      declared = (tag.get("type") else "").lower_ascii()
+      is_template = ["html", "template", "tmpl"].any(word => declared.contains(word))
+      if is_template { :markup } else { :script }
+    }
+    "noframes" | "noembed" | "iframe" => :markup
+    else => :other
   }
 }
 
@@ -48,13 +78,23 @@ fn read_text(edit tokens: html.Tokenizer) -> Text {
   }
 }
 
-// What an attribute's value holds.
-type Content = address | address_list | refresh | style | script | data | other
+// What an attribute or an element holds.
+type Content =
+  | address
+  | address_list
+  | refresh
+  | markup
+  | style
+  | script
+  | expression
+  | data
+  | other
 
 table attribute_content(name: Str) -> Content {
   "href" or "src" or "xlink:href" or "poster" or "background" or "data" => :address
   "action" or "formaction" or "cite" or "longdesc" or "lowsrc" or "manifest" => :address
   "srcset" or "imagesrcset" => :address_list
+  "srcdoc"                  => :markup
   "style" or "fill" or "stroke" or "filter" or "mask" or "clip-path" or "cursor" => :style
   else                      => :other
 }
@@ -74,31 +114,35 @@ fn content_of(tag: html.Tag, attribute: Str) -> Content {
   }
 
   if ["on", ":", "@", "v-", "x-", "ng-", "["].any(start => attribute.starts_with(start)) {
-    return :script  // It's a handler, or an expression for a framework.
+    return :expression  // It's a handler, or an expression for a framework.
   }
 
   if attribute.starts_with("data-") { :data } else { attribute_content(attribute) }
 }
 
-fn Page.add_tag(edit self, tag: html.Tag, line: Int) {
+fn Page.add_tag(edit self, tag: html.Tag, line: Int, depth: Int) {
   if tag.name == "base" {
-    if @base is none and tag.get("href") is some(base) { @base = base }
+    if depth == 0 and @base is none and tag.get("href") is some(base) { @base = base }
     return
   }
 
-  for (name, value) in tag.attributes {
-    match content_of(tag, name) {
-      :address => @add_address(value, line)
-      :address_list => for address in srcset_addresses(value) { @add(:address, address, line) }
-      :refresh => @add(:address, refresh_address(value), line)
-      :style => @mentions.append(css.scan(value, line))
-      :script => {
-        @mentions.append(script.scan(value, line))
-        @add(:text, value, line)  // ng-src="a.png" has no quotes.
-      }
-      :data => @add(:script_string, value, line)
-      :other => if value.has('.') { @add(:text, value, line) }
+  for (name, value) in tag.attributes { @add_content(content_of(tag, name), value, line, depth) }
+}
+
+fn Page.add_content(edit self, content: Content, value: Str, line: Int, depth: Int) {
+  match content {
+    :address => @add_address(value, line)
+    :address_list => for address in srcset_addresses(value) { @add(:address, address, line) }
+    :refresh => @add(:address, refresh_address(value), line)
+    :markup => @add_markup(value, line, depth + 1)
+    :style => @mentions.append(css.scan(value, line))
+    :script => @mentions.append(script.scan(value, line))
+    :expression => {
+      @mentions.append(script.scan(value, line))
+      @add(:text, value, line)  // ng-src="a.png" has no quotes.
     }
+    :data => @add(:script_string, value, line)
+    :other => if value.has('.') { @add(:text, value, line) }
   }
 }
 

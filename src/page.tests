@@ -61,3 +61,24 @@ test "what a script could read from an attribute counts as its string" {
   expect found(`<param name=movie value="a.swf"><img ng-src="b.png" alt=Logo>`, :text)
     == ["a.swf", "b.png"]
 }
+
+test "markup is read inside conditional comments, templates and frames" {
+  expect addresses(
+    each(
+      `<!--[if lt IE 9]><img src="a.png"><![endif]-->`,
+      `<script type="text/x-template"><p>It's <img src=a.png></script>`,
+      `<iframe srcdoc="<img src=&quot;a.png&quot;>"></iframe>`,
+      `<iframe><img src=a.png></iframe>`,
+      `<noframes><img src=a.png></noframes>`,
+    )
+  ) == ["a.png"]
+}
+
+test "a server-side include is searched" {
+  expect found(`<!--#include virtual="top.html" -->`, :text) == [`#include virtual="top.html"`]
+}
+
+test "markup that's nested without end is still searched" {
+  mentions = scan("<!--[if IE]>".repeat(5000) + "<img src=a.png>").mentions
+  expect mentions.size == 1 and mentions[0].text.ends_with("<img src=a.png>")
+}
