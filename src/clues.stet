@@ -8,7 +8,8 @@ pub const unknown = "…"
 
 const quotes = ascii_set("\"'`")
 const separators = ascii_set(" \t\r\n\"'`<>()[]\{},;|=?#&")
-const name_bytes = ascii_set_where(c => c.is_letter() or c.is_digit() or c is '_' | '.')
+const name_bytes = ascii_set_where(c => c.is_letter() or c.is_digit() or c is '_' | '.' | '$')
+const variable_bytes = ascii_set_where(c => c.is_letter() or c.is_digit() or c == '_')
 
 // The clues in a string that a script could use whole, or join to others.
 pub fn in_string(text: Str) -> List<Text> {
@@ -77,7 +78,8 @@ fn add_path(edit found: Set<Text>, path: Str) {
   if path.strip_prefix("*") is some(rest) and not rest.starts_with("/") { found.add("*/{rest}") }
 }
 
-// Puts a * for each place that a template fills in, such as {name}, {{ name }}, <?= $name ?> or %s.
+// Puts a * for each place that a template fills in, such as {name}, {{ name }}, <?= f() ?>, $name
+// or %s.
 fn mark_placeholders(text: Str) -> Text {
   var marked = List<u8>(), rest = text.bytes
   while rest.first() is some(c) {
@@ -109,7 +111,8 @@ fn placeholder_size(text: [u8]) -> Int? {
   }
 
   match text {
-    ['$', '1'..='9', ..] | ['%', 's', ..] => 2
+    ['$', c, ..] if variable_bytes.has(c) => text.skip(1, variable_bytes)
+    ['%', 's', ..] => 2
     ['%', '0', '1'..='9', 'd', ..] => 4
     ['%', 'd', ..] if text.get(2)?.to_digit(16) is none => 2  // %d0 is an escape in an address.
     else => none

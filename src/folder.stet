@@ -27,4 +27,10 @@ pub fn open(path: Path) -> Folder {
   Folder { top, files }
 }
 
-pub fn Folder.read(self, file: File) -> List<u8> { @top.read(file.path) }
+// Reads all of a file, or only its start.
+pub fn Folder.read(self, file: File, max_bytes: Size? = none) -> List<u8> {
+  limit = max_bytes else return @top.read(file.path)
+  var head = List<u8>()
+  @top.open(file.path).read_with(max_bytes: limit, chunk => head.extend(chunk))
+  head
+}

@@ -1,19 +1,22 @@
 // Tells from a file's name what's in it, and reads what it mentions.
 import extra/mime
 import ./css
+import ./mention { Lines, Mention }
 import ./page { Page }
+import ./plain_text
 import ./script
 
-pub type Format = markup | style | script | picture | font | other
+pub type Format = markup | server_page | style | script | picture | font | unknown
 
 table extension_format(extension: Str) -> Format {
   "html" or "htm" or "xhtml" or "shtml" or "svg" => :markup
+  "php" or "phtml" or "asp" or "aspx" or "jsp" or "cfm" or "inc" or "tpl" or "vue" => :server_page
   "css" => :style
   "js" or "mjs" or "cjs" or "jsx" or "ts" or "tsx" or "json" or "webmanifest" => :script
   "png" or "jpg" or "jpeg" or "gif" or "webp" or "avif" or "jxl" or "apng" or "heic" => :picture
   "ico" or "cur" or "bmp" or "tif" or "tiff" or "psd" => :picture
   "woff" or "woff2" or "ttf" or "otf" or "eot" or "ttc" => :font
-  else  => :other
+  else  => :unknown
 }
 
 pub fn file_name(path: Str) -> Str { path.cut_last('/').1 else path }
@@ -26,15 +29,54 @@ pub fn format_of(path: Str) -> Format { extension_format(extension(path)) }
 // An SVG is both a picture and markup.
 pub fn is_picture(path: Str) -> Bool { format_of(path) is :picture or extension(path) == "svg" }
 
-pub fn is_page(path: Str) -> Bool { format_of(path) is :markup and not is_picture(path) }
+pub fn is_page(path: Str) -> Bool {
+  format_of(path) is :markup | :server_page and not is_picture(path)
+}
+
+// How much of a file of an unknown format it takes to tell whether it's text.
+pub const head_bytes = 1024
+
+pub fn is_text(head: [u8]) -> Bool {
+  not head.has(0) or head.starts_with([0xff, 0xfe]) or head.starts_with([0xfe, 0xff])
+}
 
 pub fn scan(format: Format, contents: [u8]) -> Page {
   match format {
     :markup => page.scan(mime.decode_web_page_lossy(contents, ""))
     :style => Page { mentions: css.scan(decode_text(contents), 1) }
     :script => Page { mentions: script.scan(decode_text(contents), 1) }
-    :picture | :font | :other => Page {}
+    :server_page => scan_server_page(mime.decode_web_page_lossy(contents, ""))
+    :unknown => scan_unknown(decode_text(contents))
+    :picture | :font => Page {}
   }
+}
+
+// A page may have been saved with no extension, or with a query in its name.
+fn scan_unknown(text: Str) -> Page {
+  is_page =
+    ["<!doctype html", "<html"].any(start => text.trim_start().starts_with_no_case_ascii(start))
+  if is_page { page.scan(text) } else { Page { mentions: plain_text.scan(text) } }
+}
+
+// The server's language isn't JavaScript, but most of its strings look the same. Searching the
+// whole page as text finds the names in the rest.
+fn scan_server_page(text: Str) -> Page {
+  var found = page.scan(text)
+  found.mentions.append(scan_code_blocks(text, "<?", "?>"))
+  found.mentions.append(scan_code_blocks(text, "<%", "%>"))
+  found.mentions.append(plain_text.scan(text).filter(mention => mention.kind == :text))
+  found
+}
+
+fn scan_code_blocks(text: Str, opener: Str, closer: Str) -> List<Mention> {
+  var found = List<Mention>(), lines = Lines(text.bytes, 1), rest = text
+  while rest.cut_text(opener).1 is some(block) {
+    (code, after) = block.cut_text(closer)
+    found.append(script.scan(code, lines.line_at(text.size - block.size)))
+    rest = after else ""
+  }
+
+  found
 }
 
 // A byte order mark says the encoding. Without one it's UTF-8 if it can be, or else Windows-1252.
@@ -42,7 +84,7 @@ fn decode_text(contents: [u8]) -> Text { mime.decode_web_page_lossy(contents, "t
 
 test "a format goes by the last extension, in any case" {
   expect format_of(each("a.HTML", "a.png/b.min.svg")) == :markup
-  expect format_of(each("html", "a.html/b", "a.html.zip")) == :other
+  expect format_of(each("html", "a.html/b", "a.html.zip")) == :unknown
 }
 
 test "a page is read in its own encoding" {

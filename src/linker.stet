@@ -24,13 +24,18 @@ type Linker {
 }
 
 // `home` is where the folder is served. `contents` is called for each file that could refer to
-// others, orphans included.
-pub fn link<E>(files: [File], home: Location, contents: fn(File) -> List<u8> fails E) -> Site {
+// others, orphans included, and is given a limit if only the file's start is needed.
+pub fn link<E>(
+  files: [File],
+  home: Location,
+  contents: fn(File, Size?) -> List<u8> fails E,
+) -> Site {
   var linker = Linker(files, home)
   for position, file in files {
     format = formats.format_of(file.path)
-    if format is :picture | :font | :other { continue }
-    page = formats.scan(format, contents(file))
+    if format is :picture | :font { continue }
+    if format is :unknown and not formats.is_text(contents(file, formats.head_bytes)) { continue }
+    page = formats.scan(format, contents(file, none))
     own = Location { host: home.host, path: home.path + file.path }
     base = address.resolve(own, page.base else "") else own
     for mention in page.mentions { linker.add_mention(position, base, mention) }

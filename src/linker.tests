@@ -7,7 +7,7 @@ fn with_verdict(verdict: Verdict, sources: [(Str, Str)], home: Str = "/") -> Lis
   site = link(
     files,
     address.home(home) else panic("a bad test"),
-    file => copy (texts.get(file.path) else panic("it's listed")).bytes,
+    (file, _) => copy (texts.get(file.path) else panic("it's listed")).bytes,
   )
   var paths = List<Text>()
   for at, mark in trace.trace(site, Roots { entries: [0] }) {
@@ -144,4 +144,32 @@ test "a full address is certain only if it's the site's own" {
   expect with_verdict(:uncertain, sources, "/blog") == ["a.png", "c.png"]
   expect with_verdict(:uncertain, sources, "http://Example.com/blog/") == ["c.png"]
   expect with_verdict(:orphaned, sources, "https://example.org/elsewhere/") == []
+}
+
+test "a server's page is read as markup and as code" {
+  expect orphans([
+    (
+      "index.php",
+      `<?php include "top.inc"; $a = "team/$name.jpg"; ?><img src="flags/<?= $c ?>.png">`,
+    ),
+    ("top.inc", "<img src=logo.gif><?php echo <<<END\n<b style='background:url(a.gif)'>\nEND;"),
+    ("team/ann.jpg", ""),
+    ("flags/de.png", ""),
+    ("logo.gif", ""),
+    ("a.gif", ""),
+    ("old.gif", ""),
+  ]) == ["old.gif"]
+}
+
+test "any other text file keeps what it names, and a binary one doesn't" {
+  expect orphans([
+    ("index.html", `<a href=feed.xml><a href=about><a href=old.zip>`),
+    ("feed.xml", "<link>https://example.com/post/</link><icon>a.png</icon>"),
+    ("about", "<!DOCTYPE html><a href=team/>"),
+    ("old.zip", "PK\u{0} b.png"),
+    ("post/index.html", ""),
+    ("team/index.html", ""),
+    ("a.png", ""),
+    ("b.png", ""),
+  ]) == ["b.png"]
 }

@@ -31,7 +31,7 @@ fn run(options: Options) -> Text {
   entries = options.entries.map(name => roots.find(top.files, "{options.folder}", name))
   asked = options.why.map(name => roots.find(top.files, "{options.folder}", name))
   home = address.home(options.url) else panic("its type checks it")
-  site = linker.link(top.files, home, file => top.read(file))
+  site = linker.link(top.files, home, (file, limit) => top.read(file, limit))
   answer(site, Roots { entries }, asked)
 }
 
