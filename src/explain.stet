@@ -1,5 +1,6 @@
 // Explains a file's verdict.
 import printf
+import ./customs { custom_for }
 import ./site { Site }
 import ./trace { Mark, Roots, Step, are_justified, is_reachable, leads_to, survives }
 
@@ -67,11 +68,16 @@ pub fn explain(site: Site, roots: Roots, marks: [Mark], file: Size) -> Text {
   } else {
     chain = chain_to(site, roots, marks, file)
     lines.push("{path} is {marks[file].verdict.name}:")
-    lines.push("  {site.files[chain.root].path} is an entry page")
+    lines.push("  {site.files[chain.root].path} {describe_root(site, marks, chain.root)}")
     for hop in reverse chain.hops { lines.push("  {describe(site, hop)}") }
   }
 
   lines.map(line => "{printf.replace_control_chars(line)}\n").join("")
+}
+
+pub fn describe_root(site: Site, marks: [Mark], root: Size) -> Text {
+  if marks[root].verdict == :reachable { return "is an entry page" }
+  (custom_for(site.files[root]) else panic("only a custom keeps a file")).description
 }
 
 // The first reference to this file that each other file makes.

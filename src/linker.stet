@@ -33,7 +33,7 @@ pub fn link<E>(
   var linker = Linker(files, home)
   for position, file in files {
     format = formats.format_of(file.path)
-    if format is :picture | :font { continue }
+    if format is :picture | :font or is_version_control(file.path) { continue }
     if format is :unknown and not formats.is_text(contents(file, formats.head_bytes)) { continue }
     page = formats.scan(format, contents(file, none))
     own = Location { host: home.host, path: home.path + file.path }
@@ -42,8 +42,14 @@ pub fn link<E>(
   }
 
   for members in families.find(files) { linker.add_family(members) }
+  for position, file in files { linker.add_companion(position, file.path) }
 
   Site { files, references: linker.references, groups: linker.groups }
+}
+
+// What's in there is the site's past, which would keep everything that the site ever used.
+fn is_version_control(path: Str) -> Bool {
+  path.split('/').any(name => name is ".git" | ".svn" | ".hg")
 }
 
 fn Linker.new(files: [File], home: Location) -> Linker {
@@ -72,6 +78,13 @@ fn Linker.add_family(edit self, members: [Size]) {
   for member in members {
     @references[member].push(Reference { group, relation: :family })
   }
+}
+
+// A server may send a.css.gz for a.css or a.jpg.webp for a.jpg, and a debugger asks for a.js.map.
+fn Linker.add_companion(edit self, file: Size, path: Str) {
+  if formats.extension(path) is not "gz" | "br" | "zst" | "webp" | "avif" | "map" { return }
+  original = @positions.get(path.cut_last('.').0) else return
+  @references[original].push(Reference { group: file, relation: :companion })
 }
 
 fn Linker.add_mention(edit self, from: Size, base: Location, mention: Mention) {

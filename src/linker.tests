@@ -173,3 +173,14 @@ test "any other text file keeps what it names, and a binary one doesn't" {
     ("b.png", ""),
   ]) == ["b.png"]
 }
+
+test "a compressed or converted copy goes with its original" {
+  expect uncertain([
+    ("index.html", "<img src=a.jpg>"),
+    ("index.html.gz", ""),
+    ("a.jpg", ""),
+    ("a.jpg.webp", ""),
+    ("b.jpg", ""),
+    ("b.jpg.webp", ""),
+  ]) == ["index.html.gz", "a.jpg.webp"]
+}

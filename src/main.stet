@@ -2,11 +2,12 @@
 import cli
 import io
 import ./address
+import ./customs
 import ./explain
 import ./folder
 import ./linker
+import ./lookup { NoSuchFile }
 import ./report
-import ./roots { NoSuchFile }
 import ./site { Site }
 import ./trace { Roots }
 
@@ -28,19 +29,19 @@ Options is cli.Cli {
 
 fn run(options: Options) -> Text {
   top = folder.open(options.folder.path())
-  entries = options.entries.map(name => roots.find(top.files, "{options.folder}", name))
-  asked = options.why.map(name => roots.find(top.files, "{options.folder}", name))
+  entries = options.entries.map(name => lookup.find(top.files, "{options.folder}", name))
+  asked = options.why.map(name => lookup.find(top.files, "{options.folder}", name))
   home = address.home(options.url) else panic("its type checks it")
   site = linker.link(top.files, home, (file, limit) => top.read(file, limit))
-  answer(site, Roots { entries }, asked)
+  answer(site, Roots { entries, kept: customs.kept(top.files) }, asked)
 }
 
-fn answer(site: Site, starts: Roots, asked: [Size]) -> Text {
+fn answer(site: Site, roots: Roots, asked: [Size]) -> Text {
   require every file in asked { file < site.files.size }
 
-  marks = trace.trace(site, starts)
+  marks = trace.trace(site, roots)
   if asked.is_empty() { return report.report(site, marks) }
-  asked.map(file => explain.explain(site, starts, marks, file)).join("\n")
+  asked.map(file => explain.explain(site, roots, marks, file)).join("\n")
 }
 
 fn main() -> u8 {

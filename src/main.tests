@@ -182,3 +182,42 @@ test "--url says which addresses are the site's own" with scenarios {
       is CommandResult { exit_code: 2, stdout: "", .. }
   })
 }
+
+test "what's kept by custom is uncertain, with what it uses" with scenarios {
+  files: List<(Str, Str)> = [
+    ("index.html", ""),
+    ("404.html", "<img src=lost.png>"),
+    ("lost.png", ""),
+    (".git/logs/HEAD", "Stop using old.png"),
+    ("old.png", ""),
+  ]
+
+  with_site(files, () => {
+    expect run_command("site index.html --why lost.png --why old.png").stdout == """
+      lost.png is uncertain:
+        404.html is asked for by name, by browsers, crawlers or hosts
+        404.html:1 refers to lost.png: "lost.png"
+
+      old.png is an orphan. Nothing refers to it.
+
+      """
+  })
+}
+
+test "uncertain files are listed under the doubt that keeps them" with scenarios {
+  more: List<(Str, Str)> = [(".git/a", "12"), (".git/b/c", "3"), ("app.js.map", "12345")]
+  with_site(layered_site + more, () => {
+    expect run_command("site index.html").stdout.ends_with("""
+      Uncertain: 2 files, 35 bytes, because app.js:1 has "themes/….css"
+                 31  themes/dark.css
+                  4  themes/moon.png
+
+      Uncertain: 1 file, 5 bytes, because each is a copy or a map of a file that's in use
+                  5  app.js.map
+
+      Uncertain: 2 files, 3 bytes, because each is hidden, for a server or a tool, or is used by one that is
+                  3  .git/
+
+      """)
+  })
+}

@@ -1,6 +1,7 @@
 // Writes the report for a person to read.
 import printf
 import unicode
+import ./doubts { Doubt }
 import ./folder { File }
 import ./formats
 import ./islands { Island }
@@ -15,6 +16,7 @@ pub fn report(site: Site, marks: [Mark]) -> Text {
     sections.push(island_section(site, at + 1, island))
   }
 
+  for doubt in doubts.find(site, marks) { sections.push(doubt_section(site, doubt)) }
   sections.join("\n")
 }
 
@@ -51,6 +53,25 @@ fn rounded(tally: Tally) -> Text { printf.format_size(tally.bytes, :decimal) }
 fn island_section(site: Site, rank: Int, island: Island) -> Text {
   "Island {rank}: {island.files.size.with_noun("file")}, {island.bytes.with_noun("byte")}\n"
     + file_lines(island.files.map(file => site.files[file]))
+}
+
+fn doubt_section(site: Site, doubt: Doubt) -> Text {
+  "Uncertain: {doubt.tally.files.with_noun("file")}, {doubt.tally.bytes.with_noun("byte")}, "
+    + "because {shown(doubt.cause)}\n"
+    + file_lines(fold_hidden_folders(doubt.files.map(file => site.files[file])))
+}
+
+// A hidden folder at the top, such as .git, takes one line and not thousands.
+fn fold_hidden_folders(files: [File]) -> List<File> {
+  var lines = List<File>()
+  for file in files {
+    (first, rest) = file.path.cut('/')
+    path = if first.starts_with(".") and rest is not none { "{first}/" } else { file.path }
+    if lines.last()?.path != path { lines.push(File { path, bytes: 0 }) }
+    lines[lines.size - 1].bytes += file.bytes
+  }
+
+  lines
 }
 
 fn file_lines(files: [File]) -> Text {

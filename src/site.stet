@@ -8,6 +8,7 @@ pub table Relation | is_certain: Bool | verb: Str {
   family           | true             | "is another size of"
   script_string    | false            | "has a string that might name"
   text             | false            | "mentions"
+  companion        | false            | "might be served as, or with,"
   template         | false            | "has a template that might name"
   broken_address   | false            | "has an address that leads to no file, and might mean"
   other_host       | false            | "has an address on another host, which might serve"

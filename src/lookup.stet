@@ -1,4 +1,4 @@
-// Chooses the files that a trace starts from.
+// Finds the files that the command line names.
 import ./address { Location }
 import ./folder { File }
 
