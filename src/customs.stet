@@ -6,9 +6,11 @@ import ./formats
 pub table Custom | description: Str {
   well_known     | "is asked for by name, by browsers, crawlers or hosts"
   hidden         | "is hidden, for a server or a tool"
+  link           | "is a link, which other paths may go through"
 }
 
 pub fn custom_for(file: File) -> Custom? {
+  if file.kind is :link(_) | :lost_link(_) { return :link }
   path = file.path.lower_ascii()
   name = formats.file_name(path)
 

@@ -42,7 +42,7 @@ pub fn from_address(index: PathIndex, clue: Str) -> List<Size> {
 
 // Everything in a folder, which is given by its path from the top.
 pub fn from_folder(index: PathIndex, path: Str) -> List<Size> {
-  index.matching("/{fold(path.trim_suffix("/"))}/*")
+  index.matching(address.normalize("{fold(path)}/") + "*")
 }
 
 // Nearly every library has the words "style", "script" and "index", and doesn't mean files by them.

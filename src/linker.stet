@@ -32,10 +32,12 @@ pub fn link<E>(
 ) -> Site {
   var linker = Linker(files, home)
   for position, file in files {
+    linker.add_link(position, file)
+    source = linker.source_of(file) else continue
     format = formats.format_of(file.path)
     if format is :picture | :font or is_version_control(file.path) { continue }
-    if format is :unknown and not formats.is_text(contents(file, formats.head_bytes)) { continue }
-    page = formats.scan(format, contents(file, none))
+    if format is :unknown and not formats.is_text(contents(source, formats.head_bytes)) { continue }
+    page = formats.scan(format, contents(source, none))
     own = Location { host: home.host, path: home.path + file.path }
     base = address.resolve(own, page.base else "") else own
     for mention in page.mentions { linker.add_mention(position, base, mention) }
@@ -70,6 +72,29 @@ fn Linker.add(edit self, from: Size, group: Size, relation: Relation, mention: M
 fn Linker.add_group(edit self, members: [Size]) -> Size {
   @groups.push(members)
   @groups.size - 1
+}
+
+// The regular file that's served for this one. A link to a page is read as a page of its own, since
+// its addresses are relative to where the link is.
+fn Linker.source_of(self, file: File) -> File? {
+  source = if file.kind is :link(target) { @files[try @positions.get(target)] } else { file }
+  if source.kind is :regular { source } else { none }
+}
+
+fn Linker.add_link(edit self, from: Size, file: File) {
+  match file.kind {
+    :link(target) => if @positions.get(target) is some(group) {
+      @references[from].push(Reference { group, relation: :link })
+    } else if @group_for(:folder(target)) is some(group) {
+      @references[from].push(Reference { group, relation: :folder_link, text: "{target}/" })
+    }
+    // It may come back in by a full path.
+    :lost_link(target) => for clue in clues.in_string(target) {
+      group = @group_for(:string(clue)) else continue
+      @references[from].push(Reference { group, relation: :folder_link, text: target })
+    }
+    :regular | :special => {}
+  }
 }
 
 // Every size refers to all the others, so they're kept or orphaned together.

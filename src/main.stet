@@ -30,6 +30,13 @@ Options is cli.Cli {
 fn run(options: Options) -> Text {
   top = folder.open(options.folder.path())
   entries = options.entries.map(name => lookup.find(top.files, "{options.folder}", name))
+  for entry in entries {
+    // Nothing could be traced from such an entry, so the whole site would seem to be orphaned.
+    if top.files[entry].kind is :lost_link(_) | :special {
+      fail NoSuchFile { name: top.files[entry].path }
+    }
+  }
+
   asked = options.why.map(name => lookup.find(top.files, "{options.folder}", name))
   home = address.home(options.url) else panic("its type checks it")
   site = linker.link(top.files, home, (file, limit) => top.read(file, limit))

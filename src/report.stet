@@ -12,6 +12,14 @@ import ./trace { Mark }
 pub fn report(site: Site, marks: [Mark]) -> Text {
   sums = totals.add_up(site.files, marks)
   var sections: List<Text> = [totals_table(sums), savings(site, marks, sums.orphaned)]
+  for file in site.files {
+    if file.kind is :lost_link(target) {
+      sections.push(
+        "Warning: the link {shown(file.path)} wasn't followed to {shown(target)}. Any file that's only used from there is counted as an orphan.\n"
+      )
+    }
+  }
+
   for at, island in islands.find(site, marks) {
     sections.push(island_section(site, at + 1, island))
   }

@@ -5,6 +5,8 @@ import ./folder { File }
 // The ways in which one file can need another. `verb` goes between the two in an explanation.
 pub table Relation | is_certain: Bool | verb: Str {
   address          | true             | "refers to"
+  link             | true             | "is a link to"
+  folder_link      | false            | "is a link that might lead to"
   family           | true             | "is another size of"
   script_string    | false            | "has a string that might name"
   text             | false            | "mentions"
