@@ -3,6 +3,7 @@
 import file_details
 import io
 import system
+import ./links
 
 pub type ByteCount = Int where it >= 0
 
@@ -12,8 +13,8 @@ pub data File { path: Text, bytes: ByteCount, kind: Kind = :regular }
 
 pub type Kind =
   | regular
-  | link(Text)       // to this file or folder, which is in the site and isn't a link itself
-  | lost_link(Text)  // with this target, which is missing or is reached from outside the folder
+  | link(Text)       // to this path in the site, which has no links in it
+  | lost_link(Text)  // with this target, which leads out of the folder or round in a loop
   | special          // a pipe, a socket or a device
 
 // `files` are in order of their paths.
@@ -23,34 +24,34 @@ pub type Folder { top: io.Folder, pub readonly files: List<File> }
 // could call a needed file an orphan.
 pub fn open(path: Path) -> Folder {
   top = io.Folder.open_to_read(path)
+  entries = top.walk(enter: _ => true)
+  targets = Map.of(
+    entries.filter(entry => entry.stat.kind is :link),
+    link => (link.name, system.decode_file_name(file_details.link_target_in(top, link.name))),
+  )
+
   var files = List<File>(), total = 0
-  for entry in top.walk(enter: _ => true) {
+  for entry in entries {
     if entry.stat.kind is :folder { continue }
 
     // Sparse files can be of any size. With this check, no later sum of sizes can overflow.
     bytes = ByteCount.of(entry.stat.size) else fail top.error(entry.name, :too_large)
     total = total.checked_add(bytes) else fail top.error(entry.name, :too_large)
-    kind: Kind = match entry.stat.kind {
-      :file => :regular
-      :link => follow(path, top, entry.name)
-      else => :special
-    }
-
-    files.push(File { path: entry.name, bytes, kind })
+    files.push(File { path: entry.name, bytes, kind: kind_of(entry, targets) })
   }
 
   files.sort_by(file => file.path[..])
   Folder { top, files }
 }
 
-fn follow(path: Path, top: io.Folder, link: Str) -> Kind {
-  target = file_details.resolve_inside_text(path, link, :follow) catch e {
-    if e.reason is not :denied | :missing | :invalid | :not_folder | :is_folder { fail e }
-    if e.reason is :is_folder { return :link("") }
-    return :lost_link(system.decode_file_name(file_details.link_target_in(top, link)))
+fn kind_of(entry: io.Entry, targets: Map<Text, Text>) -> Kind {
+  written = targets.get(entry.name)
+    else return if entry.stat.kind is :file { :regular } else { :special }
+  if links.follow(targets, entry.name) is some(target) {
+    :link(target)
+  } else {
+    :lost_link(written)
   }
-
-  :link(target)
 }
 
 // Reads all of a file, or only its start.
@@ -59,4 +60,10 @@ pub fn Folder.read(self, file: File, max_bytes: Size? = none) -> List<u8> {
   var head = List<u8>()
   @top.open(file.path).read_with(max_bytes: limit, chunk => head.extend(chunk))
   head
+}
+
+// Whether this is a regular file, or a link to one in the folder.
+pub fn Folder.is_readable(self, file: File) -> Bool {
+  :link(target) = file.kind else return file.kind is :regular
+  @files.any(other => other.path == target and other.kind is :regular)
 }

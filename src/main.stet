@@ -32,9 +32,7 @@ fn run(options: Options) -> Text {
   entries = options.entries.map(name => lookup.find(top.files, "{options.folder}", name))
   for entry in entries {
     // Nothing could be traced from such an entry, so the whole site would seem to be orphaned.
-    if top.files[entry].kind is :lost_link(_) | :special {
-      fail NoSuchFile { name: top.files[entry].path }
-    }
+    if not top.is_readable(top.files[entry]) { fail NoSuchFile { name: top.files[entry].path } }
   }
 
   asked = options.why.map(name => lookup.find(top.files, "{options.folder}", name))

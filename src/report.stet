@@ -12,14 +12,7 @@ import ./trace { Mark }
 pub fn report(site: Site, marks: [Mark]) -> Text {
   sums = totals.add_up(site.files, marks)
   var sections: List<Text> = [totals_table(sums), savings(site, marks, sums.orphaned)]
-  for file in site.files {
-    if file.kind is :lost_link(target) {
-      sections.push(
-        "Warning: the link {shown(file.path)} wasn't followed to {shown(target)}. Any file that's only used from there is counted as an orphan.\n"
-      )
-    }
-  }
-
+  if link_warning(site) is some(warning) { sections.push(warning) }
   for at, island in islands.find(site, marks) {
     sections.push(island_section(site, at + 1, island))
   }
@@ -57,6 +50,16 @@ fn savings(site: Site, marks: [Mark], orphaned: Tally) -> Text {
 }
 
 fn rounded(tally: Tally) -> Text { printf.format_size(tally.bytes, :decimal) }
+
+fn link_warning(site: Site) -> Text? {
+  var lines = ""
+  for file in site.files {
+    if file.kind is :lost_link(target) { lines.add("  {shown(file.path)} -> {shown(target)}\n") }
+  }
+
+  if lines.is_empty() { return none }
+  "Warning: these links weren't followed, so a file that only their targets use may seem orphaned:\n{lines}"
+}
 
 fn island_section(site: Site, rank: Int, island: Island) -> Text {
   "Island {rank}: {island.files.size.with_noun("file")}, {island.bytes.with_noun("byte")}\n"

@@ -36,12 +36,15 @@ expect_verdict old.png 'an orphan'
 
 # Nothing outside the folder is read, and the report says what it left unread.
 expect_verdict secret.png 'an orphan'
-"$PROGRAM" site index.html > report
-grep -q "^Warning: the link away.html wasn't followed" report
-code=0
-"$PROGRAM" site away.html > out 2> err || code=$?
-test "$code" = 2
-test ! -s out
+"$PROGRAM" site index.html > report 2> err
+test ! -s err
+grep -A 3 "^Warning: these links weren't followed" report | grep -qxF '  away.html -> ../outside/page.html'
+for entry in away.html dangling latest pipe.html; do
+  code=0
+  "$PROGRAM" site "$entry" > out 2> err || code=$?
+  test "$code" = 2
+  test ! -s out
+done
 
 # The total is the one that the system gives.
 total=$(python3 -c '
