@@ -14,15 +14,17 @@ table extension_format(extension: Str) -> Format {
   "css" => :style
   "js" or "mjs" or "cjs" or "jsx" or "ts" or "tsx" or "json" or "webmanifest" => :script
   "png" or "jpg" or "jpeg" or "gif" or "webp" or "avif" or "jxl" or "apng" or "heic" => :picture
-  "ico" or "cur" or "bmp" or "tif" or "tiff" or "psd" => :picture
+  "ico" or "cur" or "bmp" or "tif" or "tiff" or "psd" or "svgz" => :picture
   "woff" or "woff2" or "ttf" or "otf" or "eot" or "ttc" => :font
   else  => :unknown
 }
 
 pub fn file_name(path: Str) -> Str { path.cut_last('/').1 else path }
 
-// In lower case, and empty if there's none.
-pub fn extension(path: Str) -> Text { (file_name(path).cut_last('.').1 else "").lower_ascii() }
+// In lower case, and empty if there's none. A mirrored site has names such as app.js?v=1.2.
+pub fn extension(path: Str) -> Text {
+  (file_name(path).cut('?').0.cut_last('.').1 else "").lower_ascii()
+}
 
 pub fn format_of(path: Str) -> Format { extension_format(extension(path)) }
 
@@ -83,7 +85,7 @@ fn scan_code_blocks(text: Str, opener: Str, closer: Str) -> List<Mention> {
 fn decode_text(contents: [u8]) -> Text { mime.decode_web_page_lossy(contents, "text/plain") }
 
 test "a format goes by the last extension, in any case" {
-  expect format_of(each("a.HTML", "a.png/b.min.svg")) == :markup
+  expect format_of(each("a.HTML", "a.png/b.min.svg", "a.html?v=1.2")) == :markup
   expect format_of(each("html", "a.html/b", "a.html.zip")) == :unknown
 }
 

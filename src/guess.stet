@@ -15,7 +15,7 @@ pub fn from_string(index: PathIndex, files: [File], clue: Str) -> List<Size> {
   var found = index.matching(pattern)
   if not pattern.ends_with("*") and not pattern.starts_with("*/*.") {
     // The extension may be added later, by the script or by the server.
-    is_word = not clue.has('/') and not clue.has('.')
+    is_word = not clue.trim_suffix("/").has('/') and not clue.has('.')
     found.append(
       index.matching("{pattern}.*").filter(file => not is_word or may_go_by_word(files[file].path))
     )
@@ -37,7 +37,11 @@ pub fn from_address(index: PathIndex, clue: Str) -> List<Size> {
   is_page = not is_file_name(tail.path) or formats.is_page(tail.path)
   start = if tail.is_from_top or is_page { "/" } else { "*/" }
   paths = if is_page { [tail.path] + address.stand_ins(tail.path) } else { [tail.path] }
-  paths.flat_map(path => index.matching(start + path)).sorted()
+
+  // A server can answer with a compressed copy, even if the original isn't there.
+  paths
+    .flat_map(path => ["", ".gz", ".br"].flat_map(ending => index.matching(start + path + ending)))
+    .sorted()
 }
 
 // Everything in a folder, which is given by its path from the top.

@@ -105,6 +105,7 @@ test "the strings that most scripts have name nothing" {
       "img",
       "style",
       "index",
+      "index/",
       "</script>",
       `\s*`,
       `\i…`,

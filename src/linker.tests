@@ -184,3 +184,7 @@ test "a compressed or converted copy goes with its original" {
     ("b.jpg.webp", ""),
   ]) == ["index.html.gz", "a.jpg.webp"]
 }
+
+test "an address might mean a file that's only there compressed" {
+  expect uncertain([("index.html", "<a href=a.txt>"), ("a.txt.gz", "")]) == ["a.txt.gz"]
+}
