@@ -188,3 +188,10 @@ test "a compressed or converted copy goes with its original" {
 test "an address might mean a file that's only there compressed" {
   expect uncertain([("index.html", "<a href=a.txt>"), ("a.txt.gz", "")]) == ["a.txt.gz"]
 }
+
+data Unreadable {}
+
+test "a file that can't be read isn't taken to be empty" {
+  files = [File { path: each("a.html", "a.css", "a.js", "a.txt"), bytes: 1 }]
+  expect link(files, address.top(), (_, _) => fail Unreadable {}) fails Unreadable {}
+}

@@ -1,5 +1,6 @@
 // These tests run the real main on a simulated machine.
-import server/scenarios { CommandResult, run_command }
+import server/scenarios { CommandResult, main_host, run_command }
+import ./samples { Edge, Node, reached_from }
 
 // Runs a test's commands on a machine whose folder site/ has these files.
 fn with_site(files: [(Str, Str)], scene: fn()) {
@@ -219,5 +220,86 @@ test "uncertain files are listed under the doubt that keeps them" with scenarios
                   3  .git/
 
       """)
+  })
+}
+
+test "a file or a folder that can't be read is an error, and gives no report" with scenarios {
+  with_site(layered_site, () => {
+    // The fake disk won't give a denied file's size either, so it's that file's folder that fails.
+    (path, named) = each(("site/css/site.css", "site/css"), ("site/themes", "site"))
+    main_host().edit_disk(disk => disk.denied = [path])
+    expect run_command("site index.html")
+      == CommandResult { exit_code: 2, stderr: "orphans: \"{named}\": access is denied\n" }
+  })
+}
+
+// The files of a generated site. No name is the end of another, so a string names just one.
+const generated_paths: List<Text> = [
+  "start.html", "blog/post.html", "css/main.css", "css/old/print.css", "js/app.js",
+  "img/my logo.svg", "blog/2009/café.html",
+]
+
+type Spelling = from_top | relative | with_query
+data Written { from: Node, to: Node, spelling: Spelling, is_in_string: Bool }
+
+// A style sheet has no strings that are code, so each of its references is certain.
+fn Written.edge(self) -> Edge {
+  Edge {
+    from: @from,
+    to: @to,
+    is_certain: not @is_in_string or generated_paths[@from].ends_with(".css"),
+  }
+}
+
+fn Written.source(self) -> Text {
+  (from, to) = (generated_paths[@from], generated_paths[@to])
+  spelled = match @spelling {
+    :from_top => "/{to}"
+    :relative => "./" + "../".repeat(from.count("/")) + to
+    :with_query => "/{to.replace(" ", "%20")}?v=1#top"
+  }
+
+  if from.ends_with(".css") { return "a \{ b: url('{spelled}') }\n" }
+  if from.ends_with(".js") {
+    return if @is_in_string { "f('{spelled}')\n" } else { "import '{spelled}'\n" }
+  }
+
+  if @is_in_string { "<script>f('{spelled}')</script>\n" } else { "<a href='{spelled}'></a>\n" }
+}
+
+test "a generated site's verdicts and totals match a slow model" (references: List<Written>)
+    with scenarios {
+  edges = references.map(written => written.edge())
+  is_certain = reached_from([0], edges.filter(edge => edge.is_certain))
+  is_possible = reached_from([0], edges)
+  with_site([], () => {
+    var rows =
+      Map<Text, Int>.of_pairs([("Reachable", 0), ("Uncertain", 0), ("Orphaned", 0), ("Total", 0)])
+    for node, path in generated_paths {
+      source =
+        references.filter(written => written.from == node).map(written => written.source()).join("")
+      contents = source + " ".repeat(1 << node)
+      scenarios.write_file("site/{path}", contents)
+      row = if is_certain[node] {
+        "Reachable"
+      } else if is_possible[node] {
+        "Uncertain"
+      } else {
+        "Orphaned"
+      }
+
+      rows.get_or_insert(row, 0) += contents.size
+      rows.get_or_insert("Total", 0) += contents.size
+    }
+
+    output = run_command("site start.html").stdout
+    for line in output.lines()[1..5] {
+      words = line.words().list()
+      expect words[2] == (rows.get(words[0]) else panic("an unknown row")).with_commas()
+    }
+
+    for node, path in generated_paths {
+      expect output.contains("  {path}\n") == not is_certain[node]
+    }
   })
 }
