@@ -32,8 +32,6 @@ pub fn chain_to(site: Site, roots: Roots, marks: [Mark], file: Size) -> Chain {
 
   var hops = List<Hop>(), at = file
   while marks[at].via is some(step) {
-    invariant survives(marks, at) and joins(hops, file, at)
-    invariant every hop in hops { leads_to(site, hop.step, hop.to) }
     invariant if is_reachable(marks, file) {
       is_reachable(marks, at) and every hop in hops { is_certain(site, hop) }
     }

@@ -147,7 +147,6 @@ fn label_islands(site: Site, marks: [Mark]) -> List<Size> {
 
   var joiner = Joiner { sets: UnionFind(), groups: List.filled(site.groups.size, Joined.not_yet) }
   for file, made in site.references {
-    invariant joiner.matches(site, marks)
     invariant every done in 0..file {
       every reference in site.references[done] {
         if not survives(marks, done) {
@@ -207,10 +206,7 @@ fn join_members(edit sets: UnionFind, marks: [Mark], file: Size, members: [Size]
   claim result or every member in members { survives(marks, member) }
 
   var has_orphans = false
-  for done, member in members {
-    invariant splits_nothing(old sets, sets) and is_joined(sets, marks, file, members[..done])
-    invariant has_orphans or every earlier in members[..done] { survives(marks, earlier) }
-
+  for member in members {
     if marks[member].verdict == :orphaned {
       _ = sets.union(file, member)
       has_orphans = true

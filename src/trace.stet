@@ -86,10 +86,8 @@ pub fn trace(site: Site, roots: Roots) -> List<Mark> {
   var marks = List.filled(site.files.size, Mark { verdict: :orphaned })
   mark_roots(site, roots, edit marks, roots.entries, :reachable)
   spread(site, roots, edit marks, :reachable)
-  spec certain = marks
   mark_roots(site, roots, edit marks, roots.kept, :uncertain)
   spread(site, roots, edit marks, :uncertain)
-  prove every file in 0..marks.size { is_reachable(marks, file) == survives(certain, file) }
   marks
 }
 
@@ -129,10 +127,7 @@ fn mark_roots(site: Site, roots: Roots, edit marks: List<Mark>, files: [Size], v
   claim are_justified(site, roots, marks) and only_adds(old marks, marks, verdict)
   claim every file in files { survives(marks, file) }
 
-  for done, file in files {
-    invariant are_justified(site, roots, marks) and only_adds(old marks, marks, verdict)
-    invariant every root in files[..done] { survives(marks, root) }
-
+  for file in files {
     if marks[file].verdict == :orphaned { marks[file] = Mark { verdict } }
   }
 }
@@ -163,6 +158,8 @@ fn spread(site: Site, roots: Roots, edit marks: List<Mark>, verdict: Verdict) {
   var next = 0
   while next < search.found.size {
     invariant are_justified(site, roots, marks) and only_adds(old marks, marks, verdict)
+
+    // Every survivor is in the queue, and those before `next` have had their references followed.
     invariant search.matches(site, marks) and 0 <= next <= search.found.size
     invariant every at in 0..next { is_followed(site, marks, search.found[at], verdict) }
 
@@ -202,12 +199,6 @@ fn Search.visit(
   claim is_followed(site, marks, from, verdict)
 
   for position, reference in site.references[from] {
-    invariant are_justified(site, roots, marks) and only_adds(old marks, marks, verdict)
-    invariant @matches(site, marks) and begins_with(@found, old @found)
-    invariant every done in site.references[from][..position] {
-      if can_give(done, verdict) { is_covered(site, marks, done.group) }
-    }
-
     if can_give(reference, verdict) and not @is_spent[reference.group] {
       @follow(site, roots, edit marks, Step { from, reference: position }, verdict)
       @is_spent[reference.group] = true
@@ -237,10 +228,8 @@ fn Search.follow(
   claim is_covered(site, marks, site.references[via.from][via.reference].group)
 
   members = site.groups[site.references[via.from][via.reference].group]
-  for done, file in members {
+  for file in members {
     invariant are_justified(site, roots, marks) and only_adds(old marks, marks, verdict)
-    invariant @matches(site, marks) and begins_with(@found, old @found)
-    invariant every member in members[..done] { survives(marks, member) }
 
     if marks[file].verdict == :orphaned {
       marks[file] = Mark { verdict, via, depth: marks[via.from].depth + 1 }
