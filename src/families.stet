@@ -2,8 +2,9 @@
 import ./folder { File }
 import ./formats
 
-// Returns the families that have more than one member.
-pub fn find(files: [File]) -> List<List<Size>> {
+pub type Families { by_name: Map<Text, List<Size>> }
+
+pub fn Families.new(files: [File]) -> Families {
   var by_name = Map<Text, List<Size>>()
   for position, file in files {
     if formats.is_picture(file.path) {
@@ -11,8 +12,15 @@ pub fn find(files: [File]) -> List<List<Size>> {
     }
   }
 
-  by_name.values().filter(members => members.size > 1)
+  Families { by_name }
 }
+
+pub fn Families.with_several_sizes(self) -> List<List<Size>> {
+  @by_name.values().filter(members => members.size > 1)
+}
+
+// The sizes that there are of a picture, which needn't exist itself.
+pub fn Families.sizes_of(self, path: Str) -> List<Size> { @by_name.get(family_name(path)) else [] }
 
 // A picture's path without its sizes. The format stays, since logo.gif is more often a logo from
 // before a redesign than a size of logo.png.

@@ -1,5 +1,6 @@
 fn are_family(a: Str, b: Str) -> Bool {
-  find([File { path: a, bytes: 1 }, File { path: b, bytes: 1 }]) == [[0, 1]]
+  Families([File { path: a, bytes: 1 }, File { path: b, bytes: 1 }]).with_several_sizes()
+    == [[0, 1]]
 }
 
 test "the usual ways to name a size make a family" {

@@ -1,7 +1,7 @@
 // Builds a site's graph, by matching what each file mentions to the files that are there.
 import ./address { Location }
 import ./clues
-import ./families
+import ./families { Families }
 import ./folder { File }
 import ./formats
 import ./guess
@@ -10,7 +10,7 @@ import ./path_index { PathIndex }
 import ./site { Reference, Relation, Site }
 
 // Something that isn't a plain reference to a file, but might be one.
-type Clue = string(Text) | address(Text) | folder(Text)
+type Clue = string(Text) | address(Text) | folder(Text) | picture(Text)
 
 // The first groups are the files themselves: group n holds just file n.
 type Linker {
@@ -18,6 +18,7 @@ type Linker {
   files: [File],
   positions: Map<Text, Size>,
   index: PathIndex,
+  families: Families,
   references: List<List<Reference>>,
   groups: List<List<Size>>,
   guesses: Map<Clue, Size?> = Map(),  // the group for each clue, if it might name anything
@@ -43,7 +44,7 @@ pub fn link<E>(
     for mention in page.mentions { linker.add_mention(position, base, mention) }
   }
 
-  for members in families.find(files) { linker.add_family(members) }
+  for members in linker.families.with_several_sizes() { linker.add_family(members) }
   for position, file in files { linker.add_companion(position, file.path) }
 
   Site { files, references: linker.references, groups: linker.groups }
@@ -62,7 +63,15 @@ fn Linker.new(files: [File], home: Location) -> Linker {
   }
 
   references = List.filled(files.size, List<Reference>())
-  Linker { home, files, positions, index: PathIndex(files), references, groups }
+  Linker {
+    home,
+    files,
+    positions,
+    index: PathIndex(files),
+    families: Families(files),
+    references,
+    groups,
+  }
 }
 
 fn Linker.add(edit self, from: Size, group: Size, relation: Relation, mention: Mention) {
@@ -134,6 +143,9 @@ fn Linker.add_address(edit self, from: Size, base: Location, mention: Mention) {
     for file in served { @add(from, file, :address, mention) }
     if not served.is_empty() { return }
 
+    // A server may make a size that's missing from one that's there.
+    @add_guess(from, :picture(path), :broken_address, mention)
+
     // A server may list a folder that has no index page.
     if clues.has_name(path) { @add_guess(from, :folder(path), :broken_address, mention) }
   }
@@ -173,6 +185,7 @@ fn Linker.group_for(edit self, clue: Clue) -> Size? {
     :string(text) => guess.from_string(@index, @files, text)
     :address(text) => guess.from_address(@index, text)
     :folder(path) => guess.from_folder(@index, path)
+    :picture(path) => @families.sizes_of(path)
   }
 
   group: Size? = if members.is_empty() { none } else { @add_group(members) }

@@ -195,3 +195,8 @@ test "a file that can't be read isn't taken to be empty" {
   files = [File { path: each("a.html", "a.css", "a.js", "a.txt"), bytes: 1 }]
   expect link(files, address.top(), (_, _) => fail Unreadable {}) fails Unreadable {}
 }
+
+test "a size that's missing might be made from the rest of its family" {
+  expect uncertain([("index.html", "<img src=a-300x200.jpg>"), ("a.jpg", ""), ("b.jpg", "")])
+    == ["a.jpg"]
+}
