@@ -20,3 +20,39 @@
    the largest island comes first.
 6. For any file that survives, I can be shown a true chain of references that leads to it.
 7. Nothing in my folder is ever changed.
+
+## Other rules
+**Files**
+- A file's bytes are its length. Hidden files count, each hard link counts, and folders count as 0.
+- An entry or a `--why` file is named from the top of the folder, or with the folder's name in
+  front. A folder stands for its index page.
+- Some files are uncertain with no reference, along with what they use: links, hidden files (but
+  not .DS_Store), web.config, and at the top favicon.ico, robots.txt, sitemaps, 404.html and the
+  like (src/customs.stet). What's in .git, .svn and .hg is counted but never read.
+- A symbolic link counts its own bytes and refers to its target. A link to a folder makes all of
+  that folder uncertain. One that leaves the site isn't followed, and the report warns of it.
+- a.css.gz, a.css.br, a.css.map and a.jpg.webp are uncertain if their original survives.
+- Islands of the same size are in the order of their first paths.
+
+**References**
+- Comments refer to nothing, apart from conditional comments and server-side includes. Nor does the
+  text that a page shows.
+- Every `url()` in a style sheet counts, whether or not its rule applies to any page.
+- `about` and `about/` lead to about.html or to the folder's index page, and to all that exist.
+- An address that leads to no file, or to another host, makes uncertain what it might mean: the same
+  path in another case or without its first folders, another size of the picture, the files in a
+  folder with no index page, or, unless it's a page, any file whose path ends that way.
+- JSON, manifests, handlers, `data-` attributes, addresses with placeholders and the code in PHP or
+  ASP pages are read as a script's strings. Other attributes, and any other text file, make
+  uncertain only the files that they name in full. Full addresses in a text file are followed.
+- A string might name any file whose path ends with it, in any case, with or without an extension.
+  Strings that are added together are read as one.
+- A string such as `img/`, `icon-`, `_on` or `.png` is taken for part of a path, so `name + ".png"`
+  makes every PNG uncertain. A plain word names a file only if it's the whole string, and never
+  names a style sheet, a script or a page called index.
+
+**Families**
+- Pictures are a family if they have one format, and their paths differ only in case and in sizes:
+  `@2x`, `-300x200`, `-640w`, `-48px`, a word such as `thumb` or `large`, a folder with such a name,
+  or a usual width such as `-640`. So IMG_1024.jpg and IMG_1280.jpg are taken for a family, and
+  slide-1.jpg and slide-2.jpg aren't.

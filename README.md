@@ -1,3 +1,78 @@
 # Orphaned Asset Finder
 
-Finds the files in a website's folder that nothing reachable uses. SPEC.md has the brief.
+Traces a website's pages, styles and scripts outward from its entry pages, and lists the images,
+fonts and other files that nothing reachable uses. It only reads, and removes nothing.
+
+Build it with `stet release -o out/orphans`. Then:
+
+    orphans FOLDER ENTRY... [--url URL] [--why FILE]...
+
+Name every page that visitors start from, including any that nothing links to. If the site refers
+to itself by full addresses, or isn't at the top of its host, say where the folder is served, as in
+`--url https://example.com/blog/`. Without that, the files behind such addresses are uncertain.
+
+    $ out/orphans example index.html
+               Files  Bytes
+    Reachable      5    486
+    Uncertain      1    117
+    Orphaned       5    484
+    Total         11  1,087
+
+    Removing the orphans would save 484 B, with 349 B in 3 pictures and 0 B in 0 fonts.
+
+    Island 1: 3 files, 252 bytes
+               92  2014/index.html
+               43  css/2014.css
+              117  img/wheat.svg
+
+    Island 2: 2 files, 232 bytes
+              116  img/sale-thumb.svg
+              116  img/sale.svg
+
+    Uncertain: 1 file, 117 bytes, because js/language.js:1 has "img/flags/….svg"
+              117  img/flags/fr.svg
+
+- A **reachable** file is one that an entry page leads to, or another size of a picture that it does.
+- An **uncertain** file might be needed, usually because a script's string might name it. It's left
+  out of the savings. In a string, … stands for a value that's only known when the script runs.
+- The **orphans** are the rest. They're grouped into islands, the largest first. No file outside an
+  island refers to it, so each can be removed by itself.
+
+`--why` explains any file's verdict:
+
+    $ out/orphans example index.html --why img/loaf@2x.svg
+    img/loaf@2x.svg is reachable:
+      index.html is an entry page
+      index.html:3 refers to css/site.css: "css/site.css"
+      css/site.css:1 refers to img/loaf.svg: "../img/loaf.svg"
+      img/loaf.svg is another size of img/loaf@2x.svg
+
+It exits with 0 whether or not there are orphans, with 2 and no report for a wrong argument or
+anything that can't be read, and with 3 if its output was lost.
+
+It can't see what isn't in the folder's text: links from other sites or from mail, names that come
+whole from a database, or references inside PDFs and other binary or compressed files. NOTES.md has
+the detailed rules.
+
+## What's proved, and what's tested
+
+These are proved for any set of files and references between them:
+
+- Whatever a surviving file refers to, or might, survives too. Nothing else does but the entries and
+  the files that are kept by custom, so a file that only orphans refer to is an orphan.
+- A file is reachable exactly when certain references lead to it from an entry.
+- Reachable, uncertain and orphaned bytes add up exactly to the total of the files that were listed,
+  and each sum has only the files with that verdict.
+- Every orphan is in exactly one island, and orphans that refer to each other are in the same one.
+  The islands' sizes are right, and they're in order of size.
+- The chain behind an explanation is unbroken, and each step is one of those references. A reachable
+  file's chain starts at an entry and has no guess in it.
+
+The rest is only tested: listing the folder, **finding the references** in markup, styles and
+scripts, deciding what a string might name, telling a picture's sizes, that an island is no larger
+than it has to be, and the printed text. The tests have examples, generated sites that are compared
+with a slow model, and real folders. By hand, a site of 240,000 files and 300 MB took 5 seconds and
+235 MB of memory.
+
+That it changes no file, and reads none outside FOLDER, is enforced as it runs by the limits in
+package.stet.

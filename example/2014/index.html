@@ -1,0 +1,3 @@
+<!doctype html>
+<link rel="stylesheet" href="../css/2014.css">
+<a href="/">Our new site</a>

@@ -1,0 +1,1 @@
+body { background: url(../img/wheat.svg) }

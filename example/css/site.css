@@ -1,0 +1,1 @@
+h1 { background: url(../img/loaf.svg) }

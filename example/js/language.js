@@ -1,0 +1,1 @@
+const flag = (language) => "img/flags/" + language + ".svg";
