@@ -233,6 +233,85 @@ test "a file or a folder that can't be read is an error, and gives no report" wi
   })
 }
 
+fn expect_report(files: [(Str, Str)], report: Str, arguments: Str = "site index.html") {
+  with_site(files, () => {
+    expect run_command(arguments) == CommandResult { stdout: "{report}\n" }
+  })
+}
+
+test "a rollover's other picture is uncertain" with scenarios {
+  expect_report(
+    [
+      ("index.html", "<script src=\"js/a.js\"></script>\n<img src=\"img/home_off.gif\">\n"),
+      ("js/a.js", "pic.src = pic.src.replace(\"off.gif\", \"on.gif\");\n"),
+      ("img/home_off.gif", "x".repeat(10)),
+      ("img/home_on.gif", "x".repeat(20)),
+      ("img/button.gif", "x".repeat(30)),
+    ],
+    """
+                 Files  Bytes
+      Reachable      3    119
+      Uncertain      1     20
+      Orphaned       1     30
+      Total          5    169
+
+      Removing the orphans would save 30 B, with 30 B in 1 picture and 0 B in 0 fonts.
+
+      Island 1: 1 file, 30 bytes
+                 30  img/button.gif
+
+      Uncertain: 1 file, 20 bytes, because js/a.js:1 has "on.gif"
+                 20  img/home_on.gif
+      """,
+  )
+}
+
+test "a replacement is quoted by its second string, or by its first if that's empty"
+    with scenarios {
+  script = """
+    a.src = a.src.replace("svg", "png");
+    b.src = b.src.replaceAll('_bw', '');
+    // c.replace("svg", "gif")
+
+    """
+  expect_report(
+    [
+      (
+        "index.html",
+        "<script src=\"js/a.js\"></script>\n<img src=\"logo.svg\"><img src=\"team_bw.jpg\">\n",
+      ),
+      ("js/a.js", script),
+      ("logo.svg", "<svg></svg>"),
+      ("logo.png", "x".repeat(40)),
+      ("logo.gif", "x".repeat(7)),
+      ("old.png", "x".repeat(25)),
+      ("team_bw.jpg", "x".repeat(12)),
+      ("team.jpg", "x".repeat(15)),
+    ],
+    """
+                 Files  Bytes
+      Reachable      4    200
+      Uncertain      2     55
+      Orphaned       2     32
+      Total          8    287
+
+      Removing the orphans would save 32 B, with 32 B in 2 pictures and 0 B in 0 fonts.
+
+      Island 1: 1 file, 25 bytes
+                 25  old.png
+
+      Island 2: 1 file, 7 bytes
+                  7  logo.gif
+
+      Uncertain: 1 file, 40 bytes, because js/a.js:1 has "png"
+                 40  logo.png
+
+      Uncertain: 1 file, 15 bytes, because js/a.js:2 has "_bw"
+                 15  team.jpg
+      """,
+  )
+}
+
 // The files of a generated site. No name is the end of another, so a string names just one.
 const generated_paths: List<Text> = [
   "start.html", "blog/post.html", "css/main.css", "css/old/print.css", "js/app.js",
