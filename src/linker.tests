@@ -200,3 +200,95 @@ test "a size that's missing might be made from the rest of its family" {
   expect uncertain([("index.html", "<img src=a-300x200.jpg>"), ("a.jpg", ""), ("b.jpg", "")])
     == ["a.jpg"]
 }
+
+// The places where code is read. The code that goes in them has only single quotes.
+table Place | path: Str   | before: Str            | after: Str {
+  script    | "code.js"   | ""                     | ""
+  element   | "code.html" | "<script>"             | "</script>"
+  handler   | "code.html" | `<a onclick="`         | `">`
+  link      | "code.html" | `<a href="javascript:` | `">`
+  php       | "code.php"  | "<?php "               | " ?>"
+  asp       | "code.asp"  | "<% "                  | " %>"
+}
+
+// How the entry page leads to the code's file. An orphan's code is never run.
+type Standing = linked | guessed | orphaned
+
+data Setting { place: Place, standing: Standing }
+
+// Which of these empty files the code keeps. It never makes any of them reachable.
+fn Setting.kept_by(self, code: Str, paths: [Text]) -> Set<Text> {
+  entry = match @standing {
+    :linked => "<a href={@place.path}>"
+    :guessed => "<script>f('{@place.path}')</script>"
+    :orphaned => ""
+  }
+
+  source = @place.before + code + @place.after
+  var sources: List<(Str, Str)> = [("start.html", entry), (@place.path, source)]
+  for path in paths { sources.push((path, "")) }
+  expect not with_verdict(:reachable, sources).any(path => paths.has(path))
+  Set.of(uncertain(sources).filter(path => paths.has(path)))
+}
+
+// There are few pieces, so that they repeat and overlap.
+table Piece | text: Str {
+  nothing   | ""
+  a         | "a"
+  b         | "b"
+  capital   | "B"
+  space     | " "
+  folder    | "a/"
+}
+
+fn joined(pieces: [Piece]) -> Text { pieces.map(piece => piece.text).join("") }
+
+table ReplaceCall | before: Str                | between: Str          | after: Str {
+  plain           | "p.src = p.src.replace("   | ", "                  | ")"
+  every_place     | "f(p.replaceAll("          | ","                   | "))"
+  chained         | "p.replace(q, r).replace(" | ", "                  | ").trim()"
+  optional        | "p?.replace?.("            | ", "                  | ")"
+  spread_out      | "p.replace /* a */ ( "     | " /* b */ , /* c */ " | " , )"
+}
+
+// Whether the second string is put for the first at some place in `other` to make `path`.
+fn is_replaced(other: Str, first: Str, second: Str, path: Str) -> Bool {
+  for at in 0..other.size {
+    if not first.is_empty() and other[at..].starts_with_no_case_ascii(first) {
+      if path.equals_no_case_ascii(other[..at] + second + other[at + first.size..]) { return true }
+    }
+  }
+
+  false
+}
+
+test "a replacement keeps just the files that it could make of others" (
+  setting: Setting,
+  call: ReplaceCall,
+  strings: [[Piece; 2]; 2],
+  ends: [[Piece; 2]; 3],
+) {
+  (first, second) = (joined(strings[0]), joined(strings[1]))
+  var names = Set<Text>()
+  for end in ends {
+    for middle in [first, second, first + first, first + second, second + second] {
+      names.add("{end[0].text}{middle}{end[1].text}x.gif")
+    }
+  }
+
+  paths = names.keys()
+  code = "{call.before}'{first}'{call.between}'{second}'{call.after}"
+
+  // Each string still names what it would anywhere else.
+  var expected = setting.kept_by("f('{first}', '{second}')", paths)
+  if setting.standing != :orphaned {
+    expected.extend(
+      paths.filter(
+        path => paths.any(other => other != path and is_replaced(other, first, second, path))
+      )
+    )
+  }
+
+  expect setting.kept_by(code, paths) == expected
+  expect setting.kept_by("// {code}", paths).is_empty()
+}
