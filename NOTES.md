@@ -50,6 +50,10 @@
 - A string such as `img/`, `icon-`, `_on` or `.png` is taken for part of a path, so `name + ".png"`
   makes every PNG uncertain. A plain word names a file only if it's the whole string, and never
   names a style sheet, a script or a page called index.
+- A call of `replace` or `replaceAll` whose first two arguments are plain strings might name any
+  file whose path is another file's, with the second string put for the first at any one place, in
+  any case. The other file has to be in the folder, but needn't be in use. An empty first string
+  names nothing. The report and `--why` quote the second string, or the first if the second is empty.
 
 **Families**
 - Pictures are a family if they have one format, and their paths differ only in case and in sizes:

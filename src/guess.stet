@@ -5,6 +5,7 @@ import ./address
 import ./clues { has_name, is_file_name }
 import ./folder { File }
 import ./formats
+import ./mention { Replacement }
 import ./path_index { PathIndex, fold }
 
 // Returns the files in order, each once.
@@ -48,6 +49,18 @@ pub fn from_address(index: PathIndex, clue: Str) -> List<Size> {
 pub fn from_folder(index: PathIndex, path: Str) -> List<Size> {
   index.matching(address.normalize("{fold(path)}/") + "*")
 }
+
+// The files whose paths are another file's, with the replacement made at any one place.
+pub fn from_replacement(index: PathIndex, made: Replacement) -> List<Size> {
+  if made.from.is_empty() { return [] }
+  var found = index.replacing(fold_part(made.from), fold_part(made.to))
+  found.sort()
+  found.dedup()
+  found
+}
+
+// Folding a whole path may drop the spaces at its ends, which a part of one needs.
+fn fold_part(part: Str) -> Text { fold("/{part}/").trim_prefix("/").trim_suffix("/") }
 
 // Nearly every library has the words "style", "script" and "index", and doesn't mean files by them.
 fn may_go_by_word(path: Str) -> Bool {

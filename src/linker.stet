@@ -5,12 +5,12 @@ import ./families { Families }
 import ./folder { File }
 import ./formats
 import ./guess
-import ./mention { Mention }
+import ./mention { Mention, Replacement }
 import ./path_index { PathIndex }
 import ./site { Reference, Relation, Site }
 
 // Something that isn't a plain reference to a file, but might be one.
-type Clue = string(Text) | address(Text) | folder(Text) | picture(Text)
+type Clue = string(Text) | address(Text) | folder(Text) | picture(Text) | replacement(Replacement)
 
 // The first groups are the files themselves: group n holds just file n.
 type Linker {
@@ -126,6 +126,7 @@ fn Linker.add_mention(edit self, from: Size, base: Location, mention: Mention) {
     :address => @add_address(from, base, mention)
     :script_string => @add_strings(from, clues.in_string(mention.text), :script_string, mention)
     :text => @add_strings(from, clues.in_text(mention.text), :text, mention)
+    :replacement(made) => @add_guess(from, :replacement(made), :script_string, mention)
   }
 }
 
@@ -186,6 +187,7 @@ fn Linker.group_for(edit self, clue: Clue) -> Size? {
     :address(text) => guess.from_address(@index, text)
     :folder(path) => guess.from_folder(@index, path)
     :picture(path) => @families.sizes_of(path)
+    :replacement(made) => guess.from_replacement(@index, made)
   }
 
   group: Size? = if members.is_empty() { none } else { @add_group(members) }

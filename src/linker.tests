@@ -292,3 +292,13 @@ test "a replacement keeps just the files that it could make of others" (
   expect setting.kept_by(code, paths) == expected
   expect setting.kept_by("// {code}", paths).is_empty()
 }
+
+test "a replacement can be in a folder's name, or have accents and spaces" {
+  expect uncertain([
+    ("index.html", `<script>a.replace("/day", "/night").replace("É ", "è ")</script>`),
+    ("day/sky.gif", ""),
+    ("night/sky.gif", ""),
+    ("cafe\u{301} 1.gif", ""),
+    ("cafè 1.gif", ""),
+  ]) == ["day/sky.gif", "night/sky.gif", "cafè 1.gif"]  // "/day" names its folder by itself.
+}

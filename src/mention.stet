@@ -1,9 +1,13 @@
 // What the scanners find in a file: pieces of text that name, or might name, other files.
 
 pub type Kind =
-  | address        // a browser would load it or go to it
-  | script_string  // a script might use it, whole or in part
-  | text           // it isn't code, but may have the names of files in it
+  | address                   // a browser would load it or go to it
+  | script_string             // a script might use it, whole or in part
+  | text                      // it isn't code, but may have the names of files in it
+  | replacement(Replacement)  // a script might make it in any path
+
+// What a call such as replace("off", "on") does.
+pub data Replacement { from: Text, to: Text }
 
 pub data Mention { kind: Kind, text: Text, line: Int }
 

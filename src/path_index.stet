@@ -7,6 +7,7 @@ import ./folder { File }
 
 pub type PathIndex {
   paths: List<Text>,                // folded, each with a slash in front
+  in_order: List<u32>,              // sorted by those paths
   by_trigram: Map<Int, List<u32>>,  // the paths that contain each three bytes
   folder_tails: Set<Text>,          // for the folder a/b: /a/b, a/b and b
 }
@@ -20,8 +21,10 @@ pub fn fold(path: Str) -> Text {
 }
 
 pub fn PathIndex.new(files: [File]) -> PathIndex {
-  var index = PathIndex { paths: [], by_trigram: Map(), folder_tails: Set() }
+  var index = PathIndex { paths: [], in_order: [], by_trigram: Map(), folder_tails: Set() }
   for file in files { index.add(fold(file.path)) }
+  index.in_order =
+    List.filled_by(files.size, file => u32(file)).sorted_by(file => index.paths[file][..])
   index
 }
 
@@ -55,28 +58,67 @@ pub fn PathIndex.has_folder(self, tail: Str) -> Bool { @folder_tails.has(tail) }
 // The pattern is folded, and is for a whole path with a slash in front. A * in it stands for any
 // text, even with slashes.
 pub fn PathIndex.matching(self, pattern: Str) -> List<Size> {
-  var rarest: Int? = none, fewest = @paths.size + 1
+  escaped = pattern.replace(`\`, `\\`).replace("?", `\?`)
+  var found = List<Size>()
+  for file in @candidates(pattern) {
+    if glob.matches_wildcard(escaped, @paths[file]) { found.push(file) }
+  }
+
+  found.sort()
+  found
+}
+
+// The paths that contain the pattern's rarest three bytes, or all of them if it's too short.
+fn PathIndex.candidates(self, pattern: Str) -> [u32] {
+  from self
+
+  var fewest = @in_order[..]
   for piece in pattern.split('*') {
     for at in 0..piece.size - 2 {
       holders = @by_trigram.get(trigram(piece.bytes, at)) else return []
-      if holders.size < fewest {
-        rarest = trigram(piece.bytes, at)
-        fewest = holders.size
-      }
+      if holders.size < fewest.size { fewest = holders[..] }
     }
   }
 
-  escaped = pattern.replace(`\`, `\\`).replace("?", `\?`)
-  var found = List<Size>()
-  if rarest is some(key) {
-    for file in @by_trigram.get(key) else panic("it was found above") {
-      if glob.matches_wildcard(escaped, @paths[file]) { found.push(file) }
-    }
+  fewest
+}
+
+// The files whose paths are another's with `to` put for `from` at one place. Both are folded. A
+// file is listed once for each way that it can be made.
+pub fn PathIndex.replacing(self, from: Str, to: Str) -> List<Size> {
+  require not from.is_empty()
+
+  // Either file of a pair leads to the other, so this starts from the side that has fewer.
+  if @candidates(from).size <= @candidates(to).size {
+    @pairs(from, to).map(((_, made)) => made)
   } else {
-    for file, path in @paths {
-      if glob.matches_wildcard(escaped, path) { found.push(file) }
+    @pairs(to, from).map(((made, _)) => made)
+  }
+}
+
+// Each two files where the first has `part` in its path, and the second has `other_part` instead.
+fn PathIndex.pairs(self, part: Str, other_part: Str) -> List<(Size, Size)> {
+  var found = List<(Size, Size)>()
+  for file in @candidates(part) {
+    path = @paths[file]
+    var start = 0
+    while path.bytes[start..].find_bytes(part) is some(offset) {
+      at = start + offset
+      for other in @with_path("{path[..at]}{other_part}{path[at + part.size..]}") {
+        if other != file { found.push((file, other)) }
+      }
+
+      start = at + 1  // The next place may overlap this one.
     }
   }
 
   found
+}
+
+// There are several if their paths differ only in case.
+fn PathIndex.with_path(self, path: Str) -> [u32] {
+  from self
+
+  rest = @in_order[@in_order.partition_point(file => @paths[file][..] < path)..]
+  rest[..rest.find_where(file => @paths[file] != path) else rest.size]
 }

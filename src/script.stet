@@ -1,11 +1,16 @@
 // Finds the strings in JavaScript or JSON. Those that are added together are read as one, so
 // "img/" + name + ".png" is img/….png, and doesn't seem to name every PNG on the site.
 import ./clues { unknown }
-import ./mention { Kind, Lines, Mention }
-import ./script_text { ends_regex, read_quoted }
+import ./mention { Kind, Lines, Mention, Replacement }
+import ./script_text { accept, ends_regex, next_token, read_plain_string, read_quoted, spaces }
 
 // What an open bracket belongs to. A slash after a condition's ) begins a regular expression.
-type Bracket = condition | import_call | substitution | other
+type Bracket =
+  | condition
+  | import_call
+  | replace_call(Size)  // where its arguments begin
+  | substitution
+  | other
 
 // The sum that's being read inside one pair of brackets. `line` is that of its first string.
 type Sum { bracket: Bracket, text: Text = "", line: Int? = none }
@@ -24,15 +29,12 @@ type Scanner {
   found: List<Mention> = [],
 }
 
-const spaces = ascii_set(" \t\r\n\u{b}\u{c}")
-const line_ends = ascii_set("\r\n")
-
 fn is_word_byte(c: u8) -> Bool { c.is_letter() or c.is_digit() or c is '_' | '$' or c >= 128 }
 
 pub fn scan(source: Str, first_line: Int) -> List<Mention> {
   var scanner = Scanner { code: source.bytes, lines: Lines(source.bytes, first_line) }
   loop {
-    scanner.at = scanner.code.skip(scanner.at, spaces)
+    scanner.at = next_token(scanner.code, scanner.at)
     if scanner.at == scanner.code.size { break }
     scanner.read_token()
   }
@@ -47,12 +49,6 @@ fn Scanner.read_token(edit self) {
   if is_word_byte(rest[0]) { return @read_word() }
   @at += 1
   match rest {
-    ['/', '/', ..] => @at += rest[1..].find_in_or_end(line_ends)
-    ['/', '*', ..] => @at = if rest[2..].find_bytes("*/") is some(size) {
-      @at + size + 3
-    } else {
-      @code.size
-    }
     ['/', ..] => @read_slash()
     ['"' | '\'', ..] => @read_string(rest[0])
     ['`', ..] => {
@@ -63,6 +59,10 @@ fn Scanner.read_token(edit self) {
     [')' | ']' | '}', ..] => match @close_bracket() {
       :substitution => @read_template()
       :condition => @separate()
+      :replace_call(arguments) => {
+        @add_replacement(arguments)
+        @last = :operand
+      }
       :import_call | :other => if rest[0] == '}' { @separate() } else { @last = :operand }
     }
     ['+', '+', ..] | ['-', '-', ..] => @at += 1
@@ -123,15 +123,41 @@ table word_role(word: Str) -> Last {
 fn Scanner.read_word(edit self) {
   start = @at
   while @code.get(@at) is some(c) and is_word_byte(c) { @at += 1 }
+  word = @code[start..@at].utf8() else ""
   if @last == :dot {
     @last = :operand  // It's a property of the operand that has been read already.
-    return
+  } else {
+    role = word_role(word)
+    @begin_operand()
+    if role is :operand | :from_word { @add_unknown() } else if role != :operator { @end_sum() }
+    @last = role
   }
 
-  role = word_role(@code[start..@at].utf8() else "")
-  @begin_operand()
-  if role is :operand | :from_word { @add_unknown() } else if role != :operator { @end_sum() }
-  @last = role
+  if word is "replace" | "replaceAll" and @opens_call() { @push_sum(:replace_call(@at)) }
+}
+
+// Moves past the bracket that comes next, if the word that was just read is being called.
+fn Scanner.opens_call(edit self) -> Bool {
+  var at = @at
+  _ = accept(@code, edit at, "?.")
+  if not accept(@code, edit at, "(") { return false }
+  @at = at
+  true
+}
+
+// Reads a call's first two arguments again, and adds them if both are plain strings.
+fn Scanner.add_replacement(edit self, arguments: Size) {
+  var at = next_token(@code, arguments)
+  from_start = at
+  from = read_plain_string(@code, edit at) else return
+  if not accept(@code, edit at, ",") { return }
+  to_start = next_token(@code, at)
+  to = read_plain_string(@code, edit at) else return
+  if @code.get(next_token(@code, at)) is not some(')' | ',') { return }
+
+  (text, start) = if to.is_empty() { (from, from_start) } else { (to, to_start) }
+  line = @lines.line_at(start)
+  @found.push(Mention { kind: :replacement(Replacement { from, to }), text, line })
 }
 
 fn Scanner.read_string(edit self, quote: u8) {

@@ -64,21 +64,63 @@ test "a mention has the line of its first string" {
   expect scan("\nf('a' +\n'b', `c\n`,\n'd", 1).map(mention => mention.line) == [2, 3, 5]
 }
 
-table Piece  | text: Str {
-  quote      | "'"
-  template   | "`"
-  hole       | "$\{"
-  open       | "("
-  close      | "}"
-  slash      | "/"
-  star       | "*"
-  backslash  | `\`
-  code_point | "u\{"
-  surrogate  | `\ud83d`
-  accent     | "é"
-  newline    | "\r\n"
+table Piece    | text: Str {
+  quote        | "'"
+  template     | "`"
+  hole         | "$\{"
+  open         | "("
+  close        | "}"
+  replace_call | "replace('"
+  comma        | ","
+  slash        | "/"
+  star         | "*"
+  backslash    | `\`
+  code_point   | "u\{"
+  surrogate    | `\ud83d`
+  accent       | "é"
+  newline      | "\r\n"
 }
 
 test "no script makes the scanner panic" (pieces: List<Piece>) {
   _ = scan(pieces.map(piece => piece.text).join(""), 1)
+}
+
+// Each replacement, as its two strings, and then the one that's quoted and its line.
+fn replacements(source: Str) -> List<Text> {
+  scan(source, 1).filter_map(mention => {
+    :replacement(made) = mention.kind else return none
+    "{made.from}>{made.to} {mention.text}:{mention.line}"
+  })
+}
+
+test "a replacement is made of two plain strings" {
+  expect replacements(
+    each(
+      `s.replace("off", 'on')`,
+      `replaceAll("o" + "ff", "\x6fn", "g")`,
+      "s.replace(`off`, `on`).length / 2",
+      `s.replace(t.replace("off", "on"), "x")`,
+    )
+  ) == ["off>on on:1"]
+  expect replacements("s.replace(\n'a', // b\n'c').replace(\n'd',\n'')") == ["a>c c:3", "d> d:4"]
+}
+
+test "nothing else is a replacement" {
+  expect replacements(
+    each(
+      `s.replace(/off/, "on")`,
+      `s.replace(a, "off", "on")`,
+      `s.replace("off" + a, "on")`,
+      `s.replace("off", "on" + a)`,
+      `s.replace("off", a ? "on" : "over")`,
+      `s.replace("off", "on".repeat(2))`,
+      "s.replace('off', `on$\{a}`)",
+      `location.replace("off")`,
+      `s.replaceChild("off", "on")`,
+      `s.replace(a)("off", "on")`,
+      `s.replace["off", "on"]`,
+      `f("s.replace('off', 'on')")`,
+      `/* s.replace("off", "on") */`,
+    )
+  ) == []
 }

@@ -1,4 +1,44 @@
-// Reads the insides of JavaScript's strings, templates and regular expressions.
+// Reads the insides of JavaScript's strings, templates, comments and regular expressions.
+
+pub const spaces = ascii_set(" \t\r\n\u{b}\u{c}")
+const line_ends = ascii_set("\r\n")
+
+// Where the next token begins, after any spaces and comments.
+pub fn next_token(code: [u8], from: Size) -> Size {
+  var at = from
+  loop {
+    at = code.skip(at, spaces)
+    rest = code[at..]
+    match rest {
+      ['/', '/', ..] => at += rest.find_in_or_end(line_ends)
+      ['/', '*', ..] => at += (rest[2..].find_bytes("*/") else return code.size) + 4
+      else => return at
+    }
+  }
+}
+
+// Moves past the next token if it's this one.
+pub fn accept(code: [u8], edit at: Size, token: Str) -> Bool {
+  start = next_token(code, at)
+  if not code[start..].starts_with(token) { return false }
+  at = start + token.size
+  true
+}
+
+// Reads a string with nothing unknown in it, or several that are added together.
+pub fn read_plain_string(code: [u8], edit at: Size) -> Text? {
+  var text = ""
+  loop {
+    at = next_token(code, at)
+    quote = try code.get(at)
+    if quote is not '"' | '\'' | '`' { return none }
+    at += 1
+    quoted = read_quoted(code, edit at, quote)
+    if quoted.has_substitution_next { return none }
+    text.add(quoted.text)
+    if not accept(code, edit at, "+") { return text }
+  }
+}
 
 pub data Quoted { text: Text, has_substitution_next: Bool = false }
 
