@@ -312,6 +312,74 @@ test "a replacement is quoted by its second string, or by its first if that's em
   )
 }
 
+test "the start of a path names the files in that folder that start so" with scenarios {
+  script = """
+    var base = "img/slide";
+    pic.src = base + n + "." + ext;
+    fetch("/api/slide");
+
+    """
+  expect_report(
+    [
+      ("index.html", "<script src=\"js/a.js\"></script>\n"),
+      ("js/a.js", script),
+      ("img/slide1.jpg", "x".repeat(10)),
+      ("img/Slide2.png", "x".repeat(20)),
+      ("img/logo.png", "x".repeat(30)),
+      ("old/slide1.jpg", "x".repeat(40)),
+      ("slideshow.gif", "x".repeat(5)),
+    ],
+    """
+                 Files  Bytes
+      Reachable      2    109
+      Uncertain      2     30
+      Orphaned       3     75
+      Total          7    214
+
+      Removing the orphans would save 75 B, with 75 B in 3 pictures and 0 B in 0 fonts.
+
+      Island 1: 1 file, 40 bytes
+                 40  old/slide1.jpg
+
+      Island 2: 1 file, 30 bytes
+                 30  img/logo.png
+
+      Island 3: 1 file, 5 bytes
+                  5  slideshow.gif
+
+      Uncertain: 2 files, 30 bytes, because js/a.js:1 has "img/slide"
+                 20  img/Slide2.png
+                 10  img/slide1.jpg
+      """,
+  )
+}
+
+test "a server's page can have the start of a path too" with scenarios {
+  expect_report(
+    [
+      ("index.php", `<?php $f = "img/slide" . $n . "." . $ext; ?>` + "\n"),
+      ("img/slide1.png", "x".repeat(10)),
+      ("img/logo.png", "x".repeat(30)),
+    ],
+    """
+                 Files  Bytes
+      Reachable      1     45
+      Uncertain      1     10
+      Orphaned       1     30
+      Total          3     85
+
+      Removing the orphans would save 30 B, with 30 B in 1 picture and 0 B in 0 fonts.
+
+      Island 1: 1 file, 30 bytes
+                 30  img/logo.png
+
+      Uncertain: 1 file, 10 bytes, because index.php:1 has "img/slide"
+                 10  img/slide1.png
+      """,
+    "site index.php",
+  )
+}
+
 // The files of a generated site. No name is the end of another, so a string names just one.
 const generated_paths: List<Text> = [
   "start.html", "blog/post.html", "css/main.css", "css/old/print.css", "js/app.js",
