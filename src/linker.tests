@@ -302,3 +302,62 @@ test "a replacement can be in a folder's name, or have accents and spaces" {
     ("cafè 1.gif", ""),
   ]) == ["day/sky.gif", "night/sky.gif", "cafè 1.gif"]  // "/day" names its folder by itself.
 }
+
+// What a string can have in front of a folder's name.
+table Lead     | text: Str {
+  nothing      | ""
+  top          | "/"
+  parent       | "../"
+  other_folder | "assets/"
+  host         | "https://example.com/"
+  unknown      | "' + root + '"
+  markup       | "<img src="
+}
+
+table FolderName | text: Str {
+  img            | "img"
+  capitals       | "IMG"
+  longer         | "oldimg"
+  spaced         | "my pics"
+}
+
+table Stem | text: Str {
+  short    | "sl"
+  slide    | "slide"
+  capital  | "Slide"
+  inside   | "aslide"
+}
+
+// The rest of a file's path after its stem.
+table Ending | text: Str {
+  numbered   | "1.gif"
+  bare       | "2"
+  deeper     | "x/a.gif"
+}
+
+data Slide { is_nested: Bool, folder: FolderName, stem: Stem, ending: Ending }
+
+fn Slide.path(self) -> Text {
+  "{if @is_nested { "a/" } else { "" }}{@folder.text}/{@stem.text}{@ending.text}"
+}
+
+test "the start of a path keeps just the files in such a folder that start so" (
+  setting: Setting,
+  lead: Lead,
+  folder: FolderName,
+  stem: Stem,
+  slides: [Slide; 8],
+) {
+  var expected = Set<Text>()
+  for slide in slides {
+    is_named = slide.ending != :deeper
+      and slide.folder.text.equals_no_case_ascii(folder.text)
+      and slide.stem.text.starts_with_no_case_ascii(stem.text)
+    if is_named and setting.standing != :orphaned { expected.add(slide.path()) }
+  }
+
+  paths = Set.of(slides.map(slide => slide.path())).keys()
+  code = "base = '{lead.text}{folder.text}/{stem.text}'; show(base + n)"
+  expect setting.kept_by(code, paths) == expected
+  expect setting.kept_by("// {code}", paths).is_empty()
+}
