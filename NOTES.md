@@ -50,6 +50,9 @@
 - A string such as `img/`, `icon-`, `_on` or `.png` is taken for part of a path, so `name + ".png"`
   makes every PNG uncertain. A plain word names a file only if it's the whole string, and never
   names a style sheet, a script or a page called index.
+- A string that ends with a folder's name, a slash and the start of a name with no dot in it, such
+  as `../img/slide`, might also name each file whose name starts that way, in any case, directly in
+  any folder called img. If a sum goes on to give the name's ending, the file needs that too.
 - A call of `replace` or `replaceAll` whose first two arguments are plain strings might name any
   file whose path is another file's, with the second string put for the first at any one place, in
   any case. The other file has to be in the folder, but needn't be in use. An empty first string

@@ -13,8 +13,7 @@ const variable_bytes = ascii_set_where(c => c.is_letter() or c.is_digit() or c =
 
 // The clues in a string that a script could use whole, or join to others.
 pub fn in_string(text: Str) -> List<Text> {
-  // A string's own stars belong to regular expressions and media types, and "</a>" isn't a path.
-  marked = mark_placeholders(text.replace("*", " ").replace(unknown, "*")).replace("</", "<")
+  marked = mark_unknowns(text)
   var found = Set.of(in_text(text))
 
   // A plain word such as "logo" is only a clue if it's the whole string.
@@ -29,6 +28,45 @@ pub fn in_string(text: Str) -> List<Text> {
   }
 
   found.keys()
+}
+
+// A string's own stars belong to regular expressions and media types, and "</a>" isn't a path.
+fn mark_unknowns(text: Str) -> Text {
+  mark_placeholders(text.replace("*", " ").replace(unknown, "*")).replace("</", "<")
+}
+
+// The end of a string such as "../img/slide", on either side of its last slash. The folder's name
+// is at the end of `before`. In a sum such as "img/slide" + n + ".jpg", `name` goes on past its
+// start.
+pub data PathStart { before: Text, name: Text }
+
+// None unless the string's last slash is followed by the start of a name, with no dot in it.
+pub fn path_start(text: Str) -> PathStart? {
+  if not text.has('/') { return none }
+  marked = mark_unknowns(text)
+  (folders, some(name)) = marked.cut_last('/') else return none
+  start = name.cut('*').0
+  if start.is_empty() or start.has('.') { return none }
+  PathStart { before: folders.cut_last('/').1 else folders, name }
+}
+
+// Leaves out the words before the folder's name.
+pub fn PathStart.shortened(self) -> Text {
+  "{names_at_end(@before).last() else panic("it has the whole end")}/{@name}"
+}
+
+// No file system has longer names, and trying every end of a long text would take quadratic time.
+const max_name_bytes = 1024
+
+// The names that a text might end with, as `<img src=my pics` does with "my pics" and "pics".
+pub fn names_at_end(text: Str) -> List<Str> {
+  end = text.last_bytes(max_name_bytes)
+  var names: List<Str> = [end]
+  for at, c in end.bytes {
+    if separators.has(c) or c == '*' { names.push(end[at + 1..]) }
+  }
+
+  names
 }
 
 // The clues in text that isn't code, which are only the names that are written out in full.

@@ -2,7 +2,7 @@
 // so it's matched against the ends of paths. When in doubt this says that it might, since a file
 // that's kept needlessly costs a few bytes, and one that's wrongly removed breaks the site.
 import ./address
-import ./clues { has_name, is_file_name }
+import ./clues { PathStart, has_name, is_file_name }
 import ./folder { File }
 import ./formats
 import ./mention { Replacement }
@@ -48,6 +48,16 @@ pub fn from_address(index: PathIndex, clue: Str) -> List<Size> {
 // Everything in a folder, which is given by its path from the top.
 pub fn from_folder(index: PathIndex, path: Str) -> List<Size> {
   index.matching(address.normalize("{fold(path)}/") + "*")
+}
+
+// The files whose names start that way, in any folder that has that name.
+pub fn from_path_start(index: PathIndex, start: PathStart) -> List<Size> {
+  (before, name) = (fold_part(address.decode(start.before)), fold_part(address.decode(start.name)))
+  pattern = if name.has('.') { name } else { "{name}*" }
+  clues.names_at_end(before)
+    .filter(folder => index.has_folder(folder))
+    .flat_map(folder => index.in_folders_named(folder, pattern))
+    .sorted()
 }
 
 // The files whose paths are another file's, with the replacement made at any one place.

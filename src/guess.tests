@@ -118,6 +118,47 @@ test "the strings that most scripts have name nothing" {
   ) == []
 }
 
+fn might_start(text: Str) -> List<Text> {
+  start = clues.path_start(text) else return []
+  from_path_start(PathIndex(paths.map(path => File { path, bytes: 0 })), start).map(at => paths[at])
+}
+
+test "the start of a path is read from the end of a string" {
+  expect might_start(
+    each(
+      "img/lo",
+      "IMG/Lo",
+      `<a><img src="img/lo`,
+      "thumb?src=img/lo",
+      "…img/lo",
+      "\{\{ root }}/img/lo",
+      "assets/img/lo…",
+      "assets/img/lo….png",
+      "some words ".repeat(200) + "img/lo",
+    )
+  ) == ["img/logo.png"]
+  expect might_start(each("img/my ph", "img/my%20ph")) == ["img/my photo (1).jpg"]
+  expect might_start("flags/d") == ["img/flags/de.png"]
+}
+
+test "without a folder that's there and a start with no dot, no path starts" {
+  expect might_start(
+    each(
+      "lo",
+      "/ind",
+      "…/lo",
+      "/api/lo",
+      "myimg/lo",
+      "img/fl",
+      "img/logo.p",
+      "img/lo….gif",
+      "img/lo?v=1",
+      `<img src="img/lo">`,
+      "img</lo",
+    )
+  ) == []
+}
+
 test "plain text names only the files that it spells out" {
   expect named_by(clues.in_text("See img/logo.png. Disallow: /old/ *.gif logo")) == ["img/logo.png"]
 }
@@ -131,4 +172,7 @@ test "any piece that's left of a path still names it" (file: u8, a: u8, b: u8) {
   expect might_name("{path[..start]}…{path[end..]}").has(path)
 }
 
-test "no string makes a guess panic" (text: Text) { _ = might_name(text) }
+test "no string makes a guess panic" (text: Text) {
+  _ = might_name(text)
+  _ = might_start(text)
+}

@@ -1,6 +1,6 @@
 // Builds a site's graph, by matching what each file mentions to the files that are there.
 import ./address { Location }
-import ./clues
+import ./clues { PathStart }
 import ./families { Families }
 import ./folder { File }
 import ./formats
@@ -10,7 +10,13 @@ import ./path_index { PathIndex }
 import ./site { Reference, Relation, Site }
 
 // Something that isn't a plain reference to a file, but might be one.
-type Clue = string(Text) | address(Text) | folder(Text) | picture(Text) | replacement(Replacement)
+type Clue =
+  | string(Text)
+  | path_start(PathStart)
+  | replacement(Replacement)
+  | address(Text)
+  | folder(Text)
+  | picture(Text)
 
 // The first groups are the files themselves: group n holds just file n.
 type Linker {
@@ -124,7 +130,7 @@ fn Linker.add_companion(edit self, file: Size, path: Str) {
 fn Linker.add_mention(edit self, from: Size, base: Location, mention: Mention) {
   match mention.kind {
     :address => @add_address(from, base, mention)
-    :script_string => @add_strings(from, clues.in_string(mention.text), :script_string, mention)
+    :script_string => @add_script_string(from, :script_string, mention)
     :text => @add_strings(from, clues.in_text(mention.text), :text, mention)
     :replacement(made) => @add_guess(from, :replacement(made), :script_string, mention)
   }
@@ -151,14 +157,19 @@ fn Linker.add_address(edit self, from: Size, base: Location, mention: Mention) {
     if clues.has_name(path) { @add_guess(from, :folder(path), :broken_address, mention) }
   }
 
-  if clues.has_placeholder(mention.text) {
-    return @add_strings(from, clues.in_string(mention.text), :template, mention)
-  }
+  if clues.has_placeholder(mention.text) { return @add_script_string(from, :template, mention) }
 
   relation: Relation = if is_own_host { :broken_address } else { :other_host }
   @add_guess(from, :address(location.path), relation, mention)
   if location.host == base.host {
     @add_guess(from, :address(mention.text.cut_in(address.path_ends).0), relation, mention)
+  }
+}
+
+fn Linker.add_script_string(edit self, from: Size, relation: Relation, mention: Mention) {
+  @add_strings(from, clues.in_string(mention.text), relation, mention)
+  if clues.path_start(mention.text) is some(start) {
+    @add_guess(from, :path_start(start), relation, mention)
   }
 }
 
@@ -172,8 +183,10 @@ fn Linker.add_guess(edit self, from: Size, clue: Clue, relation: Relation, menti
   group = @group_for(clue) else return
 
   // A long string can have thousands of clues, so it isn't copied for each.
+  is_long = mention.text.size > max_quoted_bytes
   text = match clue {
-    :string(part) if mention.text.size > max_quoted_bytes => part.replace("*", clues.unknown)
+    :string(part) if is_long => part.replace("*", clues.unknown)
+    :path_start(start) if is_long => start.shortened().replace("*", clues.unknown)
     else => Text(mention.text)
   }
 
@@ -184,10 +197,11 @@ fn Linker.group_for(edit self, clue: Clue) -> Size? {
   if @guesses.get(clue) is some(known) { return known }
   members = match clue {
     :string(text) => guess.from_string(@index, @files, text)
+    :path_start(start) => guess.from_path_start(@index, start)
+    :replacement(made) => guess.from_replacement(@index, made)
     :address(text) => guess.from_address(@index, text)
     :folder(path) => guess.from_folder(@index, path)
     :picture(path) => @families.sizes_of(path)
-    :replacement(made) => guess.from_replacement(@index, made)
   }
 
   group: Size? = if members.is_empty() { none } else { @add_group(members) }

@@ -361,3 +361,19 @@ test "the start of a path keeps just the files in such a folder that start so" (
   expect setting.kept_by(code, paths) == expected
   expect setting.kept_by("// {code}", paths).is_empty()
 }
+
+test "the start of a path counts in all that's read as a script's strings, and nowhere else" {
+  expect uncertain([
+    (
+      "index.html",
+      `<a href=a.json><a href=a.txt><img data-base="img/a" src="{{ root }}/img/b" alt="v1.0 img/c">`,
+    ),
+    ("a.json", `{"base": "img/d"}`),
+    ("a.txt", "v1.0 img/e"),
+    ("img/a1.gif", ""),
+    ("img/b1.gif", ""),
+    ("img/c1.gif", ""),
+    ("img/d1.gif", ""),
+    ("img/e1.gif", ""),
+  ]) == ["img/a1.gif", "img/b1.gif", "img/d1.gif"]
+}

@@ -380,6 +380,13 @@ test "a server's page can have the start of a path too" with scenarios {
   )
 }
 
+test "only the end of a long string is quoted for the start of a path" with scenarios {
+  page = "<script>f('{"x".repeat(500)} img/slide')</script>"
+  with_site([("index.html", page), ("img/slide1.jpg", "")], () => {
+    expect run_command("site index.html").stdout.contains(`has "img/slide"`)
+  })
+}
+
 // The files of a generated site. No name is the end of another, so a string names just one.
 const generated_paths: List<Text> = [
   "start.html", "blog/post.html", "css/main.css", "css/old/print.css", "js/app.js",

@@ -58,7 +58,7 @@ pub fn PathIndex.has_folder(self, tail: Str) -> Bool { @folder_tails.has(tail) }
 // The pattern is folded, and is for a whole path with a slash in front. A * in it stands for any
 // text, even with slashes.
 pub fn PathIndex.matching(self, pattern: Str) -> List<Size> {
-  escaped = pattern.replace(`\`, `\\`).replace("?", `\?`)
+  escaped = escape(pattern)
   var found = List<Size>()
   for file in @candidates(pattern) {
     if glob.matches_wildcard(escaped, @paths[file]) { found.push(file) }
@@ -67,6 +67,17 @@ pub fn PathIndex.matching(self, pattern: Str) -> List<Size> {
   found.sort()
   found
 }
+
+// The files whose own names match the pattern, and that are directly in a folder with this name.
+pub fn PathIndex.in_folders_named(self, folder: Str, pattern: Str) -> List<Size> {
+  @matching("*/{folder}/{pattern}").filter(file => {
+    (parent, name) = @paths[file].cut_last('/')
+    parent.ends_with("/{folder}") and glob.matches_wildcard(escape(pattern), name else "")
+  })
+}
+
+// Makes everything but a * stand for itself.
+fn escape(pattern: Str) -> Text { pattern.replace(`\`, `\\`).replace("?", `\?`) }
 
 // The paths that contain the pattern's rarest three bytes, or all of them if it's too short.
 fn PathIndex.candidates(self, pattern: Str) -> [u32] {
