@@ -387,6 +387,84 @@ test "only the end of a long string is quoted for the start of a path" with scen
   })
 }
 
+const modular_site: List<(Str, Str)> = [
+  ("index.html", "<script src=\"js/a.js\"></script>\n"),
+  ("js/a.js", "require([\"gallery\"], start);\nshow(\"menu\");\n"),
+  ("js/gallery.js", "define([\"zoom\"], function () \{});\n"),
+  ("js/lib/zoom.js", "pic.src = \"img/lens.png\";\n"),
+  ("js/menu.js", "open();\n"),
+  ("img/lens.png", "xxxxxxxxxx"),
+]
+
+test "a module that's loaded by name is uncertain, with what it uses" with scenarios {
+  expect_report(modular_site, """
+               Files  Bytes
+    Reachable      2     75
+    Uncertain      3     70
+    Orphaned       1      8
+    Total          6    153
+
+    Removing the orphans would save 8 B, with 0 B in 0 pictures and 0 B in 0 fonts.
+
+    Island 1: 1 file, 8 bytes
+                8  js/menu.js
+
+    Uncertain: 3 files, 70 bytes, because js/a.js:1 has "gallery"
+               10  img/lens.png
+               34  js/gallery.js
+               26  js/lib/zoom.js
+    """)
+}
+
+test "a chain can go through modules that are loaded by name" with scenarios {
+  expect_report(
+    modular_site,
+    """
+      img/lens.png is uncertain:
+        index.html is an entry page
+        index.html:1 refers to js/a.js: "js/a.js"
+        js/a.js:1 has a string that might name js/gallery.js: "gallery"
+        js/gallery.js:1 has a string that might name js/lib/zoom.js: "zoom"
+        js/lib/zoom.js:1 has a string that might name img/lens.png: "img/lens.png"
+      """,
+    "site index.html --why img/lens.png",
+  )
+}
+
+test "an orphaned script is one island with all that it might name" with scenarios {
+  script = """
+    pic.src = pic.src.replace("off.gif", "on.gif");
+    var base = "img/slide";
+    require(["gallery"]);
+
+    """
+  expect_report(
+    [
+      ("index.html", "<img src=\"img/home_off.gif\">\n"),
+      ("js/old.js", script),
+      ("js/gallery.js", "open();\n"),
+      ("img/home_off.gif", "x".repeat(10)),
+      ("img/home_on.gif", "x".repeat(20)),
+      ("img/slide1.jpg", "x".repeat(30)),
+    ],
+    """
+                 Files  Bytes
+      Reachable      2     39
+      Uncertain      0      0
+      Orphaned       4    152
+      Total          6    191
+
+      Removing the orphans would save 152 B, with 50 B in 2 pictures and 0 B in 0 fonts.
+
+      Island 1: 4 files, 152 bytes
+                 20  img/home_on.gif
+                 30  img/slide1.jpg
+                  8  js/gallery.js
+                 94  js/old.js
+      """,
+  )
+}
+
 // The files of a generated site. No name is the end of another, so a string names just one.
 const generated_paths: List<Text> = [
   "start.html", "blog/post.html", "css/main.css", "css/old/print.css", "js/app.js",
