@@ -377,3 +377,66 @@ test "the start of a path counts in all that's read as a script's strings, and n
     ("img/e1.gif", ""),
   ]) == ["img/a1.gif", "img/b1.gif", "img/d1.gif"]
 }
+
+table Callee | text: Str          | is_loader: Bool {
+  plain      | "require"          | true
+  longer     | "requirejs"        | true
+  defining   | "define"           | true
+  property   | "window.require"   | true
+  spaced     | "require /* a */ " | true
+  other      | "show"             | false
+  alike      | "required"         | false
+  setup      | "require.config"   | false
+  loaded     | "require(a)"       | false
+}
+
+// Where a word can be among a call's arguments.
+table Position | before: Str                 | after: Str              | is_given: Bool {
+  alone        | ""                          | ""                      | true
+  listed       | "["                         | "], start"              | true
+  among_others | "a, [b, f(c), "             | ", d], function () \{}" | true
+  chosen       | "[(a ? "                    | " : b)]"                | true
+  in_callback  | "[a], function () \{ b = [" | "] }"                   | false
+  in_arrow     | "[a], () => b = "           | ""                      | false
+  in_call      | "[f("                       | ")]"                    | false
+  in_index     | "a["                        | "]"                     | false
+  in_object    | "\{ a: "                    | " }"                    | false
+  afterward    | "[a]); ("                   | ""                      | false
+}
+
+table Word | text: Str {
+  gallery  | "gallery"
+  capital  | "Gallery"
+  dashed   | "gallery-ui"
+  style    | "style"
+  index    | "index"
+}
+
+data WordUse { callee: Callee, position: Position, word: Word }
+
+test "a word keeps the scripts of that name just when it's given to a module loader" (
+  setting: Setting,
+  calls: [WordUse; 3],
+) {
+  paths: List<Text> = [
+    "gallery.js", "js/lib/GALLERY.js", "js/gallery-ui.js", "js/mygallery.js", "gallery.old/a.js",
+    "js/style.js", "css/style.css", "js/index.js", "old/index.html",
+  ]
+
+  var code = "", expected = Set<Text>()
+  for call in calls {
+    word = call.word.text
+    code.add("{call.callee.text}({call.position.before}'{word}'{call.position.after}); ")
+
+    // Each word still names what it would anywhere else.
+    expected.add_all(setting.kept_by("f('{word}')", paths))
+    if call.callee.is_loader and call.position.is_given and setting.standing != :orphaned {
+      expected.extend(
+        paths.filter(path => formats.file_name(path).equals_no_case_ascii("{word}.js"))
+      )
+    }
+  }
+
+  expect setting.kept_by(code, paths) == expected
+  expect setting.kept_by("// {code}", paths).is_empty()
+}
