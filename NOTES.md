@@ -49,7 +49,10 @@
   Strings that are added together are read as one.
 - A string such as `img/`, `icon-`, `_on` or `.png` is taken for part of a path, so `name + ".png"`
   makes every PNG uncertain. A plain word names a file only if it's the whole string, and never
-  names a style sheet, a script or a page called index.
+  names a style sheet or a page called index.
+- A plain word that's given to `require`, `requirejs` or `define`, alone or in a list, might name a
+  script of that name in any folder and in any case. Elsewhere it names no .js file, unless that's
+  the index.js of a folder with that name.
 - A string that ends with a folder's name, a slash and the start of a name with no dot in it, such
   as `../img/slide`, might also name each file whose name starts that way, in any case, directly in
   any folder called img. If a sum goes on to give the name's ending, the file needs that too.

@@ -60,6 +60,12 @@ pub fn from_path_start(index: PathIndex, start: PathStart) -> List<Size> {
     .sorted()
 }
 
+// The scripts that a loader might mean by a name, since it can be set up to look in any folder.
+// Those with other extensions, such as .mjs, go by a plain word anywhere.
+pub fn from_module_name(index: PathIndex, name: Str) -> List<Size> {
+  if name.has('*') { [] } else { index.matching("*/{fold(name)}.js") }
+}
+
 // The files whose paths are another file's, with the replacement made at any one place.
 pub fn from_replacement(index: PathIndex, made: Replacement) -> List<Size> {
   if made.from.is_empty() { return [] }

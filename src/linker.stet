@@ -13,6 +13,7 @@ import ./site { Reference, Relation, Site }
 type Clue =
   | string(Text)
   | path_start(PathStart)
+  | module_name(Text)
   | replacement(Replacement)
   | address(Text)
   | folder(Text)
@@ -132,6 +133,7 @@ fn Linker.add_mention(edit self, from: Size, base: Location, mention: Mention) {
     :address => @add_address(from, base, mention)
     :script_string => @add_script_string(from, :script_string, mention)
     :text => @add_strings(from, clues.in_text(mention.text), :text, mention)
+    :module_name => @add_guess(from, :module_name(mention.text), :script_string, mention)
     :replacement(made) => @add_guess(from, :replacement(made), :script_string, mention)
   }
 }
@@ -198,6 +200,7 @@ fn Linker.group_for(edit self, clue: Clue) -> Size? {
   members = match clue {
     :string(text) => guess.from_string(@index, @files, text)
     :path_start(start) => guess.from_path_start(@index, start)
+    :module_name(name) => guess.from_module_name(@index, name)
     :replacement(made) => guess.from_replacement(@index, made)
     :address(text) => guess.from_address(@index, text)
     :folder(path) => guess.from_folder(@index, path)

@@ -396,6 +396,7 @@ table Position | before: Str                 | after: Str              | is_give
   listed       | "["                         | "], start"              | true
   among_others | "a, [b, f(c), "             | ", d], function () \{}" | true
   chosen       | "[(a ? "                    | " : b)]"                | true
+  spread       | "[...["                     | "], a]"                 | true
   in_callback  | "[a], function () \{ b = [" | "] }"                   | false
   in_arrow     | "[a], () => b = "           | ""                      | false
   in_call      | "[f("                       | ")]"                    | false
@@ -439,4 +440,14 @@ test "a word keeps the scripts of that name just when it's given to a module loa
 
   expect setting.kept_by(code, paths) == expected
   expect setting.kept_by("// {code}", paths).is_empty()
+}
+
+test "a module can be any kind of script, and its name is never a pattern" {
+  expect orphans([
+    ("index.html", `<script>define("a", ["b", "*", "c" + n])</script>`),
+    ("a.js", ""),
+    ("js/b.mjs", ""),
+    ("js/b.ts", ""),
+    ("c.js", ""),
+  ]) == ["c.js"]
 }

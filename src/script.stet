@@ -9,6 +9,7 @@ type Bracket =
   | condition
   | import_call
   | replace_call(Size)  // where its arguments begin
+  | module_names        // a module loader's arguments, or a list among them
   | substitution
   | other
 
@@ -63,12 +64,20 @@ fn Scanner.read_token(edit self) {
         @add_replacement(arguments)
         @last = :operand
       }
-      :import_call | :other => if rest[0] == '}' { @separate() } else { @last = :operand }
+      :import_call | :module_names | :other => if rest[0] == '}' {
+        @separate()
+      } else {
+        @last = :operand
+      }
     }
     ['+', '+', ..] | ['-', '-', ..] => @at += 1
     ['+', '=', ..] => {
       @at += 1
       @last = :operator
+    }
+    ['=', '>', ..] => {
+      @separate()
+      if @sum.bracket == :module_names { @sum.bracket = :other }  // The rest is its callback.
     }
     ['+' | '-' | '*' | '%', ..] => @last = :operator
     ['.', ..] | ['?', '.', ..] => @last = :dot
@@ -86,7 +95,9 @@ fn Scanner.add(edit self, kind: Kind, text: Str, line: Int) {
 
 fn Scanner.end_sum(edit self) {
   text = replace(edit @sum.text, "")
-  if @sum.line.take() is some(line) { @add(:script_string, text, line) }
+  line = @sum.line.take() else return
+  @add(:script_string, text, line)
+  if @sum.bracket == :module_names { @add(:module_name, text, line) }
 }
 
 fn Scanner.separate(edit self) {
@@ -133,7 +144,11 @@ fn Scanner.read_word(edit self) {
     @last = role
   }
 
-  if word is "replace" | "replaceAll" and @opens_call() { @push_sum(:replace_call(@at)) }
+  match word {
+    "replace" | "replaceAll" => if @opens_call() { @push_sum(:replace_call(@at)) }
+    "require" | "requirejs" | "define" => if @opens_call() { @push_sum(:module_names) }
+    else => {}
+  }
 }
 
 // Moves past the bracket that comes next, if the word that was just read is being called.
@@ -197,6 +212,7 @@ fn Scanner.open_bracket(edit self, c: u8) {
   bracket: Bracket = match (c, @last) {
     ('(', :condition_word) => :condition
     ('(', :import_word) => :import_call
+    ('(' | '[', _) if @last != :operand and @sum.bracket == :module_names => :module_names
     else => :other
   }
 

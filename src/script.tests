@@ -71,6 +71,7 @@ table Piece    | text: Str {
   open         | "("
   close        | "}"
   replace_call | "replace('"
+  loader_call  | "require("
   comma        | ","
   slash        | "/"
   star         | "*"
