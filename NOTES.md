@@ -60,6 +60,8 @@
   file whose path is another file's, with the second string put for the first at any one place, in
   any case. The other file has to be in the folder, but needn't be in use. An empty first string
   names nothing. The report and `--why` quote the second string, or the first if the second is empty.
+- Those last three rules apply to all that's read as a script's strings, and to any JSON or code
+  inside a `data-` attribute or an address with placeholders.
 
 **Families**
 - Pictures are a family if they have one format, and their paths differ only in case and in sizes:

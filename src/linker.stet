@@ -7,6 +7,7 @@ import ./formats
 import ./guess
 import ./mention { Mention, Replacement }
 import ./path_index { PathIndex }
+import ./script
 import ./site { Reference, Relation, Site }
 
 // Something that isn't a plain reference to a file, but might be one.
@@ -132,9 +133,9 @@ fn Linker.add_mention(edit self, from: Size, base: Location, mention: Mention) {
   match mention.kind {
     :address => @add_address(from, base, mention)
     :script_string => @add_script_string(from, :script_string, mention)
+    :embedded => @add_embedded(from, :script_string, mention)
     :text => @add_strings(from, clues.in_text(mention.text), :text, mention)
-    :module_name => @add_guess(from, :module_name(mention.text), :script_string, mention)
-    :replacement(made) => @add_guess(from, :replacement(made), :script_string, mention)
+    :module_name | :replacement(_) => @add_computed(from, :script_string, mention)
   }
 }
 
@@ -159,7 +160,9 @@ fn Linker.add_address(edit self, from: Size, base: Location, mention: Mention) {
     if clues.has_name(path) { @add_guess(from, :folder(path), :broken_address, mention) }
   }
 
-  if clues.has_placeholder(mention.text) { return @add_script_string(from, :template, mention) }
+  if clues.has_placeholder(mention.text) {
+    return @add_embedded(from, :template, Mention { ..mention, kind: :embedded })
+  }
 
   relation: Relation = if is_own_host { :broken_address } else { :other_host }
   @add_guess(from, :address(location.path), relation, mention)
@@ -170,9 +173,26 @@ fn Linker.add_address(edit self, from: Size, base: Location, mention: Mention) {
 
 fn Linker.add_script_string(edit self, from: Size, relation: Relation, mention: Mention) {
   @add_strings(from, clues.in_string(mention.text), relation, mention)
-  if clues.path_start(mention.text) is some(start) {
-    @add_guess(from, :path_start(start), relation, mention)
+  @add_computed(from, relation, mention)
+}
+
+// The paths in any code that it holds are found in the whole string, but not those that it
+// computes.
+fn Linker.add_embedded(edit self, from: Size, relation: Relation, mention: Mention) {
+  @add_script_string(from, relation, mention)
+  for inner in script.scan(mention.text, mention.line) { @add_computed(from, relation, inner) }
+}
+
+// Adds the files whose names a script might work out from this, though it doesn't spell them.
+fn Linker.add_computed(edit self, from: Size, relation: Relation, mention: Mention) {
+  clue: Clue = match mention.kind {
+    :script_string | :embedded => :path_start(clues.path_start(mention.text) else return)
+    :module_name => :module_name(mention.text)
+    :replacement(made) => :replacement(made)
+    :address | :text => return
   }
+
+  @add_guess(from, clue, relation, mention)
 }
 
 fn Linker.add_strings(edit self, from: Size, found: [Text], relation: Relation, mention: Mention) {

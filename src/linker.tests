@@ -451,3 +451,20 @@ test "a module can be any kind of script, and its name is never a pattern" {
     ("c.js", ""),
   ]) == ["c.js"]
 }
+
+test "a data attribute or a placeholder can hold JSON or code that computes a name" {
+  page = """
+    <div data-show='\{"base": "img/slide"}' data-load="require(['gallery']); import './a.css'">
+    <img src="\{\{ name.replace('svg', 'png') }}"><i data-bind="p.replace('off', 'on')">
+    """
+  expect uncertain([
+    ("index.html", page),
+    ("img/slide1.png", ""),
+    ("js/gallery.js", ""),
+    ("a.css", ""),
+    ("a_off.png", ""),
+    ("a_on.png", ""),
+    ("b.svg", ""),
+    ("b.png", ""),
+  ]) == ["img/slide1.png", "js/gallery.js", "a.css", "a_on.png", "b.png"]
+}

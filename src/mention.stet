@@ -3,6 +3,7 @@
 pub type Kind =
   | address                   // a browser would load it or go to it
   | script_string             // a script might use it, whole or in part
+  | embedded                  // it's a script's string, and may itself be JSON or code
   | text                      // it isn't code, but may have the names of files in it
   | module_name               // a script gives it to a module loader
   | replacement(Replacement)  // a script might make it in any path

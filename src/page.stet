@@ -141,7 +141,7 @@ fn Page.add_content(edit self, content: Content, value: Str, line: Int, depth: I
       @mentions.append(script.scan(value, line))
       @add(:text, value, line)  // ng-src="a.png" has no quotes.
     }
-    :data => @add(:script_string, value, line)
+    :data => @add(:embedded, value, line)
     :other => if value.has('.') { @add(:text, value, line) }
   }
 }

@@ -57,7 +57,7 @@ test "scripts are read in elements, handlers and addresses" {
 }
 
 test "what a script could read from an attribute counts as its string" {
-  expect found(`<img data-src="a.png" data-icon=close>`, :script_string) == ["a.png", "close"]
+  expect found(`<img data-src="a.png" data-icon=close>`, :embedded) == ["a.png", "close"]
   expect found(`<param name=movie value="a.swf"><img ng-src="b.png" alt=Logo>`, :text)
     == ["a.swf", "b.png"]
 }
