@@ -10,12 +10,13 @@ import ./path_index { PathIndex }
 import ./script
 import ./site { Reference, Relation, Site }
 
-// Something that isn't a plain reference to a file, but might be one.
+// Something that isn't a plain reference to a file, but might be one. A large site has a million
+// of these, so none is wider than one text.
 type Clue =
   | string(Text)
-  | path_start(PathStart)
+  | path_start(Frozen<PathStart>)
   | module_name(Text)
-  | replacement(Replacement)
+  | replacement(Frozen<Replacement>)
   | address(Text)
   | folder(Text)
   | picture(Text)
@@ -186,7 +187,7 @@ fn Linker.add_embedded(edit self, from: Size, relation: Relation, mention: Menti
 // Adds the files whose names a script might work out from this, though it doesn't spell them.
 fn Linker.add_computed(edit self, from: Size, relation: Relation, mention: Mention) {
   clue: Clue = match mention.kind {
-    :script_string | :embedded => :path_start(clues.path_start(mention.text) else return)
+    :script_string | :embedded => :path_start(Frozen.of(clues.path_start(mention.text) else return))
     :module_name => :module_name(mention.text)
     :replacement(made) => :replacement(made)
     :address | :text => return

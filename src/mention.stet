@@ -1,14 +1,15 @@
 // What the scanners find in a file: pieces of text that name, or might name, other files.
 
 pub type Kind =
-  | address                   // a browser would load it or go to it
-  | script_string             // a script might use it, whole or in part
-  | embedded                  // it's a script's string, and may itself be JSON or code
-  | text                      // it isn't code, but may have the names of files in it
-  | module_name               // a script gives it to a module loader
-  | replacement(Replacement)  // a script might make it in any path
+  | address                           // a browser would load it or go to it
+  | script_string                     // a script might use it, whole or in part
+  | embedded                          // it's a script's string, and may itself be JSON or code
+  | text                              // it isn't code, but may have the names of files in it
+  | module_name                       // a script gives it to a module loader
+  | replacement(Frozen<Replacement>)  // a script might make it in any path
 
-// What a call such as replace("off", "on") does.
+// What a call such as replace("off", "on") does. It goes behind a pointer, so that all the other
+// mentions stay small.
 pub data Replacement { from: Text, to: Text }
 
 pub data Mention { kind: Kind, text: Text, line: Int }

@@ -172,7 +172,7 @@ fn Scanner.add_replacement(edit self, arguments: Size) {
 
   (text, start) = if to.is_empty() { (from, from_start) } else { (to, to_start) }
   line = @lines.line_at(start)
-  @found.push(Mention { kind: :replacement(Replacement { from, to }), text, line })
+  @found.push(Mention { kind: :replacement(Frozen.of(Replacement { from, to })), text, line })
 }
 
 fn Scanner.read_string(edit self, quote: u8) {
