@@ -23,17 +23,26 @@ def run(*options):
 
 
 filler = '<p class="text">Some words, with <b>nothing</b> to follow in them.</p>\n' * 100
-write("Reachable", "index.html", '<script src="app.js"></script><a href="posts/0/">')
+write("Reachable", "index.html", '<script src="app.js"></script><script src="names.js"></script><a href="posts/0/">')
 write("Reachable", "app.js", "".join(
     f'f("key{n}","label.{n}","api/v{n}/"+a,b+"-x{n}.json",/"/);' for n in range(PAGES * 5)))
+write("Reachable", "names.js", "".join(
+    f'p.replace("{n}off.gif","{n}on.gif").replace("&{n};","");b="shows/s{n}x";require(["mod{n}"]);'
+    for n in range(PAGES)))
 for n in range(PAGES):
     # The posts are one long chain, and every one has a string that might name every flag.
     write("Reachable", f"posts/{n}/index.html", f"""{filler}
-        <img src="/img/p{n}a-300x200.jpg"><a href="../{(n + 1) % PAGES}/">
+        <img src="/img/p{n}a-300x200.jpg"><a href="../{(n + 1) % PAGES}/"><img src="/nav/b{n}off.gif">
         <a href="https://example.org/{n}/more"><script>show("/flags/" + code + ".gif")</script>""")
     write("Reachable", f"img/p{n}a-300x200.jpg", "small")
     write("Reachable", f"img/p{n}a.jpg", "the full size")
     write("Uncertain", f"flags/f{n}a.gif", "flag")
+
+    # These are only named by a replacement, the start of a path and a module's name.
+    write("Reachable", f"nav/b{n}off.gif", "off")
+    write("Uncertain", f"nav/b{n}on.gif", "on")
+    write("Uncertain", f"shows/s{n}xa.jpg", "slide")
+    write("Uncertain", f"lib/mod{n}.js", "start()")
 
     # The old pages are in pairs, each of which is an island.
     write("Orphaned", f"old/o{n}a.html", f'<a href="o{n ^ 1}a.html"><img src="o{n}a.png"><a href="/">')
