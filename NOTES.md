@@ -1,28 +1,23 @@
 # Notes
 
 ## Open questions about the spec
-- **Is a file that a script names in full reachable, or uncertain?** The spec both follows script
-  strings and calls what they might name uncertain. Here it's uncertain, since nothing shows that
-  the string is used as an address. Only an `import` makes a file reachable from a script.
-- **Is an unused size of a picture that's in use an orphan?** Here it isn't: a family is kept or
-  orphaned whole, even if only orphans name that size. Sizes are told by their names.
-- **Are only images and fonts reported?** Here every file is, since the bytes have to add up to the
-  folder's total, and an island is usually an old page with what it used.
-- **May an island refer to a file that's still in use?** Here it may, as an old page links to the
-  home page. That doesn't join it to anything.
+None.
 
 ## Rules that must always hold
-1. A file that my site uses, or might use, is never called an orphan.
-2. A file that only orphans refer to is an orphan too.
-3. A file that a script string might name is uncertain, and is left out of the savings.
+1. A file that a surviving file refers to, or might name by the rules below, is never called an
+   orphan. A script can compute a name in ways that no rule foresees, and such a file can be missed.
+2. A file that only orphans refer to is an orphan too, so an orphaned script keeps nothing alive.
+3. A file that a surviving script's strings might name by the rules below is left out of the
+   savings. It's uncertain, unless something else makes it reachable.
 4. Reachable, uncertain and orphaned bytes add up exactly to the folder's total.
-5. Every orphan is in one island, I can remove an island without breaking any file outside it, and
-   the largest island comes first.
+5. Every orphan is in one island, no file outside an island refers to it or might name it by the
+   rules below, and the largest island comes first.
 6. For any file that survives, I can be shown a true chain of references that leads to it.
 7. Nothing in my folder is ever changed.
 
 ## Other rules
 **Files**
+- Every file is reported, and not only images and fonts.
 - A file's bytes are its length. Hidden files count, each hard link counts, and folders count as 0.
 - An entry or a `--why` file is named from the top of the folder, or with the folder's name in
   front. A folder stands for its index page.
@@ -32,6 +27,8 @@
 - A symbolic link counts its own bytes and refers to its target. A link to a folder makes all of
   that folder uncertain. One that leaves the site isn't followed, and the report warns of it.
 - a.css.gz, a.css.br, a.css.map and a.jpg.webp are uncertain if their original survives.
+- An island may refer to a file that's still in use, as an old page links to the home page. That
+  doesn't join it to anything.
 - Islands of the same size are in the order of their first paths.
 
 **References**
@@ -45,6 +42,8 @@
 - JSON, manifests, handlers, `data-` attributes, addresses with placeholders and the code in PHP or
   ASP pages are read as a script's strings. Other attributes, and any other text file, make
   uncertain only the files that they name in full. Full addresses in a text file are followed.
+- A file that a script names in full is uncertain, since nothing shows that the string is used as an
+  address. Only an `import` makes a file reachable from a script.
 - A string might name any file whose path ends with it, in any case, with or without an extension.
   Strings that are added together are read as one.
 - A string such as `img/`, `icon-`, `_on` or `.png` is taken for part of a path, so `name + ".png"`
@@ -64,6 +63,7 @@
   inside a `data-` attribute or an address with placeholders.
 
 **Families**
+- A family is kept or orphaned whole, even if only orphans name one of its sizes.
 - Pictures are a family if they have one format, and their paths differ only in case and in sizes:
   `@2x`, `-300x200`, `-640w`, `-48px`, a word such as `thumb` or `large`, a folder with such a name,
   or a usual width such as `-640`. So IMG_1024.jpg and IMG_1280.jpg are taken for a family, and

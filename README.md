@@ -35,8 +35,8 @@ to itself by full addresses, or isn't at the top of its host, say where the fold
 - A **reachable** file is one that an entry page leads to, or another size of a picture that it does.
 - An **uncertain** file might be needed, usually because a script's string might name it. It's left
   out of the savings. In a string, … stands for a value that's only known when the script runs.
-- The **orphans** are the rest. They're grouped into islands, the largest first. No file outside an
-  island refers to it, so each can be removed by itself.
+- The **orphans** are the rest. They're grouped into islands, the largest first. No reference to an
+  island was found outside it, so each can be removed without the others.
 
 `--why` explains any file's verdict:
 
@@ -50,7 +50,22 @@ to itself by full addresses, or isn't at the top of its host, say where the fold
 It exits with 0 whether or not there are orphans, with 2 and no report for a wrong argument or
 anything that can't be read, and with 3 if its output was lost.
 
-It can't see what isn't in the folder's text: links from other sites or from mail, names that come
+## What it can miss
+
+**A script can compute a name in ways that no rule foresees, so a file that's listed as an orphan
+may still be in use.** Keep a copy of what you delete. Scripts are never run. Besides the paths that
+their strings spell, whole or in part, these are recognized:
+
+| The script has | Which makes uncertain |
+|-|-|
+| `pic.src.replace("off.gif", "on.gif")` | img/home_on.gif, if there's an img/home_off.gif |
+| `var base = "img/slide"` | img/slide1.jpg |
+| `require(["gallery"], start)` | js/gallery.js |
+
+But with a regular expression, as in `pic.src.replace(/off\.gif$/, "on.gif")`, img/home_on.gif is
+still called an orphan. So is img/slide1.jpg after `var dir = "img", base = "slide"`.
+
+Nor can it see what isn't in the folder's text: links from other sites or from mail, names that come
 whole from a database, or references inside PDFs and other binary or compressed files. NOTES.md has
 the detailed rules.
 
@@ -69,10 +84,10 @@ These are proved for any set of files and references between them:
   file's chain starts at an entry and has no guess in it.
 
 The rest is only tested: listing the folder, **finding the references** in markup, styles and
-scripts, deciding what a string might name, telling a picture's sizes, that an island is no larger
-than it has to be, and the printed text. The tests have examples, generated sites that are compared
-with a slow model, and real folders. By hand, a site of 240,000 files and 300 MB took 5 seconds and
-235 MB of memory.
+scripts, deciding what a string or a call might name, telling a picture's sizes, that an island is
+no larger than it has to be, and the printed text. The tests have examples, generated sites that are
+compared with a slow model, and real folders. By hand, a site of 240,000 files and 300 MB took 5
+seconds and 255 MB of memory.
 
 That it changes no file, and reads none outside FOLDER, is enforced as it runs by the limits in
 package.stet.

@@ -177,8 +177,7 @@ fn Linker.add_script_string(edit self, from: Size, relation: Relation, mention: 
   @add_computed(from, relation, mention)
 }
 
-// The paths in any code that it holds are found in the whole string, but not those that it
-// computes.
+// Any paths that its code spells are found in the whole string, but not the ones that it computes.
 fn Linker.add_embedded(edit self, from: Size, relation: Relation, mention: Mention) {
   @add_script_string(from, relation, mention)
   for inner in script.scan(mention.text, mention.line) { @add_computed(from, relation, inner) }

@@ -468,3 +468,13 @@ test "a data attribute or a placeholder can hold JSON or code that computes a na
     ("b.png", ""),
   ]) == ["img/slide1.png", "js/gallery.js", "a.css", "a_on.png", "b.png"]
 }
+
+test "README.md's examples of what's missed are still missed" {
+  code = `pic.src.replace(/off\.gif$/, "on.gif"); var dir = "img", base = "slide"`
+  expect orphans([
+    ("index.html", "<img src=img/home_off.gif><script>{code}</script>"),
+    ("img/home_off.gif", ""),
+    ("img/home_on.gif", ""),
+    ("img/slide1.jpg", ""),
+  ]) == ["img/home_on.gif", "img/slide1.jpg"]
+}
