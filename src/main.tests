@@ -1,6 +1,6 @@
 // These tests run the real main on a simulated machine.
 import server/scenarios { CommandResult, main_host, run_command }
-import ./samples { Edge, Node, reached_from }
+import ./made_site { MadeSite, Member }
 
 // Runs a test's commands on a machine whose folder site/ has these files.
 fn with_site(files: [(Str, Str)], scene: fn()) {
@@ -465,73 +465,122 @@ test "an orphaned script is one island with all that it might name" with scenari
   )
 }
 
-// The files of a generated site. No name is the end of another, so a string names just one.
-const generated_paths: List<Text> = [
-  "start.html", "blog/post.html", "css/main.css", "css/old/print.css", "js/app.js",
-  "img/my logo.svg", "blog/2009/café.html",
-]
-
-type Spelling = from_top | relative | with_query
-data Written { from: Node, to: Node, spelling: Spelling, is_in_string: Bool }
-
-// A style sheet has no strings that are code, so each of its references is certain.
-fn Written.edge(self) -> Edge {
-  Edge {
-    from: @from,
-    to: @to,
-    is_certain: not @is_in_string or generated_paths[@from].ends_with(".css"),
-  }
-}
-
-fn Written.source(self) -> Text {
-  (from, to) = (generated_paths[@from], generated_paths[@to])
-  spelled = match @spelling {
-    :from_top => "/{to}"
-    :relative => "./" + "../".repeat(from.count("/")) + to
-    :with_query => "/{to.replace(" ", "%20")}?v=1#top"
-  }
-
-  if from.ends_with(".css") { return "a \{ b: url('{spelled}') }\n" }
-  if from.ends_with(".js") {
-    return if @is_in_string { "f('{spelled}')\n" } else { "import '{spelled}'\n" }
-  }
-
-  if @is_in_string { "<script>f('{spelled}')</script>\n" } else { "<a href='{spelled}'></a>\n" }
-}
-
-test "a generated site's verdicts and totals match a slow model" (references: List<Written>)
-    with scenarios {
-  edges = references.map(written => written.edge())
-  is_certain = reached_from([0], edges.filter(edge => edge.is_certain))
-  is_possible = reached_from([0], edges)
+fn with_made_site(made: MadeSite, scene: fn()) {
   with_site([], () => {
-    var rows =
-      Map<Text, Int>.of_pairs([("Reachable", 0), ("Uncertain", 0), ("Orphaned", 0), ("Total", 0)])
-    for node, path in generated_paths {
-      source =
-        references.filter(written => written.from == node).map(written => written.source()).join("")
-      contents = source + " ".repeat(1 << node)
-      scenarios.write_file("site/{path}", contents)
-      row = if is_certain[node] {
-        "Reachable"
-      } else if is_possible[node] {
-        "Uncertain"
-      } else {
-        "Orphaned"
+    for member in made.members() {
+      scenarios.write_file("site/{member.path}", made.contents(member))
+    }
+
+    scene()
+  })
+}
+
+// The parts of an output that have blank lines between them.
+fn sections_of(arguments: Str) -> List<Text> {
+  ran = run_command(arguments)
+  expect ran.exit_code == 0 and ran.stderr == ""
+  ran.stdout.trim_suffix("\n").split_text("\n\n").map(section => Text(section))
+}
+
+fn MadeSite.tally_text(self, members: [Member]) -> Text {
+  "{members.size.with_noun("file")}, {@bytes_in(members).with_noun("byte")}"
+}
+
+fn MadeSite.line_for(self, member: Member) -> Text {
+  name = if member == :hidden_page { ".well-known/" } else { member.path }
+  "{@bytes_in([member]).with_commas().pad_start(13)}  {name}"
+}
+
+test "a generated site's table and islands match a slow model" (made: MadeSite) with scenarios {
+  verdicts = made.verdicts()
+  rows: List<(Str, List<Member>)> = [
+    ("Reachable", verdicts.reachable),
+    ("Uncertain", verdicts.uncertain),
+    ("Orphaned", verdicts.orphans),
+    ("Total", made.members()),
+  ]
+
+  var islands = List<Text>()
+  for at, island in made.islands() {
+    lines = island.map(member => made.line_for(member))
+    islands.push("Island {at + 1}: {made.tally_text(island)}\n{lines.join("\n")}")
+  }
+
+  with_made_site(made, () => {
+    sections = sections_of("site start.html")
+    expect sections[0].lines()[1..].map(line => line.words().list().join(" "))
+      == rows.map(((label, files)) => "{label} {files.size} {made.bytes_in(files).with_commas()}")
+    expect sections[2..].filter(section => not section.starts_with("Uncertain: ")) == islands
+  })
+}
+
+test "a generated site's uncertain files are each listed once, under a true heading" (
+  made: MadeSite,
+) with scenarios {
+  with_made_site(made, () => {
+    var listed = List<Member>(), sizes = List<Int>()
+    for section in sections_of("site start.html") {
+      if not section.starts_with("Uncertain: ") { continue }
+      lines = section.lines()
+      members = made.members().filter(member => lines.has(made.line_for(member)))
+      expect lines[0].starts_with("Uncertain: {made.tally_text(members)}, because ")
+      expect lines[1..].join("\n") == members.map(member => made.line_for(member)).join("\n")
+      listed.extend(members)
+      sizes.push(made.bytes_in(members))
+    }
+
+    expect listed.sorted_by(member => member.path) == made.verdicts().uncertain
+    expect sizes.reversed().is_sorted()
+  })
+}
+
+fn explanations(paths: [Text]) -> List<Text> {
+  sections_of("site start.html" + paths.map(path => " --why '{path}'").join(""))
+}
+
+// A file may have several true chains, so this walks the one that was given.
+fn MadeSite.expect_chain(self, lines: [Str], to: Member, is_reachable: Bool) {
+  var at: Member = match lines[0] {
+    "start.html is an entry page" => :start
+    "404.html is asked for by name, by browsers, crawlers or hosts" => :error_page
+    ".well-known/note.html is hidden, for a server or a tool" => :hidden_page
+    else => panic("a chain starts with {lines[0]}")
+  }
+
+  expect @members().has(at) and (at == :start or not is_reachable)
+  needs = @needs()
+  for line in lines[1..] {
+    need = needs.first_where(need => need.line == line) else panic("it's false that {line}")
+    expect need.from == at and (need.is_certain or not is_reachable)
+    at = need.to
+  }
+
+  expect at == to
+}
+
+fn MadeSite.orphan_explanation(self, orphan: Member) -> Text {
+  var needs = @needs().filter(need => need.to == orphan and need.from != orphan)
+  needs.dedup_by(need => need.from)
+  if needs.is_empty() { return "{orphan.path} is an orphan. Nothing refers to it." }
+  "{orphan.path} is an orphan. Only orphans refer to it:"
+    + needs.map(need => "\n  {need.line}").join("")
+}
+
+test "every file of a generated site has a true explanation" (made: MadeSite) with scenarios {
+  (members, verdicts) = (made.members(), made.verdicts())
+  with_made_site(made, () => {
+    given = explanations(members.map(member => Text(member.path)))
+    expect given.size == members.size
+    for at, member in members {
+      if verdicts.orphans.has(member) {
+        expect given[at] == made.orphan_explanation(member)
+        continue
       }
 
-      rows.get_or_insert(row, 0) += contents.size
-      rows.get_or_insert("Total", 0) += contents.size
-    }
-
-    output = run_command("site start.html").stdout
-    for line in output.lines()[1..5] {
-      words = line.words().list()
-      expect words[2] == (rows.get(words[0]) else panic("an unknown row")).with_commas()
-    }
-
-    for node, path in generated_paths {
-      expect output.contains("  {path}\n") == not is_certain[node]
+      is_reachable = verdicts.reachable.has(member)
+      lines = given[at].lines().map(line => line.trim_prefix("  "))
+      expect lines[0] == "{member.path} is {if is_reachable { "reachable" } else { "uncertain" }}:"
+      made.expect_chain(lines[1..], member, is_reachable)
     }
   })
 }
