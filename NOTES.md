@@ -1,7 +1,9 @@
 # Notes
 
 ## Open questions about the spec
-None.
+- Should the first file of a `replace` pair be uncertain too? Today it needn't be in use, as was
+  asked. So if home_off.gif is an orphan, home_on.gif is uncertain only until home_off.gif is
+  removed, and is an orphan in the next report. That's the one exception to rule 8.
 
 ## Rules that must always hold
 1. A file that a surviving file refers to, or might name by the rules below, is never called an
@@ -14,6 +16,8 @@ None.
    rules below, and the largest island comes first.
 6. For any file that survives, I can be shown a true chain of references that leads to it.
 7. Nothing in my folder is ever changed.
+8. Removing an island leaves every other file's verdict as it was, unless the island has the first
+   file of a `replace` pair.
 
 ## Other rules
 **Files**
@@ -46,6 +50,9 @@ None.
   address. Only an `import` makes a file reachable from a script.
 - A string might name any file whose path ends with it, in any case, with or without an extension.
   Strings that are added together are read as one.
+- If that names nothing, its first folders are left out, one by one, until the rest names a file
+  from the top of the site. So `"/blog/" + name + ".png"` makes every PNG uncertain, unless a folder
+  called blog has one. That isn't done for a relative string such as `text/css`, with no file name.
 - A string such as `img/`, `icon-`, `_on` or `.png` is taken for part of a path, so `name + ".png"`
   makes every PNG uncertain. A plain word names a file only if it's the whole string, and never
   names a style sheet or a page called index.

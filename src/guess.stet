@@ -10,7 +10,16 @@ import ./path_index { PathIndex, fold }
 
 // Returns the files in order, each once.
 pub fn from_string(index: PathIndex, files: [File], clue: Str) -> List<Size> {
-  tail = tail_of(index, clue) else return []
+  // It stops at the first reading that names a file, or "/flags/*.png" would name every PNG.
+  for tail in tails_of(index, clue) {
+    found = from_string_tail(index, files, clue, tail)
+    if not found.is_empty() { return found }
+  }
+
+  []
+}
+
+fn from_string_tail(index: PathIndex, files: [File], clue: Str, tail: Tail) -> List<Size> {
   if not has_name(tail.path) { return [] }
   pattern = (if tail.is_from_top { "/" } else { "*/" }) + tail.path
   var found = index.matching(pattern)
@@ -31,8 +40,10 @@ pub fn from_string(index: PathIndex, files: [File], clue: Str) -> List<Size> {
 // The files that an address might mean, though it doesn't lead to one. It may be in the wrong case,
 // or for a page that includes this one, or go through a host or a folder that's really the site.
 pub fn from_address(index: PathIndex, clue: Str) -> List<Size> {
-  tail = tail_of(index, clue.replace("*", " ")) else return []
+  tails_of(index, clue.replace("*", " ")).flat_map(tail => from_address_tail(index, tail)).sorted()
+}
 
+fn from_address_tail(index: PathIndex, tail: Tail) -> List<Size> {
   // Pages have the same few names in every folder and on every host, so their whole paths must
   // match.
   is_page = not is_file_name(tail.path) or formats.is_page(tail.path)
@@ -40,9 +51,9 @@ pub fn from_address(index: PathIndex, clue: Str) -> List<Size> {
   paths = if is_page { [tail.path] + address.stand_ins(tail.path) } else { [tail.path] }
 
   // A server can answer with a compressed copy, even if the original isn't there.
-  paths
-    .flat_map(path => ["", ".gz", ".br"].flat_map(ending => index.matching(start + path + ending)))
-    .sorted()
+  paths.flat_map(
+    path => ["", ".gz", ".br"].flat_map(ending => index.matching(start + path + ending))
+  )
 }
 
 // Everything in a folder, which is given by its path from the top.
@@ -86,7 +97,9 @@ fn may_go_by_word(path: Str) -> Bool {
 // The part of a clue that can be compared with the site's paths.
 data Tail { path: Text, is_from_top: Bool }
 
-fn tail_of(index: PathIndex, clue: Str) -> Tail? {
+// The ways to read a clue, the longest first: whole, and then without each of its first folders.
+// Those may be where the site is served from, as /blog/ is in /blog/img/a.png.
+fn tails_of(index: PathIndex, clue: Str) -> List<Tail> {
   // Backslashes are more often a regular expression's than a path's.
   decoded = fold(address.decode(clue))
   folded = if is_file_name(decoded.replace("*", "x")) { decoded.replace(`\`, "/") } else { decoded }
@@ -102,16 +115,20 @@ fn tail_of(index: PathIndex, clue: Str) -> Tail? {
 
   if names.size > 1 and names[0].trim_chars("*").is_empty() { _ = names.remove(0) }
   path = names.join("/")
-  inside = without_outer_folders(index, path)
-  if inside.size == path.size { return Tail { path, is_from_top: false } }
+  var inside = without_missing_folders(index, path), tails = List<Tail>()
+  if inside.size == path.size { tails.push(Tail { path, is_from_top: false }) }
 
   // A relative string such as "text/css" isn't a way into the site from a folder above it.
   is_relative = local.size == folded.size and local.get(0) is not some('/' | '*' | '.')
-  if is_relative and not is_file_name(path) {
-    none
-  } else {
-    Tail { path: inside, is_from_top: true }
+  if is_relative and not is_file_name(path) { return tails }
+
+  if inside.size < path.size { tails.push(Tail { path: inside, is_from_top: true }) }
+  while inside.cut('/') is (folder, some(rest)) and not folder.has('*') {
+    inside = rest
+    tails.push(Tail { path: inside, is_from_top: true })
   }
+
+  tails
 }
 
 // Any host could be the site's own, or a cache of it.
@@ -121,9 +138,9 @@ fn without_host(address_text: Str) -> Str {
   if is_scheme { remote.cut('/').1 else "" } else { address_text }
 }
 
-// Leaves out the first folders of a path if the site doesn't have them. They may be where it's
-// served from, as /blog/ is in /blog/img/a.png.
-fn without_outer_folders(index: PathIndex, path: Str) -> Str {
+// Leaves out the first folders of a path if the site doesn't have them. This only saves trying
+// readings that can't match, since no verdict may depend on a folder that has nothing but orphans.
+fn without_missing_folders(index: PathIndex, path: Str) -> Str {
   end = path.cut('*').0.find_last('/') else return path
   var start = end + 1
   while start > 0 {

@@ -111,6 +111,32 @@ test "an address that leads nowhere keeps what it might have meant" {
   ]) == ["img/a.png", "about/index.html", "img/b.png", "img/c.png"]
 }
 
+test "an unused folder doesn't hide what a path might mean without its first folders" {
+  page = each(
+    "<img src=/blog/img/a.png>",
+    "<img src=https://example.com/blog/img/a.png>",
+    "<script>f('/blog/img/a.png')</script>",
+    "<script>f('https://example.com/blog/IMG/' + name + '.png')</script>",
+  )
+  expect uncertain([("index.html", page), ("img/a.png", ""), ("old/blog/img/b.gif", "")])
+    == ["img/a.png"]
+}
+
+test "an old copy of the site doesn't hide what an address might mean" {
+  expect uncertain([
+    ("index.html", "<img src=/blog/img/a.png>"),
+    ("img/a.png", ""),
+    ("old/blog/img/a.png", ""),
+    ("old/img/a.png", ""),
+  ]) == ["img/a.png", "old/blog/img/a.png"]
+}
+
+test "a string keeps its first folders if it names a file with them" {
+  page = "<script>f('/flags/' + code + '.png')</script>"
+  expect uncertain([("index.html", page), ("img/flags/de.png", ""), ("a.png", "")])
+    == ["img/flags/de.png"]
+}
+
 test "a broken link doesn't keep every page of that name" {
   expect orphans([
     ("index.html", `<a href="contact.html"><a href="https://other.example/index.html">`),

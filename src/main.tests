@@ -1,6 +1,8 @@
 // These tests run the real main on a simulated machine.
 import server/scenarios { CommandResult, main_host, run_command }
 import ./made_site { MadeSite, Member }
+import ./messy_site { Item, MessySite }
+import ./trace { Verdict }
 
 // Runs a test's commands on a machine whose folder site/ has these files.
 fn with_site(files: [(Str, Str)], scene: fn()) {
@@ -582,5 +584,61 @@ test "every file of a generated site has a true explanation" (made: MadeSite) wi
       expect lines[0] == "{member.path} is {if is_reachable { "reachable" } else { "uncertain" }}:"
       made.expect_chain(lines[1..], member, is_reachable)
     }
+  })
+}
+
+fn MessySite.write(self) {
+  for item in @items() { scenarios.write_file("site/{item.path}", @contents(item)) }
+}
+
+fn verdicts_of(items: [Item]) -> List<(Item, Verdict)> {
+  given = explanations(items.map(item => Text(item.path)))
+  List.filled_by(items.size, at => {
+    said = given[at].trim_prefix("{items[at].path} is ")
+    verdict: Verdict? = if said.starts_with("an orphan.") {
+      :orphaned
+    } else {
+      Verdict.from_name(said.cut(':').0)
+    }
+
+    (items[at], verdict else panic("no verdict in {given[at]}"))
+  })
+}
+
+fn printed_islands() -> List<List<Item>> {
+  sections_of("site start.html")
+    .filter(section => section.starts_with("Island "))
+    .map(section => Item.all.filter(item => "{section}\n".contains("  {item.path}\n")))
+}
+
+test "removing an island leaves every other verdict as it was" (messy: MessySite) with scenarios {
+  set_time_limit(120s)
+  with_site([], () => {
+    // A rollover only names its second picture while the first is there, as the next test shows.
+    others = messy.statements.filter(statement => statement.code != :rollover)
+    MessySite { ..messy, statements: others }.write()
+    without_rollovers = verdicts_of(messy.items())
+
+    messy.write()
+    verdicts = verdicts_of(messy.items())
+    for island in printed_islands() {
+      for item in island { scenarios.remove_file("site/{item.path}") }
+      before = if island.has(:off) { without_rollovers } else { verdicts }
+      expect verdicts_of(messy.items().filter(item => not island.has(item)))
+        == before.filter(((item, _)) => not island.has(item))
+      for item in island {
+        scenarios.write_file("site/{item.path}", messy.contents(item))
+      }
+    }
+  })
+}
+
+test "a rollover's second picture is an orphan once its unused first one is removed"
+    with scenarios {
+  page = "<script>p.replace('off.gif', 'on.gif')</script>"
+  with_site([("start.html", page), (Item.off.path, ""), (Item.on.path, "")], () => {
+    expect verdicts_of([:off, :on]) == [(:off, :orphaned), (:on, :uncertain)]
+    scenarios.remove_file("site/{Item.off.path}")
+    expect verdicts_of([:on]) == [(:on, :orphaned)]
   })
 }
