@@ -18,6 +18,9 @@
 7. Nothing in my folder is ever changed.
 8. Removing an island leaves every other file's verdict as it was, unless the island has the first
    file of a `replace` pair.
+9. A guess only adds doubt. More strings in a script never make a file reachable, nor turn a
+   survivor into an orphan. A string that a browser may take for markup is an exception: `</script>`
+   in a page's own script, or tags in a server page's code, which is read as markup too.
 
 ## Other rules
 **Files**
@@ -38,6 +41,7 @@
 **References**
 - Comments refer to nothing, apart from conditional comments and server-side includes. Nor does the
   text that a page shows.
+- A file that's partly UTF-8 is read twice: as UTF-8, and as Windows-1252 or what it declares.
 - Every `url()` in a style sheet counts, whether or not its rule applies to any page.
 - `about` and `about/` lead to about.html or to the folder's index page, and to all that exist.
 - An address that leads to no file, or to another host, makes uncertain what it might mean: the same

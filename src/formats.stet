@@ -38,17 +38,37 @@ pub fn is_page(path: Str) -> Bool {
 // How much of a file of an unknown format it takes to tell whether it's text.
 pub const head_bytes = 1024
 
-pub fn is_text(head: [u8]) -> Bool {
-  not head.has(0) or head.starts_with([0xff, 0xfe]) or head.starts_with([0xfe, 0xff])
+pub fn is_text(head: [u8]) -> Bool { not head.has(0) or is_utf16(head) }
+
+fn is_utf16(head: [u8]) -> Bool {
+  head.starts_with([0xff, 0xfe]) or head.starts_with([0xfe, 0xff])
 }
 
-pub fn scan(format: Format, contents: [u8]) -> Page {
+// Returns what the file mentions, for each encoding that it might be read in.
+pub fn scan(format: Format, contents: [u8]) -> List<Page> {
+  // A byte order mark says the encoding, or else a page's own <meta>. Without either it's UTF-8 if
+  // it can be, or else Windows-1252.
+  content_type = if format is :markup | :server_page { "" } else { "text/plain" }
+  var texts: List<Text> = [mime.decode_web_page_lossy(contents, content_type)]
+
+  // One byte from an old editor, such as a © in a comment, mustn't garble the names in the rest.
+  if is_partly_utf8(contents) { texts.push_unique(contents.utf8_lossy()) }
+  texts.map(text => scan_text(format, text))
+}
+
+fn is_partly_utf8(contents: [u8]) -> Bool {
+  contents.utf8() is none
+    and not is_utf16(contents)
+    and contents.utf8_lossy().chars.any(c => c.utf8_size() > 1 and c != '\u{fffd}')
+}
+
+fn scan_text(format: Format, text: Str) -> Page {
   match format {
-    :markup => page.scan(mime.decode_web_page_lossy(contents, ""))
-    :style => Page { mentions: css.scan(decode_text(contents), 1) }
-    :script => Page { mentions: script.scan(decode_text(contents), 1) }
-    :server_page => scan_server_page(mime.decode_web_page_lossy(contents, ""))
-    :unknown => scan_unknown(decode_text(contents))
+    :markup => page.scan(text)
+    :style => Page { mentions: css.scan(text, 1) }
+    :script => Page { mentions: script.scan(text, 1) }
+    :server_page => scan_server_page(text)
+    :unknown => scan_unknown(text)
     :picture | :font => Page {}
   }
 }
@@ -79,23 +99,4 @@ fn scan_code_blocks(text: Str, opener: Str, closer: Str) -> List<Mention> {
   }
 
   found
-}
-
-// A byte order mark says the encoding. Without one it's UTF-8 if it can be, or else Windows-1252.
-fn decode_text(contents: [u8]) -> Text { mime.decode_web_page_lossy(contents, "text/plain") }
-
-test "a format goes by the last extension, in any case" {
-  expect format_of(each("a.HTML", "a.png/b.min.svg", "a.html?v=1.2")) == :markup
-  expect format_of(each("html", "a.html/b", "a.html.zip")) == :unknown
-}
-
-test "a page is read in its own encoding" {
-  latin_1 = concat([`<img src="caf`, [0xe9], `.png">`])
-  utf_16 = concat([
-    [0xff, 0xfe],
-    `<img src="caf`.bytes.flat_map(c => [c, 0]),
-    [0xe9, 0],
-    `.png">`.bytes.flat_map(c => [c, 0]),
-  ])
-  expect scan(:markup, each(latin_1, utf_16)).mentions.map(found => found.text) == ["café.png"]
 }

@@ -47,10 +47,11 @@ pub fn link<E>(
     format = formats.format_of(file.path)
     if format is :picture | :font or is_version_control(file.path) { continue }
     if format is :unknown and not formats.is_text(contents(source, formats.head_bytes)) { continue }
-    page = formats.scan(format, contents(source, none))
     own = Location { host: home.host, path: home.path + file.path }
-    base = address.resolve(own, page.base else "") else own
-    for mention in page.mentions { linker.add_mention(position, base, mention) }
+    for page in formats.scan(format, contents(source, none)) {
+      base = address.resolve(own, page.base else "") else own
+      for mention in page.mentions { linker.add_mention(position, base, mention) }
+    }
   }
 
   for members in linker.families.with_several_sizes() { linker.add_family(members) }

@@ -1,7 +1,7 @@
 // These tests run the real main on a simulated machine.
 import server/scenarios { CommandResult, main_host, run_command }
 import ./made_site { MadeSite, Member }
-import ./messy_site { Item, MessySite }
+import ./messy_site { Item, MessySite, Statement }
 import ./trace { Verdict }
 
 // Runs a test's commands on a machine whose folder site/ has these files.
@@ -640,5 +640,23 @@ test "a rollover's second picture is an orphan once its unused first one is remo
     expect verdicts_of([:off, :on]) == [(:off, :orphaned), (:on, :uncertain)]
     scenarios.remove_file("site/{Item.off.path}")
     expect verdicts_of([:on]) == [(:on, :orphaned)]
+  })
+}
+
+test "one more string in a script can only turn orphans into uncertain files" (
+  messy: MessySite,
+  added: Statement,
+  place: u8,
+) with scenarios {
+  set_time_limit(120s)
+  var more = messy
+  more.statements.insert(Int(place) % (messy.statements.size + 1), added)
+  with_site([], () => {
+    messy.write()
+    before = verdicts_of(messy.items())
+    more.write()
+    for at, after in verdicts_of(messy.items()) {
+      expect after == before[at] or (before[at].1 == :orphaned and after.1 == :uncertain)
+    }
   })
 }

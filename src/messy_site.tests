@@ -58,24 +58,35 @@ fn Name.text(self, unknown: Str) -> Text {
   }
 }
 
-pub type Code = string(Name) | module_name | rollover
+// Strings that name nothing, but that a scanner could lose its place in.
+pub table Awkward | source: Str {
+  quotes          | `"it's", '"', '\''`
+  backslash       | `'\\'`
+  comment         | `'/*', '//'`
+  bracket         | `')', '${', '/'`
+}
 
-fn Code.source(self) -> Text {
-  match self {
+pub type Code = string(Name) | module_name | rollover | awkward(Awkward) | latin_1
+
+fn Code.source(self) -> List<u8> {
+  text = match self {
     :string(name) => "f('{name.text("' + n + '")}');"
     :module_name => "require(['b']);"
     :rollover => "p.replace('off.gif', 'on.gif');"
+    :awkward(strings) => "f({strings.source});"
+    :latin_1 => return concat(["f('", [0xa9], "');"])
   }
+
+  copy text.bytes
 }
 
 pub data Statement { holder: Holder, code: Code }
 pub data Address { holder: Holder, name: Name }
 
-type Statements = List<Statement> where it.size <= 10
 type Addresses = List<Address> where it.size <= 10
 
 // The entry page is start.html, which is never absent.
-pub data MessySite { addresses: Addresses, statements: Statements, absent: [Item; 4] }
+pub data MessySite { addresses: Addresses, statements: List<Statement>, absent: [Item; 4] }
 
 pub fn MessySite.items(self) -> List<Item> {
   Item.all.filter(item => item == :start or not @absent.has(item))
