@@ -3,6 +3,7 @@ import extra/mime
 import ./css
 import ./mention { Lines, Mention }
 import ./page { Page }
+import ./php
 import ./plain_text
 import ./script
 
@@ -85,6 +86,7 @@ fn scan_unknown(text: Str) -> Page {
 fn scan_server_page(text: Str) -> Page {
   var found = page.scan(text)
   found.mentions.append(scan_code_blocks(text, "<?", "?>"))
+  found.mentions.append(php.scan_long_blocks(text))
   found.mentions.append(scan_code_blocks(text, "<%", "%>"))
   found.mentions.append(plain_text.scan(text).filter(mention => mention.kind == :text))
   found

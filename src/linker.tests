@@ -187,6 +187,11 @@ test "a server's page is read as markup and as code" {
   ]) == ["old.gif"]
 }
 
+test "a ?> in a string doesn't hide the rest of a server's code" {
+  page = `<?php echo '<?xml version="1.0"?>'; $a = "team/$name.jpg"; ?> "old/"`
+  expect orphans([("index.php", page), ("team/ann.jpg", ""), ("old/a.gif", "")]) == ["old/a.gif"]
+}
+
 test "any other text file keeps what it names, and a binary one doesn't" {
   expect orphans([
     ("index.html", `<a href=feed.xml><a href=about><a href=old.zip>`),

@@ -1,7 +1,7 @@
 // These tests run the real main on a simulated machine.
 import server/scenarios { CommandResult, main_host, run_command }
 import ./made_site { MadeSite, Member }
-import ./messy_site { Item, MessySite, Statement }
+import ./messy_site { Address, Awkward, Code, Holder, Item, MessySite, Name, Statement }
 import ./trace { Verdict }
 
 // Runs a test's commands on a machine whose folder site/ has these files.
@@ -643,14 +643,9 @@ test "a rollover's second picture is an orphan once its unused first one is remo
   })
 }
 
-test "one more string in a script can only turn orphans into uncertain files" (
-  messy: MessySite,
-  added: Statement,
-  place: u8,
-) with scenarios {
-  set_time_limit(120s)
+fn expect_only_more_doubt(messy: MessySite, added: Statement, place: Int) {
   var more = messy
-  more.statements.insert(Int(place) % (messy.statements.size + 1), added)
+  more.statements.insert(place, added)
   with_site([], () => {
     messy.write()
     before = verdicts_of(messy.items())
@@ -659,4 +654,34 @@ test "one more string in a script can only turn orphans into uncertain files" (
       expect after == before[at] or (before[at].1 == :orphaned and after.1 == :uncertain)
     }
   })
+}
+
+test "one more string in a script can only turn orphans into uncertain files" (
+  messy: MessySite,
+  added: Statement,
+  place: u8,
+) with scenarios {
+  set_time_limit(120s)
+  expect_only_more_doubt(messy, added, Int(place) % (messy.statements.size + 1))
+}
+
+// A generated site seldom has an awkward string just before the only one that keeps some file.
+test "no awkward string hides the strings around it, in any kind of script" with scenarios {
+  holder = each(Holder.all)
+  codes: List<Code> = [
+    :string(Name { lead: :nothing, item: :accented, part: :stem }),
+    :module_name,
+    :rollover,
+  ]
+
+  messy = MessySite {
+    addresses: [
+      Address { holder: :start, name: Name { lead: :top, item: holder.item, part: :whole } },
+    ],
+    statements: codes.map(code => Statement { holder, code }),
+    absent: [:start; 4],
+  }
+
+  code = each(Awkward.all.map(strings => Code.awkward(strings)) + [:latin_1])
+  expect_only_more_doubt(messy, Statement { holder, code }, each(0..=codes.size))
 }

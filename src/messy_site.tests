@@ -64,6 +64,7 @@ pub table Awkward | source: Str {
   backslash       | `'\\'`
   comment         | `'/*', '//'`
   bracket         | `')', '${', '/'`
+  declaration     | `'<?xml version="1.0"?>'`
 }
 
 pub type Code = string(Name) | module_name | rollover | awkward(Awkward) | latin_1
