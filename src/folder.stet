@@ -17,21 +17,42 @@ pub type Kind =
   | lost_link(Text)  // with this target, which leads out of the folder or round in a loop
   | special          // a pipe, a socket or a device
 
-// `files` are in order of their paths.
 pub type Folder { top: io.Folder, pub readonly files: List<File> }
+  claim are_in_order(@files)
+
+pub spec fn are_in_order(files: [File]) -> Bool {
+  every at in 1..files.size { files[at - 1].path <= files[at].path }
+}
+
+// Whether the files are the entries that aren't folders, each once and with its size.
+pub spec fn are_files_of(files: [File], entries: [io.Entry]) -> Bool {
+  is_permutation(
+    files.map(file => (file.path, Int(file.bytes))),
+    entries.filter(entry => entry.stat.kind != :folder).map(entry => (entry.name, entry.stat.size)),
+  )
+}
 
 // Lists every file. It fails if any part of the folder can't be read, since a report on the rest
 // could call a needed file an orphan.
 pub fn open(path: Path) -> Folder {
+  claim if succeeds {
+    any list_all(_) returned entries { are_files_of(result.files, entries) }
+  }
+
   top = io.Folder.open_to_read(path)
-  entries = top.walk(enter: _ => true)
+  entries = list_all(top)
   targets = Map.of(
     entries.filter(entry => entry.stat.kind is :link),
     link => (link.name, system.decode_file_name(file_details.link_target_in(top, link.name))),
   )
 
   var files = List<File>(), total = 0
-  for entry in entries {
+  for done, entry in entries {
+    invariant files.map(file => (file.path, Int(file.bytes)))
+      == entries[..done]
+        .filter(entry => entry.stat.kind != :folder)
+        .map(entry => (entry.name, entry.stat.size))
+
     if entry.stat.kind is :folder { continue }
 
     // Sparse files can be of any size. With this check, no later sum of sizes can overflow.
@@ -40,9 +61,14 @@ pub fn open(path: Path) -> Folder {
     files.push(File { path: entry.name, bytes, kind: kind_of(entry, targets) })
   }
 
+  spec unsorted = files
   files.sort_by(file => file.path[..])
+  proof permutation_map(files, unsorted, file => (file.path, Int(file.bytes)))
   Folder { top, files }
 }
+
+// All that the system lists in the folder and below it.
+pub fn list_all(top: io.Folder) -> List<io.Entry> { top.walk(enter: _ => true) }
 
 fn kind_of(entry: io.Entry, targets: Map<Text, Text>) -> Kind {
   written = targets.get(entry.name)

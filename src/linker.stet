@@ -40,6 +40,8 @@ pub fn link<E>(
   home: Location,
   contents: fn(File, Size?) -> List<u8> fails E,
 ) -> Site {
+  claim if succeeds { result.files == files }
+
   var linker = Linker(files, home)
   for position, file in files {
     linker.add_link(position, file)

@@ -27,7 +27,17 @@ Options is cli.Cli {
   folder as "FOLDER", entries as "ENTRY", why as "--why FILE", url as "--url URL"
 }
 
+// Nothing in the folder is ever changed.
+claim never uses files except [files.read]
+claim never uses programs
+
 fn run(options: Options) -> Text {
+  // The files that are traced are the folder's, each once and with its size.
+  claim before folder.open(path) { path == options.folder.path() }
+  claim before answer(site, _, _) {
+    any folder.list_all(_) returned entries { folder.are_files_of(site.files, entries) }
+  }
+
   top = folder.open(options.folder.path())
   entries = options.entries.map(name => lookup.find(top.files, "{options.folder}", name))
   for entry in entries {

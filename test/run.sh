@@ -21,6 +21,9 @@ ln -s "$PWD/site/v3" site/next
 ln -s ../outside/page.html site/away.html
 ln -s loop site/loop
 ln -s gone site/dangling
+ln site/old.png site/hard.png
+mkdir -p site/empty site/.git/a/b
+echo hidden > site/.git/a/b/c
 mkfifo site/pipe.html
 truncate -s 5G site/video.mp4
 snapshot > before
@@ -46,13 +49,14 @@ for entry in away.html dangling latest pipe.html; do
   test ! -s out
 done
 
-# The total is the one that the system gives.
+# The total is the one that the system gives, in files and in bytes.
 total=$(python3 -c '
 import os
-print(sum(os.lstat(p).st_size for top, folders, files in os.walk("site")
-          for p in (os.path.join(top, name) for name in folders + files)
-          if os.path.islink(p) or not os.path.isdir(p)))')
-test "$(awk '$1 == "Total" { gsub(",", ""); print $3 }' report)" = "$total"
+sizes = [os.lstat(p).st_size for top, folders, files in os.walk("site")
+         for p in (os.path.join(top, name) for name in folders + files)
+         if os.path.islink(p) or not os.path.isdir(p)]
+print(len(sizes), sum(sizes))')
+test "$(awk '$1 == "Total" { gsub(",", ""); print $2, $3 }' report)" = "$total"
 
 # The folder itself may be named by a link.
 ln -s site alias
