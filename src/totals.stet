@@ -10,6 +10,25 @@ pub spec fn bytes_with(files: [File], marks: [Mark], verdict: Verdict) -> Int {
     .sum(at => if marks[at].verdict == verdict { files[at].bytes } else { 0 })
 }
 
+pub spec fn bytes_in(files: [File], listed: [Size]) -> Int {
+  listed.sum(at => if at < files.size { Int(files[at].bytes) } else { 0 })
+}
+
+// Whether the tally counts just the files that have this verdict.
+pub spec fn is_tally_of(tally: Tally, files: [File], marks: [Mark], verdict: Verdict) -> Bool {
+  marks.size == files.size
+    and tally.files == marks.count(mark => mark.verdict == verdict)
+    and tally.bytes == bytes_with(files, marks, verdict)
+}
+
+pub fn tally_of(files: [File], listed: [Size]) -> Tally {
+  claim result.files == listed.size and result.bytes == bytes_in(files, listed)
+
+  var tally = Tally {}
+  for at in listed { tally.add(files[at]) }
+  tally
+}
+
 pub fn add_up(files: [File], marks: [Mark]) -> Totals {
   require marks.size == files.size
 
@@ -21,9 +40,9 @@ pub fn add_up(files: [File], marks: [Mark]) -> Totals {
     == result.folder.files
 
   // Each counts its own files and no others, so nothing that's uncertain is in the savings.
-  claim result.reachable.bytes == bytes_with(files, marks, :reachable)
-  claim result.uncertain.bytes == bytes_with(files, marks, :uncertain)
-  claim result.orphaned.bytes == bytes_with(files, marks, :orphaned)
+  claim is_tally_of(result.reachable, files, marks, :reachable)
+  claim is_tally_of(result.uncertain, files, marks, :uncertain)
+  claim is_tally_of(result.orphaned, files, marks, :orphaned)
 
   var totals = Totals {
     reachable: Tally {},
