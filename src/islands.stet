@@ -1,6 +1,8 @@
 // Groups the orphans into islands, each of which can be removed by itself.
 import graph { UnionFind }
+import ./sections { have_each_once }
 import ./site { Site }
+import ./totals { bytes_in, bytes_with }
 import ./trace { Mark, survives }
 
 // Orphans that are joined by references, in either direction. `files` are in the site's order.
@@ -21,8 +23,10 @@ pub fn find(site: Site, marks: [Mark]) -> List<Island> {
     every file in island.files { file < marks.size and not survives(marks, file) }
   }
 
-  // No orphan is listed twice.
+  // No orphan is listed twice, and the islands add up to all that's orphaned.
+  claim have_each_once(result.map(island => island.files), marks, :orphaned)
   claim result.sum(island => island.files.size) == marks.count(mark => mark.verdict == :orphaned)
+  claim result.sum(island => island.bytes) == bytes_with(site.files, marks, :orphaned)
 
   // If one orphan refers to another, an island has both or neither.
   claim every island in result {
@@ -38,80 +42,23 @@ pub fn find(site: Site, marks: [Mark]) -> List<Island> {
   }
 
   // They're ranked by their true sizes.
-  claim every island in result {
-    island.bytes == island.files.sum(file => site.files[file].bytes)
-  }
-
+  claim every island in result { island.bytes == bytes_in(site.files, island.files) }
   claim every at in 1..result.size { result[at - 1].bytes >= result[at].bytes }
 
   labels = label_islands(site, marks)
-  orphans = orphans_in(marks)
-  var islands = gather(orphans, labels)
-    .map(files => Island { files, bytes: files.sum(file => Int(site.files[file].bytes)) })
+  parts = sections.divide(site.files, marks, :orphaned, labels)
+  var islands = List<Island>()
+  for done, files in parts {
+    invariant islands.map(island => island.files) == parts[..done]
+    invariant islands.sum(island => island.files.size) == parts[..done].sum(part => part.size)
+    invariant islands.sum(island => island.bytes)
+      == parts[..done].sum(part => bytes_in(site.files, part))
+
+    islands.push(Island { files, bytes: totals.tally_of(site.files, files).bytes })
+  }
 
   islands.sort_by(island => -island.bytes)
   islands
-}
-
-// Puts the files that have the same label together.
-fn gather(files: [Size], labels: [Size]) -> List<List<Size>> {
-  proved require every file in files { file < labels.size }
-  claim every file in files {
-    any group in result { group.has(file) }
-  }
-
-  claim every group in result {
-    every file in group { files.has(file) }
-  }
-
-  claim result.sum(group => group.size) == files.size
-  claim every group in result {
-    every a in files {
-      every b in files {
-        if labels[a] == labels[b] { group.has(a) == group.has(b) }
-      }
-    }
-  }
-
-  var groups = List<List<Size>>(), positions = Map<Size, Size>()
-  for done, file in files {
-    invariant groups.sum(group => group.size) == done
-    invariant every _, at in positions { at < groups.size }
-    invariant every earlier in files[..done] {
-      positions.get(labels[earlier]) is some(at) and groups[at].has(earlier)
-    }
-
-    invariant every at, group in groups {
-      every member in group {
-        files[..done].has(member) and positions.get(labels[member]) == at
-      }
-    }
-
-    if positions.get(labels[file]) is some(at) {
-      groups[at].push(file)
-    } else {
-      positions[labels[file]] = groups.size
-      groups.push([file])
-    }
-  }
-
-  groups
-}
-
-fn orphans_in(marks: [Mark]) -> List<Size> {
-  claim every file in result { file < marks.size and not survives(marks, file) }
-  claim every file in 0..marks.size {
-    if not survives(marks, file) { result.has(file) }
-  }
-
-  claim result.size == marks.count(mark => mark.verdict == :orphaned)
-
-  var files = List<Size>()
-  for file, mark in marks {
-    if mark.verdict == :orphaned { files.push(file) }
-  }
-
-  files
 }
 
 // Whether all the orphans in a group are in the same set as this file.
