@@ -8,6 +8,19 @@ import ./trace { Mark, survives }
 // Orphans that are joined by references, in either direction. `files` are in the site's order.
 pub data Island { files: List<Size>, bytes: Int }
 
+// Whether no reference goes, either way, between an orphan in this part and an orphan outside it.
+pub spec fn stands_apart(site: Site, marks: [Mark], part: [Size]) -> Bool {
+  every file, made in site.references {
+    every reference in made {
+      every target in site.groups[reference.group] {
+        if not survives(marks, file) and not survives(marks, target) {
+          part.has(file) == part.has(target)
+        }
+      }
+    }
+  }
+}
+
 // Returns the islands, the largest first. Those of one size are in the order of their first files.
 pub fn find(site: Site, marks: [Mark]) -> List<Island> {
   require marks.size == site.files.size
@@ -29,14 +42,13 @@ pub fn find(site: Site, marks: [Mark]) -> List<Island> {
   claim result.sum(island => island.bytes) == bytes_with(site.files, marks, :orphaned)
 
   // If one orphan refers to another, an island has both or neither.
-  claim every island in result {
-    every file, made in site.references {
-      every reference in made {
-        every target in site.groups[reference.group] {
-          if not survives(marks, file) and not survives(marks, target) {
-            island.files.has(file) == island.files.has(target)
-          }
-        }
+  claim every island in result { stands_apart(site, marks, island.files) }
+
+  // An island is no larger than it has to be: no part of it stands apart from the rest.
+  claim every part: List<Size> {
+    if stands_apart(site, marks, part) {
+      every island in result {
+        every file in island.files { part.has(file) == part.has(island.files[0]) }
       }
     }
   }
@@ -78,6 +90,28 @@ spec fn splits_nothing(before: UnionFind, after: UnionFind) -> Bool {
   }
 }
 
+// Whether each set is wholly inside or outside any part that stands apart.
+spec fn joins_no_more(sets: UnionFind, site: Site, marks: [Mark]) -> Bool {
+  every part: List<Size> {
+    if stands_apart(site, marks, part) { respects(sets, part) }
+  }
+}
+
+spec fn respects(sets: UnionFind, part: [Size]) -> Bool {
+  every file: Int { is_in(part, file) == is_in(part, sets.smallest_in_set(file)) }
+}
+
+spec fn is_in(part: [Size], file: Int) -> Bool {
+  any member in part { member == file }
+}
+
+// Whether this is an orphan that refers to the group.
+spec fn refers_to(site: Site, marks: [Mark], file: Int, group: Int) -> Bool {
+  0 <= file < site.files.size
+    and not survives(marks, file)
+    and any reference in site.references[file] { reference.group == group }
+}
+
 // Returns a number for each file, which is the same for the orphans of one island.
 fn label_islands(site: Site, marks: [Mark]) -> List<Size> {
   proved require marks.size == site.files.size
@@ -92,8 +126,15 @@ fn label_islands(site: Site, marks: [Mark]) -> List<Size> {
     }
   }
 
+  claim every part: List<Size> {
+    if stands_apart(site, marks, part) {
+      every file in 0..marks.size { part.has(file) == part.has(result[file]) }
+    }
+  }
+
   var joiner = Joiner { sets: UnionFind(), groups: List.filled(site.groups.size, Joined.not_yet) }
   for file, made in site.references {
+    invariant joins_no_more(joiner.sets, site, marks)
     invariant every done in 0..file {
       every reference in site.references[done] {
         if not survives(marks, done) {
@@ -106,6 +147,7 @@ fn label_islands(site: Site, marks: [Mark]) -> List<Size> {
     spec before = joiner.sets
     for position, reference in made {
       invariant joiner.matches(site, marks) and splits_nothing(before, joiner.sets)
+      invariant joins_no_more(joiner.sets, site, marks)
       invariant every done in made[..position] {
         is_joined(joiner.sets, marks, file, site.groups[done.group])
       }
@@ -127,6 +169,7 @@ spec fn Joiner.matches(self, site: Site, marks: [Mark]) -> Bool {
       :not_yet => true
       :no_orphans => every member in site.groups[group] { survives(marks, member) }
       :to(file) => is_joined(@sets, marks, file, site.groups[group])
+        and any member in site.groups[group] { not survives(marks, member) }
     }
   }
 }
@@ -134,6 +177,8 @@ spec fn Joiner.matches(self, site: Site, marks: [Mark]) -> Bool {
 // Joins an orphan to the orphans in a group that it refers to.
 fn Joiner.join(edit self, site: Site, marks: [Mark], file: Size, group: Size) {
   proved require @matches(site, marks) and group < site.groups.size
+  proved require refers_to(site, marks, file, group) and joins_no_more(@sets, site, marks)
+  claim joins_no_more(@sets, site, marks)
   claim @matches(site, marks) and splits_nothing(old @sets, @sets)
   claim is_joined(@sets, marks, file, site.groups[group])
 
@@ -150,7 +195,15 @@ fn Joiner.join(edit self, site: Site, marks: [Mark], file: Size, group: Size) {
 // Returns whether any of the members is an orphan.
 fn join_members(edit sets: UnionFind, marks: [Mark], file: Size, members: [Size]) -> Bool {
   claim splits_nothing(old sets, sets) and is_joined(sets, marks, file, members)
-  claim result or every member in members { survives(marks, member) }
+  claim result == any member in members { not survives(marks, member) }
+  claim every part: List<Size> {
+    if respects(old sets, part)
+        and (every member in members {
+          survives(marks, member) or is_in(part, member) == is_in(part, file)
+        }) {
+      respects(sets, part)
+    }
+  }
 
   var has_orphans = false
   for member in members {
