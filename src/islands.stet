@@ -21,6 +21,15 @@ pub spec fn stands_apart(site: Site, marks: [Mark], part: [Size]) -> Bool {
   }
 }
 
+// Whether these files can't be divided: any part that stands apart has all of them or none.
+pub spec fn hold_together(site: Site, marks: [Mark], files: [Size]) -> Bool {
+  every part: List<Size> {
+    if stands_apart(site, marks, part) {
+      every file in files { part.has(file) == part.has(files[0]) }
+    }
+  }
+}
+
 // Returns the islands, the largest first. Those of one size are in the order of their first files.
 pub fn find(site: Site, marks: [Mark]) -> List<Island> {
   require marks.size == site.files.size
@@ -44,14 +53,8 @@ pub fn find(site: Site, marks: [Mark]) -> List<Island> {
   // If one orphan refers to another, an island has both or neither.
   claim every island in result { stands_apart(site, marks, island.files) }
 
-  // An island is no larger than it has to be: no part of it stands apart from the rest.
-  claim every part: List<Size> {
-    if stands_apart(site, marks, part) {
-      every island in result {
-        every file in island.files { part.has(file) == part.has(island.files[0]) }
-      }
-    }
-  }
+  // An island is no larger than it has to be.
+  claim every island in result { hold_together(site, marks, island.files) }
 
   // They're ranked by their true sizes.
   claim every island in result { island.bytes == bytes_in(site.files, island.files) }

@@ -38,6 +38,10 @@ fn run(options: Options) -> Text {
     any folder.list_all(_) returned entries { folder.are_files_of(site.files, entries) }
   }
 
+  claim if succeeds {
+    any answer(_, _, _) returned text { text == result }
+  }
+
   top = folder.open(options.folder.path())
   entries = options.entries.map(name => lookup.find(top.files, "{options.folder}", name))
   for entry in entries {
@@ -54,12 +58,20 @@ fn run(options: Options) -> Text {
 fn answer(site: Site, roots: Roots, asked: [Size]) -> Text {
   require every file in asked { file < site.files.size }
 
+  // The report is of the whole site, with the verdicts that a trace from its roots gives.
+  claim if asked.is_empty() { result == report.report(site, trace.trace(site, roots)) }
+
   marks = trace.trace(site, roots)
   if asked.is_empty() { return report.report(site, marks) }
   asked.map(file => explain.explain(site, roots, marks, file)).join("\n")
 }
 
 fn main() -> u8 {
+  // If it exits with 0 after a run, it has printed the whole answer and nothing else.
+  claim every run(_) returned text {
+    if result == 0 { io.printed() == text.bytes }
+  }
+
   options = cli.read<Options>("orphans") catch e { return cli.report(e) }
   output = run(options) catch e {
     return match e {

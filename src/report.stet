@@ -1,24 +1,149 @@
 // Writes the report for a person to read.
 import printf
 import unicode
-import ./doubts { Doubt }
-import ./folder { File }
+import ./doubts
 import ./formats
-import ./islands { Island }
+import ./islands { hold_together, stands_apart }
+import ./listing { Listing, shown }
+import ./sections { have_each_once }
 import ./site { Site }
-import ./totals { Tally, Totals }
-import ./trace { Mark }
+import ./totals { Tally, Totals, is_tally_of }
+import ./trace { Mark, Verdict }
 
-pub fn report(site: Site, marks: [Mark]) -> Text {
-  sums = totals.add_up(site.files, marks)
-  var sections: List<Text> = [totals_table(sums), savings(site, marks, sums.orphaned)]
-  if link_warning(site) is some(warning) { sections.push(warning) }
-  for at, island in islands.find(site, marks) {
-    sections.push(island_section(site, at + 1, island))
+pub data Report { totals: Totals, islands: List<Listing>, doubts: List<Listing> }
+
+// Whether the listings have each file with this verdict once, and add up to its row in the table.
+pub spec fn make_up(
+  listings: [Listing],
+  row: Tally,
+  site: Site,
+  marks: [Mark],
+  verdict: Verdict,
+) -> Bool {
+  is_tally_of(row, site.files, marks, verdict)
+    and have_each_once(listings.map(each => each.files), marks, verdict)
+    and (every each in listings { each.is_true(site.files) })
+    and listings.sum(each => each.tally.files) == row.files
+    and listings.sum(each => each.tally.bytes) == row.bytes
+    and every at in 1..listings.size { listings[at - 1].tally.bytes >= listings[at].tally.bytes }
+}
+
+pub spec fn Report.is_true(self, site: Site, marks: [Mark]) -> Bool {
+  @totals.folder.files == site.files.size
+    and @totals.folder.bytes == site.files.sum(file => file.bytes)
+    and is_tally_of(@totals.reachable, site.files, marks, :reachable)
+    and make_up(@doubts, @totals.uncertain, site, marks, :uncertain)
+    and make_up(@islands, @totals.orphaned, site, marks, :orphaned)
+    and are_islands(@islands, site, marks)
+}
+
+pub spec fn are_islands(listings: [Listing], site: Site, marks: [Mark]) -> Bool {
+  every each in listings {
+    stands_apart(site, marks, each.files) and hold_together(site, marks, each.files)
+  }
+}
+
+pub fn Report.new(site: Site, marks: [Mark]) -> Report {
+  require marks.size == site.files.size
+  claim result.is_true(site, marks)
+
+  Report {
+    totals: totals.add_up(site.files, marks),
+    islands: list_islands(site, marks),
+    doubts: list_doubts(site, marks),
+  }
+}
+
+fn list_islands(site: Site, marks: [Mark]) -> List<Listing> {
+  proved require marks.size == site.files.size
+  claim are_islands(result, site, marks)
+  claim every row: Tally {
+    if is_tally_of(row, site.files, marks, :orphaned) {
+      make_up(result, row, site, marks, :orphaned)
+    }
   }
 
-  for doubt in doubts.find(site, marks) { sections.push(doubt_section(site, doubt)) }
-  sections.join("\n")
+  found = islands.find(site, marks)
+  var listings = List<Listing>()
+  for done, island in found {
+    invariant listings.size == done and every at, each in listings {
+      each.files == found[at].files
+        and each.tally.bytes == found[at].bytes
+        and each.is_true(site.files)
+    }
+
+    invariant listings.map(each => each.files) == found[..done].map(each => each.files)
+    invariant listings.sum(each => each.tally.files) == found[..done].sum(each => each.files.size)
+    invariant listings.sum(each => each.tally.bytes) == found[..done].sum(each => each.bytes)
+
+    listings.push(Listing {
+      title: "Island {done + 1}",
+      tally: Tally { files: island.files.size, bytes: island.bytes },
+      remark: "",
+      files: island.files,
+      lines: listing.lines_of(site.files, island.files, folds: false),
+    })
+  }
+
+  listings
+}
+
+fn list_doubts(site: Site, marks: [Mark]) -> List<Listing> {
+  proved require marks.size == site.files.size
+  claim every row: Tally {
+    if is_tally_of(row, site.files, marks, :uncertain) {
+      make_up(result, row, site, marks, :uncertain)
+    }
+  }
+
+  found = doubts.find(site, marks)
+  var listings = List<Listing>()
+  for done, doubt in found {
+    invariant listings.size == done
+      and every at, each in listings { each.tally == found[at].tally and each.is_true(site.files) }
+    invariant listings.map(each => each.files) == found[..done].map(each => each.files)
+    invariant listings.sum(each => each.tally.files) == found[..done].sum(each => each.tally.files)
+    invariant listings.sum(each => each.tally.bytes) == found[..done].sum(each => each.tally.bytes)
+
+    listings.push(Listing {
+      title: "Uncertain",
+      tally: doubt.tally,
+      remark: ", because {shown(doubt.cause)}",
+      files: doubt.files,
+      lines: listing.lines_of(site.files, doubt.files, folds: true),
+    })
+  }
+
+  listings
+}
+
+pub fn report(site: Site, marks: [Mark]) -> Text {
+  // The text is the summary, and then every line of a true report's listings and nothing else.
+  claim any Report.new(_, _) returned found {
+    found.is_true(site, marks)
+      and result
+        == summary(site, marks, found.totals).bytes
+          + found.islands.flat_map(each => each.spelled())
+          + found.doubts.flat_map(each => each.spelled())
+  }
+
+  found = Report(site, marks)
+  var text = summary(site, marks, found.totals)
+  add_listings(edit text, found.islands)
+  add_listings(edit text, found.doubts)
+  text
+}
+
+fn add_listings(edit text: Text, listings: [Listing]) {
+  claim text == (old text).bytes + listings.flat_map(each => each.spelled())
+
+  for each in listings { text.add(each.text()) }
+}
+
+pub fn summary(site: Site, marks: [Mark], sums: Totals) -> Text {
+  var parts: List<Text> = [totals_table(sums), savings(site, marks, sums.orphaned)]
+  if link_warning(site) is some(warning) { parts.push(warning) }
+  parts.join("\n")
 }
 
 fn totals_table(sums: Totals) -> Text {
@@ -60,39 +185,3 @@ fn link_warning(site: Site) -> Text? {
   if lines.is_empty() { return none }
   "Warning: these links weren't followed, so a file that only their targets use may seem orphaned:\n{lines}"
 }
-
-fn island_section(site: Site, rank: Int, island: Island) -> Text {
-  "Island {rank}: {island.files.size.with_noun("file")}, {island.bytes.with_noun("byte")}\n"
-    + file_lines(island.files.map(file => site.files[file]))
-}
-
-fn doubt_section(site: Site, doubt: Doubt) -> Text {
-  "Uncertain: {doubt.tally.files.with_noun("file")}, {doubt.tally.bytes.with_noun("byte")}, "
-    + "because {shown(doubt.cause)}\n"
-    + file_lines(fold_hidden_folders(doubt.files.map(file => site.files[file])))
-}
-
-// A hidden folder at the top, such as .git, takes one line and not thousands.
-fn fold_hidden_folders(files: [File]) -> List<File> {
-  var lines = List<File>()
-  for file in files {
-    (first, rest) = file.path.cut('/')
-    path = if first.starts_with(".") and rest is not none { "{first}/" } else { file.path }
-    if lines.last()?.path != path { lines.push(File { path, bytes: 0 }) }
-    lines[lines.size - 1].bytes += file.bytes
-  }
-
-  lines
-}
-
-fn file_lines(files: [File]) -> Text {
-  var lines = ""
-  for file in files {
-    lines.add("{file.bytes.with_commas().pad_start(13)}  {shown(file.path)}\n")
-  }
-
-  lines
-}
-
-// A name with a line break or an escape in it mustn't be able to pass for part of the report.
-fn shown(text: Str) -> Text { printf.replace_control_chars(text) }
