@@ -52,6 +52,35 @@ pub spec fn are_justified(site: Site, roots: Roots, marks: [Mark]) -> Bool {
   }
 }
 
+// Whether one file has a reference to another, and if `certainly`, one that isn't a guess.
+pub spec fn refers(site: Site, from: Int, to: Int, certainly: Bool) -> Bool {
+  0 <= from < site.files.size and any reference in site.references[from] {
+    (reference.relation.is_certain or not certainly)
+      and any member in site.groups[reference.group] { member == to }
+  }
+}
+
+// Whether a file is reachable, or unless `certainly`, uncertain.
+pub spec fn is_needed(marks: [Mark], file: Int, certainly: Bool) -> Bool {
+  if certainly { is_reachable(marks, file) } else { survives(marks, file) }
+}
+
+// All that `trace` promises of its marks.
+pub spec fn is_trace(site: Site, roots: Roots, marks: [Mark]) -> Bool {
+  are_justified(site, roots, marks)
+    and (every file in roots.entries { is_reachable(marks, file) })
+    and (every file in roots.kept { survives(marks, file) })
+    and every from in 0..marks.size {
+      every to in 0..marks.size {
+        every certainly: Bool {
+          if is_needed(marks, from, certainly) and refers(site, from, to, certainly) {
+            is_needed(marks, to, certainly)
+          }
+        }
+      }
+    }
+}
+
 // Returns a mark for each file.
 pub fn trace(site: Site, roots: Roots) -> List<Mark> {
   require every file in roots.entries { file < site.files.size }
@@ -82,6 +111,9 @@ pub fn trace(site: Site, roots: Roots) -> List<Mark> {
 
   // Nothing else survives, so a file that only orphans refer to is an orphan.
   claim are_justified(site, roots, result)
+
+  // The rules in changes.stet start from this.
+  claim is_trace(site, roots, result)
 
   var marks = List.filled(site.files.size, Mark { verdict: :orphaned })
   mark_roots(site, roots, edit marks, roots.entries, :reachable)
