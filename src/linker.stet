@@ -133,7 +133,21 @@ fn Linker.add_companion(edit self, file: Size, path: Str) {
   @references[original].push(Reference { group: file, relation: :companion })
 }
 
+// Whether this has all the references and groups that `before` has, and no more that are certain.
+spec fn Linker.only_adds_guesses_to(self, before: Linker) -> Bool {
+  before.groups.is_prefix_of(@groups)
+    and @references.size == before.references.size
+    and every file, had in before.references {
+      had.is_prefix_of(@references[file]) and every at in had.size..@references[file].size {
+        not @references[file][at].relation.is_certain
+      }
+    }
+}
+
 fn Linker.add_mention(edit self, from: Size, base: Location, mention: Mention) {
+  // Whatever a string says, it takes no reference away, and adds none that's certain.
+  claim mention.kind == :address or @only_adds_guesses_to(old self)
+
   match mention.kind {
     :address => @add_address(from, base, mention)
     :script_string => @add_script_string(from, :script_string, mention)
@@ -205,6 +219,8 @@ fn Linker.add_strings(edit self, from: Size, found: [Text], relation: Relation, 
 const max_quoted_bytes = 80
 
 fn Linker.add_guess(edit self, from: Size, clue: Clue, relation: Relation, mention: Mention) {
+  claim relation.is_certain or @only_adds_guesses_to(old self)
+
   group = @group_for(clue) else return
 
   // A long string can have thousands of clues, so it isn't copied for each.
@@ -219,6 +235,8 @@ fn Linker.add_guess(edit self, from: Size, clue: Clue, relation: Relation, menti
 }
 
 fn Linker.group_for(edit self, clue: Clue) -> Size? {
+  claim (old @groups).is_prefix_of(@groups) and @references == old @references
+
   if @guesses.get(clue) is some(known) { return known }
   members = match clue {
     :string(text) => guess.from_string(@index, @files, text)
