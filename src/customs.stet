@@ -44,7 +44,24 @@ pub fn kept(files: [File]) -> List<Size> {
 
 test "some files are kept by custom" {
   expect custom_for(File {
-    path: each("favicon.ico", "CNAME", "apple-touch-icon-57x57.png"),
+    path: each(
+      "favicon.ico",
+      "robots.txt",
+      "ads.txt",
+      "humans.txt",
+      "browserconfig.xml",
+      "crossdomain.xml",
+      "404.html",
+      "500.html",
+      "CNAME",
+      "_redirects",
+      "_headers",
+      "BingSiteAuth.xml",
+      "apple-touch-icon-57x57.png",
+      "sitemap-1.xml.gz",
+      "google12ab.html",
+      "a/Web.config",
+    ),
     bytes: 0,
   }) == :well_known
 

@@ -38,6 +38,27 @@ test "a link can leave out an index page or an extension" {
   ]) == ["index.html", "blog/index.html", "blog/a.png", "about.html"]
 }
 
+test "each attribute that holds an address makes its file reachable" {
+  attributes = [
+    "href", "src", "xlink:href", "poster", "background", "data", "action", "formaction", "cite",
+    "longdesc", "lowsrc", "manifest", "srcset", "imagesrcset",
+  ]
+  purposes = [
+    "og:image", "og:image:url", "og:image:secure_url", "og:video", "og:audio", "twitter:image",
+    "msapplication-TileImage", "msapplication-config",
+  ]
+  tag = each(
+    attributes.map(name => "<a {name}=a.png>")
+      + purposes.map(name => "<meta name={name} content=a.png>")
+  )
+  expect with_verdict(:reachable, [("index.html", tag), ("a.png", "")]) == ["index.html", "a.png"]
+}
+
+test "an address or a base that isn't a file's leads nowhere, and hides no other" {
+  page = "<base href=about:blank><a href=mailto:b.png><img src=a.png>"
+  expect orphans([("index.html", page), ("a.png", ""), ("b.png", "")]) == ["b.png"]
+}
+
 test "a base moves every address in its page" {
   expect orphans([
     ("index.html", `<img src=a.png><base href="v2/">`),

@@ -1,4 +1,5 @@
 // These tests run the real main on a simulated machine.
+import printf
 import server/scenarios { CommandResult, main_host, run_command }
 import ./made_site { MadeSite, Member }
 import ./messy_site { Address, Awkward, Code, Holder, Item, MessySite, Name, Statement }
@@ -220,6 +221,25 @@ test "uncertain files are listed under the doubt that keeps them" with scenarios
 
       Uncertain: 2 files, 3 bytes, because each is hidden, for a server or a tool, or is used by one that is
                   3  .git/
+
+      """)
+  })
+}
+
+test "only uncertain files in one hidden folder at the top share a line" with scenarios {
+  paths = [".a/1", ".a/b/2", ".a/.DS_Store", ".ab/3", ".htaccess", "c/.d/4", "c/.d/5"]
+  with_site([("index.html", "")], () => {
+    for at, path in paths { scenarios.write_file("site/{path}", "x".repeat(1 << at)) }
+    expect run_command("site index.html").stdout.ends_with("""
+      Island 1: 1 file, 4 bytes
+                  4  .a/.DS_Store
+
+      Uncertain: 6 files, 123 bytes, because each is hidden, for a server or a tool, or is used by one that is
+                  3  .a/
+                  8  .ab/
+                 16  .htaccess
+                 32  c/.d/4
+                 64  c/.d/5
 
       """)
   })
@@ -493,7 +513,18 @@ fn MadeSite.line_for(self, member: Member) -> Text {
   "{@bytes_in([member]).with_commas().pad_start(13)}  {name}"
 }
 
-test "a generated site's table and islands match a slow model" (made: MadeSite) with scenarios {
+fn MadeSite.savings(self) -> Text {
+  orphans = @verdicts().orphans
+  if orphans.is_empty() { return "There are no orphans." }
+  pictures = orphans.filter(member => member.family != "")
+  fonts = orphans.filter(member => member == :font)
+  sizes = [orphans, pictures, fonts].map(files => printf.format_size(@bytes_in(files), :decimal))
+  "Removing the orphans would save {sizes[0]}, with {sizes[1]} in "
+    + "{pictures.size.with_noun("picture")} and {sizes[2]} in {fonts.size.with_noun("font")}."
+}
+
+test "a generated site's table, savings and islands match a slow model" (made: MadeSite)
+    with scenarios {
   verdicts = made.verdicts()
   rows: List<(Str, List<Member>)> = [
     ("Reachable", verdicts.reachable),
@@ -512,6 +543,7 @@ test "a generated site's table and islands match a slow model" (made: MadeSite) 
     sections = sections_of("site start.html")
     expect sections[0].lines()[1..].map(line => line.words().list().join(" "))
       == rows.map(((label, files)) => "{label} {files.size} {made.bytes_in(files).with_commas()}")
+    expect sections[1] == made.savings()
     expect sections[2..].filter(section => not section.starts_with("Uncertain: ")) == islands
   })
 }

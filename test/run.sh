@@ -58,6 +58,13 @@ sizes = [os.lstat(p).st_size for top, folders, files in os.walk("site")
 print(len(sizes), sum(sizes))')
 test "$(awk '$1 == "Total" { gsub(",", ""); print $2, $3 }' report)" = "$total"
 
+# A report that was lost isn't a success.
+if [ -w /dev/full ]; then
+  code=0
+  "$PROGRAM" site index.html > /dev/full 2> err || code=$?
+  test "$code" = 3
+fi
+
 # The folder itself may be named by a link.
 ln -s site alias
 "$PROGRAM" alias index.html | diff report -
