@@ -127,6 +127,5 @@ proof fn need_carries_over(
 
   if original.marks[file].via is some(step) {
     need_carries_over(original, other, places, certainly, step.from)
-    prove refers(original.site, step.from, file, certainly)
   }
 }

@@ -65,7 +65,6 @@ pub fn find(site: Site, marks: [Mark]) -> List<Island> {
   var islands = List<Island>()
   for done, files in parts {
     invariant islands.map(island => island.files) == parts[..done]
-    invariant islands.sum(island => island.files.size) == parts[..done].sum(part => part.size)
     invariant islands.sum(island => island.bytes)
       == parts[..done].sum(part => bytes_in(site.files, part))
 
@@ -137,6 +136,7 @@ fn label_islands(site: Site, marks: [Mark]) -> List<Size> {
 
   var joiner = Joiner { sets: UnionFind(), groups: List.filled(site.groups.size, Joined.not_yet) }
   for file, made in site.references {
+    // The sets join no more than the references do, and no less than those that are done.
     invariant joins_no_more(joiner.sets, site, marks)
     invariant every done in 0..file {
       every reference in site.references[done] {
@@ -150,7 +150,6 @@ fn label_islands(site: Site, marks: [Mark]) -> List<Size> {
     spec before = joiner.sets
     for position, reference in made {
       invariant joiner.matches(site, marks) and splits_nothing(before, joiner.sets)
-      invariant joins_no_more(joiner.sets, site, marks)
       invariant every done in made[..position] {
         is_joined(joiner.sets, marks, file, site.groups[done.group])
       }

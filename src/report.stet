@@ -74,7 +74,6 @@ fn list_islands(site: Site, marks: [Mark]) -> List<Listing> {
 
     invariant listings.map(each => each.files) == found[..done].map(each => each.files)
     invariant listings.sum(each => each.tally.files) == found[..done].sum(each => each.files.size)
-    invariant listings.sum(each => each.tally.bytes) == found[..done].sum(each => each.bytes)
 
     listings.push(Listing {
       title: "Island {done + 1}",
