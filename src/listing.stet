@@ -12,7 +12,7 @@ pub data Listing { title: Text, tally: Tally, remark: Text, files: List<Size>, l
 // Whether a line has one file's path, or else a hidden folder that its files are in, and their
 // bytes.
 pub spec fn Line.is_true(self, files: [File]) -> Bool {
-  @bytes == bytes_in(files, @files) and every at in @files {
+  @files.size > 0 and @bytes == bytes_in(files, @files) and every at in @files {
     at < files.size
       and ((@files.size == 1 and @name == files[at].path) or is_hidden_in(files[at].path, @name))
   }
