@@ -36,7 +36,9 @@ to itself by full addresses, or isn't at the top of its host, say where the fold
 - An **uncertain** file might be needed, usually because a script's string might name it. It's left
   out of the savings. In a string, … stands for a value that's only known when the script runs.
 - The **orphans** are the rest. They're grouped into islands, the largest first. No reference to an
-  island was found outside it, so each can be removed without the others.
+  island was found outside it, so each can be removed without the others. That changes no other
+  file's verdict, with one exception: a `replace` call, as in the table below, only makes
+  img/home_on.gif uncertain while there's an img/home_off.gif, even an orphaned one.
 
 `--why` explains any file's verdict:
 
@@ -71,23 +73,44 @@ the detailed rules.
 
 ## What's proved, and what's tested
 
-These are proved for any set of files and references between them:
+**The files.** It's proved that the files that are traced are those in the system's listing of
+FOLDER, each once and with its size. That the listing has all that's on the disk is only tested.
+
+**The verdicts.** These are proved for any set of files and references between them:
 
 - Whatever a surviving file refers to, or might, survives too. Nothing else does but the entries and
   the files that are kept by custom, so a file that only orphans refer to is an orphan.
 - A file is reachable exactly when certain references lead to it from an entry.
-- Reachable, uncertain and orphaned bytes add up exactly to the total of the files that were listed,
-  and each sum has only the files with that verdict.
-- Every orphan is in exactly one island, and orphans that refer to each other are in the same one.
-  The islands' sizes are right, and they're in order of size.
+- Adding references that are guesses makes no file reachable, and no survivor an orphan. Whatever a
+  script's string says, it adds only guesses and takes no reference away, unless it's an `import`'s
+  address. That one string doesn't hide another from the scanners is only tested.
+- Removing orphans changes no other verdict, as long as the references between the other files stay
+  the same. That they do, apart from a `replace` pair, is only tested.
 - The chain behind an explanation is unbroken, and each step is one of those references. A reachable
-  file's chain starts at an entry and has no guess in it.
+  file's chain starts at an entry and has no guess in it. The text of `--why` is only tested.
 
-The rest is only tested: listing the folder, **finding the references** in markup, styles and
-scripts, deciding what a string or a call might name, telling a picture's sizes, that an island is
-no larger than it has to be, and the printed text. The tests have examples, generated sites that are
-compared with a slow model, and real folders. By hand, a site of 240,000 files and 300 MB took 5
-seconds and 255 MB of memory.
+**The report.** If it prints one and exits with 0, these are proved too:
 
-That it changes no file, and reads none outside FOLDER, is enforced as it runs by the limits in
-package.stet.
+- Reachable, uncertain and orphaned files and bytes add up exactly to the total, and each row counts
+  just the files with that verdict.
+- Every orphan is in exactly one island, and nothing outside an island refers to it. No island could
+  be divided without cutting a reference between two of its files.
+- Every uncertain file is in exactly one Uncertain section. It has a line of its own, or is counted
+  in the line of a hidden folder that it's in.
+- Each line has its files' true size, the lines add up to their heading, and the headings add up to
+  the table's row. The islands are in order of size, and so are the Uncertain sections.
+- After the summary at the top, the output is all of those headings and lines, and nothing else.
+
+That stops short of how the table, a heading or a line is worded and how its numbers are written.
+Those are only tested, as are the sentence on savings, the warning about links, and the cause that
+a heading gives.
+
+**The rest is only tested,** above all **finding the references** in markup, styles and scripts. So
+are deciding what a string or a call might name, telling a picture's sizes, following links, and
+picking the entries and the files that are kept by custom. The tests have examples and real folders.
+On generated sites, they compare the whole report and `--why` with a slow model, and check the
+verdicts again after removing each island or adding a string. By hand, a site of 240,000 files and
+300 MB took 5 to 7 seconds and about 250 MB of memory.
+
+The compiler checks that it has no code that changes a file or runs a program. That it reads no file
+outside FOLDER is enforced as it runs, by the limits in package.stet.
