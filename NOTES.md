@@ -19,8 +19,8 @@
 8. Removing an island leaves every other file's verdict as it was, unless the island has the first
    file of a `replace` pair.
 9. A guess only adds doubt. More strings in a script never make a file reachable, nor turn a
-   survivor into an orphan. A string that a browser may take for markup is an exception: `</script>`
-   in a page's own script, or tags in a server page's code, which is read as markup too.
+   survivor into an orphan. A string that a browser may take for markup is an exception, such as
+   `</script>` in a page's own script, or a tag in a server page's code, which is read as markup too.
 
 ## Other rules
 **Files**

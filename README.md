@@ -81,9 +81,9 @@ FOLDER, each once and with its size. That the listing has all that's on the disk
 - Whatever a surviving file refers to, or might, survives too. Nothing else does but the entries and
   the files that are kept by custom, so a file that only orphans refer to is an orphan.
 - A file is reachable exactly when certain references lead to it from an entry.
-- Adding references that are guesses makes no file reachable, and no survivor an orphan. Whatever a
-  script's string says, it adds only guesses and takes no reference away, unless it's an `import`'s
-  address. That one string doesn't hide another from the scanners is only tested.
+- Adding references that are guesses makes no file reachable, and no survivor an orphan. What the
+  scanners take for a script's string adds only guesses, and takes no reference away. That they tell
+  strings from addresses, and that one string doesn't hide another from them, is only tested.
 - Removing orphans changes no other verdict, as long as the references between the other files stay
   the same. That they do, apart from a `replace` pair, is only tested.
 - The chain behind an explanation is unbroken, and each step is one of those references. A reachable
