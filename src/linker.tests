@@ -104,6 +104,12 @@ test "what a script might name is uncertain, and so is all that it leads to" {
   ]) == ["flags/de.png", "css/dark.css", "css/moon.png", "css/moon@2x.png"]
 }
 
+test "a string with an unknown name and extension, or an unknown after its host, names files" {
+  code = each(`"img/" + name + "." + ext`, `"https://example.com" + path + ".jpg"`)
+  expect orphans([("index.html", "<script>f({code})</script>"), ("img/a.jpg", ""), ("b.gif", "")])
+    == ["b.gif"]
+}
+
 test "an orphaned script's strings keep nothing" {
   expect orphans([("index.html", ""), ("old.js", `f(name + ".png")`), ("a.png", "")])
     == ["old.js", "a.png"]
