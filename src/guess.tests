@@ -172,6 +172,25 @@ test "any piece that's left of a path still names it" (file: u8, a: u8, b: u8) {
   expect might_name("{path[..start]}…{path[end..]}").has(path)
 }
 
+test "a path is still named whichever of its names and slashes are unknown" (
+  is_unknown: [Bool; 8],
+) {
+  parts = each(
+    ["/", "img", "/", "flags", "/", "de", ".", "png"],
+    ["/", "img", "/", "", "", "logo", ".", "png"],
+    ["/", "", "", "", "", "index", ".", "html"],
+  )
+  var written = ""
+  for at, part in parts {
+    written.add(if is_unknown[at] and part is not "" | "." { clues.unknown } else { part })
+  }
+
+  // A string with no letter left in it says nothing about any one file.
+  if not written.bytes.any(c => c.is_letter()) { return }
+  lead = each("", "..", "…", "https://example.com", "https://…", "…://….example.com")
+  expect might_name(lead + written).has(parts.join("").trim_prefix("/"))
+}
+
 test "no string makes a guess panic" (text: Text) {
   _ = might_name(text)
   _ = might_start(text)
