@@ -27,7 +27,30 @@ pub fn in_string(text: Str) -> List<Text> {
     add_path(edit found, if word.ends_with("/") { "{word}*" } else { word.trim_end_chars(".") })
   }
 
+  for clue in found.keys() {
+    for path in paths_from_unknowns(clue) { add_path(edit found, path) }
+  }
+
   found.keys()
+}
+
+// The host and the path of a full address.
+pub fn after_scheme(text: Str) -> Str? {
+  (scheme, some(remote)) = text.cut_text("//") else return none
+  if scheme.is_empty() or (scheme.ends_with(":") and not scheme.has('/')) { remote } else { none }
+}
+
+const max_host_bytes = 255
+
+// The path may begin inside what's unknown, as in "https://example.com" + path + ".jpg".
+fn paths_from_unknowns(clue: Str) -> List<Str> {
+  rest = after_scheme(clue) else clue.strip_prefix("..") else return []
+  var paths = List<Str>()
+  for at, c in rest.cut('/').0.first_bytes(max_host_bytes).bytes {
+    if c == '*' { paths.push(rest[at..]) }
+  }
+
+  paths
 }
 
 // A string's own stars belong to regular expressions and media types, and "</a>" isn't a path.

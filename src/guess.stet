@@ -106,14 +106,10 @@ fn tails_of(index: PathIndex, clue: Str) -> List<Tail> {
   local = without_host(folded)
   var names = List<Str>()
   for name in local.split('/') {
-    if name.trim_chars("*") is "." | ".." {
-      names.clear()
-    } else if not name.is_empty() {
-      names.push(name)
-    }
+    if is_dots(name) { names.clear() } else if not name.is_empty() { names.push(name) }
   }
 
-  if names.size > 1 and names[0].trim_chars("*").is_empty() { _ = names.remove(0) }
+  if names.size > 1 and names[0].trim_chars(stars_and_dots).is_empty() { _ = names.remove(0) }
   path = names.join("/")
   var inside = without_missing_folders(index, path), tails = List<Tail>()
   if inside.size == path.size { tails.push(Tail { path, is_from_top: false }) }
@@ -131,11 +127,17 @@ fn tails_of(index: PathIndex, clue: Str) -> List<Tail> {
   tails
 }
 
+const stars_and_dots = ascii_set("*.")
+
+// Whether this might be . or .. in a path. Between two unknowns, a dot begins an extension.
+fn is_dots(name: Str) -> Bool {
+  name.trim_start_chars("*") is "." | ".." or name.trim_end_chars("*") is "." | ".."
+}
+
 // Any host could be the site's own, or a cache of it.
 fn without_host(address_text: Str) -> Str {
-  (scheme, some(remote)) = address_text.cut_text("//") else return address_text
-  is_scheme = scheme.is_empty() or (scheme.ends_with(":") and not scheme.has('/'))
-  if is_scheme { remote.cut('/').1 else "" } else { address_text }
+  remote = clues.after_scheme(address_text) else return address_text
+  remote.cut('/').1 else ""
 }
 
 // Leaves out the first folders of a path if the site doesn't have them. This only saves trying
