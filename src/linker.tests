@@ -158,6 +158,12 @@ test "an old copy of the site doesn't hide what an address might mean" {
   ]) == ["img/a.png", "old/blog/img/a.png"]
 }
 
+test "an old copy of the site doesn't hide what a script's string names" {
+  page = "<script>f('/blog/img/a.png')</script>"
+  sources: List<(Str, Str)> = [("index.html", page), ("img/a.png", ""), ("old/blog/img/a.png", "")]
+  expect with_verdict(:orphaned, sources, each("/", "/blog/")) == []
+}
+
 test "a string keeps its first folders if it names a file with them" {
   page = "<script>f('/flags/' + code + '.png')</script>"
   expect uncertain([("index.html", page), ("img/flags/de.png", ""), ("a.png", "")])
