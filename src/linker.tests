@@ -164,6 +164,37 @@ test "an old copy of the site doesn't hide what a script's string names" {
   expect with_verdict(:orphaned, sources, each("/", "/blog/")) == []
 }
 
+// There are few folders, so that one file's path is often the end of another's.
+table Nest | text: Str {
+  top      | ""
+  blog     | "blog/"
+  img      | "img/"
+  old      | "old/"
+}
+
+fn nested(folders: [Nest]) -> Text { folders.map(folder => folder.text).join("") }
+
+test "a script's string keeps the file that's served there, whatever else the folder has" (
+  own: [Nest; 2],
+  others: [[Nest; 3]; 6],
+) {
+  folder = nested(own)
+  name = each("a.png", "' + n + '.png")
+  page =
+    "<script>f('{each("", "https://example.com", "' + root + '")}/blog/{folder}{name}')</script>"
+  paths = Set.of(["{folder}a.png"] + others.map(other => "{nested(other)}a.png")).keys()
+  var sources: List<(Str, Str)> = [("index.html", page)]
+  for path in paths { sources.push((path, "")) }
+  expect with_verdict(:uncertain, sources, "/blog/").has(paths[0])
+
+  // Without --url, a string may be taken to mean just what it says from the top. And its last
+  // folder is only left out before an unknown if nothing else fits.
+  is_as_written = paths.any(path => path.starts_with("blog/"))
+  if not is_as_written and (name == "a.png" or folder != "") {
+    expect uncertain(sources).has(paths[0])
+  }
+}
+
 test "a string keeps its first folders if it names a file with them" {
   page = "<script>f('/flags/' + code + '.png')</script>"
   expect uncertain([("index.html", page), ("img/flags/de.png", ""), ("a.png", "")])
