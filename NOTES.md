@@ -57,6 +57,9 @@
 - If that names nothing, its first folders are left out, one by one, until the rest names a file
   from the top of the site. So `"/blog/" + name + ".png"` makes every PNG uncertain, unless a folder
   called blog has one. That isn't done for a relative string such as `text/css`, with no file name.
+- If a string that isn't relative only names files deeper in the site, such as a backup's, its first
+  folders are left out too, but not the last one before an unknown. With `--url /blog/`, a string
+  that starts with `/blog/` always names what's served there as well.
 - A string such as `img/`, `icon-`, `_on` or `.png` is taken for part of a path, so `name + ".png"`
   makes every PNG uncertain. A plain word names a file only if it's the whole string, and never
   names a style sheet or a page called index.

@@ -8,15 +8,28 @@ import ./formats
 import ./mention { Replacement }
 import ./path_index { PathIndex, fold }
 
-// Returns the files in order, each once.
-pub fn from_string(index: PathIndex, files: [File], clue: Str) -> List<Size> {
-  // It stops at the first reading that names a file, or "/flags/*.png" would name every PNG.
-  for tail in tails_of(index, clue) {
-    found = from_string_tail(index, files, clue, tail)
-    if not found.is_empty() { return found }
+// Returns the files in order, each once. `home` is the path that the folder is served at.
+pub fn from_string(index: PathIndex, files: [File], clue: Str, home: Str = "/") -> List<Size> {
+  written = Written(clue)
+  var found = List<Size>()
+  for tail in tails_of(index, written) {
+    // What was found so far is deeper in the site, and may be an old copy. But "/flags/*.png"
+    // mustn't go on to name every PNG.
+    if not found.is_empty() and (written.is_relative or tail.path.starts_with("*")) { break }
+    named = from_string_tail(index, files, clue, tail)
+    found.extend(named)
+    if named.is_empty() { continue }
+    from_top = Tail { ..tail, is_from_top: true }
+    if not from_string_tail(index, files, clue, from_top).is_empty() { break }
   }
 
-  []
+  if home != "/" and written.path.strip_prefix(fold(home.trim_prefix("/"))) is some(path) {
+    found.append(from_string_tail(index, files, clue, Tail { path, is_from_top: true }))
+  }
+
+  found.sort()
+  found.dedup()
+  found
 }
 
 fn from_string_tail(index: PathIndex, files: [File], clue: Str, tail: Tail) -> List<Size> {
@@ -32,15 +45,15 @@ fn from_string_tail(index: PathIndex, files: [File], clue: Str, tail: Tail) -> L
     found.append(index.matching("{pattern}/index.*"))
   }
 
-  found.sort()
-  found.dedup()
   found
 }
 
 // The files that an address might mean, though it doesn't lead to one. It may be in the wrong case,
 // or for a page that includes this one, or go through a host or a folder that's really the site.
 pub fn from_address(index: PathIndex, clue: Str) -> List<Size> {
-  tails_of(index, clue.replace("*", " ")).flat_map(tail => from_address_tail(index, tail)).sorted()
+  tails_of(index, Written(clue.replace("*", " ")))
+    .flat_map(tail => from_address_tail(index, tail))
+    .sorted()
 }
 
 fn from_address_tail(index: PathIndex, tail: Tail) -> List<Size> {
@@ -94,12 +107,10 @@ fn may_go_by_word(path: Str) -> Bool {
   formats.extension(path) is not "css" | "js" and not address.is_index_page(formats.file_name(path))
 }
 
-// The part of a clue that can be compared with the site's paths.
-data Tail { path: Text, is_from_top: Bool }
+// A clue's path, folded, without its host or anything else that can't be in the site's paths.
+data Written { path: Text, is_relative: Bool }
 
-// The ways to read a clue, the longest first: whole, and then without each of its first folders.
-// Those may be where the site is served from, as /blog/ is in /blog/img/a.png.
-fn tails_of(index: PathIndex, clue: Str) -> List<Tail> {
+fn Written.new(clue: Str) -> Written {
   // Backslashes are more often a regular expression's than a path's.
   decoded = fold(address.decode(clue))
   folded = if is_file_name(decoded.replace("*", "x")) { decoded.replace(`\`, "/") } else { decoded }
@@ -110,13 +121,22 @@ fn tails_of(index: PathIndex, clue: Str) -> List<Tail> {
   }
 
   if names.size > 1 and names[0].trim_chars(stars_and_dots).is_empty() { _ = names.remove(0) }
-  path = names.join("/")
+  is_relative = local.size == folded.size and local.get(0) is not some('/' | '*' | '.')
+  Written { path: names.join("/"), is_relative }
+}
+
+// The part of a clue that can be compared with the site's paths.
+data Tail { path: Text, is_from_top: Bool }
+
+// The ways to read a clue, the longest first: whole, and then without each of its first folders.
+// Those may be where the site is served from, as /blog/ is in /blog/img/a.png.
+fn tails_of(index: PathIndex, written: Written) -> List<Tail> {
+  path = written.path[..]
   var inside = without_missing_folders(index, path), tails = List<Tail>()
   if inside.size == path.size { tails.push(Tail { path, is_from_top: false }) }
 
   // A relative string such as "text/css" isn't a way into the site from a folder above it.
-  is_relative = local.size == folded.size and local.get(0) is not some('/' | '*' | '.')
-  if is_relative and not is_file_name(path) { return tails }
+  if written.is_relative and not is_file_name(path) { return tails }
 
   if inside.size < path.size { tails.push(Tail { path: inside, is_from_top: true }) }
   while inside.cut('/') is (folder, some(rest)) and not folder.has('*') {

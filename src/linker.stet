@@ -239,7 +239,7 @@ fn Linker.group_for(edit self, clue: Clue) -> Size? {
 
   if @guesses.get(clue) is some(known) { return known }
   members = match clue {
-    :string(text) => guess.from_string(@index, @files, text)
+    :string(text) => guess.from_string(@index, @files, text, @home.path)
     :path_start(start) => guess.from_path_start(@index, start)
     :module_name(name) => guess.from_module_name(@index, name)
     :replacement(made) => guess.from_replacement(@index, made)
