@@ -50,3 +50,15 @@ test "the index finds what trying every path would" (names: List<[Part; 3]>, par
 
   expect index_of(paths).matching(pattern) == expected
 }
+
+test "a pattern is only tried on the paths that start as it does" (
+  names: List<[Part; 3]>,
+  parts: [Part; 3],
+) {
+  index = index_of(names.map(name => joined(name)))
+  pattern = "/{joined(parts)}"
+  (start, rest) = pattern.cut('*')
+  fitting =
+    index.paths.count(path => if rest is none { path == start } else { path.starts_with(start) })
+  expect index.candidates(pattern).size <= fitting
+}
