@@ -1,5 +1,6 @@
 // Finds the files whose paths match a pattern. A site's scripts can have a hundred thousand
-// strings, so each is only tried on the paths that contain its rarest three bytes.
+// strings, so each is only tried on the paths that start as it does, or that contain its rarest
+// three bytes.
 import glob
 import system
 import unicode
@@ -79,8 +80,25 @@ pub fn PathIndex.in_folders_named(self, folder: Str, pattern: Str) -> List<Size>
 // Makes everything but a * stand for itself.
 fn escape(pattern: Str) -> Text { pattern.replace(`\`, `\\`).replace("?", `\?`) }
 
-// The paths that contain the pattern's rarest three bytes, or all of them if it's too short.
+// The paths that might match a pattern. Every post may have an index.html, so the rarest three
+// bytes of "/index.html" can be in most paths.
 fn PathIndex.candidates(self, pattern: Str) -> [u32] {
+  from self
+
+  (start, some(_)) = pattern.cut('*') else return @with_path(pattern)
+  (starting, holding) = (@starting_with(start), @with_rarest_bytes(pattern))
+  if starting.size < holding.size { starting } else { holding }
+}
+
+fn PathIndex.starting_with(self, start: Str) -> [u32] {
+  from self
+
+  rest = @in_order[@in_order.partition_point(file => @paths[file][..] < start)..]
+  rest[..rest.partition_point(file => @paths[file].starts_with(start))]
+}
+
+// The paths that contain the pattern's rarest three bytes, or all of them if it's too short.
+fn PathIndex.with_rarest_bytes(self, pattern: Str) -> [u32] {
   from self
 
   var fewest = @in_order[..]
@@ -100,7 +118,7 @@ pub fn PathIndex.replacing(self, from: Str, to: Str) -> List<Size> {
   require not from.is_empty()
 
   // Either file of a pair leads to the other, so this starts from the side that has fewer.
-  if @candidates(from).size <= @candidates(to).size {
+  if @with_rarest_bytes(from).size <= @with_rarest_bytes(to).size {
     @pairs(from, to).map(((_, made)) => made)
   } else {
     @pairs(to, from).map(((made, _)) => made)
@@ -110,7 +128,7 @@ pub fn PathIndex.replacing(self, from: Str, to: Str) -> List<Size> {
 // Each two files where the first has `part` in its path, and the second has `other_part` instead.
 fn PathIndex.pairs(self, part: Str, other_part: Str) -> List<(Size, Size)> {
   var found = List<(Size, Size)>()
-  for file in @candidates(part) {
+  for file in @with_rarest_bytes(part) {
     path = @paths[file]
     var start = 0
     while path.bytes[start..].find_bytes(part) is some(offset) {
