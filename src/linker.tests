@@ -236,6 +236,15 @@ test "a full address is certain only if it's the site's own" {
   expect with_verdict(:orphaned, sources, "https://example.org/elsewhere/") == []
 }
 
+test "a full address might mean another size, a folder's files, or a folder with a dot" {
+  (path, file) = each(
+    ("img/a-300x200.jpg", "img/a.jpg"),
+    ("files/", "files/a.zip"),
+    ("v1.2/", "v1.2/index.html"),
+  )
+  expect orphans([("index.html", "<a href=https://example.com/{path}>"), (file, "")]) == []
+}
+
 test "a server's page is read as markup and as code" {
   expect orphans([
     (
