@@ -245,6 +245,34 @@ test "a full address might mean another size, a folder's files, or a folder with
   expect orphans([("index.html", "<a href=https://example.com/{path}>"), (file, "")]) == []
 }
 
+// Addresses, and files that a server might answer them with.
+table Served    | address: Str        | path: Str {
+  picture       | "img/a.jpg"         | "img/a.jpg"
+  missing_size  | "img/É-300x200.jpg" | "img/É.jpg"
+  other_case    | "IMG/B.GIF"         | "img/b.gif"
+  escaped       | "img/c%2520d.gif"   | "img/c%20d.gif"
+  listed        | "files/"            | "files/old/a.zip"
+  rare_index    | "shop/"             | "shop/index.cgi"
+  index_page    | "files/"            | "files/index.html"
+  dotted_folder | "v1.2/"             | "v1.2/index.html"
+  dotted_page   | "team/j.smith"      | "team/j.smith.html"
+  compressed    | "a.txt"             | "a.txt.gz"
+}
+
+test "leaving out --url, or giving another name of the host, makes no file an orphan" (
+  linked: [Served; 3],
+  present: [Served; 8],
+) {
+  home = each("https://example.com/", "https://example.com/blog/", "/blog/")
+  page = linked.map(served => "<a href={home}{served.address}>").join("")
+  var sources: List<(Str, Str)> = [("index.html", page)]
+  for served in present { sources.push_unique((served.path, "")) }
+  unused = with_verdict(:orphaned, sources, home)
+  for path in with_verdict(:orphaned, sources, each("/", "https://www.example.com/")) {
+    expect unused.has(path)
+  }
+}
+
 test "a server's page is read as markup and as code" {
   expect orphans([
     (
