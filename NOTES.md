@@ -46,7 +46,8 @@
 - `about` and `about/` lead to about.html or to the folder's index page, and to all that exist.
 - An address that leads to no file, or to another host, makes uncertain what it might mean: the same
   path in another case or without its first folders, another size of the picture, the files in a
-  folder with no index page, or, unless it's a page, any file whose path ends that way.
+  folder with no index page, or, unless it's a page, any file whose path ends that way. On another
+  host, or without its first folders, only an address that ends with a slash keeps a whole folder.
 - JSON, manifests, handlers, `data-` attributes, addresses with placeholders and the code in PHP or
   ASP pages are read as a script's strings. Other attributes, and any other text file, make
   uncertain only the files that they name in full. Full addresses in a text file are followed.

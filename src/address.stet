@@ -60,6 +60,20 @@ pub fn normalize(path: Str) -> Text {
   "/{names.join("/")}"
 }
 
+// No system has longer paths, and trying every end of a long text would take quadratic time.
+const max_path_bytes = 4096
+
+// What comes after each slash of a path, as a/b and b do in /a/b.
+pub fn ends_of(path: Str) -> List<Str> {
+  var ends = List<Str>(), rest = path.last_bytes(max_path_bytes)
+  while rest.cut('/').1 is some(end) {
+    ends.push(end)
+    rest = end
+  }
+
+  ends
+}
+
 const index_pages: List<Text> = [
   "index.html", "index.htm", "index.xhtml", "index.shtml", "index.php", "index.jsp",
   "default.html", "default.htm", "default.asp", "default.aspx",

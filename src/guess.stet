@@ -61,12 +61,12 @@ fn from_address_tail(index: PathIndex, tail: Tail) -> List<Size> {
   // match.
   is_page = not is_file_name(tail.path) or formats.is_page(tail.path)
   start = if tail.is_from_top or is_page { "/" } else { "*/" }
-  paths = if is_page { [tail.path] + address.stand_ins(tail.path) } else { [tail.path] }
+
+  // Even what looks like a file's name may be a folder's or a page's, as v1.2 is.
+  patterns = [start + tail.path] + address.stand_ins(tail.path).map(page => "/{page}")
 
   // A server can answer with a compressed copy, even if the original isn't there.
-  paths.flat_map(
-    path => ["", ".gz", ".br"].flat_map(ending => index.matching(start + path + ending))
-  )
+  patterns.flat_map(path => ["", ".gz", ".br"].flat_map(ending => index.matching(path + ending)))
 }
 
 // Everything in a folder, which is given by its path from the top.

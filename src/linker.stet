@@ -171,11 +171,7 @@ fn Linker.add_address(edit self, from: Size, base: Location, mention: Mention) {
     for file in served { @add(from, file, :address, mention) }
     if not served.is_empty() { return }
 
-    // A server may make a size that's missing from one that's there.
-    @add_guess(from, :picture(path), :broken_address, mention)
-
-    // A server may list a folder that has no index page.
-    if clues.has_name(path) { @add_guess(from, :folder(path), :broken_address, mention) }
+    @add_made_from(from, path, :broken_address, mention)
   }
 
   if clues.has_placeholder(mention.text) {
@@ -183,10 +179,25 @@ fn Linker.add_address(edit self, from: Size, base: Location, mention: Mention) {
   }
 
   relation: Relation = if is_own_host { :broken_address } else { :other_host }
-  @add_guess(from, :address(location.path), relation, mention)
+  @add_guess(from, :address(location.path.replace("%", "%25")), relation, mention)
   if location.host == base.host {
     @add_guess(from, :address(mention.text.cut_in(address.path_ends).0), relation, mention)
   }
+
+  // Any end of the path may be the site's own. It takes a last slash to mean a folder here, or
+  // https://fonts.googleapis.com/css would keep all that's in css/.
+  if formats.is_picture(location.path) or location.path.ends_with("/") {
+    for path in address.ends_of(location.path) {
+      if @served_at(path).is_empty() { @add_made_from(from, path, relation, mention) }
+    }
+  }
+}
+
+// Adds the files from which a server may make its answer for a path that has none of its own: the
+// other sizes of a picture, or all that's in a folder that it lists.
+fn Linker.add_made_from(edit self, from: Size, path: Str, relation: Relation, mention: Mention) {
+  @add_guess(from, :picture(path), relation, mention)
+  if clues.has_name(path) { @add_guess(from, :folder(path), relation, mention) }
 }
 
 fn Linker.add_script_string(edit self, from: Size, relation: Relation, mention: Mention) {

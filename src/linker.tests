@@ -273,6 +273,11 @@ test "leaving out --url, or giving another name of the host, makes no file an or
   }
 }
 
+test "another host's address doesn't keep a folder, unless it ends with a slash" {
+  page = "<link href=https://fonts.googleapis.com/css?family=Lato>"
+  expect orphans([("index.html", page), ("css/old.css", "")]) == ["css/old.css"]
+}
+
 test "a server's page is read as markup and as code" {
   expect orphans([
     (
