@@ -293,6 +293,17 @@ test "a server's page is read as markup and as code" {
   ]) == ["old.gif"]
 }
 
+test "a placeholder counts in a srcset, a query, a framework's attribute or PHP's own string" {
+  page = each(
+    `<img ng-src="img/p{{phone.id}}.jpg">`,
+    `<source srcset="img/p<?= $n ?>.jpg">`,
+    `<img src="index.php?show=img/p<?= $n ?>.jpg">`,
+    `<img src="img/p<?php echo $row["id"]; ?>.jpg">`,
+    `<?php echo "img/p{$row['id']}.jpg"; ?>`,
+  )
+  expect orphans([("index.php", page), ("img/p1.jpg", ""), ("img/old.jpg", "")]) == ["img/old.jpg"]
+}
+
 test "a ?> in a string doesn't hide the rest of a server's code" {
   page = `<?php echo '<?xml version="1.0"?>'; $a = "team/$name.jpg"; ?> "old/"`
   expect orphans([("index.php", page), ("team/ann.jpg", ""), ("old/a.gif", "")]) == ["old/a.gif"]
