@@ -304,6 +304,49 @@ test "a placeholder counts in a srcset, a query, a framework's attribute or PHP'
   expect orphans([("index.php", page), ("img/p1.jpg", ""), ("img/old.jpg", "")]) == ["img/old.jpg"]
 }
 
+// The places where a page can have a path.
+table Slot  | before: Str                  | after: Str {
+  src       | `<img src="`                 | `">`
+  srcset    | `<source srcset="b.gif 1x, ` | ` 2x">`
+  query     | `<img src="index.php?w=9&f=` | `&h=9">`
+  framework | `<img ng-src="`              | `">`
+  data      | `<img data-src="`            | `">`
+  other     | `<option value="`            | `">`
+  style     | `<p style="background: url(` | `)">`
+  script    | `<script>f("`                | `")</script>`
+}
+
+fn expect_pattern_is_kept(before: Str, placeholder: Str, after: Str) {
+  path = each("img/p{placeholder}.jpg", "img/{placeholder}.jpg", "{placeholder}.jpg")
+  page = before + path + after
+  expect uncertain([("index.php", page), ("img/p1.jpg", ""), ("old.png", "")]) == ["img/p1.jpg"]
+}
+
+test "a placeholder stands for any text, wherever a page has it and whatever is in it" {
+  slot = each(Slot.all)
+  placeholder = each(
+    "\{\{id}}",
+    "\{\{ item.id }}",
+    "$\{item.id+1}",
+    "<?=$n?>",
+    "<?= $item->id ?>",
+    `<?php echo f($row["id"], 'a'); ?>`,
+    `<%= row("id") %>`,
+  )
+  expect_pattern_is_kept(slot.before, placeholder, slot.after)
+}
+
+test "a value in PHP's own string stands for any text, however it's written" {
+  (before, after) = each((`<?php f("`, `");`), (`<?php echo "<img src='`, `'>"; ?>`))
+  value = each("$id", "$item->id", "$row[id]", `{$id}`, `{$row['id']}`, `{$item->id()}`)
+  expect_pattern_is_kept(before, value, after)
+}
+
+test "the strings inside a placeholder are a script's" {
+  page = `<img src="{{ 'img/p' + id + '.jpg' }}"><img src="{{ '_on.gif' | add }}">`
+  expect orphans([("index.html", page), ("img/p1.jpg", ""), ("a_on.gif", "")]) == []
+}
+
 test "a ?> in a string doesn't hide the rest of a server's code" {
   page = `<?php echo '<?xml version="1.0"?>'; $a = "team/$name.jpg"; ?> "old/"`
   expect orphans([("index.php", page), ("team/ann.jpg", ""), ("old/a.gif", "")]) == ["old/a.gif"]
