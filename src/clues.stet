@@ -152,7 +152,14 @@ fn mark_placeholders(text: Str) -> Text {
   marked.utf8_lossy()
 }
 
-const tag_brackets: List<(Text, Text)> = [("\{\{", "}}"), ("\{%", "%}"), ("<?", "?>"), ("<%", "%>")]
+const tag_brackets: List<(Text, Text)> = [
+  ("\{\{", "}}"),
+  ("\{%", "%}"),
+  ("<?", "?>"),
+  ("<%", "%>"),
+  ("$\{", "}"),
+  ("\{$", "}"),
+]
 
 // A tag's end is only looked for this far ahead, so that unclosed ones don't take quadratic time.
 const max_tag_bytes = 256
@@ -165,18 +172,26 @@ fn placeholder_size(text: [u8]) -> Int? {
     }
   }
 
-  if text.starts_with("\{") or text.starts_with("$\{") {
-    start = text.find_or_end('{') + 1
-    end = text.skip(start, name_bytes)
-    return if end > start and text.get(end) == '}' { end + 1 } else { none }
-  }
-
   match text {
-    ['$', c, ..] if variable_bytes.has(c) => text.skip(1, variable_bytes)
+    ['{', ..] => {
+      end = text.skip(1, name_bytes)
+      if end > 1 and text.get(end) == '}' { end + 1 } else { none }
+    }
+    ['$', c, ..] if variable_bytes.has(c) => variable_size(text)
     ['%', 's', ..] => 2
     ['%', '0', '1'..='9', 'd', ..] => 4
     ['%', 'd', ..] if text.get(2)?.to_digit(16) is none => 2  // %d0 is an escape in an address.
     else => none
+  }
+}
+
+// In PHP's strings, a variable may go on with one property or index, as $row->id and $row[id] do.
+fn variable_size(text: [u8]) -> Int {
+  end = text.skip(1, variable_bytes)
+  match text[end..] {
+    ['-', '>', ..] => text.skip(end + 2, variable_bytes)
+    ['[', ..] => end + 1 + (text[end..].first_items(max_tag_bytes).find(']') else return end)
+    else => end
   }
 }
 

@@ -88,8 +88,39 @@ fn scan_server_page(text: Str) -> Page {
   found.mentions.append(scan_code_blocks(text, "<?", "?>"))
   found.mentions.append(php.scan_long_blocks(text))
   found.mentions.append(scan_code_blocks(text, "<%", "%>"))
+
+  // A quote or a space in the code may have ended an address too soon.
+  filled = page.scan(without_code(text)).mentions
+  found.mentions.append(filled.filter(mention => mention.text.contains(code_mark)))
   found.mentions.append(plain_text.scan(text).filter(mention => mention.kind == :text))
   found
+}
+
+const code_mark = "\{\{…}}"
+
+// Puts a placeholder for each block of a server's code, and keeps the lines where they were.
+fn without_code(text: Str) -> Text {
+  var markup = "", rest = text
+  while rest.cut('<') is (before, some(after)) {
+    markup.add(before)
+    size = block_size(after)
+    markup.add(if size == 0 { "<" } else { code_mark })
+    markup.add("\n".repeat(after[..size].count("\n")))
+    rest = after[size..]
+  }
+
+  markup + rest
+}
+
+// How much of what follows a < is a block of code, with its closer.
+fn block_size(after: Str) -> Size {
+  code = match after.bytes {
+    ['?', ..] => php.code_size(after.bytes[1..])
+    ['%', ..] => after.bytes[1..].find_bytes("%>") else after.size
+    else => return 0
+  }
+
+  min(code + "?".size + "?>".size, after.size)
 }
 
 fn scan_code_blocks(text: Str, opener: Str, closer: Str) -> List<Mention> {

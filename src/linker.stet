@@ -163,6 +163,9 @@ fn Linker.add_address(edit self, from: Size, base: Location, mention: Mention) {
   // A query can name a file too, as in viewer.html?picture=a.png.
   if mention.text.cut_in(address.path_ends).1 is some(query) {
     @add_strings(from, clues.in_text(query), :text, mention)
+    if clues.has_placeholder(query) {
+      @add_strings(from, clues.in_string(query), :template, mention)
+    }
   }
 
   is_own_host = location.host == @home.host
@@ -205,10 +208,18 @@ fn Linker.add_script_string(edit self, from: Size, relation: Relation, mention: 
   @add_computed(from, relation, mention)
 }
 
-// Any paths that its code spells are found in the whole string, but not the ones that it computes.
+// The paths that its code spells are found in the whole string, unless they're inside a
+// placeholder. The ones that it computes aren't.
 fn Linker.add_embedded(edit self, from: Size, relation: Relation, mention: Mention) {
   @add_script_string(from, relation, mention)
-  for inner in script.scan(mention.text, mention.line) { @add_computed(from, relation, inner) }
+  has_placeholder = clues.has_placeholder(mention.text)
+  for inner in script.scan(mention.text, mention.line) {
+    if has_placeholder and inner.kind == :script_string {
+      @add_script_string(from, relation, inner)
+    } else {
+      @add_computed(from, relation, inner)
+    }
+  }
 }
 
 // Adds the files whose names a script might work out from this, though it doesn't spell them.

@@ -1,5 +1,6 @@
 // Finds the references in markup: HTML and SVG.
 import html
+import ./clues
 import ./css
 import ./mention { Kind, Lines, Mention }
 import ./script
@@ -132,17 +133,25 @@ fn Page.add_tag(edit self, tag: html.Tag, line: Int, depth: Int) {
 fn Page.add_content(edit self, content: Content, value: Str, line: Int, depth: Int) {
   match content {
     :address => @add_address(value, line)
-    :address_list => for address in srcset_addresses(value) { @add(:address, address, line) }
+    :address_list => {
+      for address in srcset_addresses(value) { @add(:address, address, line) }
+      if clues.has_placeholder(value) { @add(:embedded, value, line) }  // It may have spaces.
+    }
     :refresh => @add(:address, refresh_address(value), line)
     :markup => @add_markup(value, line, depth + 1)
     :style => @mentions.append(css.scan(value, line))
     :script => @mentions.append(script.scan(value, line))
     :expression => {
       @mentions.append(script.scan(value, line))
-      @add(:text, value, line)  // ng-src="a.png" has no quotes.
+
+      // ng-src="a.png" and ng-src="{{ name }}.png" have no quotes.
+      is_template = value.contains("\{\{") or value.contains("$\{")
+      @add(if is_template { :embedded } else { :text }, value, line)
     }
     :data => @add(:embedded, value, line)
-    :other => if value.has('.') { @add(:text, value, line) }
+    :other => if value.has('.') {
+      @add(if clues.has_placeholder(value) { :embedded } else { :text }, value, line)
+    }
   }
 }
 

@@ -19,7 +19,7 @@ pub fn scan_long_blocks(text: Str) -> List<Mention> {
 }
 
 // How much of a block comes before the ?> that ends it, or all of it if none does.
-fn code_size(block: [u8]) -> Size {
+pub fn code_size(block: [u8]) -> Size {
   var at: Size = 0, is_in_line_comment = false
   loop {
     rest = block[at..]
