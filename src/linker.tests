@@ -365,6 +365,14 @@ test "any other text file keeps what it names, and a binary one doesn't" {
   ]) == ["b.png"]
 }
 
+test "a gallery's list keeps a picture with a space in its name" {
+  expect orphans([
+    ("index.html", "<a href=gallery.xml>"),
+    ("gallery.xml", "<image>img/my photo.jpg</image>"),
+    ("img/my photo.jpg", ""),
+  ]) == []
+}
+
 test "a compressed or converted copy goes with its original" {
   expect uncertain([
     ("index.html", "<img src=a.jpg>"),
