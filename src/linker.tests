@@ -373,6 +373,48 @@ test "a gallery's list keeps a picture with a space in its name" {
   ]) == []
 }
 
+// What people put in the names of their files and folders.
+table Mark   | text: Str {
+  letter     | "a"
+  accent     | "É"
+  space      | " "
+  open       | "("
+  close      | ")"
+  apostrophe | "'"
+  comma      | ","
+  ampersand  | "&"
+  folder     | "b/b"
+}
+
+// The ways in which a file can list a path, and how each spells a space and an ampersand.
+table Listed | path: Str   | before: Str           | after: Str   | space: Str | ampersand: Str {
+  element    | "list.xml"  | "<a><b>"              | "</b></a>"   | " "        | "&amp;"
+  row        | "list.csv"  | "1,"                  | ",A caption" | " "        | "&"
+  sentence   | "list.txt"  | "See "                | ". And more" | " "        | "&"
+  joined     | "list.js"   | `f("x.gif|`           | `|y.gif")`   | " "        | "&"
+  style      | "list.js"   | `f("url(`             | `)")`        | "%20"      | "&"
+  markup     | "list.js"   | `f("<img src=\"`      | `\">")`      | " "        | "&amp;"
+  attribute  | "list.html" | `<p data-all="x.gif,` | `">`         | " "        | "&amp;"
+  query      | "list.html" | `<img src="?f=`       | `&w=9">`     | "+"        | "%26"
+}
+
+test "a path that's written in full keeps its file, whatever is in its name" (
+  listed: Listed,
+  marks: [Mark; 4],
+) {
+  name = "my{marks.map(mark => mark.text).join("")}.jpg"
+  written = name.replace("&", listed.ampersand).replace(" ", listed.space)
+  unused = orphans([
+    ("index.html", "<a href={listed.path}>"),
+    (listed.path, "{listed.before}img/{written}{listed.after}"),
+    ("img/{name}", ""),
+    ("img/not{name}", ""),
+  ])
+
+  // In a script's string, ".jpg" after a quote might end any picture's name.
+  expect unused == ["img/not{name}"] or (unused == [] and marks[3] == :apostrophe)
+}
+
 test "a compressed or converted copy goes with its original" {
   expect uncertain([
     ("index.html", "<img src=a.jpg>"),
