@@ -51,7 +51,8 @@
 - JSON, manifests, handlers, `data-` attributes, addresses with placeholders and the code in PHP or
   ASP pages are read as a script's strings. So is any attribute with a placeholder and a dot in it.
   Other attributes, and any other text file, make uncertain only the files that they name in full.
-  Full addresses in a text file are followed.
+  Such a name may have spaces, punctuation or `&amp;` in it. Full addresses in a text file are
+  followed.
 - A file that a script names in full is uncertain, since nothing shows that the string is used as an
   address. Only an `import` makes a file reachable from a script.
 - A string might name any file whose path ends with it, in any case, with or without an extension.

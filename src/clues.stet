@@ -103,6 +103,24 @@ pub fn in_text(text: Str) -> List<Text> {
   found.keys()
 }
 
+// The names in a text that have spaces or punctuation in them, as "my photo (1).jpg" does. Each is
+// read backward from its extension, for as long as `is_end` says that some path ends that way.
+pub fn across_separators(text: Str, is_end: fn(Str) -> Bool) -> List<Str> {
+  var names = List<Str>(), word_start = 0
+  for word in text.split_in(separators) {
+    end = word_start + word.trim_end_chars(sentence_ends).size
+    var start = word_start
+    word_start += word.size + 1
+    if not text[start..end].has('.') { continue }
+    while start > 0 and is_end(text[start..end]) {
+      start = (text.bytes[..start - 1].find_last_where(c => separators.has(c)) else -1) + 1
+      names.push(text[start..end])
+    }
+  }
+
+  names
+}
+
 const sentence_ends = ascii_set(".:!")
 
 fn trimmed(path: Str) -> Str { path.cut_in(path_ends).0.trim() }

@@ -34,7 +34,7 @@ pub fn from_string(index: PathIndex, files: [File], clue: Str, home: Str = "/") 
 
 fn from_string_tail(index: PathIndex, files: [File], clue: Str, tail: Tail) -> List<Size> {
   if not has_name(tail.path) { return [] }
-  pattern = (if tail.is_from_top { "/" } else { "*/" }) + tail.path
+  pattern = tail.pattern()
   var found = index.matching(pattern)
   if not pattern.ends_with("*") and not pattern.starts_with("*/*.") {
     // The extension may be added later, by the script or by the server.
@@ -67,6 +67,21 @@ fn from_address_tail(index: PathIndex, tail: Tail) -> List<Size> {
 
   // A server can answer with a compressed copy, even if the original isn't there.
   patterns.flat_map(path => ["", ".gz", ".br"].flat_map(ending => index.matching(path + ending)))
+}
+
+// The parts of a text that might be paths with spaces or punctuation in them.
+pub fn spaced_paths(index: PathIndex, text: Str) -> List<Str> {
+  from text
+
+  clues.across_separators(text, end => index.has_word_tail(fold_part(address.decode(end))))
+}
+
+// The files that one of those might be. It takes no other ending, so that whether it's found
+// doesn't depend on what else the site has.
+pub fn from_spaced_path(index: PathIndex, clue: Str) -> List<Size> {
+  tails_of(index, Written(clue.replace("*", " ")))
+    .flat_map(tail => index.matching(tail.pattern()))
+    .sorted()
 }
 
 // Everything in a folder, which is given by its path from the top.
@@ -127,6 +142,10 @@ fn Written.new(clue: Str) -> Written {
 
 // The part of a clue that can be compared with the site's paths.
 data Tail { path: Text, is_from_top: Bool }
+
+fn Tail.pattern(self) -> Text {
+  (if @is_from_top { "/" } else { "*/" }) + @path
+}
 
 // The ways to read a clue, the longest first: whole, and then without each of its first folders.
 // Those may be where the site is served from, as /blog/ is in /blog/img/a.png.

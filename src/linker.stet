@@ -1,4 +1,5 @@
 // Builds a site's graph, by matching what each file mentions to the files that are there.
+import html
 import ./address { Location }
 import ./clues { PathStart }
 import ./families { Families }
@@ -14,6 +15,7 @@ import ./site { Reference, Relation, Site }
 // of these, so none is wider than one text.
 type Clue =
   | string(Text)
+  | spaced_path(Text)
   | path_start(Frozen<PathStart>)
   | module_name(Text)
   | replacement(Frozen<Replacement>)
@@ -152,7 +154,7 @@ fn Linker.add_mention(edit self, from: Size, base: Location, mention: Mention) {
     :address => @add_address(from, base, mention)
     :script_string => @add_script_string(from, :script_string, mention)
     :embedded => @add_embedded(from, :script_string, mention)
-    :text => @add_strings(from, clues.in_text(mention.text), :text, mention)
+    :text => @add_text(from, mention.text, :text, mention)
     :module_name | :replacement(_) => @add_computed(from, :script_string, mention)
   }
 }
@@ -162,7 +164,8 @@ fn Linker.add_address(edit self, from: Size, base: Location, mention: Mention) {
 
   // A query can name a file too, as in viewer.html?picture=a.png.
   if mention.text.cut_in(address.path_ends).1 is some(query) {
-    @add_strings(from, clues.in_text(query), :text, mention)
+    @add_text(from, query, :text, mention)
+    if query.has('+') { @add_text(from, query.replace("+", " "), :text, mention) }
     if clues.has_placeholder(query) {
       @add_strings(from, clues.in_string(query), :template, mention)
     }
@@ -203,8 +206,28 @@ fn Linker.add_made_from(edit self, from: Size, path: Str, relation: Relation, me
   if clues.has_name(path) { @add_guess(from, :folder(path), relation, mention) }
 }
 
+// Adds the files that a text names in full.
+fn Linker.add_text(edit self, from: Size, text: Str, relation: Relation, mention: Mention) {
+  @add_strings(from, clues.in_text(text), relation, mention)
+  @add_odd_names(from, text, relation, mention)
+}
+
+// Adds those that are lost when it's split into words: names with spaces, punctuation or an &amp;.
+fn Linker.add_odd_names(edit self, from: Size, text: Str, relation: Relation, mention: Mention) {
+  if not text.has('.') { return }
+  unescaped = html.unescape_attribute(text)
+  if unescaped != text {
+    @add_strings(from, clues.in_text(unescaped), relation, mention)
+  }
+
+  for path in guess.spaced_paths(@index, unescaped) {
+    @add_guess(from, :spaced_path(path), relation, mention)
+  }
+}
+
 fn Linker.add_script_string(edit self, from: Size, relation: Relation, mention: Mention) {
   @add_strings(from, clues.in_string(mention.text), relation, mention)
+  @add_odd_names(from, mention.text, relation, mention)
   @add_computed(from, relation, mention)
 }
 
@@ -248,7 +271,7 @@ fn Linker.add_guess(edit self, from: Size, clue: Clue, relation: Relation, menti
   // A long string can have thousands of clues, so it isn't copied for each.
   is_long = mention.text.size > max_quoted_bytes
   text = match clue {
-    :string(part) if is_long => part.replace("*", clues.unknown)
+    :string(part) | :spaced_path(part) if is_long => part.replace("*", clues.unknown)
     :path_start(start) if is_long => start.shortened().replace("*", clues.unknown)
     else => Text(mention.text)
   }
@@ -262,6 +285,7 @@ fn Linker.group_for(edit self, clue: Clue) -> Size? {
   if @guesses.get(clue) is some(known) { return known }
   members = match clue {
     :string(text) => guess.from_string(@index, @files, text, @home.path)
+    :spaced_path(text) => guess.from_spaced_path(@index, text)
     :path_start(start) => guess.from_path_start(@index, start)
     :module_name(name) => guess.from_module_name(@index, name)
     :replacement(made) => guess.from_replacement(@index, made)

@@ -4,6 +4,7 @@
 import glob
 import system
 import unicode
+import ./clues
 import ./folder { File }
 
 pub type PathIndex {
@@ -11,6 +12,7 @@ pub type PathIndex {
   in_order: List<u32>,              // sorted by those paths
   by_trigram: Map<Int, List<u32>>,  // the paths that contain each three bytes
   folder_tails: Set<Text>,          // for the folder a/b: /a/b, a/b and b
+  word_tails: Set<Text>,            // for the file a b (1).png: b (1).png, (1).png, 1).png and .png
 }
 
 // Spells a path so that it equals those that some server would take for it: in another case, or
@@ -22,7 +24,14 @@ pub fn fold(path: Str) -> Text {
 }
 
 pub fn PathIndex.new(files: [File]) -> PathIndex {
-  var index = PathIndex { paths: [], in_order: [], by_trigram: Map(), folder_tails: Set() }
+  var index = PathIndex {
+    paths: [],
+    in_order: [],
+    by_trigram: Map(),
+    folder_tails: Set(),
+    word_tails: Set(),
+  }
+
   for file in files { index.add(fold(file.path)) }
   index.in_order =
     List.filled_by(files.size, file => u32(file)).sorted_by(file => index.paths[file][..])
@@ -46,6 +55,7 @@ fn PathIndex.add(edit self, relative: Str) {
     folder = folder.cut_last('/').0
   }
 
+  for tail in clues.names_at_end(relative)[1..] { _ = @word_tails.add(tail) }
   @paths.push(path)
 }
 
@@ -55,6 +65,9 @@ fn trigram(text: [u8], at: Int) -> Int {
 
 // Whether the path of some folder ends with these folded names.
 pub fn PathIndex.has_folder(self, tail: Str) -> Bool { @folder_tails.has(tail) }
+
+// Whether some path ends with this folded text, after a space or some punctuation.
+pub fn PathIndex.has_word_tail(self, tail: Str) -> Bool { @word_tails.has(tail) }
 
 // The pattern is folded, and is for a whole path with a slash in front. A * in it stands for any
 // text, even with slashes.
