@@ -352,6 +352,11 @@ test "a ?> in a string doesn't hide the rest of a server's code" {
   expect orphans([("index.php", page), ("team/ann.jpg", ""), ("old/a.gif", "")]) == ["old/a.gif"]
 }
 
+test "a server's code counts in a page whose name doesn't say that it has any" {
+  page = `<html><?php if ($user->is_new) include "welcome.inc"; ?>`
+  expect orphans([(each("index.html", "index.php5"), page), ("welcome.inc", "")]) == []
+}
+
 test "any other text file keeps what it names, and a binary one doesn't" {
   expect orphans([
     ("index.html", `<a href=feed.xml><a href=about><a href=old.zip>`),
