@@ -357,6 +357,25 @@ test "a server's code counts in a page whose name doesn't say that it has any" {
   expect orphans([(each("index.html", "index.php5"), page), ("welcome.inc", "")]) == []
 }
 
+test "each way to include a file keeps it, in each kind of page" {
+  extension = each("html", "shtml", "xhtml", "php", "php5", "asp", "ejs", "cshtml")
+  code = each(
+    `<?php if ($a > 1) include "top.inc"; ?>`,
+    `<?= $a->read("top.inc") ?>`,
+    `<% if (a > 1) include("top.inc") %>`,
+    `<script type="text/template"><%= read("top.inc") %></script>`,
+    `<!--#include file="top.inc" -->`,
+    `<!-- #include file="top.inc" -->`,
+  )
+  page = each("", "<!DOCTYPE html>") + code
+  expect uncertain([("index.{extension}", page), ("top.inc", ""), ("old.inc", "")]) == ["top.inc"]
+}
+
+test "a template of an unknown language keeps what it names, even if it starts as a page does" {
+  page = each("", "<!DOCTYPE html>") + each(`{% include "top.inc" %}`, `@RenderPage("top.inc")`)
+  expect uncertain([("index.template", page), ("top.inc", "")]) == ["top.inc"]
+}
+
 test "any other text file keeps what it names, and a binary one doesn't" {
   expect orphans([
     ("index.html", `<a href=feed.xml><a href=about><a href=old.zip>`),
