@@ -21,6 +21,7 @@
 9. A guess only adds doubt. More strings in a script never make a file reachable, nor turn a
    survivor into an orphan. A string that a browser may take for markup is an exception, such as
    `</script>` in a page's own script, or a tag in a server page's code, which is read as markup too.
+   So is one that a server may take for the start or the end of its code, such as `<%`.
 
 ## Other rules
 **Files**
@@ -53,6 +54,9 @@
   Other attributes, and any other text file, make uncertain only the files that they name in full.
   Such a name may have spaces, punctuation or `&amp;` in it. Full addresses in a text file are
   followed.
+- Code between `<?php` and `?>`, or `<%` and `%>`, counts in any page, whatever its extension. A
+  server's page, or a page with an unknown extension, is searched as a text file too, so even its
+  comments can make a file uncertain.
 - A file that a script names in full is uncertain, since nothing shows that the string is used as an
   address. Only an `import` makes a file reachable from a script.
 - A string might name any file whose path ends with it, in any case, with or without an extension.

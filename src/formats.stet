@@ -65,7 +65,7 @@ fn is_partly_utf8(contents: [u8]) -> Bool {
 
 fn scan_text(format: Format, text: Str) -> Page {
   match format {
-    :markup => page.scan(text)
+    :markup => scan_markup(text)
     :style => Page { mentions: css.scan(text, 1) }
     :script => Page { mentions: script.scan(text, 1) }
     :server_page => scan_server_page(text)
@@ -74,16 +74,29 @@ fn scan_text(format: Format, text: Str) -> Page {
   }
 }
 
-// A page may have been saved with no extension, or with a query in its name.
+// A page may have been saved with no extension, or be a template in a language that isn't known
+// here.
 fn scan_unknown(text: Str) -> Page {
   is_page =
     ["<!doctype html", "<html"].any(start => text.trim_start().starts_with_no_case_ascii(start))
-  if is_page { page.scan(text) } else { Page { mentions: plain_text.scan(text) } }
+  if is_page { scan_server_page(text) } else { Page { mentions: plain_text.scan(text) } }
 }
 
 // The server's language isn't JavaScript, but most of its strings look the same. Searching the
 // whole page as text finds the names in the rest.
 fn scan_server_page(text: Str) -> Page {
+  var found = scan_with_code(text)
+  found.mentions.append(plain_text.scan(text).filter(mention => mention.kind == :text))
+  found
+}
+
+// A server can be set up to run the code in an .html file too, and a script's templates have <% %>.
+fn scan_markup(text: Str) -> Page {
+  has_code = ["<?php", "<?=", "<%"].any(opener => text.contains(opener))
+  if has_code { scan_with_code(text) } else { page.scan(text) }
+}
+
+fn scan_with_code(text: Str) -> Page {
   var found = page.scan(text)
   found.mentions.append(scan_code_blocks(text, "<?", "?>"))
   found.mentions.append(php.scan_long_blocks(text))
@@ -92,7 +105,6 @@ fn scan_server_page(text: Str) -> Page {
   // A quote or a space in the code may have ended an address too soon.
   filled = page.scan(without_code(text)).mentions
   found.mentions.append(filled.filter(mention => mention.text.contains(code_mark)))
-  found.mentions.append(plain_text.scan(text).filter(mention => mention.kind == :text))
   found
 }
 

@@ -45,7 +45,9 @@ fn Page.add_markup(edit self, source: Str, first_line: Int, depth: Int) {
 fn Page.add_comment(edit self, text: Str, line: Int, depth: Int) {
   if text.trim_start().starts_with_no_case_ascii("[if") {
     @add_markup(text, line, depth + 1)  // It's for Internet Explorer.
-  } else if text.starts_with("#") or text.starts_with("?") {
+  } else if text.starts_with("#")
+      or text.starts_with("?")
+      or text.trim_start().starts_with_no_case_ascii("#include") {
     @add(:text, text, line)  // It's a server-side include, or an XML style sheet.
   }
 }
