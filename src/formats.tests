@@ -26,3 +26,7 @@ test "a stray byte in UTF-8 doesn't garble the names in it" {
   )
   expect mentioned(format, concat(["/* ", [0xa9], " */", code])) == ["cafÃ©.png", "café.png"]
 }
+
+test "a page that was converted to UTF-8 may still declare its old encoding" {
+  expect mentioned(:markup, "<meta charset=iso-8859-1><img src=café.png>").has("café.png")
+}
