@@ -30,3 +30,21 @@ test "a stray byte in UTF-8 doesn't garble the names in it" {
 test "a page that was converted to UTF-8 may still declare its old encoding" {
   expect mentioned(:markup, "<meta charset=iso-8859-1><img src=café.png>").has("café.png")
 }
+
+table Encoding | label: Str     | name: Str | stem: List<u8> {
+  western      | "iso-8859-1"   | "é.png"   | [0xe9]
+  cyrillic     | "windows-1251" | "ф.png"   | [0xf4]
+  japanese     | "Shift_JIS"    | "表.png"  | [0x95, 0x5c]
+}
+
+test "a name is found in the encoding that a file declares, and in UTF-8" {
+  encoding = each(Encoding.all)
+  (format, before, after) = each(
+    (Format.markup, `<meta charset="LABEL"><img src="`, `">`),
+    (Format.server_page, `<meta charset="LABEL"><img src="`, `">`),
+    (Format.style, `@charset "LABEL"; a { b: url("`, `") }`),
+  )
+  name = if each(true, false) { concat([encoding.stem, ".png"]) } else { copy encoding.name.bytes }
+  contents = concat([before.replace("LABEL", encoding.label), name, after])
+  expect mentioned(format, contents).has(encoding.name)
+}
