@@ -42,7 +42,8 @@
 **References**
 - Comments refer to nothing, apart from conditional comments and server-side includes. Nor does the
   text that a page shows.
-- A file that's partly UTF-8 is read twice: as UTF-8, and as Windows-1252 or what it declares.
+- A file with any UTF-8 in it is read as UTF-8. It's also read in the encoding that it declares,
+  or else as Windows-1252 if it isn't all UTF-8.
 - Every `url()` in a style sheet counts, whether or not its rule applies to any page.
 - `about` and `about/` lead to about.html or to the folder's index page, and to all that exist.
 - An address that leads to no file, or to another host, makes uncertain what it might mean: the same

@@ -45,6 +45,9 @@ pub fn scan(source: Str, first_line: Int) -> List<Mention> {
   found
 }
 
+// The encoding that a style sheet declares, which it can only do in exactly this way.
+pub fn charset(css: [u8]) -> Str? { (try css.strip_prefix(`@charset "`)).cut('"').0.utf8() }
+
 // Whether a string that's directly inside this function is an address.
 fn takes_address(function: Str) -> Bool {
   function is "url" | "src" | "image" or function.ends_with("image-set")
