@@ -59,6 +59,10 @@ test "an address or a base that isn't a file's leads nowhere, and hides no other
   expect orphans([("index.html", page), ("a.png", ""), ("b.png", "")]) == ["b.png"]
 }
 
+test "an empty text area doesn't hide the rest of an XHTML page" {
+  expect orphans([("index.xhtml", `<textarea rows="2"/><img src="a.png"/>`), ("a.png", "")]) == []
+}
+
 test "a base moves every address in its page" {
   expect orphans([
     ("index.html", `<img src=a.png><base href="v2/">`),
