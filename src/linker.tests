@@ -63,6 +63,26 @@ test "an empty text area doesn't hide the rest of an XHTML page" {
   expect orphans([("index.xhtml", `<textarea rows="2"/><img src="a.png"/>`), ("a.png", "")]) == []
 }
 
+test "in XHTML, a tag that closes itself is the same as one with an end tag" {
+  name = each(
+    "title",
+    "textarea",
+    "script",
+    "style",
+    "iframe",
+    "noframes",
+    "noembed",
+    "noscript",
+    "xmp",
+    "plaintext",
+    "svg",
+    "p",
+  )
+  page = "<{name}/>\n".repeat(20) + `<img src="a.png"/><!-- <img src="b.png"/> -->`
+  expect with_verdict(:reachable, [("index.xhtml", page), ("a.png", ""), ("b.png", "")])
+    == ["index.xhtml", "a.png"]
+}
+
 test "a base moves every address in its page" {
   expect orphans([
     ("index.html", `<img src=a.png><base href="v2/">`),
