@@ -7,17 +7,18 @@ import ./php
 import ./plain_text
 import ./script
 
-pub type Format = markup | server_page | style | script | picture | font | unknown
+pub type Format = markup | xhtml | server_page | style | script | picture | font | unknown
 
 table extension_format(extension: Str) -> Format {
-  "html" or "htm" or "xhtml" or "shtml" or "svg" => :markup
+  "html" or "htm" or "shtml" or "svg" => :markup
+  "xhtml"                             => :xhtml
   "php" or "phtml" or "asp" or "aspx" or "jsp" or "cfm" or "inc" or "tpl" or "vue" => :server_page
-  "css" => :style
+  "css"                               => :style
   "js" or "mjs" or "cjs" or "jsx" or "ts" or "tsx" or "json" or "webmanifest" => :script
   "png" or "jpg" or "jpeg" or "gif" or "webp" or "avif" or "jxl" or "apng" or "heic" => :picture
   "ico" or "cur" or "bmp" or "tif" or "tiff" or "psd" or "svgz" => :picture
   "woff" or "woff2" or "ttf" or "otf" or "eot" or "ttc" => :font
-  else  => :unknown
+  else                                => :unknown
 }
 
 pub fn file_name(path: Str) -> Str { path.cut_last('/').1 else path }
@@ -33,7 +34,7 @@ pub fn format_of(path: Str) -> Format { extension_format(extension(path)) }
 pub fn is_picture(path: Str) -> Bool { format_of(path) is :picture or extension(path) == "svg" }
 
 pub fn is_page(path: Str) -> Bool {
-  format_of(path) is :markup | :server_page and not is_picture(path)
+  format_of(path) is :markup | :xhtml | :server_page and not is_picture(path)
 }
 
 // How much of a file of an unknown format it takes to tell whether it's text.
@@ -49,7 +50,7 @@ fn is_utf16(head: [u8]) -> Bool {
 pub fn scan(format: Format, contents: [u8]) -> List<Page> {
   // A byte order mark says the encoding, or else a page's own <meta>. Without either it's UTF-8 if
   // it can be, or else Windows-1252.
-  content_type = if format is :markup | :server_page { "" } else { "text/plain" }
+  content_type = if format is :markup | :xhtml | :server_page { "" } else { "text/plain" }
   var texts: List<Text> = [mime.decode_web_page_lossy(contents, content_type)]
 
   if format is :style and css.charset(contents) is some(charset) {
@@ -75,6 +76,7 @@ fn has_utf8(contents: [u8]) -> Bool {
 fn scan_text(format: Format, text: Str) -> Page {
   match format {
     :markup => scan_markup(text)
+    :xhtml => scan_markup(page.as_html(text))
     :style => Page { mentions: css.scan(text, 1) }
     :script => Page { mentions: script.scan(text, 1) }
     :server_page => scan_server_page(text)

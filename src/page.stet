@@ -14,6 +14,29 @@ pub fn scan(source: Str) -> Page {
   page
 }
 
+// In XHTML, any element can close itself. HTML would take all that follows <title/> for the title,
+// so this gives each such element a name that means nothing to HTML, and keeps its attributes.
+pub fn as_html(xhtml: Str) -> Text {
+  var converted = "", rest = xhtml
+  while find_empty_element(rest) is some((start, end)) {
+    converted.add("{rest[..start]}<empty-{rest[start..end].trim_prefix("<")}")
+    rest = rest[end..]
+  }
+
+  converted + rest
+}
+
+// The start and the end of the first tag that closes itself in a way that HTML doesn't allow.
+fn find_empty_element(xhtml: Str) -> (Int, Int)? {
+  var tokens = html.tokenizer(xhtml)
+  loop {
+    start = tokens.position
+    :start(tag) = try tokens.next() else continue
+    is_allowed = tag.foreign or html.is_void(tag.name)
+    if tag.is_self_closing and not is_allowed { return (start, tokens.position) }
+  }
+}
+
 fn Page.add(edit self, kind: Kind, text: Str, line: Int) {
   if not text.is_blank() { @mentions.push(Mention { kind, text: text.trim(), line }) }
 }
