@@ -485,6 +485,12 @@ test "a file that can't be read isn't taken to be empty" {
   expect link(files, address.top(), (_, _) => fail Unreadable {}) fails Unreadable {}
 }
 
+test "a piece of a video isn't read as TypeScript" {
+  video = "G@\u{0}\u{10} '.png'"
+  expect orphans([("index.html", "<video src=a.ts>"), ("a.ts", video), ("a.png", "")]) == ["a.png"]
+  expect orphans([("index.html", "<script src=a.ts>"), ("a.ts", "'.png'"), ("a.png", "")]) == []
+}
+
 test "a size that's missing might be made from the rest of its family" {
   expect uncertain([("index.html", "<img src=a-300x200.jpg>"), ("a.jpg", ""), ("b.jpg", "")])
     == ["a.jpg"]
