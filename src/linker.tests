@@ -491,6 +491,15 @@ test "a piece of a video isn't read as TypeScript" {
   expect orphans([("index.html", "<script src=a.ts>"), ("a.ts", "'.png'"), ("a.png", "")]) == []
 }
 
+test "no video, sound or archive is read past its start" {
+  extension =
+    each("ts", "TS", "m2ts", "mts", "m4s", "mp4", "webm", "flv", "swf", "mp3", "zip", "pdf")
+  _ = link([File { path: "a.{extension}", bytes: 1 << 30 }], address.top(), (_, limit) => {
+    expect limit is not none
+    [0x47, 0x40, 0]
+  })
+}
+
 test "a size that's missing might be made from the rest of its family" {
   expect uncertain([("index.html", "<img src=a-300x200.jpg>"), ("a.jpg", ""), ("b.jpg", "")])
     == ["a.jpg"]
