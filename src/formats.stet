@@ -37,7 +37,10 @@ pub fn is_page(path: Str) -> Bool {
   format_of(path) is :markup | :xhtml | :server_page and not is_picture(path)
 }
 
-// How much of a file of an unknown format it takes to tell whether it's text.
+// A .ts file may be TypeScript, or a piece of a video.
+pub fn may_be_binary(path: Str) -> Bool { format_of(path) is :unknown or extension(path) == "ts" }
+
+// How much of such a file it takes to tell whether it's text.
 pub const head_bytes = 1024
 
 pub fn is_text(head: [u8]) -> Bool { not head.has(0) or is_utf16(head) }

@@ -50,7 +50,11 @@ pub fn link<E>(
     source = linker.source_of(file) else continue
     format = formats.format_of(file.path)
     if format is :picture | :font or is_version_control(file.path) { continue }
-    if format is :unknown and not formats.is_text(contents(source, formats.head_bytes)) { continue }
+    if formats.may_be_binary(file.path)
+        and not formats.is_text(contents(source, formats.head_bytes)) {
+      continue
+    }
+
     own = Location { host: home.host, path: home.path + file.path }
     for page in formats.scan(format, contents(source, none)) {
       base = address.resolve(own, page.base else "") else own
