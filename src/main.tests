@@ -43,6 +43,14 @@ test "an entry can be named from the folder or from outside it, and there can be
   })
 }
 
+test "an entry isn't hidden by a nested copy of the site, or by a second index page"
+    with scenarios {
+  (other, entry) = each(("site/index.php", "site/index.php"), ("index.html", "/"))
+  with_site([("index.php", "<img src=a.png>"), ("a.png", ""), (other, "")], () => {
+    expect run_command("site {entry} --why a.png").stdout.starts_with("a.png is reachable")
+  })
+}
+
 test "a missing folder or entry is an error, and gives no report" with scenarios {
   with_site(small_site, () => {
     expect run_command("gone index.html")
