@@ -51,6 +51,32 @@ test "an entry isn't hidden by a nested copy of the site, or by a second index p
   })
 }
 
+// Pages whose names can be taken for one another's.
+table Page    | path: Str {
+  index       | "index.html"
+  php_index   | "index.php"
+  about       | "about.html"
+  about_index | "about/index.html"
+  copied      | "site/index.html"
+  copied_page | "site/about.html"
+}
+
+test "an entry stands for every page that a link of that name leads to" (pages: [Page; 4])
+    with scenarios {
+  address = each("index.html", "about.html", "about", "about/", "./")
+  with_site([("start.html", "<a href={address}>")], () => {
+    for page in pages { scenarios.write_file("site/{page.path}", "") }
+    for page in pages {
+      linked = run_command("site start.html --why {page.path}").stdout
+      if not linked.starts_with("{page.path} is reachable") { continue }
+      for entry in [address, "site/{address}"] {
+        expect run_command("site {entry} --why {page.path}").stdout
+          .starts_with("{page.path} is reachable")
+      }
+    }
+  })
+}
+
 test "a missing folder or entry is an error, and gives no report" with scenarios {
   with_site(small_site, () => {
     expect run_command("gone index.html")
