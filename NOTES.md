@@ -28,7 +28,7 @@
 - Every file is reported, and not only images and fonts.
 - A file's bytes are its length. Hidden files count, each hard link counts, and folders count as 0.
 - An entry or a `--why` file is named from the top of the folder, or with the folder's name in
-  front. A folder stands for its index page.
+  front. A folder stands for its index page. If an entry could mean several files, all are entries.
 - Some files are uncertain with no reference, along with what they use: links, hidden files (but
   not .DS_Store), web.config, and at the top favicon.ico, robots.txt, sitemaps, 404.html and the
   like (src/customs.stet). What's in .git, .svn and .hg is counted but never read.

@@ -4,23 +4,23 @@ import ./folder { File }
 
 pub data NoSuchFile { name: Text }
 
-// Finds a file that the command line names. The name is relative to the site's folder, or else
-// begins with that folder's own name, as it does when a shell completes it.
-pub fn find(files: [File], folder_name: Str, name: Str) -> Size {
+// Finds every file that a name on the command line might mean, the likeliest first, and fails if
+// there's none. The name is relative to the site's folder, or else begins with that folder's own
+// name, as it does when a shell completes it.
+pub fn find(files: [File], folder_name: Str, name: Str) -> List<Size> {
   var paths: List<Text> = [address.normalize(name)]
   if name.strip_prefix("{folder_name.trim_end_chars("/")}/") is some(inside) {
     paths.push(address.normalize(inside))
   }
 
-  for path in paths {
-    relative = path.trim_prefix("/")
-    if position_of(files, relative) is some(file) { return file }
-    for stand_in in address.stand_ins(relative) {
-      if position_of(files, stand_in) is some(file) { return file }
-    }
-  }
+  found = paths.flat_map(path => served_at(files, path.trim_prefix("/")))
+  if found.is_empty() { fail NoSuchFile { name } }
+  found
+}
 
-  fail NoSuchFile { name }
+fn served_at(files: [File], path: Str) -> List<Size> {
+  if position_of(files, path) is some(file) { return [file] }
+  address.stand_ins(path).filter_map(stand_in => position_of(files, stand_in))
 }
 
 fn position_of(files: [File], path: Str) -> Size? {

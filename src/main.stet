@@ -43,13 +43,13 @@ fn run(options: Options) -> Text {
   }
 
   top = folder.open(options.folder.path())
-  entries = options.entries.map(name => lookup.find(top.files, "{options.folder}", name))
+  entries = options.entries.flat_map(name => lookup.find(top.files, "{options.folder}", name))
   for entry in entries {
     // Nothing could be traced from such an entry, so the whole site would seem to be orphaned.
     if not top.is_readable(top.files[entry]) { fail NoSuchFile { name: top.files[entry].path } }
   }
 
-  asked = options.why.map(name => lookup.find(top.files, "{options.folder}", name))
+  asked = options.why.map(name => lookup.find(top.files, "{options.folder}", name)[0])
   home = address.home(options.url) else panic("its type checks it")
   site = linker.link(top.files, home, (file, limit) => top.read(file, limit))
   answer(site, Roots { entries, kept: customs.kept(top.files) }, asked)
