@@ -50,6 +50,10 @@ test "a quote in a regular expression hides nothing, and nor does a division" {
   ) == ["a.png"]
 }
 
+test "a regular expression after `of` hides nothing" {
+  expect strings(`for(x of/"/.exec(s))f("a.png")`) == ["a.png"]
+}
+
 test "a division that's taken for a regular expression is still searched" {
   expect found(`x = {} / f("a.png") / 2`, :text) == [` f("a.png") `]
 }
