@@ -54,6 +54,16 @@ test "a regular expression after `of` hides nothing" {
   expect strings(`for(x of/"/.exec(s))f("a.png")`) == ["a.png"]
 }
 
+test "a slash divides after any value, and begins a regular expression where a value is due" {
+  value =
+    each("a", "of", "1", "1.", "1.5", ".5", "1.e3", "a.of", "a?.in", "this.#in", "a[0]", "a--")
+  expect strings(`x = {value}/2, f("img/" + n), y = 3/4`.replace("\{value}", value)) == ["img/…"]
+
+  start =
+    each("x =", "f(", "a ?", "!", "a =>", "typeof", "else", "for (x of", "for ([x] of", "for (x in")
+  expect strings(start + ` /"/.exec(s), f("a.png")`) == ["a.png"]
+}
+
 test "a division that's taken for a regular expression is still searched" {
   expect found(`x = {} / f("a.png") / 2`, :text) == [` f("a.png") `]
 }
