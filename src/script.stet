@@ -30,7 +30,9 @@ type Scanner {
   found: List<Mention> = [],
 }
 
-fn is_word_byte(c: u8) -> Bool { c.is_letter() or c.is_digit() or c is '_' | '$' or c >= 128 }
+fn is_word_byte(c: u8) -> Bool {
+  c.is_letter() or c.is_digit() or c is '_' | '$' | '#' or c >= 128
+}
 
 pub fn scan(source: Str, first_line: Int) -> List<Mention> {
   var scanner = Scanner { code: source.bytes, lines: Lines(source.bytes, first_line) }
@@ -80,6 +82,7 @@ fn Scanner.read_token(edit self) {
       if @sum.bracket == :module_names { @sum.bracket = :other }  // The rest is its callback.
     }
     ['+' | '-' | '*' | '%', ..] => @last = :operator
+    ['.', '0'..='9', ..] if @last != :operand => {}  // It begins a number.
     ['.', ..] | ['?', '.', ..] => @last = :dot
     ['<', '/', ..] => {  // This closes a tag in JSX, and doesn't begin a regular expression.
       @at += 1
@@ -134,11 +137,12 @@ table word_role(word: Str) -> Last {
 fn Scanner.read_word(edit self) {
   start = @at
   while @code.get(@at) is some(c) and is_word_byte(c) { @at += 1 }
+  if @code[start].is_digit() and is_last_dot(@code[@at..]) { @at += 1 }
   word = @code[start..@at].utf8() else ""
   if @last == :dot {
     @last = :operand  // It's a property of the operand that has been read already.
   } else {
-    role = word_role(word)
+    role: Last = if word == "of" and @last == :operand { :separator } else { word_role(word) }
     @begin_operand()
     if role is :operand | :from_word { @add_unknown() } else if role != :operator { @end_sum() }
     @last = role
@@ -149,6 +153,11 @@ fn Scanner.read_word(edit self) {
     "require" | "requirejs" | "define" => if @opens_call() { @push_sum(:module_names) }
     else => {}
   }
+}
+
+// Whether what follows some digits is the dot that ends a number, as in 1. / 2.
+fn is_last_dot(rest: [u8]) -> Bool {
+  rest.first() == '.' and not (rest.get(1) is some(c) and is_word_byte(c))
 }
 
 // Moves past the bracket that comes next, if the word that was just read is being called.

@@ -57,7 +57,8 @@ test "a regular expression after `of` hides nothing" {
 test "a slash divides after any value, and begins a regular expression where a value is due" {
   value =
     each("a", "of", "1", "1.", "1.5", ".5", "1.e3", "a.of", "a?.in", "this.#in", "a[0]", "a--")
-  expect strings(`x = {value}/2, f("img/" + n), y = 3/4`.replace("\{value}", value)) == ["img/…"]
+  expect strings(value + `/2, f("img/" + n), y = 3/4`) == ["img/…"]
+  expect strings(`"img/" + ` + value + ` + ".png"`) == ["img/….png"]
 
   start =
     each("x =", "f(", "a ?", "!", "a =>", "typeof", "else", "for (x of", "for ([x] of", "for (x in")
