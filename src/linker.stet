@@ -218,6 +218,8 @@ fn Linker.add_text(edit self, from: Size, text: Str, relation: Relation, mention
 
 // Adds those that are lost when it's split into words: names with spaces, punctuation or an &amp;.
 fn Linker.add_odd_names(edit self, from: Size, text: Str, relation: Relation, mention: Mention) {
+  claim relation.is_certain or @only_adds_guesses_to(old self)
+
   if not text.has('.') { return }
   unescaped = html.unescape_attribute(text)
   if unescaped != text {
@@ -230,6 +232,8 @@ fn Linker.add_odd_names(edit self, from: Size, text: Str, relation: Relation, me
 }
 
 fn Linker.add_script_string(edit self, from: Size, relation: Relation, mention: Mention) {
+  claim relation.is_certain or @only_adds_guesses_to(old self)
+
   @add_strings(from, clues.in_string(mention.text), relation, mention)
   @add_odd_names(from, mention.text, relation, mention)
   @add_computed(from, relation, mention)
@@ -238,6 +242,8 @@ fn Linker.add_script_string(edit self, from: Size, relation: Relation, mention: 
 // The paths that its code spells are found in the whole string, unless they're inside a
 // placeholder. The ones that it computes aren't.
 fn Linker.add_embedded(edit self, from: Size, relation: Relation, mention: Mention) {
+  claim relation.is_certain or @only_adds_guesses_to(old self)
+
   @add_script_string(from, relation, mention)
   has_placeholder = clues.has_placeholder(mention.text)
   for inner in script.scan(mention.text, mention.line) {
