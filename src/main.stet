@@ -72,6 +72,9 @@ fn main() -> u8 {
     if result == 0 { io.printed() == text.bytes }
   }
 
+  // It only skips the run to answer the command line itself, as for --help.
+  claim if result == 0 { run(_) returned _ or cli.report(_) called }
+
   options = cli.read<Options>("orphans") catch e { return cli.report(e) }
   output = run(options) catch e {
     return match e {
