@@ -460,7 +460,8 @@ test "a path that's written in full keeps its file, whatever is in its name" (
   ])
 
   // In a script's string, ".jpg" after a quote might end any picture's name.
-  expect unused == ["img/not{name}"] or (unused == [] and marks[3] == :apostrophe)
+  may_end_any = name.trim_suffix(".jpg").trim_end().ends_with("'")
+  expect unused == ["img/not{name}"] or (unused == [] and may_end_any)
 }
 
 test "a compressed or converted copy goes with its original" {
