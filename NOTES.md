@@ -4,6 +4,26 @@
 - Should the first file of a `replace` pair be uncertain too? Today it needn't be in use, as was
   asked. So if home_off.gif is an orphan, home_on.gif is uncertain only until home_off.gif is
   removed, and is an orphan in the next report. That's the one exception to rule 8.
+- Should these keep their files too? Today each leaves a file that may be in use among the orphans.
+  A rule for it would also keep some files that aren't.
+  - A rollover by a regular expression, `replace(/off\.gif$/, "on.gif")`, or a `replaceAll` that
+    changes several places in one path.
+  - A plain word in a sum, as in `dir + "logo" + ext` or `"slide" + n + ext`, or a folder and a name
+    in separate variables.
+  - A module's name that isn't given to a loader's call, as in `data-main="main"` or
+    `require.config({paths: {g: "gallery"}})`, and gallery.min.js for `require("gallery")`.
+  - A folder that a server's code lists, as in `scandir("photos")` or `glob("$dir/*.jpg")`.
+  - A link to a page from an included menu. If shop/index.shtml includes inc/nav.html, its
+    `href="cart.html"` means shop/cart.html, but it's only looked for in inc/ and at the top.
+  - What only some servers answer: gallery.php for `gallery.php/2019`, about.shtml for `about`,
+    a.jpg for a script's `"a-300x200.jpg"`, and the top index page for `/blog` with `--url /blog/`,
+    or for `/blog/` without it.
+  - A source map that isn't beside its script, since only a comment names it.
+  - A script in Shift_JIS or another old encoding that only its page declares.
+- Should a very large text file be left unread? Today it's read whole, in about four times its size
+  of memory, so a log of some gigabytes in the folder can exhaust it.
+- Should a tag in a server's string only make its file uncertain? Today it can make it reachable,
+  as rule 9 says. That changes no savings.
 
 ## Rules that must always hold
 1. A file that a surviving file refers to, or might name by the rules below, is never called an

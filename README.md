@@ -68,8 +68,8 @@ But with a regular expression, as in `pic.src.replace(/off\.gif$/, "on.gif")`, i
 still called an orphan. So is img/slide1.jpg after `var dir = "img", base = "slide"`.
 
 Nor can it see what isn't in the folder's text: links from other sites or from mail, names that come
-whole from a database, or references inside PDFs and other binary or compressed files. NOTES.md has
-the detailed rules.
+whole from a database, or references inside PDFs and other binary or compressed files. NOTES.md lists
+the other gaps that are known, and has the detailed rules.
 
 ## What's proved, and what's tested
 
@@ -101,16 +101,16 @@ FOLDER, each once and with its size. That the listing has all that's on the disk
   the table's row. The islands are in order of size, and so are the Uncertain sections.
 - After the summary at the top, the output is all of those headings and lines, and nothing else.
 
-That stops short of how the table, a heading or a line is worded and how its numbers are written.
-Those are only tested, as are the sentence on savings, the warning about links, and the cause that
-a heading gives.
+That stops short of the last step, which turns a row, a heading or a line into text. That it prints
+the right name and number in the right place is only tested. So are the sentence on savings, the
+warning about links, and the cause that a heading gives.
 
 **The rest is only tested,** above all **finding the references** in markup, styles and scripts. So
 are deciding what a string or a call might name, telling a picture's sizes, following links, and
 picking the entries and the files that are kept by custom. The tests have examples and real folders.
 On generated sites, they compare the whole report and `--why` with a slow model, and check the
-verdicts again after removing each island or adding a string. By hand, a site of 240,000 files and
-300 MB took 5 to 7 seconds and about 250 MB of memory.
+verdicts again after removing each island, adding a string or leaving out `--url`. By hand, a site of
+240,000 files and 300 MB took 5 to 9 seconds and about 250 MB of memory.
 
 The compiler checks that it has no code that changes a file or runs a program. That it reads no file
 outside FOLDER is enforced as it runs, by the limits in package.stet.
