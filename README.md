@@ -109,8 +109,8 @@ warning about links, and the cause that a heading gives.
 are deciding what a string or a call might name, telling a picture's sizes, following links, and
 picking the entries and the files that are kept by custom. The tests have examples and real folders.
 On generated sites, they compare the whole report and `--why` with a slow model, and check the
-verdicts again after removing each island, adding a string or leaving out `--url`. By hand, a site of
-240,000 files and 300 MB took 5 to 9 seconds and about 250 MB of memory.
+verdicts again after removing each island, adding a string or leaving out `--url`. By hand, a site
+of 240,000 files and 300 MB took 5 to 9 seconds and about 250 MB of memory.
 
 The compiler checks that it has no code that changes a file or runs a program. That it reads no file
 outside FOLDER is enforced as it runs, by the limits in package.stet.
