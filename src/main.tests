@@ -521,6 +521,37 @@ test "an orphaned script is one island with all that it might name" with scenari
   )
 }
 
+test "a loader's first script is uncertain, with what it uses" with scenarios {
+  expect_report(
+    [
+      (
+        "index.html",
+        "<script data-main=\"main\" src=\"require.js\"></script>\n<p data-show=\"menu\"></p>\n",
+      ),
+      ("require.js", "load();\n"),
+      ("main.js", "require([\"gallery\"]);\n"),
+      ("js/gallery.js", "start();\n"),
+      ("js/menu.js", "open();\n"),
+    ],
+    """
+                 Files  Bytes
+      Reachable      2     85
+      Uncertain      2     31
+      Orphaned       1      8
+      Total          5    124
+
+      Removing the orphans would save 8 B, with 0 B in 0 pictures and 0 B in 0 fonts.
+
+      Island 1: 1 file, 8 bytes
+                  8  js/menu.js
+
+      Uncertain: 2 files, 31 bytes, because index.html:1 has "main"
+                  9  js/gallery.js
+                 22  main.js
+      """,
+  )
+}
+
 fn with_made_site(made: MadeSite, scene: fn()) {
   with_site([], () => {
     for member in made.members() {
