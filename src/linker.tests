@@ -747,6 +747,33 @@ test "a word keeps the scripts of that name just when it's given to a module loa
   expect setting.kept_by("// {code}", paths).is_empty()
 }
 
+// Which of these empty files an entry page keeps. It makes none of them reachable.
+fn kept_by_page(page: Str, source: Str, paths: [Text]) -> List<Text> {
+  var sources: List<(Str, Str)> = [(page, source)]
+  for path in paths { sources.push((path, "")) }
+  expect with_verdict(:reachable, sources) == [page]
+  uncertain(sources)
+}
+
+test "a word in data-main is as if given to require, and in another data- attribute it isn't" {
+  paths: List<Text> = [
+    "gallery.js", "js/lib/GALLERY.js", "js/gallery-ui.js", "js/mygallery.js", "js/gallery.mjs",
+    "img/gallery.png", "js/style.js", "css/style.css", "js/index.js", "old/index.html",
+  ]
+
+  word = each(Word.all).text
+  (attribute, callee) = each(
+    ("data-main", "require"),
+    ("DATA-Main", "require"),
+    ("data-show", "f"),
+    ("data-mainly", "f"),
+  )
+  page = each("index.html", "index.xhtml", "index.php")
+  tag = "<script {attribute}='{each(Text(word), " {word} ")}'></script>"
+  call = "<script>{callee}('{word}')</script>"
+  expect kept_by_page(page, tag, paths) == kept_by_page(page, call, paths)
+}
+
 test "a module can be any kind of script, and its name is never a pattern" {
   expect orphans([
     ("index.html", `<script>define("a", ["b", "*", "c" + n])</script>`),
