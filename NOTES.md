@@ -10,7 +10,7 @@
     changes several places in one path.
   - A plain word in a sum, as in `dir + "logo" + ext` or `"slide" + n + ext`, or a folder and a name
     in separate variables.
-  - A module's name that isn't given to a loader's call, as in `data-main="main"` or
+  - A module's name that isn't given to a loader's call, as in
     `require.config({paths: {g: "gallery"}})`, and gallery.min.js for `require("gallery")`.
   - A folder that a server's code lists, as in `scandir("photos")` or `glob("$dir/*.jpg")`.
   - A link to a page from an included menu. If shop/index.shtml includes inc/nav.html, its
@@ -92,8 +92,8 @@
   makes every PNG uncertain. A plain word names a file only if it's the whole string, and never
   names a style sheet or a page called index.
 - A plain word that's given to `require`, `requirejs` or `define`, alone or in a list, might name a
-  script of that name in any folder and in any case. Elsewhere it names no .js file, unless that's
-  the index.js of a folder with that name.
+  script of that name in any folder and in any case. So might one in `data-main`. Elsewhere it names
+  no .js file, unless that's the index.js of a folder with that name.
 - A string that ends with a folder's name, a slash and the start of a name with no dot in it, such
   as `../img/slide`, might also name each file whose name starts that way, in any case, directly in
   any folder called img. If a sum goes on to give the name's ending, the file needs that too.

@@ -114,6 +114,7 @@ type Content =
   | script
   | expression
   | data
+  | main_module
   | other
 
 table attribute_content(name: Str) -> Content {
@@ -143,6 +144,7 @@ fn content_of(tag: html.Tag, attribute: Str) -> Content {
     return :expression  // It's a handler, or an expression for a framework.
   }
 
+  if attribute == "data-main" { return :main_module }
   if attribute.starts_with("data-") { :data } else { attribute_content(attribute) }
 }
 
@@ -174,6 +176,10 @@ fn Page.add_content(edit self, content: Content, value: Str, line: Int, depth: I
       @add(if is_template { :embedded } else { :text }, value, line)
     }
     :data => @add(:embedded, value, line)
+    :main_module => {
+      @add(:embedded, value, line)
+      @add(:module_name, value, line)
+    }
     :other => if value.has('.') {
       @add(if clues.has_placeholder(value) { :embedded } else { :text }, value, line)
     }
