@@ -552,6 +552,36 @@ test "a loader's first script is uncertain, with what it uses" with scenarios {
   )
 }
 
+test "a path can go on after a server's page, but not after a plain one" with scenarios {
+  expect_report(
+    [
+      (
+        "index.html",
+        "<a href=\"gallery.php/2019\">Photos</a>\n<a href=\"about.html/2019\">About</a>\n",
+      ),
+      ("gallery.php", "<img src=\"/img/frame.png\">\n"),
+      ("img/frame.png", "x".repeat(10)),
+      ("about.html", "<p>About us</p>\n"),
+    ],
+    """
+                 Files  Bytes
+      Reachable      1     74
+      Uncertain      2     37
+      Orphaned       1     16
+      Total          4    127
+
+      Removing the orphans would save 16 B, with 0 B in 0 pictures and 0 B in 0 fonts.
+
+      Island 1: 1 file, 16 bytes
+                 16  about.html
+
+      Uncertain: 2 files, 37 bytes, because index.html:1 has "gallery.php/2019"
+                 27  gallery.php
+                 10  img/frame.png
+      """,
+  )
+}
+
 fn with_made_site(made: MadeSite, scene: fn()) {
   with_site([], () => {
     for member in made.members() {
