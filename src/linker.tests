@@ -302,6 +302,56 @@ test "another host's address doesn't keep a folder, unless it ends with a slash"
   expect orphans([("index.html", page), ("css/old.css", "")]) == ["css/old.css"]
 }
 
+// An entry page, and some empty files.
+fn beside(page: Str, source: Str, paths: [Text]) -> List<(Str, Str)> {
+  var sources: List<(Str, Str)> = [(page, source)]
+  for path in paths { sources.push((path, "")) }
+  sources
+}
+
+table Answerer | name: Str | runs_code: Bool {
+  php          | "g.php"   | true
+  capitals     | "G.PHP"   | true
+  asp          | "g.aspx"  | true
+  spaced       | "g h.jsp" | true
+  plain        | "g.html"  | false
+  text         | "g.txt"   | false
+}
+
+test "a path after a server's page keeps what a link to the page would, and after another, nothing" (
+  linked: Answerer,
+  folder: [Nest; 2],
+  present: [([Nest; 2], Answerer); 6],
+) {
+  start = each("", "/", "../", "/blog/", "https://example.com/blog/")
+  home = each("/", "https://example.com/blog/")
+  paths = Set.of(
+    ["{nested(folder)}{linked.name}"]
+      + present.map(((folders, page)) => "{nested(folders)}{page.name}")
+  ).keys()
+
+  address = "{start}{nested(folder)}{linked.name}"
+  link_to_page = if linked.runs_code { "<a href='{address}'>" } else { "" }
+  unused = with_verdict(:orphaned, beside("old/index.html", link_to_page, paths), home)
+
+  for rest in ["/", "/2019", "/2019/a.gif?size=2#top", "/\{\{ year }}"] {
+    page = "<a href='{address}{rest}'>"
+    expect with_verdict(:uncertain, beside("old/index.html", page, paths), home)
+      == paths.filter(path => not unused.has(path))
+  }
+}
+
+test "a path can go on after any kind of server's page" {
+  page = "g." + each("phtml", "asp", "cfm", "php3", "php4", "php5", "cgi")
+  expect uncertain([("index.html", "<a href={page}/2019>"), (page, "")]) == [page]
+}
+
+test "a server's page isn't kept by a longer name, or by an address that leads to a file" {
+  page = `<a href="g.php2019"><a href="g.php.old/a"><a href="old.php/a.gif">`
+  expect orphans([("index.html", page), ("g.php", ""), ("OLD.php", ""), ("old.php/a.gif", "")])
+    == ["g.php", "OLD.php"]
+}
+
 test "a server's page is read as markup and as code" {
   expect orphans([
     (
@@ -749,8 +799,7 @@ test "a word keeps the scripts of that name just when it's given to a module loa
 
 // Which of these empty files an entry page keeps. It makes none of them reachable.
 fn kept_by_page(page: Str, source: Str, paths: [Text]) -> List<Text> {
-  var sources: List<(Str, Str)> = [(page, source)]
-  for path in paths { sources.push((path, "")) }
+  sources = beside(page, source, paths)
   expect with_verdict(:reachable, sources) == [page]
   uncertain(sources)
 }
