@@ -15,9 +15,8 @@
   - A folder that a server's code lists, as in `scandir("photos")` or `glob("$dir/*.jpg")`.
   - A link to a page from an included menu. If shop/index.shtml includes inc/nav.html, its
     `href="cart.html"` means shop/cart.html, but it's only looked for in inc/ and at the top.
-  - What only some servers answer: gallery.php for `gallery.php/2019`, about.shtml for `about`,
-    a.jpg for a script's `"a-300x200.jpg"`, and the top index page for `/blog` with `--url /blog/`,
-    or for `/blog/` without it.
+  - What only some servers answer: about.shtml for `about`, a.jpg for a script's `"a-300x200.jpg"`,
+    and the top index page for `/blog` with `--url /blog/`, or for `/blog/` without it.
   - A source map that isn't beside its script, since only a comment names it.
   - A script in Shift_JIS or another old encoding that only its page declares.
 - Should a very large text file be left unread? Today it's read whole, in about four times its size
@@ -70,6 +69,9 @@
   path in another case or without its first folders, another size of the picture, the files in a
   folder with no index page, or, unless it's a page, any file whose path ends that way. On another
   host, or without its first folders, only an address that ends with a slash keeps a whole folder.
+- Such an address might also mean a server's page whose path and a slash begin its own, as with
+  `gallery.php/2019`. If that page isn't there, it might be in another case or without its first
+  folders. A server's page goes by its extension (src/formats.stet), so about.html is never one.
 - JSON, manifests, handlers, `data-` attributes, addresses with placeholders and the code in PHP or
   ASP pages are read as a script's strings. So is any attribute with a placeholder and a dot in it.
   Other attributes, and any other text file, make uncertain only the files that they name in full.

@@ -74,6 +74,16 @@ pub fn ends_of(path: Str) -> List<Str> {
   ends
 }
 
+// What comes before each slash of a path but its first, as /a and /a/b do in /a/b/c.
+pub fn starts_of(path: Str) -> List<Str> {
+  var starts = List<Str>()
+  for at, c in path.first_bytes(max_path_bytes).bytes {
+    if c == '/' and at > 0 { starts.push(path[..at]) }
+  }
+
+  starts
+}
+
 const index_pages: List<Text> = [
   "index.html", "index.htm", "index.xhtml", "index.shtml", "index.php", "index.jsp",
   "default.html", "default.htm", "default.asp", "default.aspx",

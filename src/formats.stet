@@ -37,6 +37,11 @@ pub fn is_page(path: Str) -> Bool {
   format_of(path) is :markup | :xhtml | :server_page and not is_picture(path)
 }
 
+// Whether a server runs this file, and so answers with it for any path that goes on after its own.
+pub fn is_server_page(path: Str) -> Bool {
+  format_of(path) is :server_page or extension(path) is "php3" | "php4" | "php5" | "cgi"
+}
+
 // A .ts file may be TypeScript, or a piece of a video.
 pub fn may_be_binary(path: Str) -> Bool { format_of(path) is :unknown or extension(path) == "ts" }
 

@@ -69,6 +69,13 @@ fn from_address_tail(index: PathIndex, tail: Tail) -> List<Size> {
   patterns.flat_map(path => ["", ".gz", ".br"].flat_map(ending => index.matching(path + ending)))
 }
 
+// The pages that a path might mean, in another case or without its first folders.
+pub fn from_page(index: PathIndex, clue: Str) -> List<Size> {
+  tails_of(index, Written(clue.replace("*", " ")))
+    .flat_map(tail => index.matching("/{tail.path}"))
+    .sorted()
+}
+
 // The parts of a text that might be paths with spaces or punctuation in them.
 pub fn spaced_paths(index: PathIndex, text: Str) -> List<Str> {
   from text

@@ -20,6 +20,7 @@ type Clue =
   | module_name(Text)
   | replacement(Frozen<Replacement>)
   | address(Text)
+  | page(Text)
   | folder(Text)
   | picture(Text)
 
@@ -175,8 +176,7 @@ fn Linker.add_address(edit self, from: Size, base: Location, mention: Mention) {
     }
   }
 
-  is_own_host = location.host == @home.host
-  if is_own_host and location.path.strip_prefix(@home.path) is some(path) {
+  if @path_in_site(location) is some(path) {
     served = @served_at(path)
     for file in served { @add(from, file, :address, mention) }
     if not served.is_empty() { return }
@@ -184,11 +184,12 @@ fn Linker.add_address(edit self, from: Size, base: Location, mention: Mention) {
     @add_made_from(from, path, :broken_address, mention)
   }
 
+  relation: Relation = if location.host == @home.host { :broken_address } else { :other_host }
+  @add_server_page(from, location, relation, mention)
   if clues.has_placeholder(mention.text) {
     return @add_embedded(from, :template, Mention { ..mention, kind: :embedded })
   }
 
-  relation: Relation = if is_own_host { :broken_address } else { :other_host }
   @add_guess(from, :address(location.path.replace("%", "%25")), relation, mention)
   if location.host == base.host {
     @add_guess(from, :address(mention.text.cut_in(address.path_ends).0), relation, mention)
@@ -200,6 +201,25 @@ fn Linker.add_address(edit self, from: Size, base: Location, mention: Mention) {
     for path in address.ends_of(location.path) {
       if @served_at(path).is_empty() { @add_made_from(from, path, relation, mention) }
     }
+  }
+}
+
+// Adds the page that may answer for a longer path, as gallery.php does for gallery.php/2019.
+fn Linker.add_server_page(
+  edit self,
+  from: Size,
+  location: Location,
+  relation: Relation,
+  mention: Mention,
+) {
+  for start in address.starts_of(location.path) {
+    if not formats.is_server_page(start) { continue }
+    page = Location { host: location.host, path: start }
+    if @path_in_site(page) is some(path) and @positions.get(path) is some(file) {
+      return @add(from, file, relation, mention)
+    }
+
+    @add_guess(from, :page(start.replace("%", "%25")), relation, mention)
   }
 }
 
@@ -300,6 +320,7 @@ fn Linker.group_for(edit self, clue: Clue) -> Size? {
     :module_name(name) => guess.from_module_name(@index, name)
     :replacement(made) => guess.from_replacement(@index, made)
     :address(text) => guess.from_address(@index, text)
+    :page(path) => guess.from_page(@index, path)
     :folder(path) => guess.from_folder(@index, path)
     :picture(path) => @families.sizes_of(path)
   }
@@ -307,6 +328,13 @@ fn Linker.group_for(edit self, clue: Clue) -> Size? {
   group: Size? = if members.is_empty() { none } else { @add_group(members) }
   @guesses[clue] = group
   group
+}
+
+// A location's path from the top of the folder, unless it's somewhere else.
+fn Linker.path_in_site(self, location: Location) -> Str? {
+  from location
+
+  if location.host == @home.host { location.path.strip_prefix(@home.path) } else { none }
 }
 
 // Which stand-in a server prefers depends on how it's set up, so this returns all that there are.

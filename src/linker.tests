@@ -313,7 +313,7 @@ table Answerer | name: Str | runs_code: Bool {
   php          | "g.php"   | true
   capitals     | "G.PHP"   | true
   asp          | "g.aspx"  | true
-  spaced       | "g h.jsp" | true
+  spaced       | "a b.jsp" | true
   plain        | "g.html"  | false
   text         | "g.txt"   | false
 }
@@ -334,11 +334,15 @@ test "a path after a server's page keeps what a link to the page would, and afte
   link_to_page = if linked.runs_code { "<a href='{address}'>" } else { "" }
   unused = with_verdict(:orphaned, beside("old/index.html", link_to_page, paths), home)
 
-  for rest in ["/", "/2019", "/2019/a.gif?size=2#top", "/\{\{ year }}"] {
+  for rest in ["/2019", "/2019/", "/2019/a.gif?size=2#top", "/\{\{ year }}"] {
     page = "<a href='{address}{rest}'>"
     expect with_verdict(:uncertain, beside("old/index.html", page, paths), home)
       == paths.filter(path => not unused.has(path))
   }
+
+  // A slash alone may also be a slip, which can keep any file of that name.
+  slipped = beside("old/index.html", "<a href='{address}/'>", paths)
+  expect with_verdict(:orphaned, slipped, home).all(path => unused.has(path))
 }
 
 test "a path can go on after any kind of server's page" {
