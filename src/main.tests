@@ -582,6 +582,67 @@ test "a path can go on after a server's page, but not after a plain one" with sc
   )
 }
 
+test "the photos in a folder that a page lists are uncertain" with scenarios {
+  expect_report(
+    [
+      (
+        "index.php",
+        "<?php\n$dir = \"photos\";\nforeach (scandir($dir) as $f) show($dir, $f);\n?>\n",
+      ),
+      ("photos/a.jpg", "x".repeat(10)),
+      ("photos/2019/b.jpg", "x".repeat(20)),
+      ("img/old.jpg", "x".repeat(30)),
+    ],
+    """
+                 Files  Bytes
+      Reachable      1     72
+      Uncertain      2     30
+      Orphaned       1     30
+      Total          4    132
+
+      Removing the orphans would save 30 B, with 30 B in 1 picture and 0 B in 0 fonts.
+
+      Island 1: 1 file, 30 bytes
+                 30  img/old.jpg
+
+      Uncertain: 2 files, 30 bytes, because index.php:2 has "photos"
+                 20  photos/2019/b.jpg
+                 10  photos/a.jpg
+      """,
+    "site index.php",
+  )
+}
+
+test "a listing keeps nothing from a comment or from an orphaned page" with scenarios {
+  expect_report(
+    [
+      ("index.php", "<?php\n$title = \"photos\";\n// scandir($title);\n?>\n"),
+      ("photos/a.jpg", "x".repeat(10)),
+      ("old.php", "<?php\n$list = opendir(\"scans\");\n?>\n"),
+      ("scans/a.jpg", "x".repeat(20)),
+      ("scans/b.jpg", "x".repeat(30)),
+    ],
+    """
+                 Files  Bytes
+      Reachable      1     48
+      Uncertain      0      0
+      Orphaned       4     95
+      Total          5    143
+
+      Removing the orphans would save 95 B, with 60 B in 3 pictures and 0 B in 0 fonts.
+
+      Island 1: 3 files, 85 bytes
+                 35  old.php
+                 20  scans/a.jpg
+                 30  scans/b.jpg
+
+      Island 2: 1 file, 10 bytes
+                 10  photos/a.jpg
+      """,
+    "site index.php",
+  )
+}
+
 fn with_made_site(made: MadeSite, scene: fn()) {
   with_site([], () => {
     for member in made.members() {
