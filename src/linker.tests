@@ -854,6 +854,91 @@ test "a data attribute or a placeholder can hold JSON or code that computes a na
   ]) == ["img/slide1.png", "js/gallery.js", "a.css", "a_on.png", "b.png"]
 }
 
+// Pieces of a server's code that do or don't call a function that lists a folder.
+table Lister  | code: Str                              | is_called: Bool {
+  scandir     | "foreach (scandir($dir) as $f) f($f);" | true
+  opendir     | "$open = @opendir ($dir);"             | true
+  glob        | "$all = glob/* all */($pattern);"      | true
+  iterator    | `$all = new \DirectoryIterator($dir);` | true
+  capitals    | "ScanDir($dir);"                       | true
+  slashes     | "// scandir($dir);\n"                  | false
+  hash        | "$a = 1;# scandir($dir);\n"            | false
+  stars       | "/*\n scandir($dir); */"               | false
+  in_string   | "f('scandir($dir)');"                  | false
+  longer_name | "my_glob($dir); globe($dir);"          | false
+  variable    | "$glob($dir);"                         | false
+  not_called  | "$a->glob = 1;"                        | false
+}
+
+// Code that a scanner could lose its place in.
+table Hurdle | code: Str {
+  nothing    | ""
+  comment    | "# it's\n"
+  quotes     | `f("it's", '"', '\'', '\\');`
+  closer     | "f('?>');"
+  lines      | "f('\n// ');"
+  heredoc    | "f(<<<END\nIt's ?> /*\n  END);"
+  nowdoc     | "f(<<<'END'\nENDS \"\nEND\n);"
+  markup     | "?> It's // <?php"
+}
+
+table Album | word: Str {
+  photos    | "photos"
+  capitals  | "PHOTOS"
+  dashed    | "old-photos"
+  year      | "2019"
+  accented  | "été"
+  absent    | "videos"
+}
+
+const album_files: List<Text> = [
+  "photos/a.gif", "photos/2019/b.gif", "old/Photos/c.gif", "old-photos/d.gif", "été/e.gif",
+  "my photos/f.gif", "photos2/g.gif", "photos.gif", "img/h.gif",
+]
+
+test "a server's plain word keeps what it would with a slash, just if its page lists a folder" (
+  standing: Standing,
+  lister: Lister,
+  hurdles: [Hurdle; 2],
+  albums: [Album; 2],
+) {
+  setting = Setting { place: :php, standing }
+  code = "$dir = '{albums[0].word}'; {hurdles[0].code} {lister.code} {hurdles[1].code}\n"
+    + "f(\"{albums[1].word}\"); // f('img')\n# f('photos2')\n"
+
+  ending = if lister.is_called { "/" } else { "" }
+  var expected = setting.kept_by(code.replace(lister.code, ""), album_files)
+  for album in albums {
+    expected.add_all(setting.kept_by("f('{album.word}{ending}')", album_files))
+  }
+
+  expect setting.kept_by(code, album_files) == expected
+}
+
+test "a folder can be listed in each kind of page that has a server's code" {
+  page = each("index.php", "index.php5", "index.html", "index.asp")
+  code = each(
+    `<?php $dir = "été" ?><p><?= f(scandir($dir)) ?>`,
+    `<% dir = "été" ' It's a word` + "\n" + `f(glob(dir)) %>`,
+  )
+  expect kept_by_page(page, code, album_files) == ["été/e.gif"]
+}
+
+test "a listing and a word only count in a server's code" {
+  code = each(
+    `<?php $dir = "été" ?> scandir($dir) <script>glob(dir)</script>`,
+    `<?php scandir($dir) ?> "été" <script>f("été")</script><p data-dir="été">`,
+    `<% dir = "été" %><%-- glob(dir) --%><% ' glob(dir) %>`,
+  )
+  expect kept_by_page("index.php", code, album_files) == []
+}
+
+test "a listed folder's name can have spaces, but a phrase doesn't name its last word" {
+  code = `<?php $title = "Our photos"; $sql = "*"; scandir("my photos") ?>`
+  expect kept_by_page("index.php", code, album_files.filter(path => path != "photos.gif"))
+    == ["my photos/f.gif"]
+}
+
 test "README.md's examples of what's missed are still missed" {
   code = `pic.src.replace(/off\.gif$/, "on.gif"); var dir = "img", base = "slide"`
   expect orphans([
