@@ -12,7 +12,6 @@
     in separate variables.
   - A module's name that isn't given to a loader's call, as in
     `require.config({paths: {g: "gallery"}})`, and gallery.min.js for `require("gallery")`.
-  - A folder that a server's code lists, as in `scandir("photos")` or `glob("$dir/*.jpg")`.
   - A link to a page from an included menu. If shop/index.shtml includes inc/nav.html, its
     `href="cart.html"` means shop/cart.html, but it's only looked for in inc/ and at the top.
   - What only some servers answer: about.shtml for `about`, a.jpg for a script's `"a-300x200.jpg"`,
@@ -105,6 +104,10 @@
   names nothing. The report and `--why` quote the second string, or the first if the second is empty.
 - Those last three rules apply to all that's read as a script's strings, and to any JSON or code
   inside a `data-` attribute or an address with placeholders.
+- If a page's server code calls `scandir`, `opendir`, `glob` or `DirectoryIterator`, in any case and
+  not in a comment, each plain word among that code's strings might also name what it would with a
+  slash after it. It's quoted as it's written. A phrase such as `"my photos"` only names a folder
+  with that whole name. A text file with an unknown extension is a page here if it starts with `<`.
 
 **Families**
 - A family is kept or orphaned whole, even if only orphans name one of its sizes.

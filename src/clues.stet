@@ -34,6 +34,18 @@ pub fn in_string(text: Str) -> List<Text> {
   found.keys()
 }
 
+const path_marks = ascii_set("/\\.*\r\n")
+
+// Whether a string could be a folder's name, and has nothing that makes a path or a pattern of it.
+pub fn is_plain_word(text: Str) -> Bool {
+  text.bytes.find_in(path_marks) is none and has_name(text) and not has_placeholder(text)
+}
+
+// The clues in a plain word with a slash after it. A name such as "my photos" is only taken whole.
+pub fn in_folder_name(word: Str) -> List<Text> {
+  if word.bytes.find_in(separators) is none { in_string("{word}/") } else { ["{word.trim()}/*"] }
+}
+
 // The host and the path of a full address.
 pub fn after_scheme(text: Str) -> Str? {
   (scheme, some(remote)) = text.cut_text("//") else return none

@@ -6,6 +6,7 @@ import ./page { Page }
 import ./php
 import ./plain_text
 import ./script
+import ./server_code
 
 pub type Format = markup | xhtml | server_page | style | script | picture | font | unknown
 
@@ -96,9 +97,15 @@ fn scan_text(format: Format, text: Str) -> Page {
 // A page may have been saved with no extension, or be a template in a language that isn't known
 // here.
 fn scan_unknown(text: Str) -> Page {
-  is_page =
-    ["<!doctype html", "<html"].any(start => text.trim_start().starts_with_no_case_ascii(start))
-  if is_page { scan_server_page(text) } else { Page { mentions: plain_text.scan(text) } }
+  start = text.trim_start()
+  if ["<!doctype html", "<html"].any(opener => start.starts_with_no_case_ascii(opener)) {
+    return scan_server_page(text)
+  }
+
+  // It may still be a page that begins with its code, so what only adds doubt is looked for.
+  var found = Page { mentions: plain_text.scan(text) }
+  if start.starts_with("<") { found.mentions.append(server_code.listed_folders(text)) }
+  found
 }
 
 // The server's language isn't JavaScript, but most of its strings look the same. Searching the
@@ -124,6 +131,7 @@ fn scan_with_code(text: Str) -> Page {
   // A quote or a space in the code may have ended an address too soon.
   filled = page.scan(without_code(text)).mentions
   found.mentions.append(filled.filter(mention => mention.text.contains(code_mark)))
+  found.mentions.append(server_code.listed_folders(text))
   found
 }
 

@@ -161,6 +161,7 @@ fn Linker.add_mention(edit self, from: Size, base: Location, mention: Mention) {
     :embedded => @add_embedded(from, :script_string, mention)
     :text => @add_text(from, mention.text, :text, mention)
     :module_name | :replacement(_) => @add_computed(from, :script_string, mention)
+    :folder_name => @add_folder_name(from, mention)
   }
 }
 
@@ -281,10 +282,19 @@ fn Linker.add_computed(edit self, from: Size, relation: Relation, mention: Menti
     :script_string | :embedded => :path_start(Frozen.of(clues.path_start(mention.text) else return))
     :module_name => :module_name(mention.text)
     :replacement(made) => :replacement(made)
-    :address | :text => return
+    :address | :text | :folder_name => return
   }
 
   @add_guess(from, clue, relation, mention)
+}
+
+// The word is quoted as it's written, however long it is.
+fn Linker.add_folder_name(edit self, from: Size, mention: Mention) {
+  claim @only_adds_guesses_to(old self)
+
+  for clue in clues.in_folder_name(mention.text) {
+    if @group_for(:string(clue)) is some(group) { @add(from, group, :script_string, mention) }
+  }
 }
 
 fn Linker.add_strings(edit self, from: Size, found: [Text], relation: Relation, mention: Mention) {

@@ -6,6 +6,7 @@ pub type Kind =
   | embedded                          // it's a script's string, and may itself be JSON or code
   | text                              // it isn't code, but may have the names of files in it
   | module_name                       // a script gives it to a module loader
+  | folder_name                       // it's a word in a server's code that lists some folder
   | replacement(Frozen<Replacement>)  // a script might make it in any path
 
 // What a call such as replace("off", "on") does. It goes behind a pointer, so that all the other

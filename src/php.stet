@@ -38,7 +38,7 @@ pub fn code_size(block: [u8]) -> Size {
 }
 
 // `code` begins with the string's opening quote. Unlike a script's, it may have several lines.
-fn string_size(code: [u8]) -> Size {
+pub fn string_size(code: [u8]) -> Size {
   var at: Size = 1
   while code.get(at) is some(c) {
     if c == code[0] { return at + 1 }

@@ -1,0 +1,127 @@
+// Reads a page's server code, between <? and ?> or <% and %>, for the calls that a server makes. It
+// has its own tokens, since PHP has # comments, heredocs and long strings, and a script doesn't.
+import ./clues
+import ./mention { Lines, Mention }
+import ./php
+
+// The plain words among the code's strings, if it lists a folder anywhere.
+pub fn listed_folders(page: Str) -> List<Mention> {
+  var words = List<Mention>(), lines = Lines(page.bytes, 1), has_listing = false
+  each_token(page, (token, after) => match token {
+    :word(name) => if lists_folder(name) and after.peek() is some(:mark('(')) { has_listing = true }
+    :string(text) => if clues.is_plain_word(text) {
+      words.push(Mention { kind: :folder_name, text, line: lines.line_at(after.at) })
+    }
+    :mark(_) => {}
+  })
+
+  if has_listing { words } else { [] }
+}
+
+fn lists_folder(name: Str) -> Bool {
+  ["scandir", "opendir", "glob", "DirectoryIterator"].any(call => call.equals_no_case_ascii(name))
+}
+
+// A string is as it's written, without its quotes.
+type Token = word(Str) | string(Str) | mark(u8)
+
+// A place in a block of code. `source` is the page from its start, and ends with the block unless
+// that's PHP, whose ?> may be in a string.
+data Reader { source: Str, at: Size, is_php: Bool }
+
+// Visits each token of each block, with a reader of those after it.
+fn each_token(page: Str, visit: fn(Token, Reader)) {
+  for is_php in [true, false] {
+    var from: Size = 0
+    while next_block(page, from, is_php) is some(block) {
+      var reader = copy block
+      while reader.next() is some(token) { visit(token, reader) }
+      from = reader.at
+    }
+  }
+}
+
+fn next_block(page: Str, from: Size, is_php: Bool) -> Reader? {
+  from page
+
+  var rest = page[from..]
+  loop {
+    rest = try rest.cut_text(if is_php { "<?" } else { "<%" }).1
+    at = page.size - rest.size
+    if rest.get(0) is some('"' | '\'') { continue }  // It's in a script's string.
+    if is_php { return Reader { source: page, at, is_php } }
+    if not rest.starts_with("--") {
+      return Reader { source: page[..at + rest.cut_text("%>").0.size], at, is_php }
+    }
+
+    rest = try rest.cut_text("--%>").1  // It's a comment.
+  }
+}
+
+const word_bytes = ascii_set_where(c => c.is_letter() or c.is_digit() or c is '_' | '$')
+const line_ends = ascii_set("\r\n")
+
+// Returns none at the end of the block.
+fn Reader.next(edit self) -> Token? {
+  loop {
+    start = @at
+    rest = @source.bytes[start..]
+    match rest {
+      [] => return none
+      ['?', '>', ..] if @is_php => return none
+      ['#', ..] | ['/', '/', ..] => @at += line_comment_size(rest)
+      ['/', '*', ..] => @at += if rest[2..].find_bytes("*/") is some(size) {
+        size + 4
+      } else {
+        rest.size
+      }
+      ['<', '<', '<', ..] if @is_php => @at += heredoc_size(@source[start..])
+      ['"' | '\'', ..] => {
+        // Elsewhere a string ends with its line, as does a comment that begins with ' in VBScript.
+        size = php.string_size(rest)
+        @at += if @is_php { size } else { rest[..size].find_in_or_end(line_ends) }
+        if @at > start + 1 and @source[@at - 1] == rest[0] {
+          return :string(@source[start + 1..@at - 1])
+        }
+      }
+      [c, ..] if word_bytes.has(c) => {
+        @at += rest.skip(0, word_bytes)
+        return :word(@source[start..@at])
+      }
+      [c, ..] => {
+        @at += 1
+        if not c.is_space() { return :mark(c) }
+      }
+    }
+  }
+}
+
+fn Reader.peek(self) -> Token? {
+  var ahead = copy self
+  ahead.next()
+}
+
+fn line_comment_size(code: [u8]) -> Size {
+  for at, c in code {
+    if line_ends.has(c) or code[at..].starts_with("?>") { return at }
+  }
+
+  code.size
+}
+
+const before_label = ascii_set(" \t\"'")
+
+// A heredoc goes from <<<END to the next line that begins with that word.
+fn heredoc_size(code: Str) -> Size {
+  var rest = code["<<<".size..].trim_start_chars(before_label)
+  label = first_word(rest)
+  if label.is_empty() { return "<<<".size }
+  while rest.cut_in(line_ends).1 is some(line) {
+    rest = line.trim_start()
+    if first_word(rest) == label { return code.size - rest.size + label.size }
+  }
+
+  code.size
+}
+
+fn first_word(text: Str) -> Str { text[..text.bytes.skip(0, word_bytes)] }
