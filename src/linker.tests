@@ -1,17 +1,23 @@
+import ./islands
+import ./menu_site { MenuSite }
 import ./trace { Roots, Verdict }
 
-// The files that have this verdict, when the first is the entry page.
-fn with_verdict(verdict: Verdict, sources: [(Str, Str)], home: Str = "/") -> List<Text> {
+fn site_of(sources: [(Str, Str)], home: Str = "/") -> Site {
   files = sources.map(((path, text)) => File { path, bytes: text.size })
   texts = Map.of(sources, ((path, text)) => (Text(path), Text(text)))
-  site = link(
+  link(
     files,
     address.home(home) else panic("a bad test"),
     (file, _) => copy (texts.get(file.path) else panic("it's listed")).bytes,
   )
+}
+
+// The files that have this verdict, when the first is the entry page.
+fn with_verdict(verdict: Verdict, sources: [(Str, Str)], home: Str = "/") -> List<Text> {
+  site = site_of(sources, home)
   var paths = List<Text>()
   for at, mark in trace.trace(site, Roots { entries: [0] }) {
-    if mark.verdict == verdict { paths.push(files[at].path) }
+    if mark.verdict == verdict { paths.push(site.files[at].path) }
   }
 
   paths
@@ -447,6 +453,107 @@ test "each way to include a file keeps it, in each kind of page" {
   )
   page = each("", "<!DOCTYPE html>") + code
   expect uncertain([("index.{extension}", page), ("top.inc", ""), ("old.inc", "")]) == ["top.inc"]
+}
+
+// Each island's paths, in no order that depends on their sizes.
+fn islands_of(sources: [(Str, Str)]) -> List<List<Text>> {
+  site = site_of(sources)
+  islands.find(site, trace.trace(site, Roots { entries: [0] }))
+    .map(island => island.files.map(file => site.files[file].path))
+    .sorted()
+}
+
+fn borrowed(files: [(Text, Text)]) -> List<(Str, Str)> {
+  var sources = List<(Str, Str)>()
+  for (path, text) in files { sources.push((path, text)) }
+  sources
+}
+
+test "an included address leaves the islands that it would if it were pasted into the page" (
+  menus: MenuSite,
+) {
+  (included, pasted) = (menus.files(is_pasted: false), menus.files(is_pasted: true))
+  expect islands_of(borrowed(included)) == islands_of(borrowed(pasted))
+
+  only_named = menus.without_includes().files(is_pasted: false)
+  expect with_verdict(:reachable, borrowed(included))
+    == with_verdict(:reachable, borrowed(only_named))
+}
+
+// Whether shop/cart/ is kept, where that's only a menu's link as seen from this page in shop/.
+fn keeps_cart(page: Str, source: Str, more: [(Str, Str)] = [], home: Str = "/") -> Bool {
+  path = "shop/{page}"
+  sources: List<(Str, Str)> = [
+    (path, source),
+    ("inc/nav.html", "<a href=cart/>"),
+    ("shop/cart/index.html", ""),
+  ]
+  with_verdict(:uncertain, sources + more, home).has("shop/cart/index.html")
+}
+
+test "each way to include a menu is followed, in each kind of page" {
+  extension = each("html", "shtml", "shtm", "xhtml", "php", "php5", "asp", "ejs")
+  code = each(
+    `<?php if ($a > 1) include "../inc/nav.html"; ?>`,
+    `<% if (a > 1) include("/inc/nav.html") %>`,
+    `<!--#include virtual="/inc/nav.html?page=shop" -->`,
+    `<!--#include virtual=/inc/nav.html-->`,
+    `<!--#include file="gone.html" file="..\inc\nav.html" -->`,
+    `<textarea><!--#include virtual="/inc/nav.html" --></textarea>`,
+  )
+  expect keeps_cart("index.{extension}", each("", "<!DOCTYPE html>") + code)
+}
+
+test "nothing hides an include in the code after it" {
+  code = `<?php ` + each(Hurdle.all).code + ` require "../inc/nav.html" ?>`
+  expect keeps_cart("index.php", code)
+}
+
+test "a menu that's only named, or included in a comment or by a script, isn't followed" {
+  code = each(
+    `<?php // include "../inc/nav.html" ?>`,
+    `<?php #include "../inc/nav.html" ?>`,
+    `<?php /* include "../inc/nav.html" */ ?>`,
+    `<?php f('include "../inc/nav.html"'); $include("../inc/nav.html") ?>`,
+    `<?php include $a; f("../inc/nav.html"); include "../inc/nav.html" . $old ?>`,
+    `<!-- include virtual="/inc/nav.html" --><!--#flastmod virtual="/inc/nav.html" -->`,
+    `<script>require("../inc/nav.html")</script><iframe src="/inc/nav.html"></iframe>`,
+  )
+  expect not keeps_cart("index.php", code)
+}
+
+test "an include that leads to no file is followed to what it might mean" {
+  name = each("/blog/inc/nav.html", "/var/www/inc/nav.html", "../INC/Nav.html", "nav.html")
+  expect keeps_cart("index.php", "<?php include '{name}' ?>", home: each("/", "/blog/"))
+}
+
+test "an include that leads to a file isn't followed to others of that name" {
+  expect not keeps_cart("index.php", "<?php include 'nav.html' ?>", [("shop/nav.html", "")])
+}
+
+test "an include in an included file may be relative to that file, or to the page" {
+  head = "inc/deep/head." + each("php", "txt")
+  code = "Menu: <?php include '{each("../nav.html", "../inc/nav.html")}' ?>"
+  expect keeps_cart("index.php", "<?php include '../{head}' ?>", [
+    (head, code),
+    ("inc/inc/nav.html", ""),
+  ])
+}
+
+test "a base in one included file moves the addresses in another" {
+  page = "<!--#include virtual=/inc/head.html --><!--#include virtual=/inc/nav.html -->"
+  expect keeps_cart("sale/index.shtml", page, [("inc/head.html", "<base href=../>")])
+}
+
+test "an included style sheet's addresses lead from the page" {
+  page = "<style><?php include '../css/a.css' ?></style>"
+  expect orphans([
+    ("shop/index.php", page),
+    ("css/a.css", "a \{ b: url(a.gif) }"),
+    ("css/a.gif", ""),
+    ("shop/a.gif", ""),
+    ("old/a.gif", ""),
+  ]) == ["old/a.gif"]
 }
 
 test "a template of an unknown language keeps what it names, even if it starts as a page does" {
