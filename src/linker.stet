@@ -21,6 +21,7 @@ type Clue =
   | replacement(Frozen<Replacement>)
   | address(Text)
   | page(Text)
+  | file(Size)
   | folder(Text)
   | picture(Text)
 
@@ -177,58 +178,63 @@ fn Linker.add_address(edit self, from: Size, base: Location, mention: Mention) {
     }
   }
 
-  if @path_in_site(location) is some(path) {
-    served = @served_at(path)
-    for file in served { @add(from, file, :address, mention) }
-    if not served.is_empty() { return }
-
-    @add_made_from(from, path, :broken_address, mention)
-  }
+  served = @served_from(location)
+  for file in served { @add(from, file, :address, mention) }
+  if not served.is_empty() { return }
 
   relation: Relation = if location.host == @home.host { :broken_address } else { :other_host }
-  @add_server_page(from, location, relation, mention)
-  if clues.has_placeholder(mention.text) {
-    return @add_embedded(from, :template, Mention { ..mention, kind: :embedded })
+  for clue in @meanings_of(mention.text, base, location) {
+    @add_guess(from, clue, relation, mention)
   }
 
-  @add_guess(from, :address(location.path.replace("%", "%25")), relation, mention)
-  if location.host == base.host {
-    @add_guess(from, :address(mention.text.cut_in(address.path_ends).0), relation, mention)
+  if clues.has_placeholder(mention.text) {
+    @add_embedded(from, :template, Mention { ..mention, kind: :embedded })
   }
+}
+
+// What an address might mean if there's no file at its location, apart from what its placeholders
+// might name.
+fn Linker.meanings_of(self, written: Str, base: Location, location: Location) -> List<Clue> {
+  var found = List<Clue>()
+  if @path_in_site(location) is some(path) { found.append(made_from(path)) }
+  found.append(@server_pages_for(location))
+  if clues.has_placeholder(written) { return found }
+
+  found.push(:address(location.path.replace("%", "%25")))
+  if location.host == base.host { found.push(:address(written.cut_in(address.path_ends).0)) }
 
   // Any end of the path may be the site's own. It takes a last slash to mean a folder here, or
   // https://fonts.googleapis.com/css would keep all that's in css/.
   if formats.is_picture(location.path) or location.path.ends_with("/") {
     for path in address.ends_of(location.path) {
-      if @served_at(path).is_empty() { @add_made_from(from, path, relation, mention) }
+      if @served_at(path).is_empty() { found.append(made_from(path)) }
     }
   }
+
+  found
 }
 
-// Adds the page that may answer for a longer path, as gallery.php does for gallery.php/2019.
-fn Linker.add_server_page(
-  edit self,
-  from: Size,
-  location: Location,
-  relation: Relation,
-  mention: Mention,
-) {
+// The pages that may answer for a longer path, as gallery.php does for gallery.php/2019.
+fn Linker.server_pages_for(self, location: Location) -> List<Clue> {
+  var found = List<Clue>()
   for start in address.starts_of(location.path) {
     if not formats.is_server_page(start) { continue }
     page = Location { host: location.host, path: start }
     if @path_in_site(page) is some(path) and @positions.get(path) is some(file) {
-      return @add(from, file, relation, mention)
+      found.push(:file(file))
+      break
     }
 
-    @add_guess(from, :page(start.replace("%", "%25")), relation, mention)
+    found.push(:page(start.replace("%", "%25")))
   }
+
+  found
 }
 
-// Adds the files from which a server may make its answer for a path that has none of its own: the
-// other sizes of a picture, or all that's in a folder that it lists.
-fn Linker.add_made_from(edit self, from: Size, path: Str, relation: Relation, mention: Mention) {
-  @add_guess(from, :picture(path), relation, mention)
-  if clues.has_name(path) { @add_guess(from, :folder(path), relation, mention) }
+// The files from which a server may make its answer for a path that has none of its own: the other
+// sizes of a picture, or all that's in a folder that it lists.
+fn made_from(path: Str) -> List<Clue> {
+  if clues.has_name(path) { [:picture(path), :folder(path)] } else { [:picture(path)] }
 }
 
 // Adds the files that a text names in full.
@@ -323,7 +329,7 @@ fn Linker.group_for(edit self, clue: Clue) -> Size? {
   claim (old @groups).is_prefix_of(@groups) and @references == old @references
 
   if @guesses.get(clue) is some(known) { return known }
-  members = match clue {
+  members: List<Size> = match clue {
     :string(text) => guess.from_string(@index, @files, text, @home.path)
     :spaced_path(text) => guess.from_spaced_path(@index, text)
     :path_start(start) => guess.from_path_start(@index, start)
@@ -331,6 +337,7 @@ fn Linker.group_for(edit self, clue: Clue) -> Size? {
     :replacement(made) => guess.from_replacement(@index, made)
     :address(text) => guess.from_address(@index, text)
     :page(path) => guess.from_page(@index, path)
+    :file(file) => [file]
     :folder(path) => guess.from_folder(@index, path)
     :picture(path) => @families.sizes_of(path)
   }
@@ -345,6 +352,10 @@ fn Linker.path_in_site(self, location: Location) -> Str? {
   from location
 
   if location.host == @home.host { location.path.strip_prefix(@home.path) } else { none }
+}
+
+fn Linker.served_from(self, location: Location) -> List<Size> {
+  @served_at(@path_in_site(location) else return [])
 }
 
 // Which stand-in a server prefers depends on how it's set up, so this returns all that there are.

@@ -36,15 +36,15 @@ pub table Link | address: Str {
 }
 
 // The ways to include a file. `inert` only names it.
-pub table Way | before: Str                       | after: Str {
-  virtual     | `<!--#include virtual="`          | `" -->`
-  file        | "<!-- #INCLUDE FILE = '"          | "'-->"
-  include     | `<?php include "`                 | `"; ?>`
+pub table Way | before: Str                        | after: Str {
+  virtual     | `<!--#include virtual="`           | `" -->`
+  file        | "<!-- #INCLUDE FILE = '"           | "'-->"
+  include     | `<?php include "`                  | `"; ?>`
   once        | "<?php if ($a > 1) Include_Once('" | "') ?>"
   require     | "<?php # it's\n@require /* a */ '" | "'; ?>"
-  called      | `<?php $a->b(); require_once("`   | `"); ?>`
-  directive   | `<%@ include file="`              | `" %>`
-  inert       | `<?php /* include */ f("`         | `"); ?>`
+  called      | `<?php $a->b(); require_once("`    | `"); ?>`
+  directive   | `<%@ include file="`               | `" %>`
+  inert       | `<?php /* include */ f("`          | `"); ?>`
 }
 
 pub data Include { from: Part, to: Part, way: Way, is_relative: Bool }
@@ -63,7 +63,10 @@ fn Include.source(self, way: Way) -> Text {
 }
 
 fn MenuSite.own_links(self, part: Part) -> Text {
-  @links.filter(((holder, _)) => holder == part).map(((_, link)) => "<a href='{link.address}'>").join("")
+  @links
+    .filter(((holder, _)) => holder == part)
+    .map(((_, link)) => "<a href='{link.address}'>")
+    .join("")
 }
 
 // Goes over every include again and again, until nothing more can have been missed.
@@ -71,7 +74,9 @@ fn MenuSite.included_by(self, page: Part) -> List<Part> {
   var found: List<Part> = [page]
   for _ in Part.all {
     for each in @includes {
-      if found.has(each.from) and each.from.is_page and each.way != :inert { found.push_unique(each.to) }
+      if found.has(each.from) and each.from.is_page and each.way != :inert {
+        found.push_unique(each.to)
+      }
     }
   }
 
@@ -83,15 +88,24 @@ pub fn MenuSite.files(self, is_pasted: Bool) -> List<(Text, Text)> {
   var files = List<(Text, Text)>()
   for part in Part.all {
     var text = @own_links(part)
-    if part == @based and not @includes.any(each => each.to == part) { text.add("<base href=/v2/>") }
-    if part == :start { text.add(@linked.map(page => "<a href='/{page.path}'>").join("")) }
+    if part == @based and not @includes.any(each => each.to == part) {
+      text.add("<base href=/v2/>")
+    }
+
+    if part == :start {
+      text.add(@linked.map(page => "<a href='/{page.path}'>").join(""))
+    }
+
     for each in @includes {
       if each.from == part and part.is_page {
         text.add(each.source(if is_pasted { :inert } else { each.way }))
       }
     }
 
-    if is_pasted { text.add(@included_by(part).map(other => @own_links(other)).join("")) }
+    if is_pasted {
+      text.add(@included_by(part).map(other => @own_links(other)).join(""))
+    }
+
     files.push((part.path, text))
   }
 
