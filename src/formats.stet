@@ -7,6 +7,7 @@ import ./php
 import ./plain_text
 import ./script
 import ./server_code
+import ./ssi
 
 pub type Format = markup | xhtml | server_page | style | script | picture | font | unknown
 
@@ -104,7 +105,7 @@ fn scan_unknown(text: Str) -> Page {
 
   // It may still be a page that begins with its code, so what only adds doubt is looked for.
   var found = Page { mentions: plain_text.scan(text) }
-  if start.starts_with("<") { found.mentions.append(server_code.listed_folders(text)) }
+  if start.starts_with("<") { add_server_work(edit found, text) }
   found
 }
 
@@ -119,7 +120,10 @@ fn scan_server_page(text: Str) -> Page {
 // A server can be set up to run the code in an .html file too, and a script's templates have <% %>.
 fn scan_markup(text: Str) -> Page {
   has_code = ["<?php", "<?=", "<%"].any(opener => text.contains(opener))
-  if has_code { scan_with_code(text) } else { page.scan(text) }
+  if has_code { return scan_with_code(text) }
+  var found = page.scan(text)
+  found.includes.append(ssi.includes(text))
+  found
 }
 
 fn scan_with_code(text: Str) -> Page {
@@ -131,8 +135,15 @@ fn scan_with_code(text: Str) -> Page {
   // A quote or a space in the code may have ended an address too soon.
   filled = page.scan(without_code(text)).mentions
   found.mentions.append(filled.filter(mention => mention.text.contains(code_mark)))
-  found.mentions.append(server_code.listed_folders(text))
+  add_server_work(edit found, text)
   found
+}
+
+// Adds the folders that a server lists for this page, and the files that it includes.
+fn add_server_work(edit found: Page, text: Str) {
+  found.mentions.append(server_code.listed_folders(text))
+  found.includes.append(server_code.includes(text))
+  found.includes.append(ssi.includes(text))
 }
 
 const code_mark = "\{\{…}}"

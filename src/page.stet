@@ -2,11 +2,12 @@
 import html
 import ./clues
 import ./css
-import ./mention { Kind, Lines, Mention }
+import ./mention { Include, Kind, Lines, Mention }
 import ./script
+import ./server_code
 
 // `base` is the address in the page's first <base>, which all the others are relative to.
-pub data Page { mentions: List<Mention> = [], base: Text? = none }
+pub data Page { mentions: List<Mention> = [], includes: List<Include> = [], base: Text? = none }
 
 pub fn scan(source: Str) -> Page {
   var page = Page {}
@@ -72,6 +73,14 @@ fn Page.add_comment(edit self, text: Str, line: Int, depth: Int) {
       or text.starts_with("?")
       or text.trim_start().starts_with_no_case_ascii("#include") {
     @add(:text, text, line)  // It's a server-side include, or an XML style sheet.
+  }
+
+  // HTML takes the start of a PHP block for a comment. Its includes are quoted as the comment is,
+  // so that a report has one cause for the included file and for what that leads to.
+  if text.starts_with("?") {
+    for each in server_code.includes("<{text}") {
+      @includes.push(Include { name: each.name, quote: text.trim(), line })
+    }
   }
 }
 

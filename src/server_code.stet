@@ -1,7 +1,7 @@
 // Reads a page's server code, between <? and ?> or <% and %>, for the calls that a server makes. It
 // has its own tokens, since PHP has # comments, heredocs and long strings, and a script doesn't.
 import ./clues
-import ./mention { Lines, Mention }
+import ./mention { Include, Lines, Mention }
 import ./php
 
 // The plain words among the code's strings, if it lists a folder anywhere.
@@ -20,6 +20,37 @@ pub fn listed_folders(page: Str) -> List<Mention> {
 
 fn lists_folder(name: Str) -> Bool {
   ["scandir", "opendir", "glob", "DirectoryIterator"].any(call => call.equals_no_case_ascii(name))
+}
+
+// The files that the code includes by a name that isn't computed.
+pub fn includes(page: Str) -> List<Include> {
+  var found = List<Include>(), lines = Lines(page.bytes, 1)
+  each_token(page, (token, after) => {
+    :word(word) = token else return
+    if not is_include(word) { return }
+    var reader = copy after
+    name = reader.read_name() else return
+    found.push(Include { name, quote: name, line: lines.line_at(reader.at) })
+  })
+
+  found
+}
+
+fn is_include(word: Str) -> Bool {
+  ["include", "include_once", "require", "require_once"].any(
+    call => call.equals_no_case_ascii(word)
+  )
+}
+
+// Reads a string that isn't added to. It may be in brackets, or follow file= as it does in JSP.
+fn Reader.read_name(edit self) -> Text? {
+  loop {
+    match try @next() {
+      :mark('(' | '=') | :word("file") => {}
+      :string(name) => return if @peek() is some(:mark('.' | '+')) { none } else { Text(name) }
+      else => return none
+    }
+  }
 }
 
 // A string is as it's written, without its quotes.

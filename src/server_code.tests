@@ -11,17 +11,28 @@ table Piece | text: Str {
   hash      | "#"
   heredoc   | "<<<"
   listing   | "glob("
+  include   | "include"
   accent    | "é"
   newline   | "\r\n"
 }
 
 test "no page makes the reader panic" (pieces: List<Piece>) {
-  _ = listed_folders(pieces.map(piece => piece.text).join(""))
+  page = pieces.map(piece => piece.text).join("")
+  _ = listed_folders(page)
+  _ = includes(page)
 }
 
 test "a word has the line that it's on" {
   expect listed_folders("<%\n'a' %>\n<?php glob(\n'b', 'c.d', 'e/f', \"$g\", '-') ?>") == [
     Mention { kind: :folder_name, text: "b", line: 4 },
     Mention { kind: :folder_name, text: "a", line: 2 },
+  ]
+}
+
+test "an include has the line of its name, and a computed one is left out" {
+  code = "<?php require_once(\n'a.php'); include 'b/' . $c; include $d; include 'e.php' ?>"
+  expect includes(code) == [
+    Include { name: "a.php", quote: "a.php", line: 2 },
+    Include { name: "e.php", quote: "e.php", line: 2 },
   ]
 }
