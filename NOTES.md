@@ -12,8 +12,6 @@
     in separate variables.
   - A module's name that isn't given to a loader's call, as in
     `require.config({paths: {g: "gallery"}})`, and gallery.min.js for `require("gallery")`.
-  - A link to a page from an included menu. If shop/index.shtml includes inc/nav.html, its
-    `href="cart.html"` means shop/cart.html, but it's only looked for in inc/ and at the top.
   - What only some servers answer: about.shtml for `about`, a.jpg for a script's `"a-300x200.jpg"`,
     and the top index page for `/blog` with `--url /blog/`, or for `/blog/` without it.
   - A source map that isn't beside its script, since only a comment names it.
@@ -108,6 +106,19 @@
   not in a comment, each plain word among that code's strings might also name what it would with a
   slash after it. It's quoted as it's written. A phrase such as `"my photos"` only names a folder
   with that whole name. A text file with an unknown extension is a page here if it starts with `<`.
+
+**Includes**
+- A page includes a file by `#include`, wherever that is in the page, or by `include` or `require`
+  (with or without `_once`, in any case) in its server code. One whose name is computed, even as
+  `__DIR__ . "/nav.php"`, isn't followed.
+- Each relative address in that file, and in what it includes in turn, might also lead where it would
+  if it stood in the page, or mean what it might there. A `<base>` in the page or in any of those
+  files may apply to it. An included text file is read as a page for this, whatever its extension.
+- That's the including page's reference, and is never certain. The report quotes the page's include,
+  and `--why` also names the file that has the address.
+- An include in an included file is looked for beside that file, and beside the page.
+- An include that leads to no file might mean any that its name might as a script's string. Those
+  are kept, but their addresses are only followed from the page if there are at most 16 of them.
 
 **Families**
 - A family is kept or orphaned whole, even if only orphans name one of its sizes.

@@ -13,7 +13,7 @@ const line_breaks = ascii_set("\t\r\n")
 // Returns where an address leads from a document at `base`, or none if it isn't the address of a
 // file, as mailto: and data: aren't.
 pub fn resolve(base: Location, written: Str) -> Location? {
-  cleaned = written.trim().cut_in(path_ends).0.split_in(line_breaks).join("").replace(`\`, "/")
+  cleaned = clean(written)
   (scheme, rest) = split_scheme(cleaned)
   if rest.strip_prefix("//") is some(remote) {
     (host, path) = remote.cut('/')
@@ -24,6 +24,21 @@ pub fn resolve(base: Location, written: Str) -> Location? {
   if rest.is_empty() { return base }
   folder = if rest.starts_with("/") { "" } else { base.path.cut_last('/').0 }
   Location { host: base.host, path: normalize("{folder}/{decode(rest)}") }
+}
+
+fn clean(written: Str) -> Text {
+  written.trim().cut_in(path_ends).0.split_in(line_breaks).join("").replace(`\`, "/")
+}
+
+// Whether where an address leads can depend on the path of its document.
+pub fn is_relative(written: Str) -> Bool { not split_scheme(clean(written)).1.starts_with("/") }
+
+// Whether an address has no path, as #top and ?page=2 don't.
+pub fn is_same_page(written: Str) -> Bool { written.trim().cut_in(path_ends).0.is_empty() }
+
+// The folder that a document is in, with its last slash.
+pub fn Location.folder(self) -> Location {
+  Location { host: @host, path: "{@path.cut_last('/').0}/" }
 }
 
 // Where a site's folder is served, if nobody says.

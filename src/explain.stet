@@ -94,7 +94,13 @@ fn hops_into(site: Site, file: Size) -> List<Hop> {
 fn describe(site: Site, hop: Hop) -> Text {
   reference = site.references[hop.step.from][hop.step.reference]
   quote = if reference.text.is_empty() { "" } else { ": \"{reference.text}\"" }
-  "{place_of(site, hop.step)} {reference.relation.verb} {site.files[hop.to].path}{quote}"
+  through = if reference.through is some(file) {
+    " includes {site.files[file].path}, which"
+  } else {
+    ""
+  }
+
+  "{place_of(site, hop.step)}{through} {reference.relation.verb} {site.files[hop.to].path}{quote}"
 }
 
 // The file that a reference is in, with its line if it has one, as in css/site.css:12.

@@ -1,4 +1,6 @@
 // Builds a site's graph, by matching what each file mentions to the files that are there.
+part linker_includes
+
 import html
 import ./address { Location }
 import ./clues { PathStart }
@@ -6,7 +8,8 @@ import ./families { Families }
 import ./folder { File }
 import ./formats
 import ./guess
-import ./mention { Mention, Replacement }
+import ./mention { Include, Mention, Replacement }
+import ./page { Page }
 import ./path_index { PathIndex }
 import ./script
 import ./site { Reference, Relation, Site }
@@ -46,21 +49,15 @@ pub fn link<E>(
 ) -> Site {
   claim if succeeds { result.files == files }
 
-  var linker = Linker(files, home)
+  var linker = Linker(files, home), inclusions = Inclusions {}
   for position, file in files {
     linker.add_link(position, file)
-    source = linker.source_of(file) else continue
-    format = formats.format_of(file.path)
-    if format is :picture | :font or is_version_control(file.path) { continue }
-    if formats.may_be_binary(file.path)
-        and not formats.is_text(contents(source, formats.head_bytes)) {
-      continue
-    }
-
-    own = Location { host: home.host, path: home.path + file.path }
-    for page in formats.scan(format, contents(source, none)) {
+    bytes = linker.read(file, contents) else continue
+    own = linker.location_of(position)
+    for page in formats.scan(formats.format_of(file.path), bytes) {
       base = address.resolve(own, page.base else "") else own
       for mention in page.mentions { linker.add_mention(position, base, mention) }
+      linker.add_includes(edit inclusions, position, page, contents)
     }
   }
 
@@ -108,6 +105,25 @@ fn Linker.add_group(edit self, members: [Size]) -> Size {
 fn Linker.source_of(self, file: File) -> File? {
   source = if file.kind is :link(target) { @files[try @positions.get(target)] } else { file }
   if source.kind is :regular { source } else { none }
+}
+
+// A file's contents, unless it can't refer to others.
+fn Linker.read<E>(self, file: File, contents: fn(File, Size?) -> List<u8> fails E) -> List<u8>? {
+  source = try @source_of(file)
+  if formats.format_of(file.path) is :picture | :font or is_version_control(file.path) {
+    return none
+  }
+
+  if formats.may_be_binary(file.path)
+      and not formats.is_text(contents(source, formats.head_bytes)) {
+    return none
+  }
+
+  contents(source, none)
+}
+
+fn Linker.location_of(self, file: Size) -> Location {
+  Location { host: @home.host, path: @home.path + @files[file].path }
 }
 
 fn Linker.add_link(edit self, from: Size, file: File) {

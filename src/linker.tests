@@ -531,6 +531,31 @@ test "an include that leads to a file isn't followed to others of that name" {
   expect not keeps_cart("index.php", "<?php include 'nav.html' ?>", [("shop/nav.html", "")])
 }
 
+test "an include whose name very many files go by keeps them, but isn't followed" {
+  count = each(max_followed_files, max_followed_files + 1)
+  paths = List.filled_by(count - 1, n => "old{n}/nav.html")
+  sources = beside("shop/index.php", "<?php include 'nav.html' ?>", paths)
+  expect orphans(sources + [("inc/nav.html", "<a href=cart/>"), ("shop/cart/index.html", "")]).size
+    == count - max_followed_files
+}
+
+test "an include is followed through a link to a folder or to a file" {
+  files = [
+    File { path: "shop/index.shtml", bytes: 0 },
+    File { path: "inc", bytes: 0, kind: :link("shared/v2") },
+    File { path: "shared/v2/nav.html", bytes: 0, kind: :link("shared/menu.html") },
+    File { path: "shared/menu.html", bytes: 0 },
+    File { path: "shop/cart.html", bytes: 0 },
+  ]
+  site = link(files, address.top(), (file, _) => copy match file.path[..] {
+    "shop/index.shtml" => "<!--#include virtual=/inc/nav.html -->".bytes
+    "shared/menu.html" => "<a href=cart.html>".bytes
+    else => "".bytes
+  })
+
+  expect trace.trace(site, Roots { entries: [0] })[4].verdict == :uncertain
+}
+
 test "an include in an included file may be relative to that file, or to the page" {
   head = "inc/deep/head." + each("php", "txt")
   code = "Menu: <?php include '{each("../nav.html", "../inc/nav.html")}' ?>"

@@ -747,6 +747,46 @@ test "a server's code can include a menu" with scenarios {
   )
 }
 
+test "--why names the include, and the included file that has the address" with scenarios {
+  expect_report(
+    [
+      ("shop/index.shtml", "<p>\n<!--#include virtual=\"/inc/head.html\" -->"),
+      ("inc/head.html", `<!--#include file="nav.html" -->`),
+      ("inc/nav.html", "<a href=cart/>"),
+      ("shop/cart/index.html", ""),
+    ],
+    """
+      shop/cart/index.html is uncertain:
+        shop/index.shtml is an entry page
+        shop/index.shtml:2 includes inc/nav.html, which has an address that might lead to shop/cart/index.html: "#include virtual="/inc/head.html""
+
+      inc/nav.html is uncertain:
+        shop/index.shtml is an entry page
+        shop/index.shtml:2 mentions inc/head.html: "#include virtual="/inc/head.html""
+        inc/head.html:1 mentions inc/nav.html: "#include file="nav.html""
+      """,
+    "site shop/ --why shop/cart/ --why inc/nav.html",
+  )
+}
+
+test "a menu and what it leads to have one cause, however it's included" with scenarios {
+  padding = each(Text(), " ".repeat(100))
+  code = each(
+    `<!--#include` + "{padding}\r\n" + `virtual="/inc/nav.html?a=1" -->`,
+    "<?php\n{padding}include '../inc/nav.html'; ?>",
+    "<?php $a->b();\n{padding}include '../inc/nav.html'; ?>",
+    "<% {padding}include('../inc/nav.html') %>",
+  )
+  files: List<(Str, Str)> = [
+    ("shop/index.php", code),
+    ("inc/nav.html", "<a href=cart/>"),
+    ("shop/cart/index.html", ""),
+  ]
+  with_site(files, () => {
+    expect run_command("site shop/").stdout.contains("Uncertain: 2 files, 14 bytes, because shop/")
+  })
+}
+
 fn with_made_site(made: MadeSite, scene: fn()) {
   with_site([], () => {
     for member in made.members() {

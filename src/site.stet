@@ -14,6 +14,8 @@ pub table Relation | is_certain: Bool | verb: Str {
   template         | false            | "has a template that might name"
   broken_address   | false            | "has an address that leads to no file, and might mean"
   other_host       | false            | "has an address on another host, which might serve"
+  include          | false            | "includes"
+  included_address | false            | "has an address that might lead to"
 }
 
 // A reference leads to a group of files. Most groups have one member, but a string such as
@@ -23,6 +25,7 @@ pub data Reference {
   relation: Relation,
   text: Text = "",  // as it's written in the file
   line: Int? = none,
+  through: Size? = none,  // the included file that has the address, if the text is an include
 }
 
 pub data Site {

@@ -1,0 +1,237 @@
+// Follows a page's includes. An included file's addresses lead from where the page is, so they're
+// the page's references, and keep nothing if the page is an orphan.
+part of linker
+
+// What an included file brings to a page.
+data Fragment {
+  addresses: List<IncludedAddress> = [],
+  bases: List<Text> = [],
+  includes: List<Text> = [],
+  is_page: Bool = false,  // whether it has references of its own for its addresses and includes
+}
+
+// `template` has the clues in its placeholders, which are the same in every page.
+data IncludedAddress { text: Text, template: List<Clue> }
+
+// What a fragment includes. It `is_new` unless the fragment has its own reference to it.
+data Nested { group: Size, is_new: Bool }
+
+// What has been worked out for the pages of one folder, which share nearly all of it.
+data FolderCache {
+  folder: Location,
+  nested: Map<Size, List<Nested>> = Map(),
+  groups: Map<(Size, Location?), List<Size>> = Map(),  // by the fragment and the page's <base>
+}
+
+type Inclusions {
+  fragments: Map<Size, Fragment> = Map(),
+  cache: FolderCache = FolderCache { folder: address.top() },
+}
+
+// A file that ends up in a page, and the position of the page's own include that brings it in.
+data Included { file: Size, by: Size }
+
+fn Linker.add_includes<E>(
+  edit self,
+  edit known: Inclusions,
+  from: Size,
+  page: Page,
+  contents: fn(File, Size?) -> List<u8> fails E,
+) {
+  claim @only_adds_guesses_to(old self)
+
+  if page.includes.is_empty() { return }
+  own = @location_of(from)
+  folder = own.folder()
+  if known.cache.folder != folder { known.cache = FolderCache { folder } }
+
+  included = @add_included_files(edit known, from, page, contents)
+
+  // A base in any part of the page may be the one that counts.
+  var bases: List<Location?> = [
+    if page.base is some(base) { address.resolve(own, base) } else { none },
+  ]
+  for each in included {
+    for base in known.fragments[each.file].bases { bases.push_unique(address.resolve(own, base)) }
+  }
+
+  for Included { file, by } in included {
+    for base in bases {
+      groups = known.cache.groups.get_or_insert_by((file, base), () => {
+        @groups_in(file, known.fragments[file], folder, base)
+      })
+
+      for group in groups { @add_included(from, group, page.includes[by], through: file) }
+    }
+  }
+}
+
+// A name that more files go by says no more than a computed one, and following them all from every
+// page would take quadratic time.
+const max_followed_files = 16
+
+// Adds the files that a page includes, and those that they do in turn. Returns each once, and reads
+// it if it isn't known yet.
+fn Linker.add_included_files<E>(
+  edit self,
+  edit known: Inclusions,
+  from: Size,
+  page: Page,
+  contents: fn(File, Size?) -> List<u8> fails E,
+) -> List<Included> {
+  claim @only_adds_guesses_to(old self)
+
+  own = @location_of(from)
+  var named = Map<Size, Size>()  // each group that's included, and by which of the page's includes
+  for by, include in page.includes {
+    for group in @named_by(include.name, [own]) {
+      if named.has(group) { continue }
+      named[group] = by
+      @add_included(from, group, include, through: none)
+    }
+  }
+
+  var included = List<Included>(), seen = Set.of([from]), ahead = named.keys(), next = 0
+  while ahead.get(next) is some(group) {
+    next += 1
+    if @groups[group].size > max_followed_files { continue }
+    by = named[group]
+    for file in copy @groups[group] {
+      if not seen.add(file) { continue }
+      included.push(Included { file, by })
+      fragment = known.fragments.get_or_insert_by(file, () => @read_fragment(file, contents))
+      for nested in known.cache.nested.get_or_insert_by(
+        file,
+        () => @nested_in(file, fragment, own),
+      ) {
+        if named.has(nested.group) { continue }
+        named[nested.group] = by
+        ahead.push(nested.group)
+        if nested.is_new {
+          @add_included(from, nested.group, page.includes[by], through: file)
+        }
+      }
+    }
+  }
+
+  included
+}
+
+fn Linker.add_included(edit self, from: Size, group: Size, include: Include, through: Size?) {
+  claim @only_adds_guesses_to(old self)
+
+  is_long = include.quote.size > max_quoted_bytes
+  @references[from].push(Reference {
+    group,
+    relation: if through is none { :include } else { :included_address },
+    text: if is_long { include.name.cut_in(address.path_ends).0 } else { include.quote },
+    line: include.line,
+    through,
+  })
+}
+
+fn Linker.read_fragment<E>(
+  self,
+  file: Size,
+  contents: fn(File, Size?) -> List<u8> fails E,
+) -> Fragment {
+  bytes = @read(@files[file], contents) else return Fragment {}
+
+  // Whatever its name, a file that's put into a page is part of a page.
+  format = formats.format_of(@files[file].path)
+  var fragment = Fragment { is_page: format != :unknown }, written = Set<Text>()
+  for page in formats.scan(if fragment.is_page { format } else { :server_page }, bytes) {
+    if page.base is some(base) { fragment.bases.push(base) }
+    fragment.includes.extend(page.includes.map(include => include.name))
+    for mention in page.mentions {
+      // Any other address leads to the same place from every page.
+      is_needed = address.is_relative(mention.text) or not fragment.is_page
+      if mention.kind == :address and is_needed { written.add(mention.text) }
+    }
+  }
+
+  for text in written {
+    template = if clues.has_placeholder(text) { clues.in_string(text) } else { [] }
+    fragment.addresses.push(IncludedAddress {
+      text,
+      template: template.map(clue => Clue.string(clue)),
+    })
+  }
+
+  fragment
+}
+
+// PHP looks for a file beside the page that was asked for, as well as beside the one that includes
+// it.
+fn Linker.nested_in(edit self, file: Size, fragment: Fragment, page: Location) -> List<Nested> {
+  claim @only_adds_guesses_to(old self)
+
+  own = @location_of(file)
+  var found = List<Nested>()
+  for name in fragment.includes {
+    beside = @found_from(own, name)
+    for group in @named_by(name, [own, page]) {
+      found.push(Nested { group, is_new: not (fragment.is_page and beside.has(group)) })
+    }
+  }
+
+  found
+}
+
+// The groups that an include names from these places. If it leads to no file, the server may look
+// somewhere else, as PHP does on its include path, so it might mean any that its string might name.
+fn Linker.named_by(edit self, name: Str, places: [Location]) -> List<Size> {
+  claim @only_adds_guesses_to(old self)
+
+  found = places.flat_map(place => @found_from(place, name))
+  if not found.is_empty() { return found }
+  [@group_for(:string(name.cut_in(address.path_ends).0)) else return []]
+}
+
+fn Linker.found_from(self, place: Location, name: Str) -> List<Size> {
+  location = address.resolve(place, name) else return []
+  path = @path_in_site(location) else return []
+
+  // Several sites may share their includes by a link to one folder.
+  var real = ""
+  for step in path.split('/') {
+    if @positions.get(real) is some(at) and @files[at].kind is :link(target) { real = target }
+    real = if real.is_empty() { step } else { "{real}/{step}" }
+  }
+
+  @served_at(real)
+}
+
+// The groups that a fragment's addresses might lead to, from a page in this folder. The single
+// files are put in one group, or a large menu would add hundreds of references to every page.
+fn Linker.groups_in(
+  edit self,
+  file: Size,
+  fragment: Fragment,
+  folder: Location,
+  base: Location?,
+) -> List<Size> {
+  claim @only_adds_guesses_to(old self)
+
+  // The file's own references say as much, and more exactly.
+  is_at_home =
+    fragment.is_page and fragment.bases.is_empty() and @location_of(file).folder() == folder
+  if is_at_home and base is none { return [] }
+
+  start = base else folder
+  var singles = List<Size>(), groups = Set<Size>()
+  for IncludedAddress { text, template } in fragment.addresses {
+    if base is none and address.is_same_page(text) { continue }
+    location = address.resolve(start, text) else continue
+    served = @served_from(location)
+    singles.extend(served)
+    if not served.is_empty() { continue }
+    for clue in @meanings_of(text, start, location) + template {
+      group = @group_for(clue) else continue
+      if @groups[group] is [single] { singles.push(single) } else { groups.add(group) }
+    }
+  }
+
+  if not singles.is_empty() { groups.add(@add_group(singles)) }
+  groups.keys()
+}
