@@ -63,10 +63,19 @@ fn from_address_tail(index: PathIndex, tail: Tail) -> List<Size> {
   start = if tail.is_from_top or is_page { "/" } else { "*/" }
 
   // Even what looks like a file's name may be a folder's or a page's, as v1.2 is.
-  patterns = [start + tail.path] + address.stand_ins(tail.path).map(page => "/{page}")
+  stand_ins = if tail.path.is_empty() { top_endings[..] } else { stand_in_endings[..] }
+  index.matching_with(start + tail.path, copy_endings)
+    + index.matching_with("/{tail.path}", stand_ins)
+}
 
-  // A server can answer with a compressed copy, even if the original isn't there.
-  patterns.flat_map(path => ["", ".gz", ".br"].flat_map(ending => index.matching(path + ending)))
+// A server can answer with a compressed copy, even if the original isn't there.
+const copy_endings: List<Text> = ["", ".gz", ".br"]
+const top_endings = endings_of_stand_ins("")
+const stand_in_endings = endings_of_stand_ins("name")
+
+// What a server may add to this path to find a file for it.
+fn endings_of_stand_ins(path: Str) -> List<Text> {
+  address.stand_ins(path).flat_map(page => copy_endings.map(ending => page[path.size..] + ending))
 }
 
 // The pages that a path might mean, in another case or without its first folders.

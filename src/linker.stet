@@ -250,7 +250,10 @@ fn Linker.server_pages_for(self, location: Location) -> List<Clue> {
 // The files from which a server may make its answer for a path that has none of its own: the other
 // sizes of a picture, or all that's in a folder that it lists.
 fn made_from(path: Str) -> List<Clue> {
-  if clues.has_name(path) { [:picture(path), :folder(path)] } else { [:picture(path)] }
+  var found = List<Clue>()
+  if formats.is_picture(path) { found.push(:picture(path)) }
+  if clues.has_name(path) { found.push(:folder(path)) }
+  found
 }
 
 // Adds the files that a text names in full.
@@ -358,7 +361,15 @@ fn Linker.group_for(edit self, clue: Clue) -> Size? {
     :picture(path) => @families.sizes_of(path)
   }
 
-  group: Size? = if members.is_empty() { none } else { @add_group(members) }
+  // Every broken address has clues like these, and finding nothing is as quick as remembering it.
+  if members.is_empty() and clue is :folder(_) | :picture(_) { return none }
+
+  group: Size? = match members {
+    [] => none
+    [file] => file
+    else => @add_group(members)
+  }
+
   @guesses[clue] = group
   group
 }

@@ -72,13 +72,38 @@ pub fn PathIndex.has_word_tail(self, tail: Str) -> Bool { @word_tails.has(tail) 
 // The pattern is folded, and is for a whole path with a slash in front. A * in it stands for any
 // text, even with slashes.
 pub fn PathIndex.matching(self, pattern: Str) -> List<Size> {
+  // Looking for one piece is quicker than matching, and rules out most paths.
+  last_piece = pattern.trim_end_chars("*").cut_last('*').1 else ""
+  var found =
+    @candidates(pattern).filter(file => @paths[file].contains(last_piece)).map(file => Size(file))
+  if found.is_empty() { return found }
   escaped = escape(pattern)
-  var found = List<Size>()
-  for file in @candidates(pattern) {
-    if glob.matches_wildcard(escaped, @paths[file]) { found.push(file) }
-  }
+  found.retain(file => glob.matches_wildcard(escaped, @paths[file]))
 
   found.sort()
+  found
+}
+
+// The files that match a pattern with each of these endings, which have no stars, after it in turn.
+// A pattern is seldom in many paths, so this is far quicker than matching each one.
+pub fn PathIndex.matching_with(self, pattern: Str, endings: [Text]) -> List<Size> {
+  if pattern.has('*') {
+    near = @matching("{pattern}*")
+    if near.is_empty() { return [] }
+    return endings.flat_map(ending => @matching(pattern + ending))
+  }
+
+  starting = @starting_with(pattern)
+  if starting.is_empty() { return [] }
+  var found = List<Size>()
+  for ending in endings {
+    first = starting.partition_point(file => @paths[file][pattern.size..] < ending[..])
+    for file in starting[first..] {
+      if @paths[file][pattern.size..] != ending { break }
+      found.push(file)
+    }
+  }
+
   found
 }
 
@@ -99,7 +124,9 @@ fn PathIndex.candidates(self, pattern: Str) -> [u32] {
   from self
 
   (start, some(_)) = pattern.cut('*') else return @with_path(pattern)
-  (starting, holding) = (@starting_with(start), @with_rarest_bytes(pattern))
+  starting = if start.is_empty() { @in_order[..] } else { @starting_with(start) }
+  if starting.is_empty() { return starting }
+  holding = @with_rarest_bytes(pattern)
   if starting.size < holding.size { starting } else { holding }
 }
 
@@ -107,7 +134,11 @@ fn PathIndex.starting_with(self, start: Str) -> [u32] {
   from self
 
   rest = @in_order[@in_order.partition_point(file => @paths[file][..] < start)..]
-  rest[..rest.partition_point(file => @paths[file].starts_with(start))]
+
+  // Few paths start that way as a rule, so the last of them is looked for nearby first.
+  var reach = 1
+  while rest.get(reach - 1) is some(file) and @paths[file].starts_with(start) { reach *= 2 }
+  rest[..rest.first_items(reach).partition_point(file => @paths[file].starts_with(start))]
 }
 
 // The paths that contain the pattern's rarest three bytes, or all of them if it's too short.

@@ -62,3 +62,15 @@ test "a pattern is only tried on the paths that start as it does" (
     index.paths.count(path => if rest is none { path == start } else { path.starts_with(start) })
   expect index.candidates(pattern).size <= fitting
 }
+
+test "matching with several endings finds what matching each one would" (
+  names: List<[Part; 3]>,
+  parts: [Part; 2],
+  endings: [[Part; 2]; 3],
+) {
+  index = index_of(names.map(name => joined(name).replace("*", "")))
+  pattern = each("", "/") + joined(parts)
+  plain = endings[..].map(ending => joined(ending).replace("*", ""))
+  expect index.matching_with(pattern, plain)
+    == plain.flat_map(ending => index.matching(pattern + ending))
+}
