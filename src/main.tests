@@ -1004,6 +1004,7 @@ test "no awkward string hides the strings around it, in any kind of script" with
     :string(Name { lead: :nothing, item: :accented, part: :stem }),
     :module_name,
     :rollover,
+    :listing,
   ]
 
   messy = MessySite {

@@ -41,7 +41,7 @@ pub table Lead | text: Str {
 }
 
 // What's written of a file's path.
-pub type Part = whole | name | capitals | folder | stem | extension
+pub type Part = whole | name | capitals | folder | stem | extension | continued
 
 pub data Name { lead: Lead, item: Item, part: Part }
 
@@ -54,6 +54,7 @@ fn Name.text(self, unknown: Str) -> Text {
     :capitals => path.upper_ascii()
     :folder => "{path.cut_last('/').0}/"
     :stem => Text(stem)
+    :continued => "{path}/2019"
     :extension => "{unknown}.{extension else ""}"
   }
 }
@@ -67,13 +68,22 @@ pub table Awkward | source: Str {
   declaration     | `'<?xml version="1.0"?>'`
 }
 
-pub type Code = string(Name) | module_name | rollover | awkward(Awkward) | latin_1
+pub type Code =
+  | string(Name)
+  | module_name
+  | rollover
+  | awkward(Awkward)
+  | latin_1
+  | listing
+  | include(Name)
 
 fn Code.source(self) -> List<u8> {
   text = match self {
     :string(name) => "f('{name.text("' + n + '")}');"
     :module_name => "require(['b']);"
     :rollover => "p.replace('off.gif', 'on.gif');"
+    :listing => "scandir('nav');"
+    :include(name) => "include('{name.text("' + n + '")}');"
     :awkward(strings) => "f({strings.source});"
     :latin_1 => return concat(["f('", [0xa9], "');"])
   }
@@ -82,7 +92,13 @@ fn Code.source(self) -> List<u8> {
 }
 
 pub data Statement { holder: Holder, code: Code }
-pub data Address { holder: Holder, name: Name }
+pub data Address { holder: Holder, name: Name, is_included: Bool = false }
+
+fn Address.source(self) -> Text {
+  text = @name.text("\{\{ n }}")
+  if @holder.before == "" { return "import '{text}';" }
+  if @is_included { "<!--#include virtual='{text}' -->" } else { "<a href='{text}'></a>" }
+}
 
 type Addresses = List<Address> where it.size <= 10
 
@@ -96,9 +112,7 @@ pub fn MessySite.items(self) -> List<Item> {
 pub fn MessySite.contents(self, item: Item) -> List<u8> {
   holder = Holder.all.first_where(holder => holder.item == item) else return []
   code = @statements.filter(each => each.holder == holder).map(each => each.code.source())
-  addresses = @addresses
-    .filter(address => address.holder == holder)
-    .map(address => address.name.text("\{\{ n }}"))
-    .map(text => if holder.before == "" { "import '{text}';" } else { "<a href='{text}'></a>" })
+  addresses =
+    @addresses.filter(address => address.holder == holder).map(address => address.source())
   concat([holder.before, code.join("\n"), holder.after, "\n", addresses.join("\n")])
 }
