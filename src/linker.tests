@@ -565,6 +565,16 @@ test "an include in an included file may be relative to that file, or to the pag
   ])
 }
 
+test "an include with no path doesn't keep another page that has the same menu" {
+  page = "<!--#include virtual=/inc/nav.html -->"
+  expect orphans([
+    ("index.html", "<a href=shop/b.html>"),
+    ("shop/a.html", page),
+    ("shop/b.html", page),
+    ("inc/nav.html", `<!--#include virtual="?part=2" -->`),
+  ]) == ["shop/a.html"]
+}
+
 test "a base in one included file moves the addresses in another" {
   page = "<!--#include virtual=/inc/head.html --><!--#include virtual=/inc/nav.html -->"
   expect keeps_cart("sale/index.shtml", page, [("inc/head.html", "<base href=../>")])

@@ -189,6 +189,7 @@ fn Linker.named_by(edit self, name: Str, places: [Location]) -> List<Size> {
 }
 
 fn Linker.found_from(self, place: Location, name: Str) -> List<Size> {
+  if address.is_same_page(name) { return [] }  // The answer has to suit every page in the folder.
   location = address.resolve(place, name) else return []
   path = @path_in_site(location) else return []
 
