@@ -7,7 +7,7 @@ data Fragment {
   addresses: List<IncludedAddress> = [],
   bases: List<Text> = [],
   includes: List<Text> = [],
-  is_page: Bool = false,  // whether it has references of its own for its addresses and includes
+  has_references: Bool = false,  // of its own, for these addresses and includes
 }
 
 // `template` has the clues in its placeholders, which are the same in every page.
@@ -100,10 +100,8 @@ fn Linker.add_included_files<E>(
       if not seen.add(file) { continue }
       included.push(Included { file, by })
       fragment = known.fragments.get_or_insert_by(file, () => @read_fragment(file, contents))
-      for nested in known.cache.nested.get_or_insert_by(
-        file,
-        () => @nested_in(file, fragment, own),
-      ) {
+      inside = known.cache.nested.get_or_insert_by(file, () => @nested_in(file, fragment, own))
+      for nested in inside {
         if named.has(nested.group) { continue }
         named[nested.group] = by
         ahead.push(nested.group)
@@ -139,13 +137,13 @@ fn Linker.read_fragment<E>(
 
   // Whatever its name, a file that's put into a page is part of a page.
   format = formats.format_of(@files[file].path)
-  var fragment = Fragment { is_page: format != :unknown }, written = Set<Text>()
-  for page in formats.scan(if fragment.is_page { format } else { :server_page }, bytes) {
+  var fragment = Fragment { has_references: format != :unknown }, written = Set<Text>()
+  for page in formats.scan(if fragment.has_references { format } else { :server_page }, bytes) {
     if page.base is some(base) { fragment.bases.push(base) }
     fragment.includes.extend(page.includes.map(include => include.name))
     for mention in page.mentions {
       // Any other address leads to the same place from every page.
-      is_needed = address.is_relative(mention.text) or not fragment.is_page
+      is_needed = address.is_relative(mention.text) or not fragment.has_references
       if mention.kind == :address and is_needed { written.add(mention.text) }
     }
   }
@@ -171,7 +169,7 @@ fn Linker.nested_in(edit self, file: Size, fragment: Fragment, page: Location) -
   for name in fragment.includes {
     beside = @found_from(own, name)
     for group in @named_by(name, [own, page]) {
-      found.push(Nested { group, is_new: not (fragment.is_page and beside.has(group)) })
+      found.push(Nested { group, is_new: not (fragment.has_references and beside.has(group)) })
     }
   }
 
@@ -216,7 +214,7 @@ fn Linker.groups_in(
 
   // The file's own references say as much, and more exactly.
   is_at_home =
-    fragment.is_page and fragment.bases.is_empty() and @location_of(file).folder() == folder
+    fragment.has_references and fragment.bases.is_empty() and @location_of(file).folder() == folder
   if is_at_home and base is none { return [] }
 
   start = base else folder
