@@ -1,32 +1,15 @@
 # Notes
 
 ## Open questions about the spec
-- Should the first file of a `replace` pair be uncertain too? Today it needn't be in use, as was
-  asked. So if home_off.gif is an orphan, home_on.gif is uncertain only until home_off.gif is
-  removed, and is an orphan in the next report. That's the one exception to rule 8.
-- Should these keep their files too? Today each leaves a file that may be in use among the orphans.
-  A rule for it would also keep some files that aren't.
-  - A rollover by a regular expression, `replace(/off\.gif$/, "on.gif")`, or a `replaceAll` that
-    changes several places in one path.
-  - A plain word in a sum, as in `dir + "logo" + ext` or `"slide" + n + ext`, or a folder and a name
-    in separate variables.
-  - A module's name that isn't given to a loader's call, as in
-    `require.config({paths: {g: "gallery"}})`, and gallery.min.js for `require("gallery")`.
-  - What only some servers answer: about.shtml for `about`, a.jpg for a script's `"a-300x200.jpg"`,
-    and the top index page for `/blog` with `--url /blog/`, or for `/blog/` without it.
-  - A source map that isn't beside its script, since only a comment names it.
-  - A script in Shift_JIS or another old encoding that only its page declares.
-- Should a very large text file be left unread? Today it's read whole, in about four times its size
-  of memory, so a log of some gigabytes in the folder can exhaust it.
-- Should a tag in a server's string only make its file uncertain? Today it can make it reachable,
-  as rule 9 says. That changes no savings.
+None.
 
 ## Rules that must always hold
 1. A file that a surviving file refers to, or might name by the rules below, is never called an
    orphan. A script can compute a name in ways that no rule foresees, and such a file can be missed.
-2. A file that only orphans refer to is an orphan too, so an orphaned script keeps nothing alive.
-3. A file that a surviving script's strings might name by the rules below is left out of the
-   savings. It's uncertain, unless something else makes it reachable.
+2. A file that only orphans refer to is an orphan too, so an orphaned script keeps nothing alive. Nor
+   does an orphaned page, even if it includes a menu that's in use.
+3. A file that a surviving page or script might name or lead to by the rules below is left out of
+   the savings. It's uncertain, unless something else makes it reachable.
 4. Reachable, uncertain and orphaned bytes add up exactly to the folder's total.
 5. Every orphan is in one island, no file outside an island refers to it or might name it by the
    rules below, and the largest island comes first.
@@ -109,8 +92,8 @@
 
 **Includes**
 - A page includes a file by `#include`, wherever that is in the page, or by `include` or `require`
-  (with or without `_once`, in any case) in its server code. One whose name is computed, even as
-  `__DIR__ . "/nav.php"`, isn't followed.
+  (with or without `_once`, in any case) in its server code. A text file with an unknown extension
+  is a page here if it starts with `<`.
 - Each relative address in that file, and in what it includes in turn, might also lead where it would
   if it stood in the page, or mean what it might there. A `<base>` in the page or in any of those
   files may apply to it. An included text file is read as a page for this, whatever its extension.
@@ -126,3 +109,15 @@
   `@2x`, `-300x200`, `-640w`, `-48px`, a word such as `thumb` or `large`, a folder with such a name,
   or a usual width such as `-640`. So IMG_1024.jpg and IMG_1280.jpg are taken for a family, and
   slide-1.jpg and slide-2.jpg aren't.
+
+**Known limits.** Each leaves a file that may be in use among the orphans. README.md has more.
+- A `replaceAll` that changes several places in one path.
+- A plain word in a sum, as in `dir + "logo" + ext` or `"slide" + n + ext`.
+- A module's name that isn't given to a loader's call or to `data-main`, as in
+  `require.config({paths: {g: "gallery"}})`, and gallery.min.js for `require("gallery")`.
+- What only some servers answer: about.shtml for `about`, a.jpg for a script's `"a-300x200.jpg"`,
+  gallery.php for a script's `"gallery.php/2019"`, and the top index page for `/blog` with
+  `--url /blog/`, or for `/blog/` without it.
+- A page's own addresses, if its `<base>` is in a file that it includes.
+- A source map that isn't beside its script, since only a comment names it.
+- A script in Shift_JIS or another old encoding that only its page declares.

@@ -52,6 +52,9 @@ to itself by full addresses, or isn't at the top of its host, say where the fold
 It exits with 0 whether or not there are orphans, with 2 and no report for a wrong argument or
 anything that can't be read, and with 3 if its output was lost.
 
+Each text file is read whole, whatever its size, and takes about four times that size in memory. A
+200 MB log took 750 MB, so move a log of some gigabytes out of the folder first.
+
 ## What it can miss
 
 **A script can compute a name in ways that no rule foresees, so a file that's listed as an orphan
@@ -67,7 +70,20 @@ their strings spell, whole or in part, these are recognized:
 But with a regular expression, as in `pic.src.replace(/off\.gif$/, "on.gif")`, img/home_on.gif is
 still called an orphan. So is img/slide1.jpg after `var dir = "img", base = "slide"`.
 
-Nor can it see what isn't in the folder's text: links from other sites or from mail, names that come
+A server's code isn't run either, but these are recognized in a page:
+
+| The page has | Which makes uncertain |
+|-|-|
+| `<!--#include virtual="/inc/nav.html" -->` or `include "../inc/nav.php"` | what the menu's links lead to from this page, such as shop/cart.html |
+| `$dir = "photos"; scandir($dir)` | all that's in photos/ |
+| `<script data-main="main">` | main.js |
+| `<a href="gallery.php/2019">` | gallery.php |
+
+But a gallery that lists `"."` doesn't keep its photos. The page links in a fragment that a script
+fetches aren't followed from the page that shows it. Nor are those in a file whose include is
+computed, as in `include __DIR__ . "/nav.php"`.
+
+It can't see what isn't in the folder's text: links from other sites or from mail, names that come
 whole from a database, or references inside PDFs and other binary or compressed files. NOTES.md lists
 the other gaps that are known, and has the detailed rules.
 
@@ -84,6 +100,8 @@ FOLDER, each once and with its size. That the listing has all that's on the disk
 - Adding references that are guesses makes no file reachable, and no survivor an orphan. What the
   scanners take for a script's string adds only guesses, and takes no reference away. That they tell
   strings from addresses, and that one string doesn't hide another from them, is only tested.
+  Following a page's includes adds only guesses too, and so does a word that's taken for a listed
+  folder or a module. That a path after a server's page adds only a guess is only tested.
 - Removing orphans changes no other verdict, as long as the references between the other files stay
   the same. That they do, apart from a `replace` pair, is only tested.
 - The chain behind an explanation is unbroken, and each step is one of those references. A reachable
@@ -106,11 +124,13 @@ the right name and number in the right place is only tested. So are the sentence
 warning about links, and the cause that a heading gives.
 
 **The rest is only tested,** above all **finding the references** in markup, styles and scripts. So
-are deciding what a string or a call might name, telling a picture's sizes, following links, and
-picking the entries and the files that are kept by custom. The tests have examples and real folders.
-On generated sites, they compare the whole report and `--why` with a slow model, and check the
-verdicts again after removing each island, adding a string or leaving out `--url`. By hand, a site
-of 240,000 files and 300 MB took 5 to 9 seconds and about 250 MB of memory.
+are deciding what a string or a call might name, where an included address leads and whose reference
+it is, telling a picture's sizes, following links, and picking the entries and the files that are
+kept by custom. The tests have examples and real folders. On generated sites, they compare the whole
+report and `--why` with a slow model, and check the verdicts again after removing each island,
+adding a string, leaving out `--url` or pasting each included address into its page. By hand, a site
+of 240,000 files and 300 MB took 5 to 9 seconds and about 250 MB of memory, and a menu of 200 links
+that's included from 5,000 folders took 4 to 8 seconds.
 
 The compiler checks that it has no code that changes a file or runs a program. That it reads no file
 outside FOLDER is enforced as it runs, by the limits in package.stet.

@@ -1090,3 +1090,16 @@ test "README.md's examples of what's missed are still missed" {
     ("img/slide1.jpg", ""),
   ]) == ["img/home_on.gif", "img/slide1.jpg"]
 }
+
+test "README.md's examples of what's missed in a page are still missed" {
+  page = """
+    <?php scandir("."); include __DIR__ . "/../inc/nav.php" ?>
+    <script>fetch("/inc/nav.php")</script>
+    """
+  expect orphans([
+    ("shop/index.php", page),
+    ("inc/nav.php", "<a href=cart/>"),
+    ("shop/cart/index.html", ""),
+    ("shop/a.jpg", ""),
+  ]) == ["shop/cart/index.html", "shop/a.jpg"]
+}
