@@ -436,6 +436,12 @@ test "a ?> in a string doesn't hide the rest of a server's code" {
   expect orphans([("index.php", page), ("team/ann.jpg", ""), ("old/a.gif", "")]) == ["old/a.gif"]
 }
 
+test "a heredoc doesn't hide the rest of a server's code" {
+  before = each("f(<<<END\nAccept: image/*\nEND);", "f(<<<END\nIt's ?> /*\n  END);".repeat(2))
+  page = "<?php {before}\n$a = \"team/$name.jpg\"; ?>"
+  expect orphans([("index.php", page), ("team/ann.jpg", "")]) == []
+}
+
 test "a server's code counts in a page whose name doesn't say that it has any" {
   page = `<html><?php if ($user->is_new) include "welcome.inc"; ?>`
   expect orphans([(each("index.html", "index.php5"), page), ("welcome.inc", "")]) == []
