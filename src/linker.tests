@@ -442,6 +442,28 @@ test "a heredoc doesn't hide the rest of a server's code" {
   expect orphans([("index.php", page), ("team/ann.jpg", "")]) == []
 }
 
+// What might begin or end something, if a heredoc's text were taken for code.
+table Stray  | text: Str {
+  word       | "a "
+  apostrophe | "'"
+  quote      | `"`
+  backtick   | "`"
+  comment    | "/*"
+  closer     | "?>"
+  newline    | "\n"
+}
+
+test "whatever is in its heredocs, a server's code keeps what the strings after them name" (
+  texts: [[Stray; 3]; 2],
+) {
+  var code = ""
+  for at, text in texts {
+    code.add("f(<<<END\n{text.map(stray => stray.text).join("")}\nEND, \"d{at}/$name.jpg\");\n")
+  }
+
+  expect orphans([("index.php", "<?php {code} ?>"), ("d0/a.jpg", ""), ("d1/a.jpg", "")]) == []
+}
+
 test "a server's code counts in a page whose name doesn't say that it has any" {
   page = `<html><?php if ($user->is_new) include "welcome.inc"; ?>`
   expect orphans([(each("index.html", "index.php5"), page), ("welcome.inc", "")]) == []
