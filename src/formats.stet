@@ -135,6 +135,7 @@ fn scan_with_code(text: Str) -> Page {
   // A quote or a space in the code may have ended an address too soon.
   filled = page.scan(without_code(text)).mentions
   found.mentions.append(filled.filter(mention => mention.text.contains(code_mark)))
+  found.mentions.append(server_code.after_heredocs(text))
   add_server_work(edit found, text)
   found
 }

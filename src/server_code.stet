@@ -3,6 +3,7 @@
 import ./clues
 import ./mention { Include, Lines, Mention }
 import ./php
+import ./script
 
 // The plain words among the code's strings, if it lists a folder anywhere.
 pub fn listed_folders(page: Str) -> List<Mention> {
@@ -12,7 +13,7 @@ pub fn listed_folders(page: Str) -> List<Mention> {
     :string(text) => if clues.is_plain_word(text) {
       words.push(Mention { kind: :folder_name, text, line: lines.line_at(after.at) })
     }
-    :mark(_) => {}
+    :heredoc | :mark(_) => {}
   })
 
   if has_listing { words } else { [] }
@@ -53,8 +54,23 @@ fn Reader.read_name(edit self) -> Text? {
   }
 }
 
+// What the code after each heredoc mentions. A script's scanner takes a heredoc's text for code,
+// and so may have lost its place there.
+pub fn after_heredocs(page: Str) -> List<Mention> {
+  if not page.contains("<<<") { return [] }
+  var found = List<Mention>(), lines = Lines(page.bytes, 1)
+  each_token(page, (token, after) => {
+    if token is not :heredoc { return }
+    var reader = copy after, end = after.at
+    while reader.next() is some(next) and next is not :heredoc { end = reader.at }
+    found.append(script.scan(page[after.at..end], lines.line_at(after.at)))
+  })
+
+  found
+}
+
 // A string is as it's written, without its quotes.
-type Token = word(Str) | string(Str) | mark(u8)
+type Token = word(Str) | string(Str) | heredoc | mark(u8)
 
 // A place in a block of code. `source` is the page from its start, and ends with the block unless
 // that's PHP, whose ?> may be in a string.
@@ -106,7 +122,10 @@ fn Reader.next(edit self) -> Token? {
       } else {
         rest.size
       }
-      ['<', '<', '<', ..] if @is_php => @at += heredoc_size(@source[start..])
+      ['<', '<', '<', ..] if @is_php => {
+        @at += heredoc_size(@source[start..])
+        return :heredoc
+      }
       ['"' | '\'', ..] => {
         // Elsewhere a string ends with its line, as does a comment that begins with ' in VBScript.
         size = php.string_size(rest)

@@ -20,6 +20,7 @@ test "no page makes the reader panic" (pieces: List<Piece>) {
   page = pieces.map(piece => piece.text).join("")
   _ = listed_folders(page)
   _ = includes(page)
+  _ = after_heredocs(page)
 }
 
 test "a word has the line that it's on" {
