@@ -1,9 +1,16 @@
 # Notes
 
 ## Open questions about the spec
-None.
+- No decision takes away what an include's addresses lead to. Does that go for an included file's
+  address that isn't relative and leads to no file, such as `/IMG/a.png`? It's taken to be that
+  file's own guess, which can be dropped. What a relative one might mean always stays.
+- Should `a.js:2 means nothing` cover all the guesses on that line? That form is taken to have no
+  line number, so it's about a file called a.js:2, and only gets a warning.
 
 ## Rules that must always hold
+In these, a guess that a decision drops names nothing, and what a decision puts in its place is a
+reference like any other.
+
 1. A file that a surviving file refers to, or might name by the rules below, is never called an
    orphan. A script can compute a name in ways that no rule foresees, and such a file can be missed.
 2. A file that only orphans refer to is an orphan too, so an orphaned script keeps nothing alive. Nor
@@ -15,12 +22,18 @@ None.
    rules below, and the largest island comes first.
 6. For any file that survives, I can be shown a true chain of references that leads to it.
 7. Nothing in my folder is ever changed.
-8. Removing an island leaves every other file's verdict as it was, unless the island has the first
-   file of a `replace` pair.
+8. With the same decisions, removing an island leaves every other file's verdict as it was, unless
+   the island has the first file of a `replace` pair.
 9. A guess only adds doubt. More strings in a script never make a file reachable, nor turn a
    survivor into an orphan. A string that a browser may take for markup is an exception, such as
    `</script>` in a page's own script, or a tag in a server page's code, which is read as markup too.
-   So is one that a server may take for the start or the end of its code, such as `<%`.
+   So is one that a server may take for the start or the end of its code, such as `<%`. And a
+   string that a decision covers makes reachable what that decision says.
+10. A decision drops only the guesses that it covers. A file that I keep, or that a survivor refers
+    to by a decision or by anything that wasn't dropped, is never an orphan.
+11. No decision takes away a certain reference, a picture's other sizes, a compressed copy or map,
+    what's kept by custom, or an include and what its addresses lead to.
+12. The order of the decisions changes no verdict.
 
 ## Other rules
 **Files**
@@ -61,7 +74,7 @@ None.
   server's page, or a page with an unknown extension, is searched as a text file too, so even its
   comments can make a file uncertain.
 - A file that a script names in full is uncertain, since nothing shows that the string is used as an
-  address. Only an `import` makes a file reachable from a script.
+  address. Only an `import` or a decision makes a file reachable from a script.
 - A string might name any file whose path ends with it, in any case, with or without an extension.
   Strings that are added together are read as one.
 - If that names nothing, its first folders are left out, one by one, until the rest names a file
@@ -109,6 +122,22 @@ None.
   `@2x`, `-300x200`, `-640w`, `-48px`, a word such as `thumb` or `large`, a folder with such a name,
   or a usual width such as `-640`. So IMG_1024.jpg and IMG_1280.jpg are taken for a family, and
   slide-1.jpg and slide-2.jpg aren't.
+
+**Decisions**
+- FILE may begin with a byte order mark, and its lines may end with LF, CR LF or CR. One that isn't
+  UTF-8 can't be read. Only the first mistake that's found is reported.
+- A line's words have one space between them. Its quote runs from the first ` has "` to the last
+  `" means `. A line such as `keep fit.js means nothing`, which has two forms, is a `keep` if that
+  matches a file.
+- A quote is compared with what a heading would print: a part of a string of over 80 bytes, and
+  U+FFFD for a tab or a line break. A `*` in it stands for itself.
+- A string that could name no file on any site, such as `dir + "/" + name`, isn't a guess. Nor is an
+  address that leads to a file. One that doesn't is, and all that it might mean is dropped with it,
+  even another size of its picture. A link to a folder has a guess with no line number.
+- What a file that's kept by custom guesses can be dropped, and so can a computed include's string.
+- Any other include is a guess that stays when it's covered. The line's files are added to it.
+- A file's first guess, in `--why`, is the one on its lowest line. Any file whose guess was dropped
+  is listed as ruled out, even an orphan or the file that was asked about.
 
 **Known limits.** Each leaves a file that may be in use among the orphans. README.md has more.
 - A `replaceAll` that changes several places in one path.
