@@ -1,6 +1,7 @@
 // Explains a file's verdict.
 import printf
 import ./customs { custom_for }
+import ./decisions { Decisions }
 import ./site { Site }
 import ./trace { Mark, Roots, Step, are_justified, is_reachable, leads_to, survives }
 
@@ -52,7 +53,11 @@ spec fn joins(hops: [Hop], file: Int, root: Int) -> Bool {
     and every at in 1..hops.size { hops[at].to == hops[at - 1].step.from }
 }
 
-pub fn explain(site: Site, roots: Roots, marks: [Mark], file: Size) -> Text {
+// What an explanation needs that a trace doesn't. A trace takes the files that a decision keeps for
+// entries too.
+pub data Reasons { entry_pages: List<Size>, decisions: Decisions }
+
+pub fn explain(site: Site, roots: Roots, marks: [Mark], reasons: Reasons, file: Size) -> Text {
   proved require are_justified(site, roots, marks) and file < marks.size
 
   path = site.files[file].path
@@ -66,11 +71,17 @@ pub fn explain(site: Site, roots: Roots, marks: [Mark], file: Size) -> Text {
   } else {
     chain = chain_to(site, roots, marks, file)
     lines.push("{path} is {marks[file].verdict.name}:")
-    lines.push("  {site.files[chain.root].path} {describe_root(site, marks, chain.root)}")
+    start = describe_kept(reasons, chain.root) else describe_root(site, marks, chain.root)
+    lines.push("  {site.files[chain.root].path} {start}")
     for hop in reverse chain.hops { lines.push("  {describe(site, hop)}") }
   }
 
   lines.map(line => "{printf.replace_control_chars(line)}\n").join("")
+}
+
+fn describe_kept(reasons: Reasons, root: Size) -> Text? {
+  if reasons.entry_pages.has(root) { return none }
+  "is kept by {reasons.decisions.place_of(try reasons.decisions.kept.get(root))}"
 }
 
 pub fn describe_root(site: Site, marks: [Mark], root: Size) -> Text {

@@ -1,5 +1,5 @@
 // Reads the site's folder. No other module touches the disk, and nothing outside the folder is
-// read.
+// read but the decisions.
 import file_details
 import io
 import system
@@ -93,3 +93,5 @@ pub fn Folder.is_readable(self, file: File) -> Bool {
   :link(target) = file.kind else return file.kind is :regular
   @files.any(other => other.path == target and other.kind is :regular)
 }
+
+pub fn read_decisions(path: Path) -> Text { io.read_text(path) }

@@ -1,9 +1,11 @@
-// orphans FOLDER ENTRY... [--url URL] [--why FILE]...
+// orphans FOLDER ENTRY... [--url URL] [--decisions FILE] [--why FILE]...
 import cli
 import io
+import system
 import ./address
 import ./customs
-import ./explain
+import ./decisions { Decisions, Mistake }
+import ./explain { Reasons }
 import ./folder
 import ./linker
 import ./lookup { NoSuchFile }
@@ -13,10 +15,11 @@ import ./trace { Roots }
 
 // Finds the files in a website's folder that nothing reachable from its entry pages uses.
 data Options {
-  folder: cli.File,  // the top of the site
-  entries: Entries,  // the pages that visitors start from, such as index.html
-  why: List<Text>,   // explain why this file is needed, in place of the report
-  url: Home = "/",   // where the folder is served, such as https://example.com/
+  folder: cli.File,      // the top of the site
+  entries: Entries,      // the pages that visitors start from, such as index.html
+  why: List<Text>,       // explain why this file is needed, in place of the report
+  url: Home = "/",       // where the folder is served, such as https://example.com/
+  decisions: cli.File?,  // says which files to keep, and what the guesses mean
 }
 
 type Entries = List<Text> where it.size > 0
@@ -24,7 +27,11 @@ type Entries = List<Text> where it.size > 0
 type Home = Text where address.home(it) is not none, "must begin with https://, http:// or /"
 
 Options is cli.Cli {
-  folder as "FOLDER", entries as "ENTRY", why as "--why FILE", url as "--url URL"
+  folder as "FOLDER",
+  entries as "ENTRY",
+  why as "--why FILE",
+  url as "--url URL",
+  decisions as "--decisions FILE"
 }
 
 // Nothing in the folder is ever changed.
@@ -34,12 +41,12 @@ claim never uses programs
 fn run(options: Options) -> Text {
   // The files that are traced are the folder's, each once and with its size.
   claim before folder.open(path) { path == options.folder.path() }
-  claim before answer(site, _, _) {
+  claim before answer(site, _, _, _) {
     any folder.list_all(_) returned entries { folder.are_files_of(site.files, entries) }
   }
 
   claim if succeeds {
-    any answer(_, _, _) returned text { text == result }
+    any answer(_, _, _, _) returned text { text == result }
   }
 
   top = folder.open(options.folder.path())
@@ -51,11 +58,17 @@ fn run(options: Options) -> Text {
 
   asked = options.why.map(name => lookup.find(top.files, "{options.folder}", name)[0])
   home = address.home(options.url) else panic("its type checks it")
+  var decided = Decisions {}
+  if options.decisions is some(file) {
+    decided = decisions.parse(file.text(), folder.read_decisions(file.path()), top.files)
+  }
+
   site = linker.link(top.files, home, (file, limit) => top.read(file, limit))
-  answer(site, Roots { entries, kept: customs.kept(top.files) }, asked)
+  roots = Roots { entries: entries + decided.kept.keys(), kept: customs.kept(top.files) }
+  answer(site, roots, Reasons { entry_pages: entries, decisions: decided }, asked)
 }
 
-fn answer(site: Site, roots: Roots, asked: [Size]) -> Text {
+fn answer(site: Site, roots: Roots, reasons: Reasons, asked: [Size]) -> Text {
   require every file in asked { file < site.files.size }
 
   // The report is of the whole site, with the verdicts that a trace from its roots gives.
@@ -63,7 +76,7 @@ fn answer(site: Site, roots: Roots, asked: [Size]) -> Text {
 
   marks = trace.trace(site, roots)
   if asked.is_empty() { return report.report(site, marks) }
-  asked.map(file => explain.explain(site, roots, marks, file)).join("\n")
+  asked.map(file => explain.explain(site, roots, marks, reasons, file)).join("\n")
 }
 
 fn main() -> u8 {
@@ -79,6 +92,10 @@ fn main() -> u8 {
   output = run(options) catch e {
     return match e {
       NoSuchFile(missing) => io.report(2, "orphans: {missing.name} isn't a file in the folder")
+      Mistake(mistake) => io.report(
+        2,
+        "orphans: {system.unquoted_line("{mistake.place}: {mistake.problem.message}")}",
+      )
       io.Error(failure) => io.report(2, "orphans: {failure}")
     }
   }

@@ -787,6 +787,83 @@ test "a menu and what it leads to have one cause, however it's included" with sc
   })
 }
 
+fn run_with(decisions: Str, options: Str = "") -> CommandResult {
+  scenarios.write_file("decisions.txt", decisions)
+  run_command("site index.html {options} --decisions decisions.txt")
+}
+
+test "the files that I keep are reachable, with what they use" with scenarios {
+  files: List<(Str, Str)> = [
+    ("index.html", "<p>Hi</p>\n"),
+    ("mail/May 2026/a.html", "<img src=\"/img/seal.png\">\n"),
+    ("mail/b.gif", "bbb"),
+    ("img/seal.png", "seal"),
+    ("img/seal@2x.png", "seal two"),
+    ("Mail/c.gif", "cc"),
+    ("old/mail/d.gif", "ddddd"),
+    ("press/our logo.gif", "logo"),
+  ]
+
+  decisions = "# Used from outside\r\n\r\n  keep mail/*  \r\nkeep press/our logo.gif\r\n"
+  with_site(files, () => {
+    expect run_with(decisions) == CommandResult {
+      stdout: """
+                   Files  Bytes
+        Reachable      6     55
+        Uncertain      0      0
+        Orphaned       2      7
+        Total          8     62
+
+        Removing the orphans would save 7 B, with 7 B in 2 pictures and 0 B in 0 fonts.
+
+        Island 1: 1 file, 5 bytes
+                    5  old/mail/d.gif
+
+        Island 2: 1 file, 2 bytes
+                    2  Mail/c.gif
+
+        """,
+    }
+  })
+}
+
+test "a chain starts with the first line that keeps its file, unless that's an entry"
+    with scenarios {
+  with_site(layered_site, () => {
+    scenarios.write_file("my/own list", "# Mine\nkeep *.html\nkeep old.html")
+    expect run_command("site index.html --decisions './my/own list' --why old.gif --why index.html")
+      == CommandResult {
+        stdout: """
+          old.gif is reachable:
+            old.html is kept by ./my/own list:2
+            old.html:1 refers to old.gif: "old.gif"
+
+          index.html is reachable:
+            index.html is an entry page
+
+          """,
+      }
+  })
+}
+
+test "decisions that can't be read are an error, and give no report" with scenarios {
+  with_site(small_site, () => {
+    scenarios.write_file("latin", concat(["# caf", [0xe9]]))
+    name = each("gone", "latin", "site")
+    ran = run_command("site index.html --decisions {name}")
+    expect ran.exit_code == 2 and ran.stdout == "" and ran.stderr.contains(name)
+  })
+}
+
+test "a keep that matches no file is an error that names its line" with scenarios {
+  with_site(small_site, () => {
+    expect run_with("keep old.gif\n\nkeep mail/*") == CommandResult {
+      exit_code: 2,
+      stderr: "orphans: decisions.txt:3: no file in the folder matches the path at the end of this line\n",
+    }
+  })
+}
+
 fn with_made_site(made: MadeSite, scene: fn()) {
   with_site([], () => {
     for member in made.members() {

@@ -4,6 +4,7 @@ import ./site { Reference, Site }
 pub type Verdict = reachable | uncertain | orphaned
 
 // The files that a trace starts from. The `kept` ones might be needed though nothing names them.
+// Those that a decision keeps are needed for certain, so they're among the `entries`.
 pub data Roots { entries: List<Size>, kept: List<Size> = [] }
 
 // One of a file's references, by its position among them.
