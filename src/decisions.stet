@@ -1,10 +1,29 @@
 // Reads the decisions that the site's owner has written down.
 import unicode
 import ./folder { File }
+import ./listing
 import ./pattern { Pattern }
 
 // `name` is the file's, as it was given. `kept` has the first line that keeps each file.
-pub data Decisions { name: Text = "", kept: Map<Size, Int> = Map() }
+pub data Decisions { name: Text = "", kept: Map<Size, Int> = Map(), meanings: List<Meaning> = [] }
+
+// A `means` line. `number` is the line's own, and `meant` is none for `nothing`.
+pub data Meaning { number: Int, scope: Scope, meant: Pattern? }
+
+// The left side of such a line. With no quote, it covers all of a file's guesses.
+pub data Scope { files: Pattern, line: Int? = none, quote: Text? = none }
+
+// A guess as an Uncertain heading would print it.
+pub data Guess { line: Int?, quote: Text }
+
+pub fn Guess.new(text: Str, line: Int?) -> Guess { Guess { line, quote: listing.shown(text) } }
+
+pub fn Scope.covers(self, path: Str, guess: Guess) -> Bool { @fits(guess) and @files.matches(path) }
+
+// Whether it covers this guess in the files that it matches.
+pub fn Scope.fits(self, guess: Guess) -> Bool {
+  (@line is none or @line == guess.line) and (@quote is none or @quote == guess.quote)
+}
 
 // `place` names the line, as in decisions.txt:3.
 pub data Mistake { place: Text, problem: Problem }
@@ -28,10 +47,12 @@ pub fn parse(name: Str, text: Str, files: [File]) -> Decisions {
     if line.is_empty() or line.starts_with("#") { continue }
     kept = line.strip_prefix("keep ")
     if kept is some(pattern) and decisions.keep(Pattern(pattern), files, number) { continue }
-    fail Mistake {
+    meaning = parse_meaning(line, number) else fail Mistake {
       place: decisions.place_of(number),
       problem: if kept is none { :no_form } else { :no_file },
     }
+
+    decisions.meanings.push(meaning)
   }
 
   decisions
@@ -47,4 +68,27 @@ fn Decisions.keep(edit self, pattern: Pattern, files: [File], number: Int) -> Bo
   }
 
   has_match
+}
+
+fn parse_meaning(line: Str, number: Int) -> Meaning? {
+  if line.starts_with(`has "`) { return none }  // The path was left out.
+  (place, some(rest)) = line.cut_text(` has "`) else {
+    files = Pattern(try line.strip_suffix(" means nothing"))
+    return Meaning { number, scope: Scope { files }, meant: none }
+  }
+
+  // The quote may have any words in it, so it goes on as far as it can.
+  var parts = rest.split_text(`" means `)
+  meant = try parts.pop()
+  if parts.is_empty() { return none }
+
+  (before, after) = place.cut_last(':')
+  at = after?.parse_digits(10)
+  path = if at is none { place } else { before }
+  if path.is_empty() { return none }
+  Meaning {
+    number,
+    scope: Scope { files: Pattern(path), line: at, quote: parts.join(`" means `) },
+    meant: if meant == "nothing" { none } else { Pattern(meant) },
+  }
 }

@@ -10,6 +10,7 @@ import ./folder
 import ./linker
 import ./lookup { NoSuchFile }
 import ./report
+import ./settle
 import ./site { Site }
 import ./trace { Roots }
 
@@ -64,8 +65,13 @@ fn run(options: Options) -> Text {
   }
 
   site = linker.link(top.files, home, (file, limit) => top.read(file, limit))
+  settled = settle.settle(site, decided.meanings)
+  for place in settled.check(decided) {
+    Log.line("orphans: {system.unquoted_line(place)}: warning: this line covers no guess")
+  }
+
   roots = Roots { entries: entries + decided.kept.keys(), kept: customs.kept(top.files) }
-  answer(site, roots, Reasons { entry_pages: entries, decisions: decided }, asked)
+  answer(settled.site, roots, Reasons { entry_pages: entries, decisions: decided }, asked)
 }
 
 fn answer(site: Site, roots: Roots, reasons: Reasons, asked: [Size]) -> Text {

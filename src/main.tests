@@ -864,6 +864,165 @@ test "a keep that matches no file is an error that names its line" with scenario
   })
 }
 
+test "a settled guess keeps the files of all the lines that cover it, and no others"
+    with scenarios {
+  files: List<(Str, Str)> = [
+    ("index.html", "<script src=\"js/slides.js\"></script>\n<img data-src=\"img/lazy.jpg\">\n"),
+    ("js/slides.js", "function show(dir, n) \{\n  pic.src = dir + n + \".jpg\";\n}\n"),
+    ("slides/1.jpg", "one"),
+    ("slides/more/2.jpg", "two!"),
+    ("tour/3.jpg", "three"),
+    ("img/lazy.jpg", "lazy pic"),
+    ("old/a.jpg", "an old photo"),
+  ]
+
+  decisions =
+    "js/slides.js:2 has \"….jpg\" means slides/*.jpg\njs/slides.js has \"….jpg\" means tour/*\n"
+  with_site(files, () => {
+    expect run_with(decisions) == CommandResult {
+      stdout: """
+                   Files  Bytes
+        Reachable      5    135
+        Uncertain      1      8
+        Orphaned       1     12
+        Total          7    155
+
+        Removing the orphans would save 12 B, with 12 B in 1 picture and 0 B in 0 fonts.
+
+        Island 1: 1 file, 12 bytes
+                   12  old/a.jpg
+
+        Uncertain: 1 file, 8 bytes, because index.html:2 has "img/lazy.jpg"
+                    8  img/lazy.jpg
+
+        """,
+    }
+  })
+}
+
+test "a decision leaves other lines' guesses, certain references and maps alone" with scenarios {
+  files: List<(Str, Str)> = [
+    ("index.html", "<script src=\"a.js\"></script><script src=\"lib.js\"></script>\n"),
+    ("a.js", "p.src = dir + n + \".jpg\";\nq.src = who + n + \".jpg\";\n"),
+    ("lib.js", "import \"./dep.js\";\nfind(\"header\");\n"),
+    ("lib.js.map", "\{}"),
+    ("dep.js", "// dep\n"),
+    ("slides/1.jpg", "one"),
+    ("faces/ann.jpg", "a face"),
+    ("img/header.gif", "old header"),
+  ]
+
+  decisions = "a.js:1 has \"….jpg\" means slides/*\nlib.js means nothing\n"
+  with_site(files, () => {
+    expect run_with(decisions) == CommandResult {
+      stdout: """
+                   Files  Bytes
+        Reachable      5    156
+        Uncertain      2      8
+        Orphaned       1     10
+        Total          8    174
+
+        Removing the orphans would save 10 B, with 10 B in 1 picture and 0 B in 0 fonts.
+
+        Island 1: 1 file, 10 bytes
+                   10  img/header.gif
+
+        Uncertain: 1 file, 6 bytes, because a.js:2 has "….jpg"
+                    6  faces/ann.jpg
+
+        Uncertain: 1 file, 2 bytes, because each is a copy or a map of a file that's in use
+                    2  lib.js.map
+
+        """,
+    }
+  })
+}
+
+test "what a guess means has no better verdict than the file that has the guess" with scenarios {
+  files: List<(Str, Str)> = [
+    ("index.html", "<script>load(\"js/late.js\")</script>\n"),
+    ("js/late.js", "p.src = n + \".png\";\n"),
+    ("js/old.js", "p.src = n + \".gif\";\n"),
+    ("icons/a.png", "aa"),
+    ("spare.png", "spare"),
+    ("fx/b.gif", "bbb"),
+    ("fx/c.gif", "cccc"),
+    ("spare.gif", "spare gif"),
+  ]
+
+  decisions = "js/late.js:1 has \"….png\" means icons/*\njs/old.js:1 has \"….gif\" means fx/*\n"
+  with_site(files, () => {
+    expect run_with(decisions) == CommandResult {
+      stdout: """
+                   Files  Bytes
+        Reachable      1     36
+        Uncertain      2     22
+        Orphaned       5     41
+        Total          8     99
+
+        Removing the orphans would save 41 B, with 21 B in 4 pictures and 0 B in 0 fonts.
+
+        Island 1: 3 files, 27 bytes
+                    3  fx/b.gif
+                    4  fx/c.gif
+                   20  js/old.js
+
+        Island 2: 1 file, 9 bytes
+                    9  spare.gif
+
+        Island 3: 1 file, 5 bytes
+                    5  spare.png
+
+        Uncertain: 2 files, 22 bytes, because index.html:1 has "js/late.js"
+                    2  icons/a.png
+                   20  js/late.js
+
+        """,
+    }
+  })
+}
+
+const slide_show: List<(Str, Str)> = [
+  ("index.html", "<script src=\"js/slides.js\"></script>\n"),
+  ("js/slides.js", "function show(dir, n) \{\n  pic.src = dir + n + \".jpg\";\n}\n"),
+  ("slides/1.jpg", "one"),
+  ("old/a.jpg", "old"),
+  ("mail/a.gif", "gif"),
+]
+
+test "a means line that matches no file, or has no form, is an error that names it" with scenarios {
+  (text, start) = each(
+    ("keep mail/*\njs/slides.js:2 has \"….jpg\" means slide/*.jpg\n", "decisions.txt:2: no file"),
+    ("keep mail/*\n\njs/slides.js means slides/*.jpg\n", "decisions.txt:3: expected"),
+    ("* means nothing\n* has \"….jpg\" means slides\n", "decisions.txt:2: no file"),
+  )
+  with_site(slide_show, () => {
+    ran = run_with(text)
+    expect ran.exit_code == 2 and ran.stdout == "" and ran.stderr.starts_with("orphans: {start}")
+  })
+}
+
+test "a line that covers no guess only gets a warning, whatever it means" with scenarios {
+  left = each(
+    `js/slides.js:1 has "….jpg"`,
+    `js/slides.js has ".jpg"`,
+    `js/slides.js has "*.jpg"`,
+    `js/slides.js has "….JPG"`,
+    `slides.js has "….jpg"`,
+    `index.html has "js/slides.js"`,
+  )
+  line = each(
+    ["mail/*", "gone/*", "nothing"].map(right => "{left} means {right}")
+      + ["index.html means nothing", "js/slides.js:2 means nothing"]
+  )
+  with_site(slide_show, () => {
+    expect run_with("\n{line}") == CommandResult {
+      stdout: run_command("site index.html").stdout,
+      stderr: "orphans: decisions.txt:2: warning: this line covers no guess\n",
+    }
+  })
+}
+
 fn with_made_site(made: MadeSite, scene: fn()) {
   with_site([], () => {
     for member in made.members() {

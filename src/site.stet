@@ -5,6 +5,7 @@ import ./folder { File }
 // The ways in which one file can need another. `verb` goes between the two in an explanation.
 pub table Relation | is_certain: Bool | verb: Str {
   address          | true             | "refers to"
+  decision         | true             | "refers to"
   link             | true             | "is a link to"
   folder_link      | false            | "is a link that might lead to"
   family           | true             | "is another size of"
@@ -16,6 +17,14 @@ pub table Relation | is_certain: Bool | verb: Str {
   other_host       | false            | "has an address on another host, which might serve"
   include          | false            | "includes"
   included_address | false            | "has an address that might lead to"
+}
+
+// Whether an Uncertain heading could quote it, so that a decision can cover it.
+pub fn Relation.is_guess(self) -> Bool { not @is_certain and self != :companion }
+
+// A decision that covers an include can add files, but takes none away.
+pub fn Relation.can_be_dropped(self) -> Bool {
+  @is_guess() and self is not :include | :included_address
 }
 
 // A reference leads to a group of files. Most groups have one member, but a string such as
