@@ -43,8 +43,10 @@ pub fn is_plain_word(text: Str) -> Bool {
 
 // The clues in a plain word with a slash after it. A name such as "my photos" is only taken whole.
 pub fn in_folder_name(word: Str) -> List<Text> {
-  if word.bytes.find_in(separators) is none { in_string("{word}/") } else { ["{word.trim()}/*"] }
+  if is_one_word(word) { in_string("{word}/") } else { ["{word.trim()}/*"] }
 }
+
+pub fn is_one_word(text: Str) -> Bool { text.bytes.find_in(separators) is none }
 
 // The host and the path of a full address.
 pub fn after_scheme(text: Str) -> Str? {

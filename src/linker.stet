@@ -1,13 +1,15 @@
 // Builds a site's graph, by matching what each file mentions to the files that are there.
-part linker_includes
+part linker_decisions, linker_includes
 
 import html
 import ./address { Location }
 import ./clues { PathStart }
+import ./decisions { Guess, Meaning }
 import ./families { Families }
 import ./folder { File }
 import ./formats
 import ./guess
+import ./listing
 import ./mention { Include, Mention, Replacement }
 import ./page { Page }
 import ./path_index { PathIndex }
@@ -37,19 +39,24 @@ type Linker {
   families: Families,
   references: List<List<Reference>>,
   groups: List<List<Size>>,
+  empty_group: Size,
+  meanings: [Meaning],
+  quotes: Quotes,
   guesses: Map<Clue, Size?> = Map(),  // the group for each clue, if it might name anything
 }
 
 // `home` is where the folder is served. `contents` is called for each file that could refer to
-// others, orphans included, and is given a limit if only the file's start is needed.
+// others, orphans included, and is given a limit if only the file's start is needed. The `meanings`
+// aren't applied here, but the site is given what they need.
 pub fn link<E>(
   files: [File],
   home: Location,
+  meanings: [Meaning],
   contents: fn(File, Size?) -> List<u8> fails E,
 ) -> Site {
   claim if succeeds { result.files == files }
 
-  var linker = Linker(files, home), inclusions = Inclusions {}
+  var linker = Linker(files, home, meanings), inclusions = Inclusions {}
   for position, file in files {
     linker.add_link(position, file)
     bytes = linker.read(file, contents) else continue
@@ -72,13 +79,14 @@ fn is_version_control(path: Str) -> Bool {
   path.split('/').any(name => name is ".git" | ".svn" | ".hg")
 }
 
-fn Linker.new(files: [File], home: Location) -> Linker {
+fn Linker.new(files: [File], home: Location, meanings: [Meaning]) -> Linker {
   var positions = Map<Text, Size>(), groups = List<List<Size>>()
   for position, file in files {
     positions[file.path] = position
     groups.push([position])
   }
 
+  groups.push([])
   references = List.filled(files.size, List<Reference>())
   Linker {
     home,
@@ -88,6 +96,9 @@ fn Linker.new(files: [File], home: Location) -> Linker {
     families: Families(files),
     references,
     groups,
+    empty_group: files.size,
+    meanings,
+    quotes: Quotes(meanings),
   }
 }
 
@@ -130,13 +141,12 @@ fn Linker.add_link(edit self, from: Size, file: File) {
   match file.kind {
     :link(target) => if @positions.get(target) is some(group) {
       @references[from].push(Reference { group, relation: :link })
-    } else if @group_for(:folder(target)) is some(group) {
-      @references[from].push(Reference { group, relation: :folder_link, text: "{target}/" })
+    } else {
+      @add_quoted(from, @group_for(:folder(target)), :folder_link, "{target}/", none)
     }
     // It may come back in by a full path.
     :lost_link(target) => for clue in clues.in_string(target) {
-      group = @group_for(:string(clue)) else continue
-      @references[from].push(Reference { group, relation: :folder_link, text: target })
+      @add_quoted(from, @group_for(:string(clue)), :folder_link, target, none)
     }
     :regular | :special => {}
   }
@@ -275,6 +285,10 @@ fn Linker.add_odd_names(edit self, from: Size, text: Str, relation: Relation, me
   for path in guess.spaced_paths(@index, unescaped) {
     @add_guess(from, :spaced_path(path), relation, mention)
   }
+
+  for path in @unmatched_spaced_paths(unescaped) {
+    @add_unmatched(from, relation, quote_of(:spaced_path(path), mention), mention.line)
+  }
 }
 
 fn Linker.add_script_string(edit self, from: Size, relation: Relation, mention: Mention) {
@@ -318,7 +332,7 @@ fn Linker.add_folder_name(edit self, from: Size, mention: Mention) {
   claim @only_adds_guesses_to(old self)
 
   for clue in clues.in_folder_name(mention.text) {
-    if @group_for(:string(clue)) is some(group) { @add(from, group, :script_string, mention) }
+    @add_quoted(from, @group_for(:string(clue)), :script_string, mention.text, mention.line)
   }
 }
 
@@ -331,17 +345,35 @@ const max_quoted_bytes = 80
 fn Linker.add_guess(edit self, from: Size, clue: Clue, relation: Relation, mention: Mention) {
   claim relation.is_certain or @only_adds_guesses_to(old self)
 
-  group = @group_for(clue) else return
+  group = @group_for(clue)
+  if group is none and @meanings.is_empty() { return }
+  @add_quoted(from, group, relation, quote_of(clue, mention), mention.line)
+}
 
-  // A long string can have thousands of clues, so it isn't copied for each.
+// A long string can have thousands of clues, so it isn't copied for each.
+fn quote_of(clue: Clue, mention: Mention) -> Text {
   is_long = mention.text.size > max_quoted_bytes
-  text = match clue {
-    :string(part) | :spaced_path(part) if is_long => part.replace("*", clues.unknown)
-    :path_start(start) if is_long => start.shortened().replace("*", clues.unknown)
+  match clue {
+    :string(part) | :spaced_path(part) if is_long => quote_of_part(part)
+    :path_start(start) if is_long => quote_of_part(start.shortened())
     else => Text(mention.text)
   }
+}
 
-  @references[from].push(Reference { group, relation, text, line: mention.line })
+fn quote_of_part(part: Str) -> Text { part.replace("*", clues.unknown) }
+
+fn Linker.add_quoted(
+  edit self,
+  from: Size,
+  named: Size?,
+  relation: Relation,
+  take text: Text,
+  line: Int?,
+) {
+  claim relation.is_certain or @only_adds_guesses_to(old self)
+
+  group = named else return @add_unmatched(from, relation, text, line)
+  @references[from].push(Reference { group, relation, text, line })
 }
 
 fn Linker.group_for(edit self, clue: Clue) -> Size? {

@@ -8,6 +8,7 @@ fn site_of(sources: [(Str, Str)], home: Str = "/") -> Site {
   link(
     files,
     address.home(home) else panic("a bad test"),
+    [],
     (file, _) => copy (texts.get(file.path) else panic("it's listed")).bytes,
   )
 }
@@ -575,7 +576,7 @@ test "an include is followed through a link to a folder or to a file" {
     File { path: "shared/menu.html", bytes: 0 },
     File { path: "shop/cart.html", bytes: 0 },
   ]
-  site = link(files, address.top(), (file, _) => copy match file.path[..] {
+  site = link(files, address.top(), [], (file, _) => copy match file.path[..] {
     "shop/index.shtml" => "<!--#include virtual=/inc/nav.html -->".bytes
     "shared/menu.html" => "<a href=cart.html>".bytes
     else => "".bytes
@@ -707,7 +708,7 @@ data Unreadable {}
 
 test "a file that can't be read isn't taken to be empty" {
   files = [File { path: each("a.html", "a.css", "a.js", "a.txt"), bytes: 1 }]
-  expect link(files, address.top(), (_, _) => fail Unreadable {}) fails Unreadable {}
+  expect link(files, address.top(), [], (_, _) => fail Unreadable {}) fails Unreadable {}
 }
 
 test "a piece of a video isn't read as TypeScript" {
@@ -719,7 +720,7 @@ test "a piece of a video isn't read as TypeScript" {
 test "no video, sound or archive is read past its start" {
   extension =
     each("ts", "TS", "m2ts", "mts", "m4s", "mp4", "webm", "flv", "swf", "mp3", "zip", "pdf")
-  _ = link([File { path: "a.{extension}", bytes: 1 << 30 }], address.top(), (_, limit) => {
+  _ = link([File { path: "a.{extension}", bytes: 1 << 30 }], address.top(), [], (_, limit) => {
     expect limit is not none
     [0x47, 0x40, 0]
   })

@@ -84,6 +84,8 @@ fn Linker.add_included_files<E>(
   own = @location_of(from)
   var named = Map<Size, Size>()  // each group that's included, and by which of the page's includes
   for by, include in page.includes {
+    // It may add no other reference.
+    @add_unmatched(from, :include, quote_of_include(include), include.line)
     for group in @named_by(include.name, [own]) {
       if named.has(group) { continue }
       named[group] = by
@@ -118,14 +120,18 @@ fn Linker.add_included_files<E>(
 fn Linker.add_included(edit self, from: Size, group: Size, include: Include, through: Size?) {
   claim @only_adds_guesses_to(old self)
 
-  is_long = include.quote.size > max_quoted_bytes
   @references[from].push(Reference {
     group,
     relation: if through is none { :include } else { :included_address },
-    text: if is_long { include.name.cut_in(address.path_ends).0 } else { include.quote },
+    text: quote_of_include(include),
     line: include.line,
     through,
   })
+}
+
+fn quote_of_include(include: Include) -> Str {
+  is_long = include.quote.size > max_quoted_bytes
+  if is_long { include.name.cut_in(address.path_ends).0 } else { include.quote }
 }
 
 fn Linker.read_fragment<E>(

@@ -64,7 +64,7 @@ fn run(options: Options) -> Text {
     decided = decisions.parse(file.text(), folder.read_decisions(file.path()), top.files)
   }
 
-  site = linker.link(top.files, home, (file, limit) => top.read(file, limit))
+  site = linker.link(top.files, home, decided.meanings, (file, limit) => top.read(file, limit))
   settled = settle.settle(site, decided.meanings)
   for place in settled.check(decided) {
     Log.line("orphans: {system.unquoted_line(place)}: warning: this line covers no guess")

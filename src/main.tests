@@ -1023,6 +1023,102 @@ test "a line that covers no guess only gets a warning, whatever it means" with s
   })
 }
 
+test "a decision can cover a guess that names no file" with scenarios {
+  files: List<(Str, Str)> = [
+    ("index.html", "<a href=\"shop/a.html\">a</a><script>find(\"header\")</script>\n"),
+    ("shop/a.html", "<script>find(\"header\");\nplugin(\"gallery\")</script>\n"),
+    ("js/gallery.min.js", "// min\n"),
+    ("img/header.gif", "old header"),
+  ]
+
+  decisions = "*.html has \"header\" means nothing\nshop/a.html:2 has \"gallery\" means js/gallery.min.js\njs/gone.js:4 has \"….gif\" means gone/*\n"
+  with_site(files, () => {
+    expect run_with(decisions) == CommandResult {
+      stdout: """
+                   Files  Bytes
+        Reachable      3    117
+        Uncertain      0      0
+        Orphaned       1     10
+        Total          4    127
+
+        Removing the orphans would save 10 B, with 10 B in 1 picture and 0 B in 0 fonts.
+
+        Island 1: 1 file, 10 bytes
+                   10  img/header.gif
+
+        """,
+      stderr: "orphans: decisions.txt:3: warning: this line covers no guess\n",
+    }
+  })
+}
+
+// Each kind of guess: a file that has it, and a file that only it would name. A ~ is padding that
+// makes a string too long to be quoted whole.
+const guesses: List<(Str, Str, Str)> = [
+  ("a.js", `f(dir + n + ".gif")`, "x/a.gif"),
+  ("a.js", `f("~ x/" + n + ".gif")`, "x/a.gif"),
+  ("a.js", `f("~ x/sl")`, "x/slide.gif"),
+  ("a.js", "f(`\n\tx/a.gif`)", "x/a.gif"),
+  ("a.js", `require(["gallery"])`, "x/gallery.js"),
+  ("a.js", `p.replace("used", "-")`, "-.png"),
+  ("a.css", `a { b: "x/a.gif" }`, "x/a.gif"),
+  ("a.txt", "see my (1).gif here", "my (1).gif"),
+  ("a.txt", "~ see my old (1).gif here", "my old (1).gif"),
+  ("a.txt", "~ see my\told (1).gif here", "my\told (1).gif"),
+  ("a.html", "<a href='used.png?show=a.gif'>", "x/a.gif"),
+  ("a.html", "<a href='X/~.html'>", "x/~.html"),
+  ("a.html", "<img src=x/a-300x200.gif>", "x/a.gif"),
+  ("a.html", "<img src=https://example.com/a.gif>", "x/a.gif"),
+  ("a.html", "<img src='x/\{\{ n }}.gif'>", "x/a.gif"),
+  ("a.html", "<a href=g.php/2019>", "g.php"),
+  ("a.html", `<img data-all='["x/a.gif"]'>`, "x/a.gif"),
+  ("a.php", "<?php\nscandir('my ~');", "my ~/a.gif"),
+]
+
+fn padded(text: Str) -> Text { text.replace("~", "z".repeat(90)) }
+
+// The left side that covers the report's only Uncertain heading.
+fn only_doubt() -> Text {
+  [heading] = run_command("site index.html").stdout.lines().filter(line => line.contains(" has "))
+    else panic("there should be one doubt")
+  heading.cut_text(", because ").1 else panic("a heading has a cause")
+}
+
+fn verdict_with(decisions: Str, path: Str) -> Text {
+  ran = run_with(decisions, "'--why={path}'")
+  expect ran.exit_code == 0 and ran.stderr == ""
+  ran.stdout.cut_text(" is ").1?.cut_in(ascii_set(":.")).0 else panic("it has a verdict")
+}
+
+test "each kind of guess is covered as it's quoted, whether or not it names a file" with scenarios {
+  (holder, source, name) = each(guesses)
+  (contents, named) = (padded(source), padded(name))
+  files: List<(Str, Str)> = [
+    ("index.html", "<a href={holder}><img src=used.png>"),
+    (holder, contents),
+    (named, ""),
+    ("used.png", ""),
+    ("meant.woff", ""),
+  ]
+
+  with_site(files, () => {
+    decision = "{only_doubt()} means meant.woff"
+    expect verdict_with(decision, named) == "an orphan"
+    expect verdict_with("{holder} means nothing", named) == "an orphan"
+    expect verdict_with(decision, "meant.woff") == "reachable"
+
+    scenarios.remove_file("site/{named}")
+    expect verdict_with(decision, "meant.woff") == "reachable"
+    expect verdict_with("{holder} means nothing", "meant.woff") == "an orphan"
+  })
+}
+
+test "a string that could name no file on any site isn't a guess" with scenarios {
+  with_site([("index.html", `<script>f(dir + "/" + name)</script>`)], () => {
+    expect run_with(`index.html has "…/…" means *`).stderr.contains("decisions.txt:1: warning")
+  })
+}
+
 fn with_made_site(made: MadeSite, scene: fn()) {
   with_site([], () => {
     for member in made.members() {

@@ -58,6 +58,12 @@ sizes = [os.lstat(p).st_size for top, folders, files in os.walk("site")
 print(len(sizes), sum(sizes))')
 test "$(awk '$1 == "Total" { gsub(",", ""); print $2, $3 }' report)" = "$total"
 
+# A link to a folder has a guess, even if the folder is gone. The decisions are outside the site.
+printf '%s\n' 'latest has "v2/" means old.png' 'dangling has "gone/" means secret.png' > decisions
+"$PROGRAM" --decisions decisions site index.html --why old.png --why secret.png > out 2> err
+test "$(grep -c '^[a-z.]* is uncertain:' out)" = 2
+test ! -s err
+
 # A report that was lost isn't a success.
 if [ -w /dev/full ]; then
   code=0

@@ -1,0 +1,43 @@
+// Records guesses that name no file, since a decision can cover those too. A large site has a
+// million of them, so they're only recorded as far as the decisions need.
+part of linker
+
+// What the `means` lines quote. `tails` has each quote's last word, its last two words, and so on.
+data Quotes { whole: Set<Text> = Set(), tails: Set<Text> = Set() }
+
+fn Quotes.new(meanings: [Meaning]) -> Quotes {
+  var quotes = Quotes {}
+  for meaning in meanings {
+    quote = meaning.scope.quote else continue
+    quotes.whole.add(quote)
+    for tail in clues.names_at_end(as_tail(quote))[1..] { _ = quotes.tails.add(tail) }
+  }
+
+  quotes
+}
+
+// A heading shows a tab or a line break as U+FFFD, and those end a word too.
+fn as_tail(text: Str) -> Text { listing.shown(quote_of_part(text)).replace("\u{fffd}", " ") }
+
+fn Linker.add_unmatched(edit self, from: Size, relation: Relation, text: Str, line: Int?) {
+  claim relation.is_certain or @only_adds_guesses_to(old self)
+
+  if @meanings.is_empty() { return }
+
+  // A line with no quote only needs to find that the file has some guess.
+  if @references[from].last() is some(last) and last.relation.is_guess() {
+    is_repeat = last.text == text and last.line == line
+    if is_repeat or not @quotes.whole.has(Guess(text, line).quote) { return }
+  }
+
+  @references[from].push(Reference { group: @empty_group, relation, text, line })
+}
+
+// The parts of a text that would be quoted if the site had files with those names. That's one for
+// each extension, and any longer one that a decision may quote.
+fn Linker.unmatched_spaced_paths(self, text: Str) -> List<Str> {
+  from text
+
+  if @meanings.is_empty() { return [] }
+  clues.across_separators(text, end => clues.is_one_word(end) or @quotes.tails.has(as_tail(end)))
+}
