@@ -41,3 +41,14 @@ fn Linker.unmatched_spaced_paths(self, text: Str) -> List<Str> {
   if @meanings.is_empty() { return [] }
   clues.across_separators(text, end => clues.is_one_word(end) or @quotes.tails.has(as_tail(end)))
 }
+
+// Whether one of these lines, which match its file, covers a guess that an address has if it leads
+// to no file.
+fn covers_address(meanings: [Meaning], mention: Mention) -> Bool {
+  if meanings.is_empty() { return false }
+  quotes = [Text(mention.text)] + template_of(mention.text).map(clue => quote_of(clue, mention))
+  quotes.any(quote => {
+    guess = Guess(quote, mention.line)
+    meanings.any(meaning => meaning.scope.fits(guess))
+  })
+}

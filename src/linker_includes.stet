@@ -10,8 +10,9 @@ data Fragment {
   has_references: Bool = false,  // of its own, for these addresses and includes
 }
 
-// `template` has the clues in its placeholders, which are the same in every page.
-data IncludedAddress { text: Text, template: List<Clue> }
+// `template` has the clues in its placeholders, which are the same in every page. It `is_covered`
+// if a decision may drop what the file's own references say of it.
+data IncludedAddress { text: Text, template: List<Clue>, is_covered: Bool }
 
 // What a fragment includes. It `is_new` unless the fragment has its own reference to it.
 data Nested { group: Size, is_new: Bool }
@@ -143,26 +144,31 @@ fn Linker.read_fragment<E>(
 
   // Whatever its name, a file that's put into a page is part of a page.
   format = formats.format_of(@files[file].path)
-  var fragment = Fragment { has_references: format != :unknown }, written = Set<Text>()
+  var fragment = Fragment { has_references: format != :unknown }, written = Map<Text, Bool>()
+  own = @meanings.filter(meaning => meaning.scope.files.matches(@files[file].path))
   for page in formats.scan(if fragment.has_references { format } else { :server_page }, bytes) {
     if page.base is some(base) { fragment.bases.push(base) }
     fragment.includes.extend(page.includes.map(include => include.name))
     for mention in page.mentions {
       // Any other address leads to the same place from every page.
       is_needed = address.is_relative(mention.text) or not fragment.has_references
-      if mention.kind == :address and is_needed { written.add(mention.text) }
+      if mention.kind == :address and is_needed {
+        edit is_covered = written.get_or_insert(mention.text, false)
+        is_covered = is_covered or covers_address(own, mention)
+      }
     }
   }
 
-  for text in written {
-    template = if clues.has_placeholder(text) { clues.in_string(text) } else { [] }
-    fragment.addresses.push(IncludedAddress {
-      text,
-      template: template.map(clue => Clue.string(clue)),
-    })
+  for text, is_covered in written {
+    fragment.addresses.push(IncludedAddress { text, template: template_of(text), is_covered })
   }
 
   fragment
+}
+
+fn template_of(written: Str) -> List<Clue> {
+  if not clues.has_placeholder(written) { return [] }
+  clues.in_string(written).map(clue => Clue.string(clue))
 }
 
 // PHP looks for a file beside the page that was asked for, as well as beside the one that includes
@@ -218,18 +224,20 @@ fn Linker.groups_in(
 ) -> List<Size> {
   claim @only_adds_guesses_to(old self)
 
-  // The file's own references say as much, and more exactly.
-  is_at_home =
-    fragment.has_references and fragment.bases.is_empty() and @location_of(file).folder() == folder
-  if is_at_home and base is none { return [] }
+  // The file's own references say as much, and more exactly, unless a decision drops them.
+  is_at_home = fragment.has_references
+    and fragment.bases.is_empty()
+    and base is none
+    and @location_of(file).folder() == folder
 
   start = base else folder
   var singles = List<Size>(), groups = Set<Size>()
-  for IncludedAddress { text, template } in fragment.addresses {
+  for IncludedAddress { text, template, is_covered } in fragment.addresses {
+    if is_at_home and not is_covered { continue }
     if base is none and address.is_same_page(text) { continue }
     location = address.resolve(start, text) else continue
     served = @served_from(location)
-    singles.extend(served)
+    if not is_at_home { singles.extend(served) }
     if not served.is_empty() { continue }
     for clue in @meanings_of(text, start, location) + template {
       group = @group_for(clue) else continue

@@ -1119,6 +1119,43 @@ test "a string that could name no file on any site isn't a guess" with scenarios
   })
 }
 
+test "no decision takes away an include or what its addresses lead to, wherever it is"
+    with scenarios {
+  menu = each("nav.html", "inc/nav.html", "nav.txt")
+  include = each("<!--#include virtual='/{menu}' -->", "<?php include '{menu}' ?>")
+  (link, named) = each(
+    ("cart.html", "cart.html"),
+    ("CART.html", "cart.html"),
+    ("img/a-300x200.gif", "img/a.gif"),
+    (padded("~/\{\{ n }}.gif"), padded("~/a.gif")),
+  )
+  with_site([("index.html", include), (menu, "<a href='{link}'>"), (named, "")], () => {
+    quote = link.replace("\{\{ n }}", "…")
+    for text in ["* means nothing", "{menu}:1 has \"{quote}\" means nothing"] {
+      expect run_with(text).stdout.contains("There are no orphans.")
+    }
+  })
+}
+
+test "a decision can add files to an include, and drop an included file's strings" with scenarios {
+  files: List<(Str, Str)> = [
+    ("index.html", "<!--#include file=nav.html -->"),
+    ("nav.html", `<a href=CART.html><script>f(n + ".gif")</script>`),
+    ("cart.html", ""),
+    ("a.gif", ""),
+  ]
+
+  with_site(files, () => {
+    text = "index.html has \"#include file=nav.html\" means nav.html\nnav.html means nothing"
+    expect ["nav.html", "cart.html", "a.gif"].map(path => verdict_with(text, path))
+      == ["reachable", "uncertain", "an orphan"]
+
+    // An included file's other addresses are explained as they were.
+    expect run_with(`nav.html has "….gif" means nothing`, "--why cart.html")
+      == run_command("site index.html --why cart.html")
+  })
+}
+
 fn with_made_site(made: MadeSite, scene: fn()) {
   with_site([], () => {
     for member in made.members() {
