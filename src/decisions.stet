@@ -35,6 +35,21 @@ pub table Problem | message: Str {
 
 pub fn Decisions.place_of(self, number: Int) -> Text { "{@name}:{number}" }
 
+// The place of the first line that covers a guess.
+pub fn Decisions.first_covering(self, path: Str, guess: Guess) -> Text {
+  first = @meanings.first_where(meaning => meaning.scope.covers(path, guess))
+  @place_of(first?.number else panic("some line covers the guess"))
+}
+
+// The place of the first line that says that a guess means the file `to`.
+pub fn Decisions.first_meaning(self, path: Str, guess: Guess, to: Str) -> Text {
+  first = @meanings.first_where(
+    meaning => meaning.scope.covers(path, guess) and meaning.meant?.matches(to) == true
+  )
+
+  @place_of(first?.number else panic("some line made the reference"))
+}
+
 pub fn parse(name: Str, text: Str, files: [File]) -> Decisions {
   var decisions = Decisions { name }
 

@@ -1,7 +1,8 @@
 // Explains a file's verdict.
 import printf
 import ./customs { custom_for }
-import ./decisions { Decisions }
+import ./decisions { Decisions, Guess }
+import ./settle { Covered }
 import ./site { Site }
 import ./trace { Mark, Roots, Step, are_justified, is_reachable, leads_to, survives }
 
@@ -54,8 +55,8 @@ spec fn joins(hops: [Hop], file: Int, root: Int) -> Bool {
 }
 
 // What an explanation needs that a trace doesn't. A trace takes the files that a decision keeps for
-// entries too.
-pub data Reasons { entry_pages: List<Size>, decisions: Decisions }
+// entries too, and a settled site no longer has the guesses that were dropped.
+pub data Reasons { entry_pages: List<Size>, decisions: Decisions, covered: [List<Covered>] }
 
 pub fn explain(site: Site, roots: Roots, marks: [Mark], reasons: Reasons, file: Size) -> Text {
   proved require are_justified(site, roots, marks) and file < marks.size
@@ -67,13 +68,14 @@ pub fn explain(site: Site, roots: Roots, marks: [Mark], reasons: Reasons, file: 
     lines.push(
       "{path} is an orphan. {if hops.is_empty() { "Nothing refers to it." } else { "Only orphans refer to it:" }}"
     )
-    for hop in hops { lines.push("  {describe(site, hop)}") }
+    for hop in hops { lines.push("  {describe(site, reasons.decisions, hop)}") }
+    for line in rulings_against(site, reasons, file) { lines.push("  {line}") }
   } else {
     chain = chain_to(site, roots, marks, file)
     lines.push("{path} is {marks[file].verdict.name}:")
     start = describe_kept(reasons, chain.root) else describe_root(site, marks, chain.root)
     lines.push("  {site.files[chain.root].path} {start}")
-    for hop in reverse chain.hops { lines.push("  {describe(site, hop)}") }
+    for hop in reverse chain.hops { lines.push("  {describe(site, reasons.decisions, hop)}") }
   }
 
   lines.map(line => "{printf.replace_control_chars(line)}\n").join("")
@@ -102,7 +104,24 @@ fn hops_into(site: Site, file: Size) -> List<Hop> {
   hops
 }
 
-fn describe(site: Site, hop: Hop) -> Text {
+// A line for each file that had a guess at this one, until a decision dropped it.
+fn rulings_against(site: Site, reasons: Reasons, file: Size) -> List<Text> {
+  has_file = site.groups.map(members => members.has(file))
+  var lines = List<Text>()
+  for from, covered in reasons.covered {
+    // A page's markup is scanned before its server's code, so these aren't in order of their lines.
+    dropped = covered.filter(each => each.is_dropped and has_file[each.group])
+    guess = dropped.min_by(each => each.guess.line else 0)?.guess else continue
+    path = site.files[from].path
+    lines.push(
+      "{reasons.decisions.first_covering(path, guess)} rules out {place_in(path, guess.line)}: \"{guess.quote}\""
+    )
+  }
+
+  lines
+}
+
+fn describe(site: Site, decided: Decisions, hop: Hop) -> Text {
   reference = site.references[hop.step.from][hop.step.reference]
   quote = if reference.text.is_empty() { "" } else { ": \"{reference.text}\"" }
   through = if reference.through is some(file) {
@@ -111,11 +130,21 @@ fn describe(site: Site, hop: Hop) -> Text {
     ""
   }
 
-  "{place_of(site, hop.step)}{through} {reference.relation.verb} {site.files[hop.to].path}{quote}"
+  (from, to) = (site.files[hop.step.from].path[..], site.files[hop.to].path[..])
+  by = if reference.relation is :decision {
+    " by {decided.first_meaning(from, Guess(reference.text, reference.line), to)}"
+  } else {
+    ""
+  }
+
+  "{place_of(site, hop.step)}{through} {reference.relation.verb} {to}{by}{quote}"
 }
 
 // The file that a reference is in, with its line if it has one, as in css/site.css:12.
 pub fn place_of(site: Site, step: Step) -> Text {
-  path = site.files[step.from].path
-  if site.references[step.from][step.reference].line is some(line) { "{path}:{line}" } else { path }
+  place_in(site.files[step.from].path, site.references[step.from][step.reference].line)
+}
+
+fn place_in(path: Str, line: Int?) -> Text {
+  if line is some(number) { "{path}:{number}" } else { path }
 }

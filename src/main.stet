@@ -71,7 +71,8 @@ fn run(options: Options) -> Text {
   }
 
   roots = Roots { entries: entries + decided.kept.keys(), kept: customs.kept(top.files) }
-  answer(settled.site, roots, Reasons { entry_pages: entries, decisions: decided }, asked)
+  reasons = Reasons { entry_pages: entries, decisions: decided, covered: settled.covered }
+  answer(settled.site, roots, reasons, asked)
 }
 
 fn answer(site: Site, roots: Roots, reasons: Reasons, asked: [Size]) -> Text {

@@ -1156,6 +1156,64 @@ test "a decision can add files to an include, and drop an included file's string
   })
 }
 
+test "--why says which line keeps a file, refers to it or rules it out" with scenarios {
+  decisions = "# Mine\nkeep mail/*\njs/slides.js:2 has \"….jpg\" means slides/*.jpg\n"
+  with_site(slide_show, () => {
+    expect run_with(decisions, "--why mail/a.gif --why slides/1.jpg --why old/a.jpg")
+      == CommandResult {
+        stdout: """
+          mail/a.gif is reachable:
+            mail/a.gif is kept by decisions.txt:2
+
+          slides/1.jpg is reachable:
+            index.html is an entry page
+            index.html:1 refers to js/slides.js: "js/slides.js"
+            js/slides.js:2 refers to slides/1.jpg by decisions.txt:3: "….jpg"
+
+          old/a.jpg is an orphan. Nothing refers to it.
+            decisions.txt:3 rules out js/slides.js:2: "….jpg"
+
+          """,
+      }
+  })
+}
+
+test "--why names the first line that applies, and each file's first dropped guess" with scenarios {
+  files: List<(Str, Str)> = [
+    ("index.html", "<a href=a.php><script>f('b.gif')\nf('c.gif')</script>"),
+    ("a.php", "<?php\n$a->f('x/c' . $b);\n?><img src=C.gif>"),
+    ("old.js", "f('c.gif')"),
+    ("x/c.gif", ""),
+    ("y.png", ""),
+  ]
+
+  decisions = """
+    index.html:1 has "c.gif" means y.png
+    index.html has "c.gif" means a.php
+    * means nothing
+    *.html:2 has "c.gif" means *.png
+    index.html has "c.gif" means y.png
+    old.js has "c.gif" means x/*
+    """
+  with_site(files, () => {
+    expect run_with(decisions, "--why y.png --why x/c.gif") == CommandResult {
+      stdout: """
+        y.png is reachable:
+          index.html is an entry page
+          index.html:2 refers to y.png by decisions.txt:4: "c.gif"
+
+        x/c.gif is an orphan. Only orphans refer to it:
+          old.js:1 refers to x/c.gif by decisions.txt:6: "c.gif"
+          decisions.txt:3 rules out a.php:2: "x/c"
+          decisions.txt:2 rules out index.html:2: "c.gif"
+          decisions.txt:3 rules out old.js:1: "c.gif"
+
+        """,
+      stderr: "orphans: decisions.txt:1: warning: this line covers no guess\n",
+    }
+  })
+}
+
 fn with_made_site(made: MadeSite, scene: fn()) {
   with_site([], () => {
     for member in made.members() {
