@@ -2,7 +2,7 @@
 import printf
 import ./customs { custom_for }
 import ./decisions { Decisions, Guess }
-import ./settle { Covered }
+import ./settle { Dropped }
 import ./site { Site }
 import ./trace { Mark, Roots, Step, are_justified, is_reachable, leads_to, survives }
 
@@ -56,7 +56,7 @@ spec fn joins(hops: [Hop], file: Int, root: Int) -> Bool {
 
 // What an explanation needs that a trace doesn't. A trace takes the files that a decision keeps for
 // entries too, and a settled site no longer has the guesses that were dropped.
-pub data Reasons { entry_pages: List<Size>, decisions: Decisions, covered: [List<Covered>] }
+pub data Reasons { entry_pages: List<Size>, decisions: Decisions, dropped: [List<Dropped>] }
 
 pub fn explain(site: Site, roots: Roots, marks: [Mark], reasons: Reasons, file: Size) -> Text {
   proved require are_justified(site, roots, marks) and file < marks.size
@@ -108,10 +108,10 @@ fn hops_into(site: Site, file: Size) -> List<Hop> {
 fn rulings_against(site: Site, reasons: Reasons, file: Size) -> List<Text> {
   has_file = site.groups.map(members => members.has(file))
   var lines = List<Text>()
-  for from, covered in reasons.covered {
+  for from, dropped in reasons.dropped {
     // A page's markup is scanned before its server's code, so these aren't in order of their lines.
-    dropped = covered.filter(each => each.is_dropped and has_file[each.group])
-    guess = dropped.min_by(each => each.guess.line else 0)?.guess else continue
+    naming = dropped.filter(each => has_file[each.group])
+    guess = naming.min_by(each => each.guess.line else 0)?.guess else continue
     path = site.files[from].path
     lines.push(
       "{reasons.decisions.first_covering(path, guess)} rules out {place_in(path, guess.line)}: \"{guess.quote}\""

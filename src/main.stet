@@ -71,7 +71,7 @@ fn run(options: Options) -> Text {
   }
 
   roots = Roots { entries: entries + decided.kept.keys(), kept: customs.kept(top.files) }
-  reasons = Reasons { entry_pages: entries, decisions: decided, covered: settled.covered }
+  reasons = Reasons { entry_pages: entries, decisions: decided, dropped: settled.dropped }
   answer(settled.site, roots, reasons, asked)
 }
 

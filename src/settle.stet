@@ -4,32 +4,38 @@ import ./folder { File }
 import ./pattern { Pattern }
 import ./site { Reference, Site }
 
-// A guess that some line covers, and the group that it named.
-pub data Covered { guess: Guess, group: Size, is_dropped: Bool }
+// A guess that was dropped, and the group that it named.
+pub data Dropped { guess: Guess, group: Size }
 
-// `covered` has a list for each of the site's files.
-pub data Settled { site: Site, covered: List<List<Covered>> }
+// `dropped` has a list for each of the site's files. `used` has the left sides that cover a guess.
+pub data Settled { site: Site, dropped: List<List<Dropped>>, used: Set<Scope> }
 
 // All the lines that have one left side, and the group of all that they mean. Hundreds of lines may
 // list what one string loads, and every page may have that string.
 data Rule { scope: Scope, group: Size }
+
+// A site may have millions of guesses, so each is only tried on the rules that could quote it.
+type Rules { all: List<Rule>, by_quote: Map<Text?, List<Size>> }
 
 pub fn settle(take site: Site, meanings: [Meaning]) -> Settled {
   claim result.site.files == (old site).files
 
   files = take site.files
   var references = take site.references, groups = take site.groups
-  rules = add_rules(edit groups, files, meanings)
-  var covered = List.filled(files.size, List<Covered>())
+  rules = Rules(add_rules(edit groups, files, meanings))
+  var dropped = List.filled(files.size, List<Dropped>()), used = Set<Size>()
   for from, file in files {
     if not references[from].any(reference => reference.relation.is_guess()) { continue }
-    own = rules.filter(rule => rule.scope.files.matches(file.path))
-    if not own.is_empty() {
-      references[from] = apply(own, references[from], edit covered[from])
-    }
+    is_for_file = rules.all.map(rule => rule.scope.files.matches(file.path))
+    if not is_for_file.has(true) { continue }
+    references[from] = rules.apply(is_for_file, references[from], edit dropped[from], edit used)
   }
 
-  Settled { site: Site { files, references, groups }, covered }
+  Settled {
+    site: Site { files, references, groups },
+    dropped,
+    used: Set.of(used.map(at => rules.all[at].scope)),
+  }
 }
 
 fn add_rules(edit groups: List<List<Size>>, files: [File], meanings: [Meaning]) -> List<Rule> {
@@ -62,20 +68,46 @@ fn matching(files: [File], patterns: [Pattern]) -> List<Size> {
   found
 }
 
-// Returns what's made of one file's references by the rules that match its path.
-fn apply(rules: [Rule], made: [Reference], edit covered: List<Covered>) -> List<Reference> {
+fn Rules.new(take all: List<Rule>) -> Rules {
+  var by_quote = Map<Text?, List<Size>>()
+  for at, rule in all { by_quote.get_or_insert(rule.scope.quote, []).push(at) }
+  Rules { all, by_quote }
+}
+
+// The rules that cover a guess. `is_for_file` says which rules match the path of its file.
+fn Rules.covering(self, is_for_file: [Bool], guess: Guess) -> List<Size> {
+  var found = List<Size>()
+  for quote in [none, some(guess.quote)] {
+    candidates = @by_quote.get(quote) else continue
+    found.append(candidates.filter(at => is_for_file[at] and @all[at].scope.fits(guess)))
+  }
+
+  found
+}
+
+// Returns what's made of one file's references.
+fn Rules.apply(
+  self,
+  is_for_file: [Bool],
+  made: [Reference],
+  edit dropped: List<Dropped>,
+  edit used: Set<Size>,
+) -> List<Reference> {
   var settled = List<Reference>()
   for reference in made {
     Reference { group, relation, text, line, .. } = reference
     guess = Guess(text, line)
-    covering = if relation.is_guess() { rules.filter(rule => rule.scope.fits(guess)) } else { [] }
-    for rule in covering {
-      settled.push(Reference { group: rule.group, relation: :decision, text, line })
+    covering = if relation.is_guess() { @covering(is_for_file, guess) } else { [] }
+    used.extend(covering)
+    for at in covering {
+      settled.push(Reference { group: @all[at].group, relation: :decision, text, line })
     }
 
-    is_dropped = not covering.is_empty() and relation.can_be_dropped()
-    if not is_dropped { settled.push(reference) }
-    if not covering.is_empty() { covered.push(Covered { guess, group, is_dropped }) }
+    if covering.is_empty() or not relation.can_be_dropped() {
+      settled.push(reference)
+    } else {
+      dropped.push(Dropped { guess, group })
+    }
   }
 
   settled
@@ -86,7 +118,7 @@ pub fn Settled.check(self, decided: Decisions) -> List<Text> {
   var unused = List<Text>()
   for meaning in decided.meanings {
     place = decided.place_of(meaning.number)
-    if not @has_guess_in(meaning.scope) {
+    if not @used.has(meaning.scope) {
       unused.push(place)
     } else if meaning.meant is some(pattern)
         and not @site.files.any(file => pattern.matches(file.path)) {
@@ -95,12 +127,4 @@ pub fn Settled.check(self, decided: Decisions) -> List<Text> {
   }
 
   unused
-}
-
-fn Settled.has_guess_in(self, scope: Scope) -> Bool {
-  for from, guesses in @covered {
-    if guesses.any(each => scope.covers(@site.files[from].path, each.guess)) { return true }
-  }
-
-  false
 }
