@@ -73,7 +73,10 @@ fn Written.source(self) -> Text {
 }
 
 // One file's need of another, and the line that `--why` would have for it.
-pub data Need { from: Member, to: Member, is_certain: Bool, line: Text }
+pub data Need { from: Member, to: Member, is_certain: Bool, line: Text, guess: Quoted? = none }
+
+// A guess, as a heading would give it.
+pub data Quoted { from: Member, line_number: Int, text: Text }
 
 fn Written.needs(self, line_number: Int) -> List<Need> {
   (place, quote) = ("{@from.path}:{line_number}", "\"{@spelled()}\"")
@@ -88,7 +91,8 @@ fn Written.needs(self, line_number: Int) -> List<Need> {
   if @from == :script or (@is_in_string and not is_style) {
     for to in Member.all.filter(to => to == @to or to.path.starts_with("{@to.path}.")) {
       line = "{place} has a string that might name {to.path}: {quote}"
-      needs.push(Need { from: @from, to, is_certain: false, line })
+      guess = Quoted { from: @from, line_number, text: @spelled() }
+      needs.push(Need { from: @from, to, is_certain: false, line, guess })
     }
   }
 
@@ -130,10 +134,12 @@ fn reached_from(starts: [Member], needs: [Need]) -> List<Member> {
 // Each list of files is in order of their paths.
 pub data Verdicts { reachable: List<Member>, uncertain: List<Member>, orphans: List<Member> }
 
-pub fn MadeSite.verdicts(self) -> Verdicts {
-  (members, needs) = (@members(), @needs())
-  reachable = reached_from([:start], needs.filter(need => need.is_certain))
-  survivors = reached_from(members.filter(member => member == :start or member.is_custom), needs)
+pub fn MadeSite.verdicts(self) -> Verdicts { @verdicts_from([:start], @needs()) }
+
+pub fn MadeSite.verdicts_from(self, starts: [Member], needs: [Need]) -> Verdicts {
+  members = @members()
+  reachable = reached_from(starts, needs.filter(need => need.is_certain))
+  survivors = reached_from(members.filter(member => starts.has(member) or member.is_custom), needs)
   Verdicts {
     reachable,
     uncertain: survivors.filter(member => not reachable.has(member)),
@@ -141,9 +147,10 @@ pub fn MadeSite.verdicts(self) -> Verdicts {
   }
 }
 
-pub fn MadeSite.islands(self) -> List<List<Member>> {
-  orphans = @verdicts().orphans
-  between = @needs().filter(need => orphans.has(need.from) and orphans.has(need.to))
+pub fn MadeSite.islands(self) -> List<List<Member>> { @islands_of(@verdicts().orphans, @needs()) }
+
+pub fn MadeSite.islands_of(self, orphans: [Member], needs: [Need]) -> List<List<Member>> {
+  between = needs.filter(need => orphans.has(need.from) and orphans.has(need.to))
   both_ways = between + between.map(need => Need { ..need, from: need.to, to: need.from })
   var islands = List<List<Member>>()
   for orphan in orphans { islands.push_unique(reached_from([orphan], both_ways)) }

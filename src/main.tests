@@ -1,7 +1,8 @@
 // These tests run the real main on a simulated machine.
 import printf
 import server/scenarios { CommandResult, main_host, run_command }
-import ./made_site { MadeSite, Member }
+import ./decided_site { DecidedSite }
+import ./made_site { MadeSite, Member, Need }
 import ./messy_site { Address, Awkward, Code, Holder, Item, MessySite, Name, Statement }
 import ./trace { Verdict }
 
@@ -1228,7 +1229,11 @@ fn with_made_site(made: MadeSite, scene: fn()) {
 fn sections_of(arguments: Str) -> List<Text> {
   ran = run_command(arguments)
   expect ran.exit_code == 0 and ran.stderr == ""
-  ran.stdout.trim_suffix("\n").split_text("\n\n").map(section => Text(section))
+  split_sections(ran.stdout)
+}
+
+fn split_sections(output: Str) -> List<Text> {
+  output.trim_suffix("\n").split_text("\n\n").map(section => Text(section))
 }
 
 fn MadeSite.tally_text(self, members: [Member]) -> Text {
@@ -1301,7 +1306,7 @@ fn explanations(paths: [Text]) -> List<Text> {
 
 // A file may have several true chains, so this walks the one that was given.
 fn MadeSite.expect_chain(self, lines: [Str], to: Member, is_reachable: Bool) {
-  var at: Member = match lines[0] {
+  at: Member = match lines[0] {
     "start.html is an entry page" => :start
     "404.html is asked for by name, by browsers, crawlers or hosts" => :error_page
     ".well-known/note.html is hidden, for a server or a tool" => :hidden_page
@@ -1309,8 +1314,12 @@ fn MadeSite.expect_chain(self, lines: [Str], to: Member, is_reachable: Bool) {
   }
 
   expect @members().has(at) and (at == :start or not is_reachable)
-  needs = @needs()
-  for line in lines[1..] {
+  expect_steps(lines[1..], @needs(), at, to, is_reachable)
+}
+
+fn expect_steps(lines: [Str], needs: [Need], from: Member, to: Member, is_reachable: Bool) {
+  var at = from
+  for line in lines {
     need = needs.first_where(need => need.line == line) else panic("it's false that {line}")
     expect need.from == at and (need.is_certain or not is_reachable)
     at = need.to
@@ -1319,8 +1328,8 @@ fn MadeSite.expect_chain(self, lines: [Str], to: Member, is_reachable: Bool) {
   expect at == to
 }
 
-fn MadeSite.orphan_explanation(self, orphan: Member) -> Text {
-  var needs = @needs().filter(need => need.to == orphan and need.from != orphan)
+fn orphan_explanation(all_needs: [Need], orphan: Member) -> Text {
+  var needs = all_needs.filter(need => need.to == orphan and need.from != orphan)
   needs.dedup_by(need => need.from)
   if needs.is_empty() { return "{orphan.path} is an orphan. Nothing refers to it." }
   "{orphan.path} is an orphan. Only orphans refer to it:"
@@ -1334,7 +1343,7 @@ test "every file of a generated site has a true explanation" (made: MadeSite) wi
     expect given.size == members.size
     for at, member in members {
       if verdicts.orphans.has(member) {
-        expect given[at] == made.orphan_explanation(member)
+        expect given[at] == orphan_explanation(made.needs(), member)
         continue
       }
 
@@ -1342,6 +1351,55 @@ test "every file of a generated site has a true explanation" (made: MadeSite) wi
       lines = given[at].lines().map(line => line.trim_prefix("  "))
       expect lines[0] == "{member.path} is {if is_reachable { "reachable" } else { "uncertain" }}:"
       made.expect_chain(lines[1..], member, is_reachable)
+    }
+  })
+}
+
+fn DecidedSite.expect_chain(self, lines: [Str], to: Member, is_reachable: Bool) {
+  root = @made.members().first_where(member => lines[0].starts_with("{member.path} is "))
+    else panic("a chain starts with {lines[0]}")
+  if root != :start and @keeping(root) is some(place) {
+    expect lines[0] == "{root.path} is kept by {place}"
+  } else {
+    @made.expect_chain(lines[..1], root, is_reachable)
+  }
+
+  expect_steps(lines[1..], @needs(), root, to, is_reachable)
+}
+
+test "decisions on a generated site give a slow model's messages, islands and explanations" (
+  decided: DecidedSite,
+) with scenarios {
+  set_time_limit(120s)
+  (made, needs, verdicts) = (decided.made, decided.needs(), decided.verdicts())
+  with_made_site(made, () => {
+    scenarios.write_file("decisions.txt", decided.text())
+    command = "site start.html --decisions decisions.txt"
+    ran = run_command(command)
+    places = ran.stderr.lines().map(line => Text(line.trim_prefix("orphans: ").cut_text(": ").0))
+    if not decided.mistakes().is_empty() {
+      expect ran.exit_code == 2 and ran.stdout == "" and decided.mistakes().has(places[0])
+      return
+    }
+
+    expect ran.exit_code == 0 and places == decided.warnings()
+    islands = split_sections(ran.stdout).filter(section => section.starts_with("Island "))
+    expect islands.map(island => island.lines()[1..].join("\n"))
+      == made.islands_of(verdicts.orphans, needs)
+        .map(island => island.map(member => made.line_for(member)).join("\n"))
+
+    asked = made.members().map(member => " --why '{member.path}'").join("")
+    given = split_sections(run_command(command + asked).stdout)
+    for at, member in made.members() {
+      if verdicts.orphans.has(member) {
+        expect given[at] == orphan_explanation(needs, member) + decided.rulings_against(member)
+        continue
+      }
+
+      is_reachable = verdicts.reachable.has(member)
+      lines = given[at].lines().map(line => line.trim_prefix("  "))
+      expect lines[0] == "{member.path} is {if is_reachable { "reachable" } else { "uncertain" }}:"
+      decided.expect_chain(lines[1..], member, is_reachable)
     }
   })
 }
