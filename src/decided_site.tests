@@ -1,6 +1,6 @@
 // Generated decisions about a made site, and a slow model of what they do. The model is written
 // from README.md and NOTES.md, and uses none of the program's code.
-import ./made_site { MadeSite, Member, Need, Quoted, Verdicts }
+import ./made_site { MadeSite, Member, Need, Quoted, Verdicts, Written }
 
 // A pattern with one star, by what's on either side of it.
 pub table Files | start: Str       | end: Str {
@@ -26,9 +26,30 @@ pub data Means { left: Files, like: u8, has_line: Bool, right: Files? }
 
 pub type Decision = keep(Files) | means(Means) | means_nothing(Files)
 
-type Lines = List<Decision> where it.size <= 5
+pub data DecidedSite { made: MadeSite, lines: List<Decision> }
 
-pub data DecidedSite { made: MadeSite, lines: Lines }
+// A made site seldom has one string twice, nor two lines about one string, so these are added.
+pub data Drawn {
+  made: MadeSite,
+  strings: [(u8, Bool); 6],
+  means: [Means; 3],
+  others: [Decision; 2],
+}
+
+pub fn Drawn.site(self) -> DecidedSite {
+  holders: List<Member> = [:start, :script, :post]
+  strings = @strings.map(((holder, is_font)) => Written {
+    from: holders[holder % 3],
+    to: if is_font { :font } else { :photo },
+    spelling: :from_top,
+    is_in_string: true,
+  })
+
+  DecidedSite {
+    made: MadeSite { ..@made, references: strings + @made.references.first_items(18) },
+    lines: [@others[0]] + @means.map(means => Decision.means(means)) + [@others[1]],
+  }
+}
 
 fn DecidedSite.guesses(self) -> List<Quoted> { @made.needs().filter_map(need => need.guess) }
 

@@ -1,7 +1,7 @@
 // These tests run the real main on a simulated machine.
 import printf
 import server/scenarios { CommandResult, main_host, run_command }
-import ./decided_site { DecidedSite }
+import ./decided_site { DecidedSite, Drawn }
 import ./made_site { MadeSite, Member, Need }
 import ./messy_site { Address, Awkward, Code, Holder, Item, MessySite, Name, Statement }
 import ./trace { Verdict }
@@ -1368,9 +1368,10 @@ fn DecidedSite.expect_chain(self, lines: [Str], to: Member, is_reachable: Bool) 
 }
 
 test "decisions on a generated site give a slow model's messages, islands and explanations" (
-  decided: DecidedSite,
+  drawn: Drawn,
 ) with scenarios {
   set_time_limit(120s)
+  decided = drawn.site()
   (made, needs, verdicts) = (decided.made, decided.needs(), decided.verdicts())
   with_made_site(made, () => {
     scenarios.write_file("decisions.txt", decided.text())
