@@ -3,7 +3,7 @@ import printf
 import server/scenarios { CommandResult, main_host, run_command }
 import ./decided_site { DecidedSite, Drawn }
 import ./made_site { MadeSite, Member, Need }
-import ./messy_site { Address, Awkward, Code, Holder, Item, MessySite, Name, Statement }
+import ./messy_site { Address, Awkward, Code, Holder, Item, MessySite, Name, Ruling, Statement }
 import ./trace { Verdict }
 
 // Runs a test's commands on a machine whose folder site/ has these files.
@@ -1410,7 +1410,10 @@ fn MessySite.write(self) {
 }
 
 fn verdicts_of(items: [Item]) -> List<(Item, Verdict)> {
-  given = explanations(items.map(item => Text(item.path)))
+  verdicts_in(explanations(items.map(item => Text(item.path))), items)
+}
+
+fn verdicts_in(given: [Text], items: [Item]) -> List<(Item, Verdict)> {
   List.filled_by(items.size, at => {
     said = given[at].trim_prefix("{items[at].path} is ")
     verdict: Verdict? = if said.starts_with("an orphan.") {
@@ -1423,8 +1426,10 @@ fn verdicts_of(items: [Item]) -> List<(Item, Verdict)> {
   })
 }
 
-fn printed_islands() -> List<List<Item>> {
-  sections_of("site start.html")
+fn printed_islands() -> List<List<Item>> { islands_in(sections_of("site start.html")) }
+
+fn islands_in(sections: [Text]) -> List<List<Item>> {
+  sections
     .filter(section => section.starts_with("Island "))
     .map(section => Item.all.filter(item => "{section}\n".contains("  {item.path}\n")))
 }
@@ -1444,6 +1449,42 @@ test "removing an island leaves every other verdict as it was" (messy: MessySite
       before = if island.has(:off) { without_rollovers } else { verdicts }
       expect verdicts_of(messy.items().filter(item => not island.has(item)))
         == before.filter(((item, _)) => not island.has(item))
+      for item in island {
+        scenarios.write_file("site/{item.path}", messy.contents(item))
+      }
+    }
+  })
+}
+
+fn decided_sections(lines: [Text], asked: [Item] = []) -> List<Text> {
+  scenarios.write_file("decisions.txt", lines.join("\n"))
+  options = asked.map(item => " --why '{item.path}'").join("")
+  ran = run_command("site start.html --decisions decisions.txt{options}")
+  expect ran.exit_code == 0
+  split_sections(ran.stdout)
+}
+
+fn decided_verdicts(lines: [Text], items: [Item]) -> List<(Item, Verdict)> {
+  verdicts_in(decided_sections(lines, items), items)
+}
+
+test "neither the order of the decisions nor removing an island changes a verdict" (
+  messy: MessySite,
+  rulings: [Ruling; 5],
+) with scenarios {
+  set_time_limit(120s)
+  lines = rulings.map(ruling => messy.line_for(ruling))
+  with_site([], () => {
+    messy.write()
+    verdicts = decided_verdicts(lines, messy.items())
+    expect decided_verdicts(lines.reversed(), messy.items()) == verdicts
+
+    has_rollover = messy.statements.any(statement => statement.code == :rollover)
+    for island in islands_in(decided_sections(lines)) {
+      if has_rollover and island.has(:off) { continue }
+      for item in island { scenarios.remove_file("site/{item.path}") }
+      expect decided_verdicts(lines, messy.items().filter(item => not island.has(item)))
+        == verdicts.filter(((item, _)) => not island.has(item))
       for item in island {
         scenarios.write_file("site/{item.path}", messy.contents(item))
       }

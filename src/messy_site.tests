@@ -116,3 +116,31 @@ pub fn MessySite.contents(self, item: Item) -> List<u8> {
     @addresses.filter(address => address.holder == holder).map(address => address.source())
   concat([holder.before, code.join("\n"), holder.after, "\n", addresses.join("\n")])
 }
+
+// A decision about a messy site. `like` picks one of the site's own strings or addresses to quote.
+pub type Ruling = keep(Item) | means_nothing(Holder) | means(like: u8, right: Item?)
+
+// Leaves out a line that names an absent file, which would be a mistake.
+pub fn MessySite.line_for(self, ruling: Ruling) -> Text {
+  match ruling {
+    :keep(item) | :means(_, some(item)) if not @items().has(item) => ""
+    :keep(item) => "keep {item.path}"
+    :means_nothing(holder) => "{holder.item.path} means nothing"
+    :means(like, right) => {
+      quotes = @statements.map(each => each.code.quote())
+        + @addresses.map(address => address.name.text("\{\{ n }}"))
+        + ["2019"]
+      "* has \"{quotes[Int(like) % quotes.size]}\" means {right?.path else "nothing"}"
+    }
+  }
+}
+
+fn Code.quote(self) -> Text {
+  match self {
+    :string(name) | :include(name) => name.text("…")
+    :module_name => "b"
+    :rollover => "on.gif"
+    :listing => "nav"
+    :awkward(_) | :latin_1 => "it's"
+  }
+}
