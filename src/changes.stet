@@ -1,5 +1,7 @@
 // Rules that compare a site's verdicts with those of a changed copy. There's no code here.
+import ./decisions { Meaning }
 import ./islands { stands_apart }
+import ./settle { covers, is_settled, refers_by_decision, still_refers }
 import ./site { Site }
 import ./trace { Mark, Roots, is_needed, is_reachable, is_trace, refers, survives }
 
@@ -62,6 +64,86 @@ pub proof fn removing_orphans_changes_nothing(
   needs_carry_over(before, after, now, false)
   needs_carry_over(after, before, was, true)
   needs_carry_over(after, before, was, false)
+}
+
+// No decision costs me a file that a survivor needs by a guess that no line covers, or by anything
+// that isn't a plain guess.
+pub proof fn only_covered_guesses_are_lost(
+  site: Site,
+  meanings: [Meaning],
+  after: Traced,
+  from: Size,
+) {
+  require is_settled(site, meanings, after.site) and after.is_true() and survives(after.marks, from)
+  claim every reference in site.references[from] {
+    every to in site.groups[reference.group] {
+      if reference.relation is :address | :link | :family | :companion | :include
+            | :included_address
+          or every meaning in meanings { not covers(meaning.scope, site.files[from], reference) } {
+        survives(after.marks, to)
+      }
+    }
+  } by {
+    prove if not settle.is_dropped(meanings, site.files[from], reference) {
+      still_refers(site, meanings, from, to, false) and refers(after.site, from, to, false)
+    }
+  }
+}
+
+// What a survivor's guess means survives too, and is reachable if that file is.
+pub proof fn what_is_meant_is_needed(
+  site: Site,
+  meanings: [Meaning],
+  after: Traced,
+  from: Size,
+  to: Size,
+) {
+  require is_settled(site, meanings, after.site) and after.is_true()
+  require refers_by_decision(site, meanings, from, to)
+  claim if survives(after.marks, from) { survives(after.marks, to) }
+  claim if is_reachable(after.marks, from) { is_reachable(after.marks, to) }
+
+  prove refers(after.site, from, to, true) and refers(after.site, from, to, false)
+}
+
+// Whether `others` has each of these lines, wherever it is among them.
+pub spec fn has_lines_of(others: [Meaning], meanings: [Meaning]) -> Bool {
+  every meaning in meanings {
+    any other in others {
+      other.scope == meaning.scope and other.meant == meaning.meant
+    }
+  }
+}
+
+// The order of the lines changes no verdict.
+pub proof fn order_changes_nothing(
+  site: Site,
+  lines: [Meaning],
+  shuffled: [Meaning],
+  before: Traced,
+  after: Traced,
+) {
+  require has_lines_of(shuffled, lines) and has_lines_of(lines, shuffled)
+  require is_settled(site, lines, before.site) and is_settled(site, shuffled, after.site)
+  require before.is_true() and after.is_true()
+  require is_permutation(after.roots.entries, before.roots.entries)
+    and after.roots.kept == before.roots.kept
+  claim every file in 0..site.files.size { after.marks[file].verdict == before.marks[file].verdict }
+
+  prove every from in 0..site.files.size {
+    every to in 0..site.files.size {
+      every certainly: Bool {
+        refers(after.site, from, to, certainly) == refers(before.site, from, to, certainly)
+      }
+    }
+  } by {
+    prove still_refers(site, lines, from, to, certainly)
+      == still_refers(site, shuffled, from, to, certainly)
+    prove refers_by_decision(site, lines, from, to) == refers_by_decision(site, shuffled, from, to)
+  }
+
+  spec same = range_list(0, site.files.size)
+  removing_orphans_changes_nothing(before, after, same, same)
 }
 
 // No file outside an island refers to it or might name it, whether it's a survivor or an orphan.

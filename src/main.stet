@@ -46,6 +46,13 @@ fn run(options: Options) -> Text {
     any folder.list_all(_) returned entries { folder.are_files_of(site.files, entries) }
   }
 
+  // The trace is of the site as the decisions settle it, and starts from each file that they keep.
+  claim before answer(site, roots, reasons, _) {
+    (any settle.settle(_, meanings) returned settled {
+      site == settled.site and meanings == reasons.decisions.meanings
+    }) and every file, _ in reasons.decisions.kept { roots.entries.has(file) }
+  }
+
   claim if succeeds {
     any answer(_, _, _, _) returned text { text == result }
   }
