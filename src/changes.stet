@@ -83,10 +83,6 @@ pub proof fn only_covered_guesses_are_lost(
         survives(after.marks, to)
       }
     }
-  } by {
-    prove if not settle.is_dropped(meanings, site.files[from], reference) {
-      still_refers(site, meanings, from, to, false) and refers(after.site, from, to, false)
-    }
   }
 }
 
@@ -102,8 +98,6 @@ pub proof fn what_is_meant_is_needed(
   require refers_by_decision(site, meanings, from, to)
   claim if survives(after.marks, from) { survives(after.marks, to) }
   claim if is_reachable(after.marks, from) { is_reachable(after.marks, to) }
-
-  prove refers(after.site, from, to, true) and refers(after.site, from, to, false)
 }
 
 // Whether `others` has each of these lines, wherever it is among them.
@@ -139,7 +133,6 @@ pub proof fn order_changes_nothing(
   } by {
     prove still_refers(site, lines, from, to, certainly)
       == still_refers(site, shuffled, from, to, certainly)
-    prove refers_by_decision(site, lines, from, to) == refers_by_decision(site, shuffled, from, to)
   }
 
   spec same = range_list(0, site.files.size)

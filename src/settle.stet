@@ -140,8 +140,6 @@ pub fn settle(take site: Site, meanings: [Meaning]) -> Settled {
   rules = Rules(add_rules(edit groups, files, meanings))
   var dropped = List.filled(files.size, List<Dropped>()), used = Set<Size>()
   for from, file in files {
-    invariant references.size == files.size and dropped.size == files.size
-    invariant every at in from..files.size { references[at] == (old site).references[at] }
     invariant every at in 0..from {
       is_made_from(references[at], (old site).references[at], rules.all, files[at])
     }
@@ -277,18 +275,14 @@ fn Rules.apply(
   claim is_made_from(result, made, @all, file)
 
   var settled = List<Reference>()
-  for done, reference in made {
-    invariant is_made_from(settled, made[..done], @all, file)
-
-    spec before = settled
+  for reference in made {
     @apply_to(file, is_for_file, reference, edit settled, edit dropped, edit used)
-    proof one_more(before, settled, made[..done], reference, @all, file)
-    prove made[..done + 1] == made[..done] + [reference]
   }
 
   settled
 }
 
+// Whether the only change is that what the rules make of one reference was added.
 spec fn adds_for(
   before: [Reference],
   after: [Reference],
@@ -299,19 +293,6 @@ spec fn adds_for(
   before.is_prefix_of(after)
     and is_served(after, reference, rules, file)
     and every at in before.size..after.size { comes_from(after[at], reference, rules, file) }
-}
-
-proof fn one_more(
-  before: [Reference],
-  after: [Reference],
-  made: [Reference],
-  reference: Reference,
-  rules: [Rule],
-  file: File,
-) {
-  require is_made_from(before, made, rules, file)
-    and adds_for(before, after, reference, rules, file)
-  claim is_made_from(after, made + [reference], rules, file)
 }
 
 fn Rules.apply_to(
