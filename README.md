@@ -5,7 +5,7 @@ fonts and other files that nothing reachable uses. It only reads, and removes no
 
 Build it with `stet release -o out/orphans`. Then:
 
-    orphans FOLDER ENTRY... [--url URL] [--why FILE]...
+    orphans FOLDER ENTRY... [--url URL] [--decisions FILE] [--why FILE]...
 
 Name every page that visitors start from, including any that nothing links to. If the site refers
 to itself by full addresses, or isn't at the top of its host, say where the folder is served, as in
@@ -32,7 +32,8 @@ to itself by full addresses, or isn't at the top of its host, say where the fold
     Uncertain: 1 file, 117 bytes, because js/language.js:1 has "img/flags/….svg"
               117  img/flags/fr.svg
 
-- A **reachable** file is one that an entry page leads to, or another size of a picture that it does.
+- A **reachable** file is one that an entry page or a file that you keep leads to, or another size
+  of a picture that it does.
 - An **uncertain** file might be needed, usually because a script's string might name it. It's left
   out of the savings. In a string, … stands for a value that's only known when the script runs.
 - The **orphans** are the rest. They're grouped into islands, the largest first. No reference to an
@@ -49,11 +50,62 @@ to itself by full addresses, or isn't at the top of its host, say where the fold
       css/site.css:1 refers to img/loaf.svg: "../img/loaf.svg"
       img/loaf.svg is another size of img/loaf@2x.svg
 
-It exits with 0 whether or not there are orphans, with 2 and no report for a wrong argument or
-anything that can't be read, and with 3 if its output was lost.
+It exits with 0 whether or not there are orphans, with 2 and no report for a wrong argument, a
+mistake in the decisions or anything that can't be read, and with 3 if its output was lost.
 
 Each text file is read whole, whatever its size, and takes about four times that size in memory. A
 200 MB log took 750 MB, so move a log of some gigabytes out of the folder first.
+
+## Settling doubts
+
+If you know what a script loads, or that a file is used from outside, say so in a UTF-8 file and
+give it to `--decisions`. **Keep that file outside the folder,** since inside it's traced like any
+other. To settle a doubt, copy what its heading has after "because", and add what it means:
+
+    $ cat decisions.txt
+    # The newsletter shows these.
+    keep img/sale*
+    js/language.js:1 has "img/flags/….svg" means img/flags/*
+
+    $ out/orphans example index.html --decisions decisions.txt
+               Files  Bytes
+    Reachable      8    835
+    Uncertain      0      0
+    Orphaned       3    252
+    Total         11  1,087
+
+    Removing the orphans would save 252 B, with 117 B in 1 picture and 0 B in 0 fonts.
+
+    Island 1: 3 files, 252 bytes
+               92  2014/index.html
+               43  css/2014.css
+              117  img/wheat.svg
+
+    $ out/orphans example index.html --decisions decisions.txt --why img/flags/fr.svg
+    img/flags/fr.svg is reachable:
+      index.html is an entry page
+      index.html:4 refers to js/language.js: "js/language.js"
+      js/language.js:1 refers to img/flags/fr.svg by decisions.txt:3: "img/flags/….svg"
+
+| The line | What it does |
+|-|-|
+| `keep mail/*` | Makes those files reachable, and traces them as entries |
+| `js/slides.js:2 has "….jpg" means slides/*.jpg` | Drops that guess. The script refers to those files for certain instead |
+| `*.html has "header" means nothing` | Drops that guess, on any line of any of those pages |
+| `js/jquery.min.js means nothing` | Drops all of that file's guesses |
+
+Each path is a pattern for whole paths from the top of the folder, in exact case. A `*` stands for
+any characters or none, slashes included. Blank lines and lines that begin with `#` are skipped.
+
+A guess is anything that an Uncertain heading could quote after "has", even if it names no file
+today. If several lines cover one, their files add up. A heading gives only one cause, so settling
+it may bring up another. No decision takes away a certain reference, a picture's other sizes, a
+compressed copy or map, what's kept by custom, or an include and what its addresses lead to. For an
+orphan, `--why` lists the decisions that ruled out a guess at it.
+
+A line with none of these forms is a mistake, and so is a pattern after `keep` or `means` that
+matches no file. But a `means` line that covers no guess, as after you edit the script, has no
+effect and only gets a warning on standard error.
 
 ## What it can miss
 
@@ -95,7 +147,8 @@ FOLDER, each once and with its size. That the listing has all that's on the disk
 **The verdicts.** These are proved for any set of files and references between them:
 
 - Whatever a surviving file refers to, or might, survives too. Nothing else does but the entries and
-  the files that are kept by custom, so a file that only orphans refer to is an orphan.
+  the files that are kept by custom, so a file that only orphans refer to is an orphan. Here, a file
+  that a decision keeps is an entry, and the references are those that the decisions leave.
 - A file is reachable exactly when certain references lead to it from an entry.
 - Adding references that are guesses makes no file reachable, and no survivor an orphan. What the
   scanners take for a script's string adds only guesses, and takes no reference away. That they tell
@@ -106,6 +159,20 @@ FOLDER, each once and with its size. That the listing has all that's on the disk
   the same. That they do, apart from a `replace` pair, is only tested.
 - The chain behind an explanation is unbroken, and each step is one of those references. A reachable
   file's chain starts at an entry and has no guess in it. The text of `--why` is only tested.
+
+**The decisions.** These are proved for any set of references and `means` lines:
+
+- A reference is dropped just if it's a guess that a line covers, and never if it's certain, or is a
+  file's to its copy or map, or a page's to an include or what that leads to. Whatever else a
+  survivor refers to survives too.
+- A file with a covered guess refers for certain to all that the covering lines mean, and nothing
+  else is added.
+- The order of those lines changes no verdict.
+- The trace is of the site as they settle it, and starts from each file that was found to be kept.
+
+Reading the lines, matching their patterns and quotes, and the mistakes and warnings are only
+tested. So is finding the guesses that name no file, and what an include still leads to when the
+included file's own guesses are dropped.
 
 **The report.** If it prints one and exits with 0, these are proved too:
 
@@ -128,9 +195,12 @@ are deciding what a string or a call might name, where an included address leads
 it is, telling a picture's sizes, following links, and picking the entries and the files that are
 kept by custom. The tests have examples and real folders. On generated sites, they compare the whole
 report and `--why` with a slow model, and check the verdicts again after removing each island,
-adding a string, leaving out `--url` or pasting each included address into its page. By hand, a site
-of 240,000 files and 300 MB took 5 to 9 seconds and about 250 MB of memory, and a menu of 200 links
-that's included from 5,000 folders took 4 to 8 seconds.
+adding a string, leaving out `--url` or pasting each included address into its page. With generated
+decisions, they compare the islands, `--why` and the messages with a slow model, and check the
+verdicts after reversing the lines or removing each island. By hand, a site of 240,000 files and
+300 MB took 5 to 9 seconds and about 250 MB of memory, and a menu of 200 links that's included from
+5,000 folders took 4 to 8 seconds. 500 decisions on 70,000 files added 1 to 3 seconds, and took
+750 MB when they covered 2.4 million guesses.
 
 The compiler checks that it has no code that changes a file or runs a program. That it reads no file
-outside FOLDER is enforced as it runs, by the limits in package.stet.
+outside FOLDER but the decisions is enforced as it runs, by the limits in package.stet.
