@@ -1,11 +1,10 @@
 # Notes
 
 ## Open questions about the spec
-- No decision takes away what an include's addresses lead to. Does that go for an included file's
-  address that isn't relative and leads to no file, such as `/IMG/a.png`? It's taken to be that
-  file's own guess, which can be dropped. What a relative one might mean always stays.
-- Should `a.js:2 means nothing` cover all the guesses on that line? That form is taken to have no
-  line number, so it's about a file called a.js:2, and only gets a warning.
+- Should `--list` save a FILE that's inside the folder? The ticket makes no exception, but rule 7
+  says that nothing there is ever changed. So it's refused, with exit code 2.
+- Should it replace the file that's given to `--decisions`? That's taken for a slip that would lose
+  my decisions, and is refused too.
 
 ## Rules that must always hold
 In these, a guess that a decision drops names nothing, and what a decision puts in its place is a
@@ -34,6 +33,8 @@ reference like any other.
 11. No decision takes away a certain reference, a picture's other sizes, a compressed copy or map,
     what's kept by custom, or an include and what its addresses lead to.
 12. The order of the decisions changes no verdict.
+13. No line of the list names a file that's reachable or uncertain.
+14. Every orphan is in the list exactly once, unless I was warned about it.
 
 ## Other rules
 **Files**
@@ -129,6 +130,8 @@ reference like any other.
 - A line's words have one space between them. Its quote runs from the first ` has "` to the last
   `" means `. A line such as `keep fit.js means nothing`, which has two forms, is a `keep` if that
   matches a file.
+- The form with no quote has no line number. So `a.js:2 means nothing` is about a file called
+  a.js:2, and only gets a warning.
 - A quote is compared with what a heading would print: a part of a string of over 80 bytes, and
   U+FFFD for a tab or a line break. A `*` in it stands for itself.
 - A string that could name no file on any site, such as `dir + "/" + name`, isn't a guess. Nor is an
@@ -136,8 +139,20 @@ reference like any other.
   even another size of its picture. A link to a folder has a guess with no line number.
 - What a file that's kept by custom guesses can be dropped, and so can a computed include's string.
 - Any other include is a guess that stays when it's covered. The line's files are added to it.
+- An included file's address that isn't relative and leads to no file, such as `/IMG/a.png`, is that
+  file's own guess, which can be dropped. What a relative one might mean always stays.
 - A file's first guess, in `--why`, is the one on its lowest line. Any file whose guess was dropped
   is listed as ruled out, even an orphan or the file that was asked about.
+
+**The list**
+- `--list FILE` saves a line for each orphan, in the report's order: `./`, the path's bytes as they
+  are on the disk, and a line feed. An orphan with a line feed in its path gets a warning instead.
+- FILE is made or replaced, even with `--why` or with no orphans. Its folder is never made. If it
+  can't be saved, there's no report, and a run that exits with 2 leaves it as it was.
+- If FILE is a link, the file that it leads to is saved, and that's the one that has to be outside
+  the folder. A pipe or a device is refused, even /dev/null or /dev/stdout.
+- The list is saved before anything is printed, so it's there after exit code 3 too.
+- If the disk fails once the new list has taken the old one's place, that's only a warning.
 
 **Known limits.** Each leaves a file that may be in use among the orphans. README.md has more.
 - A `replaceAll` that changes several places in one path.
