@@ -1,5 +1,4 @@
-// Reads the site's folder. No other module touches the disk, and nothing outside the folder is
-// read but the decisions.
+// Reads the site's folder and the decisions, and saves the list. No other module touches the disk.
 import file_details
 import io
 import system
@@ -95,3 +94,31 @@ pub fn Folder.is_readable(self, file: File) -> Bool {
 }
 
 pub fn read_decisions(path: Path) -> Text { io.read_text(path) }
+
+pub data NotSaved { file: Text, why: Text }
+
+NotSaved is Shown {
+  fn text(self) -> LogLine {
+    system.unquoted_line("can't save the list in {@file}: {@why}")
+  }
+}
+
+// Makes or replaces a file, unless that would change the folder `top`.
+pub fn save_outside(top: Path, file: Path, bytes: [u8]) {
+  {
+    // By itself, `is_within` wouldn't follow a link to a file that has yet to be made.
+    place = file_details.resolve_link(file)
+    if io.is_within(place, top) {
+      fail NotSaved {
+        file: file.display(),
+        why: "it's in the site's folder, which is never changed",
+      }
+    }
+
+    io.save(place, bytes)
+  } catch io.Error(failure) {
+    // The failure's path only says more if it's a link's target, or has a note.
+    why = if failure.path == file.display() { "{failure.reason}" } else { failure.unquoted() }
+    fail NotSaved { file: file.display(), why }
+  }
+}

@@ -1,4 +1,4 @@
-// orphans FOLDER ENTRY... [--url URL] [--decisions FILE] [--why FILE]...
+// orphans FOLDER ENTRY... [--url URL] [--decisions FILE] [--list FILE] [--why FILE]...
 import cli
 import io
 import system
@@ -6,13 +6,14 @@ import ./address
 import ./customs
 import ./decisions { Decisions, Mistake }
 import ./explain { Reasons }
-import ./folder
+import ./folder { NotSaved }
 import ./linker
 import ./lookup { NoSuchFile }
+import ./orphan_list { OrphanList }
 import ./report
 import ./settle
 import ./site { Site }
-import ./trace { Roots }
+import ./trace { Mark, Roots }
 
 // Finds the files in a website's folder that nothing reachable from its entry pages uses.
 data Options {
@@ -21,6 +22,7 @@ data Options {
   why: List<Text>,       // explain why this file is needed, in place of the report
   url: Home = "/",       // where the folder is served, such as https://example.com/
   decisions: cli.File?,  // says which files to keep, and what the guesses mean
+  list: cli.File?,       // save the orphans' paths in this file, outside the folder
 }
 
 type Entries = List<Text> where it.size > 0
@@ -32,29 +34,33 @@ Options is cli.Cli {
   entries as "ENTRY",
   why as "--why FILE",
   url as "--url URL",
-  decisions as "--decisions FILE"
+  decisions as "--decisions FILE",
+  list as "--list FILE"
 }
 
-// Nothing in the folder is ever changed.
-claim never uses files except [files.read]
+// Nothing in the folder is ever changed. Only the list is saved, and that has to be outside it.
+claim never uses files except [files.read, folder.save_outside]
 claim never uses programs
 
 fn run(options: Options) -> Text {
   // The files that are traced are the folder's, each once and with its size.
   claim before folder.open(path) { path == options.folder.path() }
-  claim before answer(site, _, _, _) {
+  claim before answer(site, _, _, _, _) {
     any folder.list_all(_) returned entries { folder.are_files_of(site.files, entries) }
   }
 
   // The trace is of the site as the decisions settle it, and starts from each file that they keep.
-  claim before answer(site, roots, reasons, _) {
+  claim before answer(site, roots, _, reasons, _) {
     (any settle.settle(_, meanings) returned settled {
       site == settled.site and meanings == reasons.decisions.meanings
     }) and every file, _ in reasons.decisions.kept { roots.entries.has(file) }
   }
 
+  // The answer has the verdicts that a trace of the whole site from its roots gives.
+  claim before answer(site, roots, marks, _, _) { marks == trace.trace(site, roots) }
+
   claim if succeeds {
-    any answer(_, _, _, _) returned text { text == result }
+    any answer(_, _, _, _, _) returned text { text == result }
   }
 
   top = folder.open(options.folder.path())
@@ -79,18 +85,31 @@ fn run(options: Options) -> Text {
 
   roots = Roots { entries: entries + decided.kept.keys(), kept: customs.kept(top.files) }
   reasons = Reasons { entry_pages: entries, decisions: decided, dropped: settled.dropped }
-  answer(settled.site, roots, reasons, asked)
+  marks = trace.trace(settled.site, roots)
+  output = answer(settled.site, roots, marks, reasons, asked)
+
+  // This comes last, so that a run that fails leaves the old list.
+  if options.list is some(file) { save_list(file, options, settled.site, marks) }
+  output
 }
 
-fn answer(site: Site, roots: Roots, reasons: Reasons, asked: [Size]) -> Text {
+fn answer(site: Site, roots: Roots, marks: [Mark], reasons: Reasons, asked: [Size]) -> Text {
   require every file in asked { file < site.files.size }
+  claim if asked.is_empty() { result == report.report(site, marks) }
 
-  // The report is of the whole site, with the verdicts that a trace from its roots gives.
-  claim if asked.is_empty() { result == report.report(site, trace.trace(site, roots)) }
-
-  marks = trace.trace(site, roots)
   if asked.is_empty() { return report.report(site, marks) }
   asked.map(file => explain.explain(site, roots, marks, reasons, file)).join("\n")
+}
+
+fn save_list(file: cli.File, options: Options, site: Site, marks: [Mark]) {
+  list = OrphanList(site, marks)
+  for path in list.left_out { warn_of_left_out(path) }
+  folder.save_outside(options.folder.path(), file.path(), list.bytes)
+}
+
+fn warn_of_left_out(path: Str) {
+  name = system.unquoted_line(path)
+  Log.line("orphans: {name}: warning: this orphan isn't in the list, as its path has a line feed")
 }
 
 fn main() -> u8 {
@@ -110,6 +129,7 @@ fn main() -> u8 {
         2,
         "orphans: {system.unquoted_line("{mistake.place}: {mistake.problem.message}")}",
       )
+      NotSaved(failure) => io.report(2, "orphans: {failure}")
       io.Error(failure) => io.report(2, "orphans: {failure}")
     }
   }
