@@ -151,8 +151,9 @@ reference like any other.
   can't be saved, there's no report, and a run that exits with 2 leaves it as it was.
 - If FILE is a link, the file that it leads to is saved, and that's the one that has to be outside
   the folder. A pipe or a device is refused, even /dev/null or /dev/stdout.
-- The list is saved before anything is printed, so it's there after exit code 3 too.
-- If the disk fails once the new list has taken the old one's place, that's only a warning.
+- If the disk fails once the new list has taken the old one's place, it exits with 3 and no report,
+  since a power loss could bring the old one back. The list is saved before the report is printed,
+  so the new one is there after any exit with 3.
 
 **Known limits.** Each leaves a file that may be in use among the orphans. README.md has more.
 - A `replaceAll` that changes several places in one path.

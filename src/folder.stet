@@ -1,4 +1,5 @@
 // Reads the site's folder and the decisions, and saves the list. No other module touches the disk.
+import file_changes
 import file_details
 import io
 import system
@@ -95,6 +96,7 @@ pub fn Folder.is_readable(self, file: File) -> Bool {
 
 pub fn read_decisions(path: Path) -> Text { io.read_text(path) }
 
+// The file is as it was.
 pub data NotSaved { file: Text, why: Text }
 
 NotSaved is Shown {
@@ -102,6 +104,9 @@ NotSaved is Shown {
     system.unquoted_line("can't save the list in {@file}: {@why}")
   }
 }
+
+// The file has been replaced, but the disk then failed, so a power loss could undo that.
+pub data NotSynced { cause: io.Error }
 
 // Makes or replaces a file, unless that would change the folder `top`.
 pub fn save_outside(top: Path, file: Path, bytes: [u8]) {
@@ -115,7 +120,13 @@ pub fn save_outside(top: Path, file: Path, bytes: [u8]) {
       }
     }
 
-    io.save(place, bytes)
+    // A failure of `io.save` wouldn't say whether it had replaced the file, so its syncs are here.
+    file_changes.save_by_writer(place, durable: false, out => {
+      out.add(bytes)
+      out.sync()
+    })
+
+    io.sync_parent(place) catch cause { fail NotSynced { cause } }
   } catch io.Error(failure) {
     // The failure's path only says more if it's a link's target, or has a note.
     why = if failure.path == file.display() { "{failure.reason}" } else { failure.unquoted() }

@@ -6,7 +6,7 @@ import ./address
 import ./customs
 import ./decisions { Decisions, Mistake }
 import ./explain { Reasons }
-import ./folder { NotSaved }
+import ./folder { NotSaved, NotSynced }
 import ./linker
 import ./lookup { NoSuchFile }
 import ./orphan_list { OrphanList }
@@ -130,6 +130,7 @@ fn main() -> u8 {
         "orphans: {system.unquoted_line("{mistake.place}: {mistake.problem.message}")}",
       )
       NotSaved(failure) => io.report(2, "orphans: {failure}")
+      NotSynced(late) => io.report(3, "orphans: the new list may be lost: {late.cause}")
       io.Error(failure) => io.report(2, "orphans: {failure}")
     }
   }

@@ -1345,6 +1345,51 @@ test "the list can be saved beside the site's folder, however it's named" with s
   })
 }
 
+test "whenever the disk fails, the exit code says which list is there" with scenarios {
+  passing = each(0..8)
+  had_list = each(true, false)
+  with_site(listed_site, () => {
+    scenarios.write_file("out/other", "")
+    if had_list { scenarios.write_file("out/list.txt", "./old\n") }
+    (old_list, plain) = (scenarios.read_file("out/list.txt"), run_command("site index.html"))
+
+    main_host().edit_disk(disk => disk.failing_changes = [passing])
+    ran = run_command("site index.html --list out/list.txt")
+    expect ran == match ran.exit_code {
+      2 => refusal("out/list.txt", "the system reported an error")
+      3 => CommandResult {
+        exit_code: 3,
+        stderr: "orphans: the new list may be lost: \"out/list.txt\": the system reported an error\n",
+      }
+      else => plain
+    }
+
+    expect scenarios.read_file("out/list.txt")
+      == if ran.exit_code == 2 { old_list } else { some(Text(full_list)) }
+
+    // The first change is needed, and a save makes fewer than eight.
+    expect passing != 0 or ran.exit_code == 2
+    expect passing != 7 or ran == plain
+  })
+}
+
+// Part of a line could name a file that's in use.
+test "a kill or a power loss leaves the old list or the new one" with scenarios {
+  with_site(listed_site, () => {
+    scenarios.write_file("list.txt", "./old\n")
+    scenarios.check_all_or_nothing("site index.html --list list.txt")
+  })
+}
+
+test "two runs that save one list don't mix their lines" with scenarios {
+  with_site(listed_site, () => {
+    scenarios.check_concurrent(
+      "site index.html --list list.txt",
+      "site 2014/index.html --list list.txt",
+    )
+  })
+}
+
 fn with_made_site(made: MadeSite, scene: fn()) {
   with_site([], () => {
     for member in made.members() {

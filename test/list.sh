@@ -42,6 +42,10 @@ for name in alias/new "$PWD/site/new" out/to-used out/to-folder/new out/to-folde
 done
 test ! -e missing
 
+# These can't be replaced whole, and the first would put the list in the report.
+mkfifo out/pipe
+for name in /dev/stdout /dev/null out/pipe; do expect_refusal "$name"; done
+
 # A link that leads elsewhere stays a link.
 ln -s ../elsewhere out/latest
 "$PROGRAM" site index.html --list out/latest > report 2> err
