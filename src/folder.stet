@@ -108,8 +108,8 @@ NotSaved is Shown {
 // The file has been replaced, but the disk then failed, so a power loss could undo that.
 pub data NotSynced { cause: io.Error }
 
-// Makes or replaces a file, unless that would change the folder `top`.
-pub fn save_outside(top: Path, file: Path, bytes: [u8]) {
+// Makes or replaces a file, unless that would change the folder `top` or the decisions.
+pub fn save_outside(top: Path, decisions: Path?, file: Path, bytes: [u8]) {
   {
     // By itself, `is_within` wouldn't follow a link to a file that has yet to be made.
     place = file_details.resolve_link(file)
@@ -118,6 +118,10 @@ pub fn save_outside(top: Path, file: Path, bytes: [u8]) {
         file: file.display(),
         why: "it's in the site's folder, which is never changed",
       }
+    }
+
+    if decisions is some(other) and io.is_same_file(place, other) {
+      fail NotSaved { file: file.display(), why: "it has the decisions" }
     }
 
     // A failure of `io.save` wouldn't say whether it had replaced the file, so its syncs are here.

@@ -104,7 +104,7 @@ fn answer(site: Site, roots: Roots, marks: [Mark], reasons: Reasons, asked: [Siz
 fn save_list(file: cli.File, options: Options, site: Site, marks: [Mark]) {
   list = OrphanList(site, marks)
   for path in list.left_out { warn_of_left_out(path) }
-  folder.save_outside(options.folder.path(), file.path(), list.bytes)
+  folder.save_outside(options.folder.path(), options.decisions?.path(), file.path(), list.bytes)
 }
 
 fn warn_of_left_out(path: Str) {

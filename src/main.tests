@@ -1337,6 +1337,14 @@ test "the list isn't saved in the site's folder" with scenarios {
   })
 }
 
+test "the list doesn't replace the decisions" with scenarios {
+  name = each("decisions.txt", "site/../decisions.txt")
+  with_site(listed_site, () => {
+    expect run_with("keep 2014/*", "--list {name}") == refusal(name, "it has the decisions")
+    expect scenarios.read_file("decisions.txt") == "keep 2014/*"
+  })
+}
+
 test "the list can be saved beside the site's folder, however it's named" with scenarios {
   (name, path) = each(("site.txt", "site.txt"), ("site/../list.txt", "list.txt"))
   with_site(listed_site, () => {

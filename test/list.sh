@@ -53,6 +53,10 @@ test -L out/latest
 cmp out/list elsewhere
 snapshot | diff before -
 
+# The decisions may come through a pipe.
+echo 'keep *' | "$PROGRAM" site index.html --decisions /dev/stdin --list elsewhere > report
+test ! -s elsewhere
+
 # Another name for one of the site's files is replaced, and not written through.
 ln site/ab.png out/hard
 "$PROGRAM" site index.html --list out/hard > report 2> err
