@@ -1463,6 +1463,17 @@ test "a generated site's table, savings and islands match a slow model" (made: M
   })
 }
 
+fn list_text(islands: [List<Member>]) -> Text {
+  islands.flat_map(island => island.map(member => "./{member.path}\n")).join("")
+}
+
+test "a generated site's list matches a slow model" (made: MadeSite) with scenarios {
+  with_made_site(made, () => {
+    expect run_command("site start.html --list list.txt") == run_command("site start.html")
+    expect scenarios.read_file("list.txt") == list_text(made.islands())
+  })
+}
+
 test "a generated site's uncertain files are each listed once, under a true heading" (
   made: MadeSite,
 ) with scenarios {
@@ -1550,7 +1561,7 @@ fn DecidedSite.expect_chain(self, lines: [Str], to: Member, is_reachable: Bool) 
   expect_steps(lines[1..], @needs(), root, to, is_reachable)
 }
 
-test "decisions on a generated site give a slow model's messages, islands and explanations" (
+test "decisions on a generated site give a slow model's messages, islands, list and explanations" (
   drawn: Drawn,
 ) with scenarios {
   set_time_limit(120s)
@@ -1573,7 +1584,8 @@ test "decisions on a generated site give a slow model's messages, islands and ex
         .map(island => island.map(member => made.line_for(member)).join("\n"))
 
     asked = made.members().map(member => " --why '{member.path}'").join("")
-    given = split_sections(run_command(command + asked).stdout)
+    given = split_sections(run_command("{command}{asked} --list list.txt").stdout)
+    expect scenarios.read_file("list.txt") == list_text(made.islands_of(verdicts.orphans, needs))
     for at, member in made.members() {
       if verdicts.orphans.has(member) {
         expect given[at] == orphan_explanation(needs, member) + decided.rulings_against(member)

@@ -48,7 +48,7 @@ for n in range(PAGES):
     write("Orphaned", f"old/o{n}a.html", f'<a href="o{n ^ 1}a.html"><img src="o{n}a.png"><a href="/">')
     write("Orphaned", f"old/o{n}a.png", "x" * (n % 97))
 
-lines = run().splitlines()
+lines = run("--list", "list.txt").splitlines()
 rows = [line.replace(",", "").split() for line in lines[1:5]]
 assert {row[0]: [int(row[1]), int(row[2])] for row in rows} == expected, (rows, expected)
 
@@ -56,6 +56,12 @@ islands = [int(line.replace(",", "").split()[4]) for line in lines if line.start
 assert len(islands) == PAGES // 2, len(islands)
 assert islands == sorted(islands, reverse=True)
 assert sum(islands) == expected["Orphaned"][1]
+
+# The list has the islands' files, in their order, and those are just the old pages and pictures.
+with open("list.txt") as file:
+    listed = file.read().splitlines()
+assert listed == ["./" + line.split()[1] for line in lines if "  old/" in line]
+assert sorted(listed) == sorted(f"./old/o{n}a.{kind}" for n in range(PAGES) for kind in ("html", "png"))
 
 # The verdict, the entry page, a hop to each post, and two for the picture.
 assert len(run("--why", f"img/p{PAGES - 1}a.jpg").splitlines()) == 2 + PAGES + 2
