@@ -110,6 +110,23 @@ pub data NotSynced { cause: io.Error }
 
 // Makes or replaces a file, unless that would change the folder `top` or the decisions.
 pub fn save_outside(top: Path, decisions: Path?, file: Path, bytes: [u8]) {
+  // It writes once, where the file leads, and only after it has found that to be outside the
+  // folder.
+  claim never uses files except [
+    files.read,
+    file_changes.save_by_writer,
+    file_changes.Writer.add,
+    file_changes.Writer.sync,
+    io.sync_parent,
+  ]
+  claim file_changes.save_by_writer.calls.size <= 1
+  claim before file_changes.save_by_writer(place) {
+    file_details.resolve_link(file) returned place and io.is_within(place, top) returned false
+  }
+
+  claim if succeeds { file_changes.save_by_writer returned _ }
+  claim if fails NotSaved(_) { file_changes.save_by_writer never returned _ }
+
   {
     // By itself, `is_within` wouldn't follow a link to a file that has yet to be made.
     place = file_details.resolve_link(file)

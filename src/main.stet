@@ -1,5 +1,6 @@
 // orphans FOLDER ENTRY... [--url URL] [--decisions FILE] [--list FILE] [--why FILE]...
 import cli
+import file_changes
 import io
 import system
 import ./address
@@ -40,6 +41,7 @@ Options is cli.Cli {
 
 // Nothing in the folder is ever changed. Only the list is saved, and that has to be outside it.
 claim never uses files except [files.read, folder.save_outside]
+claim never uses folder.save_outside except [save_list]
 claim never uses programs
 
 fn run(options: Options) -> Text {
@@ -58,6 +60,15 @@ fn run(options: Options) -> Text {
 
   // The answer has the verdicts that a trace of the whole site from its roots gives.
   claim before answer(site, roots, marks, _, _) { marks == trace.trace(site, roots) }
+
+  // The list has the same verdicts as the answer, and is saved just if it was asked for.
+  claim before save_list(file, given, site, marks) {
+    options.list == file
+      and given == options
+      and any answer(answered, _, used, _, _) returned _ { answered == site and used == marks }
+  }
+
+  claim if succeeds and options.list is not none { save_list returned _ }
 
   claim if succeeds {
     any answer(_, _, _, _, _) returned text { text == result }
@@ -95,6 +106,7 @@ fn run(options: Options) -> Text {
 
 fn answer(site: Site, roots: Roots, marks: [Mark], reasons: Reasons, asked: [Size]) -> Text {
   require every file in asked { file < site.files.size }
+  proved require trace.are_justified(site, roots, marks)
   claim if asked.is_empty() { result == report.report(site, marks) }
 
   if asked.is_empty() { return report.report(site, marks) }
@@ -102,8 +114,27 @@ fn answer(site: Site, roots: Roots, marks: [Mark], reasons: Reasons, asked: [Siz
 }
 
 fn save_list(file: cli.File, options: Options, site: Site, marks: [Mark]) {
+  // What's saved is the whole list, after a warning for each orphan that it leaves out.
+  claim before folder.save_outside(top, _, path, bytes) {
+    top == options.folder.path()
+      and path == file.path()
+      and any OrphanList.new(listed, used) returned list {
+        listed == site
+          and used == marks
+          and bytes == list.bytes
+          and every left in list.left_out { warn_of_left_out(left) called }
+      }
+  }
+
+  claim if succeeds { folder.save_outside returned _ }
+
   list = OrphanList(site, marks)
-  for path in list.left_out { warn_of_left_out(path) }
+  for done, path in list.left_out {
+    invariant every left in list.left_out[..done] { warn_of_left_out(left) called }
+
+    warn_of_left_out(path)
+  }
+
   folder.save_outside(options.folder.path(), options.decisions?.path(), file.path(), list.bytes)
 }
 
@@ -120,6 +151,9 @@ fn main() -> u8 {
 
   // It only skips the run to answer the command line itself, as for --help.
   claim if result == 0 { run(_) returned _ or cli.report(_) called }
+
+  // It doesn't exit with 2 once the list has been replaced.
+  claim if result == 2 { file_changes.save_by_writer never returned _ }
 
   options = cli.read<Options>("orphans") catch e { return cli.report(e) }
   output = run(options) catch e {
