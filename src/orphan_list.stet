@@ -57,6 +57,7 @@ pub fn OrphanList.new(site: Site, marks: [Mark]) -> OrphanList {
   list
 }
 
+// Lines that have no line feed in them come back as they were, when what's written is split.
 proof fn lines_read_back(lines: [[u8]]) {
   require every line in lines { not line.has('\n') }
   claim lines.flat_map(line => line + ['\n']).parts('\n') == lines + [[]]
@@ -64,7 +65,6 @@ proof fn lines_read_back(lines: [[u8]]) {
   if lines.size > 0 {
     lines_read_back(lines[1..])
     flat_map_join(lines[..1], lines[1..], line => line + ['\n'])
-    parts_join(lines[0], '\n', lines[1..].flat_map(line => line + ['\n']))
   }
 }
 
