@@ -1337,6 +1337,15 @@ test "the list isn't saved in the site's folder" with scenarios {
   })
 }
 
+test "the list isn't saved in the site's folder on a disk that ignores case" with scenarios {
+  name = each("SITE/list.txt", "Site/A.JS")
+  with_site(listed_site, () => {
+    main_host().edit_disk(disk => disk.ignores_case = true)
+    expect run_command("site index.html --list {name}")
+      == refusal(name, "it's in the site's folder, which is never changed")
+  })
+}
+
 test "the list doesn't replace the decisions" with scenarios {
   name = each("decisions.txt", "site/../decisions.txt")
   with_site(listed_site, () => {
