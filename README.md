@@ -1,11 +1,11 @@
 # Orphaned Asset Finder
 
 Traces a website's pages, styles and scripts outward from its entry pages, and lists the images,
-fonts and other files that nothing reachable uses. It only reads, and removes nothing.
+fonts and other files that nothing reachable uses. It changes nothing in the site's folder.
 
 Build it with `stet release -o out/orphans`. Then:
 
-    orphans FOLDER ENTRY... [--url URL] [--decisions FILE] [--why FILE]...
+    orphans FOLDER ENTRY... [--url URL] [--decisions FILE] [--list FILE] [--why FILE]...
 
 Name every page that visitors start from, including any that nothing links to. If the site refers
 to itself by full addresses, or isn't at the top of its host, say where the folder is served, as in
@@ -51,10 +51,39 @@ to itself by full addresses, or isn't at the top of its host, say where the fold
       img/loaf.svg is another size of img/loaf@2x.svg
 
 It exits with 0 whether or not there are orphans, with 2 and no report for a wrong argument, a
-mistake in the decisions or anything that can't be read, and with 3 if its output was lost.
+mistake in the decisions, anything that can't be read or a list that can't be saved, and with 3 if
+its output was lost, or the disk failed just after the list was replaced.
 
 Each text file is read whole, whatever its size, and takes about four times that size in memory. A
 200 MB log took 750 MB, so move a log of some gigabytes out of the folder first.
+
+## Archiving the orphans
+
+`--list FILE` saves the orphans' paths in FILE, for another program to read. What's printed stays
+the same.
+
+    $ out/orphans example index.html --list orphans.txt > report.txt
+    $ cat orphans.txt
+    ./2014/index.html
+    ./css/2014.css
+    ./img/wheat.svg
+    ./img/sale-thumb.svg
+    ./img/sale.svg
+
+    $ tar -czf orphans.tar.gz -C example --verbatim-files-from -T orphans.txt
+
+Without `--verbatim-files-from`, GNU tar takes a backslash in a name for an escape, and may archive
+another file. Once you have the archive, this removes the orphans. **The paths start at the top of
+the folder, so run it there:**
+
+    $ (cd example && xargs -r -d '\n' rm) < orphans.txt
+
+- The lines are in the report's order. Each is `./` and a path, byte for byte as it's on the disk.
+- An orphan with a line feed in its path is left out, with a warning on standard error.
+- The whole list is saved with `--why` too, and decisions count as they do for the report.
+- FILE is made or replaced whole, and is empty if there are no orphans. Its folder has to exist.
+- FILE has to be outside the site's folder, and can't be the decisions, a pipe or a device.
+- A run that exits with 2 leaves FILE as it was, so only use the list after a run that exits with 0.
 
 ## Settling doubts
 
@@ -190,17 +219,32 @@ That stops short of the last step, which turns a row, a heading or a line into t
 the right name and number in the right place is only tested. So are the sentence on savings, the
 warning about links, and the cause that a heading gives.
 
+**The list.** These are proved of the list that's handed to the step that saves it:
+
+- It comes from the same verdicts as the report or `--why`.
+- Each line is `./` and an orphan's path, and it has nothing else. So no line is a reachable or an
+  uncertain file's, as long as the system lists no two files under one name.
+- Each orphan has exactly one line, unless its path has a line feed. Then it has none, and the
+  warning for it is called first.
+
+It's also proved that a run doesn't exit with 2 once that step has replaced FILE. That the step
+writes just those bytes, and leaves FILE as it was if it fails, is only tested, with a failing disk,
+kills and power losses. So are the order of the lines, and the text of the warning.
+
 **The rest is only tested,** above all **finding the references** in markup, styles and scripts. So
 are deciding what a string or a call might name, where an included address leads and whose reference
 it is, telling a picture's sizes, following links, and picking the entries and the files that are
 kept by custom. The tests have examples and real folders. On generated sites, they compare the whole
-report and `--why` with a slow model, and check the verdicts again after removing each island,
-adding a string, leaving out `--url` or pasting each included address into its page. With generated
-decisions, they compare the islands, `--why` and the messages with a slow model, and check the
-verdicts after reversing the lines or removing each island. By hand, a site of 240,000 files and
-300 MB took 5 to 9 seconds and about 250 MB of memory, and a menu of 200 links that's included from
-5,000 folders took 4 to 8 seconds. 500 decisions on 70,000 files added 1 to 3 seconds, and took
-750 MB when they covered 2.4 million guesses.
+report, the list and `--why` with a slow model, and check the verdicts again after removing each
+island, adding a string, leaving out `--url` or pasting each included address into its page. With
+generated decisions, they compare the islands, the list, `--why` and the messages with a slow model,
+and check the verdicts after reversing the lines or removing each island. By hand, a site of 240,000
+files and 300 MB took 5 to 10 seconds and about 250 MB of memory, and a menu of 200 links that's
+included from 5,000 folders took 4 to 8 seconds. 500 decisions on 70,000 files added 1 to 3 seconds,
+and took 750 MB when they covered 2.4 million guesses.
 
-The compiler checks that it has no code that changes a file or runs a program. That it reads no file
-outside FOLDER but the decisions is enforced as it runs, by the limits in package.stet.
+The compiler checks that it has no code that runs a program, and none that changes a file but to
+save the list. It's proved that this only happens after the place that FILE leads to was found to be
+outside FOLDER. That this check sees through links is only tested, and it can't see that a folder is
+mounted in two places. That it touches nothing outside FOLDER but the decisions and the list is
+enforced as it runs, by the limits in package.stet.
