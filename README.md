@@ -170,34 +170,43 @@ the other gaps that are known, and has the detailed rules.
 
 ## What's proved, and what's tested
 
+**It isn't proved that an orphan is unused.** The proofs start from the references that were found,
+and finding them is only tested. If one is missed, a file that's in use can be in the report and the
+list as an orphan. REVIEWS.md has cases where that happens.
+
+Below, a reference is either *definite*, like a page's link to a file that's there, or a *guess*, like
+a script's string. A *survivor* is a file that's reachable or uncertain.
+
 **The files.** It's proved that the files that are traced are those in the system's listing of
 FOLDER, each once and with its size. That the listing has all that's on the disk is only tested.
 
-**The verdicts.** These are proved for any set of files and references between them:
+**The verdicts.** These are proved for any set of files and references between them. A file that a
+decision keeps counts as an entry, and a guess that a decision drops doesn't count at all.
 
-- Whatever a surviving file refers to, or might, survives too. Nothing else does but the entries and
-  the files that are kept by custom, so a file that only orphans refer to is an orphan. Here, a file
-  that a decision keeps is an entry, and the references are those that the decisions leave.
-- A file is reachable exactly when certain references lead to it from an entry.
-- Adding references that are guesses makes no file reachable, and no survivor an orphan. What the
-  scanners take for a script's string adds only guesses, and takes no reference away. That they tell
-  strings from addresses, and that one string doesn't hide another from them, is only tested.
-  Following a page's includes adds only guesses too, and so does a word that's taken for a listed
-  folder or a module. That a path after a server's page adds only a guess is only tested.
+- Whatever a survivor refers to, even by a guess, survives too. Nothing else does but the entries and
+  the files that are kept by custom. So a file that only orphans refer to is an orphan.
+- A file is reachable exactly when definite references lead to it from an entry.
+- Adding guesses makes no file reachable, and no survivor an orphan.
+- A script's string adds only guesses, unless it's an `import`'s address or a decision covers it. The
+  same goes for a page's include, and for a word that's taken for a module or a folder. Telling a
+  string from an address is only tested. So is that one string doesn't hide another, and that an
+  address such as `gallery.php/2019` adds only a guess.
 - Removing orphans changes no other verdict, as long as the references between the other files stay
   the same. That they do, apart from a `replace` pair, is only tested.
-- The chain behind an explanation is unbroken, and each step is one of those references. A reachable
-  file's chain starts at an entry and has no guess in it. The text of `--why` is only tested.
+- The chain behind an explanation is unbroken, and each step is a reference that was found. A
+  reachable file's chain starts at an entry and has no guess in it. The text of `--why` is only
+  tested.
 
 **The decisions.** These are proved for any set of references and `means` lines:
 
-- A reference is dropped just if it's a guess that a line covers, and never if it's certain, or is a
-  file's to its copy or map, or a page's to an include or what that leads to. Whatever else a
-  survivor refers to survives too.
-- A file with a covered guess refers for certain to all that the covering lines mean, and nothing
-  else is added.
+- A guess is dropped exactly when a line covers it, with two exceptions that always stay: a file's
+  compressed copy or map, and a page's include with what that leads to.
+- A definite reference is never dropped.
+- A file with a covered guess gets a definite reference to all that the covering lines mean, and
+  nothing else is added.
 - The order of those lines changes no verdict.
-- The trace is of the site as they settle it, and starts from each file that was found to be kept.
+- The verdicts come from the references as those lines leave them, and each file that a `keep` line
+  was found to match is an entry.
 
 Reading the lines, matching their patterns and quotes, and the mistakes and warnings are only
 tested. So is finding the guesses that name no file, and what an include still leads to when the
@@ -219,32 +228,36 @@ That stops short of the last step, which turns a row, a heading or a line into t
 the right name and number in the right place is only tested. So are the sentence on savings, the
 warning about links, and the cause that a heading gives.
 
-**The list.** These are proved of the list that's handed to the step that saves it:
+**The list.** These are proved of the list, up to the moment when it's written to the disk:
 
 - It comes from the same verdicts as the report or `--why`.
-- Each line is `./` and an orphan's path, and it has nothing else. So no line is a reachable or an
-  uncertain file's, as long as the system lists no two files under one name.
-- Each orphan has exactly one line, unless its path has a line feed. Then it has none, and the
-  warning for it is called first.
+- Each line is `./` and an orphan's path, and it has nothing else. So no line names a survivor, as
+  long as the system lists no two files under one name.
+- Each orphan has exactly one line, unless its path has a line feed. Then it has none.
 
-It's also proved that a run doesn't exit with 2 once that step has replaced FILE. That the step
-writes just those bytes, and leaves FILE as it was if it fails, is only tested, with a failing disk,
-kills and power losses. So are the order of the lines, and the text of the warning.
+It's also proved that a run doesn't exit with 2 after it has saved the list. Only tested are the
+order of the lines, the warning that's printed for a line feed, and the write itself: that FILE gets
+just those bytes, and is left as it was if the write fails. Those tests have a failing disk, kills
+and power losses.
 
-**The rest is only tested,** above all **finding the references** in markup, styles and scripts. So
-are deciding what a string or a call might name, where an included address leads and whose reference
-it is, telling a picture's sizes, following links, and picking the entries and the files that are
-kept by custom. The tests have examples and real folders. On generated sites, they compare the whole
-report, the list and `--why` with a slow model, and check the verdicts again after removing each
-island, adding a string, leaving out `--url` or pasting each included address into its page. With
-generated decisions, they compare the islands, the list, `--why` and the messages with a slow model,
-and check the verdicts after reversing the lines or removing each island. By hand, a site of 240,000
-files and 300 MB took 5 to 10 seconds and about 250 MB of memory, and a menu of 200 links that's
-included from 5,000 folders took 4 to 8 seconds. 500 decisions on 70,000 files added 1 to 3 seconds,
-and took 750 MB when they covered 2.4 million guesses.
+**What it changes.** The compiler checks that it has no code that runs a program, and none that
+changes a file but to save the list. It's proved that the list is only saved after a check has found
+FILE to be outside FOLDER. That the check sees through links is only tested, and it can't see that a
+folder is mounted in two places. Refusing to save over the decisions is only tested too. As it runs,
+the limits in package.stet keep it from anything outside FOLDER but the decisions and the list.
 
-The compiler checks that it has no code that runs a program, and none that changes a file but to
-save the list. It's proved that this only happens after the place that FILE leads to was found to be
-outside FOLDER. That this check sees through links is only tested, and it can't see that a folder is
-mounted in two places. That it touches nothing outside FOLDER but the decisions and the list is
-enforced as it runs, by the limits in package.stet.
+**The rest is only tested,** above all finding the references in markup, styles and scripts. So are
+deciding what a string or a call might name, where an included address leads and whose reference it
+is, telling a picture's sizes, following links, and picking the entries and the files that are kept
+by custom.
+
+The tests have examples and real folders. On generated sites, they compare the whole report, the list
+and `--why` with a slow model, and check the verdicts again after removing each island, adding a
+string, leaving out `--url` or pasting each included address into its page. With generated decisions,
+they compare the islands, the list, `--why` and the messages with a slow model, and check the verdicts
+after reversing the lines or removing each island.
+
+By hand, a site of 240,000 files and 300 MB took 5 to 10 seconds and about 250 MB of memory, and a
+menu of 200 links that's included from 5,000 folders took 4 to 8 seconds. 500 decisions on 70,000
+files added 1 to 3 seconds, and took 750 MB when they covered 2.4 million guesses. But 12,000 pages
+that each had a different string that might name all 60,000 pictures took 2 minutes and 5.5 GB.
