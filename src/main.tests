@@ -788,6 +788,71 @@ test "a menu and what it leads to have one cause, however it's included" with sc
   })
 }
 
+test "a server's code in a tag doesn't hide the link after it" with scenarios {
+  expect_report(
+    [
+      (
+        "index.php",
+        """
+          <a <?= $active ?> href="about/">About</a>
+          <a class="<?php if ($page == "us") echo "on"; ?>" href="shop/">Shop</a>
+          <a <?php if ($n > 0) echo "hidden"; ?> href="news/">News</a>
+
+          """,
+      ),
+      ("about/index.html", "<img src=\"team.jpg\">\n"),
+      ("about/team.jpg", "picture\n"),
+      ("shop/index.html", "<p>Shop</p>\n"),
+      ("news/index.html", "<p>News</p>\n"),
+      ("old/index.html", "<p>Old</p>\n"),
+    ],
+    """
+                 Files  Bytes
+      Reachable      5    228
+      Uncertain      0      0
+      Orphaned       1     11
+      Total          6    239
+
+      Removing the orphans would save 11 B, with 0 B in 0 pictures and 0 B in 0 fonts.
+
+      Island 1: 1 file, 11 bytes
+                 11  old/index.html
+      """,
+    "site index.php",
+  )
+}
+
+test "code in a tag hides nothing in an ASP page, or in a plain page's template" with scenarios {
+  expect_report(
+    [
+      (
+        "index.html",
+        """
+          <a href="menu.asp">Menu</a>
+          <script type="text/template"><img <% if (big) \{ %>class="big"<% } %> src="img/a.png"></script>
+
+          """,
+      ),
+      ("menu.asp", "<a <%= cls %> href=\"about/\">About</a>\n"),
+      ("about/index.html", "<p>About</p>\n"),
+      ("img/a.png", "picture\n"),
+      ("img/b.png", "old picture\n"),
+    ],
+    """
+                 Files  Bytes
+      Reachable      4    182
+      Uncertain      0      0
+      Orphaned       1     12
+      Total          5    194
+
+      Removing the orphans would save 12 B, with 12 B in 1 picture and 0 B in 0 fonts.
+
+      Island 1: 1 file, 12 bytes
+                 12  img/b.png
+      """,
+  )
+}
+
 fn run_with(decisions: Str, options: Str = "") -> CommandResult {
   scenarios.write_file("decisions.txt", decisions)
   run_command("site index.html {options} --decisions decisions.txt")
