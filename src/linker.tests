@@ -1110,6 +1110,91 @@ test "a listed folder's name can have spaces, but a phrase doesn't name its last
     == ["my photos/f.gif"]
 }
 
+// Code that could be taken for the end of a value, of a tag or of itself.
+table Block | code: Str {
+  plain     | "<?= $active ?>"
+  short     | "<? echo $active ?>"
+  quotes    | `<?php if ($page == "us") echo 'on'; ?>`
+  one_quote | `<?PHP echo '"' ?>`
+  arrow     | "<?php if ($a->n > 0) f('?>'); ?>"
+  comment   | "<?php // it's\n?>"
+  heredoc   | "<?php echo <<<END\nIt's ?>\nEND;\n?>"
+  asp       | `<%= n > 0 ? "on" : '' %>`
+  basic     | "<%' it's off %>"
+  jsp       | `<%-- class="<%= name %>" --%>`
+}
+
+// Where in a tag the code is.
+table Gap  | before: Str | after: Str {
+  alone    | " "         | " "
+  touching | ""          | ""
+  doubled  | ` class="`  | `" `
+  single   | " id='a "   | "' "
+  bare     | " title="   | " "
+}
+
+// A tag's name, and attributes that each keep a file or tell how another is read.
+const tags: List<(Str, List<Str>)> = [
+  ("a", [`href="about/"`, `onclick="f('img/sl')"`, "style='a: url(a.gif)'"]),
+  ("img", ["src=a.gif ", `srcset="b.gif 1x, c.gif 2x"`, "data-base='img/'"]),
+  ("meta", ["property='og:image'", "content='a.gif'"]),
+  ("base", ["href='img/'"]),
+]
+
+// The kinds of file that can have a tag. The entry page includes those that are menus.
+table Around | path: Str    | before: Str                         | after: Str  | is_menu: Bool {
+  php        | "p.php"      | ""                                  | ""          | false
+  plain      | "p.html"     | ""                                  | ""          | false
+  xhtml      | "p.xhtml"    | `<?xml version="1.0"?>`             | ""          | false
+  template   | "p.html"     | `<script type="text/template">`     | "</script>" | false
+  openers    | "p.html"     | `<script>f("<%", '<?xml')</script>` | ""          | false
+  menu       | "inc/m.html" | ""                                  | ""          | true
+  text_menu  | "inc/m.txt"  | ""                                  | ""          | true
+}
+
+// The reachable files and the uncertain ones, if the markup is there.
+fn Around.verdicts(self, markup: Str) -> (List<Text>, List<Text>) {
+  paths: List<Text> = [
+    "about/index.html", "a.gif", "b.gif", "c.gif", "last.gif", "img/slide.gif", "img/last.gif",
+  ]
+
+  entry = if @is_menu { "<!--#include file={@path} -->" } else { "<a href={@path}>" }
+  source = "{@before}{markup}<img src=last.gif>{@after}"
+  sources = beside("index.html", entry, paths) + [(@path, source[..])]
+  (with_verdict(:reachable, sources), uncertain(sources))
+}
+
+test "a tag keeps the same files whatever code is among its attributes" (
+  around: Around,
+  code: [(Gap, Block); 4],
+) {
+  (name, attributes) = each(tags)
+  gaps = code.map(((gap, block)) => "{gap.before}{block.code}{gap.after}")
+  var tag = "<{name}{gaps[0]}"
+  for at, attribute in attributes { tag.add(attribute + gaps[at + 1]) }
+  expect around.verdicts("{tag}>") == around.verdicts("<{name} {attributes.join(" ")}>")
+}
+
+test "code can choose between two attributes of one name, or give a tag its name" {
+  tag = each(
+    `<img <?php if ($a) { ?> src="a.gif" <?php } else { ?> src="b.gif" <?php } ?>>`,
+    `<img <% if (a) { %>src='a.gif'<% } else { %>src = "b.gif"<% } %>>`,
+    `<<?= $tag ?> src="a.gif"><h<?= $level ?> background="b.gif">`,
+  )
+  around = each(Around.all)
+  expect around.verdicts(tag) == around.verdicts("<img src=a.gif><img src=b.gif>")
+}
+
+test "a part of a value that has code in it isn't taken for a whole address" {
+  tag = each(
+    `<img src="a.gif<?= $a ?> src=b.gif">`,
+    "<img src = 'a.gif<?= $a ?> src=b.gif'>",
+    "<img src=a.gif<?= $a ?>src=b.gif>",
+    `<base href="<?= $a["b"] ?>/">`,
+  )
+  expect Around.php.verdicts(tag).0 == Around.php.verdicts("").0
+}
+
 test "README.md's examples of what's missed are still missed" {
   code = `pic.src.replace(/off\.gif$/, "on.gif"); var dir = "img", base = "slide"`
   expect orphans([
