@@ -74,6 +74,8 @@ reference like any other.
 - Code between `<?php` and `?>`, or `<%` and `%>`, counts in any page, whatever its extension. A
   server's page, or a page with an unknown extension, is searched as a text file too, so even its
   comments can make a file uncertain.
+- Code between `<?` and `?>`, or `<%` and `%>`, hides none of a tag's other attributes, even in a
+  template. If there's code between two attributes of one name, both count. `<?xml` isn't code.
 - A file that a script names in full is uncertain, since nothing shows that the string is used as an
   address. Only an `import` or a decision makes a file reachable from a script.
 - A string might name any file whose path ends with it, in any case, with or without an extension.

@@ -122,6 +122,7 @@ fn scan_markup(text: Str) -> Page {
   has_code = ["<?php", "<?=", "<%"].any(opener => text.contains(opener))
   if has_code { return scan_with_code(text) }
   var found = page.scan(text)
+  if text.contains("<?") { add_markup_around_code(edit found, text) }
   found.includes.append(ssi.includes(text))
   found
 }
@@ -131,10 +132,7 @@ fn scan_with_code(text: Str) -> Page {
   found.mentions.append(scan_code_blocks(text, "<?", "?>"))
   found.mentions.append(php.scan_long_blocks(text))
   found.mentions.append(scan_code_blocks(text, "<%", "%>"))
-
-  // A quote or a space in the code may have ended an address too soon.
-  filled = page.scan(without_code(text)).mentions
-  found.mentions.append(filled.filter(mention => mention.text.contains(code_mark)))
+  add_markup_around_code(edit found, text)
   found.mentions.append(server_code.after_heredocs(text))
   add_server_work(edit found, text)
   found
@@ -147,31 +145,16 @@ fn add_server_work(edit found: Page, text: Str) {
   found.includes.append(ssi.includes(text))
 }
 
-const code_mark = "\{\{…}}"
-
-// Puts a placeholder for each block of a server's code, and keeps the lines where they were.
-fn without_code(text: Str) -> Text {
-  var markup = "", rest = text
-  while rest.cut('<') is (before, some(after)) {
-    markup.add(before)
-    size = block_size(after)
-    markup.add(if size == 0 { "<" } else { code_mark })
-    markup.add("\n".repeat(after[..size].count("\n")))
-    rest = after[size..]
+// To HTML, a quote or a > in the code ends a value or a tag too soon, so the markup is read again
+// without the code. The first reading still counts, since it has the tags that the code prints.
+fn add_markup_around_code(edit found: Page, text: Str) {
+  markup = server_code.replace_blocks(text, page.code_mark)
+  if markup == text { return }
+  around = page.scan(markup)
+  found.add_new(around.mentions)
+  if found.base is none and around.base is some(base) and not base.contains(page.code_mark) {
+    found.base = base
   }
-
-  markup + rest
-}
-
-// How much of what follows a < is a block of code, with its closer.
-fn block_size(after: Str) -> Size {
-  code = match after.bytes {
-    ['?', ..] => php.code_size(after.bytes[1..])
-    ['%', ..] => after.bytes[1..].find_bytes("%>") else after.size
-    else => return 0
-  }
-
-  min(code + "?".size + "?>".size, after.size)
 }
 
 fn scan_code_blocks(text: Str, opener: Str, closer: Str) -> List<Mention> {

@@ -1142,14 +1142,13 @@ const tags: List<(Str, List<Str>)> = [
 ]
 
 // The kinds of file that can have a tag. The entry page includes those that are menus.
-table Around | path: Str    | before: Str                         | after: Str  | is_menu: Bool {
-  php        | "p.php"      | ""                                  | ""          | false
-  plain      | "p.html"     | ""                                  | ""          | false
-  xhtml      | "p.xhtml"    | `<?xml version="1.0"?>`             | ""          | false
-  template   | "p.html"     | `<script type="text/template">`     | "</script>" | false
-  openers    | "p.html"     | `<script>f("<%", '<?xml')</script>` | ""          | false
-  menu       | "inc/m.html" | ""                                  | ""          | true
-  text_menu  | "inc/m.txt"  | ""                                  | ""          | true
+table Around | path: Str    | before: Str                     | after: Str  | is_menu: Bool {
+  php        | "p.php"      | ""                              | ""          | false
+  plain      | "p.html"     | ""                              | ""          | false
+  xhtml      | "p.xhtml"    | `<?xml version="1.0"?>`         | ""          | false
+  template   | "p.html"     | `<script type="text/template">` | "</script>" | false
+  menu       | "inc/m.html" | ""                              | ""          | true
+  text_menu  | "inc/m.txt"  | ""                              | ""          | true
 }
 
 // The reachable files and the uncertain ones, if the markup is there.
@@ -1183,6 +1182,12 @@ test "code can choose between two attributes of one name, or give a tag its name
   )
   around = each(Around.all)
   expect around.verdicts(tag) == around.verdicts("<img src=a.gif><img src=b.gif>")
+}
+
+test "a script's string that looks like the start of code doesn't hide a later tag's" {
+  script = "<script>f({each(`"<%"`, "'<?'", `"<?xml"`)})</script>"
+  tag = "<img {each(Block.all).code} src=a.gif>"
+  expect Around.plain.verdicts(script + tag).0.has("a.gif")
 }
 
 test "a part of a value that has code in it isn't taken for a whole address" {

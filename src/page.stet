@@ -15,6 +15,15 @@ pub fn scan(source: Str) -> Page {
   page
 }
 
+// Adds what another reading of the page has found, unless it's here already.
+pub fn Page.add_new(edit self, mentions: [Mention]) {
+  known = Set.of(@mentions)
+  @mentions.append(mentions.filter(mention => not known.has(mention)))
+}
+
+// Stands for a block of a server's code. In an attribute's value, it's a placeholder.
+pub const code_mark = "\{\{…}}"
+
 // In XHTML, any element can close itself. HTML would take all that follows <title/> for the title,
 // so this gives each such element a name that means nothing to HTML, and keeps its attributes.
 pub fn as_html(xhtml: Str) -> Text {
@@ -50,9 +59,11 @@ fn Page.add_markup(edit self, source: Str, first_line: Int, depth: Int) {
   if depth > max_nesting { return @add(:text, source, first_line) }
   var tokens = html.tokenizer(source), lines = Lines(source.bytes, first_line)
   loop {
-    line = lines.line_at(tokens.position)
-    match tokens.next() else break {
-      :start(tag) => {
+    start = tokens.position
+    line = lines.line_at(start)
+    match take tokens.next() else break {
+      :start(first_reading) => {
+        tag = with_attributes_after_code(first_reading, source[start..tokens.position])
         @add_tag(tag, line, depth)
         content = element_content(tag)
         if content is :other { continue }
@@ -62,6 +73,48 @@ fn Page.add_markup(edit self, source: Str, first_line: Int, depth: Int) {
       :comment(text) => @add_comment(text, line, depth)
       :text(_) | :end(_) => {}
     }
+  }
+}
+
+// HTML takes code that touches an attribute's name for part of it, and keeps only the first
+// attribute of each name, though the code may choose another. So each part of a tag between its
+// blocks of code is read by itself too.
+fn with_attributes_after_code(take tag: html.Tag, written: Str) -> html.Tag {
+  if not written.contains(code_mark) { return tag }
+  var attributes = Set.of(tag.attributes)
+  for part in split_at_code(written)[1..] {
+    source = "<a {part}>"
+    var tokens = html.tokenizer(source)
+    if tokens.next() is some(:start(more)) { attributes.extend(more.attributes) }
+  }
+
+  tag.attributes = attributes.into_list()
+  tag
+}
+
+// Splits a tag at each block of code that isn't in an attribute's value.
+fn split_at_code(tag: Str) -> List<Str> {
+  var parts = List<Str>(), start: Size = 0, at: Size = 0
+  while at < tag.size {
+    if tag.bytes[at..].starts_with(code_mark) {
+      parts.push(tag[start..at])
+      at += code_mark.size
+      start = at
+    } else if tag[at] == '=' {
+      at = tag.bytes.skip(at + 1, spaces)
+      at += value_size(tag.bytes[at..])
+    } else {
+      at += 1
+    }
+  }
+
+  parts + [tag[start..]]
+}
+
+fn value_size(rest: [u8]) -> Size {
+  match rest {
+    ['"' | '\'', ..] => (rest[1..].find(rest[0]) else return rest.size) + 2
+    else => rest.find_in_or_end(spaces)
   }
 }
 

@@ -1,5 +1,5 @@
-// Reads a page's server code, between <? and ?> or <% and %>, for the calls that a server makes. It
-// has its own tokens, since PHP has # comments, heredocs and long strings, and a script doesn't.
+// Reads a page's server code, between <? and ?> or <% and %>. It has its own tokens, since PHP has
+// # comments, heredocs and long strings, and a script doesn't.
 import ./clues
 import ./mention { Include, Lines, Mention }
 import ./php
@@ -67,6 +67,53 @@ pub fn after_heredocs(page: Str) -> List<Mention> {
   })
 
   found
+}
+
+// Puts a mark for each block of code, and keeps the lines where they were.
+pub fn replace_blocks(page: Str, mark: Str) -> Text {
+  var markup = "", rest = page
+  while rest.cut('<') is (before, some(after)) {
+    is_in_tag_name = markup.ends_with("<") and before.bytes.all(c => c.is_letter() or c.is_digit())
+    markup.add(before)
+    size = block_size(after)
+    if size == 0 {
+      markup.add("<")
+    } else {
+      // The mark mustn't change a tag's name, and a tag whose name is all code needs one.
+      if is_in_tag_name {
+        markup.add(if before.is_empty() { "a " } else { " " })
+      }
+
+      markup.add(mark + "\n".repeat(after[..size].count("\n")))
+    }
+
+    rest = after[size..]
+  }
+
+  markup + rest
+}
+
+// How much of what follows a < is a block of code, with its closer.
+fn block_size(after: Str) -> Size {
+  rest = match after.bytes {
+    ['?', 'x', 'm', 'l', ..] => after
+    // An opener in a script's string isn't closed before the next one, as <%' a comment %> is.
+    ['?', '"' | '\'', ..] if not after.cut_text("<?").0.contains("?>") => after
+    ['%', '"' | '\'', ..] if not after.cut_text("<%").0.contains("%>") => after
+    ['?', ..] => after[1 + php_size(after[1..])..].trim_prefix("?>")
+    ['%', '-', '-', ..] => after.cut_text("--%>").1 else ""
+    ['%', ..] => after[1..].cut_text("%>").1 else ""
+    else => after
+  }
+
+  after.size - rest.size
+}
+
+// How much of a PHP block comes before the ?> that ends it, or all of it if none does.
+pub fn php_size(block: Str) -> Size {
+  var reader = Reader { source: block, at: 0, is_php: true }
+  while reader.next() is not none {}
+  reader.at
 }
 
 // A string is as it's written, without its quotes.

@@ -21,6 +21,12 @@ test "no page makes the reader panic" (pieces: List<Piece>) {
   _ = listed_folders(page)
   _ = includes(page)
   _ = after_heredocs(page)
+  _ = replace_blocks(page, "")
+}
+
+test "a block ends at the first ?> that isn't in a string or between /* and */" {
+  code = each("", `f('?>', "?>")`, `'\'?>\\'`, "'\n?>'", "/* ?> */", "// it's", "# it's\n'?>'")
+  expect php_size("{code}?> it's ?>") == code.size
 }
 
 test "a word has the line that it's on" {
