@@ -853,6 +853,51 @@ test "code in a tag hides nothing in an ASP page, or in a plain page's template"
   )
 }
 
+test "an address that begins with the page's own protocol and host might name files"
+    with scenarios {
+  expect_report(
+    [
+      (
+        "index.html",
+        """
+          <script>
+          pic.src = location.protocol + "//" + location.host + "/img/logo.png";
+          big.src = `$\{location.protocol}//$\{location.host}/photos/$\{n}.jpg`;
+          </script>
+
+          """,
+      ),
+      ("img/logo.png", "picture\n"),
+      ("old/img/logo.png", "old logo\n"),
+      ("img/banner.png", "old banner\n"),
+      ("photos/1.jpg", "photo\n"),
+      ("scans/2.jpg", "scan\n"),
+    ],
+    """
+                 Files  Bytes
+      Reachable      1    157
+      Uncertain      3     23
+      Orphaned       2     16
+      Total          6    196
+
+      Removing the orphans would save 16 B, with 16 B in 2 pictures and 0 B in 0 fonts.
+
+      Island 1: 1 file, 11 bytes
+                 11  img/banner.png
+
+      Island 2: 1 file, 5 bytes
+                  5  scans/2.jpg
+
+      Uncertain: 2 files, 17 bytes, because index.html:2 has "…//…/img/logo.png"
+                  8  img/logo.png
+                  9  old/img/logo.png
+
+      Uncertain: 1 file, 6 bytes, because index.html:3 has "…//…/photos/….jpg"
+                  6  photos/1.jpg
+      """,
+  )
+}
+
 fn run_with(decisions: Str, options: Str = "") -> CommandResult {
   scenarios.write_file("decisions.txt", decisions)
   run_command("site index.html {options} --decisions decisions.txt")
