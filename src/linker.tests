@@ -1200,6 +1200,64 @@ test "a part of a value that has code in it isn't taken for a whole address" {
   expect Around.php.verdicts(tag).0 == Around.php.verdicts("").0
 }
 
+// What may follow the two slashes of a full address, in a script's string.
+table Host  | text: Str {
+  unknown   | "' + location.host + '"
+  with_port | "' + location.hostname + ':' + location.port + '"
+  partly    | "www.' + domain + '"
+  written   | "example.com"
+}
+
+table Target | text: Str {
+  file       | "/img/a.png"
+  deeper     | "/blog/img/a.png?v=2"
+  numbered   | "/img/' + n + '.png"
+  folder     | "/img/"
+  page       | "/blog"
+  start      | "/img/sl"
+  spaced     | "/img/my photo.png"
+  any_path   | "' + path + '.gif"
+}
+
+// How the code has the address. A template has its unknowns between ${ and }.
+table Joined | before: Str           | after: Str | is_template: Bool {
+  sum        | "f('"                 | "')"       | false
+  template   | "f(`"                 | "`)"       | true
+  in_style   | "f('background: url(" | ") top')"  | false
+  in_markup  | "f('<img alt=a src="  | " id=b>')" | false
+}
+
+fn Joined.code(self, address: Str) -> Text {
+  inside = if @is_template { address.replace("' + ", "$\{").replace(" + '", "}") } else { address }
+  @before + inside + @after
+}
+
+test "an unknown scheme keeps all that https does, and makes nothing reachable" (
+  setting: Setting,
+  joined: Joined,
+  address: (Host, Target),
+  folders: [[Nest; 3]; 4],
+) {
+  names = ["a.png", "b.gif", "slide.jpg", "my photo.png", "index.html"]
+  paths = Set.of(folders.flat_map(folder => names.map(name => nested(folder) + name))).keys()
+  rest = "//{address.0.text}{address.1.text}"
+  expect setting.kept_by(joined.code("' + location.protocol + '{rest}"), paths)
+    .has_all(setting.kept_by(joined.code("https:{rest}"), paths))
+}
+
+test "an unknown before two slashes may also be a folder" {
+  expect orphans([("index.html", `<script>f(root + "//a.png")</script>`), ("a.png", "")]) == []
+}
+
+test "a placeholder can be the scheme too" {
+  page = each(
+    `<img src="<?= $scheme ?>//<?= $host ?>/img/a.png">`,
+    `<img ng-src="{{ scheme }}//{{ host }}/img/{{ n }}.png">`,
+    `<?php f("$scheme//$host/img/$n.png") ?>`,
+  )
+  expect orphans([("index.php", page), ("img/a.png", ""), ("b.png", "")]) == ["b.png"]
+}
+
 test "README.md's examples of what's missed are still missed" {
   code = `pic.src.replace(/off\.gif$/, "on.gif"); var dir = "img", base = "slide"`
   expect orphans([
