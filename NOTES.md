@@ -86,6 +86,8 @@ reference like any other.
 - If a string that isn't relative only names files deeper in the site, such as a backup's, its first
   folders are left out too, but not the last one before an unknown. With `--url /blog/`, a string
   that starts with `/blog/` always names what's served there as well.
+- A string that begins with an unknown and two slashes, as `location.protocol + "//"` does, also
+  names all that it would if it began with `https://`.
 - A string such as `img/`, `icon-`, `_on` or `.png` is taken for part of a path, so `name + ".png"`
   makes every PNG uncertain. A plain word names a file only if it's the whole string, and never
   names a style sheet or a page called index.

@@ -54,11 +54,19 @@ pub fn after_scheme(text: Str) -> Str? {
   if scheme.is_empty() or (scheme.ends_with(":") and not scheme.has('/')) { remote } else { none }
 }
 
+// The same, if the address begins as location.protocol + "//" does.
+pub fn after_unknown_scheme(text: Str) -> Str? {
+  (scheme, some(remote)) = text.cut_text("//") else return none
+  is_unknown = scheme.ends_with("*") or scheme.ends_with(unknown)
+  if is_unknown and not scheme.has('/') { remote } else { none }
+}
+
 const max_host_bytes = 255
 
 // The path may begin inside what's unknown, as in "https://example.com" + path + ".jpg".
 fn paths_from_unknowns(clue: Str) -> List<Str> {
-  rest = after_scheme(clue) else clue.strip_prefix("..") else return []
+  rest =
+    after_scheme(clue) else after_unknown_scheme(clue) else clue.strip_prefix("..") else return []
   var paths = List<Str>()
   for at, c in rest.cut('/').0.first_bytes(max_host_bytes).bytes {
     if c == '*' { paths.push(rest[at..]) }

@@ -10,7 +10,19 @@ import ./path_index { PathIndex, fold }
 
 // Returns the files in order, each once. `home` is the path that the folder is served at.
 pub fn from_string(index: PathIndex, files: [File], clue: Str, home: Str = "/") -> List<Size> {
-  written = Written(clue)
+  var found = readings_of(clue).flat_map(written => from_reading(index, files, clue, written, home))
+  found.sort()
+  found.dedup()
+  found
+}
+
+fn from_reading(
+  index: PathIndex,
+  files: [File],
+  clue: Str,
+  written: Written,
+  home: Str,
+) -> List<Size> {
   var found = List<Size>()
   for tail in tails_of(index, written) {
     // What was found so far is deeper in the site, and may be an old copy. But "/flags/*.png"
@@ -27,8 +39,6 @@ pub fn from_string(index: PathIndex, files: [File], clue: Str, home: Str = "/") 
     found.append(from_string_tail(index, files, clue, Tail { path, is_from_top: true }))
   }
 
-  found.sort()
-  found.dedup()
   found
 }
 
@@ -95,7 +105,8 @@ pub fn spaced_paths(index: PathIndex, text: Str) -> List<Str> {
 // The files that one of those might be. It takes no other ending, so that whether it's found
 // doesn't depend on what else the site has.
 pub fn from_spaced_path(index: PathIndex, clue: Str) -> List<Size> {
-  tails_of(index, Written(clue.replace("*", " ")))
+  readings_of(clue.replace("*", " "))
+    .flat_map(written => tails_of(index, written))
     .flat_map(tail => index.matching(tail.pattern()))
     .sorted()
 }
@@ -154,6 +165,12 @@ fn Written.new(clue: Str) -> Written {
   if names.size > 1 and names[0].trim_chars(stars_and_dots).is_empty() { _ = names.remove(0) }
   is_relative = local.size == folded.size and local.get(0) is not some('/' | '*' | '.')
   Written { path: names.join("/"), is_relative }
+}
+
+// What's unknown before two slashes may be a scheme, or a folder with a slash too many.
+fn readings_of(clue: Str) -> List<Written> {
+  remote = clues.after_unknown_scheme(clue) else return [Written(clue)]
+  [Written(clue), Written("//{remote}")]
 }
 
 // The part of a clue that can be compared with the site's paths.

@@ -1224,7 +1224,7 @@ table Joined | before: Str           | after: Str | is_template: Bool {
   sum        | "f('"                 | "')"       | false
   template   | "f(`"                 | "`)"       | true
   in_style   | "f('background: url(" | ") top')"  | false
-  in_markup  | "f('<img alt=a src="  | " id=b>')" | false
+  in_tag     | "f('alt=a src="       | " id=b')"  | false
 }
 
 fn Joined.code(self, address: Str) -> Text {
