@@ -898,6 +898,47 @@ test "an address that begins with the page's own protocol and host might name fi
   )
 }
 
+test "JSON in a data- attribute might name files by its escapes" with scenarios {
+  expect_report(
+    [
+      (
+        "index.html",
+        """
+          <div data-settings='\{"url":"https:\\/\\/example.com\\/img\\/caf\\u00e9.jpg"}'></div>
+          <div data-settings='\{"link":"https:\\/\\/example.com\\/about\\/"}'></div>
+          <div data-settings='\{"html":"<img src=\\"img\\/a.png\\">"}'></div>
+
+          """,
+      ),
+      ("img/café.jpg", "a picture of the cafe\n"),
+      ("img/tea.jpg", "tea\n"),
+      ("about/index.html", "<p>About</p>\n"),
+      ("img/a.png", "picture\n"),
+    ],
+    """
+                 Files  Bytes
+      Reachable      1    214
+      Uncertain      3     43
+      Orphaned       1      4
+      Total          5    261
+
+      Removing the orphans would save 4 B, with 4 B in 1 picture and 0 B in 0 fonts.
+
+      Island 1: 1 file, 4 bytes
+                  4  img/tea.jpg
+
+      Uncertain: 1 file, 22 bytes, because index.html:1 has "\{"url":"https:\\/\\/example.com\\/img\\/caf\\u00e9.jpg"}"
+                 22  img/café.jpg
+
+      Uncertain: 1 file, 13 bytes, because index.html:2 has "\{"link":"https:\\/\\/example.com\\/about\\/"}"
+                 13  about/index.html
+
+      Uncertain: 1 file, 8 bytes, because index.html:3 has "\{"html":"<img src=\\"img\\/a.png\\">"}"
+                  8  img/a.png
+      """,
+  )
+}
+
 fn run_with(decisions: Str, options: Str = "") -> CommandResult {
   scenarios.write_file("decisions.txt", decisions)
   run_command("site index.html {options} --decisions decisions.txt")
