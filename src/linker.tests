@@ -1258,6 +1258,63 @@ test "a placeholder can be the scheme too" {
   expect orphans([("index.php", page), ("img/a.png", ""), ("b.png", "")]) == ["b.png"]
 }
 
+// Strings that name files in different ways.
+table Setup | text: Str {
+  path      | "img/café.jpg"
+  full      | "https://example.com/about/"
+  markup    | `<img src="img/a.png">`
+  lines     | "img/a.png\nimg/my photo.png"
+  spaced    | "url(img/my photo.png)"
+  folder    | "photos/"
+  start     | "img/sl"
+  ending    | "_on.gif"
+  word      | "logo"
+  pattern   | "photos/\{n}.jpg"
+}
+
+// How much of a string an encoder escapes, beyond what it has to.
+type Escapes = least | slashes | everything
+
+fn Escapes.json_of(self, text: Str) -> Text {
+  plain = text.replace(`"`, `\"`).replace("\n", `\n`)
+  inside = match self {
+    :least => plain
+    :slashes => plain.replace("/", `\/`).replace("é", `\u00e9`)
+    :everything => text.to_utf16().map(unit => `\u` + Int(unit).hex(4)).join("")
+  }
+
+  "\"{inside}\""
+}
+
+table Shape | before: Str           | after: Str {
+  string    | ""                    | ""
+  list      | " [1, "               | "]"
+  nested    | "\{\"k\":\n\{\"j\": " | "}}"
+}
+
+test "JSON in a data- attribute keeps all that it would in a script" (
+  setup: Setup,
+  escapes: Escapes,
+  shape: Shape,
+) {
+  paths: List<Text> = [
+    "img/café.jpg", "about/index.html", "img/a.png", "img/my photo.png", "photos/1.jpg",
+    "img/slide.jpg", "home_on.gif", "logo.svg", "old.png",
+  ]
+
+  json = shape.before + escapes.json_of(setup.text) + shape.after
+  value = each("'{json}'", "\"{json.replace(`"`, "&quot;")}\"")
+  in_script = kept_by_page("index.html", "<script>f({json})</script>", paths)
+  in_attribute = kept_by_page("index.html", "<p data-settings={value}>", paths)
+  expect not in_script.is_empty() and not in_attribute.has("old.png")
+  expect in_script.filter(path => not in_attribute.has(path)) == []
+}
+
+test "code in a data- attribute has escapes too, and a word that prose quotes isn't a string" {
+  page = `<p data-click="show('caf\u00e9.jpg')" data-title="Click the 'logo' here">`
+  expect orphans([("index.html", page), ("café.jpg", ""), ("logo.svg", "")]) == ["logo.svg"]
+}
+
 test "README.md's examples of what's missed are still missed" {
   code = `pic.src.replace(/off\.gif$/, "on.gif"); var dir = "img", base = "slide"`
   expect orphans([
