@@ -71,6 +71,8 @@ reference like any other.
   Other attributes, and any other text file, make uncertain only the files that they name in full.
   Such a name may have spaces, punctuation or `&amp;` in it. Full addresses in a text file are
   followed.
+- Each string inside a `data-` attribute is a script's string too, with its escapes decoded, if the
+  attribute is JSON or has a backslash. The report quotes the attribute, unless it has a placeholder.
 - Code between `<?php` and `?>`, or `<%` and `%>`, counts in any page, whatever its extension. A
   server's page, or a page with an unknown extension, is searched as a text file too, so even its
   comments can make a file uncertain.

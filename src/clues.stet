@@ -34,6 +34,9 @@ pub fn in_string(text: Str) -> List<Text> {
   found.keys()
 }
 
+// Whether a text is JSON, or code with an escape in it. In other text, quotes may just be prose.
+pub fn has_own_strings(text: Str) -> Bool { text.get(0) is some('{' | '[' | '"') or text.has('\\') }
+
 const path_marks = ascii_set("/\\.*\r\n")
 
 // Whether a string could be a folder's name, and has nothing that makes a path or a pattern of it.

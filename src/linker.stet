@@ -299,19 +299,27 @@ fn Linker.add_script_string(edit self, from: Size, relation: Relation, mention: 
   @add_computed(from, relation, mention)
 }
 
-// The paths that its code spells are found in the whole string, unless they're inside a
-// placeholder. The ones that it computes aren't.
+// It's read as one string, and then for the strings and calls inside it.
 fn Linker.add_embedded(edit self, from: Size, relation: Relation, mention: Mention) {
   claim relation.is_certain or @only_adds_guesses_to(old self)
 
   @add_script_string(from, relation, mention)
   has_placeholder = clues.has_placeholder(mention.text)
-  for inner in script.scan(mention.text, mention.line) {
+  inside = script.scan(mention.text, mention.line)
+  for inner in inside {
     if has_placeholder and inner.kind == :script_string {
       @add_script_string(from, relation, inner)
     } else {
       @add_computed(from, relation, inner)
     }
+  }
+
+  // With no placeholder, what its own strings spell is quoted as the whole is.
+  if has_placeholder or not clues.has_own_strings(mention.text) { return }
+  for inner in inside {
+    if inner.kind != :script_string { continue }
+    @add_strings(from, clues.in_string(inner.text), relation, mention)
+    @add_odd_names(from, inner.text, relation, mention)
   }
 }
 
