@@ -939,6 +939,53 @@ test "JSON in a data- attribute might name files by its escapes" with scenarios 
   )
 }
 
+test "a long string or a # comment in PHP doesn't hide the strings after it" with scenarios {
+  expect_report(
+    [
+      (
+        "index.php",
+        """
+          <?php
+          echo "<li>
+          " . thumb("photos/" . $name) . "</li>";
+
+          """,
+      ),
+      (
+        "scan.php",
+        """
+          <?php
+          # Shows one of scans/*
+          $src = "scans/" . $name;
+
+          """,
+      ),
+      ("photos/1.jpg", "photo\n"),
+      ("scans/2.jpg", "scan\n"),
+      ("old/3.jpg", "old photo\n"),
+    ],
+    """
+                 Files  Bytes
+      Reachable      2    111
+      Uncertain      2     11
+      Orphaned       1     10
+      Total          5    132
+
+      Removing the orphans would save 10 B, with 10 B in 1 picture and 0 B in 0 fonts.
+
+      Island 1: 1 file, 10 bytes
+                 10  old/3.jpg
+
+      Uncertain: 1 file, 6 bytes, because index.php:3 has "photos/"
+                  6  photos/1.jpg
+
+      Uncertain: 1 file, 5 bytes, because scan.php:3 has "scans/"
+                  5  scans/2.jpg
+      """,
+    "site index.php scan.php",
+  )
+}
+
 fn run_with(decisions: Str, options: Str = "") -> CommandResult {
   scenarios.write_file("decisions.txt", decisions)
   run_command("site index.html {options} --decisions decisions.txt")
