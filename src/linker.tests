@@ -443,13 +443,16 @@ test "a heredoc doesn't hide the rest of a server's code" {
   expect orphans([("index.php", page), ("team/ann.jpg", "")]) == []
 }
 
-// What might begin or end something, if a heredoc's text were taken for code.
+// What might begin or end something, if a string or a comment were taken for code.
 table Stray  | text: Str {
   word       | "a "
   apostrophe | "'"
   quote      | `"`
   backtick   | "`"
   comment    | "/*"
+  slashes    | "//"
+  hash       | "#"
+  backslash  | `\\`
   closer     | "?>"
   newline    | "\n"
 }
@@ -463,6 +466,55 @@ test "whatever is in its heredocs, a server's code keeps what the strings after 
   }
 
   expect orphans([("index.php", "<?php {code} ?>"), ("d0/a.jpg", ""), ("d1/a.jpg", "")]) == []
+}
+
+// The parts of PHP that hold any text, and what would end each too soon.
+table Aside | before: Str  | after: Str | end: Str {
+  doubled   | `f("`        | `");`      | `"`
+  single    | "f('"        | "');"      | "'"
+  command   | "f(`"        | "`);"      | "`"
+  key       | `f("{$a["`   | `"]}");`   | `"`
+  heredoc   | "f(<<<END\n" | "\nEND);"  | "END"
+  hash      | "# "         | "\n"       | "\n"
+  slashes   | "// "        | "\n"       | "\n"
+  stars     | "/* "        | " */"      | "*/"
+}
+
+fn Aside.holding(self, strays: [Stray]) -> Text {
+  is_line_comment = @end == "\n"
+  held = strays.filter(stray => stray.text != @end and not (is_line_comment and stray == :closer))
+  "{@before}{held.map(stray => stray.text).join(" ")}{@after}"
+}
+
+// Statements that each keep a file of their own.
+table Statement | code: Str                                        | path: Str {
+  folder        | `thumb("photos/" . $name);`                      | "photos/1.jpg"
+  variable      | `f("team/$name.jpg");`                           | "team/ann.jpg"
+  start         | "$base = 'img/sl';"                              | "img/slide.gif"
+  long_string   | "echo 'Accept: */*\n// scans/' . $name;"         | "scans/2.jpg"
+  long_script   | "echo '<script>\nrequire([\"menu\"])</script>';" | "js/menu.js"
+  heredoc       | "f(<<<END\nimage/* url(maps/$n.png)\nEND);"      | "maps/3.png"
+  heredoc_word  | "f(<<<END\nshow('logo')\nEND);"                  | "logo.svg"
+}
+
+test "no string or comment in PHP hides the strings after it" (
+  code: [(Aside, [Stray; 3], Statement); 3],
+) {
+  source = code.map(((aside, strays, statement)) => aside.holding(strays) + statement.code).join("")
+  paths = Statement.all.map(statement => Text(statement.path))
+  page = "<?php {source}{each("", " ?>")}"
+  expect Set.of(kept_by_page(each("index.php", "index.html"), page, paths))
+    == Set.of(code.map(((_, _, statement)) => Text(statement.path)))
+}
+
+test "a # comment hides nothing between <% and %> either" {
+  page = "<% # Shows one of photos/*\nsrc = 'photos/' + name %>"
+  expect orphans([("index.html", page), ("photos/1.jpg", "")]) == []
+}
+
+test "an import that PHP prints isn't its own" {
+  code = "<?php # /*\nf('\nimport \"./a.js\"'); ?>"
+  expect kept_by_page("index.php", code, ["a.js"]) == ["a.js"]
 }
 
 test "a server's code counts in a page whose name doesn't say that it has any" {
