@@ -76,6 +76,9 @@ reference like any other.
 - Code between `<?php` and `?>`, or `<%` and `%>`, counts in any page, whatever its extension. A
   server's page, or a page with an unknown extension, is searched as a text file too, so even its
   comments can make a file uncertain.
+- In that code, no `#` comment hides the strings after it, and nor does any string or comment of
+  PHP's. A heredoc or a string of several lines is one string, and its later lines are read as code
+  too. The strings in a `#` comment may still count.
 - Code between `<?` and `?>`, or `<%` and `%>`, hides none of a tag's other attributes, even in a
   template. If there's code between two attributes of one name, both count. `<?xml` isn't code.
 - A file that a script names in full is uncertain, since nothing shows that the string is used as an

@@ -3,7 +3,6 @@ import extra/mime
 import ./css
 import ./mention { Lines, Mention }
 import ./page { Page }
-import ./php
 import ./plain_text
 import ./script
 import ./server_code
@@ -130,10 +129,9 @@ fn scan_markup(text: Str) -> Page {
 fn scan_with_code(text: Str) -> Page {
   var found = page.scan(text)
   found.mentions.append(scan_code_blocks(text, "<?", "?>"))
-  found.mentions.append(php.scan_long_blocks(text))
   found.mentions.append(scan_code_blocks(text, "<%", "%>"))
+  found.add_new(server_code.strings(text))
   add_markup_around_code(edit found, text)
-  found.mentions.append(server_code.after_heredocs(text))
   add_server_work(edit found, text)
   found
 }
@@ -157,6 +155,8 @@ fn add_markup_around_code(edit found: Page, text: Str) {
   }
 }
 
+// Reads each block as JavaScript, up to its first closer. That suits a template's code, and a stray
+// quote in one block can't hide the next.
 fn scan_code_blocks(text: Str, opener: Str, closer: Str) -> List<Mention> {
   var found = List<Mention>(), lines = Lines(text.bytes, 1), rest = text
   while rest.cut_text(opener).1 is some(block) {

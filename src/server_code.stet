@@ -2,7 +2,6 @@
 // # comments, heredocs and long strings, and a script doesn't.
 import ./clues
 import ./mention { Include, Lines, Mention }
-import ./php
 import ./script
 
 // The plain words among the code's strings, if it lists a folder anywhere.
@@ -13,7 +12,7 @@ pub fn listed_folders(page: Str) -> List<Mention> {
     :string(text) => if clues.is_plain_word(text) {
       words.push(Mention { kind: :folder_name, text, line: lines.line_at(after.at) })
     }
-    :heredoc | :mark(_) => {}
+    :heredoc(_) | :template | :mark(_) => {}
   })
 
   if has_listing { words } else { [] }
@@ -54,19 +53,45 @@ fn Reader.read_name(edit self) -> Text? {
   }
 }
 
-// What the code after each heredoc mentions. A script's scanner takes a heredoc's text for code,
-// and so may have lost its place there.
-pub fn after_heredocs(page: Str) -> List<Mention> {
-  if not page.contains("<<<") { return [] }
+// What the code's strings might name. A script's scanner would lose its place in a # comment, a
+// heredoc or a long string, so it's given each block with those rewritten.
+pub fn strings(page: Str) -> List<Mention> {
   var found = List<Mention>(), lines = Lines(page.bytes, 1)
-  each_token(page, (token, after) => {
-    if token is not :heredoc { return }
-    var reader = copy after, end = after.at
-    while reader.next() is some(next) and next is not :heredoc { end = reader.at }
-    found.append(script.scan(page[after.at..end], lines.line_at(after.at)))
+  each_block(page, (edit reader) => {
+    first_line = lines.line_at(reader.at)
+    var code = List<u8>(), end = reader.at
+    while reader.next() is some(token) {
+      code.extend(blank_for(page.bytes[end..reader.start]))
+      end = reader.at
+      :string(text) | :heredoc(text) = token else {
+        code.extend(page.bytes[reader.start..end])
+        continue
+      }
+
+      written = page[reader.start..end]
+      code.extend(as_script_string(text) + "\n".repeat(written.count("\n")))
+
+      // Its later lines are often markup or a script, with strings of their own.
+      if written.cut('\n').1 is some(rest) {
+        found.append(script.scan(rest, lines.line_at(reader.start) + 1))
+      }
+    }
+
+    found.append(script.scan(code.utf8_lossy(), first_line))
   })
 
-  found
+  found.filter(mention => mention.kind != :address)  // A server has no such imports.
+}
+
+// Stands for spaces and comments, and keeps the lines where they were.
+fn blank_for(gap: [u8]) -> Text {
+  if gap.is_empty() { "" } else { " " + "\n".repeat(gap.count(c => c == '\n')) }
+}
+
+// Writes a string on one line, between double quotes. Its own escapes stay.
+fn as_script_string(text: Str) -> Text {
+  unescaped = text.replace(`\\`, `\x5c`).replace(`\"`, `"`).replace("\\\n", "\n")
+  `"` + unescaped.replace(`"`, `\"`).replace("\n", `\x0a`) + `"`
 }
 
 // Puts a mark for each block of code, and keeps the lines where they were.
@@ -93,43 +118,59 @@ pub fn replace_blocks(page: Str, mark: Str) -> Text {
   markup + rest
 }
 
+// Whether code begins with what follows a <.
+fn opens_code(after: Str) -> Bool {
+  match after.bytes {
+    ['?', 'x', 'm', 'l', ..] => false
+    // An opener in a script's string isn't closed before the next one, as <%' a comment %> is.
+    ['?', '"' | '\'', ..] => after.cut_text("<?").0.contains("?>")
+    ['%', '"' | '\'', ..] => after.cut_text("<%").0.contains("%>")
+    ['?' | '%', ..] => true
+    else => false
+  }
+}
+
 // How much of what follows a < is a block of code, with its closer.
 fn block_size(after: Str) -> Size {
+  if not opens_code(after) { return 0 }
   rest = match after.bytes {
-    ['?', 'x', 'm', 'l', ..] => after
-    // An opener in a script's string isn't closed before the next one, as <%' a comment %> is.
-    ['?', '"' | '\'', ..] if not after.cut_text("<?").0.contains("?>") => after
-    ['%', '"' | '\'', ..] if not after.cut_text("<%").0.contains("%>") => after
     ['?', ..] => after[1 + php_size(after[1..])..].trim_prefix("?>")
     ['%', '-', '-', ..] => after.cut_text("--%>").1 else ""
-    ['%', ..] => after[1..].cut_text("%>").1 else ""
-    else => after
+    else => after[1..].cut_text("%>").1 else ""
   }
 
   after.size - rest.size
 }
 
 // How much of a PHP block comes before the ?> that ends it, or all of it if none does.
-pub fn php_size(block: Str) -> Size {
+fn php_size(block: Str) -> Size {
   var reader = Reader { source: block, at: 0, is_php: true }
   while reader.next() is not none {}
   reader.at
 }
 
-// A string is as it's written, without its quotes.
-type Token = word(Str) | string(Str) | heredoc | mark(u8)
+// A string is as it's written, without its quotes, and a heredoc is without its first and last
+// lines. A template is between backticks, as is a command in PHP.
+type Token = word(Str) | string(Str) | heredoc(Str) | template | mark(u8)
 
 // A place in a block of code. `source` is the page from its start, and ends with the block unless
-// that's PHP, whose ?> may be in a string.
-data Reader { source: Str, at: Size, is_php: Bool }
+// that's PHP, whose ?> may be in a string. `start` is where the last token began.
+data Reader { source: Str, at: Size, is_php: Bool, start: Size = 0 }
 
 // Visits each token of each block, with a reader of those after it.
 fn each_token(page: Str, visit: fn(Token, Reader)) {
+  each_block(page, (edit reader) => {
+    while reader.next() is some(token) { visit(token, reader) }
+  })
+}
+
+// `read_all` has to read the block to its end, since the next one is looked for from there.
+fn each_block(page: Str, read_all: fn(edit Reader)) {
   for is_php in [true, false] {
     var from: Size = 0
     while next_block(page, from, is_php) is some(block) {
       var reader = copy block
-      while reader.next() is some(token) { visit(token, reader) }
+      read_all(edit reader)
       from = reader.at
     }
   }
@@ -142,7 +183,7 @@ fn next_block(page: Str, from: Size, is_php: Bool) -> Reader? {
   loop {
     rest = try rest.cut_text(if is_php { "<?" } else { "<%" }).1
     at = page.size - rest.size
-    if rest.get(0) is some('"' | '\'') { continue }  // It's in a script's string.
+    if not opens_code(page[at - 1..]) { continue }
     if is_php { return Reader { source: page, at, is_php } }
     if not rest.starts_with("--") {
       return Reader { source: page[..at + rest.cut_text("%>").0.size], at, is_php }
@@ -158,8 +199,8 @@ const line_ends = ascii_set("\r\n")
 // Returns none at the end of the block.
 fn Reader.next(edit self) -> Token? {
   loop {
-    start = @at
-    rest = @source.bytes[start..]
+    @start = @at
+    rest = @source.bytes[@start..]
     match rest {
       [] => return none
       ['?', '>', ..] if @is_php => return none
@@ -170,20 +211,25 @@ fn Reader.next(edit self) -> Token? {
         rest.size
       }
       ['<', '<', '<', ..] if @is_php => {
-        @at += heredoc_size(@source[start..])
-        return :heredoc
+        @at += heredoc_size(@source[@start..])
+        body = @source[@start..@at].cut_last('\n').0.cut('\n').1
+        return :heredoc(body else "")
+      }
+      ['`', ..] => {
+        @at += string_size(rest)
+        return :template
       }
       ['"' | '\'', ..] => {
         // Elsewhere a string ends with its line, as does a comment that begins with ' in VBScript.
-        size = php.string_size(rest)
+        size = string_size(rest)
         @at += if @is_php { size } else { rest[..size].find_in_or_end(line_ends) }
-        if @at > start + 1 and @source[@at - 1] == rest[0] {
-          return :string(@source[start + 1..@at - 1])
+        if @at > @start + 1 and @source[@at - 1] == rest[0] {
+          return :string(@source[@start + 1..@at - 1])
         }
       }
       [c, ..] if word_bytes.has(c) => {
         @at += rest.skip(0, word_bytes)
-        return :word(@source[start..@at])
+        return :word(@source[@start..@at])
       }
       [c, ..] => {
         @at += 1
@@ -196,6 +242,22 @@ fn Reader.next(edit self) -> Token? {
 fn Reader.peek(self) -> Token? {
   var ahead = copy self
   ahead.next()
+}
+
+// `code` begins with the string's opening quote. Unlike a script's, it may have several lines, and
+// a value in it may have quotes of its own, as in "{$row["id"]}".
+fn string_size(code: [u8]) -> Size {
+  var at: Size = 1
+  while code.get(at) is some(c) {
+    if c == code[0] { return at + 1 }
+    at += match code[at..] {
+      ['\\', ..] => 2
+      ['{', '$', ..] if code[0] == '"' => code[at..].find_or_end('}')
+      else => 1
+    }
+  }
+
+  code.size
 }
 
 fn line_comment_size(code: [u8]) -> Size {

@@ -5,6 +5,9 @@ table Piece | text: Str {
   asp_end   | "%>"
   dashes    | "--"
   quote     | "'"
+  doubled   | `"`
+  backtick  | "`"
+  value     | "\{$"
   backslash | `\`
   slash     | "/"
   star      | "*"
@@ -20,13 +23,21 @@ test "no page makes the reader panic" (pieces: List<Piece>) {
   page = pieces.map(piece => piece.text).join("")
   _ = listed_folders(page)
   _ = includes(page)
-  _ = after_heredocs(page)
+  _ = strings(page)
   _ = replace_blocks(page, "")
 }
 
 test "a block ends at the first ?> that isn't in a string or between /* and */" {
   code = each("", `f('?>', "?>")`, `'\'?>\\'`, "'\n?>'", "/* ?> */", "// it's", "# it's\n'?>'")
   expect php_size("{code}?> it's ?>") == code.size
+}
+
+test "any text can be scanned" (text: Text) { _ = strings("<?php '?>{text}") }
+
+test "a string has the line that it begins on, and its own line breaks and quotes" {
+  code = "<?php # a\nf('b\n\"c\\\\', /*\n*/ <<<END\nd\nEND, \"e\\\"\") ?>\n<% 'f' %>"
+  expect strings(code).map(mention => (mention.text, mention.line)).last_items(4)
+    == [("b\n\"c\\", 2), ("d", 4), (`e"`, 6), ("f", 7)]
 }
 
 test "a word has the line that it's on" {
