@@ -986,6 +986,58 @@ test "a long string or a # comment in PHP doesn't hide the strings after it" wit
   )
 }
 
+test "what a loader's plugin is given is uncertain, with what it uses" with scenarios {
+  expect_report(
+    [
+      (
+        "index.html",
+        """
+          <script>
+          require(["text!templates/home.html"], show);
+          define(["css!styles/main"], start);
+          </script>
+
+          """,
+      ),
+      ("templates/home.html", "<img src=\"/img/logo.png\">\n"),
+      ("img/logo.png", "picture\n"),
+      ("templates/old.html", "<p>Old</p>\n"),
+      ("styles/main.css", "p \{ margin: 0 }\n"),
+      ("styles/print.css", "p \{ color: black }\n"),
+    ],
+    """
+                 Files  Bytes
+      Reachable      1    100
+      Uncertain      3     50
+      Orphaned       2     30
+      Total          6    180
+
+      Removing the orphans would save 30 B, with 0 B in 0 pictures and 0 B in 0 fonts.
+
+      Island 1: 1 file, 19 bytes
+                 19  styles/print.css
+
+      Island 2: 1 file, 11 bytes
+                 11  templates/old.html
+
+      Uncertain: 2 files, 34 bytes, because index.html:2 has "text!templates/home.html"
+                  8  img/logo.png
+                 26  templates/home.html
+
+      Uncertain: 1 file, 16 bytes, because index.html:3 has "css!styles/main"
+                 16  styles/main.css
+      """,
+  )
+}
+
+test "a plugin's string is quoted whole, however long it is" with scenarios {
+  name = "{"x".repeat(90)}!./home.html"
+  files: List<(Str, Str)> = [("js/v.js", "define(['{name}'])"), ("js/home.html", "")]
+  with_site(files, () => {
+    expect run_command("site js/v.js").stdout.contains("because js/v.js:1 has \"{name}\"\n")
+  })
+}
+
 fn run_with(decisions: Str, options: Str = "") -> CommandResult {
   scenarios.write_file("decisions.txt", decisions)
   run_command("site index.html {options} --decisions decisions.txt")
