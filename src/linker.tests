@@ -1024,6 +1024,57 @@ test "a word keeps the scripts of that name just when it's given to a module loa
   expect setting.kept_by("// {code}", paths).is_empty()
 }
 
+// What a loader's string has around the name of a plugin's file.
+table Plugin | before: Str         | after: Str {
+  text       | "text!"             | ""
+  with_path  | "lib/text!"         | ""
+  chained    | "raw!pack?level=2!" | ""
+  option     | "text!"             | "!strip"
+  versioned  | "text!"             | "?v=2"
+  unknown    | "' + plugin + '!"   | ""
+}
+
+// The end of a file's path, with or without its extension.
+data Resource { folder: Nest, stem: Word, extension: Extension, has_extension: Bool }
+type Extension = html | css | js
+
+fn Resource.stem_path(self) -> Text { @folder.text + @stem.text }
+fn Resource.path(self) -> Text { "{@stem_path()}.{@extension.name}" }
+
+test "what follows a ! keeps the files whose paths end that way, just when it's given to a loader" (
+  setting: Setting,
+  call: (Callee, Position),
+  plugin: Plugin,
+  named: Resource,
+  others: [(Nest, Resource); 6],
+) {
+  (callee, position) = call
+  var files: List<(Nest, Resource)> = [(:top, named), (:old, named)]
+  files.extend(others)
+  paths = Set.of(files.map(((folder, file)) => folder.text + file.path())).keys()
+  end = if named.has_extension { named.path() } else { named.stem_path() }
+  string = "'{plugin.before}{each("", "./", "../../")}{end}{plugin.after}'"
+
+  // The string still names what it would anywhere else.
+  var expected = setting.kept_by("f({string})", paths)
+  if callee.is_loader and position.is_given and setting.standing != :orphaned {
+    ending = "/{end}".lower_ascii()
+    for path in paths {
+      whole = "/{path}".lower_ascii()
+      if whole.ends_with(ending) or whole.cut('.').0.ends_with(ending) { expected.add(path) }
+    }
+  }
+
+  code = "{callee.text}({position.before}{string}{position.after})"
+  expect setting.kept_by(code, paths) == expected
+}
+
+test "a plugin's file can have an unknown or a ! in its name, and a plugin needs no file" {
+  code = `require(["text!views/" + name + ".html", "image!wow!.png", "ready!", "text!" + name])`
+  paths: List<Text> = ["js/views/a.html", "img/wow!.png", "b.html"]
+  expect orphans(beside("a.js", code, paths)) == ["b.html"]
+}
+
 // Which of these empty files an entry page keeps. It makes none of them reachable.
 fn kept_by_page(page: Str, source: Str, paths: [Text]) -> List<Text> {
   sources = beside(page, source, paths)
