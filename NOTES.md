@@ -99,6 +99,9 @@ reference like any other.
 - A plain word that's given to `require`, `requirejs` or `define`, alone or in a list, might name a
   script of that name in any folder and in any case. So might one in `data-main`. Elsewhere it names
   no .js file, unless that's the index.js of a folder with that name.
+- In any string that's given to them, what follows a `!` might name any file whose path ends that
+  way, with or without an extension, even a style sheet. That's up to the next `!` or to the end, and
+  without a first `./` or `../`. The report quotes the whole string, however long it is.
 - A string that ends with a folder's name, a slash and the start of a name with no dot in it, such
   as `../img/slide`, might also name each file whose name starts that way, in any case, directly in
   any folder called img. If a sum goes on to give the name's ending, the file needs that too.
@@ -106,7 +109,7 @@ reference like any other.
   file whose path is another file's, with the second string put for the first at any one place, in
   any case. The other file has to be in the folder, but needn't be in use. An empty first string
   names nothing. The report and `--why` quote the second string, or the first if the second is empty.
-- Those last three rules apply to all that's read as a script's strings, and to any JSON or code
+- Those last four rules apply to all that's read as a script's strings, and to any JSON or code
   inside a `data-` attribute or an address with placeholders.
 - If a page's server code calls `scandir`, `opendir`, `glob` or `DirectoryIterator`, in any case and
   not in a comment, each plain word among that code's strings might also name what it would with a

@@ -49,6 +49,26 @@ pub fn in_folder_name(word: Str) -> List<Text> {
   if is_one_word(word) { in_string("{word}/") } else { ["{word.trim()}/*"] }
 }
 
+// The clues in what a loader's string gives to its plugins, as "text!./a.html!strip" does. A file's
+// own name may have a ! in it too.
+pub fn in_plugin_arguments(text: Str) -> List<Text> {
+  marked = mark_unknowns(text)
+  var found = Set<Text>(), rest = marked[..]
+  while rest.cut('!').1 is some(after) {
+    for argument in [after.cut('!').0, after.first_bytes(max_name_bytes)] {
+      var path = trimmed(argument)
+      while (path.strip_prefix("./") else path.strip_prefix("../")) is some(end) { path = end }
+
+      // Unlike a plain word elsewhere, this one may be a style sheet's name or a script's.
+      found.add(if path.has('/') { Text(path) } else { "*/{path}" })
+    }
+
+    rest = after
+  }
+
+  found.keys()
+}
+
 pub fn is_one_word(text: Str) -> Bool { text.bytes.find_in(separators) is none }
 
 // The host and the path of a full address.

@@ -126,10 +126,16 @@ pub fn from_path_start(index: PathIndex, start: PathStart) -> List<Size> {
     .sorted()
 }
 
-// The scripts that a loader might mean by a name, since it can be set up to look in any folder.
-// Those with other extensions, such as .mjs, go by a plain word anywhere.
-pub fn from_module_name(index: PathIndex, name: Str) -> List<Size> {
-  if name.has('*') { [] } else { index.matching("*/{fold(name)}.js") }
+// The scripts that a loader might mean by a name, since it can be set up to look in any folder, and
+// the files that the name gives to a plugin. Scripts with other extensions, such as .mjs, go by a
+// plain word anywhere.
+pub fn from_module_name(index: PathIndex, files: [File], name: Str, home: Str) -> List<Size> {
+  var found =
+    clues.in_plugin_arguments(name).flat_map(clue => from_string(index, files, clue, home))
+  if not name.has('*') { found.append(index.matching("*/{fold(name)}.js")) }
+  found.sort()
+  found.dedup()
+  found
 }
 
 // The files whose paths are another file's, with the replacement made at any one place.

@@ -194,4 +194,5 @@ test "a path is still named whichever of its names and slashes are unknown" (
 test "no string makes a guess panic" (text: Text) {
   _ = might_name(text)
   _ = might_start(text)
+  _ = named_by(clues.in_plugin_arguments("a!{text}"))
 }

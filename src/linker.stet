@@ -392,7 +392,7 @@ fn Linker.group_for(edit self, clue: Clue) -> Size? {
     :string(text) => guess.from_string(@index, @files, text, @home.path)
     :spaced_path(text) => guess.from_spaced_path(@index, text)
     :path_start(start) => guess.from_path_start(@index, start)
-    :module_name(name) => guess.from_module_name(@index, name)
+    :module_name(name) => guess.from_module_name(@index, @files, name, @home.path)
     :replacement(made) => guess.from_replacement(@index, made)
     :address(text) => guess.from_address(@index, text)
     :page(path) => guess.from_page(@index, path)
