@@ -1038,6 +1038,82 @@ test "a plugin's string is quoted whole, however long it is" with scenarios {
   })
 }
 
+test "a menu can be included from the page's own folder" with scenarios {
+  expect_report(
+    [
+      ("shop/p.php", "<?php include __DIR__ . \"/../inc/nav.php\"; ?>\n"),
+      ("inc/nav.php", "<a href=\"sale/\">Sale</a>\n"),
+      ("shop/sale/index.html", "<p>Sale</p>\n"),
+      ("old/sale/index.html", "<p>Last year</p>\n"),
+    ],
+    """
+                 Files  Bytes
+      Reachable      1     46
+      Uncertain      2     37
+      Orphaned       1     17
+      Total          4    100
+
+      Removing the orphans would save 17 B, with 0 B in 0 pictures and 0 B in 0 fonts.
+
+      Island 1: 1 file, 17 bytes
+                 17  old/sale/index.html
+
+      Uncertain: 2 files, 37 bytes, because shop/p.php:1 has "/../inc/nav.php"
+                 25  inc/nav.php
+                 12  shop/sale/index.html
+      """,
+    "site shop/p.php",
+  )
+}
+
+test "a decision drops a computed include, but not one from the page's own folder" with scenarios {
+  files: List<(Str, Str)> = [
+    (
+      "p.php",
+      """
+        <?php
+        if ($n > 0) include "themes/" . $theme;
+        require_once dirname(__FILE__) . "/inc/foot.php";
+        ?>
+
+        """,
+    ),
+    ("inc/foot.php", "<img src=\"/img/seal.png\">\n"),
+    ("img/seal.png", "picture\n"),
+    ("themes/winter.php", "<p>Winter</p>\n"),
+  ]
+
+  with_site(files, () => {
+    scenarios.write_file("decisions.txt", "*.php means nothing\n")
+    expect run_command("site p.php --decisions decisions.txt") == CommandResult {
+      stdout: """
+                   Files  Bytes
+        Reachable      1     99
+        Uncertain      2     34
+        Orphaned       1     14
+        Total          4    147
+
+        Removing the orphans would save 14 B, with 0 B in 0 pictures and 0 B in 0 fonts.
+
+        Island 1: 1 file, 14 bytes
+                   14  themes/winter.php
+
+        Uncertain: 2 files, 34 bytes, because p.php:3 has "/inc/foot.php"
+                    8  img/seal.png
+                   26  inc/foot.php
+
+        """,
+    }
+  })
+}
+
+test "a heading quotes just the string of a plain include" with scenarios {
+  files: List<(Str, Str)> = [("index.php", `<?php include "nav.php"; ?>`), ("nav.php", "")]
+  with_site(files, () => {
+    expect run_command("site index.php").stdout.contains("because index.php:1 has \"nav.php\"\n")
+  })
+}
+
 fn run_with(decisions: Str, options: Str = "") -> CommandResult {
   scenarios.write_file("decisions.txt", decisions)
   run_command("site index.html {options} --decisions decisions.txt")
