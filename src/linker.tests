@@ -646,6 +646,39 @@ test "an include in an included file may be relative to that file, or to the pag
   ])
 }
 
+test "an include from a file's own folder isn't looked for beside the page, or from the top" {
+  code =
+    "<?php include {each("__DIR__", "__dir__", "(__DIR__)", `\DirName(__FILE__)`)} . '/menu.txt' ?>"
+  sources: List<(Str, Str)> = [
+    ("shop/index.php", "<?php include '../inc/head.php' ?>"),
+    ("inc/head.php", code),
+    ("inc/menu.txt", "<a href=cart/>"),
+    ("shop/menu.txt", "<a href=sale/>"),
+    ("menu.txt", "<a href=sale/>"),
+    ("shop/cart/index.html", ""),
+    ("shop/sale/index.html", ""),
+  ]
+
+  expect orphans(sources) == ["shop/sale/index.html"]
+}
+
+test "a link's own folder is that of the file that it leads to" {
+  files = [
+    File { path: "shop/index.php", bytes: 0, kind: :link("app/page.php") },
+    File { path: "app/page.php", bytes: 0 },
+    File { path: "app/nav.php", bytes: 0 },
+    File { path: "shop/nav.php", bytes: 0 },
+    File { path: "shop/cart/index.html", bytes: 0 },
+  ]
+  site = link(files, address.top(), [], (file, _) => copy match file.path[..] {
+    "app/page.php" => "<?php include __DIR__ . '/nav.php' ?>".bytes
+    "app/nav.php" => "<a href=cart/>".bytes
+    else => "".bytes
+  })
+
+  expect trace.trace(site, Roots { entries: [0] })[4].verdict == :uncertain
+}
+
 test "an include with no path doesn't keep another page that has the same menu" {
   page = "<!--#include virtual=/inc/nav.html -->"
   expect orphans([

@@ -1464,6 +1464,55 @@ test "no decision takes away an include or what its addresses lead to, wherever 
   })
 }
 
+// A page in shop/ that has this code, and a menu that links to shop/sale/.
+fn with_shop(page: Str, code: Str, scene: fn()) {
+  files: List<(Str, Str)> = [
+    ("index.html", "<a href=shop/{page}>"),
+    ("shop/{page}", code),
+    ("inc/nav.php", "<a href=sale/>"),
+    ("shop/sale/index.html", ""),
+  ]
+
+  with_site(files, scene)
+}
+
+test "an include is the one cause of its menu and its links, and no decision takes that away"
+    with scenarios {
+  (start, name) = each(
+    ("", "../inc/nav.php"),
+    ("", `..\inc\nav.php`),
+    ("__DIR__ . ", "/../inc/nav.php"),
+    ("dirname(__FILE__) . ", "/../inc/nav.php"),
+    ("__DIR__.", "/../../www/inc/nav.php"),
+  )
+  before = each("<p>\n<?php", "<?php // See nav.php.\nif ($n > 0)")
+  page = each("p.php", "p.html", "p.php5")
+  with_shop(page, "{before} include {start}'{name}'; ?>", () => {
+    heading = "Uncertain: 2 files, 14 bytes, because shop/{page}:2 has \"{name}\"\n"
+    for text in ["", "* means nothing", "* has \"{name}\" means nothing"] {
+      expect run_with(text).stdout.contains(heading)
+    }
+  })
+}
+
+test "a decision can drop any other computed include" with scenarios {
+  name = each(
+    `$root . "/inc/nav.php"`,
+    `__DIR__ . "/../inc/" . $name`,
+    `__DIR__ . "/../inc/nav.php" . $end`,
+    `__DIR__ . "/../$folder/nav.php"`,
+    `__DIR__ . $up . "/inc/nav.php"`,
+    `dirname(__DIR__) . "/inc/nav.php"`,
+    `dirname(__FILE__, 2) . "/inc/nav.php"`,
+    `dirname(dirname(__FILE__)) . "/inc/nav.php"`,
+    `__FILE__ . "/../../inc/nav.php"`,
+  )
+  with_shop("p.php", "<?php include {name}; ?>", () => {
+    expect ["", "*.php means nothing"].map(text => verdict_with(text, "inc/nav.php"))
+      == ["uncertain", "an orphan"]
+  })
+}
+
 test "a decision can add files to an include, and drop an included file's strings" with scenarios {
   files: List<(Str, Str)> = [
     ("index.html", "<!--#include file=nav.html -->"),

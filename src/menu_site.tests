@@ -36,15 +36,17 @@ pub table Link | address: Str {
 }
 
 // The ways to include a file. `inert` only names it.
-pub table Way | before: Str                        | after: Str {
-  virtual     | `<!--#include virtual="`           | `" -->`
-  file        | "<!-- #INCLUDE FILE = '"           | "'-->"
-  include     | `<?php include "`                  | `"; ?>`
-  once        | "<?php if ($a > 1) Include_Once('" | "') ?>"
-  require     | "<?php # it's\n@require /* a */ '" | "'; ?>"
-  called      | `<?php $a->b(); require_once("`    | `"); ?>`
-  directive   | `<%@ include file="`               | `" %>`
-  inert       | `<?php /* include */ f("`          | `"); ?>`
+pub table Way | before: Str                                 | after: Str {
+  virtual     | `<!--#include virtual="`                    | `" -->`
+  file        | "<!-- #INCLUDE FILE = '"                    | "'-->"
+  include     | `<?php include "`                           | `"; ?>`
+  once        | "<?php if ($a > 1) Include_Once('"          | "') ?>"
+  require     | "<?php # it's\n@require /* a */ '"          | "'; ?>"
+  called      | `<?php $a->b(); require_once("`             | `"); ?>`
+  directive   | `<%@ include file="`                        | `" %>`
+  own_folder  | `<?php include __DIR__ . "/`                | `"; ?>`
+  own_file    | "<?php require_once(dirname( __FILE__ ).'/" | "') ?>"
+  inert       | `<?php /* include */ f("`                   | `"); ?>`
 }
 
 pub data Include { from: Part, to: Part, way: Way, is_relative: Bool }
@@ -58,7 +60,8 @@ pub data MenuSite {
 }
 
 fn Include.source(self, way: Way) -> Text {
-  start = if @is_relative { "../".repeat(@from.path.count("/")) } else { "/" }
+  is_relative = @is_relative or @way is :own_folder | :own_file
+  start = if is_relative { "../".repeat(@from.path.count("/")) } else { "/" }
   "{way.before}{start}{@to.path}{way.after}\n"
 }
 
