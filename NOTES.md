@@ -120,12 +120,16 @@ reference like any other.
 - A page includes a file by `#include`, wherever that is in the page, or by `include` or `require`
   (with or without `_once`, in any case) in its server code. A text file with an unknown extension
   is a page here if it starts with `<`.
+- One plain string after `__DIR__ .` or `dirname(__FILE__) .` is an include of that path from the
+  folder of the file that has it, or of a link's target. It isn't plain if it has a variable in it.
+  A string that stands alone is an include even then, as in `include "$root/inc/nav.php"`.
 - Each relative address in that file, and in what it includes in turn, might also lead where it would
   if it stood in the page, or mean what it might there. A `<base>` in the page or in any of those
   files may apply to it. An included text file is read as a page for this, whatever its extension.
 - That's the including page's reference, and is never certain. The report quotes the page's include,
-  and `--why` also names the file that has the address.
-- An include in an included file is looked for beside that file, and beside the page.
+  and in a server's code just its string. `--why` also names the file that has the address.
+- An include in an included file is looked for beside that file, and beside the page unless it's
+  from its own folder.
 - An include that leads to no file might mean any that its name might as a script's string. Those
   are kept, but their addresses are only followed from the page if there are at most 16 of them.
 

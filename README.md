@@ -129,7 +129,10 @@ any characters or none, slashes included. Blank lines and lines that begin with 
 A guess is anything that an Uncertain heading could quote after "has", even if it names no file
 today. If several lines cover one, their files add up. A heading gives only one cause, so settling
 it may bring up another. No decision takes away a certain reference, a picture's other sizes, a
-compressed copy or map, what's kept by custom, or an include and what its addresses lead to. For an
+compressed copy or map, what's kept by custom, or an include and what its addresses lead to.
+
+In a server's code, an include is one string, alone or after `__DIR__ .` or `dirname(__FILE__) .`.
+**A decision can drop any other computed include,** such as `include $root . "/inc/nav.php"`. For an
 orphan, `--why` lists the decisions that ruled out a guess at it.
 
 A line with none of these forms is a mistake, and so is a pattern after `keep` or `means` that
@@ -156,13 +159,14 @@ A server's code isn't run either, but these are recognized in a page:
 | The page has | Which makes uncertain |
 |-|-|
 | `<!--#include virtual="/inc/nav.html" -->` or `include "../inc/nav.php"` | what the menu's links lead to from this page, such as shop/cart.html |
+| `include __DIR__ . "/../inc/nav.php"`, or the same with `dirname(__FILE__)` | the same |
 | `$dir = "photos"; scandir($dir)` | all that's in photos/ |
 | `<script data-main="main">` | main.js |
 | `<a href="gallery.php/2019">` | gallery.php |
 
 But a gallery that lists `"."` doesn't keep its photos. The page links in a fragment that a script
 fetches aren't followed from the page that shows it. Nor are those in a file whose include is
-computed, as in `include __DIR__ . "/nav.php"`.
+computed, as in `include $root . "/inc/nav.php"`.
 
 It can't see what isn't in the folder's text: links from other sites or from mail, names that come
 whole from a database, or references inside PDFs and other binary or compressed files. NOTES.md lists

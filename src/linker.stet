@@ -65,6 +65,7 @@ pub fn link<E>(
       base = address.resolve(own, page.base else "") else own
       for mention in page.mentions { linker.add_mention(position, base, mention) }
       linker.add_includes(edit inclusions, position, page, contents)
+      linker.put_includes_first(position, page.includes)
     }
   }
 

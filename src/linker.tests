@@ -1463,7 +1463,7 @@ test "README.md's examples of what's missed are still missed" {
 
 test "README.md's examples of what's missed in a page are still missed" {
   page = """
-    <?php scandir("."); include __DIR__ . "/../inc/nav.php" ?>
+    <?php scandir("."); include $root . "/inc/nav.php" ?>
     <script>fetch("/inc/nav.php")</script>
     """
   expect orphans([

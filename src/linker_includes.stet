@@ -6,7 +6,7 @@ part of linker
 data Fragment {
   addresses: List<IncludedAddress> = [],
   bases: List<Text> = [],
-  includes: List<Text> = [],
+  includes: List<Include> = [],
   has_references: Bool = false,  // of its own, for these addresses and includes
 }
 
@@ -87,7 +87,7 @@ fn Linker.add_included_files<E>(
   for by, include in page.includes {
     // It may add no other reference.
     @add_unmatched(from, :include, quote_of_include(include), include.line)
-    for group in @named_by(include.name, [own]) {
+    for group in @named_by(include, @found_beside(from, include)) {
       if named.has(group) { continue }
       named[group] = by
       @add_included(from, group, include, through: none)
@@ -135,6 +135,17 @@ fn quote_of_include(include: Include) -> Str {
   if is_long { include.name.cut_in(address.path_ends).0 } else { include.quote }
 }
 
+// A report gives a file's first cause. So what quotes just an include goes before any text that has
+// it among other code, and is the one cause of the included file and of what that leads to.
+fn Linker.put_includes_first(edit self, from: Size, includes: [Include]) {
+  if includes.is_empty() { return }
+  quotes = Set.of(includes.map(include => (Text(quote_of_include(include)), include.line)))
+  @references[from].sort_by_int(made => {
+    is_first = made.through is none and made.line is some(line) and quotes.has((made.text, line))
+    if is_first { 0 } else { 1 }
+  })
+}
+
 fn Linker.read_fragment<E>(
   self,
   file: Size,
@@ -148,7 +159,7 @@ fn Linker.read_fragment<E>(
   own = @meanings.filter(meaning => meaning.scope.files.matches(@files[file].path))
   for page in formats.scan(if fragment.has_references { format } else { :server_page }, bytes) {
     if page.base is some(base) { fragment.bases.push(base) }
-    fragment.includes.extend(page.includes.map(include => include.name))
+    fragment.includes.extend(page.includes)
     for mention in page.mentions {
       // Any other address leads to the same place from every page.
       is_needed = address.is_relative(mention.text) or not fragment.has_references
@@ -176,11 +187,11 @@ fn template_of(written: Str) -> List<Clue> {
 fn Linker.nested_in(edit self, file: Size, fragment: Fragment, page: Location) -> List<Nested> {
   claim @only_adds_guesses_to(old self)
 
-  own = @location_of(file)
   var found = List<Nested>()
-  for name in fragment.includes {
-    beside = @found_from(own, name)
-    for group in @named_by(name, [own, page]) {
+  for include in fragment.includes {
+    beside = @found_beside(file, include)
+    by_page = if include.is_from_own_folder { [] } else { @found_from(page, include.name) }
+    for group in @named_by(include, beside + by_page) {
       found.push(Nested { group, is_new: not (fragment.has_references and beside.has(group)) })
     }
   }
@@ -188,14 +199,23 @@ fn Linker.nested_in(edit self, file: Size, fragment: Fragment, page: Location) -
   found
 }
 
-// The groups that an include names from these places. If it leads to no file, the server may look
-// somewhere else, as PHP does on its include path, so it might mean any that its string might name.
-fn Linker.named_by(edit self, name: Str, places: [Location]) -> List<Size> {
+// The groups that an include names, given the files that it leads to. If there are none, the server
+// may look somewhere else, as PHP does on its include path, so it might mean any that its string
+// might name.
+fn Linker.named_by(edit self, include: Include, take found: List<Size>) -> List<Size> {
   claim @only_adds_guesses_to(old self)
 
-  found = places.flat_map(place => @found_from(place, name))
   if not found.is_empty() { return found }
-  [@group_for(:string(name.cut_in(address.path_ends).0)) else return []]
+  [@group_for(:string(include.name.cut_in(address.path_ends).0)) else return []]
+}
+
+// What an include leads to from the file that has it.
+fn Linker.found_beside(self, file: Size, include: Include) -> List<Size> {
+  if not include.is_from_own_folder { return @found_from(@location_of(file), include.name) }
+
+  // To PHP, a link's own folder is that of the file that it leads to.
+  source = @source_of(@files[file]) else panic("it was read")
+  @found_from(Location { ..@home, path: @home.path + source.path }, "./{include.name}")
 }
 
 fn Linker.found_from(self, place: Location, name: Str) -> List<Size> {

@@ -16,7 +16,8 @@ pub data Replacement { from: Text, to: Text }
 pub data Mention { kind: Kind, text: Text, line: Int }
 
 // A file that a server puts into a page. `quote` is the text around its name that a report shows.
-pub data Include { name: Text, quote: Text, line: Int }
+// The name `is_from_own_folder` if it's added to PHP's __DIR__, even if it begins with a slash.
+pub data Include { name: Text, quote: Text, line: Int, is_from_own_folder: Bool = false }
 
 // Gives the line numbers of offsets in a text. It's quick if they're asked for roughly in order.
 pub type Lines { source: [u8], at: Size = 0, line: Int }

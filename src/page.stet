@@ -128,11 +128,11 @@ fn Page.add_comment(edit self, text: Str, line: Int, depth: Int) {
     @add(:text, text, line)  // It's a server-side include, or an XML style sheet.
   }
 
-  // HTML takes the start of a PHP block for a comment. Its includes are quoted as the comment is,
-  // so that a report has one cause for the included file and for what that leads to.
+  // HTML takes the start of a PHP block for a comment. This finds its includes even in a page that
+  // isn't known to have code.
   if text.starts_with("?") {
     for each in server_code.includes("<{text}") {
-      @includes.push(Include { name: each.name, quote: text.trim(), line })
+      @includes.push(Include { ..each, line: line + each.line - 1 })
     }
   }
 }

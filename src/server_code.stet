@@ -22,15 +22,18 @@ fn lists_folder(name: Str) -> Bool {
   ["scandir", "opendir", "glob", "DirectoryIterator"].any(call => call.equals_no_case_ascii(name))
 }
 
-// The files that the code includes by a name that isn't computed.
+// The files that the code includes by one string, alone or after the code's own folder.
 pub fn includes(page: Str) -> List<Include> {
   var found = List<Include>(), lines = Lines(page.bytes, 1)
   each_token(page, (token, after) => {
     :word(word) = token else return
     if not is_include(word) { return }
     var reader = copy after
+    is_from_own_folder = reader.accept_own_folder()
     name = reader.read_name() else return
-    found.push(Include { name, quote: name, line: lines.line_at(reader.at) })
+    has_variable = page[reader.start] == '"' and name.has('$')
+    if is_from_own_folder and has_variable { return }
+    found.push(Include { name, quote: name, line: lines.line_at(reader.at), is_from_own_folder })
   })
 
   found
@@ -40,6 +43,27 @@ fn is_include(word: Str) -> Bool {
   ["include", "include_once", "require", "require_once"].any(
     call => call.equals_no_case_ascii(word)
   )
+}
+
+// Moves past `__DIR__ .` or `dirname(__FILE__) .`, if that comes next. It may be in brackets.
+fn Reader.accept_own_folder(edit self) -> Bool {
+  var ahead = copy self
+  while ahead.accept("(") or ahead.accept(`\`) {}
+  is_folder =
+    ahead.accept("__DIR__") or ["dirname", "(", "__FILE__", ")"].all(token => ahead.accept(token))
+  while ahead.accept(")") {}
+  if not (is_folder and ahead.accept(".")) { return false }
+  @at = ahead.at
+  true
+}
+
+// Moves past the next token if it's this one, in any case.
+fn Reader.accept(edit self, token: Str) -> Bool {
+  var ahead = copy self
+  if ahead.next() is none { return false }
+  if not @source.bytes[ahead.start..ahead.at].equals_no_case_ascii(token) { return false }
+  @at = ahead.at
+  true
 }
 
 // Reads a string that isn't added to. It may be in brackets, or follow file= as it does in JSP.

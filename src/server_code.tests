@@ -15,6 +15,7 @@ table Piece | text: Str {
   heredoc   | "<<<"
   listing   | "glob("
   include   | "include"
+  folder    | " __DIR__."
   accent    | "é"
   newline   | "\r\n"
 }
