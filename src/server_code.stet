@@ -240,12 +240,12 @@ fn Reader.next(edit self) -> Token? {
         return :heredoc(body else "")
       }
       ['`', ..] => {
-        @at += string_size(rest)
+        @at += string_size(rest, has_values: false)
         return :template
       }
       ['"' | '\'', ..] => {
         // Elsewhere a string ends with its line, as does a comment that begins with ' in VBScript.
-        size = string_size(rest)
+        size = string_size(rest, has_values: @is_php and rest[0] == '"')
         @at += if @is_php { size } else { rest[..size].find_in_or_end(line_ends) }
         if @at > @start + 1 and @source[@at - 1] == rest[0] {
           return :string(@source[@start + 1..@at - 1])
@@ -268,15 +268,15 @@ fn Reader.peek(self) -> Token? {
   ahead.next()
 }
 
-// `code` begins with the string's opening quote. Unlike a script's, it may have several lines, and
-// a value in it may have quotes of its own, as in "{$row["id"]}".
-fn string_size(code: [u8]) -> Size {
+// `code` begins with the string's opening quote. Unlike a script's, it may have several lines. If
+// it `has_values`, those may have quotes of their own, as in "{$row["id"]}".
+fn string_size(code: [u8], has_values: Bool) -> Size {
   var at: Size = 1
   while code.get(at) is some(c) {
     if c == code[0] { return at + 1 }
     at += match code[at..] {
       ['\\', ..] => 2
-      ['{', '$', ..] if code[0] == '"' => code[at..].find_or_end('}')
+      ['{', '$', ..] if has_values => code[at..].find_or_end('}')
       else => 1
     }
   }
