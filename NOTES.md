@@ -1,10 +1,7 @@
 # Notes
 
 ## Open questions about the spec
-- Should `--list` save a FILE that's inside the folder? The ticket makes no exception, but rule 7
-  says that nothing there is ever changed. So it's refused, with exit code 2.
-- Should it replace the file that's given to `--decisions`? That's taken for a slip that would lose
-  my decisions, and is refused too.
+None.
 
 ## Rules that must always hold
 In these, a guess that a decision drops names nothing, and what a decision puts in its place is a
@@ -165,6 +162,7 @@ reference like any other.
   are on the disk, and a line feed. An orphan with a line feed in its path gets a warning instead.
 - FILE is made or replaced, even with `--why` or with no orphans. Its folder is never made. If it
   can't be saved, there's no report, and a run that exits with 2 leaves it as it was.
+- A FILE that's inside the folder, or is the decisions, is refused with exit code 2.
 - If FILE is a link, the file that it leads to is saved, and that's the one that has to be outside
   the folder. A pipe or a device is refused, even /dev/null or /dev/stdout.
 - If the disk fails once the new list has taken the old one's place, it exits with 3 and no report,
@@ -181,4 +179,40 @@ reference like any other.
   `--url /blog/`, or for `/blog/` without it.
 - A page's own addresses, if its `<base>` is in a file that it includes.
 - A source map that isn't beside its script, since only a comment names it.
-- A script in Shift_JIS or another old encoding that only its page declares.
+- A script, a style sheet or an included menu in Shift_JIS or another old encoding that only its page
+  declares. So too an XML file or a page with no extension, even if it declares its own.
+- The links and computed names in a page with a less usual extension, such as .php5, .shtm, .ascx,
+  .master or none, unless it starts with `<html` or a doctype.
+- The computed names in a script or a style sheet with another extension, such as slides.php,
+  slides.js.download, style.php or an included footer.ssi.
+- ASP.NET's `~/` before a computed name or a folder, as in `"~/photos/" + id + ".jpg"`.
+- A path that's escaped twice, as in `JSON.parse('…')` or a webpack `eval` build.
+- A tag with double quotes inside a value's own, in `<!--#echo var="root" -->` or
+  `{% static "img/a.png" %}`.
+- The strings after a VBScript comment that has a second `'` and then `/*`, or on the last line of
+  a string of several lines between `<%` and `%>`.
+- The rest of an XHTML page after a `<textarea/>`, `<script/>` or the like with a server's code in it.
+- The placeholders `%1$s`, `%u`, ColdFusion's `#id#` and XSLT's `{@id}`.
+- A host with no scheme or slashes, as in `"www.example.com/photos/" + n + ".jpg"` or
+  `host + ":" + port + "/img/a.png"`.
+- `glob("$album/*.jpg")`, and `new RecursiveDirectoryIterator("photos")`.
+- JSX such as `<Icon n={n} /> <img src="img/a.png" />`, on one line.
+- A folder in another attribute, as in `<option value="about/">`, and `@import "base"` in a .less file.
+- A server's rules, such as `RewriteRule`, `Redirect` and `ErrorDocument` in .htaccess, unless they
+  name a file in full.
+- A server's own files, such as php.ini, bin/App.dll, Global.asax, WEB-INF/web.xml, 404.php, 403.html
+  and app-ads.txt. So too a.webp, which a server may send for a.jpg.
+- index.asp and index.cfm for `/`, and shop/index.asp for `https://example.com/shop` without `--url`.
+  So too shop/Default.aspx or shop/index.asp for `shop/`, if there's also a shop.html.
+- `../img/a.png` in a page that's reached by a link such as `latest -> v/2`, if it leads to a file
+  from the link's target too.
+- The decisions, if they're inside the folder. If `--decisions` is given twice, what only the first
+  file keeps.
+
+**Other known limits**
+- A run that saves a list doesn't warn of the limits above. With `--why`, it doesn't warn of a link
+  that leaves the site either, since that's in the report.
+- `--list site/robots.txt` replaces what the site serves there, if that's a link to a file outside.
+- Time and memory grow with pages times pictures, if each page has its own computed address that
+  might name them all. Includes that all lead to each other are slow too: 6,000 took 65 s and 3.7 GB.
+- A text file of numbers takes several times the memory that other text does.

@@ -54,8 +54,9 @@ It exits with 0 whether or not there are orphans, with 2 and no report for a wro
 mistake in the decisions, anything that can't be read or a list that can't be saved, and with 3 if
 its output was lost, or the disk failed just after the list was replaced.
 
-Each text file is read whole, whatever its size, and takes about four times that size in memory. A
-200 MB log took 750 MB, so move a log of some gigabytes out of the folder first.
+Each text file is read whole, whatever its size. A log takes about four times its size in memory, and
+a file of numbers up to twenty times: a 200 MB log took 750 MB, and a 199 MB CSV of numbers 2.4 GB.
+So move such files out of the folder first if they have hundreds of megabytes.
 
 ## Archiving the orphans
 
@@ -89,7 +90,8 @@ the folder, so run it there:**
 
 If you know what a script loads, or that a file is used from outside, say so in a UTF-8 file and
 give it to `--decisions`. **Keep that file outside the folder,** since inside it's traced like any
-other. To settle a doubt, copy what its heading has after "because", and add what it means:
+other. **Only the last `--decisions` counts,** and any earlier one is ignored with no warning, so put
+all your decisions in one file. To settle a doubt, copy what its heading has after "because", and add what it means:
 
     $ cat decisions.txt
     # The newsletter shows these.
@@ -150,6 +152,8 @@ their strings spell, whole or in part, these are recognized:
 | `pic.src.replace("off.gif", "on.gif")` | img/home_on.gif, if there's an img/home_off.gif |
 | `var base = "img/slide"` | img/slide1.jpg |
 | `require(["gallery"], start)` | js/gallery.js |
+| `require(["text!./home.html", "css!styles/main"])` | js/home.html and styles/main.css |
+| `location.protocol + "//" + location.host + "/img/logo.png"` | img/logo.png |
 
 But with a regular expression, as in `pic.src.replace(/off\.gif$/, "on.gif")`, img/home_on.gif is
 still called an orphan. So is img/slide1.jpg after `var dir = "img", base = "slide"`.
@@ -168,6 +172,9 @@ But a gallery that lists `"."` doesn't keep its photos. The page links in a frag
 fetches aren't followed from the page that shows it. Nor are those in a file whose include is
 computed, as in `include $root . "/inc/nav.php"`.
 
+**A server's own files, such as php.ini, Global.asax or bin/App.dll, need a `keep`.** No page refers
+to them, so they're listed as orphans, and removing them can stop the site.
+
 It can't see what isn't in the folder's text: links from other sites or from mail, names that come
 whole from a database, or references inside PDFs and other binary or compressed files. NOTES.md lists
 the other gaps that are known, and has the detailed rules.
@@ -176,7 +183,7 @@ the other gaps that are known, and has the detailed rules.
 
 **It isn't proved that an orphan is unused.** The proofs start from the references that were found,
 and finding them is only tested. If one is missed, a file that's in use can be in the report and the
-list as an orphan. REVIEWS.md has cases where that happens.
+list as an orphan. NOTES.md's known limits are cases where that happens.
 
 Below, a reference is either *definite*, like a page's link to a file that's there, or a *guess*, like
 a script's string. A *survivor* is a file that's reachable or uncertain.
@@ -259,7 +266,9 @@ The tests have examples and real folders. On generated sites, they compare the w
 and `--why` with a slow model, and check the verdicts again after removing each island, adding a
 string, leaving out `--url` or pasting each included address into its page. With generated decisions,
 they compare the islands, the list, `--why` and the messages with a slow model, and check the verdicts
-after reversing the lines or removing each island.
+after reversing the lines or removing each island. Other generated tests put code among a tag's
+attributes, put strings and comments among PHP's statements, and compare JSON in an attribute with the
+same in a script, an unknown scheme with `https:`, and a plugin's files with a slow model.
 
 By hand, a site of 240,000 files and 300 MB took 5 to 10 seconds and about 250 MB of memory, and a
 menu of 200 links that's included from 5,000 folders took 4 to 8 seconds. 500 decisions on 70,000
