@@ -91,7 +91,8 @@ the folder, so run it there:**
 If you know what a script loads, or that a file is used from outside, say so in a UTF-8 file and
 give it to `--decisions`. **Keep that file outside the folder,** since inside it's traced like any
 other. **Only the last `--decisions` counts,** and any earlier one is ignored with no warning, so put
-all your decisions in one file. To settle a doubt, copy what its heading has after "because", and add what it means:
+all your decisions in one file. To settle a doubt, copy what its heading has after "because", and add
+what it means:
 
     $ cat decisions.txt
     # The newsletter shows these.
@@ -131,11 +132,11 @@ any characters or none, slashes included. Blank lines and lines that begin with 
 A guess is anything that an Uncertain heading could quote after "has", even if it names no file
 today. If several lines cover one, their files add up. A heading gives only one cause, so settling
 it may bring up another. No decision takes away a certain reference, a picture's other sizes, a
-compressed copy or map, what's kept by custom, or an include and what its addresses lead to.
+compressed copy or map, what's kept by custom, or an include and what its addresses lead to. For an
+orphan, `--why` lists the decisions that ruled out a guess at it.
 
 In a server's code, an include is one string, alone or after `__DIR__ .` or `dirname(__FILE__) .`.
-**A decision can drop any other computed include,** such as `include $root . "/inc/nav.php"`. For an
-orphan, `--why` lists the decisions that ruled out a guess at it.
+**A decision can drop any other computed include,** such as `include $root . "/inc/nav.php"`.
 
 A line with none of these forms is a mistake, and so is a pattern after `keep` or `means` that
 matches no file. But a `means` line that covers no guess, as after you edit the script, has no
