@@ -4,44 +4,39 @@
 None.
 
 ## Rules that must always hold
-In these, a guess that a decision drops names nothing, and what a decision puts in its place is a
-reference like any other.
+In these, a file "uses" those that it refers to, or might name or lead to by the other rules. A guess
+that a decision drops names nothing, and what a decision puts in its place is a reference like any
+other.
 
-1. A file that a surviving file refers to, or might name by the rules below, is never called an
-   orphan. A script can compute a name in ways that no rule foresees, and such a file can be missed.
-2. A file that only orphans refer to is an orphan too, so an orphaned script keeps nothing alive. Nor
+1. A file that I keep, or that a surviving file uses, is never called an orphan or counted in the
+   savings. If it takes a guess to get there, the file is uncertain.
+2. A file that only orphans use is an orphan too. So an orphaned script keeps nothing alive, and nor
    does an orphaned page, even if it includes a menu that's in use.
-3. A file that a surviving page or script might name or lead to by the rules below is left out of
-   the savings. It's uncertain, unless something else makes it reachable.
-4. Reachable, uncertain and orphaned bytes add up exactly to the folder's total.
-5. Every orphan is in one island, no file outside an island refers to it or might name it by the
-   rules below, and the largest island comes first.
-6. For any file that survives, I can be shown a true chain of references that leads to it.
-7. Nothing in my folder is ever changed.
-8. With the same decisions, removing an island leaves every other file's verdict as it was, unless
-   the island has the first file of a `replace` pair.
-9. A guess only adds doubt. More strings in a script never make a file reachable, nor turn a
-   survivor into an orphan. A string that a browser may take for markup is an exception, such as
-   `</script>` in a page's own script, or a tag in a server page's code, which is read as markup too.
-   So is one that a server may take for the start or the end of its code, such as `<%`. And a
-   string that a decision covers makes reachable what that decision says.
-10. A decision drops only the guesses that it covers. A file that I keep, or that a survivor refers
-    to by a decision or by anything that wasn't dropped, is never an orphan.
-11. No decision takes away a certain reference, a picture's other sizes, a compressed copy or map,
-    what's kept by custom, or an include and what its addresses lead to.
-12. The order of the decisions changes no verdict.
-13. No line of the list names a file that's reachable or uncertain.
-14. Every orphan is in the list exactly once, unless I was warned about it.
+3. Reachable, uncertain and orphaned bytes add up exactly to the folder's total.
+4. Every orphan is in one island, no file outside an island uses it, and the largest comes first.
+   With the same decisions, removing an island changes no other verdict, unless the island has the
+   first file of a `replace` pair.
+5. For any file that survives, I can be shown a true chain of references that leads to it.
+6. Nothing in my folder is ever changed.
+7. A guess only adds doubt. More strings in a script never make a file reachable, nor turn a
+   survivor into an orphan. The exceptions are a string that a decision covers, one that a server may
+   take for the start or the end of its code, such as `<%`, and one that a browser may take for
+   markup, such as `</script>` in a page's own script or a tag in a server's code.
+8. A decision drops only the guesses that it covers, and the order of the decisions changes no
+   verdict. None takes away a certain reference, a picture's other sizes, a compressed copy or map,
+   what's kept by custom, or an include and what its addresses lead to.
+9. The list names no survivor, and has every orphan exactly once, unless I was warned about it.
 
 ## Other rules
+These add to SPEC.md and README.md.
+
 **Files**
-- Every file is reported, and not only images and fonts.
 - A file's bytes are its length. Hidden files count, each hard link counts, and folders count as 0.
 - An entry or a `--why` file is named from the top of the folder, or with the folder's name in
   front. A folder stands for its index page. If an entry could mean several files, all are entries.
-- Some files are uncertain with no reference, along with what they use: links, hidden files (but
-  not .DS_Store), web.config, and at the top favicon.ico, robots.txt, sitemaps, 404.html and the
-  like (src/customs.stet). What's in .git, .svn and .hg is counted but never read.
+- src/customs.stet has the names that are kept by custom. Apart from web.config, those only count at
+  the top of the folder. A .DS_Store isn't kept, though it's hidden. What's in .git, .svn and .hg is
+  counted but never read.
 - A symbolic link counts its own bytes and refers to its target. A link to a folder makes all of
   that folder uncertain. One that leaves the site isn't followed, and the report warns of it.
 - a.css.gz, a.css.br, a.css.map and a.jpg.webp are uncertain if their original survives.
@@ -75,7 +70,7 @@ reference like any other.
   comments can make a file uncertain.
 - In that code, no `#` comment hides the strings after it, and nor does any string or comment of
   PHP's. A heredoc or a string of several lines is one string, and its later lines are read as code
-  too. The strings in a `#` comment may still count.
+  too. The strings in a `#` comment may count as well.
 - Code between `<?` and `?>`, or `<%` and `%>`, hides none of a tag's other attributes, even in a
   template. If there's code between two attributes of one name, both count. `<?xml` isn't code.
 - A file that a script names in full is uncertain, since nothing shows that the string is used as an
@@ -124,7 +119,8 @@ reference like any other.
   if it stood in the page, or mean what it might there. A `<base>` in the page or in any of those
   files may apply to it. An included text file is read as a page for this, whatever its extension.
 - That's the including page's reference, and is never certain. The report quotes the page's include,
-  and in a server's code just its string. `--why` also names the file that has the address.
+  and in a server's code just its string. That heading goes before any other that the page could
+  give the file. `--why` also names the file that has the address.
 - An include in an included file is looked for beside that file, and beside the page unless it's
   from its own folder.
 - An include that leads to no file might mean any that its name might as a script's string. Those
@@ -150,26 +146,22 @@ reference like any other.
 - A string that could name no file on any site, such as `dir + "/" + name`, isn't a guess. Nor is an
   address that leads to a file. One that doesn't is, and all that it might mean is dropped with it,
   even another size of its picture. A link to a folder has a guess with no line number.
-- What a file that's kept by custom guesses can be dropped, and so can a computed include's string.
-- Any other include is a guess that stays when it's covered. The line's files are added to it.
+- The guesses of a file that's kept by custom can be dropped like any other file's.
+- A line that covers an include adds its files, though the include stays.
 - An included file's address that isn't relative and leads to no file, such as `/IMG/a.png`, is that
   file's own guess, which can be dropped. What a relative one might mean always stays.
 - A file's first guess, in `--why`, is the one on its lowest line. Any file whose guess was dropped
   is listed as ruled out, even an orphan or the file that was asked about.
 
 **The list**
-- `--list FILE` saves a line for each orphan, in the report's order: `./`, the path's bytes as they
-  are on the disk, and a line feed. An orphan with a line feed in its path gets a warning instead.
-- FILE is made or replaced, even with `--why` or with no orphans. Its folder is never made. If it
-  can't be saved, there's no report, and a run that exits with 2 leaves it as it was.
-- A FILE that's inside the folder, or is the decisions, is refused with exit code 2.
 - If FILE is a link, the file that it leads to is saved, and that's the one that has to be outside
-  the folder. A pipe or a device is refused, even /dev/null or /dev/stdout.
-- If the disk fails once the new list has taken the old one's place, it exits with 3 and no report,
-  since a power loss could bring the old one back. The list is saved before the report is printed,
-  so the new one is there after any exit with 3.
+  the folder. /dev/null and /dev/stdout are refused like any other device.
+- The list is saved before the report is printed, so the new one is there after any exit with 3. If
+  the disk fails just after the save, there's no report, since a power loss could bring the old list
+  back.
 
-**Known limits.** Each leaves a file that may be in use among the orphans. README.md has more.
+## Known limits
+**Missed references.** Each leaves a file that may be in use among the orphans. README.md has more.
 - A `replaceAll` that changes several places in one path.
 - A plain word in a sum, as in `dir + "logo" + ext` or `"slide" + n + ext`.
 - A module's name that isn't given to a loader's call or to `data-main`, as in
@@ -200,19 +192,20 @@ reference like any other.
 - A folder in another attribute, as in `<option value="about/">`, and `@import "base"` in a .less file.
 - A server's rules, such as `RewriteRule`, `Redirect` and `ErrorDocument` in .htaccess, unless they
   name a file in full.
-- A server's own files, such as php.ini, bin/App.dll, Global.asax, WEB-INF/web.xml, 404.php, 403.html
-  and app-ads.txt. So too a.webp, which a server may send for a.jpg.
+- WEB-INF/web.xml, 404.php, 403.html and app-ads.txt, like the server's own files that README.md
+  names. So too a.webp, which a server may send for a.jpg.
 - index.asp and index.cfm for `/`, and shop/index.asp for `https://example.com/shop` without `--url`.
   So too shop/Default.aspx or shop/index.asp for `shop/`, if there's also a shop.html.
 - `../img/a.png` in a page that's reached by a link such as `latest -> v/2`, if it leads to a file
   from the link's target too.
-- The decisions, if they're inside the folder. If `--decisions` is given twice, what only the first
-  file keeps.
 
-**Other known limits**
+**Others**
+- Unless it's for an include, a heading for PHP code may quote its block from the start, as in
+  `?php include $root . "/inc/nav.php"; ?`. That stays, since decisions may quote it.
 - A run that saves a list doesn't warn of the limits above. With `--why`, it doesn't warn of a link
   that leaves the site either, since that's in the report.
 - `--list site/robots.txt` replaces what the site serves there, if that's a link to a file outside.
 - Time and memory grow with pages times pictures, if each page has its own computed address that
-  might name them all. Includes that all lead to each other are slow too: 6,000 took 65 s and 3.7 GB.
-- A text file of numbers takes several times the memory that other text does.
+  might name them all: 12,000 pages and 60,000 pictures took 2 minutes and 5.5 GB. Includes that all
+  lead to each other are slow too: 6,000 took 65 s and 3.7 GB. And 500 decisions that covered 2.4
+  million guesses took 750 MB.
