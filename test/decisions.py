@@ -1,36 +1,24 @@
 #!/usr/bin/env python3
 """500 decisions on 70,000 files should take only seconds, whatever kind they are."""
-import os
-import resource
-import subprocess
+from sites import file_counts, run, write
 
 PAGES, LINES = 35_000, 500
 
 
-def write(path, text):
-    os.makedirs(os.path.dirname("site/" + path), exist_ok=True)
-    with open("site/" + path, "w") as file:
-        file.write(text)
-
-
-def run(lines, *options):
-    """The output, and the processor time, which a busy machine changes less than the clock's."""
+def run_with(lines, *options):
     with open("decisions.txt", "w", encoding="utf-8") as file:
         file.write("\n".join(lines))
-    before = resource.getrusage(resource.RUSAGE_CHILDREN).ru_utime
-    command = [os.environ["PROGRAM"], "site", "index.html", "--decisions", "decisions.txt", *options]
-    done = subprocess.run(command, check=True, capture_output=True, encoding="utf-8")
-    return done, resource.getrusage(resource.RUSAGE_CHILDREN).ru_utime - before
+    return run("--decisions", "decisions.txt", *options)
 
 
 def expect(line, reachable, uncertain, warnings=0):
     """Runs a line for each n, and counts the pictures with each verdict."""
-    done, seconds = run(line.format(n=n) for n in range(LINES))
-    files = [int(row.replace(",", "").split()[1]) for row in done.stdout.splitlines()[1:4]]
+    done = run_with(line.format(n=n) for n in range(LINES))
+    files = file_counts(done.stdout)
     assert files == [1 + PAGES + reachable, uncertain, PAGES - reachable - uncertain], (line, files)
     assert len(done.stderr.splitlines()) == warnings, line
-    print(f"{seconds:.1f} s  {line}")
-    assert seconds < 10 * plain + 5, (line, seconds, plain)
+    print(f"{done.seconds:.1f} s  {line}")
+    assert done.seconds < 10 * plain + 5, (line, done.seconds, plain)
 
 
 write("index.html", "".join(f'<a href="pages/p{n}x.html">' for n in range(PAGES)))
@@ -39,7 +27,7 @@ for n in range(PAGES):
     write(f"pages/p{n}x.html", f'<script>{words}show(dir + n + ".jpg")</script>')
     write(f"img/d{n % LINES}/i{n}x.jpg", "picture")
 
-plain = run([])[1]
+plain = run_with([]).seconds
 print(f"{plain:.1f} s  with no decisions")
 expect("keep *i{n}x*", LINES, PAGES - LINES)
 expect("*p{n}x* means nothing", 0, PAGES)
@@ -49,5 +37,5 @@ expect('pages/p{n}x.html:1 has "….jpg" means img/*', PAGES, 0)
 expect('*gone{n}* has "….jpg" means *gone{n}*', 0, PAGES, warnings=LINES)
 
 # Every page's guess is ruled out.
-done, _ = run(["* means nothing"], "--why", "img/d0/i0x.jpg")
+done = run_with(["* means nothing"], "--why", "img/d0/i0x.jpg")
 assert len(done.stdout.splitlines()) == 1 + PAGES

@@ -1,54 +1,47 @@
 #!/usr/bin/env python3
 """Runs the built program on a large made-up site whose verdicts are known from how it's made."""
-import os
-import subprocess
 import sys
+
+from sites import run, write
 
 PAGES = int(sys.argv[1]) if len(sys.argv) > 1 else 4000
 expected = {"Reachable": [0, 0], "Uncertain": [0, 0], "Orphaned": [0, 0], "Total": [0, 0]}
 
 
-def write(verdict, path, text):
-    os.makedirs(os.path.dirname("site/" + path), exist_ok=True)
-    with open("site/" + path, "w") as file:
-        file.write(text)
+def add(verdict, path, text):
+    write(path, text)
     for row in verdict, "Total":
         expected[row][0] += 1
         expected[row][1] += len(text)
 
 
-def run(*options):
-    command = [os.environ["PROGRAM"], "site", "index.html", *options]
-    return subprocess.run(command, check=True, capture_output=True, text=True).stdout
-
-
 filler = '<p class="text">Some words, with <b>nothing</b> to follow in them.</p>\n' * 100
-write("Reachable", "index.html", '<script src="app.js"></script><script src="names.js"></script><a href="posts/0/">')
-write("Reachable", "app.js", "".join(
+add("Reachable", "index.html", '<script src="app.js"></script><script src="names.js"></script><a href="posts/0/">')
+add("Reachable", "app.js", "".join(
     f'f("key{n}","label.{n}","api/v{n}/"+a,b+"-x{n}.json",/"/);' for n in range(PAGES * 5)))
-write("Reachable", "names.js", "".join(
+add("Reachable", "names.js", "".join(
     f'p.replace("{n}off.gif","{n}on.gif").replace("&{n};","");b="shows/s{n}x";require(["mod{n}"]);'
     for n in range(PAGES)))
 for n in range(PAGES):
     # The posts are one long chain, and every one has a string that might name every flag.
-    write("Reachable", f"posts/{n}/index.html", f"""{filler}
+    add("Reachable", f"posts/{n}/index.html", f"""{filler}
         <img src="/img/p{n}a-300x200.jpg"><a href="../{(n + 1) % PAGES}/"><img src="/nav/b{n}off.gif">
         <a href="https://example.org/{n}/more"><script>show("/flags/" + code + ".gif")</script>""")
-    write("Reachable", f"img/p{n}a-300x200.jpg", "small")
-    write("Reachable", f"img/p{n}a.jpg", "the full size")
-    write("Uncertain", f"flags/f{n}a.gif", "flag")
+    add("Reachable", f"img/p{n}a-300x200.jpg", "small")
+    add("Reachable", f"img/p{n}a.jpg", "the full size")
+    add("Uncertain", f"flags/f{n}a.gif", "flag")
 
     # These are only named by a replacement, the start of a path and a module's name.
-    write("Reachable", f"nav/b{n}off.gif", "off")
-    write("Uncertain", f"nav/b{n}on.gif", "on")
-    write("Uncertain", f"shows/s{n}xa.jpg", "slide")
-    write("Uncertain", f"lib/mod{n}.js", "start()")
+    add("Reachable", f"nav/b{n}off.gif", "off")
+    add("Uncertain", f"nav/b{n}on.gif", "on")
+    add("Uncertain", f"shows/s{n}xa.jpg", "slide")
+    add("Uncertain", f"lib/mod{n}.js", "start()")
 
     # The old pages are in pairs, each of which is an island.
-    write("Orphaned", f"old/o{n}a.html", f'<a href="o{n ^ 1}a.html"><img src="o{n}a.png"><a href="/">')
-    write("Orphaned", f"old/o{n}a.png", "x" * (n % 97))
+    add("Orphaned", f"old/o{n}a.html", f'<a href="o{n ^ 1}a.html"><img src="o{n}a.png"><a href="/">')
+    add("Orphaned", f"old/o{n}a.png", "x" * (n % 97))
 
-lines = run("--list", "list.txt").splitlines()
+lines = run("--list", "list.txt").stdout.splitlines()
 rows = [line.replace(",", "").split() for line in lines[1:5]]
 assert {row[0]: [int(row[1]), int(row[2])] for row in rows} == expected, (rows, expected)
 
@@ -64,4 +57,4 @@ assert listed == ["./" + line.split()[1] for line in lines if "  old/" in line]
 assert sorted(listed) == sorted(f"./old/o{n}a.{kind}" for n in range(PAGES) for kind in ("html", "png"))
 
 # The verdict, the entry page, a hop to each post, and two for the picture.
-assert len(run("--why", f"img/p{PAGES - 1}a.jpg").splitlines()) == 2 + PAGES + 2
+assert len(run("--why", f"img/p{PAGES - 1}a.jpg").stdout.splitlines()) == 2 + PAGES + 2

@@ -1,16 +1,8 @@
 #!/usr/bin/env python3
 """A menu of 200 links that's included from 5,000 folders should take only seconds."""
-import os
-import resource
-import subprocess
+from sites import file_counts, run, write
 
 LINKS, FOLDERS = 200, 5000
-
-
-def write(path, text):
-    os.makedirs(os.path.dirname("site/" + path), exist_ok=True)
-    with open("site/" + path, "w") as file:
-        file.write(text)
 
 
 def link(n):
@@ -31,11 +23,7 @@ for n in range(FOLDERS):
     write(f"f{n}/{link(n % LINKS)[1]}", "used")
     write(f"f{n}/old.html", "unused")
 
-command = [os.environ["PROGRAM"], "site", "index.html"]
-lines = subprocess.run(command, check=True, capture_output=True, text=True).stdout.splitlines()
-files = [int(line.replace(",", "").split()[1]) for line in lines[1:4]]
+done = run()
+files = file_counts(done.stdout)
 assert files == [FOLDERS + 1, FOLDERS + 1, FOLDERS], files
-
-# This is processor time, which a busy machine changes less than the clock's.
-seconds = resource.getrusage(resource.RUSAGE_CHILDREN).ru_utime
-assert seconds < 30, seconds
+assert done.seconds < 30, done.seconds

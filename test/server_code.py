@@ -1,8 +1,6 @@
 #!/usr/bin/env python3
 """Pages of some megabytes, each with one thing many times over, should take only seconds."""
-import os
-import resource
-import subprocess
+from sites import run, write
 
 TIMES = 200_000
 
@@ -18,18 +16,14 @@ pages = {
     "JSON": "<p data-all='[" + r'"img\/b.png",' * TIMES + r'"img\/\u0061.png"]' + "'>",
 }
 
-os.makedirs("site/img")
-for path in "site/img/a.png", "site/old.gif":
-    open(path, "w").close()
+write("img/a.png", "")
+write("old.gif", "")
 
+seconds = 0
 for name, page in pages.items():
-    with open("site/index.php", "w") as file:
-        file.write(page)
-    command = [os.environ["PROGRAM"], "site", "index.php", "--list", "list.txt"]
-    subprocess.run(command, check=True, capture_output=True)
+    write("index.php", page)
+    seconds += run("--list", "list.txt", entry="index.php").seconds
     with open("list.txt") as file:
         assert file.read() == "./old.gif\n", name
 
-# This is processor time, which a busy machine changes less than the clock's.
-seconds = resource.getrusage(resource.RUSAGE_CHILDREN).ru_utime
 assert seconds < 20, seconds
