@@ -26,6 +26,23 @@ fn with_verdict(verdict: Verdict, sources: [(Str, Str)], home: Str = "/") -> Lis
 
 fn orphans(sources: [(Str, Str)]) -> List<Text> { with_verdict(:orphaned, sources) }
 
+fn uncertain(sources: [(Str, Str)]) -> List<Text> { with_verdict(:uncertain, sources) }
+
+// An entry page, and some empty files.
+fn beside(page: Str, source: Str, paths: [Text]) -> List<(Str, Str)> {
+  var sources: List<(Str, Str)> = [(page, source)]
+  for path in paths { sources.push((path, "")) }
+  sources
+}
+
+// Which of these empty files an entry page keeps, by itself or through the `others`. It makes none
+// of them reachable.
+fn kept_by_page(page: Str, source: Str, paths: [Text], others: [(Str, Str)] = []) -> List<Text> {
+  sources = beside(page, source, paths) + others
+  expect not with_verdict(:reachable, sources).any(path => paths.has(path))
+  uncertain(sources).filter(path => paths.has(path))
+}
+
 test "a file that only an orphan refers to is an orphan" {
   expect orphans([
     ("index.html", `<img src="img/new.png">`),
@@ -119,8 +136,6 @@ test "one size of a picture keeps the others" {
     ("b@2x.png", ""),
   ]) == ["index.html", "a-300x200.png", "a.png", "a@2x.png"]
 }
-
-fn uncertain(sources: [(Str, Str)]) -> List<Text> { with_verdict(:uncertain, sources) }
 
 test "what a script might name is uncertain, and so is all that it leads to" {
   expect uncertain([
@@ -307,13 +322,6 @@ test "leaving out --url, or giving another name of the host, makes no file an or
 test "another host's address doesn't keep a folder, unless it ends with a slash" {
   page = "<link href=https://fonts.googleapis.com/css?family=Lato>"
   expect orphans([("index.html", page), ("css/old.css", "")]) == ["css/old.css"]
-}
-
-// An entry page, and some empty files.
-fn beside(page: Str, source: Str, paths: [Text]) -> List<(Str, Str)> {
-  var sources: List<(Str, Str)> = [(page, source)]
-  for path in paths { sources.push((path, "")) }
-  sources
 }
 
 table Answerer | name: Str | runs_code: Bool {
@@ -831,7 +839,7 @@ type Standing = linked | guessed | orphaned
 
 data Setting { place: Place, standing: Standing }
 
-// Which of these empty files the code keeps. It never makes any of them reachable.
+// What `kept_by_page` gives, if the code is in this setting.
 fn Setting.kept_by(self, code: Str, paths: [Text]) -> Set<Text> {
   entry = match @standing {
     :linked => "<a href={@place.path}>"
@@ -840,10 +848,7 @@ fn Setting.kept_by(self, code: Str, paths: [Text]) -> Set<Text> {
   }
 
   source = @place.before + code + @place.after
-  var sources: List<(Str, Str)> = [("start.html", entry), (@place.path, source)]
-  for path in paths { sources.push((path, "")) }
-  expect not with_verdict(:reachable, sources).any(path => paths.has(path))
-  Set.of(uncertain(sources).filter(path => paths.has(path)))
+  Set.of(kept_by_page("start.html", entry, paths, [(@place.path, source[..])]))
 }
 
 // There are few pieces, so that they repeat and overlap.
@@ -1106,13 +1111,6 @@ test "a plugin's file can have an unknown or a ! in its name, and a plugin needs
   code = `require(["text!views/" + name + ".html", "image!wow!.png", "ready!", "text!" + name])`
   paths: List<Text> = ["js/views/a.html", "img/wow!.png", "b.html"]
   expect orphans(beside("a.js", code, paths)) == ["b.html"]
-}
-
-// Which of these empty files an entry page keeps. It makes none of them reachable.
-fn kept_by_page(page: Str, source: Str, paths: [Text]) -> List<Text> {
-  sources = beside(page, source, paths)
-  expect with_verdict(:reachable, sources) == [page]
-  uncertain(sources)
 }
 
 test "a word in data-main is as if given to require, and in another data- attribute it isn't" {

@@ -1792,13 +1792,22 @@ fn with_made_site(made: MadeSite, scene: fn()) {
   })
 }
 
-// The parts of an output that have blank lines between them.
-fn sections_of(arguments: Str) -> List<Text> {
-  ran = run_command(arguments)
-  expect ran.exit_code == 0 and ran.stderr == ""
+// The sections of the report on start.html, or else an explanation for each path that's asked
+// about.
+fn sections_of(asked: [Text] = [], decisions: [Text] = []) -> List<Text> {
+  var command = "site start.html" + asked.map(path => " --why '{path}'").join("")
+  if not decisions.is_empty() {
+    scenarios.write_file("decisions.txt", decisions.join("\n"))
+    command.add(" --decisions decisions.txt")
+  }
+
+  // Only a decision can get a warning here.
+  ran = run_command(command)
+  expect ran.exit_code == 0 and (ran.stderr == "" or not decisions.is_empty())
   split_sections(ran.stdout)
 }
 
+// The parts of an output that have blank lines between them.
 fn split_sections(output: Str) -> List<Text> {
   output.trim_suffix("\n").split_text("\n\n").map(section => Text(section))
 }
@@ -1839,7 +1848,7 @@ test "a generated site's table, savings and islands match a slow model" (made: M
   }
 
   with_made_site(made, () => {
-    sections = sections_of("site start.html")
+    sections = sections_of()
     expect sections[0].lines()[1..].map(line => line.words().list().join(" "))
       == rows.map(((label, files)) => "{label} {files.size} {made.bytes_in(files).with_commas()}")
     expect sections[1] == made.savings()
@@ -1863,7 +1872,7 @@ test "a generated site's uncertain files are each listed once, under a true head
 ) with scenarios {
   with_made_site(made, () => {
     var listed = List<Member>(), sizes = List<Int>()
-    for section in sections_of("site start.html") {
+    for section in sections_of() {
       if not section.starts_with("Uncertain: ") { continue }
       lines = section.lines()
       members = made.members().filter(member => lines.has(made.line_for(member)))
@@ -1878,23 +1887,35 @@ test "a generated site's uncertain files are each listed once, under a true head
   })
 }
 
-fn explanations(paths: [Text]) -> List<Text> {
-  sections_of("site start.html" + paths.map(path => " --why '{path}'").join(""))
+fn orphan_explanation(all_needs: [Need], orphan: Member) -> Text {
+  var needs = all_needs.filter(need => need.to == orphan and need.from != orphan)
+  needs.dedup_by(need => need.from)
+  if needs.is_empty() { return "{orphan.path} is an orphan. Nothing refers to it." }
+  "{orphan.path} is an orphan. Only orphans refer to it:"
+    + needs.map(need => "\n  {need.line}").join("")
+}
+
+// Expects the line that a chain starts with to be true, and returns the file that it's about.
+fn DecidedSite.expect_root(self, line: Str, is_reachable: Bool) -> Member {
+  root = @made.members().first_where(member => line.starts_with("{member.path} is "))
+    else panic("a chain starts with {line}")
+  if root != :start and @keeping(root) is some(place) {
+    expect line == "{root.path} is kept by {place}"
+    return root
+  }
+
+  expect root == :start or not is_reachable
+  expect line == match root {
+    :start => "start.html is an entry page"
+    :error_page => "404.html is asked for by name, by browsers, crawlers or hosts"
+    :hidden_page => ".well-known/note.html is hidden, for a server or a tool"
+    else => panic("a chain starts with {line}")
+  }
+
+  root
 }
 
 // A file may have several true chains, so this walks the one that was given.
-fn MadeSite.expect_chain(self, lines: [Str], to: Member, is_reachable: Bool) {
-  at: Member = match lines[0] {
-    "start.html is an entry page" => :start
-    "404.html is asked for by name, by browsers, crawlers or hosts" => :error_page
-    ".well-known/note.html is hidden, for a server or a tool" => :hidden_page
-    else => panic("a chain starts with {lines[0]}")
-  }
-
-  expect @members().has(at) and (at == :start or not is_reachable)
-  expect_steps(lines[1..], @needs(), at, to, is_reachable)
-}
-
 fn expect_steps(lines: [Str], needs: [Need], from: Member, to: Member, is_reachable: Bool) {
   var at = from
   for line in lines {
@@ -1906,43 +1927,28 @@ fn expect_steps(lines: [Str], needs: [Need], from: Member, to: Member, is_reacha
   expect at == to
 }
 
-fn orphan_explanation(all_needs: [Need], orphan: Member) -> Text {
-  var needs = all_needs.filter(need => need.to == orphan and need.from != orphan)
-  needs.dedup_by(need => need.from)
-  if needs.is_empty() { return "{orphan.path} is an orphan. Nothing refers to it." }
-  "{orphan.path} is an orphan. Only orphans refer to it:"
-    + needs.map(need => "\n  {need.line}").join("")
+// `given` should have an explanation of each of the site's files.
+fn DecidedSite.expect_explanations(self, given: [Text]) {
+  (members, needs, verdicts) = (@made.members(), @needs(), @verdicts())
+  expect given.size == members.size
+  for at, member in members {
+    if verdicts.orphans.has(member) {
+      expect given[at] == orphan_explanation(needs, member) + @rulings_against(member)
+      continue
+    }
+
+    is_reachable = verdicts.reachable.has(member)
+    lines = given[at].lines().map(line => line.trim_prefix("  "))
+    expect lines[0] == "{member.path} is {if is_reachable { "reachable" } else { "uncertain" }}:"
+    expect_steps(lines[2..], needs, @expect_root(lines[1], is_reachable), member, is_reachable)
+  }
 }
 
 test "every file of a generated site has a true explanation" (made: MadeSite) with scenarios {
-  (members, verdicts) = (made.members(), made.verdicts())
   with_made_site(made, () => {
-    given = explanations(members.map(member => Text(member.path)))
-    expect given.size == members.size
-    for at, member in members {
-      if verdicts.orphans.has(member) {
-        expect given[at] == orphan_explanation(made.needs(), member)
-        continue
-      }
-
-      is_reachable = verdicts.reachable.has(member)
-      lines = given[at].lines().map(line => line.trim_prefix("  "))
-      expect lines[0] == "{member.path} is {if is_reachable { "reachable" } else { "uncertain" }}:"
-      made.expect_chain(lines[1..], member, is_reachable)
-    }
+    given = sections_of(made.members().map(member => Text(member.path)))
+    DecidedSite { made, lines: [] }.expect_explanations(given)
   })
-}
-
-fn DecidedSite.expect_chain(self, lines: [Str], to: Member, is_reachable: Bool) {
-  root = @made.members().first_where(member => lines[0].starts_with("{member.path} is "))
-    else panic("a chain starts with {lines[0]}")
-  if root != :start and @keeping(root) is some(place) {
-    expect lines[0] == "{root.path} is kept by {place}"
-  } else {
-    @made.expect_chain(lines[..1], root, is_reachable)
-  }
-
-  expect_steps(lines[1..], @needs(), root, to, is_reachable)
 }
 
 test "decisions on a generated site give a slow model's messages, islands, list and explanations" (
@@ -1970,17 +1976,7 @@ test "decisions on a generated site give a slow model's messages, islands, list 
     asked = made.members().map(member => " --why '{member.path}'").join("")
     given = split_sections(run_command("{command}{asked} --list list.txt").stdout)
     expect scenarios.read_file("list.txt") == list_text(made.islands_of(verdicts.orphans, needs))
-    for at, member in made.members() {
-      if verdicts.orphans.has(member) {
-        expect given[at] == orphan_explanation(needs, member) + decided.rulings_against(member)
-        continue
-      }
-
-      is_reachable = verdicts.reachable.has(member)
-      lines = given[at].lines().map(line => line.trim_prefix("  "))
-      expect lines[0] == "{member.path} is {if is_reachable { "reachable" } else { "uncertain" }}:"
-      decided.expect_chain(lines[1..], member, is_reachable)
-    }
+    decided.expect_explanations(given)
   })
 }
 
@@ -1988,11 +1984,8 @@ fn MessySite.write(self) {
   for item in @items() { scenarios.write_file("site/{item.path}", @contents(item)) }
 }
 
-fn verdicts_of(items: [Item]) -> List<(Item, Verdict)> {
-  verdicts_in(explanations(items.map(item => Text(item.path))), items)
-}
-
-fn verdicts_in(given: [Text], items: [Item]) -> List<(Item, Verdict)> {
+fn verdicts_of(items: [Item], decisions: [Text] = []) -> List<(Item, Verdict)> {
+  given = sections_of(items.map(item => Text(item.path)), decisions)
   List.filled_by(items.size, at => {
     said = given[at].trim_prefix("{items[at].path} is ")
     verdict: Verdict? = if said.starts_with("an orphan.") {
@@ -2005,12 +1998,23 @@ fn verdicts_in(given: [Text], items: [Item]) -> List<(Item, Verdict)> {
   })
 }
 
-fn printed_islands() -> List<List<Item>> { islands_in(sections_of("site start.html")) }
-
-fn islands_in(sections: [Text]) -> List<List<Item>> {
-  sections
+fn printed_islands(decisions: [Text] = []) -> List<List<Item>> {
+  sections_of(decisions: decisions)
     .filter(section => section.starts_with("Island "))
     .map(section => Item.all.filter(item => "{section}\n".contains("  {item.path}\n")))
+}
+
+// Removes an island, expects the other files to keep these verdicts, and puts it back.
+fn MessySite.expect_without(
+  self,
+  island: [Item],
+  verdicts: [(Item, Verdict)],
+  decisions: [Text] = [],
+) {
+  for item in island { scenarios.remove_file("site/{item.path}") }
+  expect verdicts_of(@items().filter(item => not island.has(item)), decisions)
+    == verdicts.filter(((item, _)) => not island.has(item))
+  for item in island { scenarios.write_file("site/{item.path}", @contents(item)) }
 }
 
 test "removing an island leaves every other verdict as it was" (messy: MessySite) with scenarios {
@@ -2024,27 +2028,9 @@ test "removing an island leaves every other verdict as it was" (messy: MessySite
     messy.write()
     verdicts = verdicts_of(messy.items())
     for island in printed_islands() {
-      for item in island { scenarios.remove_file("site/{item.path}") }
-      before = if island.has(:off) { without_rollovers } else { verdicts }
-      expect verdicts_of(messy.items().filter(item => not island.has(item)))
-        == before.filter(((item, _)) => not island.has(item))
-      for item in island {
-        scenarios.write_file("site/{item.path}", messy.contents(item))
-      }
+      messy.expect_without(island, if island.has(:off) { without_rollovers } else { verdicts })
     }
   })
-}
-
-fn decided_sections(lines: [Text], asked: [Item] = []) -> List<Text> {
-  scenarios.write_file("decisions.txt", lines.join("\n"))
-  options = asked.map(item => " --why '{item.path}'").join("")
-  ran = run_command("site start.html --decisions decisions.txt{options}")
-  expect ran.exit_code == 0
-  split_sections(ran.stdout)
-}
-
-fn decided_verdicts(lines: [Text], items: [Item]) -> List<(Item, Verdict)> {
-  verdicts_in(decided_sections(lines, items), items)
 }
 
 test "neither the order of the decisions nor removing an island changes a verdict" (
@@ -2055,18 +2041,12 @@ test "neither the order of the decisions nor removing an island changes a verdic
   lines = rulings.map(ruling => messy.line_for(ruling))
   with_site([], () => {
     messy.write()
-    verdicts = decided_verdicts(lines, messy.items())
-    expect decided_verdicts(lines.reversed(), messy.items()) == verdicts
+    verdicts = verdicts_of(messy.items(), lines)
+    expect verdicts_of(messy.items(), lines.reversed()) == verdicts
 
     has_rollover = messy.statements.any(statement => statement.code == :rollover)
-    for island in islands_in(decided_sections(lines)) {
-      if has_rollover and island.has(:off) { continue }
-      for item in island { scenarios.remove_file("site/{item.path}") }
-      expect decided_verdicts(lines, messy.items().filter(item => not island.has(item)))
-        == verdicts.filter(((item, _)) => not island.has(item))
-      for item in island {
-        scenarios.write_file("site/{item.path}", messy.contents(item))
-      }
+    for island in printed_islands(lines) {
+      if not (has_rollover and island.has(:off)) { messy.expect_without(island, verdicts, lines) }
     }
   })
 }
