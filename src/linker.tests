@@ -1,5 +1,5 @@
 import ./islands
-import ./menu_site { MenuSite }
+import ./site_tests/menu_site { MenuSite }
 import ./trace { Roots, Verdict }
 
 fn site_of(sources: [(Str, Str)], home: Str = "/") -> Site {

@@ -1,23 +1,75 @@
-// These tests run the real main on a simulated machine.
+// Runs the real main on a simulated machine. The tests here are of the command line, and those in
+// site_tests/ use the same helpers.
 import printf
 import server/scenarios { CommandResult, main_host, run_command }
-import ./decided_site { DecidedSite, Drawn }
-import ./made_site { MadeSite, Member, Need }
-import ./messy_site { Address, Awkward, Code, Holder, Item, MessySite, Name, Ruling, Statement }
 import ./trace { Verdict }
+import ./site_tests/decided_site { DecidedSite, Drawn }
+import ./site_tests/made_site { MadeSite, Member, Need }
+import ./site_tests/messy_site {
+  Address, Awkward, Code, Holder, Item, MessySite, Name, Ruling, Statement,
+}
 
 // Runs a test's commands on a machine whose folder site/ has these files.
-fn with_site(files: [(Str, Str)], scene: fn()) {
+pub fn with_site(files: [(Str, Str)], scene: fn()) {
   scenarios.run(main, autostart: false, () => {
     for (path, contents) in files { scenarios.write_file("site/{path}", contents) }
     scene()
   })
 }
 
-const small_site: List<(Str, Str)> = [
+pub fn expect_report(files: [(Str, Str)], report: Str, arguments: Str = "site index.html") {
+  with_site(files, () => {
+    expect run_command(arguments) == CommandResult { stdout: "{report}\n" }
+  })
+}
+
+pub fn run_with(decisions: Str, options: Str = "") -> CommandResult {
+  scenarios.write_file("decisions.txt", decisions)
+  run_command("site index.html {options} --decisions decisions.txt")
+}
+
+fn verdict_with(decisions: Str, path: Str) -> Text {
+  ran = run_with(decisions, "'--why={path}'")
+  expect ran.exit_code == 0 and ran.stderr == ""
+  ran.stdout.cut_text(" is ").1?.cut_in(ascii_set(":.")).0 else panic("it has a verdict")
+}
+
+// The sections of the report on start.html, or else an explanation for each path that's asked
+// about.
+fn sections_of(asked: [Text] = [], decisions: [Text] = []) -> List<Text> {
+  var command = "site start.html" + asked.map(path => " --why '{path}'").join("")
+  if not decisions.is_empty() {
+    scenarios.write_file("decisions.txt", decisions.join("\n"))
+    command.add(" --decisions decisions.txt")
+  }
+
+  // Only a decision can get a warning here.
+  ran = run_command(command)
+  expect ran.exit_code == 0 and (ran.stderr == "" or not decisions.is_empty())
+  split_sections(ran.stdout)
+}
+
+// The parts of an output that have blank lines between them.
+fn split_sections(output: Str) -> List<Text> {
+  output.trim_suffix("\n").split_text("\n\n").map(section => Text(section))
+}
+
+pub const small_site: List<(Str, Str)> = [
   ("index.html", `<img src="a/b/c.png">`),
   ("a/b/c.png", "123"),
   ("old.gif", "12345"),
+]
+
+pub const layered_site: List<(Str, Str)> = [
+  ("index.html", "<link href=css/site.css>\n<script src=app.js></script>"),
+  ("css/site.css", "\n\na \{ background: url(../hero.jpg) }"),
+  ("app.js", `load("themes/" + name + ".css")`),
+  ("themes/dark.css", "a \{ background: url(moon.png) }"),
+  ("themes/moon.png", "1234"),
+  ("hero.jpg", ""),
+  ("hero@2x.jpg", ""),
+  ("old.html", "<img src=old.gif><img src=./old.gif>"),
+  ("old.gif", ""),
 ]
 
 test "the report counts every file once" with scenarios {
@@ -148,18 +200,6 @@ test "an uncertain file is left out of the savings" with scenarios {
   )
 }
 
-const layered_site: List<(Str, Str)> = [
-  ("index.html", "<link href=css/site.css>\n<script src=app.js></script>"),
-  ("css/site.css", "\n\na \{ background: url(../hero.jpg) }"),
-  ("app.js", `load("themes/" + name + ".css")`),
-  ("themes/dark.css", "a \{ background: url(moon.png) }"),
-  ("themes/moon.png", "1234"),
-  ("hero.jpg", ""),
-  ("hero@2x.jpg", ""),
-  ("old.html", "<img src=old.gif><img src=./old.gif>"),
-  ("old.gif", ""),
-]
-
 fn expect_why(names: Str, explanation: Str) {
   with_site(layered_site, () => {
     expect run_command("site index.html --why {names}")
@@ -287,12 +327,6 @@ test "a file or a folder that can't be read is an error, and gives no report" wi
     main_host().edit_disk(disk => disk.denied = [path])
     expect run_command("site index.html")
       == CommandResult { exit_code: 2, stderr: "orphans: \"{named}\": access is denied\n" }
-  })
-}
-
-fn expect_report(files: [(Str, Str)], report: Str, arguments: Str = "site index.html") {
-  with_site(files, () => {
-    expect run_command(arguments) == CommandResult { stdout: "{report}\n" }
   })
 }
 
@@ -1114,11 +1148,6 @@ test "a heading quotes just the string of a plain include" with scenarios {
   })
 }
 
-fn run_with(decisions: Str, options: Str = "") -> CommandResult {
-  scenarios.write_file("decisions.txt", decisions)
-  run_command("site index.html {options} --decisions decisions.txt")
-}
-
 test "the files that I keep are reachable, with what they use" with scenarios {
   files: List<(Str, Str)> = [
     ("index.html", "<p>Hi</p>\n"),
@@ -1411,12 +1440,6 @@ fn only_doubt() -> Text {
   heading.cut_text(", because ").1 else panic("a heading has a cause")
 }
 
-fn verdict_with(decisions: Str, path: Str) -> Text {
-  ran = run_with(decisions, "'--why={path}'")
-  expect ran.exit_code == 0 and ran.stderr == ""
-  ran.stdout.cut_text(" is ").1?.cut_in(ascii_set(":.")).0 else panic("it has a verdict")
-}
-
 test "each kind of guess is covered as it's quoted, whether or not it names a file" with scenarios {
   (holder, source, name) = each(guesses)
   (contents, named) = (padded(source), padded(name))
@@ -1590,198 +1613,6 @@ test "--why names the first line that applies, and each file's first dropped gue
   })
 }
 
-const listed_site: List<(Str, Str)> = [
-  ("index.html", "<img src=\"img/logo.png\"><script src=\"a.js\"></script>\n"),
-  ("img/logo.png", "logo"),
-  ("a.js", "f(\"img/maybe.png\");\n"),
-  ("img/maybe.png", "maybe"),
-  ("2014/index.html", "<img src=\"../img/old%20logo.png\">\n"),
-  ("img/old logo.png", "old logo"),
-  ("-café.gif", "gif"),
-]
-
-const full_list = "./2014/index.html\n./img/old logo.png\n./-café.gif\n"
-
-test "--list saves the orphans in the report's order, and the report is the same" with scenarios {
-  with_site(listed_site, () => {
-    scenarios.write_file("out/index.html", "hi\n")
-    ran = run_command("site index.html --list out/list.txt")
-    expect ran == run_command("site index.html")
-    expect ran == CommandResult {
-      stdout: """
-                   Files  Bytes
-        Reachable      3     77
-        Uncertain      1      5
-        Orphaned       3     45
-        Total          7    127
-
-        Removing the orphans would save 45 B, with 11 B in 2 pictures and 0 B in 0 fonts.
-
-        Island 1: 2 files, 42 bytes
-                   34  2014/index.html
-                    8  img/old logo.png
-
-        Island 2: 1 file, 3 bytes
-                    3  -café.gif
-
-        Uncertain: 1 file, 5 bytes, because a.js:1 has "img/maybe.png"
-                    5  img/maybe.png
-
-        """,
-    }
-
-    expect scenarios.read_file("out/list.txt") == full_list
-    expect run_command("out index.html").stdout.contains("Total          2     53")
-  })
-}
-
-test "with no orphans, an old list is emptied" with scenarios {
-  with_site([("index.html", "<img src=\"a.png\">\n"), ("a.png", "png")], () => {
-    scenarios.write_file("out/list.txt", "./a.png\n")
-    expect run_command("site index.html --list out/list.txt") == run_command("site index.html")
-    expect scenarios.read_file("out/list.txt") == ""
-  })
-}
-
-test "the whole list is saved with --why, and decisions count" with scenarios {
-  with_site(listed_site, () => {
-    expect run_with("keep 2014/*\na.js means nothing\n", "--why img/logo.png --list list.txt")
-      == CommandResult {
-        stdout: """
-          img/logo.png is reachable:
-            index.html is an entry page
-            index.html:1 refers to img/logo.png: "img/logo.png"
-
-          """,
-      }
-
-    expect scenarios.read_file("list.txt") == "./img/maybe.png\n./-café.gif\n"
-  })
-}
-
-test "an orphan with a line feed in its path gets a warning, and no line" with scenarios {
-  with_site([("index.html", ""), ("a\nindex.html", "12"), ("b.gif", "1")], () => {
-    expect run_command("site index.html --list list.txt") == CommandResult {
-      stdout: run_command("site index.html").stdout,
-      stderr: "orphans: a\\x0aindex.html: warning: this orphan isn't in the list, as its path has a line feed\n",
-    }
-
-    expect scenarios.read_file("list.txt") == "./b.gif\n"
-  })
-}
-
-test "a run that exits with 2 leaves the list as it was" with scenarios {
-  rest = each("home.html", "--why gone.png", "--decisions gone", "--decisions wrong", "--url x")
-  with_site(listed_site, () => {
-    scenarios.write_file("wrong", "keep")
-    scenarios.write_file("old.txt", "./old\n")
-    for name in ["old.txt", "new.txt"] {
-      expect run_command("site index.html --list {name} {rest}")
-        is CommandResult { exit_code: 2, stdout: "", .. }
-    }
-
-    expect scenarios.read_file("old.txt") == "./old\n" and scenarios.read_file("new.txt") is none
-  })
-}
-
-fn refusal(name: Str, why: Str) -> CommandResult {
-  CommandResult { exit_code: 2, stderr: "orphans: can't save the list in {name}: {why}\n" }
-}
-
-test "a list that can't be saved is an error that names it, and gives no report" with scenarios {
-  (name, why) = each(
-    ("missing/list.txt", "no such file or folder"),
-    ("out", "it's a folder"),
-    ("out/list.txt/a", "it isn't a folder"),
-  )
-  with_site(listed_site, () => {
-    scenarios.write_file("out/list.txt", "./old\n")
-    expect run_command("site index.html --list {name}") == refusal(name, why)
-    expect scenarios.read_file("out/list.txt") == "./old\n"
-  })
-}
-
-test "the list isn't saved in the site's folder" with scenarios {
-  name = each("site/list.txt", "site/a.js", "site/-café.gif", "./out/../site/img/list.txt", "site")
-  with_site(listed_site, () => {
-    scenarios.write_file("out/other", "")
-    before = run_command("site index.html")
-    expect run_command("site index.html --list {name}")
-      == refusal(name, "it's in the site's folder, which is never changed")
-    expect run_command("site index.html") == before
-  })
-}
-
-test "the list isn't saved in the site's folder on a disk that ignores case" with scenarios {
-  name = each("SITE/list.txt", "Site/A.JS")
-  with_site(listed_site, () => {
-    main_host().edit_disk(disk => disk.ignores_case = true)
-    expect run_command("site index.html --list {name}")
-      == refusal(name, "it's in the site's folder, which is never changed")
-  })
-}
-
-test "the list doesn't replace the decisions" with scenarios {
-  name = each("decisions.txt", "site/../decisions.txt")
-  with_site(listed_site, () => {
-    expect run_with("keep 2014/*", "--list {name}") == refusal(name, "it has the decisions")
-    expect scenarios.read_file("decisions.txt") == "keep 2014/*"
-  })
-}
-
-test "the list can be saved beside the site's folder, however it's named" with scenarios {
-  (name, path) = each(("site.txt", "site.txt"), ("site/../list.txt", "list.txt"))
-  with_site(listed_site, () => {
-    expect run_command("site index.html --list {name}").exit_code == 0
-    expect scenarios.read_file(path) == full_list
-  })
-}
-
-test "whenever the disk fails, the exit code says which list is there" with scenarios {
-  passing = each(0..8)
-  had_list = each(true, false)
-  with_site(listed_site, () => {
-    scenarios.write_file("out/other", "")
-    if had_list { scenarios.write_file("out/list.txt", "./old\n") }
-    (old_list, plain) = (scenarios.read_file("out/list.txt"), run_command("site index.html"))
-
-    main_host().edit_disk(disk => disk.failing_changes = [passing])
-    ran = run_command("site index.html --list out/list.txt")
-    expect ran == match ran.exit_code {
-      2 => refusal("out/list.txt", "the system reported an error")
-      3 => CommandResult {
-        exit_code: 3,
-        stderr: "orphans: the new list may be lost: \"out/list.txt\": the system reported an error\n",
-      }
-      else => plain
-    }
-
-    expect scenarios.read_file("out/list.txt")
-      == if ran.exit_code == 2 { old_list } else { some(Text(full_list)) }
-
-    // The first change is needed, and a save makes fewer than eight.
-    expect passing != 0 or ran.exit_code == 2
-    expect passing != 7 or ran == plain
-  })
-}
-
-// Part of a line could name a file that's in use.
-test "a kill or a power loss leaves the old list or the new one" with scenarios {
-  with_site(listed_site, () => {
-    scenarios.write_file("list.txt", "./old\n")
-    scenarios.check_all_or_nothing("site index.html --list list.txt")
-  })
-}
-
-test "two runs that save one list don't mix their lines" with scenarios {
-  with_site(listed_site, () => {
-    scenarios.check_concurrent(
-      "site index.html --list list.txt",
-      "site 2014/index.html --list list.txt",
-    )
-  })
-}
-
 fn with_made_site(made: MadeSite, scene: fn()) {
   with_site([], () => {
     for member in made.members() {
@@ -1790,26 +1621,6 @@ fn with_made_site(made: MadeSite, scene: fn()) {
 
     scene()
   })
-}
-
-// The sections of the report on start.html, or else an explanation for each path that's asked
-// about.
-fn sections_of(asked: [Text] = [], decisions: [Text] = []) -> List<Text> {
-  var command = "site start.html" + asked.map(path => " --why '{path}'").join("")
-  if not decisions.is_empty() {
-    scenarios.write_file("decisions.txt", decisions.join("\n"))
-    command.add(" --decisions decisions.txt")
-  }
-
-  // Only a decision can get a warning here.
-  ran = run_command(command)
-  expect ran.exit_code == 0 and (ran.stderr == "" or not decisions.is_empty())
-  split_sections(ran.stdout)
-}
-
-// The parts of an output that have blank lines between them.
-fn split_sections(output: Str) -> List<Text> {
-  output.trim_suffix("\n").split_text("\n\n").map(section => Text(section))
 }
 
 fn MadeSite.tally_text(self, members: [Member]) -> Text {
