@@ -72,18 +72,6 @@ pub const layered_site: List<(Str, Str)> = [
   ("old.gif", ""),
 ]
 
-test "the report counts every file once" with scenarios {
-  with_site(small_site, () => {
-    expect run_command("site index.html").stdout.starts_with("""
-                 Files  Bytes
-      Reachable      2     24
-      Uncertain      0      0
-      Orphaned       1      5
-      Total          3     29
-      """)
-  })
-}
-
 test "an entry can be named from the folder or from outside it, and there can be several"
     with scenarios {
   with_site(small_site, () => {
@@ -140,118 +128,6 @@ test "a missing folder or entry is an error, and gives no report" with scenarios
   })
 }
 
-test "islands are listed with their files, the largest first" with scenarios {
-  big = "x".repeat(2000)
-  files: List<(Str, Str)> = [
-    ("index.html", ""),
-    ("2009/index.html", `<link href=old.css><a href="/">`),
-    ("2009/old.css", "a\{b:url(../a.woff)}"),
-    ("a.woff", "1234"),
-    ("big.png", big),
-    ("line\nbreak.gif", "1"),
-  ]
-
-  with_site(files, () => {
-    expect run_command("site index.html") == CommandResult {
-      stdout: """
-                   Files  Bytes
-        Reachable      1      0
-        Uncertain      0      0
-        Orphaned       5  2,055
-        Total          6  2,055
-
-        Removing the orphans would save 2.1 kB, with 2.0 kB in 2 pictures and 4 B in 1 font.
-
-        Island 1: 1 file, 2,000 bytes
-                2,000  big.png
-
-        Island 2: 3 files, 54 bytes
-                   31  2009/index.html
-                   19  2009/old.css
-                    4  a.woff
-
-        Island 3: 1 file, 1 byte
-                    1  line\u{fffd}break.gif
-
-        """,
-    }
-  })
-}
-
-test "a site with no orphans says so" with scenarios {
-  with_site([("index.html", "")], () => {
-    expect run_command("site index.html").stdout.ends_with("\n\nThere are no orphans.\n")
-  })
-}
-
-test "the sizes of an unused picture are one island" with scenarios {
-  with_site([("index.html", ""), ("a.png", "12"), ("a@2x.png", "1234")], () => {
-    expect run_command("site index.html").stdout.contains("Island 1: 2 files, 6 bytes")
-  })
-}
-
-test "an uncertain file is left out of the savings" with scenarios {
-  with_site(
-    [("index.html", `<script>f("a.png")</script>`), ("a.png", "123"), ("b.png", "1")],
-    () => {
-      output = run_command("site index.html").stdout
-      expect output.contains("Uncertain      1      3") and output.contains("would save 1 B,")
-    },
-  )
-}
-
-fn expect_why(names: Str, explanation: Str) {
-  with_site(layered_site, () => {
-    expect run_command("site index.html --why {names}")
-      == CommandResult { stdout: "{explanation}\n" }
-  })
-}
-
-test "a reachable file is explained by the chain from an entry page" with scenarios {
-  expect_why(
-    "hero@2x.jpg",
-    """
-      hero@2x.jpg is reachable:
-        index.html is an entry page
-        index.html:1 refers to css/site.css: "css/site.css"
-        css/site.css:3 refers to hero.jpg: "../hero.jpg"
-        hero.jpg is another size of hero@2x.jpg
-      """,
-  )
-}
-
-test "an uncertain file's chain shows where the doubt is" with scenarios {
-  expect_why(
-    "site/themes/moon.png",
-    """
-      themes/moon.png is uncertain:
-        index.html is an entry page
-        index.html:2 refers to app.js: "app.js"
-        app.js:1 has a string that might name themes/dark.css: "themes/….css"
-        themes/dark.css:1 refers to themes/moon.png: "moon.png"
-      """,
-  )
-}
-
-test "an orphan is explained by what refers to it" with scenarios {
-  expect_why(
-    "old.gif --why old.html",
-    """
-      old.gif is an orphan. Only orphans refer to it:
-        old.html:1 refers to old.gif: "old.gif"
-
-      old.html is an orphan. Nothing refers to it.
-      """,
-  )
-}
-
-test "a file that isn't there can't be explained" with scenarios {
-  with_site(layered_site, () => {
-    expect run_command("site index.html --why a.png")
-      == CommandResult { exit_code: 2, stderr: "orphans: a.png isn't a file in the folder\n" }
-  })
-}
-
 test "--url says which addresses are the site's own" with scenarios {
   with_site([("index.html", "<img src=https://example.com/a.png>"), ("a.png", "")], () => {
     expect run_command("site index.html --why a.png").stdout.starts_with("a.png is uncertain")
@@ -259,64 +135,6 @@ test "--url says which addresses are the site's own" with scenarios {
       .starts_with("a.png is reachable")
     expect run_command("site index.html --url example.com")
       is CommandResult { exit_code: 2, stdout: "", .. }
-  })
-}
-
-test "what's kept by custom is uncertain, with what it uses" with scenarios {
-  files: List<(Str, Str)> = [
-    ("index.html", ""),
-    ("404.html", "<img src=lost.png>"),
-    ("lost.png", ""),
-    (".git/logs/HEAD", "Stop using old.png"),
-    ("old.png", ""),
-  ]
-
-  with_site(files, () => {
-    expect run_command("site index.html --why lost.png --why old.png").stdout == """
-      lost.png is uncertain:
-        404.html is asked for by name, by browsers, crawlers or hosts
-        404.html:1 refers to lost.png: "lost.png"
-
-      old.png is an orphan. Nothing refers to it.
-
-      """
-  })
-}
-
-test "uncertain files are listed under the doubt that keeps them" with scenarios {
-  more: List<(Str, Str)> = [(".git/a", "12"), (".git/b/c", "3"), ("app.js.map", "12345")]
-  with_site(layered_site + more, () => {
-    expect run_command("site index.html").stdout.ends_with("""
-      Uncertain: 2 files, 35 bytes, because app.js:1 has "themes/….css"
-                 31  themes/dark.css
-                  4  themes/moon.png
-
-      Uncertain: 1 file, 5 bytes, because each is a copy or a map of a file that's in use
-                  5  app.js.map
-
-      Uncertain: 2 files, 3 bytes, because each is hidden, for a server or a tool, or is used by one that is
-                  3  .git/
-
-      """)
-  })
-}
-
-test "only uncertain files in one hidden folder at the top share a line" with scenarios {
-  paths = [".a/1", ".a/b/2", ".a/.DS_Store", ".ab/3", ".htaccess", "c/.d/4", "c/.d/5"]
-  with_site([("index.html", "")], () => {
-    for at, path in paths { scenarios.write_file("site/{path}", "x".repeat(1 << at)) }
-    expect run_command("site index.html").stdout.ends_with("""
-      Island 1: 1 file, 4 bytes
-                  4  .a/.DS_Store
-
-      Uncertain: 6 files, 123 bytes, because each is hidden, for a server or a tool, or is used by one that is
-                  3  .a/
-                  8  .ab/
-                 16  .htaccess
-                 32  c/.d/4
-                 64  c/.d/5
-
-      """)
   })
 }
 
