@@ -1,8 +1,11 @@
+// Links and traces a site that's given as paths and texts. The tests here are of which files are
+// read, and those in site_tests/ use the same helpers.
 import ./islands
-import ./site_tests/menu_site { MenuSite }
 import ./trace { Roots, Verdict }
+import ./site_tests/menu_site { MenuSite }
+import ./site_tests/pieces { Hurdle, Nest, Setting, Standing }
 
-fn site_of(sources: [(Str, Str)], home: Str = "/") -> Site {
+pub fn site_of(sources: [(Str, Str)], home: Str = "/") -> Site {
   files = sources.map(((path, text)) => File { path, bytes: text.size })
   texts = Map.of(sources, ((path, text)) => (Text(path), Text(text)))
   link(
@@ -14,7 +17,7 @@ fn site_of(sources: [(Str, Str)], home: Str = "/") -> Site {
 }
 
 // The files that have this verdict, when the first is the entry page.
-fn with_verdict(verdict: Verdict, sources: [(Str, Str)], home: Str = "/") -> List<Text> {
+pub fn with_verdict(verdict: Verdict, sources: [(Str, Str)], home: Str = "/") -> List<Text> {
   site = site_of(sources, home)
   var paths = List<Text>()
   for at, mark in trace.trace(site, Roots { entries: [0] }) {
@@ -24,12 +27,12 @@ fn with_verdict(verdict: Verdict, sources: [(Str, Str)], home: Str = "/") -> Lis
   paths
 }
 
-fn orphans(sources: [(Str, Str)]) -> List<Text> { with_verdict(:orphaned, sources) }
+pub fn orphans(sources: [(Str, Str)]) -> List<Text> { with_verdict(:orphaned, sources) }
 
-fn uncertain(sources: [(Str, Str)]) -> List<Text> { with_verdict(:uncertain, sources) }
+pub fn uncertain(sources: [(Str, Str)]) -> List<Text> { with_verdict(:uncertain, sources) }
 
 // An entry page, and some empty files.
-fn beside(page: Str, source: Str, paths: [Text]) -> List<(Str, Str)> {
+pub fn beside(page: Str, source: Str, paths: [Text]) -> List<(Str, Str)> {
   var sources: List<(Str, Str)> = [(page, source)]
   for path in paths { sources.push((path, "")) }
   sources
@@ -37,7 +40,12 @@ fn beside(page: Str, source: Str, paths: [Text]) -> List<(Str, Str)> {
 
 // Which of these empty files an entry page keeps, by itself or through the `others`. It makes none
 // of them reachable.
-fn kept_by_page(page: Str, source: Str, paths: [Text], others: [(Str, Str)] = []) -> List<Text> {
+pub fn kept_by_page(
+  page: Str,
+  source: Str,
+  paths: [Text],
+  others: [(Str, Str)] = [],
+) -> List<Text> {
   sources = beside(page, source, paths) + others
   expect not with_verdict(:reachable, sources).any(path => paths.has(path))
   uncertain(sources).filter(path => paths.has(path))
@@ -52,80 +60,6 @@ test "a file that only an orphan refers to is an orphan" {
   ]) == ["old.html", "img/old.png"]
 }
 
-test "a link can leave out an index page or an extension" {
-  expect with_verdict(:reachable, [
-    ("index.html", `<a href="blog/"><a href="about">`),
-    ("blog/index.html", `<img src="a.png">`),
-    ("blog/a.png", ""),
-    ("about.html", ""),
-    ("a.png", ""),
-  ]) == ["index.html", "blog/index.html", "blog/a.png", "about.html"]
-}
-
-test "each attribute that holds an address makes its file reachable" {
-  attributes = [
-    "href", "src", "xlink:href", "poster", "background", "data", "action", "formaction", "cite",
-    "longdesc", "lowsrc", "manifest", "srcset", "imagesrcset",
-  ]
-  purposes = [
-    "og:image", "og:image:url", "og:image:secure_url", "og:video", "og:audio", "twitter:image",
-    "msapplication-TileImage", "msapplication-config",
-  ]
-  tag = each(
-    attributes.map(name => "<a {name}=a.png>")
-      + purposes.map(name => "<meta name={name} content=a.png>")
-  )
-  expect with_verdict(:reachable, [("index.html", tag), ("a.png", "")]) == ["index.html", "a.png"]
-}
-
-test "an address or a base that isn't a file's leads nowhere, and hides no other" {
-  page = "<base href=about:blank><a href=mailto:b.png><img src=a.png>"
-  expect orphans([("index.html", page), ("a.png", ""), ("b.png", "")]) == ["b.png"]
-}
-
-test "an empty text area doesn't hide the rest of an XHTML page" {
-  expect orphans([("index.xhtml", `<textarea rows="2"/><img src="a.png"/>`), ("a.png", "")]) == []
-}
-
-test "in XHTML, a tag that closes itself is the same as one with an end tag" {
-  name = each(
-    "title",
-    "textarea",
-    "script",
-    "style",
-    "iframe",
-    "noframes",
-    "noembed",
-    "noscript",
-    "xmp",
-    "plaintext",
-    "svg",
-    "p",
-  )
-  page = "<{name}/>\n".repeat(20) + `<img src="a.png"/><!-- <img src="b.png"/> -->`
-  expect with_verdict(:reachable, [("index.xhtml", page), ("a.png", ""), ("b.png", "")])
-    == ["index.xhtml", "a.png"]
-}
-
-test "a base moves every address in its page" {
-  expect orphans([
-    ("index.html", `<img src=a.png><base href="v2/">`),
-    ("a.png", ""),
-    ("v2/a.png", ""),
-  ]) == ["a.png"]
-}
-
-test "a style sheet's addresses are relative to the sheet" {
-  expect orphans([
-    ("index.html", `<link rel=stylesheet href="css/site.css?v=2">`),
-    ("css/site.css", `@import "fonts/all.css"; a { background: url(a.png) }`),
-    ("css/fonts/all.css", `@font-face { src: url(a.eot?#iefix) }`),
-    ("css/fonts/a.eot", ""),
-    ("css/a.png", ""),
-    ("a.png", ""),
-  ]) == ["a.png"]
-}
-
 test "one size of a picture keeps the others" {
   expect with_verdict(:reachable, [
     ("index.html", `<img src="a-300x200.png">`),
@@ -135,240 +69,6 @@ test "one size of a picture keeps the others" {
     ("b.png", ""),
     ("b@2x.png", ""),
   ]) == ["index.html", "a-300x200.png", "a.png", "a@2x.png"]
-}
-
-test "what a script might name is uncertain, and so is all that it leads to" {
-  expect uncertain([
-    ("index.html", `<script src="js/app.js"></script><img src="flags/en.png">`),
-    ("js/app.js", `show("flags/" + language + ".png"); load("dark.css") // "old.png"`),
-    ("flags/en.png", ""),
-    ("flags/de.png", ""),
-    ("css/dark.css", "a \{ b: url(moon.png) }"),
-    ("css/moon.png", ""),
-    ("css/moon@2x.png", ""),
-    ("old.png", ""),
-  ]) == ["flags/de.png", "css/dark.css", "css/moon.png", "css/moon@2x.png"]
-}
-
-test "a string with an unknown name and extension, or an unknown after its host, names files" {
-  code = each(`"img/" + name + "." + ext`, `"https://example.com" + path + ".jpg"`)
-  expect orphans([("index.html", "<script>f({code})</script>"), ("img/a.jpg", ""), ("b.gif", "")])
-    == ["b.gif"]
-}
-
-test "an orphaned script's strings keep nothing" {
-  expect orphans([("index.html", ""), ("old.js", `f(name + ".png")`), ("a.png", "")])
-    == ["old.js", "a.png"]
-}
-
-test "an import is relative to its script, and is certain" {
-  expect with_verdict(:reachable, [
-    ("index.html", `<script type=module>import "./js/a.js"</script>`),
-    ("js/a.js", `import b from "./b.js"; f("./c.js")`),
-    ("js/b.js", ""),
-    ("js/c.js", ""),
-  ]) == ["index.html", "js/a.js", "js/b.js"]
-}
-
-test "an address that leads nowhere keeps what it might have meant" {
-  expect uncertain([
-    (
-      "index.html",
-      `<img src="IMG/A.PNG"><a href="About/"><img src="/blog/img/b.png"><img src="c.png">`,
-    ),
-    ("img/a.png", ""),
-    ("about/index.html", ""),
-    ("img/b.png", ""),
-    ("img/c.png", ""),
-    ("old/a.png", ""),
-  ]) == ["img/a.png", "about/index.html", "img/b.png", "img/c.png"]
-}
-
-test "an unused folder doesn't hide what a path might mean without its first folders" {
-  page = each(
-    "<img src=/blog/img/a.png>",
-    "<img src=https://example.com/blog/img/a.png>",
-    "<script>f('/blog/img/a.png')</script>",
-    "<script>f('https://example.com/blog/IMG/' + name + '.png')</script>",
-  )
-  expect uncertain([("index.html", page), ("img/a.png", ""), ("old/blog/img/b.gif", "")])
-    == ["img/a.png"]
-}
-
-test "an old copy of the site doesn't hide what an address might mean" {
-  expect uncertain([
-    ("index.html", "<img src=/blog/img/a.png>"),
-    ("img/a.png", ""),
-    ("old/blog/img/a.png", ""),
-    ("old/img/a.png", ""),
-  ]) == ["img/a.png", "old/blog/img/a.png"]
-}
-
-test "an old copy of the site doesn't hide what a script's string names" {
-  page = "<script>f('/blog/img/a.png')</script>"
-  sources: List<(Str, Str)> = [("index.html", page), ("img/a.png", ""), ("old/blog/img/a.png", "")]
-  expect with_verdict(:orphaned, sources, each("/", "/blog/")) == []
-}
-
-// There are few folders, so that one file's path is often the end of another's.
-table Nest | text: Str {
-  top      | ""
-  blog     | "blog/"
-  img      | "img/"
-  old      | "old/"
-}
-
-fn nested(folders: [Nest]) -> Text { folders.map(folder => folder.text).join("") }
-
-test "a script's string keeps the file that's served there, whatever else the folder has" (
-  own: [Nest; 2],
-  others: [[Nest; 3]; 6],
-) {
-  folder = nested(own)
-  name = each("a.png", "' + n + '.png")
-  page =
-    "<script>f('{each("", "https://example.com", "' + root + '")}/blog/{folder}{name}')</script>"
-  paths = Set.of(["{folder}a.png"] + others.map(other => "{nested(other)}a.png")).keys()
-  var sources: List<(Str, Str)> = [("index.html", page)]
-  for path in paths { sources.push((path, "")) }
-  expect with_verdict(:uncertain, sources, "/blog/").has(paths[0])
-
-  // Without --url, a string may be taken to mean just what it says from the top. And its last
-  // folder is only left out before an unknown if nothing else fits.
-  is_as_written = paths.any(path => path.starts_with("blog/"))
-  if not is_as_written and (name == "a.png" or folder != "") {
-    expect uncertain(sources).has(paths[0])
-  }
-}
-
-test "a string keeps its first folders if it names a file with them" {
-  page = "<script>f('/flags/' + code + '.png')</script>"
-  expect uncertain([("index.html", page), ("img/flags/de.png", ""), ("a.png", "")])
-    == ["img/flags/de.png"]
-}
-
-test "a broken link doesn't keep every page of that name" {
-  expect orphans([
-    ("index.html", `<a href="contact.html"><a href="https://other.example/index.html">`),
-    ("old/contact.html", ""),
-    ("old/index.html", ""),
-  ]) == ["old/contact.html", "old/index.html"]
-}
-
-test "a template, a query or a folder with no index page might name files" {
-  expect uncertain([
-    ("index.html", `<img src="team/{{ name }}.jpg"><a href="?show=a.png"><a href="files/">`),
-    ("team/ann.jpg", ""),
-    ("team/ann.gif", ""),
-    ("a.png", ""),
-    ("files/b.zip", ""),
-  ]) == ["team/ann.jpg", "a.png", "files/b.zip"]
-}
-
-test "a full address is certain only if it's the site's own" {
-  sources: List<(Str, Str)> = [
-    (
-      "index.html",
-      `<img src="https://example.com/blog/a.png"><img src="/blog/b.png"><img src="//cdn/c.png">`,
-    ),
-    ("a.png", ""),
-    ("b.png", ""),
-    ("c.png", ""),
-  ]
-
-  expect uncertain(sources) == ["a.png", "b.png", "c.png"]
-  expect with_verdict(:uncertain, sources, "/blog") == ["a.png", "c.png"]
-  expect with_verdict(:uncertain, sources, "http://Example.com/blog/") == ["c.png"]
-  expect with_verdict(:orphaned, sources, "https://example.org/elsewhere/") == []
-}
-
-test "a full address might mean another size, a folder's files, or a folder with a dot" {
-  (path, file) = each(
-    ("img/a-300x200.jpg", "img/a.jpg"),
-    ("files/", "files/a.zip"),
-    ("v1.2/", "v1.2/index.html"),
-  )
-  expect orphans([("index.html", "<a href=https://example.com/{path}>"), (file, "")]) == []
-}
-
-// Addresses, and files that a server might answer them with.
-table Served    | address: Str        | path: Str {
-  picture       | "img/a.jpg"         | "img/a.jpg"
-  missing_size  | "img/É-300x200.jpg" | "img/É.jpg"
-  other_case    | "IMG/B.GIF"         | "img/b.gif"
-  escaped       | "img/c%2520d.gif"   | "img/c%20d.gif"
-  listed        | "files/"            | "files/old/a.zip"
-  rare_index    | "shop/"             | "shop/index.cgi"
-  index_page    | "files/"            | "files/index.html"
-  dotted_folder | "v1.2/"             | "v1.2/index.html"
-  dotted_page   | "team/j.smith"      | "team/j.smith.html"
-  compressed    | "a.txt"             | "a.txt.gz"
-}
-
-test "leaving out --url, or giving another name of the host, makes no file an orphan" (
-  linked: [Served; 3],
-  present: [Served; 8],
-) {
-  home = each("https://example.com/", "https://example.com/blog/", "/blog/")
-  page = linked.map(served => "<a href={home}{served.address}>").join("")
-  var sources: List<(Str, Str)> = [("index.html", page)]
-  for served in present { sources.push_unique((served.path, "")) }
-  unused = with_verdict(:orphaned, sources, home)
-  for path in with_verdict(:orphaned, sources, each("/", "https://www.example.com/")) {
-    expect unused.has(path)
-  }
-}
-
-test "another host's address doesn't keep a folder, unless it ends with a slash" {
-  page = "<link href=https://fonts.googleapis.com/css?family=Lato>"
-  expect orphans([("index.html", page), ("css/old.css", "")]) == ["css/old.css"]
-}
-
-table Answerer | name: Str | runs_code: Bool {
-  php          | "g.php"   | true
-  capitals     | "G.PHP"   | true
-  asp          | "g.aspx"  | true
-  spaced       | "a b.jsp" | true
-  plain        | "g.html"  | false
-  text         | "g.txt"   | false
-}
-
-test "a path after a server's page keeps what a link to the page would, and after another, nothing" (
-  linked: Answerer,
-  folder: [Nest; 2],
-  present: [([Nest; 2], Answerer); 6],
-) {
-  start = each("", "/", "../", "/blog/", "https://example.com/blog/")
-  home = each("/", "https://example.com/blog/")
-  paths = Set.of(
-    ["{nested(folder)}{linked.name}"]
-      + present.map(((folders, page)) => "{nested(folders)}{page.name}")
-  ).keys()
-
-  address = "{start}{nested(folder)}{linked.name}"
-  link_to_page = if linked.runs_code { "<a href='{address}'>" } else { "" }
-  unused = with_verdict(:orphaned, beside("old/index.html", link_to_page, paths), home)
-
-  for rest in ["/2019", "/2019/", "/2019/a.gif?size=2#top", "/\{\{ year }}"] {
-    page = "<a href='{address}{rest}'>"
-    expect with_verdict(:uncertain, beside("old/index.html", page, paths), home)
-      == paths.filter(path => not unused.has(path))
-  }
-
-  // A slash alone may also be a slip, which can keep any file of that name.
-  slipped = beside("old/index.html", "<a href='{address}/'>", paths)
-  expect with_verdict(:orphaned, slipped, home).all(path => unused.has(path))
-}
-
-test "a path can go on after any kind of server's page" {
-  page = "g." + each("phtml", "asp", "cfm", "php3", "php4", "php5", "cgi")
-  expect uncertain([("index.html", "<a href={page}/2019>"), (page, "")]) == [page]
-}
-
-test "a server's page isn't kept by a longer name, or by an address that leads to a file" {
-  page = `<a href="g.php2019"><a href="g.php.old/a"><a href="old.php/a.gif">`
-  expect orphans([("index.html", page), ("g.php", ""), ("OLD.php", ""), ("old.php/a.gif", "")])
-    == ["g.php", "OLD.php"]
 }
 
 test "a server's page is read as markup and as code" {
@@ -793,10 +493,6 @@ test "a compressed or converted copy goes with its original" {
   ]) == ["index.html.gz", "a.jpg.webp"]
 }
 
-test "an address might mean a file that's only there compressed" {
-  expect uncertain([("index.html", "<a href=a.txt>"), ("a.txt.gz", "")]) == ["a.txt.gz"]
-}
-
 data Unreadable {}
 
 test "a file that can't be read isn't taken to be empty" {
@@ -817,38 +513,6 @@ test "no video, sound or archive is read past its start" {
     expect limit is not none
     [0x47, 0x40, 0]
   })
-}
-
-test "a size that's missing might be made from the rest of its family" {
-  expect uncertain([("index.html", "<img src=a-300x200.jpg>"), ("a.jpg", ""), ("b.jpg", "")])
-    == ["a.jpg"]
-}
-
-// The places where code is read. The code that goes in them has only single quotes.
-table Place | path: Str   | before: Str            | after: Str {
-  script    | "code.js"   | ""                     | ""
-  element   | "code.html" | "<script>"             | "</script>"
-  handler   | "code.html" | `<a onclick="`         | `">`
-  link      | "code.html" | `<a href="javascript:` | `">`
-  php       | "code.php"  | "<?php "               | " ?>"
-  asp       | "code.asp"  | "<% "                  | " %>"
-}
-
-// How the entry page leads to the code's file. An orphan's code is never run.
-type Standing = linked | guessed | orphaned
-
-data Setting { place: Place, standing: Standing }
-
-// What `kept_by_page` gives, if the code is in this setting.
-fn Setting.kept_by(self, code: Str, paths: [Text]) -> Set<Text> {
-  entry = match @standing {
-    :linked => "<a href={@place.path}>"
-    :guessed => "<script>f('{@place.path}')</script>"
-    :orphaned => ""
-  }
-
-  source = @place.before + code + @place.after
-  Set.of(kept_by_page("start.html", entry, paths, [(@place.path, source[..])]))
 }
 
 // There are few pieces, so that they repeat and overlap.
@@ -1074,9 +738,11 @@ table Plugin | before: Str         | after: Str {
 
 // The end of a file's path, with or without its extension.
 data Resource { folder: Nest, stem: Word, extension: Extension, has_extension: Bool }
+
 type Extension = html | css | js
 
 fn Resource.stem_path(self) -> Text { @folder.text + @stem.text }
+
 fn Resource.path(self) -> Text { "{@stem_path()}.{@extension.name}" }
 
 test "what follows a ! keeps the files whose paths end that way, just when it's given to a loader" (
@@ -1173,18 +839,6 @@ table Lister  | code: Str                              | is_called: Bool {
   longer_name | "my_glob($dir); globe($dir);"          | false
   variable    | "$glob($dir);"                         | false
   not_called  | "$a->glob = 1;"                        | false
-}
-
-// Code that a scanner could lose its place in.
-table Hurdle | code: Str {
-  nothing    | ""
-  comment    | "# it's\n"
-  quotes     | `f("it's", '"', '\'', '\\');`
-  closer     | "f('?>');"
-  lines      | "f('\n// ');"
-  heredoc    | "f(<<<END\nIt's ?> /*\n  END);"
-  nowdoc     | "f(<<<'END'\nENDS \"\nEND\n);"
-  markup     | "?> It's // <?php"
 }
 
 table Album | word: Str {
@@ -1332,55 +986,6 @@ test "a part of a value that has code in it isn't taken for a whole address" {
     `<base href="<?= $a["b"] ?>/">`,
   )
   expect Around.php.verdicts(tag).0 == Around.php.verdicts("").0
-}
-
-// What may follow the two slashes of a full address, in a script's string.
-table Host  | text: Str {
-  unknown   | "' + location.host + '"
-  with_port | "' + location.hostname + ':' + location.port + '"
-  partly    | "www.' + domain + '"
-  written   | "example.com"
-}
-
-table Target | text: Str {
-  file       | "/img/a.png"
-  deeper     | "/blog/img/a.png?v=2"
-  numbered   | "/img/' + n + '.png"
-  folder     | "/img/"
-  page       | "/blog"
-  start      | "/img/sl"
-  spaced     | "/img/my photo.png"
-  any_path   | "' + path + '.gif"
-}
-
-// How the code has the address. A template has its unknowns between ${ and }.
-table Joined | before: Str           | after: Str | is_template: Bool {
-  sum        | "f('"                 | "')"       | false
-  template   | "f(`"                 | "`)"       | true
-  in_style   | "f('background: url(" | ") top')"  | false
-  in_tag     | "f('alt=a src="       | " id=b')"  | false
-}
-
-fn Joined.code(self, address: Str) -> Text {
-  inside = if @is_template { address.replace("' + ", "$\{").replace(" + '", "}") } else { address }
-  @before + inside + @after
-}
-
-test "an unknown scheme keeps all that https does, and makes nothing reachable" (
-  setting: Setting,
-  joined: Joined,
-  address: (Host, Target),
-  folders: [[Nest; 3]; 4],
-) {
-  names = ["a.png", "b.gif", "slide.jpg", "my photo.png", "index.html"]
-  paths = Set.of(folders.flat_map(folder => names.map(name => nested(folder) + name))).keys()
-  rest = "//{address.0.text}{address.1.text}"
-  expect setting.kept_by(joined.code("' + location.protocol + '{rest}"), paths)
-    .has_all(setting.kept_by(joined.code("https:{rest}"), paths))
-}
-
-test "an unknown before two slashes may also be a folder" {
-  expect orphans([("index.html", `<script>f(root + "//a.png")</script>`), ("a.png", "")]) == []
 }
 
 test "a placeholder can be the scheme too" {

@@ -121,16 +121,6 @@ test "a missing folder or entry is an error, and gives no report" with scenarios
   })
 }
 
-test "--url says which addresses are the site's own" with scenarios {
-  with_site([("index.html", "<img src=https://example.com/a.png>"), ("a.png", "")], () => {
-    expect run_command("site index.html --why a.png").stdout.starts_with("a.png is uncertain")
-    expect run_command("site index.html --why a.png --url https://example.com").stdout
-      .starts_with("a.png is reachable")
-    expect run_command("site index.html --url example.com")
-      is CommandResult { exit_code: 2, stdout: "", .. }
-  })
-}
-
 test "a file or a folder that can't be read is an error, and gives no report" with scenarios {
   with_site(layered_site, () => {
     // The fake disk won't give a denied file's size either, so it's that file's folder that fails.
@@ -394,36 +384,6 @@ test "a loader's first script is uncertain, with what it uses" with scenarios {
       Uncertain: 2 files, 31 bytes, because index.html:1 has "main"
                   9  js/gallery.js
                  22  main.js
-      """,
-  )
-}
-
-test "a path can go on after a server's page, but not after a plain one" with scenarios {
-  expect_report(
-    [
-      (
-        "index.html",
-        "<a href=\"gallery.php/2019\">Photos</a>\n<a href=\"about.html/2019\">About</a>\n",
-      ),
-      ("gallery.php", "<img src=\"/img/frame.png\">\n"),
-      ("img/frame.png", "x".repeat(10)),
-      ("about.html", "<p>About us</p>\n"),
-    ],
-    """
-                 Files  Bytes
-      Reachable      1     74
-      Uncertain      2     37
-      Orphaned       1     16
-      Total          4    127
-
-      Removing the orphans would save 16 B, with 0 B in 0 pictures and 0 B in 0 fonts.
-
-      Island 1: 1 file, 16 bytes
-                 16  about.html
-
-      Uncertain: 2 files, 37 bytes, because index.html:1 has "gallery.php/2019"
-                 27  gallery.php
-                 10  img/frame.png
       """,
   )
 }
@@ -694,51 +654,6 @@ test "code in a tag hides nothing in an ASP page, or in a plain page's template"
 
       Island 1: 1 file, 12 bytes
                  12  img/b.png
-      """,
-  )
-}
-
-test "an address that begins with the page's own protocol and host might name files"
-    with scenarios {
-  expect_report(
-    [
-      (
-        "index.html",
-        """
-          <script>
-          pic.src = location.protocol + "//" + location.host + "/img/logo.png";
-          big.src = `$\{location.protocol}//$\{location.host}/photos/$\{n}.jpg`;
-          </script>
-
-          """,
-      ),
-      ("img/logo.png", "picture\n"),
-      ("old/img/logo.png", "old logo\n"),
-      ("img/banner.png", "old banner\n"),
-      ("photos/1.jpg", "photo\n"),
-      ("scans/2.jpg", "scan\n"),
-    ],
-    """
-                 Files  Bytes
-      Reachable      1    157
-      Uncertain      3     23
-      Orphaned       2     16
-      Total          6    196
-
-      Removing the orphans would save 16 B, with 16 B in 2 pictures and 0 B in 0 fonts.
-
-      Island 1: 1 file, 11 bytes
-                 11  img/banner.png
-
-      Island 2: 1 file, 5 bytes
-                  5  scans/2.jpg
-
-      Uncertain: 2 files, 17 bytes, because index.html:2 has "…//…/img/logo.png"
-                  8  img/logo.png
-                  9  old/img/logo.png
-
-      Uncertain: 1 file, 6 bytes, because index.html:3 has "…//…/photos/….jpg"
-                  6  photos/1.jpg
       """,
   )
 }
