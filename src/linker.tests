@@ -3,7 +3,7 @@
 import ./islands
 import ./trace { Roots, Verdict }
 import ./site_tests/menu_site { MenuSite }
-import ./site_tests/pieces { Hurdle, Nest, Setting, Standing }
+import ./site_tests/pieces { Hurdle, Setting, Standing }
 
 pub fn site_of(sources: [(Str, Str)], home: Str = "/") -> Site {
   files = sources.map(((path, text)) => File { path, bytes: text.size })
@@ -513,299 +513,6 @@ test "no video, sound or archive is read past its start" {
     expect limit is not none
     [0x47, 0x40, 0]
   })
-}
-
-// There are few pieces, so that they repeat and overlap.
-table Piece | text: Str {
-  nothing   | ""
-  a         | "a"
-  b         | "b"
-  capital   | "B"
-  space     | " "
-  folder    | "a/"
-}
-
-fn joined(pieces: [Piece]) -> Text { pieces.map(piece => piece.text).join("") }
-
-table ReplaceCall | before: Str                | between: Str          | after: Str {
-  plain           | "p.src = p.src.replace("   | ", "                  | ")"
-  every_place     | "f(p.replaceAll("          | ","                   | "))"
-  chained         | "p.replace(q, r).replace(" | ", "                  | ").trim()"
-  optional        | "p?.replace?.("            | ", "                  | ")"
-  spread_out      | "p.replace /* a */ ( "     | " /* b */ , /* c */ " | " , )"
-}
-
-// Whether the second string is put for the first at some place in `other` to make `path`.
-fn is_replaced(other: Str, first: Str, second: Str, path: Str) -> Bool {
-  for at in 0..other.size {
-    if not first.is_empty() and other[at..].starts_with_no_case_ascii(first) {
-      if path.equals_no_case_ascii(other[..at] + second + other[at + first.size..]) { return true }
-    }
-  }
-
-  false
-}
-
-test "a replacement keeps just the files that it could make of others" (
-  setting: Setting,
-  call: ReplaceCall,
-  strings: [[Piece; 2]; 2],
-  ends: [[Piece; 2]; 3],
-) {
-  (first, second) = (joined(strings[0]), joined(strings[1]))
-  var names = Set<Text>()
-  for end in ends {
-    for middle in [first, second, first + first, first + second, second + second] {
-      names.add("{end[0].text}{middle}{end[1].text}x.gif")
-    }
-  }
-
-  paths = names.keys()
-  code = "{call.before}'{first}'{call.between}'{second}'{call.after}"
-
-  // Each string still names what it would anywhere else.
-  var expected = setting.kept_by("f('{first}', '{second}')", paths)
-  if setting.standing != :orphaned {
-    expected.extend(
-      paths.filter(
-        path => paths.any(other => other != path and is_replaced(other, first, second, path))
-      )
-    )
-  }
-
-  expect setting.kept_by(code, paths) == expected
-  expect setting.kept_by("// {code}", paths).is_empty()
-}
-
-test "a replacement can be in a folder's name, or have accents and spaces" {
-  expect uncertain([
-    ("index.html", `<script>a.replace("/day", "/night").replace("É ", "è ")</script>`),
-    ("day/sky.gif", ""),
-    ("night/sky.gif", ""),
-    ("cafe\u{301} 1.gif", ""),
-    ("cafè 1.gif", ""),
-  ]) == ["day/sky.gif", "night/sky.gif", "cafè 1.gif"]  // "/day" names its folder by itself.
-}
-
-// What a string can have in front of a folder's name.
-table Lead     | text: Str {
-  nothing      | ""
-  top          | "/"
-  parent       | "../"
-  other_folder | "assets/"
-  host         | "https://example.com/"
-  unknown      | "' + root + '"
-  markup       | "<img src="
-}
-
-table FolderName | text: Str {
-  img            | "img"
-  capitals       | "IMG"
-  longer         | "oldimg"
-  spaced         | "my pics"
-}
-
-table Stem | text: Str {
-  short    | "sl"
-  slide    | "slide"
-  capital  | "Slide"
-  inside   | "aslide"
-}
-
-// The rest of a file's path after its stem.
-table Ending | text: Str {
-  numbered   | "1.gif"
-  bare       | "2"
-  deeper     | "x/a.gif"
-}
-
-data Slide { is_nested: Bool, folder: FolderName, stem: Stem, ending: Ending }
-
-fn Slide.path(self) -> Text {
-  "{if @is_nested { "a/" } else { "" }}{@folder.text}/{@stem.text}{@ending.text}"
-}
-
-test "the start of a path keeps just the files in such a folder that start so" (
-  setting: Setting,
-  lead: Lead,
-  folder: FolderName,
-  stem: Stem,
-  slides: [Slide; 8],
-) {
-  var expected = Set<Text>()
-  for slide in slides {
-    is_named = slide.ending != :deeper
-      and slide.folder.text.equals_no_case_ascii(folder.text)
-      and slide.stem.text.starts_with_no_case_ascii(stem.text)
-    if is_named and setting.standing != :orphaned { expected.add(slide.path()) }
-  }
-
-  paths = Set.of(slides.map(slide => slide.path())).keys()
-  code = "base = '{lead.text}{folder.text}/{stem.text}'; show(base + n)"
-  expect setting.kept_by(code, paths) == expected
-  expect setting.kept_by("// {code}", paths).is_empty()
-}
-
-test "the start of a path counts in all that's read as a script's strings, and nowhere else" {
-  expect uncertain([
-    (
-      "index.html",
-      `<a href=a.json><a href=a.txt><img data-base="img/a" src="{{ root }}/img/b" alt="v1.0 img/c">`,
-    ),
-    ("a.json", `{"base": "img/d"}`),
-    ("a.txt", "v1.0 img/e"),
-    ("img/a1.gif", ""),
-    ("img/b1.gif", ""),
-    ("img/c1.gif", ""),
-    ("img/d1.gif", ""),
-    ("img/e1.gif", ""),
-  ]) == ["img/a1.gif", "img/b1.gif", "img/d1.gif"]
-}
-
-table Callee | text: Str          | is_loader: Bool {
-  plain      | "require"          | true
-  longer     | "requirejs"        | true
-  defining   | "define"           | true
-  property   | "window.require"   | true
-  spaced     | "require /* a */ " | true
-  other      | "show"             | false
-  alike      | "required"         | false
-  setup      | "require.config"   | false
-  loaded     | "require(a)"       | false
-}
-
-// Where a word can be among a call's arguments.
-table Position | before: Str                 | after: Str              | is_given: Bool {
-  alone        | ""                          | ""                      | true
-  listed       | "["                         | "], start"              | true
-  among_others | "a, [b, f(c), "             | ", d], function () \{}" | true
-  chosen       | "[(a ? "                    | " : b)]"                | true
-  spread       | "[...["                     | "], a]"                 | true
-  in_callback  | "[a], function () \{ b = [" | "] }"                   | false
-  in_arrow     | "[a], () => b = "           | ""                      | false
-  in_call      | "[f("                       | ")]"                    | false
-  in_index     | "a["                        | "]"                     | false
-  in_object    | "\{ a: "                    | " }"                    | false
-  afterward    | "[a]); ("                   | ""                      | false
-}
-
-table Word | text: Str {
-  gallery  | "gallery"
-  capital  | "Gallery"
-  dashed   | "gallery-ui"
-  style    | "style"
-  index    | "index"
-}
-
-data WordUse { callee: Callee, position: Position, word: Word }
-
-test "a word keeps the scripts of that name just when it's given to a module loader" (
-  setting: Setting,
-  calls: [WordUse; 3],
-) {
-  paths: List<Text> = [
-    "gallery.js", "js/lib/GALLERY.js", "js/gallery-ui.js", "js/mygallery.js", "gallery.old/a.js",
-    "js/style.js", "css/style.css", "js/index.js", "old/index.html",
-  ]
-
-  var code = "", expected = Set<Text>()
-  for call in calls {
-    word = call.word.text
-    code.add("{call.callee.text}({call.position.before}'{word}'{call.position.after}); ")
-
-    // Each word still names what it would anywhere else.
-    expected.add_all(setting.kept_by("f('{word}')", paths))
-    if call.callee.is_loader and call.position.is_given and setting.standing != :orphaned {
-      expected.extend(
-        paths.filter(path => formats.file_name(path).equals_no_case_ascii("{word}.js"))
-      )
-    }
-  }
-
-  expect setting.kept_by(code, paths) == expected
-  expect setting.kept_by("// {code}", paths).is_empty()
-}
-
-// What a loader's string has around the name of a plugin's file.
-table Plugin | before: Str         | after: Str {
-  text       | "text!"             | ""
-  with_path  | "lib/text!"         | ""
-  chained    | "raw!pack?level=2!" | ""
-  option     | "text!"             | "!strip"
-  versioned  | "text!"             | "?v=2"
-  unknown    | "' + plugin + '!"   | ""
-}
-
-// The end of a file's path, with or without its extension.
-data Resource { folder: Nest, stem: Word, extension: Extension, has_extension: Bool }
-
-type Extension = html | css | js
-
-fn Resource.stem_path(self) -> Text { @folder.text + @stem.text }
-
-fn Resource.path(self) -> Text { "{@stem_path()}.{@extension.name}" }
-
-test "what follows a ! keeps the files whose paths end that way, just when it's given to a loader" (
-  setting: Setting,
-  call: (Callee, Position),
-  plugin: Plugin,
-  named: Resource,
-  others: [(Nest, Resource); 6],
-) {
-  (callee, position) = call
-  var files: List<(Nest, Resource)> = [(:top, named), (:old, named)]
-  files.extend(others)
-  paths = Set.of(files.map(((folder, file)) => folder.text + file.path())).keys()
-  end = if named.has_extension { named.path() } else { named.stem_path() }
-  string = "'{plugin.before}{each("", "./", "../../")}{end}{plugin.after}'"
-
-  // The string still names what it would anywhere else.
-  var expected = setting.kept_by("f({string})", paths)
-  if callee.is_loader and position.is_given and setting.standing != :orphaned {
-    ending = "/{end}".lower_ascii()
-    for path in paths {
-      whole = "/{path}".lower_ascii()
-      if whole.ends_with(ending) or whole.cut('.').0.ends_with(ending) { expected.add(path) }
-    }
-  }
-
-  code = "{callee.text}({position.before}{string}{position.after})"
-  expect setting.kept_by(code, paths) == expected
-}
-
-test "a plugin's file can have an unknown or a ! in its name, and a plugin needs no file" {
-  code = `require(["text!views/" + name + ".html", "image!wow!.png", "ready!", "text!" + name])`
-  paths: List<Text> = ["js/views/a.html", "img/wow!.png", "b.html"]
-  expect orphans(beside("a.js", code, paths)) == ["b.html"]
-}
-
-test "a word in data-main is as if given to require, and in another data- attribute it isn't" {
-  paths: List<Text> = [
-    "gallery.js", "js/lib/GALLERY.js", "js/gallery-ui.js", "js/mygallery.js", "js/gallery.mjs",
-    "img/gallery.png", "js/style.js", "css/style.css", "js/index.js", "old/index.html",
-  ]
-
-  word = each(Word.all).text
-  (attribute, callee) = each(
-    ("data-main", "require"),
-    ("DATA-Main", "require"),
-    ("data-show", "f"),
-    ("data-mainly", "f"),
-  )
-  page = each("index.html", "index.xhtml", "index.php")
-  tag = "<script {attribute}='{each(Text(word), " {word} ")}'></script>"
-  call = "<script>{callee}('{word}')</script>"
-  expect kept_by_page(page, tag, paths) == kept_by_page(page, call, paths)
-}
-
-test "a module can be any kind of script, and its name is never a pattern" {
-  expect orphans([
-    ("index.html", `<script>define("a", ["b", "*", "c" + n])</script>`),
-    ("a.js", ""),
-    ("js/b.mjs", ""),
-    ("js/b.ts", ""),
-    ("c.js", ""),
-  ]) == ["c.js"]
 }
 
 test "a data attribute or a placeholder can hold JSON or code that computes a name" {

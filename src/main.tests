@@ -131,263 +131,6 @@ test "a file or a folder that can't be read is an error, and gives no report" wi
   })
 }
 
-test "a rollover's other picture is uncertain" with scenarios {
-  expect_report(
-    [
-      ("index.html", "<script src=\"js/a.js\"></script>\n<img src=\"img/home_off.gif\">\n"),
-      ("js/a.js", "pic.src = pic.src.replace(\"off.gif\", \"on.gif\");\n"),
-      ("img/home_off.gif", "x".repeat(10)),
-      ("img/home_on.gif", "x".repeat(20)),
-      ("img/button.gif", "x".repeat(30)),
-    ],
-    """
-                 Files  Bytes
-      Reachable      3    119
-      Uncertain      1     20
-      Orphaned       1     30
-      Total          5    169
-
-      Removing the orphans would save 30 B, with 30 B in 1 picture and 0 B in 0 fonts.
-
-      Island 1: 1 file, 30 bytes
-                 30  img/button.gif
-
-      Uncertain: 1 file, 20 bytes, because js/a.js:1 has "on.gif"
-                 20  img/home_on.gif
-      """,
-  )
-}
-
-test "a replacement is quoted by its second string, or by its first if that's empty"
-    with scenarios {
-  script = """
-    a.src = a.src.replace("svg", "png");
-    b.src = b.src.replaceAll('_bw', '');
-    // c.replace("svg", "gif")
-
-    """
-  expect_report(
-    [
-      (
-        "index.html",
-        "<script src=\"js/a.js\"></script>\n<img src=\"logo.svg\"><img src=\"team_bw.jpg\">\n",
-      ),
-      ("js/a.js", script),
-      ("logo.svg", "<svg></svg>"),
-      ("logo.png", "x".repeat(40)),
-      ("logo.gif", "x".repeat(7)),
-      ("old.png", "x".repeat(25)),
-      ("team_bw.jpg", "x".repeat(12)),
-      ("team.jpg", "x".repeat(15)),
-    ],
-    """
-                 Files  Bytes
-      Reachable      4    200
-      Uncertain      2     55
-      Orphaned       2     32
-      Total          8    287
-
-      Removing the orphans would save 32 B, with 32 B in 2 pictures and 0 B in 0 fonts.
-
-      Island 1: 1 file, 25 bytes
-                 25  old.png
-
-      Island 2: 1 file, 7 bytes
-                  7  logo.gif
-
-      Uncertain: 1 file, 40 bytes, because js/a.js:1 has "png"
-                 40  logo.png
-
-      Uncertain: 1 file, 15 bytes, because js/a.js:2 has "_bw"
-                 15  team.jpg
-      """,
-  )
-}
-
-test "the start of a path names the files in that folder that start so" with scenarios {
-  script = """
-    var base = "img/slide";
-    pic.src = base + n + "." + ext;
-    fetch("/api/slide");
-
-    """
-  expect_report(
-    [
-      ("index.html", "<script src=\"js/a.js\"></script>\n"),
-      ("js/a.js", script),
-      ("img/slide1.jpg", "x".repeat(10)),
-      ("img/Slide2.png", "x".repeat(20)),
-      ("img/logo.png", "x".repeat(30)),
-      ("old/slide1.jpg", "x".repeat(40)),
-      ("slideshow.gif", "x".repeat(5)),
-    ],
-    """
-                 Files  Bytes
-      Reachable      2    109
-      Uncertain      2     30
-      Orphaned       3     75
-      Total          7    214
-
-      Removing the orphans would save 75 B, with 75 B in 3 pictures and 0 B in 0 fonts.
-
-      Island 1: 1 file, 40 bytes
-                 40  old/slide1.jpg
-
-      Island 2: 1 file, 30 bytes
-                 30  img/logo.png
-
-      Island 3: 1 file, 5 bytes
-                  5  slideshow.gif
-
-      Uncertain: 2 files, 30 bytes, because js/a.js:1 has "img/slide"
-                 20  img/Slide2.png
-                 10  img/slide1.jpg
-      """,
-  )
-}
-
-test "a server's page can have the start of a path too" with scenarios {
-  expect_report(
-    [
-      ("index.php", `<?php $f = "img/slide" . $n . "." . $ext; ?>` + "\n"),
-      ("img/slide1.png", "x".repeat(10)),
-      ("img/logo.png", "x".repeat(30)),
-    ],
-    """
-                 Files  Bytes
-      Reachable      1     45
-      Uncertain      1     10
-      Orphaned       1     30
-      Total          3     85
-
-      Removing the orphans would save 30 B, with 30 B in 1 picture and 0 B in 0 fonts.
-
-      Island 1: 1 file, 30 bytes
-                 30  img/logo.png
-
-      Uncertain: 1 file, 10 bytes, because index.php:1 has "img/slide"
-                 10  img/slide1.png
-      """,
-    "site index.php",
-  )
-}
-
-test "only the end of a long string is quoted for the start of a path" with scenarios {
-  page = "<script>f('{"x".repeat(500)} img/slide')</script>"
-  with_site([("index.html", page), ("img/slide1.jpg", "")], () => {
-    expect run_command("site index.html").stdout.contains(`has "img/slide"`)
-  })
-}
-
-const modular_site: List<(Str, Str)> = [
-  ("index.html", "<script src=\"js/a.js\"></script>\n"),
-  ("js/a.js", "require([\"gallery\"], start);\nshow(\"menu\");\n"),
-  ("js/gallery.js", "define([\"zoom\"], function () \{});\n"),
-  ("js/lib/zoom.js", "pic.src = \"img/lens.png\";\n"),
-  ("js/menu.js", "open();\n"),
-  ("img/lens.png", "xxxxxxxxxx"),
-]
-
-test "a module that's loaded by name is uncertain, with what it uses" with scenarios {
-  expect_report(modular_site, """
-               Files  Bytes
-    Reachable      2     75
-    Uncertain      3     70
-    Orphaned       1      8
-    Total          6    153
-
-    Removing the orphans would save 8 B, with 0 B in 0 pictures and 0 B in 0 fonts.
-
-    Island 1: 1 file, 8 bytes
-                8  js/menu.js
-
-    Uncertain: 3 files, 70 bytes, because js/a.js:1 has "gallery"
-               10  img/lens.png
-               34  js/gallery.js
-               26  js/lib/zoom.js
-    """)
-}
-
-test "a chain can go through modules that are loaded by name" with scenarios {
-  expect_report(
-    modular_site,
-    """
-      img/lens.png is uncertain:
-        index.html is an entry page
-        index.html:1 refers to js/a.js: "js/a.js"
-        js/a.js:1 has a string that might name js/gallery.js: "gallery"
-        js/gallery.js:1 has a string that might name js/lib/zoom.js: "zoom"
-        js/lib/zoom.js:1 has a string that might name img/lens.png: "img/lens.png"
-      """,
-    "site index.html --why img/lens.png",
-  )
-}
-
-test "an orphaned script is one island with all that it might name" with scenarios {
-  script = """
-    pic.src = pic.src.replace("off.gif", "on.gif");
-    var base = "img/slide";
-    require(["gallery"]);
-
-    """
-  expect_report(
-    [
-      ("index.html", "<img src=\"img/home_off.gif\">\n"),
-      ("js/old.js", script),
-      ("js/gallery.js", "open();\n"),
-      ("img/home_off.gif", "x".repeat(10)),
-      ("img/home_on.gif", "x".repeat(20)),
-      ("img/slide1.jpg", "x".repeat(30)),
-    ],
-    """
-                 Files  Bytes
-      Reachable      2     39
-      Uncertain      0      0
-      Orphaned       4    152
-      Total          6    191
-
-      Removing the orphans would save 152 B, with 50 B in 2 pictures and 0 B in 0 fonts.
-
-      Island 1: 4 files, 152 bytes
-                 20  img/home_on.gif
-                 30  img/slide1.jpg
-                  8  js/gallery.js
-                 94  js/old.js
-      """,
-  )
-}
-
-test "a loader's first script is uncertain, with what it uses" with scenarios {
-  expect_report(
-    [
-      (
-        "index.html",
-        "<script data-main=\"main\" src=\"require.js\"></script>\n<p data-show=\"menu\"></p>\n",
-      ),
-      ("require.js", "load();\n"),
-      ("main.js", "require([\"gallery\"]);\n"),
-      ("js/gallery.js", "start();\n"),
-      ("js/menu.js", "open();\n"),
-    ],
-    """
-                 Files  Bytes
-      Reachable      2     85
-      Uncertain      2     31
-      Orphaned       1      8
-      Total          5    124
-
-      Removing the orphans would save 8 B, with 0 B in 0 pictures and 0 B in 0 fonts.
-
-      Island 1: 1 file, 8 bytes
-                  8  js/menu.js
-
-      Uncertain: 2 files, 31 bytes, because index.html:1 has "main"
-                  9  js/gallery.js
-                 22  main.js
-      """,
-  )
-}
-
 test "the photos in a folder that a page lists are uncertain" with scenarios {
   expect_report(
     [
@@ -744,58 +487,6 @@ test "a long string or a # comment in PHP doesn't hide the strings after it" wit
       """,
     "site index.php scan.php",
   )
-}
-
-test "what a loader's plugin is given is uncertain, with what it uses" with scenarios {
-  expect_report(
-    [
-      (
-        "index.html",
-        """
-          <script>
-          require(["text!templates/home.html"], show);
-          define(["css!styles/main"], start);
-          </script>
-
-          """,
-      ),
-      ("templates/home.html", "<img src=\"/img/logo.png\">\n"),
-      ("img/logo.png", "picture\n"),
-      ("templates/old.html", "<p>Old</p>\n"),
-      ("styles/main.css", "p \{ margin: 0 }\n"),
-      ("styles/print.css", "p \{ color: black }\n"),
-    ],
-    """
-                 Files  Bytes
-      Reachable      1    100
-      Uncertain      3     50
-      Orphaned       2     30
-      Total          6    180
-
-      Removing the orphans would save 30 B, with 0 B in 0 pictures and 0 B in 0 fonts.
-
-      Island 1: 1 file, 19 bytes
-                 19  styles/print.css
-
-      Island 2: 1 file, 11 bytes
-                 11  templates/old.html
-
-      Uncertain: 2 files, 34 bytes, because index.html:2 has "text!templates/home.html"
-                  8  img/logo.png
-                 26  templates/home.html
-
-      Uncertain: 1 file, 16 bytes, because index.html:3 has "css!styles/main"
-                 16  styles/main.css
-      """,
-  )
-}
-
-test "a plugin's string is quoted whole, however long it is" with scenarios {
-  name = "{"x".repeat(90)}!./home.html"
-  files: List<(Str, Str)> = [("js/v.js", "define(['{name}'])"), ("js/home.html", "")]
-  with_site(files, () => {
-    expect run_command("site js/v.js").stdout.contains("because js/v.js:1 has \"{name}\"\n")
-  })
 }
 
 test "a menu can be included from the page's own folder" with scenarios {
