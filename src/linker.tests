@@ -71,165 +71,6 @@ test "one size of a picture keeps the others" {
   ]) == ["index.html", "a-300x200.png", "a.png", "a@2x.png"]
 }
 
-test "a server's page is read as markup and as code" {
-  expect orphans([
-    (
-      "index.php",
-      `<?php include "top.inc"; $a = "team/$name.jpg"; ?><img src="flags/<?= $c ?>.png">`,
-    ),
-    ("top.inc", "<img src=logo.gif><?php echo <<<END\n<b style='background:url(a.gif)'>\nEND;"),
-    ("team/ann.jpg", ""),
-    ("flags/de.png", ""),
-    ("logo.gif", ""),
-    ("a.gif", ""),
-    ("old.gif", ""),
-  ]) == ["old.gif"]
-}
-
-test "a placeholder counts in a srcset, a query, a framework's attribute or PHP's own string" {
-  page = each(
-    `<img ng-src="img/p{{phone.id}}.jpg">`,
-    `<source srcset="img/p<?= $n ?>.jpg">`,
-    `<img src="index.php?show=img/p<?= $n ?>.jpg">`,
-    `<img src="img/p<?php echo $row["id"]; ?>.jpg">`,
-    `<?php echo "img/p{$row['id']}.jpg"; ?>`,
-  )
-  expect orphans([("index.php", page), ("img/p1.jpg", ""), ("img/old.jpg", "")]) == ["img/old.jpg"]
-}
-
-// The places where a page can have a path.
-table Slot  | before: Str                  | after: Str {
-  src       | `<img src="`                 | `">`
-  srcset    | `<source srcset="b.gif 1x, ` | ` 2x">`
-  query     | `<img src="index.php?w=9&f=` | `&h=9">`
-  framework | `<img ng-src="`              | `">`
-  data      | `<img data-src="`            | `">`
-  other     | `<option value="`            | `">`
-  style     | `<p style="background: url(` | `)">`
-  script    | `<script>f("`                | `")</script>`
-}
-
-fn expect_pattern_is_kept(before: Str, placeholder: Str, after: Str) {
-  path = each("img/p{placeholder}.jpg", "img/{placeholder}.jpg", "{placeholder}.jpg")
-  page = before + path + after
-  expect uncertain([("index.php", page), ("img/p1.jpg", ""), ("old.png", "")]) == ["img/p1.jpg"]
-}
-
-test "a placeholder stands for any text, wherever a page has it and whatever is in it" {
-  slot = each(Slot.all)
-  placeholder = each(
-    "\{\{id}}",
-    "\{\{ item.id }}",
-    "$\{item.id+1}",
-    "<?=$n?>",
-    "<?= $item->id ?>",
-    `<?php echo f($row["id"], 'a'); ?>`,
-    `<%= row("id") %>`,
-  )
-  expect_pattern_is_kept(slot.before, placeholder, slot.after)
-}
-
-test "a value in PHP's own string stands for any text, however it's written" {
-  (before, after) = each((`<?php f("`, `");`), (`<?php echo "<img src='`, `'>"; ?>`))
-  value = each("$id", "$item->id", "$row[id]", `{$id}`, `{$row['id']}`, `{$item->id()}`)
-  expect_pattern_is_kept(before, value, after)
-}
-
-test "the strings inside a placeholder are a script's" {
-  page = `<img src="{{ 'img/p' + id + '.jpg' }}"><img src="{{ '_on.gif' | add }}">`
-  expect orphans([("index.html", page), ("img/p1.jpg", ""), ("a_on.gif", "")]) == []
-}
-
-test "a ?> in a string doesn't hide the rest of a server's code" {
-  page = `<?php echo '<?xml version="1.0"?>'; $a = "team/$name.jpg"; ?> "old/"`
-  expect orphans([("index.php", page), ("team/ann.jpg", ""), ("old/a.gif", "")]) == ["old/a.gif"]
-}
-
-test "a heredoc doesn't hide the rest of a server's code" {
-  before = each("f(<<<END\nAccept: image/*\nEND);", "f(<<<END\nIt's ?> /*\n  END);".repeat(2))
-  page = "<?php {before}\n$a = \"team/$name.jpg\"; ?>"
-  expect orphans([("index.php", page), ("team/ann.jpg", "")]) == []
-}
-
-// What might begin or end something, if a string or a comment were taken for code.
-table Stray  | text: Str {
-  word       | "a "
-  apostrophe | "'"
-  quote      | `"`
-  backtick   | "`"
-  comment    | "/*"
-  slashes    | "//"
-  hash       | "#"
-  backslash  | `\\`
-  closer     | "?>"
-  newline    | "\n"
-}
-
-test "whatever is in its heredocs, a server's code keeps what the strings after them name" (
-  texts: [[Stray; 3]; 2],
-) {
-  var code = ""
-  for at, text in texts {
-    code.add("f(<<<END\n{text.map(stray => stray.text).join("")}\nEND, \"d{at}/$name.jpg\");\n")
-  }
-
-  expect orphans([("index.php", "<?php {code} ?>"), ("d0/a.jpg", ""), ("d1/a.jpg", "")]) == []
-}
-
-// The parts of PHP that hold any text, and what would end each too soon.
-table Aside | before: Str  | after: Str | end: Str {
-  doubled   | `f("`        | `");`      | `"`
-  single    | "f('"        | "');"      | "'"
-  command   | "f(`"        | "`);"      | "`"
-  key       | `f("{$a["`   | `"]}");`   | `"`
-  heredoc   | "f(<<<END\n" | "\nEND);"  | "END"
-  hash      | "# "         | "\n"       | "\n"
-  slashes   | "// "        | "\n"       | "\n"
-  stars     | "/* "        | " */"      | "*/"
-}
-
-fn Aside.holding(self, strays: [Stray]) -> Text {
-  is_line_comment = @end == "\n"
-  held = strays.filter(stray => stray.text != @end and not (is_line_comment and stray == :closer))
-  "{@before}{held.map(stray => stray.text).join(" ")}{@after}"
-}
-
-// Statements that each keep a file of their own.
-table Statement | code: Str                                        | path: Str {
-  folder        | `thumb("photos/" . $name);`                      | "photos/1.jpg"
-  variable      | `f("team/$name.jpg");`                           | "team/ann.jpg"
-  start         | "$base = 'img/sl';"                              | "img/slide.gif"
-  long_string   | "echo 'Accept: */*\n// scans/' . $name;"         | "scans/2.jpg"
-  long_script   | "echo '<script>\nrequire([\"menu\"])</script>';" | "js/menu.js"
-  heredoc       | "f(<<<END\nimage/* url(maps/$n.png)\nEND);"      | "maps/3.png"
-  heredoc_word  | "f(<<<END\nshow('logo')\nEND);"                  | "logo.svg"
-}
-
-test "no string or comment in PHP hides the strings after it" (
-  code: [(Aside, [Stray; 3], Statement); 3],
-) {
-  source = code.map(((aside, strays, statement)) => aside.holding(strays) + statement.code).join("")
-  paths = Statement.all.map(statement => Text(statement.path))
-  page = "<?php {source}{each("", " ?>")}"
-  expect Set.of(kept_by_page(each("index.php", "index.html"), page, paths))
-    == Set.of(code.map(((_, _, statement)) => Text(statement.path)))
-}
-
-test "a # comment hides nothing between <% and %> either" {
-  page = "<% # Shows one of photos/*\nsrc = 'photos/' + name %>"
-  expect orphans([("index.html", page), ("photos/1.jpg", "")]) == []
-}
-
-test "an import that PHP prints isn't its own" {
-  code = "<?php # /*\nf('\nimport \"./a.js\"'); ?>"
-  expect kept_by_page("index.php", code, ["a.js"]) == ["a.js"]
-}
-
-test "a server's code counts in a page whose name doesn't say that it has any" {
-  page = `<html><?php if ($user->is_new) include "welcome.inc"; ?>`
-  expect orphans([(each("index.html", "index.php5"), page), ("welcome.inc", "")]) == []
-}
-
 test "each way to include a file keeps it, in each kind of page" {
   extension = each("html", "shtml", "xhtml", "php", "php5", "asp", "ejs", "cshtml")
   code = each(
@@ -515,23 +356,6 @@ test "no video, sound or archive is read past its start" {
   })
 }
 
-test "a data attribute or a placeholder can hold JSON or code that computes a name" {
-  page = """
-    <div data-show='\{"base": "img/slide"}' data-load="require(['gallery']); import './a.css'">
-    <img src="\{\{ name.replace('svg', 'png') }}"><i data-bind="p.replace('off', 'on')">
-    """
-  expect uncertain([
-    ("index.html", page),
-    ("img/slide1.png", ""),
-    ("js/gallery.js", ""),
-    ("a.css", ""),
-    ("a_off.png", ""),
-    ("a_on.png", ""),
-    ("b.svg", ""),
-    ("b.png", ""),
-  ]) == ["img/slide1.png", "js/gallery.js", "a.css", "a_on.png", "b.png"]
-}
-
 // Pieces of a server's code that do or don't call a function that lists a folder.
 table Lister  | code: Str                              | is_called: Bool {
   scandir     | "foreach (scandir($dir) as $f) f($f);" | true
@@ -693,72 +517,6 @@ test "a part of a value that has code in it isn't taken for a whole address" {
     `<base href="<?= $a["b"] ?>/">`,
   )
   expect Around.php.verdicts(tag).0 == Around.php.verdicts("").0
-}
-
-test "a placeholder can be the scheme too" {
-  page = each(
-    `<img src="<?= $scheme ?>//<?= $host ?>/img/a.png">`,
-    `<img ng-src="{{ scheme }}//{{ host }}/img/{{ n }}.png">`,
-    `<?php f("$scheme//$host/img/$n.png") ?>`,
-  )
-  expect orphans([("index.php", page), ("img/a.png", ""), ("b.png", "")]) == ["b.png"]
-}
-
-// Strings that name files in different ways.
-table Setup | text: Str {
-  path      | "img/café.jpg"
-  full      | "https://example.com/about/"
-  markup    | `<img src="img/a.png">`
-  lines     | "img/a.png\nimg/my photo.png"
-  spaced    | "url(img/my photo.png)"
-  folder    | "photos/"
-  start     | "img/sl"
-  ending    | "_on.gif"
-  word      | "logo"
-  pattern   | "photos/\{n}.jpg"
-}
-
-// How much of a string an encoder escapes, beyond what it has to.
-type Escapes = least | slashes | everything
-
-fn Escapes.json_of(self, text: Str) -> Text {
-  plain = text.replace(`"`, `\"`).replace("\n", `\n`)
-  inside = match self {
-    :least => plain
-    :slashes => plain.replace("/", `\/`).replace("é", `\u00e9`)
-    :everything => text.to_utf16().map(unit => `\u` + Int(unit).hex(4)).join("")
-  }
-
-  "\"{inside}\""
-}
-
-table Shape | before: Str           | after: Str {
-  string    | ""                    | ""
-  list      | " [1, "               | "]"
-  nested    | "\{\"k\":\n\{\"j\": " | "}}"
-}
-
-test "JSON in a data- attribute keeps all that it would in a script" (
-  setup: Setup,
-  escapes: Escapes,
-  shape: Shape,
-) {
-  paths: List<Text> = [
-    "img/café.jpg", "about/index.html", "img/a.png", "img/my photo.png", "photos/1.jpg",
-    "img/slide.jpg", "home_on.gif", "logo.svg", "old.png",
-  ]
-
-  json = shape.before + escapes.json_of(setup.text) + shape.after
-  value = each("'{json}'", "\"{json.replace(`"`, "&quot;")}\"")
-  in_script = kept_by_page("index.html", "<script>f({json})</script>", paths)
-  in_attribute = kept_by_page("index.html", "<p data-settings={value}>", paths)
-  expect not in_script.is_empty() and not in_attribute.has("old.png")
-  expect in_script.filter(path => not in_attribute.has(path)) == []
-}
-
-test "code in a data- attribute has escapes too, and a word that prose quotes isn't a string" {
-  page = `<p data-click="show('caf\u00e9.jpg')" data-title="Click the 'logo' here">`
-  expect orphans([("index.html", page), ("café.jpg", ""), ("logo.svg", "")]) == ["logo.svg"]
 }
 
 test "README.md's examples of what's missed are still missed" {

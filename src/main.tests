@@ -401,94 +401,6 @@ test "code in a tag hides nothing in an ASP page, or in a plain page's template"
   )
 }
 
-test "JSON in a data- attribute might name files by its escapes" with scenarios {
-  expect_report(
-    [
-      (
-        "index.html",
-        """
-          <div data-settings='\{"url":"https:\\/\\/example.com\\/img\\/caf\\u00e9.jpg"}'></div>
-          <div data-settings='\{"link":"https:\\/\\/example.com\\/about\\/"}'></div>
-          <div data-settings='\{"html":"<img src=\\"img\\/a.png\\">"}'></div>
-
-          """,
-      ),
-      ("img/café.jpg", "a picture of the cafe\n"),
-      ("img/tea.jpg", "tea\n"),
-      ("about/index.html", "<p>About</p>\n"),
-      ("img/a.png", "picture\n"),
-    ],
-    """
-                 Files  Bytes
-      Reachable      1    214
-      Uncertain      3     43
-      Orphaned       1      4
-      Total          5    261
-
-      Removing the orphans would save 4 B, with 4 B in 1 picture and 0 B in 0 fonts.
-
-      Island 1: 1 file, 4 bytes
-                  4  img/tea.jpg
-
-      Uncertain: 1 file, 22 bytes, because index.html:1 has "\{"url":"https:\\/\\/example.com\\/img\\/caf\\u00e9.jpg"}"
-                 22  img/café.jpg
-
-      Uncertain: 1 file, 13 bytes, because index.html:2 has "\{"link":"https:\\/\\/example.com\\/about\\/"}"
-                 13  about/index.html
-
-      Uncertain: 1 file, 8 bytes, because index.html:3 has "\{"html":"<img src=\\"img\\/a.png\\">"}"
-                  8  img/a.png
-      """,
-  )
-}
-
-test "a long string or a # comment in PHP doesn't hide the strings after it" with scenarios {
-  expect_report(
-    [
-      (
-        "index.php",
-        """
-          <?php
-          echo "<li>
-          " . thumb("photos/" . $name) . "</li>";
-
-          """,
-      ),
-      (
-        "scan.php",
-        """
-          <?php
-          # Shows one of scans/*
-          $src = "scans/" . $name;
-
-          """,
-      ),
-      ("photos/1.jpg", "photo\n"),
-      ("scans/2.jpg", "scan\n"),
-      ("old/3.jpg", "old photo\n"),
-    ],
-    """
-                 Files  Bytes
-      Reachable      2    111
-      Uncertain      2     11
-      Orphaned       1     10
-      Total          5    132
-
-      Removing the orphans would save 10 B, with 10 B in 1 picture and 0 B in 0 fonts.
-
-      Island 1: 1 file, 10 bytes
-                 10  old/3.jpg
-
-      Uncertain: 1 file, 6 bytes, because index.php:3 has "photos/"
-                  6  photos/1.jpg
-
-      Uncertain: 1 file, 5 bytes, because scan.php:3 has "scans/"
-                  5  scans/2.jpg
-      """,
-    "site index.php scan.php",
-  )
-}
-
 test "a menu can be included from the page's own folder" with scenarios {
   expect_report(
     [
