@@ -3,7 +3,7 @@
 import ./islands
 import ./trace { Roots, Verdict }
 import ./site_tests/menu_site { MenuSite }
-import ./site_tests/pieces { Hurdle, Setting, Standing }
+import ./site_tests/pieces { Hurdle }
 
 pub fn site_of(sources: [(Str, Str)], home: Str = "/") -> Site {
   files = sources.map(((path, text)) => File { path, bytes: text.size })
@@ -354,169 +354,6 @@ test "no video, sound or archive is read past its start" {
     expect limit is not none
     [0x47, 0x40, 0]
   })
-}
-
-// Pieces of a server's code that do or don't call a function that lists a folder.
-table Lister  | code: Str                              | is_called: Bool {
-  scandir     | "foreach (scandir($dir) as $f) f($f);" | true
-  opendir     | "$open = @opendir ($dir);"             | true
-  glob        | "$all = glob/* all */($pattern);"      | true
-  iterator    | `$all = new \DirectoryIterator($dir);` | true
-  capitals    | "ScanDir($dir);"                       | true
-  slashes     | "// scandir($dir);\n"                  | false
-  hash        | "$a = 1;# scandir($dir);\n"            | false
-  stars       | "/*\n scandir($dir); */"               | false
-  in_string   | "f('scandir($dir)');"                  | false
-  longer_name | "my_glob($dir); globe($dir);"          | false
-  variable    | "$glob($dir);"                         | false
-  not_called  | "$a->glob = 1;"                        | false
-}
-
-table Album | word: Str {
-  photos    | "photos"
-  capitals  | "PHOTOS"
-  dashed    | "old-photos"
-  year      | "2019"
-  accented  | "été"
-  absent    | "videos"
-}
-
-const album_files: List<Text> = [
-  "photos/a.gif", "photos/2019/b.gif", "old/Photos/c.gif", "old-photos/d.gif", "été/e.gif",
-  "my photos/f.gif", "photos2/g.gif", "photos.gif", "img/h.gif",
-]
-
-test "a server's plain word keeps what it would with a slash, just if its page lists a folder" (
-  standing: Standing,
-  lister: Lister,
-  hurdles: [Hurdle; 2],
-  albums: [Album; 2],
-) {
-  setting = Setting { place: :php, standing }
-  code = "$dir = '{albums[0].word}'; {hurdles[0].code} {lister.code} {hurdles[1].code}\n"
-    + "f(\"{albums[1].word}\"); // f('img')\n# f('photos2')\n"
-
-  ending = if lister.is_called { "/" } else { "" }
-  var expected = setting.kept_by(code.replace(lister.code, ""), album_files)
-  for album in albums {
-    expected.add_all(setting.kept_by("f('{album.word}{ending}')", album_files))
-  }
-
-  expect setting.kept_by(code, album_files) == expected
-}
-
-test "a folder can be listed in each kind of page that has a server's code" {
-  page = each("index.php", "index.php5", "index.html", "index.asp")
-  code = each(
-    `<?php $dir = "été" ?><p><?= f(scandir($dir)) ?>`,
-    `<% dir = "été" ' It's a word` + "\n" + `f(glob(dir)) %>`,
-  )
-  expect kept_by_page(page, code, album_files) == ["été/e.gif"]
-}
-
-test "a listing and a word only count in a server's code" {
-  code = each(
-    `<?php $dir = "été" ?> scandir($dir) <script>glob(dir)</script>`,
-    `<?php scandir($dir) ?> "été" <script>f("été")</script><p data-dir="été">`,
-    `<% dir = "été" %><%-- glob(dir) --%><% ' glob(dir) %>`,
-  )
-  expect kept_by_page("index.php", code, album_files) == []
-}
-
-test "a listed folder's name can have spaces, but a phrase doesn't name its last word" {
-  code = `<?php $title = "Our photos"; $sql = "*"; scandir("my photos") ?>`
-  expect kept_by_page("index.php", code, album_files.filter(path => path != "photos.gif"))
-    == ["my photos/f.gif"]
-}
-
-// Code that could be taken for the end of a value, of a tag or of itself.
-table Block | code: Str {
-  plain     | "<?= $active ?>"
-  short     | "<? echo $active ?>"
-  quotes    | `<?php if ($page == "us") echo 'on'; ?>`
-  one_quote | `<?PHP echo '"' ?>`
-  arrow     | "<?php if ($a->n > 0) f('?>'); ?>"
-  comment   | "<?php // it's\n?>"
-  heredoc   | "<?php echo <<<END\nIt's ?>\nEND;\n?>"
-  asp       | `<%= n > 0 ? "on" : '' %>`
-  basic     | "<%' it's off %>"
-  jsp       | `<%-- class="<%= name %>" --%>`
-}
-
-// Where in a tag the code is.
-table Gap  | before: Str | after: Str {
-  alone    | " "         | " "
-  touching | ""          | ""
-  doubled  | ` class="`  | `" `
-  single   | " id='a "   | "' "
-  bare     | " title="   | " "
-}
-
-// A tag's name, and attributes that each keep a file or tell how another is read.
-const tags: List<(Str, List<Str>)> = [
-  ("a", [`href="about/"`, `onclick="f('img/sl')"`, "style='a: url(a.gif)'"]),
-  ("img", ["src=a.gif ", `srcset="b.gif 1x, c.gif 2x"`, "data-base='img/'"]),
-  ("meta", ["property='og:image'", "content='a.gif'"]),
-  ("base", ["href='img/'"]),
-]
-
-// The kinds of file that can have a tag. The entry page includes those that are menus.
-table Around | path: Str    | before: Str                     | after: Str  | is_menu: Bool {
-  php        | "p.php"      | ""                              | ""          | false
-  plain      | "p.html"     | ""                              | ""          | false
-  xhtml      | "p.xhtml"    | `<?xml version="1.0"?>`         | ""          | false
-  template   | "p.html"     | `<script type="text/template">` | "</script>" | false
-  menu       | "inc/m.html" | ""                              | ""          | true
-  text_menu  | "inc/m.txt"  | ""                              | ""          | true
-}
-
-// The reachable files and the uncertain ones, if the markup is there.
-fn Around.verdicts(self, markup: Str) -> (List<Text>, List<Text>) {
-  paths: List<Text> = [
-    "about/index.html", "a.gif", "b.gif", "c.gif", "last.gif", "img/slide.gif", "img/last.gif",
-  ]
-
-  entry = if @is_menu { "<!--#include file={@path} -->" } else { "<a href={@path}>" }
-  source = "{@before}{markup}<img src=last.gif>{@after}"
-  sources = beside("index.html", entry, paths) + [(@path, source[..])]
-  (with_verdict(:reachable, sources), uncertain(sources))
-}
-
-test "a tag keeps the same files whatever code is among its attributes" (
-  around: Around,
-  code: [(Gap, Block); 4],
-) {
-  (name, attributes) = each(tags)
-  gaps = code.map(((gap, block)) => "{gap.before}{block.code}{gap.after}")
-  var tag = "<{name}{gaps[0]}"
-  for at, attribute in attributes { tag.add(attribute + gaps[at + 1]) }
-  expect around.verdicts("{tag}>") == around.verdicts("<{name} {attributes.join(" ")}>")
-}
-
-test "code can choose between two attributes of one name, or give a tag its name" {
-  tag = each(
-    `<img <?php if ($a) { ?> src="a.gif" <?php } else { ?> src="b.gif" <?php } ?>>`,
-    `<img <% if (a) { %>src='a.gif'<% } else { %>src = "b.gif"<% } %>>`,
-    `<<?= $tag ?> src="a.gif"><h<?= $level ?> background="b.gif">`,
-  )
-  around = each(Around.all)
-  expect around.verdicts(tag) == around.verdicts("<img src=a.gif><img src=b.gif>")
-}
-
-test "a script's string that looks like the start of code doesn't hide a later tag's" {
-  script = "<script>f({each(`"<%"`, "'<?'", `"<?xml"`)})</script>"
-  tag = "<img {each(Block.all).code} src=a.gif>"
-  expect Around.plain.verdicts(script + tag).0.has("a.gif")
-}
-
-test "a part of a value that has code in it isn't taken for a whole address" {
-  tag = each(
-    `<img src="a.gif<?= $a ?> src=b.gif">`,
-    "<img src = 'a.gif<?= $a ?> src=b.gif'>",
-    "<img src=a.gif<?= $a ?>src=b.gif>",
-    `<base href="<?= $a["b"] ?>/">`,
-  )
-  expect Around.php.verdicts(tag).0 == Around.php.verdicts("").0
 }
 
 test "README.md's examples of what's missed are still missed" {

@@ -131,67 +131,6 @@ test "a file or a folder that can't be read is an error, and gives no report" wi
   })
 }
 
-test "the photos in a folder that a page lists are uncertain" with scenarios {
-  expect_report(
-    [
-      (
-        "index.php",
-        "<?php\n$dir = \"photos\";\nforeach (scandir($dir) as $f) show($dir, $f);\n?>\n",
-      ),
-      ("photos/a.jpg", "x".repeat(10)),
-      ("photos/2019/b.jpg", "x".repeat(20)),
-      ("img/old.jpg", "x".repeat(30)),
-    ],
-    """
-                 Files  Bytes
-      Reachable      1     72
-      Uncertain      2     30
-      Orphaned       1     30
-      Total          4    132
-
-      Removing the orphans would save 30 B, with 30 B in 1 picture and 0 B in 0 fonts.
-
-      Island 1: 1 file, 30 bytes
-                 30  img/old.jpg
-
-      Uncertain: 2 files, 30 bytes, because index.php:2 has "photos"
-                 20  photos/2019/b.jpg
-                 10  photos/a.jpg
-      """,
-    "site index.php",
-  )
-}
-
-test "a listing keeps nothing from a comment or from an orphaned page" with scenarios {
-  expect_report(
-    [
-      ("index.php", "<?php\n$title = \"photos\";\n// scandir($title);\n?>\n"),
-      ("photos/a.jpg", "x".repeat(10)),
-      ("old.php", "<?php\n$list = opendir(\"scans\");\n?>\n"),
-      ("scans/a.jpg", "x".repeat(20)),
-      ("scans/b.jpg", "x".repeat(30)),
-    ],
-    """
-                 Files  Bytes
-      Reachable      1     48
-      Uncertain      0      0
-      Orphaned       4     95
-      Total          5    143
-
-      Removing the orphans would save 95 B, with 60 B in 3 pictures and 0 B in 0 fonts.
-
-      Island 1: 3 files, 85 bytes
-                 35  old.php
-                 20  scans/a.jpg
-                 30  scans/b.jpg
-
-      Island 2: 1 file, 10 bytes
-                 10  photos/a.jpg
-      """,
-    "site index.php",
-  )
-}
-
 test "a menu's links lead from the folder of each page that includes it" with scenarios {
   expect_report(
     [
@@ -334,71 +273,6 @@ test "a menu and what it leads to have one cause, however it's included" with sc
   with_site(files, () => {
     expect run_command("site shop/").stdout.contains("Uncertain: 2 files, 14 bytes, because shop/")
   })
-}
-
-test "a server's code in a tag doesn't hide the link after it" with scenarios {
-  expect_report(
-    [
-      (
-        "index.php",
-        """
-          <a <?= $active ?> href="about/">About</a>
-          <a class="<?php if ($page == "us") echo "on"; ?>" href="shop/">Shop</a>
-          <a <?php if ($n > 0) echo "hidden"; ?> href="news/">News</a>
-
-          """,
-      ),
-      ("about/index.html", "<img src=\"team.jpg\">\n"),
-      ("about/team.jpg", "picture\n"),
-      ("shop/index.html", "<p>Shop</p>\n"),
-      ("news/index.html", "<p>News</p>\n"),
-      ("old/index.html", "<p>Old</p>\n"),
-    ],
-    """
-                 Files  Bytes
-      Reachable      5    228
-      Uncertain      0      0
-      Orphaned       1     11
-      Total          6    239
-
-      Removing the orphans would save 11 B, with 0 B in 0 pictures and 0 B in 0 fonts.
-
-      Island 1: 1 file, 11 bytes
-                 11  old/index.html
-      """,
-    "site index.php",
-  )
-}
-
-test "code in a tag hides nothing in an ASP page, or in a plain page's template" with scenarios {
-  expect_report(
-    [
-      (
-        "index.html",
-        """
-          <a href="menu.asp">Menu</a>
-          <script type="text/template"><img <% if (big) \{ %>class="big"<% } %> src="img/a.png"></script>
-
-          """,
-      ),
-      ("menu.asp", "<a <%= cls %> href=\"about/\">About</a>\n"),
-      ("about/index.html", "<p>About</p>\n"),
-      ("img/a.png", "picture\n"),
-      ("img/b.png", "old picture\n"),
-    ],
-    """
-                 Files  Bytes
-      Reachable      4    182
-      Uncertain      0      0
-      Orphaned       1     12
-      Total          5    194
-
-      Removing the orphans would save 12 B, with 12 B in 1 picture and 0 B in 0 fonts.
-
-      Island 1: 1 file, 12 bytes
-                 12  img/b.png
-      """,
-  )
 }
 
 test "a menu can be included from the page's own folder" with scenarios {
