@@ -284,3 +284,101 @@ test "a path can go on after a server's page, but not after a plain one" with sc
       """,
   )
 }
+
+test "a base, an import and a conditional comment are followed, and other comments aren't"
+    with scenarios {
+  expect_report(
+    [
+      (
+        "index.html",
+        """
+          <base href="v2/">
+          <link rel="stylesheet" href="a.css?v=2">
+          <img srcset="hero-640w.jpg 640w">
+          <!--[if IE]><img src="ie.gif"><![endif]-->
+          <!-- <img src="sale.gif"> -->
+
+          """,
+      ),
+      ("v2/a.css", "@import \"fonts/all.css\";\n/* url(sale.gif) */\n"),
+      ("v2/fonts/all.css", "@font-face \{ src: url(new.woff2) }\n"),
+      ("v2/fonts/new.woff2", "a font\n"),
+      ("v2/fonts/old.woff", "an older font\n"),
+      ("v2/hero-640w.jpg", "small\n"),
+      ("v2/hero.jpg", "full size\n"),
+      ("v2/ie.gif", "ie\n"),
+      ("v2/sale.gif", "sale\n"),
+      ("v2/sale@2x.gif", "larger sale\n"),
+      ("a.css", "p \{ margin: 0 }\n\n\n\n"),
+    ],
+    """
+                 Files  Bytes
+      Reachable      7    272
+      Uncertain      0      0
+      Orphaned       4     50
+      Total         11    322
+
+      Removing the orphans would save 50 B, with 17 B in 2 pictures and 14 B in 1 font.
+
+      Island 1: 1 file, 19 bytes
+                 19  a.css
+
+      Island 2: 2 files, 17 bytes
+                  5  v2/sale.gif
+                 12  v2/sale@2x.gif
+
+      Island 3: 1 file, 14 bytes
+                 14  v2/fonts/old.woff
+      """,
+  )
+}
+
+test "with --url, each kind of address that leads to no file has its own heading" with scenarios {
+  expect_report(
+    [
+      (
+        "index.html",
+        """
+          <img src="https://example.com/blog/img/a.png">
+          <img src="//cdn.example.org/img/b.png">
+          <img src="IMG/C.PNG">
+          <img src="img/d-300x200.jpg">
+          <a href="files/">Files</a>
+          <a href="contact.html">Contact</a>
+
+          """,
+      ),
+      ("img/a.png", "a\n"),
+      ("img/b.png", "bb\n"),
+      ("img/c.png", "ccc\n"),
+      ("img/d.jpg", "dddd\n"),
+      ("files/2019/e.zip", "eeeee\n"),
+      ("old/contact.html", "<p>Old</p>\n"),
+    ],
+    """
+                 Files  Bytes
+      Reachable      2    203
+      Uncertain      4     18
+      Orphaned       1     11
+      Total          7    232
+
+      Removing the orphans would save 11 B, with 0 B in 0 pictures and 0 B in 0 fonts.
+
+      Island 1: 1 file, 11 bytes
+                 11  old/contact.html
+
+      Uncertain: 1 file, 6 bytes, because index.html:5 has "files/"
+                  6  files/2019/e.zip
+
+      Uncertain: 1 file, 5 bytes, because index.html:4 has "img/d-300x200.jpg"
+                  5  img/d.jpg
+
+      Uncertain: 1 file, 4 bytes, because index.html:3 has "IMG/C.PNG"
+                  4  img/c.png
+
+      Uncertain: 1 file, 3 bytes, because index.html:2 has "//cdn.example.org/img/b.png"
+                  3  img/b.png
+      """,
+    "site index.html --url https://example.com/blog/",
+  )
+}

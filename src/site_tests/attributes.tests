@@ -180,3 +180,50 @@ test "JSON in a data- attribute might name files by its escapes" with scenarios 
       """,
   )
 }
+
+test "a heading quotes an attribute whole, a placeholder's string, or part of a long text"
+    with scenarios {
+  expect_report(
+    [
+      (
+        "index.html",
+        """
+          <p data-a='\{"k":"img\\/a.png"}'>
+          <p data-b="\{\{ 'team/' + id + '.jpg' }}">
+          <script>f("A caption that goes on for so long that a heading would have no room for it: img/c.png")</script>
+          <!--#include                                                                      virtual="/nav.html?page=home" -->
+
+          """,
+      ),
+      ("img/a.png", "a\n"),
+      ("team/ann.jpg", "ann\n"),
+      ("img/c.png", "ccccc\n"),
+      ("nav.html", "<p>Menu</p>\n"),
+      ("img/old.png", "old\n"),
+    ],
+    """
+                 Files  Bytes
+      Reachable      1    298
+      Uncertain      4     24
+      Orphaned       1      4
+      Total          6    326
+
+      Removing the orphans would save 4 B, with 4 B in 1 picture and 0 B in 0 fonts.
+
+      Island 1: 1 file, 4 bytes
+                  4  img/old.png
+
+      Uncertain: 1 file, 12 bytes, because index.html:4 has "/nav.html"
+                 12  nav.html
+
+      Uncertain: 1 file, 6 bytes, because index.html:3 has "img/c.png"
+                  6  img/c.png
+
+      Uncertain: 1 file, 4 bytes, because index.html:2 has "team/….jpg"
+                  4  team/ann.jpg
+
+      Uncertain: 1 file, 2 bytes, because index.html:1 has "\{"k":"img\\/a.png"}"
+                  2  img/a.png
+      """,
+  )
+}

@@ -507,3 +507,52 @@ test "a decision drops a computed include, but not one from the page's own folde
     }
   })
 }
+
+test "a computed include's heading quotes its block, and a decision can copy that" with scenarios {
+  files: List<(Str, Str)> = [
+    ("index.php", "<?php include $root . \"/inc/nav.php\"; ?>\n"),
+    ("inc/nav.php", "<p>Menu</p>\n"),
+    ("old.gif", "old\n"),
+  ]
+
+  with_site(files, () => {
+    expect run_command("site index.php") == CommandResult {
+      stdout: """
+                   Files  Bytes
+        Reachable      1     41
+        Uncertain      1     12
+        Orphaned       1      4
+        Total          3     57
+
+        Removing the orphans would save 4 B, with 4 B in 1 picture and 0 B in 0 fonts.
+
+        Island 1: 1 file, 4 bytes
+                    4  old.gif
+
+        Uncertain: 1 file, 12 bytes, because index.php:1 has "?php include $root . "/inc/nav.php"; ?"
+                   12  inc/nav.php
+
+        """,
+    }
+
+    scenarios.write_file(
+      "decisions.txt",
+      "index.php:1 has \"?php include $root . \"/inc/nav.php\"; ?\" means inc/nav.php\n",
+    )
+    expect run_command("site index.php --decisions decisions.txt") == CommandResult {
+      stdout: """
+                   Files  Bytes
+        Reachable      2     53
+        Uncertain      0      0
+        Orphaned       1      4
+        Total          3     57
+
+        Removing the orphans would save 4 B, with 4 B in 1 picture and 0 B in 0 fonts.
+
+        Island 1: 1 file, 4 bytes
+                    4  old.gif
+
+        """,
+    }
+  })
+}

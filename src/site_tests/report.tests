@@ -1,6 +1,6 @@
 // What the report prints: its table, its islands and its Uncertain sections.
 import server/scenarios { CommandResult, run_command }
-import ../main { layered_site, small_site, with_site }
+import ../main { expect_report, layered_site, small_site, with_site }
 
 test "the report counts every file once" with scenarios {
   with_site(small_site, () => {
@@ -109,4 +109,49 @@ test "only uncertain files in one hidden folder at the top share a line" with sc
 
       """)
   })
+}
+
+test "what's kept by custom or as a copy has a heading for each reason" with scenarios {
+  expect_report(
+    [
+      ("index.html", "<script src=\"app.js\"></script>\n"),
+      ("app.js", "start();\n"),
+      ("app.js.map", "\{}\n"),
+      ("app.js.gz", "zip\n"),
+      ("old.js", "stop();\n"),
+      ("old.js.map", "\{ }\n"),
+      ("404.html", "<img src=\"/lost.png\">\n"),
+      ("lost.png", "lost\n"),
+      ("old/favicon.ico", "icon\n"),
+      (".htaccess", "Options -Indexes\n"),
+    ],
+    """
+                 Files  Bytes
+      Reachable      2     40
+      Uncertain      5     51
+      Orphaned       3     17
+      Total         10    108
+
+      Removing the orphans would save 17 B, with 5 B in 1 picture and 0 B in 0 fonts.
+
+      Island 1: 2 files, 12 bytes
+                  8  old.js
+                  4  old.js.map
+
+      Island 2: 1 file, 5 bytes
+                  5  old/favicon.ico
+
+      Uncertain: 2 files, 27 bytes, because each is asked for by name, by browsers, crawlers or hosts, or is used by one that is
+                 22  404.html
+                  5  lost.png
+
+      Uncertain: 1 file, 17 bytes, because each is hidden, for a server or a tool, or is used by one that is
+                 17  .htaccess
+
+      Uncertain: 2 files, 7 bytes, because each is a copy or a map of a file that's in use
+                  4  app.js.gz
+                  3  app.js.map
+      """,
+    "site site/",
+  )
 }

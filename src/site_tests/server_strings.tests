@@ -154,3 +154,55 @@ test "a long string or a # comment in PHP doesn't hide the strings after it" wit
     "site index.php scan.php",
   )
 }
+
+test "each reading of a server's page adds what only it finds" with scenarios {
+  expect_report(
+    [
+      (
+        "index.php",
+        """
+          <img <?php if ($day) \{ ?> src="sun.gif" <?php } else \{ ?> src="moon.gif" <?php } ?>>
+          <?php
+          if ($n > 0) echo "<img src='new.gif'>";
+          # f("scans/" . $n);
+          // See notes.pdf
+          ?>
+          <a href="short.html">Short</a> <a href="old.php5">Old</a>
+
+          """,
+      ),
+      ("sun.gif", "sun\n"),
+      ("moon.gif", "moon\n"),
+      ("new.gif", "new\n"),
+      ("scans/1.jpg", "a scan\n"),
+      ("notes.pdf", "notes\n"),
+      ("short.html", "<a <? echo $on ?> href=\"about/\">About</a>\n"),
+      ("about/index.html", "<p>About</p>\n"),
+      ("old.php5", "<?php\n\ninclude \"top.inc\";\n"),
+      ("top.inc", "<p>Top</p>\n"),
+      ("unused.gif", "unused\n"),
+    ],
+    """
+                 Files  Bytes
+      Reachable      7    323
+      Uncertain      3     24
+      Orphaned       1      7
+      Total         11    354
+
+      Removing the orphans would save 7 B, with 7 B in 1 picture and 0 B in 0 fonts.
+
+      Island 1: 1 file, 7 bytes
+                  7  unused.gif
+
+      Uncertain: 1 file, 11 bytes, because old.php5:3 has "top.inc"
+                 11  top.inc
+
+      Uncertain: 1 file, 7 bytes, because index.php:4 has "scans/"
+                  7  scans/1.jpg
+
+      Uncertain: 1 file, 6 bytes, because index.php:5 has "// See notes.pdf"
+                  6  notes.pdf
+      """,
+    "site index.php",
+  )
+}

@@ -1,6 +1,6 @@
 // What --why prints. Its lines on decisions and includes are tested with those.
 import server/scenarios { CommandResult, run_command }
-import ../main { layered_site, with_site }
+import ../main { expect_report, layered_site, with_site }
 
 fn expect_why(names: Str, explanation: Str) {
   with_site(layered_site, () => {
@@ -73,4 +73,52 @@ test "what's kept by custom is uncertain, with what it uses" with scenarios {
 
       """
   })
+}
+
+test "each kind of guess has its own words in a chain" with scenarios {
+  expect_report(
+    [
+      (
+        "index.html",
+        """
+          <a href="shop/">Shop</a>
+          <img src="IMG/A.PNG">
+          <img src="https://cdn.example.org/b.png">
+          <img src="team/\{\{ name }}.jpg">
+
+          """,
+      ),
+      ("shop/index.php", "<?php\ninclude __DIR__ . \"/../inc/nav.php\";\n"),
+      ("inc/nav.php", "<a href=\"sale/\">Sale</a>\n"),
+      ("shop/sale/index.html", "<p>Sale</p>\n"),
+      ("img/a.png", "a\n"),
+      ("img/a@2x.png", "aa\n"),
+      ("b.png", "b\n"),
+      ("team/ann.jpg", "ann\n"),
+      ("old.html", "<img src=\"old.gif\">\n"),
+      ("old.gif", "old\n"),
+    ],
+    """
+      shop/sale/index.html is uncertain:
+        index.html is an entry page
+        index.html:1 refers to shop/index.php: "shop/"
+        shop/index.php:2 includes inc/nav.php, which has an address that might lead to shop/sale/index.html: "/../inc/nav.php"
+
+      img/a@2x.png is uncertain:
+        index.html is an entry page
+        index.html:2 has an address that leads to no file, and might mean img/a@2x.png: "IMG/A.PNG"
+
+      b.png is uncertain:
+        index.html is an entry page
+        index.html:3 has an address on another host, which might serve b.png: "https://cdn.example.org/b.png"
+
+      team/ann.jpg is uncertain:
+        index.html is an entry page
+        index.html:4 has a template that might name team/ann.jpg: "team/\{\{ name }}.jpg"
+
+      old.gif is an orphan. Only orphans refer to it:
+        old.html:1 refers to old.gif: "old.gif"
+      """,
+    "site index.html --why shop/sale/ --why img/a@2x.png --why b.png --why team/ann.jpg --why old.gif",
+  )
 }
