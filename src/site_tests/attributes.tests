@@ -1,7 +1,7 @@
 // The placeholders, JSON and code in an attribute's value.
-import server/scenarios
+import server/scenarios { run_command }
 import ../linker { kept_by_page, orphans, uncertain }
-import ../main { expect_report }
+import ../main { expect_report, with_site }
 
 // The places where a page can have a path.
 table Slot  | before: Str                  | after: Str {
@@ -226,4 +226,11 @@ test "a heading quotes an attribute whole, a placeholder's string, or part of a 
                   2  img/a.png
       """,
   )
+}
+
+test "what an attribute's code works out is quoted before what its strings spell" with scenarios {
+  page = `<p data-all='["img\/\u0073lide1.jpg", "img/sl"]'>`
+  with_site([("index.html", page), ("img/slide1.jpg", "")], () => {
+    expect run_command("site index.html").stdout.contains(`because index.html:1 has "img/sl"`)
+  })
 }

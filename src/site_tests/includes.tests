@@ -371,3 +371,32 @@ test "a heading quotes just the string of a plain include" with scenarios {
     expect run_command("site index.php").stdout.contains("because index.php:1 has \"nav.php\"\n")
   })
 }
+
+// Even a link that's written as an include is, on its line, goes before the page's other links.
+test "an include's heading goes first, whatever else has it" with scenarios {
+  files: List<(Str, Str)> = [
+    ("index.php", "<a href=b.html>\n<a href=a.html><?php include 'a.html' ?>"),
+    ("a.html", "<img src=c.gif>"),
+    ("b.html", "<img src=c.gif>"),
+    ("c.gif", ""),
+  ]
+
+  with_site(files, () => {
+    expect run_command("site index.php --why c.gif").stdout.contains("a.html:1 refers to c.gif")
+  })
+}
+
+test "of a page's two encodings, the include's heading is in UTF-8" with scenarios {
+  page = "<meta charset=iso-8859-1><?php include 'é/nav.php' ?>"
+  with_site([("index.php", page), ("nav.php", "")], () => {
+    expect run_command("site index.php").stdout.contains(`because index.php:1 has "é/nav.php"`)
+  })
+}
+
+test "an include between <? and ?> is followed in a plain page, even inside a frame's markup" {
+  code = each(
+    "<? include '../inc/nav.html' ?>",
+    `<iframe srcdoc="&lt;? include '../inc/nav.html' ?>"></iframe>`,
+  )
+  expect keeps_cart("index.html", code)
+}
