@@ -1,7 +1,7 @@
 // Tells from a file's name what's in it, and reads what it mentions.
 import extra/mime
+import ./code_blocks
 import ./css
-import ./mention { Lines, Mention }
 import ./page { Page }
 import ./plain_text
 import ./script
@@ -118,18 +118,16 @@ fn scan_server_page(text: Str) -> Page {
 
 // A server can be set up to run the code in an .html file too, and a script's templates have <% %>.
 fn scan_markup(text: Str) -> Page {
-  has_code = ["<?php", "<?=", "<%"].any(opener => text.contains(opener))
-  if has_code { return scan_with_code(text) }
+  if code_blocks.has_sure_opener(text) { return scan_with_code(text) }
   var found = page.scan(text)
-  if text.contains("<?") { add_markup_around_code(edit found, text) }
+  if code_blocks.has_php_opener(text) { add_markup_around_code(edit found, text) }
   found.includes.append(ssi.includes(text))
   found
 }
 
 fn scan_with_code(text: Str) -> Page {
   var found = page.scan(text)
-  found.mentions.append(scan_code_blocks(text, "<?", "?>"))
-  found.mentions.append(scan_code_blocks(text, "<%", "%>"))
+  found.mentions.append(server_code.as_scripts(text))
   found.add_new(server_code.strings(text))
   add_markup_around_code(edit found, text)
   add_server_work(edit found, text)
@@ -146,24 +144,11 @@ fn add_server_work(edit found: Page, text: Str) {
 // To HTML, a quote or a > in the code ends a value or a tag too soon, so the markup is read again
 // without the code. The first reading still counts, since it has the tags that the code prints.
 fn add_markup_around_code(edit found: Page, text: Str) {
-  markup = server_code.replace_blocks(text, page.code_mark)
+  markup = code_blocks.replace_blocks(text, page.code_mark)
   if markup == text { return }
   around = page.scan(markup)
   found.add_new(around.mentions)
   if found.base is none and around.base is some(base) and not base.contains(page.code_mark) {
     found.base = base
   }
-}
-
-// Reads each block as JavaScript, up to its first closer. That suits a template's code, and a stray
-// quote in one block can't hide the next.
-fn scan_code_blocks(text: Str, opener: Str, closer: Str) -> List<Mention> {
-  var found = List<Mention>(), lines = Lines(text.bytes, 1), rest = text
-  while rest.cut_text(opener).1 is some(block) {
-    (code, after) = block.cut_text(closer)
-    found.append(script.scan(code, lines.line_at(text.size - block.size)))
-    rest = after else ""
-  }
-
-  found
 }

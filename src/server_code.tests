@@ -1,3 +1,5 @@
+import ./code_blocks
+
 table Piece | text: Str {
   php_start | "<?php "
   php_end   | "?>"
@@ -25,12 +27,8 @@ test "no page makes the reader panic" (pieces: List<Piece>) {
   _ = listed_folders(page)
   _ = includes(page)
   _ = strings(page)
-  _ = replace_blocks(page, "")
-}
-
-test "a block ends at the first ?> that isn't in a string or between /* and */" {
-  code = each("", `f('?>', "?>")`, `'\'?>\\'`, "'\n?>'", "/* ?> */", "// it's", "# it's\n'?>'")
-  expect php_size("{code}?> it's ?>") == code.size
+  _ = as_scripts(page)
+  _ = code_blocks.replace_blocks(page, "")
 }
 
 test "any text can be scanned" (text: Text) { _ = strings("<?php '?>{text}") }
