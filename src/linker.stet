@@ -13,6 +13,7 @@ import ./listing
 import ./mention { Include, Mention, Replacement }
 import ./page { Page }
 import ./path_index { PathIndex }
+import ./readings
 import ./script
 import ./site { Reference, Relation, Site }
 
@@ -61,7 +62,7 @@ pub fn link<E>(
     linker.add_link(position, file)
     bytes = linker.read(file, contents) else continue
     own = linker.location_of(position)
-    for page in formats.scan(formats.format_of(file.path), bytes) {
+    for page in readings.scan(formats.format_of(file.path), bytes) {
       base = address.resolve(own, page.base else "") else own
       for mention in page.mentions { linker.add_mention(position, base, mention) }
       linker.add_includes(edit inclusions, position, page, contents)

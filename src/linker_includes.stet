@@ -153,11 +153,10 @@ fn Linker.read_fragment<E>(
 ) -> Fragment {
   bytes = @read(@files[file], contents) else return Fragment {}
 
-  // Whatever its name, a file that's put into a page is part of a page.
   format = formats.format_of(@files[file].path)
   var fragment = Fragment { has_references: format != :unknown }, written = Map<Text, Bool>()
   own = @meanings.filter(meaning => meaning.scope.files.matches(@files[file].path))
-  for page in formats.scan(if fragment.has_references { format } else { :server_page }, bytes) {
+  for page in readings.scan_included(format, bytes) {
     if page.base is some(base) { fragment.bases.push(base) }
     fragment.includes.extend(page.includes)
     for mention in page.mentions {

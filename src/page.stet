@@ -4,10 +4,17 @@ import ./clues
 import ./css
 import ./mention { Include, Kind, Lines, Mention }
 import ./script
-import ./server_code
 
 // `base` is the address in the page's first <base>, which all the others are relative to.
-pub data Page { mentions: List<Mention> = [], includes: List<Include> = [], base: Text? = none }
+pub data Page {
+  mentions: List<Mention> = [],
+  includes: List<Include> = [],
+  base: Text? = none,
+  code_comments: List<CodeComment> = [],
+}
+
+// HTML takes what goes from a <? to the next > for a comment. `text` begins with that <?.
+pub data CodeComment { text: Text, line: Int }
 
 pub fn scan(source: Str) -> Page {
   var page = Page {}
@@ -128,13 +135,7 @@ fn Page.add_comment(edit self, text: Str, line: Int, depth: Int) {
     @add(:text, text, line)  // It's a server-side include, or an XML style sheet.
   }
 
-  // HTML takes the start of a PHP block for a comment. This finds its includes even in a page that
-  // isn't known to have code.
-  if text.starts_with("?") {
-    for each in server_code.includes("<{text}") {
-      @includes.push(Include { ..each, line: line + each.line - 1 })
-    }
-  }
+  if text.starts_with("?") { @code_comments.push(CodeComment { text: "<{text}", line }) }
 }
 
 fn element_content(tag: html.Tag) -> Content {
