@@ -1,15 +1,12 @@
 // Picks out the parts of a string that could be paths. A script's string may be a path, part of
-// one, or a piece of markup with several in it. In a clue, a * stands for any text.
+// one, or a piece of markup with several in it. A clue is such a part, in which a * stands
+// for any text.
 
 import ./address { path_ends }
-
-// Stands in a script's string for a value that's only known when the script runs.
-pub const unknown = "…"
+import ./unknowns { ellipsis, has_placeholder }
 
 const quotes = ascii_set("\"'`")
 const separators = ascii_set(" \t\r\n\"'`<>()[]\{},;|=?#&")
-const name_bytes = ascii_set_where(c => c.is_letter() or c.is_digit() or c is '_' | '.' | '$')
-const variable_bytes = ascii_set_where(c => c.is_letter() or c.is_digit() or c == '_')
 
 // The clues in a string that a script could use whole, or join to others.
 pub fn in_string(text: Str) -> List<Text> {
@@ -80,7 +77,7 @@ pub fn after_scheme(text: Str) -> Str? {
 // The same, if the address begins as location.protocol + "//" does.
 pub fn after_unknown_scheme(text: Str) -> Str? {
   (scheme, some(remote)) = text.cut_text("//") else return none
-  is_unknown = scheme.ends_with("*") or scheme.ends_with(unknown)
+  is_unknown = scheme.ends_with("*") or scheme.ends_with(ellipsis)
   if is_unknown and not scheme.has('/') { remote } else { none }
 }
 
@@ -98,10 +95,8 @@ fn paths_from_unknowns(clue: Str) -> List<Str> {
   paths
 }
 
-// A string's own stars belong to regular expressions and media types, and "</a>" isn't a path.
-fn mark_unknowns(text: Str) -> Text {
-  mark_placeholders(text.replace("*", " ").replace(unknown, "*")).replace("</", "<")
-}
+// "</a>" isn't a path.
+fn mark_unknowns(text: Str) -> Text { unknowns.as_stars(text).replace("</", "<") }
 
 // The end of a string such as "../img/slide", on either side of its last slash. The folder's name
 // is at the end of `before`. In a sum such as "img/slide" + n + ".jpg", `name` goes on past its
@@ -142,7 +137,7 @@ pub fn in_text(text: Str) -> List<Text> {
   var found = Set<Text>()
   for part in [text] + text.split_in(quotes) + text.split_in(separators) {
     name = trimmed(part).trim_end_chars(sentence_ends)
-    if is_file_name(name) and not name.contains(unknown) { found.add(name) }
+    if is_file_name(name) and not name.contains(ellipsis) { found.add(name) }
   }
 
   found.keys()
@@ -177,6 +172,9 @@ pub fn is_file_name(path: Str) -> Bool {
     and extension.bytes.all(c => c.is_letter() or c.is_digit())
 }
 
+// The same for a clue, whose stars may stand for letters.
+pub fn may_be_file_name(clue: Str) -> Bool { is_file_name(clue.replace("*", "x")) }
+
 // Without a letter or a digit, as in "/" or a + "." + b, a string says nothing about any one file.
 pub fn has_name(path: Str) -> Bool {
   path.bytes.any(c => c.is_letter() or c.is_digit() or c >= 128)
@@ -198,64 +196,6 @@ fn add_path(edit found: Set<Text>, path: Str) {
   if not path.has('/') { return }
 
   // "img/flags" may be a folder, and what's unknown in base + "img/a.png" may end with a slash.
-  if not path.ends_with("*") and not is_file_name(path.replace("*", "x")) { found.add("{path}/*") }
+  if not path.ends_with("*") and not may_be_file_name(path) { found.add("{path}/*") }
   if path.strip_prefix("*") is some(rest) and not rest.starts_with("/") { found.add("*/{rest}") }
 }
-
-// Puts a * for each place that a template fills in, such as {name}, {{ name }}, <?= f() ?>, $name
-// or %s.
-fn mark_placeholders(text: Str) -> Text {
-  var marked = List<u8>(), rest = text.bytes
-  while rest.first() is some(c) {
-    size = placeholder_size(rest)
-    marked.push(if size is none { c } else { '*' })
-    rest = rest[size else 1..]
-  }
-
-  marked.utf8_lossy()
-}
-
-const tag_brackets: List<(Text, Text)> = [
-  ("\{\{", "}}"),
-  ("\{%", "%}"),
-  ("<?", "?>"),
-  ("<%", "%>"),
-  ("$\{", "}"),
-  ("\{$", "}"),
-]
-
-// A tag's end is only looked for this far ahead, so that unclosed ones don't take quadratic time.
-const max_tag_bytes = 256
-
-fn placeholder_size(text: [u8]) -> Int? {
-  if text.first() is not some('{' | '<' | '$' | '%') { return none }
-  for (opener, closer) in tag_brackets {
-    if text.starts_with(opener) {
-      return try text.first_items(max_tag_bytes).find_bytes(closer) + closer.size
-    }
-  }
-
-  match text {
-    ['{', ..] => {
-      end = text.skip(1, name_bytes)
-      if end > 1 and text.get(end) == '}' { end + 1 } else { none }
-    }
-    ['$', c, ..] if variable_bytes.has(c) => variable_size(text)
-    ['%', 's', ..] => 2
-    ['%', '0', '1'..='9', 'd', ..] => 4
-    ['%', 'd', ..] if text.get(2)?.to_digit(16) is none => 2  // %d0 is an escape in an address.
-    else => none
-  }
-}
-
-// In PHP's strings, a variable may go on with one property or index, as $row->id and $row[id] do.
-fn variable_size(text: [u8]) -> Int {
-  end = text.skip(1, variable_bytes)
-  match text[end..] {
-    ['-', '>', ..] => text.skip(end + 2, variable_bytes)
-    ['[', ..] => end + 1 + (text[end..].first_items(max_tag_bytes).find(']') else return end)
-    else => end
-  }
-}
-
-pub fn has_placeholder(text: Str) -> Bool { mark_placeholders(text) != text }

@@ -7,16 +7,18 @@ import ./folder { File }
 import ./formats
 import ./mention { Replacement }
 import ./path_index { PathIndex, fold }
+import ./unknowns { without_stars }
 
 // Returns the files in order, each once. `home` is the path that the folder is served at.
-pub fn from_string(index: PathIndex, files: [File], clue: Str, home: Str = "/") -> List<Size> {
-  var found = readings_of(clue).flat_map(written => from_reading(index, files, clue, written, home))
+pub fn from_clue(index: PathIndex, files: [File], clue: Str, home: Str = "/") -> List<Size> {
+  var found =
+    spellings_of(clue).flat_map(written => from_spelling(index, files, clue, written, home))
   found.sort()
   found.dedup()
   found
 }
 
-fn from_reading(
+fn from_spelling(
   index: PathIndex,
   files: [File],
   clue: Str,
@@ -28,21 +30,21 @@ fn from_reading(
     // What was found so far is deeper in the site, and may be an old copy. But "/flags/*.png"
     // mustn't go on to name every PNG.
     if not found.is_empty() and (written.is_relative or tail.path.starts_with("*")) { break }
-    named = from_string_tail(index, files, clue, tail)
+    named = from_clue_tail(index, files, clue, tail)
     found.extend(named)
     if named.is_empty() { continue }
     from_top = Tail { ..tail, is_from_top: true }
-    if not from_string_tail(index, files, clue, from_top).is_empty() { break }
+    if not from_clue_tail(index, files, clue, from_top).is_empty() { break }
   }
 
   if home != "/" and written.path.strip_prefix(fold(home.trim_prefix("/"))) is some(path) {
-    found.append(from_string_tail(index, files, clue, Tail { path, is_from_top: true }))
+    found.append(from_clue_tail(index, files, clue, Tail { path, is_from_top: true }))
   }
 
   found
 }
 
-fn from_string_tail(index: PathIndex, files: [File], clue: Str, tail: Tail) -> List<Size> {
+fn from_clue_tail(index: PathIndex, files: [File], clue: Str, tail: Tail) -> List<Size> {
   if not has_name(tail.path) { return [] }
   pattern = tail.pattern()
   var found = index.matching(pattern)
@@ -60,8 +62,8 @@ fn from_string_tail(index: PathIndex, files: [File], clue: Str, tail: Tail) -> L
 
 // The files that an address might mean, though it doesn't lead to one. It may be in the wrong case,
 // or for a page that includes this one, or go through a host or a folder that's really the site.
-pub fn from_address(index: PathIndex, clue: Str) -> List<Size> {
-  tails_of(index, Written(clue.replace("*", " ")))
+pub fn from_address(index: PathIndex, path: Str) -> List<Size> {
+  tails_of(index, Written(without_stars(path)))
     .flat_map(tail => from_address_tail(index, tail))
     .sorted()
 }
@@ -89,8 +91,8 @@ fn endings_of_stand_ins(path: Str) -> List<Text> {
 }
 
 // The pages that a path might mean, in another case or without its first folders.
-pub fn from_page(index: PathIndex, clue: Str) -> List<Size> {
-  tails_of(index, Written(clue.replace("*", " ")))
+pub fn from_page(index: PathIndex, path: Str) -> List<Size> {
+  tails_of(index, Written(without_stars(path)))
     .flat_map(tail => index.matching("/{tail.path}"))
     .sorted()
 }
@@ -104,8 +106,8 @@ pub fn spaced_paths(index: PathIndex, text: Str) -> List<Str> {
 
 // The files that one of those might be. It takes no other ending, so that whether it's found
 // doesn't depend on what else the site has.
-pub fn from_spaced_path(index: PathIndex, clue: Str) -> List<Size> {
-  readings_of(clue.replace("*", " "))
+pub fn from_spaced_path(index: PathIndex, path: Str) -> List<Size> {
+  spellings_of(without_stars(path))
     .flat_map(written => tails_of(index, written))
     .flat_map(tail => index.matching(tail.pattern()))
     .sorted()
@@ -126,16 +128,19 @@ pub fn from_path_start(index: PathIndex, start: PathStart) -> List<Size> {
     .sorted()
 }
 
-// The scripts that a loader might mean by a name, since it can be set up to look in any folder, and
-// the files that the name gives to a plugin. Scripts with other extensions, such as .mjs, go by a
-// plain word anywhere.
-pub fn from_module_name(index: PathIndex, files: [File], name: Str, home: Str) -> List<Size> {
-  var found =
-    clues.in_plugin_arguments(name).flat_map(clue => from_string(index, files, clue, home))
-  if not name.has('*') { found.append(index.matching("*/{fold(name)}.js")) }
+// The files that a loader's string gives to its plugins, and the modules that it might name.
+pub fn from_loader_string(index: PathIndex, files: [File], text: Str, home: Str) -> List<Size> {
+  var found = clues.in_plugin_arguments(text).flat_map(clue => from_clue(index, files, clue, home))
+  found.append(from_module_name(index, text))
   found.sort()
   found.dedup()
   found
+}
+
+// A loader can be set up to look in any folder. Scripts with other extensions, such as .mjs, go by
+// a plain word anywhere.
+fn from_module_name(index: PathIndex, name: Str) -> List<Size> {
+  if name.has('*') { [] } else { index.matching("*/{fold(name)}.js") }
 }
 
 // The files whose paths are another file's, with the replacement made at any one place.
@@ -161,7 +166,7 @@ data Written { path: Text, is_relative: Bool }
 fn Written.new(clue: Str) -> Written {
   // Backslashes are more often a regular expression's than a path's.
   decoded = fold(address.decode(clue))
-  folded = if is_file_name(decoded.replace("*", "x")) { decoded.replace(`\`, "/") } else { decoded }
+  folded = if clues.may_be_file_name(decoded) { decoded.replace(`\`, "/") } else { decoded }
   local = without_host(folded)
   var names = List<Str>()
   for name in local.split('/') {
@@ -174,7 +179,7 @@ fn Written.new(clue: Str) -> Written {
 }
 
 // What's unknown before two slashes may be a scheme, or a folder with a slash too many.
-fn readings_of(clue: Str) -> List<Written> {
+fn spellings_of(clue: Str) -> List<Written> {
   remote = clues.after_unknown_scheme(clue) else return [Written(clue)]
   [Written(clue), Written("//{remote}")]
 }
@@ -219,7 +224,7 @@ fn without_host(address_text: Str) -> Str {
 }
 
 // Leaves out the first folders of a path if the site doesn't have them. This only saves trying
-// readings that can't match, since no verdict may depend on a folder that has nothing but orphans.
+// tails that can't match, since no verdict may depend on a folder that has nothing but orphans.
 fn without_missing_folders(index: PathIndex, path: Str) -> Str {
   end = path.cut('*').0.find_last('/') else return path
   var start = end + 1

@@ -16,10 +16,7 @@ const every_png: List<Text> = ["img/flags/de.png", "img/icon-1.png", "img/logo.p
 fn named_by(found: [Text]) -> List<Text> {
   files = paths.map(path => File { path, bytes: 0 })
   index = PathIndex(files)
-  Set.of(found.flat_map(clue => from_string(index, files, clue)))
-    .keys()
-    .sorted()
-    .map(at => paths[at])
+  Set.of(found.flat_map(clue => from_clue(index, files, clue))).keys().sorted().map(at => paths[at])
 }
 
 fn might_name(text: Str) -> List<Text> { named_by(clues.in_string(text)) }
@@ -182,7 +179,7 @@ test "a path is still named whichever of its names and slashes are unknown" (
   )
   var written = ""
   for at, part in parts {
-    written.add(if is_unknown[at] and part is not "" | "." { clues.unknown } else { part })
+    written.add(if is_unknown[at] and part is not "" | "." { unknowns.ellipsis } else { part })
   }
 
   // A string with no letter left in it says nothing about any one file.

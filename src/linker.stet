@@ -16,14 +16,15 @@ import ./path_index { PathIndex }
 import ./readings
 import ./script
 import ./site { Reference, Relation, Site }
+import ./unknowns
 
-// Something that isn't a plain reference to a file, but might be one. A large site has a million
-// of these, so none is wider than one text.
-type Clue =
-  | string(Text)
+// A way to look for the files that a guess might name. A large site has a million of these, so none
+// is wider than one text.
+type FileSearch =
+  | clue(Text)
   | spaced_path(Text)
   | path_start(Frozen<PathStart>)
-  | module_name(Text)
+  | loader_string(Text)
   | replacement(Frozen<Replacement>)
   | address(Text)
   | page(Text)
@@ -43,7 +44,7 @@ type Linker {
   empty_group: Size,
   meanings: [Meaning],
   quotes: Quotes,
-  guesses: Map<Clue, Size?> = Map(),  // the group for each clue, if it might name anything
+  searched: Map<FileSearch, Size?> = Map(),  // the group that each has found, if any
 }
 
 // `home` is where the folder is served. `contents` is called for each file that could refer to
@@ -148,7 +149,7 @@ fn Linker.add_link(edit self, from: Size, file: File) {
     }
     // It may come back in by a full path.
     :lost_link(target) => for clue in clues.in_string(target) {
-      @add_quoted(from, @group_for(:string(clue)), :folder_link, target, none)
+      @add_quoted(from, @group_for(:clue(clue)), :folder_link, target, none)
     }
     :regular | :special => {}
   }
@@ -189,7 +190,7 @@ fn Linker.add_mention(edit self, from: Size, base: Location, mention: Mention) {
     :script_string => @add_script_string(from, :script_string, mention)
     :embedded => @add_embedded(from, :script_string, mention)
     :text => @add_text(from, mention.text, :text, mention)
-    :module_name | :replacement(_) => @add_computed(from, :script_string, mention)
+    :loader_string | :replacement(_) => @add_computed(from, :script_string, mention)
     :folder_name => @add_folder_name(from, mention)
   }
 }
@@ -201,7 +202,7 @@ fn Linker.add_address(edit self, from: Size, base: Location, mention: Mention) {
   if mention.text.cut_in(address.path_ends).1 is some(query) {
     @add_text(from, query, :text, mention)
     if query.has('+') { @add_text(from, query.replace("+", " "), :text, mention) }
-    if clues.has_placeholder(query) {
+    if unknowns.has_placeholder(query) {
       @add_strings(from, clues.in_string(query), :template, mention)
     }
   }
@@ -211,22 +212,27 @@ fn Linker.add_address(edit self, from: Size, base: Location, mention: Mention) {
   if not served.is_empty() { return }
 
   relation: Relation = if location.host == @home.host { :broken_address } else { :other_host }
-  for clue in @meanings_of(mention.text, base, location) {
-    @add_guess(from, clue, relation, mention)
+  for search in @searches_for_unserved(mention.text, base, location) {
+    @add_guess(from, search, relation, mention)
   }
 
-  if clues.has_placeholder(mention.text) {
+  if unknowns.has_placeholder(mention.text) {
     @add_embedded(from, :template, Mention { ..mention, kind: :embedded })
   }
 }
 
-// What an address might mean if there's no file at its location, apart from what its placeholders
-// might name.
-fn Linker.meanings_of(self, written: Str, base: Location, location: Location) -> List<Clue> {
-  var found = List<Clue>()
+// How to look for what an address might mean if there's no file at its location, apart from what
+// its placeholders might name.
+fn Linker.searches_for_unserved(
+  self,
+  written: Str,
+  base: Location,
+  location: Location,
+) -> List<FileSearch> {
+  var found = List<FileSearch>()
   if @path_in_site(location) is some(path) { found.append(made_from(path)) }
   found.append(@server_pages_for(location))
-  if clues.has_placeholder(written) { return found }
+  if unknowns.has_placeholder(written) { return found }
 
   found.push(:address(location.path.replace("%", "%25")))
   if location.host == base.host { found.push(:address(written.cut_in(address.path_ends).0)) }
@@ -243,8 +249,8 @@ fn Linker.meanings_of(self, written: Str, base: Location, location: Location) ->
 }
 
 // The pages that may answer for a longer path, as gallery.php does for gallery.php/2019.
-fn Linker.server_pages_for(self, location: Location) -> List<Clue> {
-  var found = List<Clue>()
+fn Linker.server_pages_for(self, location: Location) -> List<FileSearch> {
+  var found = List<FileSearch>()
   for start in address.starts_of(location.path) {
     if not formats.is_server_page(start) { continue }
     page = Location { host: location.host, path: start }
@@ -261,8 +267,8 @@ fn Linker.server_pages_for(self, location: Location) -> List<Clue> {
 
 // The files from which a server may make its answer for a path that has none of its own: the other
 // sizes of a picture, or all that's in a folder that it lists.
-fn made_from(path: Str) -> List<Clue> {
-  var found = List<Clue>()
+fn made_from(path: Str) -> List<FileSearch> {
+  var found = List<FileSearch>()
   if formats.is_picture(path) { found.push(:picture(path)) }
   if clues.has_name(path) { found.push(:folder(path)) }
   found
@@ -306,7 +312,7 @@ fn Linker.add_embedded(edit self, from: Size, relation: Relation, mention: Menti
   claim relation.is_certain or @only_adds_guesses_to(old self)
 
   @add_script_string(from, relation, mention)
-  has_placeholder = clues.has_placeholder(mention.text)
+  has_placeholder = unknowns.has_placeholder(mention.text)
   inside = script.scan(mention.text, mention.line)
   for inner in inside {
     if has_placeholder and inner.kind == :script_string {
@@ -327,14 +333,14 @@ fn Linker.add_embedded(edit self, from: Size, relation: Relation, mention: Menti
 
 // Adds the files whose names a script might work out from this, though it doesn't spell them.
 fn Linker.add_computed(edit self, from: Size, relation: Relation, mention: Mention) {
-  clue: Clue = match mention.kind {
+  search: FileSearch = match mention.kind {
     :script_string | :embedded => :path_start(Frozen.of(clues.path_start(mention.text) else return))
-    :module_name => :module_name(mention.text)
+    :loader_string => :loader_string(mention.text)
     :replacement(made) => :replacement(made)
     :address | :text | :folder_name => return
   }
 
-  @add_guess(from, clue, relation, mention)
+  @add_guess(from, search, relation, mention)
 }
 
 // The word is quoted as it's written, however long it is.
@@ -342,35 +348,39 @@ fn Linker.add_folder_name(edit self, from: Size, mention: Mention) {
   claim @only_adds_guesses_to(old self)
 
   for clue in clues.in_folder_name(mention.text) {
-    @add_quoted(from, @group_for(:string(clue)), :script_string, mention.text, mention.line)
+    @add_quoted(from, @group_for(:clue(clue)), :script_string, mention.text, mention.line)
   }
 }
 
 fn Linker.add_strings(edit self, from: Size, found: [Text], relation: Relation, mention: Mention) {
-  for clue in found { @add_guess(from, :string(clue), relation, mention) }
+  for clue in found { @add_guess(from, :clue(clue), relation, mention) }
 }
 
 const max_quoted_bytes = 80
 
-fn Linker.add_guess(edit self, from: Size, clue: Clue, relation: Relation, mention: Mention) {
+fn Linker.add_guess(
+  edit self,
+  from: Size,
+  search: FileSearch,
+  relation: Relation,
+  mention: Mention,
+) {
   claim relation.is_certain or @only_adds_guesses_to(old self)
 
-  group = @group_for(clue)
+  group = @group_for(search)
   if group is none and @meanings.is_empty() { return }
-  @add_quoted(from, group, relation, quote_of(clue, mention), mention.line)
+  @add_quoted(from, group, relation, quote_of(search, mention), mention.line)
 }
 
 // A long string can have thousands of clues, so it isn't copied for each.
-fn quote_of(clue: Clue, mention: Mention) -> Text {
+fn quote_of(search: FileSearch, mention: Mention) -> Text {
   is_long = mention.text.size > max_quoted_bytes
-  match clue {
-    :string(part) | :spaced_path(part) if is_long => quote_of_part(part)
-    :path_start(start) if is_long => quote_of_part(start.shortened())
+  match search {
+    :clue(part) | :spaced_path(part) if is_long => unknowns.as_ellipses(part)
+    :path_start(start) if is_long => unknowns.as_ellipses(start.shortened())
     else => Text(mention.text)
   }
 }
-
-fn quote_of_part(part: Str) -> Text { part.replace("*", clues.unknown) }
 
 fn Linker.add_quoted(
   edit self,
@@ -386,15 +396,15 @@ fn Linker.add_quoted(
   @references[from].push(Reference { group, relation, text, line })
 }
 
-fn Linker.group_for(edit self, clue: Clue) -> Size? {
+fn Linker.group_for(edit self, search: FileSearch) -> Size? {
   claim (old @groups).is_prefix_of(@groups) and @references == old @references
 
-  if @guesses.get(clue) is some(known) { return known }
-  members: List<Size> = match clue {
-    :string(text) => guess.from_string(@index, @files, text, @home.path)
+  if @searched.get(search) is some(known) { return known }
+  members: List<Size> = match search {
+    :clue(text) => guess.from_clue(@index, @files, text, @home.path)
     :spaced_path(text) => guess.from_spaced_path(@index, text)
     :path_start(start) => guess.from_path_start(@index, start)
-    :module_name(name) => guess.from_module_name(@index, @files, name, @home.path)
+    :loader_string(text) => guess.from_loader_string(@index, @files, text, @home.path)
     :replacement(made) => guess.from_replacement(@index, made)
     :address(text) => guess.from_address(@index, text)
     :page(path) => guess.from_page(@index, path)
@@ -403,8 +413,9 @@ fn Linker.group_for(edit self, clue: Clue) -> Size? {
     :picture(path) => @families.sizes_of(path)
   }
 
-  // Every broken address has clues like these, and finding nothing is as quick as remembering it.
-  if members.is_empty() and clue is :folder(_) | :picture(_) { return none }
+  // Every broken address has searches like these, and finding nothing is as quick as remembering
+  // it.
+  if members.is_empty() and search is :folder(_) | :picture(_) { return none }
 
   group: Size? = match members {
     [] => none
@@ -412,7 +423,7 @@ fn Linker.group_for(edit self, clue: Clue) -> Size? {
     else => @add_group(members)
   }
 
-  @guesses[clue] = group
+  @searched[search] = group
   group
 }
 

@@ -17,7 +17,9 @@ fn Quotes.new(meanings: [Meaning]) -> Quotes {
 }
 
 // A heading shows a tab or a line break as U+FFFD, and those end a word too.
-fn as_tail(text: Str) -> Text { listing.shown(quote_of_part(text)).replace("\u{fffd}", " ") }
+fn as_tail(text: Str) -> Text {
+  listing.shown(unknowns.as_ellipses(text)).replace("\u{fffd}", " ")
+}
 
 fn Linker.add_unmatched(edit self, from: Size, relation: Relation, text: Str, line: Int?) {
   claim relation.is_certain or @only_adds_guesses_to(old self)
@@ -46,7 +48,7 @@ fn Linker.unmatched_spaced_paths(self, text: Str) -> List<Str> {
 // to no file.
 fn covers_address(meanings: [Meaning], mention: Mention) -> Bool {
   if meanings.is_empty() { return false }
-  quotes = [Text(mention.text)] + template_of(mention.text).map(clue => quote_of(clue, mention))
+  quotes = [Text(mention.text)] + template_of(mention.text).map(search => quote_of(search, mention))
   quotes.any(quote => {
     guess = Guess(quote, mention.line)
     meanings.any(meaning => meaning.scope.fits(guess))

@@ -12,7 +12,7 @@ data Fragment {
 
 // `template` has the clues in its placeholders, which are the same in every page. It `is_covered`
 // if a decision may drop what the file's own references say of it.
-data IncludedAddress { text: Text, template: List<Clue>, is_covered: Bool }
+data IncludedAddress { text: Text, template: List<FileSearch>, is_covered: Bool }
 
 // What a fragment includes. It `is_new` unless the fragment has its own reference to it.
 data Nested { group: Size, is_new: Bool }
@@ -176,9 +176,9 @@ fn Linker.read_fragment<E>(
   fragment
 }
 
-fn template_of(written: Str) -> List<Clue> {
-  if not clues.has_placeholder(written) { return [] }
-  clues.in_string(written).map(clue => Clue.string(clue))
+fn template_of(written: Str) -> List<FileSearch> {
+  if not unknowns.has_placeholder(written) { return [] }
+  clues.in_string(written).map(clue => FileSearch.clue(clue))
 }
 
 // PHP looks for a file beside the page that was asked for, as well as beside the one that includes
@@ -205,7 +205,7 @@ fn Linker.named_by(edit self, include: Include, take found: List<Size>) -> List<
   claim @only_adds_guesses_to(old self)
 
   if not found.is_empty() { return found }
-  [@group_for(:string(include.name.cut_in(address.path_ends).0)) else return []]
+  [@group_for(:clue(include.name.cut_in(address.path_ends).0)) else return []]
 }
 
 // What an include leads to from the file that has it.
@@ -258,8 +258,8 @@ fn Linker.groups_in(
     served = @served_from(location)
     if not is_at_home { singles.extend(served) }
     if not served.is_empty() { continue }
-    for clue in @meanings_of(text, start, location) + template {
-      group = @group_for(clue) else continue
+    for search in @searches_for_unserved(text, start, location) + template {
+      group = @group_for(search) else continue
       if @groups[group] is [single] { singles.push(single) } else { groups.add(group) }
     }
   }

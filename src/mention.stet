@@ -5,7 +5,7 @@ pub type Kind =
   | script_string                     // a script might use it, whole or in part
   | embedded                          // it's a script's string, and may itself be JSON or code
   | text                              // it isn't code, but may have the names of files in it
-  | module_name                       // a script gives it to a module loader
+  | loader_string                     // a loader is given it, for a module or a plugin's files
   | folder_name                       // it's a word in a server's code that lists some folder
   | replacement(Frozen<Replacement>)  // a script might make it in any path
 

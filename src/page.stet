@@ -1,9 +1,9 @@
 // Finds the references in markup: HTML and SVG.
 import html
-import ./clues
 import ./css
 import ./mention { Include, Kind, Lines, Mention }
 import ./script
+import ./unknowns { code_mark, has_placeholder }
 
 // `base` is the address in the page's first <base>, which all the others are relative to.
 pub data Page {
@@ -27,9 +27,6 @@ pub fn Page.add_new(edit self, mentions: [Mention]) {
   known = Set.of(@mentions)
   @mentions.append(mentions.filter(mention => not known.has(mention)))
 }
-
-// Stands for a block of a server's code. In an attribute's value, it's a placeholder.
-pub const code_mark = "\{\{…}}"
 
 // In XHTML, any element can close itself. HTML would take all that follows <title/> for the title,
 // so this gives each such element a name that means nothing to HTML, and keeps its attributes.
@@ -225,7 +222,7 @@ fn Page.add_content(edit self, content: Content, value: Str, line: Int, depth: I
     :address => @add_address(value, line)
     :address_list => {
       for address in srcset_addresses(value) { @add(:address, address, line) }
-      if clues.has_placeholder(value) { @add(:embedded, value, line) }  // It may have spaces.
+      if has_placeholder(value) { @add(:embedded, value, line) }  // It may have spaces.
     }
     :refresh => @add(:address, refresh_address(value), line)
     :markup => @add_markup(value, line, depth + 1)
@@ -241,10 +238,10 @@ fn Page.add_content(edit self, content: Content, value: Str, line: Int, depth: I
     :data => @add(:embedded, value, line)
     :main_module => {
       @add(:embedded, value, line)
-      @add(:module_name, value, line)
+      @add(:loader_string, value, line)
     }
     :other => if value.has('.') {
-      @add(if clues.has_placeholder(value) { :embedded } else { :text }, value, line)
+      @add(if has_placeholder(value) { :embedded } else { :text }, value, line)
     }
   }
 }

@@ -10,6 +10,7 @@ import ./plain_text
 import ./script
 import ./server_code
 import ./ssi
+import ./unknowns { code_mark }
 
 // Each comment says what only that reading finds.
 type Reading =
@@ -123,11 +124,11 @@ fn read_as(source: Source, text: Str) -> Page {
 }
 
 fn add_markup_around_code(edit found: Page, text: Str) {
-  markup = code_blocks.replace_blocks(text, page.code_mark)
+  markup = code_blocks.replace_blocks(text, code_mark)
   if markup == text { return }
   around = page.scan(markup)
   found.add_new(around.mentions)
-  if found.base is none and around.base is some(base) and not base.contains(page.code_mark) {
+  if found.base is none and around.base is some(base) and not base.contains(code_mark) {
     found.base = base
   }
 }

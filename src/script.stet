@@ -1,15 +1,15 @@
 // Finds the strings in JavaScript or JSON. Those that are added together are read as one, so
 // "img/" + name + ".png" is img/….png, and doesn't seem to name every PNG on the site.
-import ./clues { unknown }
 import ./mention { Kind, Lines, Mention, Replacement }
 import ./script_text { accept, ends_regex, next_token, read_plain_string, read_quoted, spaces }
+import ./unknowns { ellipsis }
 
 // What an open bracket belongs to. A slash after a condition's ) begins a regular expression.
 type Bracket =
   | condition
   | import_call
   | replace_call(Size)  // where its arguments begin
-  | module_names        // a module loader's arguments, or a list among them
+  | loader_arguments    // a module loader's arguments, or a list among them
   | substitution
   | other
 
@@ -66,7 +66,7 @@ fn Scanner.read_token(edit self) {
         @add_replacement(arguments)
         @last = :operand
       }
-      :import_call | :module_names | :other => if rest[0] == '}' {
+      :import_call | :loader_arguments | :other => if rest[0] == '}' {
         @separate()
       } else {
         @last = :operand
@@ -79,7 +79,7 @@ fn Scanner.read_token(edit self) {
     }
     ['=', '>', ..] => {
       @separate()
-      if @sum.bracket == :module_names { @sum.bracket = :other }  // The rest is its callback.
+      if @sum.bracket == :loader_arguments { @sum.bracket = :other }  // The rest is its callback.
     }
     ['+' | '-' | '*' | '%', ..] => @last = :operator
     ['.', '0'..='9', ..] if @last != :operand => {}  // It begins a number.
@@ -100,7 +100,7 @@ fn Scanner.end_sum(edit self) {
   text = replace(edit @sum.text, "")
   line = @sum.line.take() else return
   @add(:script_string, text, line)
-  if @sum.bracket == :module_names { @add(:module_name, text, line) }
+  if @sum.bracket == :loader_arguments { @add(:loader_string, text, line) }
 }
 
 fn Scanner.separate(edit self) {
@@ -115,7 +115,7 @@ fn Scanner.begin_operand(edit self) {
 }
 
 fn Scanner.add_unknown(edit self) {
-  if not @sum.text.ends_with(unknown) { @sum.text.add(unknown) }
+  if not @sum.text.ends_with(ellipsis) { @sum.text.add(ellipsis) }
 }
 
 fn Scanner.add_literal(edit self, text: Str, start: Size) {
@@ -150,7 +150,7 @@ fn Scanner.read_word(edit self) {
 
   match word {
     "replace" | "replaceAll" => if @opens_call() { @push_sum(:replace_call(@at)) }
-    "require" | "requirejs" | "define" => if @opens_call() { @push_sum(:module_names) }
+    "require" | "requirejs" | "define" => if @opens_call() { @push_sum(:loader_arguments) }
     else => {}
   }
 }
@@ -221,7 +221,7 @@ fn Scanner.open_bracket(edit self, c: u8) {
   bracket: Bracket = match (c, @last) {
     ('(', :condition_word) => :condition
     ('(', :import_word) => :import_call
-    ('(' | '[', _) if @last != :operand and @sum.bracket == :module_names => :module_names
+    ('(' | '[', _) if @last != :operand and @sum.bracket == :loader_arguments => :loader_arguments
     else => :other
   }
 
