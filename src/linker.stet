@@ -1,5 +1,5 @@
 // Builds a site's graph, by matching what each file mentions to the files that are there.
-part linker_decisions, linker_includes
+part linker_decisions, linker_guesses, linker_includes, linker_quotes
 
 import html
 import ./address { Location }
@@ -18,20 +18,6 @@ import ./script
 import ./site { Reference, Relation, Site }
 import ./unknowns
 
-// A way to look for the files that a guess might name. A large site has a million of these, so none
-// is wider than one text.
-type FileSearch =
-  | clue(Text)
-  | spaced_path(Text)
-  | path_start(Frozen<PathStart>)
-  | loader_string(Text)
-  | replacement(Frozen<Replacement>)
-  | address(Text)
-  | page(Text)
-  | file(Size)
-  | folder(Text)
-  | picture(Text)
-
 // The first groups are the files themselves: group n holds just file n.
 type Linker {
   home: Location,
@@ -43,7 +29,7 @@ type Linker {
   groups: List<List<Size>>,
   empty_group: Size,
   meanings: [Meaning],
-  quotes: Quotes,
+  decided_quotes: DecidedQuotes,
   searched: Map<FileSearch, Size?> = Map(),  // the group that each has found, if any
 }
 
@@ -67,7 +53,7 @@ pub fn link<E>(
       base = address.resolve(own, page.base else "") else own
       for mention in page.mentions { linker.add_mention(position, base, mention) }
       linker.add_includes(edit inclusions, position, page, contents)
-      linker.put_includes_first(position, page.includes)
+      put_include_headings_first(edit linker.references[position], page.includes)
     }
   }
 
@@ -101,12 +87,8 @@ fn Linker.new(files: [File], home: Location, meanings: [Meaning]) -> Linker {
     groups,
     empty_group: files.size,
     meanings,
-    quotes: Quotes(meanings),
+    decided_quotes: DecidedQuotes(meanings),
   }
-}
-
-fn Linker.add(edit self, from: Size, group: Size, relation: Relation, mention: Mention) {
-  @references[from].push(Reference { group, relation, text: mention.text, line: mention.line })
 }
 
 fn Linker.add_group(edit self, members: [Size]) -> Size {
@@ -145,12 +127,10 @@ fn Linker.add_link(edit self, from: Size, file: File) {
     :link(target) => if @positions.get(target) is some(group) {
       @references[from].push(Reference { group, relation: :link })
     } else {
-      @add_quoted(from, @group_for(:folder(target)), :folder_link, "{target}/", none)
+      @guess(Origin.of_link(from, "{target}/"), :folder(target))
     }
     // It may come back in by a full path.
-    :lost_link(target) => for clue in clues.in_string(target) {
-      @add_quoted(from, @group_for(:clue(clue)), :folder_link, target, none)
-    }
+    :lost_link(target) => @guess_each(Origin.of_link(from, target), clues.in_string(target))
     :regular | :special => {}
   }
 }
@@ -189,9 +169,11 @@ fn Linker.add_mention(edit self, from: Size, base: Location, mention: Mention) {
     :address => @add_address(from, base, mention)
     :script_string => @add_script_string(from, :script_string, mention)
     :embedded => @add_embedded(from, :script_string, mention)
-    :text => @add_text(from, mention.text, :text, mention)
-    :loader_string | :replacement(_) => @add_computed(from, :script_string, mention)
-    :folder_name => @add_folder_name(from, mention)
+    :text => @guess_full_names(Origin(from, :text, mention), mention.text)
+    :loader_string | :replacement(_) =>
+      @guess_computed_names(Origin(from, :script_string, mention), mention)
+    :folder_name =>
+      @guess_each(Origin(from, :script_string, mention), clues.in_folder_name(mention.text))
   }
 }
 
@@ -200,24 +182,62 @@ fn Linker.add_address(edit self, from: Size, base: Location, mention: Mention) {
 
   // A query can name a file too, as in viewer.html?picture=a.png.
   if mention.text.cut_in(address.path_ends).1 is some(query) {
-    @add_text(from, query, :text, mention)
-    if query.has('+') { @add_text(from, query.replace("+", " "), :text, mention) }
+    origin = Origin(from, :text, mention)
+    @guess_full_names(origin, query)
+    if query.has('+') { @guess_full_names(origin, query.replace("+", " ")) }
     if unknowns.has_placeholder(query) {
-      @add_strings(from, clues.in_string(query), :template, mention)
+      @guess_each(Origin(from, :template, mention), clues.in_string(query))
     }
   }
 
   served = @served_from(location)
-  for file in served { @add(from, file, :address, mention) }
+  for group in served {
+    @references[from].push(Reference {
+      group,
+      relation: :address,
+      text: mention.text,
+      line: mention.line,
+    })
+  }
+
   if not served.is_empty() { return }
 
   relation: Relation = if location.host == @home.host { :broken_address } else { :other_host }
   for search in @searches_for_unserved(mention.text, base, location) {
-    @add_guess(from, search, relation, mention)
+    @guess(Origin(from, relation, mention), search)
   }
 
   if unknowns.has_placeholder(mention.text) {
     @add_embedded(from, :template, Mention { ..mention, kind: :embedded })
+  }
+}
+
+fn Linker.add_script_string(edit self, from: Size, relation: Relation, mention: Mention) {
+  claim relation.is_certain or @only_adds_guesses_to(old self)
+
+  origin = Origin(from, relation, mention)
+  @guess_spelled_paths(origin, mention.text)
+  @guess_computed_names(origin, mention)
+}
+
+// It's read as one string, and then for the strings and calls inside it.
+fn Linker.add_embedded(edit self, from: Size, relation: Relation, mention: Mention) {
+  claim relation.is_certain or @only_adds_guesses_to(old self)
+
+  @add_script_string(from, relation, mention)
+  is_template = unknowns.has_placeholder(mention.text)
+  inside = script.scan(mention.text, mention.line)
+  for inner in inside {
+    origin = Origin(from, relation, inner)
+    if is_template and inner.kind == :script_string { @guess_spelled_paths(origin, inner.text) }
+    @guess_computed_names(origin, inner)
+  }
+
+  // What JSON's strings spell is quoted as the whole is. That says least, so it comes last.
+  if is_template or not clues.has_own_strings(mention.text) { return }
+  whole = Origin(from, relation, mention)
+  for inner in inside {
+    if inner.kind == :script_string { @guess_spelled_paths(whole, inner.text) }
   }
 }
 
@@ -272,159 +292,6 @@ fn made_from(path: Str) -> List<FileSearch> {
   if formats.is_picture(path) { found.push(:picture(path)) }
   if clues.has_name(path) { found.push(:folder(path)) }
   found
-}
-
-// Adds the files that a text names in full.
-fn Linker.add_text(edit self, from: Size, text: Str, relation: Relation, mention: Mention) {
-  @add_strings(from, clues.in_text(text), relation, mention)
-  @add_odd_names(from, text, relation, mention)
-}
-
-// Adds those that are lost when it's split into words: names with spaces, punctuation or an &amp;.
-fn Linker.add_odd_names(edit self, from: Size, text: Str, relation: Relation, mention: Mention) {
-  claim relation.is_certain or @only_adds_guesses_to(old self)
-
-  if not text.has('.') { return }
-  unescaped = html.unescape_attribute(text)
-  if unescaped != text {
-    @add_strings(from, clues.in_text(unescaped), relation, mention)
-  }
-
-  for path in guess.spaced_paths(@index, unescaped) {
-    @add_guess(from, :spaced_path(path), relation, mention)
-  }
-
-  for path in @unmatched_spaced_paths(unescaped) {
-    @add_unmatched(from, relation, quote_of(:spaced_path(path), mention), mention.line)
-  }
-}
-
-fn Linker.add_script_string(edit self, from: Size, relation: Relation, mention: Mention) {
-  claim relation.is_certain or @only_adds_guesses_to(old self)
-
-  @add_strings(from, clues.in_string(mention.text), relation, mention)
-  @add_odd_names(from, mention.text, relation, mention)
-  @add_computed(from, relation, mention)
-}
-
-// It's read as one string, and then for the strings and calls inside it.
-fn Linker.add_embedded(edit self, from: Size, relation: Relation, mention: Mention) {
-  claim relation.is_certain or @only_adds_guesses_to(old self)
-
-  @add_script_string(from, relation, mention)
-  has_placeholder = unknowns.has_placeholder(mention.text)
-  inside = script.scan(mention.text, mention.line)
-  for inner in inside {
-    if has_placeholder and inner.kind == :script_string {
-      @add_script_string(from, relation, inner)
-    } else {
-      @add_computed(from, relation, inner)
-    }
-  }
-
-  // With no placeholder, what its own strings spell is quoted as the whole is.
-  if has_placeholder or not clues.has_own_strings(mention.text) { return }
-  for inner in inside {
-    if inner.kind != :script_string { continue }
-    @add_strings(from, clues.in_string(inner.text), relation, mention)
-    @add_odd_names(from, inner.text, relation, mention)
-  }
-}
-
-// Adds the files whose names a script might work out from this, though it doesn't spell them.
-fn Linker.add_computed(edit self, from: Size, relation: Relation, mention: Mention) {
-  search: FileSearch = match mention.kind {
-    :script_string | :embedded => :path_start(Frozen.of(clues.path_start(mention.text) else return))
-    :loader_string => :loader_string(mention.text)
-    :replacement(made) => :replacement(made)
-    :address | :text | :folder_name => return
-  }
-
-  @add_guess(from, search, relation, mention)
-}
-
-// The word is quoted as it's written, however long it is.
-fn Linker.add_folder_name(edit self, from: Size, mention: Mention) {
-  claim @only_adds_guesses_to(old self)
-
-  for clue in clues.in_folder_name(mention.text) {
-    @add_quoted(from, @group_for(:clue(clue)), :script_string, mention.text, mention.line)
-  }
-}
-
-fn Linker.add_strings(edit self, from: Size, found: [Text], relation: Relation, mention: Mention) {
-  for clue in found { @add_guess(from, :clue(clue), relation, mention) }
-}
-
-const max_quoted_bytes = 80
-
-fn Linker.add_guess(
-  edit self,
-  from: Size,
-  search: FileSearch,
-  relation: Relation,
-  mention: Mention,
-) {
-  claim relation.is_certain or @only_adds_guesses_to(old self)
-
-  group = @group_for(search)
-  if group is none and @meanings.is_empty() { return }
-  @add_quoted(from, group, relation, quote_of(search, mention), mention.line)
-}
-
-// A long string can have thousands of clues, so it isn't copied for each.
-fn quote_of(search: FileSearch, mention: Mention) -> Text {
-  is_long = mention.text.size > max_quoted_bytes
-  match search {
-    :clue(part) | :spaced_path(part) if is_long => unknowns.as_ellipses(part)
-    :path_start(start) if is_long => unknowns.as_ellipses(start.shortened())
-    else => Text(mention.text)
-  }
-}
-
-fn Linker.add_quoted(
-  edit self,
-  from: Size,
-  named: Size?,
-  relation: Relation,
-  take text: Text,
-  line: Int?,
-) {
-  claim relation.is_certain or @only_adds_guesses_to(old self)
-
-  group = named else return @add_unmatched(from, relation, text, line)
-  @references[from].push(Reference { group, relation, text, line })
-}
-
-fn Linker.group_for(edit self, search: FileSearch) -> Size? {
-  claim (old @groups).is_prefix_of(@groups) and @references == old @references
-
-  if @searched.get(search) is some(known) { return known }
-  members: List<Size> = match search {
-    :clue(text) => guess.from_clue(@index, @files, text, @home.path)
-    :spaced_path(text) => guess.from_spaced_path(@index, text)
-    :path_start(start) => guess.from_path_start(@index, start)
-    :loader_string(text) => guess.from_loader_string(@index, @files, text, @home.path)
-    :replacement(made) => guess.from_replacement(@index, made)
-    :address(text) => guess.from_address(@index, text)
-    :page(path) => guess.from_page(@index, path)
-    :file(file) => [file]
-    :folder(path) => guess.from_folder(@index, path)
-    :picture(path) => @families.sizes_of(path)
-  }
-
-  // Every broken address has searches like these, and finding nothing is as quick as remembering
-  // it.
-  if members.is_empty() and search is :folder(_) | :picture(_) { return none }
-
-  group: Size? = match members {
-    [] => none
-    [file] => file
-    else => @add_group(members)
-  }
-
-  @searched[search] = group
-  group
 }
 
 // A location's path from the top of the folder, unless it's somewhere else.

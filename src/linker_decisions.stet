@@ -3,10 +3,10 @@
 part of linker
 
 // What the `means` lines quote. `tails` has each quote's last word, its last two words, and so on.
-data Quotes { whole: Set<Text> = Set(), tails: Set<Text> = Set() }
+data DecidedQuotes { whole: Set<Text> = Set(), tails: Set<Text> = Set() }
 
-fn Quotes.new(meanings: [Meaning]) -> Quotes {
-  var quotes = Quotes {}
+fn DecidedQuotes.new(meanings: [Meaning]) -> DecidedQuotes {
+  var quotes = DecidedQuotes {}
   for meaning in meanings {
     quote = meaning.scope.quote else continue
     quotes.whole.add(quote)
@@ -29,7 +29,7 @@ fn Linker.add_unmatched(edit self, from: Size, relation: Relation, text: Str, li
   // A line with no quote only needs to find that the file has some guess.
   if @references[from].last() is some(last) and last.relation.is_guess() {
     is_repeat = last.text == text and last.line == line
-    if is_repeat or not @quotes.whole.has(Guess(text, line).quote) { return }
+    if is_repeat or not @decided_quotes.whole.has(Guess(text, line).quote) { return }
   }
 
   @references[from].push(Reference { group: @empty_group, relation, text, line })
@@ -41,16 +41,19 @@ fn Linker.unmatched_spaced_paths(self, text: Str) -> List<Str> {
   from text
 
   if @meanings.is_empty() { return [] }
-  clues.across_separators(text, end => clues.is_one_word(end) or @quotes.tails.has(as_tail(end)))
+  clues.across_separators(
+    text,
+    end => clues.is_one_word(end) or @decided_quotes.tails.has(as_tail(end)),
+  )
 }
 
 // Whether one of these lines, which match its file, covers a guess that an address has if it leads
 // to no file.
-fn covers_address(meanings: [Meaning], mention: Mention) -> Bool {
+fn covers_address(meanings: [Meaning], origin: Origin) -> Bool {
   if meanings.is_empty() { return false }
-  quotes = [Text(mention.text)] + template_of(mention.text).map(search => quote_of(search, mention))
+  quotes = [Text(origin.text)] + template_of(origin.text).map(search => origin.quote_for(search))
   quotes.any(quote => {
-    guess = Guess(quote, mention.line)
+    guess = Guess(quote, origin.line)
     meanings.any(meaning => meaning.scope.fits(guess))
   })
 }

@@ -86,7 +86,7 @@ fn Linker.add_included_files<E>(
   var named = Map<Size, Size>()  // each group that's included, and by which of the page's includes
   for by, include in page.includes {
     // It may add no other reference.
-    @add_unmatched(from, :include, quote_of_include(include), include.line)
+    @add_unmatched(from, :include, quote_for_include(include), include.line)
     for group in @named_by(include, @found_beside(from, include)) {
       if named.has(group) { continue }
       named[group] = by
@@ -124,25 +124,9 @@ fn Linker.add_included(edit self, from: Size, group: Size, include: Include, thr
   @references[from].push(Reference {
     group,
     relation: if through is none { :include } else { :included_address },
-    text: quote_of_include(include),
+    text: quote_for_include(include),
     line: include.line,
     through,
-  })
-}
-
-fn quote_of_include(include: Include) -> Str {
-  is_long = include.quote.size > max_quoted_bytes
-  if is_long { include.name.cut_in(address.path_ends).0 } else { include.quote }
-}
-
-// A report gives a file's first cause. So what quotes just an include goes before any text that has
-// it among other code, and is the one cause of the included file and of what that leads to.
-fn Linker.put_includes_first(edit self, from: Size, includes: [Include]) {
-  if includes.is_empty() { return }
-  quotes = Set.of(includes.map(include => (Text(quote_of_include(include)), include.line)))
-  @references[from].sort_by_int(made => {
-    is_first = made.through is none and made.line is some(line) and quotes.has((made.text, line))
-    if is_first { 0 } else { 1 }
   })
 }
 
@@ -164,7 +148,7 @@ fn Linker.read_fragment<E>(
       is_needed = address.is_relative(mention.text) or not fragment.has_references
       if mention.kind == :address and is_needed {
         edit is_covered = written.get_or_insert(mention.text, false)
-        is_covered = is_covered or covers_address(own, mention)
+        is_covered = is_covered or covers_address(own, Origin(file, :template, mention))
       }
     }
   }
