@@ -1,8 +1,8 @@
 // Reads the decisions that the site's owner has written down.
 import unicode
 import ./folder { File }
-import ./listing
 import ./pattern { Pattern }
+import ./display
 
 // `name` is the file's, as it was given. `kept` has the first line that keeps each file.
 pub data Decisions { name: Text = "", kept: Map<Size, Int> = Map(), meanings: List<Meaning> = [] }
@@ -16,7 +16,7 @@ pub data Scope { files: Pattern, line: Int? = none, quote: Text? = none }
 // A guess as an Uncertain heading would print it.
 pub data Guess { line: Int?, quote: Text }
 
-pub fn Guess.new(text: Str, line: Int?) -> Guess { Guess { line, quote: listing.shown(text) } }
+pub fn Guess.new(text: Str, line: Int?) -> Guess { Guess { line, quote: display.shown(text) } }
 
 pub fn Scope.covers(self, path: Str, guess: Guess) -> Bool { @fits(guess) and @files.matches(path) }
 

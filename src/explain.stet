@@ -1,7 +1,7 @@
 // Explains a file's verdict.
-import printf
 import ./customs { custom_for }
 import ./decisions { Decisions, Guess }
+import ./display { shown }
 import ./settle { Dropped }
 import ./site { Site }
 import ./trace { Mark, Roots, Step, are_justified, is_reachable, leads_to, survives }
@@ -78,7 +78,7 @@ pub fn explain(site: Site, roots: Roots, marks: [Mark], reasons: Reasons, file: 
     for hop in reverse chain.hops { lines.push("  {describe(site, reasons.decisions, hop)}") }
   }
 
-  lines.map(line => "{printf.replace_control_chars(line)}\n").join("")
+  lines.map(line => "{shown(line)}\n").join("")
 }
 
 fn describe_kept(reasons: Reasons, root: Size) -> Text? {

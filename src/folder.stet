@@ -3,7 +3,7 @@ import file_changes
 import file_details
 import io
 import system
-import ./links
+import ./symlinks
 
 pub type ByteCount = Int where it >= 0
 
@@ -73,7 +73,7 @@ pub fn list_all(top: io.Folder) -> List<io.Entry> { top.walk(enter: _ => true) }
 fn kind_of(entry: io.Entry, targets: Map<Text, Text>) -> Kind {
   written = targets.get(entry.name)
     else return if entry.stat.kind is :file { :regular } else { :special }
-  if links.follow(targets, entry.name) is some(target) {
+  if symlinks.follow(targets, entry.name) is some(target) {
     :link(target)
   } else {
     :lost_link(written)

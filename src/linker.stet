@@ -9,7 +9,6 @@ import ./families { Families }
 import ./folder { File }
 import ./formats
 import ./guess
-import ./listing
 import ./mention { Include, Mention, Replacement }
 import ./page { Page }
 import ./path_index { PathIndex }
@@ -127,7 +126,7 @@ fn Linker.add_link(edit self, from: Size, file: File) {
     :link(target) => if @positions.get(target) is some(group) {
       @references[from].push(Reference { group, relation: :link })
     } else {
-      @guess(Origin.of_link(from, "{target}/"), :folder(target))
+      @add_guess(Origin.of_link(from, "{target}/"), :folder(target))
     }
     // It may come back in by a full path.
     :lost_link(target) => @guess_each(Origin.of_link(from, target), clues.in_string(target))
@@ -204,7 +203,7 @@ fn Linker.add_address(edit self, from: Size, base: Location, mention: Mention) {
 
   relation: Relation = if location.host == @home.host { :broken_address } else { :other_host }
   for search in @searches_for_unserved(mention.text, base, location) {
-    @guess(Origin(from, relation, mention), search)
+    @add_guess(Origin(from, relation, mention), search)
   }
 
   if unknowns.has_placeholder(mention.text) {

@@ -2,6 +2,8 @@
 // million of them, so they're only recorded as far as the decisions need.
 part of linker
 
+import ./display
+
 // What the `means` lines quote. `tails` has each quote's last word, its last two words, and so on.
 data DecidedQuotes { whole: Set<Text> = Set(), tails: Set<Text> = Set() }
 
@@ -18,7 +20,7 @@ fn DecidedQuotes.new(meanings: [Meaning]) -> DecidedQuotes {
 
 // A heading shows a tab or a line break as U+FFFD, and those end a word too.
 fn as_tail(text: Str) -> Text {
-  listing.shown(unknowns.as_ellipses(text)).replace("\u{fffd}", " ")
+  display.shown(unknowns.as_ellipses(text)).replace("\u{fffd}", " ")
 }
 
 fn Linker.add_unmatched(edit self, from: Size, relation: Relation, text: Str, line: Int?) {

@@ -38,7 +38,7 @@ fn Linker.guess_punctuated_names(edit self, origin: Origin, text: Str) {
   if not text.has('.') { return }
   unescaped = html.unescape_attribute(text)
   if unescaped != text { @guess_each(origin, clues.in_text(unescaped)) }
-  for path in guess.spaced_paths(@index, unescaped) { @guess(origin, :spaced_path(path)) }
+  for path in guess.spaced_paths(@index, unescaped) { @add_guess(origin, :spaced_path(path)) }
   for path in @unmatched_spaced_paths(unescaped) {
     @add_unmatched(origin.from, origin.relation, origin.quote_for(:spaced_path(path)), origin.line)
   }
@@ -53,17 +53,17 @@ fn Linker.guess_computed_names(edit self, origin: Origin, mention: Mention) {
     :address | :text | :folder_name => return
   }
 
-  @guess(origin, search)
+  @add_guess(origin, search)
 }
 
 fn Linker.guess_each(edit self, origin: Origin, found: [Text]) {
   claim origin.relation.is_certain or @only_adds_guesses_to(old self)
 
-  for clue in found { @guess(origin, :clue(clue)) }
+  for clue in found { @add_guess(origin, :clue(clue)) }
 }
 
 // Adds one reference, to all that a search finds.
-fn Linker.guess(edit self, origin: Origin, search: FileSearch) {
+fn Linker.add_guess(edit self, origin: Origin, search: FileSearch) {
   claim origin.relation.is_certain or @only_adds_guesses_to(old self)
 
   named = @group_for(search)

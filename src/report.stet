@@ -4,28 +4,29 @@ import unicode
 import ./doubts
 import ./formats
 import ./islands { hold_together, stands_apart }
-import ./listing { Listing, shown }
+import ./report_section { Section }
 import ./sections { have_each_once }
 import ./site { Site }
 import ./totals { Tally, Totals, is_tally_of }
 import ./trace { Mark, Verdict }
+import ./display
 
-pub data Report { totals: Totals, islands: List<Listing>, doubts: List<Listing> }
+pub data Report { totals: Totals, islands: List<Section>, doubts: List<Section> }
 
-// Whether the listings have each file with this verdict once, and add up to its row in the table.
+// Whether the sections have each file with this verdict once, and add up to its row in the table.
 pub spec fn make_up(
-  listings: [Listing],
+  sections: [Section],
   row: Tally,
   site: Site,
   marks: [Mark],
   verdict: Verdict,
 ) -> Bool {
   is_tally_of(row, site.files, marks, verdict)
-    and have_each_once(listings.map(each => each.files), marks, verdict)
-    and (every each in listings { each.is_true(site.files) })
-    and listings.sum(each => each.tally.files) == row.files
-    and listings.sum(each => each.tally.bytes) == row.bytes
-    and every at in 1..listings.size { listings[at - 1].tally.bytes >= listings[at].tally.bytes }
+    and have_each_once(sections.map(each => each.files), marks, verdict)
+    and (every each in sections { each.is_true(site.files) })
+    and sections.sum(each => each.tally.files) == row.files
+    and sections.sum(each => each.tally.bytes) == row.bytes
+    and every at in 1..sections.size { sections[at - 1].tally.bytes >= sections[at].tally.bytes }
 }
 
 pub spec fn Report.is_true(self, site: Site, marks: [Mark]) -> Bool {
@@ -37,8 +38,8 @@ pub spec fn Report.is_true(self, site: Site, marks: [Mark]) -> Bool {
     and are_islands(@islands, site, marks)
 }
 
-pub spec fn are_islands(listings: [Listing], site: Site, marks: [Mark]) -> Bool {
-  every each in listings {
+pub spec fn are_islands(sections: [Section], site: Site, marks: [Mark]) -> Bool {
+  every each in sections {
     stands_apart(site, marks, each.files) and hold_together(site, marks, each.files)
   }
 }
@@ -54,7 +55,7 @@ pub fn Report.new(site: Site, marks: [Mark]) -> Report {
   }
 }
 
-fn list_islands(site: Site, marks: [Mark]) -> List<Listing> {
+fn list_islands(site: Site, marks: [Mark]) -> List<Section> {
   proved require marks.size == site.files.size
   claim are_islands(result, site, marks)
   claim every row: Tally {
@@ -64,30 +65,30 @@ fn list_islands(site: Site, marks: [Mark]) -> List<Listing> {
   }
 
   found = islands.find(site, marks)
-  var listings = List<Listing>()
+  var sections = List<Section>()
   for done, island in found {
-    invariant listings.size == done and every at, each in listings {
+    invariant sections.size == done and every at, each in sections {
       each.files == found[at].files
         and each.tally.bytes == found[at].bytes
         and each.is_true(site.files)
     }
 
-    invariant listings.map(each => each.files) == found[..done].map(each => each.files)
-    invariant listings.sum(each => each.tally.files) == found[..done].sum(each => each.files.size)
+    invariant sections.map(each => each.files) == found[..done].map(each => each.files)
+    invariant sections.sum(each => each.tally.files) == found[..done].sum(each => each.files.size)
 
-    listings.push(Listing {
+    sections.push(Section {
       title: "Island {done + 1}",
       tally: Tally { files: island.files.size, bytes: island.bytes },
       remark: "",
       files: island.files,
-      lines: listing.lines_of(site.files, island.files, folds: false),
+      lines: report_section.lines_of(site.files, island.files, folds: false),
     })
   }
 
-  listings
+  sections
 }
 
-fn list_doubts(site: Site, marks: [Mark]) -> List<Listing> {
+fn list_doubts(site: Site, marks: [Mark]) -> List<Section> {
   proved require marks.size == site.files.size
   claim every row: Tally {
     if is_tally_of(row, site.files, marks, :uncertain) {
@@ -96,28 +97,28 @@ fn list_doubts(site: Site, marks: [Mark]) -> List<Listing> {
   }
 
   found = doubts.find(site, marks)
-  var listings = List<Listing>()
+  var sections = List<Section>()
   for done, doubt in found {
-    invariant listings.size == done
-      and every at, each in listings { each.tally == found[at].tally and each.is_true(site.files) }
-    invariant listings.map(each => each.files) == found[..done].map(each => each.files)
-    invariant listings.sum(each => each.tally.files) == found[..done].sum(each => each.tally.files)
-    invariant listings.sum(each => each.tally.bytes) == found[..done].sum(each => each.tally.bytes)
+    invariant sections.size == done
+      and every at, each in sections { each.tally == found[at].tally and each.is_true(site.files) }
+    invariant sections.map(each => each.files) == found[..done].map(each => each.files)
+    invariant sections.sum(each => each.tally.files) == found[..done].sum(each => each.tally.files)
+    invariant sections.sum(each => each.tally.bytes) == found[..done].sum(each => each.tally.bytes)
 
-    listings.push(Listing {
+    sections.push(Section {
       title: "Uncertain",
       tally: doubt.tally,
-      remark: ", because {shown(doubt.cause)}",
+      remark: ", because {display.shown(doubt.cause)}",
       files: doubt.files,
-      lines: listing.lines_of(site.files, doubt.files, folds: true),
+      lines: report_section.lines_of(site.files, doubt.files, folds: true),
     })
   }
 
-  listings
+  sections
 }
 
 pub fn report(site: Site, marks: [Mark]) -> Text {
-  // The text is the summary, and then every line of a true report's listings and nothing else.
+  // The text is the summary, and then every line of a true report's sections and nothing else.
   claim any Report.new(_, _) returned found {
     found.is_true(site, marks)
       and result
@@ -128,15 +129,15 @@ pub fn report(site: Site, marks: [Mark]) -> Text {
 
   found = Report(site, marks)
   var text = summary(site, marks, found.totals)
-  add_listings(edit text, found.islands)
-  add_listings(edit text, found.doubts)
+  add_sections(edit text, found.islands)
+  add_sections(edit text, found.doubts)
   text
 }
 
-fn add_listings(edit text: Text, listings: [Listing]) {
-  claim text == (old text).bytes + listings.flat_map(each => each.spelled())
+fn add_sections(edit text: Text, sections: [Section]) {
+  claim text == (old text).bytes + sections.flat_map(each => each.spelled())
 
-  for each in listings { text.add(each.text()) }
+  for each in sections { text.add(each.text()) }
 }
 
 pub fn summary(site: Site, marks: [Mark], sums: Totals) -> Text {
@@ -178,7 +179,9 @@ fn rounded(tally: Tally) -> Text { printf.format_size(tally.bytes, :decimal) }
 fn link_warning(site: Site) -> Text? {
   var lines = ""
   for file in site.files {
-    if file.kind is :lost_link(target) { lines.add("  {shown(file.path)} -> {shown(target)}\n") }
+    if file.kind is :lost_link(target) {
+      lines.add("  {display.shown(file.path)} -> {display.shown(target)}\n")
+    }
   }
 
   if lines.is_empty() { return none }

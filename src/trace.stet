@@ -113,7 +113,7 @@ pub fn trace(site: Site, roots: Roots) -> List<Mark> {
   // Nothing else survives, so a file that only orphans refer to is an orphan.
   claim are_justified(site, roots, result)
 
-  // The rules in changes.stet start from this.
+  // The rules in verdict_proofs.stet start from this.
   claim is_trace(site, roots, result)
 
   var marks = List.filled(site.files.size, Mark { verdict: :orphaned })

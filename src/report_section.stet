@@ -1,13 +1,13 @@
-// A list of files as the report shows it: a heading with their tally, and then their lines.
-import printf
+// An island or an Uncertain section as the report shows it: a heading with a tally, and then lines.
 import ./folder { File }
 import ./totals { Tally, bytes_in }
+import ./display
 
 // `files` are those that the line stands for.
 pub data Line { name: Text, bytes: Int, files: List<Size> }
 
 // `remark` goes after the tally in the heading.
-pub data Listing { title: Text, tally: Tally, remark: Text, files: List<Size>, lines: List<Line> }
+pub data Section { title: Text, tally: Tally, remark: Text, files: List<Size>, lines: List<Line> }
 
 // Whether a line has one file's path, or else a hidden folder that its files are in, and their
 // bytes.
@@ -22,8 +22,8 @@ pub spec fn is_hidden_in(path: [u8], name: [u8]) -> Bool {
   name.size > 0 and name[0] == '.' and name[name.size - 1] == '/' and name.is_prefix_of(path)
 }
 
-// Whether the lines stand for just the listing's files, each once, and add up to its heading.
-pub spec fn Listing.is_true(self, files: [File]) -> Bool {
+// Whether the lines stand for just the section's files, each once, and add up to its heading.
+pub spec fn Section.is_true(self, files: [File]) -> Bool {
   @lines.flat_map(line => line.files) == @files
     and (every line in @lines { line.is_true(files) })
     and @tally.files == @files.size
@@ -66,11 +66,11 @@ fn hidden_folder(path: Str) -> Str? {
   if path.get(0) == '.' { path[..try path.find('/') + 1] } else { none }
 }
 
-pub spec fn Listing.spelled(self) -> [u8] {
+pub spec fn Section.spelled(self) -> [u8] {
   @heading().bytes + @lines.flat_map(line => line.text().bytes)
 }
 
-pub fn Listing.text(self) -> Text {
+pub fn Section.text(self) -> Text {
   claim result == @spelled()
 
   var text = @heading()
@@ -78,11 +78,10 @@ pub fn Listing.text(self) -> Text {
   text
 }
 
-pub fn Listing.heading(self) -> Text {
+pub fn Section.heading(self) -> Text {
   "\n{@title}: {@tally.files.with_noun("file")}, {@tally.bytes.with_noun("byte")}{@remark}\n"
 }
 
-pub fn Line.text(self) -> Text { "{@bytes.with_commas().pad_start(13)}  {shown(@name)}\n" }
-
-// A name with a line break or an escape in it mustn't be able to pass for part of the report.
-pub fn shown(text: Str) -> Text { printf.replace_control_chars(text) }
+pub fn Line.text(self) -> Text {
+  "{@bytes.with_commas().pad_start(13)}  {display.shown(@name)}\n"
+}

@@ -1,4 +1,4 @@
-// Rules that compare a site's verdicts with those of a changed copy. There's no code here.
+// Proofs that compare a site's verdicts with those of a changed copy. Nothing here is ever run.
 import ./decisions { Meaning }
 import ./islands { stands_apart }
 import ./settle { covers, is_settled, refers_by_decision, still_refers }
