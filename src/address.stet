@@ -112,4 +112,11 @@ pub fn stand_ins(path: Str) -> List<Text> {
   index_pages.map(page => "{bare}/{page}") + ["{bare}.html", "{bare}.htm", "{bare}.php"]
 }
 
+// The files that a server answers a path with. Which stand-in it prefers depends on how it's set
+// up, so this returns all that there are.
+pub fn served_at(path: Str, position_of: fn(Str) -> Size?) -> List<Size> {
+  if position_of(path) is some(file) { return [file] }
+  stand_ins(path).filter_map(stand_in => position_of(stand_in))
+}
+
 pub fn is_index_page(name: Str) -> Bool { index_pages.any(page => page.equals_no_case_ascii(name)) }

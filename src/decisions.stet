@@ -1,8 +1,8 @@
 // Reads the decisions that the site's owner has written down.
 import unicode
+import ./display
 import ./folder { File }
 import ./pattern { Pattern }
-import ./display
 
 // `name` is the file's, as it was given. `kept` has the first line that keeps each file.
 pub data Decisions { name: Text = "", kept: Map<Size, Int> = Map(), meanings: List<Meaning> = [] }

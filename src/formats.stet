@@ -31,7 +31,10 @@ pub fn is_page(path: Str) -> Bool {
 }
 
 // Whether a server runs this file, and so answers with it for any path that goes on after its own.
-pub fn is_server_page(path: Str) -> Bool {
+// That's more than have the format :server_page, which says how a file is read. A .cgi file may be
+// in any language or be binary, so it's read by how it starts. So are the old PHP extensions, which
+// is among NOTES.md's known limits.
+pub fn is_run_by_server(path: Str) -> Bool {
   format_of(path) is :server_page or extension(path) is "php3" | "php4" | "php5" | "cgi"
 }
 

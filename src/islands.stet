@@ -34,18 +34,7 @@ pub spec fn hold_together(site: Site, marks: [Mark], files: [Size]) -> Bool {
 pub fn find(site: Site, marks: [Mark]) -> List<Island> {
   require marks.size == site.files.size
 
-  // The islands hold every orphan, and nothing else.
-  claim every file in 0..marks.size {
-    if not survives(marks, file) {
-      any island in result { island.files.has(file) }
-    }
-  }
-
-  claim every island in result {
-    every file in island.files { file < marks.size and not survives(marks, file) }
-  }
-
-  // No orphan is listed twice, and the islands add up to all that's orphaned.
+  // The islands hold each orphan once and nothing else, and add up to all that's orphaned.
   claim have_each_once(result.map(island => island.files), marks, :orphaned)
   claim result.sum(island => island.files.size) == marks.count(mark => mark.verdict == :orphaned)
   claim result.sum(island => island.bytes) == bytes_with(site.files, marks, :orphaned)

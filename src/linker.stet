@@ -260,7 +260,7 @@ fn Linker.searches_for_unserved(
   // https://fonts.googleapis.com/css would keep all that's in css/.
   if formats.is_picture(location.path) or location.path.ends_with("/") {
     for path in address.ends_of(location.path) {
-      if @served_at(path).is_empty() { found.append(made_from(path)) }
+      if @files_at(path).is_empty() { found.append(made_from(path)) }
     }
   }
 
@@ -271,7 +271,7 @@ fn Linker.searches_for_unserved(
 fn Linker.server_pages_for(self, location: Location) -> List<FileSearch> {
   var found = List<FileSearch>()
   for start in address.starts_of(location.path) {
-    if not formats.is_server_page(start) { continue }
+    if not formats.is_run_by_server(start) { continue }
     page = Location { host: location.host, path: start }
     if @path_in_site(page) is some(path) and @positions.get(path) is some(file) {
       found.push(:file(file))
@@ -301,11 +301,9 @@ fn Linker.path_in_site(self, location: Location) -> Str? {
 }
 
 fn Linker.served_from(self, location: Location) -> List<Size> {
-  @served_at(@path_in_site(location) else return [])
+  @files_at(@path_in_site(location) else return [])
 }
 
-// Which stand-in a server prefers depends on how it's set up, so this returns all that there are.
-fn Linker.served_at(self, path: Str) -> List<Size> {
-  if @positions.get(path) is some(file) { return [file] }
-  address.stand_ins(path).filter_map(stand_in => @positions.get(stand_in))
+fn Linker.files_at(self, path: Str) -> List<Size> {
+  address.served_at(path, tried => @positions.get(tried))
 }

@@ -213,7 +213,7 @@ fn Linker.found_from(self, place: Location, name: Str) -> List<Size> {
     real = if real.is_empty() { step } else { "{real}/{step}" }
   }
 
-  @served_at(real)
+  @files_at(real)
 }
 
 // The groups that a fragment's addresses might lead to, from a page in this folder. The single

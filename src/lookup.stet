@@ -13,14 +13,11 @@ pub fn find(files: [File], folder_name: Str, name: Str) -> List<Size> {
     paths.push(address.normalize(inside))
   }
 
-  found = paths.flat_map(path => served_at(files, path.trim_prefix("/")))
+  found = paths.flat_map(
+    path => address.served_at(path.trim_prefix("/"), tried => position_of(files, tried))
+  )
   if found.is_empty() { fail NoSuchFile { name } }
   found
-}
-
-fn served_at(files: [File], path: Str) -> List<Size> {
-  if position_of(files, path) is some(file) { return [file] }
-  address.stand_ins(path).filter_map(stand_in => position_of(files, stand_in))
 }
 
 fn position_of(files: [File], path: Str) -> Size? {

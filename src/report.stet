@@ -1,6 +1,7 @@
 // Writes the report for a person to read.
 import printf
 import unicode
+import ./display { shown }
 import ./doubts
 import ./formats
 import ./islands { hold_together, stands_apart }
@@ -9,7 +10,6 @@ import ./sections { have_each_once }
 import ./site { Site }
 import ./totals { Tally, Totals, is_tally_of }
 import ./trace { Mark, Verdict }
-import ./display
 
 pub data Report { totals: Totals, islands: List<Section>, doubts: List<Section> }
 
@@ -108,7 +108,7 @@ fn list_doubts(site: Site, marks: [Mark]) -> List<Section> {
     sections.push(Section {
       title: "Uncertain",
       tally: doubt.tally,
-      remark: ", because {display.shown(doubt.cause)}",
+      remark: ", because {shown(doubt.cause)}",
       files: doubt.files,
       lines: report_section.lines_of(site.files, doubt.files, folds: true),
     })
@@ -179,9 +179,7 @@ fn rounded(tally: Tally) -> Text { printf.format_size(tally.bytes, :decimal) }
 fn link_warning(site: Site) -> Text? {
   var lines = ""
   for file in site.files {
-    if file.kind is :lost_link(target) {
-      lines.add("  {display.shown(file.path)} -> {display.shown(target)}\n")
-    }
+    if file.kind is :lost_link(target) { lines.add("  {shown(file.path)} -> {shown(target)}\n") }
   }
 
   if lines.is_empty() { return none }

@@ -1,7 +1,7 @@
 // An island or an Uncertain section as the report shows it: a heading with a tally, and then lines.
+import ./display { shown }
 import ./folder { File }
 import ./totals { Tally, bytes_in }
-import ./display
 
 // `files` are those that the line stands for.
 pub data Line { name: Text, bytes: Int, files: List<Size> }
@@ -82,6 +82,4 @@ pub fn Section.heading(self) -> Text {
   "\n{@title}: {@tally.files.with_noun("file")}, {@tally.bytes.with_noun("byte")}{@remark}\n"
 }
 
-pub fn Line.text(self) -> Text {
-  "{@bytes.with_commas().pad_start(13)}  {display.shown(@name)}\n"
-}
+pub fn Line.text(self) -> Text { "{@bytes.with_commas().pad_start(13)}  {shown(@name)}\n" }

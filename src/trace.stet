@@ -228,7 +228,7 @@ fn Search.visit(
   proved require are_justified(site, roots, marks) and is_turn_of(marks, verdict)
   proved require @matches(site, marks) and survives(marks, from)
   claim are_justified(site, roots, marks) and only_adds(old marks, marks, verdict)
-  claim @matches(site, marks) and begins_with(@found, old @found)
+  claim @matches(site, marks) and (old @found).is_prefix_of(@found)
   claim is_followed(site, marks, from, verdict)
 
   for position, reference in site.references[from] {
@@ -237,10 +237,6 @@ fn Search.visit(
       @is_spent[reference.group] = true
     }
   }
-}
-
-spec fn begins_with(after: [Size], before: [Size]) -> Bool {
-  before.size <= after.size and every at in 0..before.size { after[at] == before[at] }
 }
 
 // Marks the orphans that one reference leads to.
@@ -257,7 +253,7 @@ fn Search.follow(
   proved require via.reference < site.references[via.from].size
   proved require can_give(site.references[via.from][via.reference], verdict)
   claim are_justified(site, roots, marks) and only_adds(old marks, marks, verdict)
-  claim @matches(site, marks) and begins_with(@found, old @found)
+  claim @matches(site, marks) and (old @found).is_prefix_of(@found)
   claim is_covered(site, marks, site.references[via.from][via.reference].group)
 
   members = site.groups[site.references[via.from][via.reference].group]
