@@ -1,15 +1,15 @@
 # Orphaned Asset Finder
 
-Traces a website's pages, styles and scripts outward from its entry pages, and lists the images,
-fonts and other files that nothing reachable uses. It changes nothing in the site's folder.
+After years of redesigns, a website's folder is full of files that nobody dares remove. This command
+finds the ones that nothing seems to use. It starts from the pages that you name, follows their
+markup, styles and scripts, and lists the images, fonts and other files that it never comes to. It
+changes nothing in the site's folder.
 
-Build it with `stet release -o out/orphans`. Then:
+## Finding the orphans
 
-    orphans FOLDER ENTRY... [--url URL] [--decisions FILE] [--list FILE] [--why FILE]...
-
-Name every page that visitors start from, including any that nothing links to. If the site refers
-to itself by full addresses, or isn't at the top of its host, say where the folder is served, as in
-`--url https://example.com/blog/`. Without that, the files behind such addresses are uncertain.
+Build it with `stet release -o out/orphans`. Then give it the site's folder and its entry pages, which
+are all the pages that visitors start from, including any that nothing links to. The examples here use
+the small site in example/, and you can run them in order from the top of this project.
 
     $ out/orphans example index.html
                Files  Bytes
@@ -32,16 +32,23 @@ to itself by full addresses, or isn't at the top of its host, say where the fold
     Uncertain: 1 file, 117 bytes, because js/language.js:1 has "img/flags/….svg"
               117  img/flags/fr.svg
 
-- A **reachable** file is one that an entry page or a file that you keep leads to, or another size
-  of a picture that it does.
-- An **uncertain** file might be needed, usually because a script's string might name it. It's left
-  out of the savings. In a string, … stands for a value that's only known when the script runs.
+The report gives each file one of three verdicts:
+
+- A file is **reachable** if an entry page, or a file that you say to keep, leads to it or to another
+  size of the same picture.
+- A file is **uncertain** if it might be needed, so it's left out of the savings. Usually a script's
+  string might name it. In a string, … stands for a value that's only known when the script runs.
 - The **orphans** are the rest. They're grouped into islands, the largest first. No reference to an
   island was found outside it, so each can be removed without the others. That changes no other
-  file's verdict, with one exception: a `replace` call, as in the table below, only makes
+  file's verdict, with one exception: a `replace` call, as under "What it can miss", only makes
   img/home_on.gif uncertain while there's an img/home_off.gif, even an orphaned one.
 
-`--why` explains any file's verdict:
+Some files are **kept by custom**, which means that they're uncertain even if nothing refers to them.
+They are the files that browsers, crawlers and hosts ask for by name, such as favicon.ico, robots.txt,
+sitemaps, 404.html and web.config, along with hidden files such as .htaccess, and symbolic links. What
+they use is uncertain too.
+
+To learn why a file has its verdict, ask with `--why`:
 
     $ out/orphans example index.html --why img/loaf@2x.svg
     img/loaf@2x.svg is reachable:
@@ -50,34 +57,44 @@ to itself by full addresses, or isn't at the top of its host, say where the fold
       css/site.css:1 refers to img/loaf.svg: "../img/loaf.svg"
       img/loaf.svg is another size of img/loaf@2x.svg
 
-It exits with 0 whether or not there are orphans, with 2 and no report for a wrong argument, a
-mistake in the decisions, anything that can't be read or a list that can't be saved, and with 3 if
-its output was lost, or the disk failed just after the list was replaced.
+The whole command line is:
 
-Each text file is read whole, whatever its size. A log takes about four times its size in memory, and
-a file of numbers up to twenty times: a 200 MB log took 750 MB, and a 199 MB CSV of numbers 2.4 GB.
-So move such files out of the folder first if they have hundreds of megabytes.
+    orphans FOLDER ENTRY... [--url URL] [--decisions FILE] [--list FILE] [--why FILE]...
+
+If the site refers to itself by full addresses, or isn't at the top of its host, say where the folder
+is served, as in `--url https://example.com/blog/`. Without that, the files behind such addresses are
+uncertain.
+
+The command exits with 0 whether or not there are orphans. It exits with 2 and no report for a wrong
+argument, a mistake in the decisions, anything that can't be read or a list that can't be saved. It
+exits with 3 if its output was lost, or the disk failed just after the list was replaced.
+
+A site of 240,000 files and 300 MB takes 5 to 10 seconds and about 250 MB of memory, though NOTES.md
+names some rare kinds that take minutes. Each text file is read whole. A log takes about four times
+its size in memory, and a file of numbers up to twenty times, so move such files out of the folder
+first if they have hundreds of megabytes.
 
 ## Archiving the orphans
 
 `--list FILE` saves the orphans' paths in FILE, for another program to read. What's printed stays
-the same.
+the same. Since this example ends by removing files, it works on a copy of the site.
 
-    $ out/orphans example index.html --list orphans.txt > report.txt
-    $ cat orphans.txt
+    $ mkdir -p tmp/site && cp -R example/. tmp/site
+    $ out/orphans tmp/site index.html --list tmp/orphans.txt > tmp/report.txt
+    $ cat tmp/orphans.txt
     ./2014/index.html
     ./css/2014.css
     ./img/wheat.svg
     ./img/sale-thumb.svg
     ./img/sale.svg
 
-    $ tar -czf orphans.tar.gz -C example --verbatim-files-from -T orphans.txt
+    $ tar -czf tmp/orphans.tar.gz -C tmp/site --verbatim-files-from -T tmp/orphans.txt
 
 Without `--verbatim-files-from`, GNU tar takes a backslash in a name for an escape, and may archive
 another file. Once you have the archive, this removes the orphans. **The paths start at the top of
 the folder, so run it there:**
 
-    $ (cd example && xargs -r -d '\n' rm) < orphans.txt
+    $ (cd tmp/site && xargs -r -d '\n' rm) < tmp/orphans.txt
 
 - The lines are in the report's order. Each is `./` and a path, byte for byte as it's on the disk.
 - An orphan with a line feed in its path is left out, with a warning on standard error.
@@ -94,12 +111,13 @@ other. **Only the last `--decisions` counts,** and any earlier one is ignored wi
 all your decisions in one file. To settle a doubt, copy what its heading has after "because", and add
 what it means:
 
-    $ cat decisions.txt
+    $ cat > tmp/decisions.txt <<'END'
     # The newsletter shows these.
     keep img/sale*
     js/language.js:1 has "img/flags/….svg" means img/flags/*
+    END
 
-    $ out/orphans example index.html --decisions decisions.txt
+    $ out/orphans example index.html --decisions tmp/decisions.txt
                Files  Bytes
     Reachable      8    835
     Uncertain      0      0
@@ -113,11 +131,11 @@ what it means:
                43  css/2014.css
               117  img/wheat.svg
 
-    $ out/orphans example index.html --decisions decisions.txt --why img/flags/fr.svg
+    $ out/orphans example index.html --decisions tmp/decisions.txt --why img/flags/fr.svg
     img/flags/fr.svg is reachable:
       index.html is an entry page
       index.html:4 refers to js/language.js: "js/language.js"
-      js/language.js:1 refers to img/flags/fr.svg by decisions.txt:3: "img/flags/….svg"
+      js/language.js:1 refers to img/flags/fr.svg by tmp/decisions.txt:3: "img/flags/….svg"
 
 | The line | What it does |
 |-|-|
@@ -184,94 +202,36 @@ the other gaps that are known, and has the detailed rules.
 
 **It isn't proved that an orphan is unused.** The proofs start from the references that were found,
 and finding them is only tested. If one is missed, a file that's in use can be in the report and the
-list as an orphan. NOTES.md's known limits are cases where that happens.
+list as an orphan.
 
 Below, a reference is either *definite*, like a page's link to a file that's there, or a *guess*, like
-a script's string. A *survivor* is a file that's reachable or uncertain.
+a script's string. A *survivor* is a file that's reachable or uncertain. A file that a decision keeps
+counts as an entry, and a guess that a decision drops doesn't count at all. These are proved:
 
-**The files.** It's proved that the files that are traced are those in the system's listing of
-FOLDER, each once and with its size. That the listing has all that's on the disk is only tested.
+- A file is reachable exactly when definite references lead to it from an entry. Whatever a survivor
+  refers to, even by a guess, survives too. Nothing else does but the entries and the files that are
+  kept by custom.
+- Adding guesses makes no file reachable, and no survivor an orphan. Removing orphans changes no other
+  verdict, as long as the references between the other files stay the same.
+- A decision drops just the guesses that it covers, and adds definite references to what it says they
+  mean. It never drops a definite reference, a compressed copy or map, or an include with what that
+  leads to. The order of the `means` lines changes no verdict.
+- Reachable, uncertain and orphaned files and bytes add up exactly to those that the system lists in
+  the folder, and the report's lines and headings add up to those totals.
+- Every orphan is in exactly one island, nothing outside an island refers to it, and the largest comes
+  first. Every uncertain file is in exactly one Uncertain section.
+- The chain behind an explanation is unbroken, and each step is a reference that was found.
+- The list has one line for each orphan whose path has no line feed, and no other line. It's only
+  saved after a check has found FILE to be outside the folder.
 
-**The verdicts.** These are proved for any set of files and references between them. A file that a
-decision keeps counts as an entry, and a guess that a decision drops doesn't count at all.
+The compiler also checks that no code runs a program, or changes a file except to save the list.
 
-- Whatever a survivor refers to, even by a guess, survives too. Nothing else does but the entries and
-  the files that are kept by custom. So a file that only orphans refer to is an orphan.
-- A file is reachable exactly when definite references lead to it from an entry.
-- Adding guesses makes no file reachable, and no survivor an orphan.
-- A script's string adds only guesses, unless it's an `import`'s address or a decision covers it. The
-  same goes for a page's include, and for a word that's taken for a module or a folder. Telling a
-  string from an address is only tested. So is that one string doesn't hide another, and that an
-  address such as `gallery.php/2019` adds only a guess.
-- Removing orphans changes no other verdict, as long as the references between the other files stay
-  the same. That they do, apart from a `replace` pair, is only tested.
-- The chain behind an explanation is unbroken, and each step is a reference that was found. A
-  reachable file's chain starts at an entry and has no guess in it. The text of `--why` is only
-  tested.
+**The rest is only tested.** Above all, that's finding the references, telling a guess from a definite
+one, and deciding what each might name. It's also reading and matching the decisions, telling a
+picture's sizes, picking the entries and what's kept by custom, and the text that's printed for each
+line and explanation. So is writing the list, and that the check of FILE sees through links. That
+check can't see that a folder is mounted in two places.
 
-**The decisions.** These are proved for any set of references and `means` lines:
-
-- A guess is dropped exactly when a line covers it, with two exceptions that always stay: a file's
-  compressed copy or map, and a page's include with what that leads to.
-- A definite reference is never dropped.
-- A file with a covered guess gets a definite reference to all that the covering lines mean, and
-  nothing else is added.
-- The order of those lines changes no verdict.
-- The verdicts come from the references as those lines leave them, and each file that a `keep` line
-  was found to match is an entry.
-
-Reading the lines, matching their patterns and quotes, and the mistakes and warnings are only
-tested. So is finding the guesses that name no file, and what an include still leads to when the
-included file's own guesses are dropped.
-
-**The report.** If it prints one and exits with 0, these are proved too:
-
-- Reachable, uncertain and orphaned files and bytes add up exactly to the total, and each row counts
-  just the files with that verdict.
-- Every orphan is in exactly one island, and nothing outside an island refers to it. No island could
-  be divided without cutting a reference between two of its files.
-- Every uncertain file is in exactly one Uncertain section. It has a line of its own, or is counted
-  in the line of a hidden folder that it's in.
-- Each line has its files' true size, the lines add up to their heading, and the headings add up to
-  the table's row. The islands are in order of size, and so are the Uncertain sections.
-- After the summary at the top, the output is all of those headings and lines, and nothing else.
-
-That stops short of the last step, which turns a row, a heading or a line into text. That it prints
-the right name and number in the right place is only tested. So are the sentence on savings, the
-warning about links, and the cause that a heading gives.
-
-**The list.** These are proved of the list, up to the moment when it's written to the disk:
-
-- It comes from the same verdicts as the report or `--why`.
-- Each line is `./` and an orphan's path, and it has nothing else. So no line names a survivor, as
-  long as the system lists no two files under one name.
-- Each orphan has exactly one line, unless its path has a line feed. Then it has none.
-
-It's also proved that a run doesn't exit with 2 after it has saved the list. Only tested are the
-order of the lines, the warning that's printed for a line feed, and the write itself: that FILE gets
-just those bytes, and is left as it was if the write fails. Those tests have a failing disk, kills
-and power losses.
-
-**What it changes.** The compiler checks that it has no code that runs a program, and none that
-changes a file but to save the list. It's proved that the list is only saved after a check has found
-FILE to be outside FOLDER. That the check sees through links is only tested, and it can't see that a
-folder is mounted in two places. Refusing to save over the decisions is only tested too. As it runs,
-the limits in package.stet keep it from anything outside FOLDER but the decisions and the list.
-
-**The rest is only tested,** above all finding the references in markup, styles and scripts. So are
-deciding what a string or a call might name, where an included address leads and whose reference it
-is, telling a picture's sizes, following links, and picking the entries and the files that are kept
-by custom.
-
-The tests have examples and real folders. On generated sites, they compare the whole report, the list
-and `--why` with a slow model, and check the verdicts again after removing each island, adding a
-string, leaving out `--url` or pasting each included address into its page. With generated decisions,
-they compare the islands, the list, `--why` and the messages with a slow model, and check the verdicts
-after reversing the lines or removing each island. Other generated tests put code among a tag's
-attributes, put strings and comments among PHP's statements, and compare JSON in an attribute with the
-same in a script, an unknown scheme with `https:`, and a plugin's files with a slow model.
-
-By hand, a site of 240,000 files and 300 MB took 5 to 10 seconds and about 250 MB of memory, and a
-menu of 200 links that's included from 5,000 folders took 4 to 8 seconds. 500 decisions on 70,000
-files added 1 to 3 seconds, and took 750 MB when they covered 2.4 million guesses. But 12,000 pages
-that each had a different string that might name all 60,000 pictures took 2 minutes and 5.5 GB.
+The tests use examples, real folders and a failing disk, and compare generated sites with slow models.
+Those of whole sites are in src/site_tests/, with a file for each subject. To run everything, use
+`stet prove --thorough` and then `stet test --thorough --scripts`.
