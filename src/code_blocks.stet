@@ -20,8 +20,8 @@ const comment_closer = "--%>"
 // A block that's never closed goes on to the end of its page.
 data Block { code: Reader, closer: Str }
 
-// The block that begins with the < at `start`, if one does.
-fn block_at(page: Str, start: Size) -> Block? {
+// The block that begins with the < at `start`, if one does. It's tried on every tag.
+inline fn block_at(page: Str, start: Size) -> Block? {
   syntax = try syntax_opened(page[start..])
   at = start + syntax.opener.size
   if syntax == :php {
@@ -58,9 +58,10 @@ fn Block.end_in(edit self, page: Str) -> Size {
   page.size - page[code_end..].trim_prefix(@closer).size
 }
 
-// Gives a reader of each block's code. A server runs only one syntax, and it isn't known which, so
-// each is looked for through the whole page, even inside the other's blocks.
-pub fn each_block(page: Str, visit: fn(edit Reader)) {
+// A server runs only one syntax, and it isn't known which, so each is looked for through the whole
+// page, even inside the other's blocks. `read_all` has to read a block's code to its end, since the
+// next one is looked for from there.
+pub fn each_block(page: Str, read_all: fn(edit Reader)) {
   for syntax in Syntax.all {
     var at: Size = 0
     while page.bytes[at..].find_bytes(syntax.opener) is some(offset) {
@@ -69,8 +70,8 @@ pub fn each_block(page: Str, visit: fn(edit Reader)) {
         continue
       }
 
-      visit(edit block.code)
-      at = block.end_in(page)
+      read_all(edit block.code)
+      at = block.code.at
     }
   }
 }
